@@ -1,0 +1,17 @@
+// A card charge, and what can happen to one.
+import time
+import ../share/money { Amount }
+
+// A form shows the message that follows each `where`.
+pub type Merchant = Text
+  where not it.is_blank() and it.char_count() <= 120, "Enter a merchant of up to 120 characters."
+
+// What the bookkeeper copies from the statement.
+pub data Details { date: time.Date, merchant: Merchant, amount: Amount, cardholder_id: Text }
+
+// `asked_id` is whoever has to explain it, which at first is the cardholder.
+pub data Charge { details: Details, asked_id: Text }
+
+pub fn Charge.new(details: Details) -> Charge {
+  Charge { details, asked_id: details.cardholder_id }
+}
