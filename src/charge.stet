@@ -15,3 +15,6 @@ pub data Charge { details: Details, asked_id: Text }
 pub fn Charge.new(details: Details) -> Charge {
   Charge { details, asked_id: details.cardholder_id }
 }
+
+// A charge, with the id that it's saved under.
+pub data Filed { id: Text, charge: Charge }

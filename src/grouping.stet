@@ -1,0 +1,92 @@
+// Gathers open charges into questions. Questions aren't saved, but worked out from the charges each
+// time, so the two can't disagree.
+import ../share/money { Money }
+import ./charge { Charge, Filed }
+import ./merchant
+
+// What the charges in one question have in common.
+pub data Topic { asked_id: Text, cardholder_id: Text, merchant_key: Text }
+
+// The charges in one question. `clears` counts a refund as so much more money to explain, where
+// `total` takes it off.
+pub data Group { topic: Topic, charges: List<Filed>, total: Money, clears: Money }
+
+pub fn topic_of(charge: Charge) -> Topic {
+  Topic {
+    asked_id: charge.asked_id,
+    cardholder_id: charge.details.cardholder_id,
+    merchant_key: merchant.key(charge.details.merchant),
+  }
+}
+
+// Groups that clear the same amount, and the charges in each, stay in the order that they came in.
+pub fn group(charges: [Filed]) -> List<Group> {
+  // Every charge is in exactly one group: its topic has one, and only one, which holds just the
+  // charges that have that topic.
+  claim every filed in charges {
+    any found in result { found.topic == topic_of(filed.charge) }
+  }
+
+  claim every i in 0..result.size {
+    every j in 0..i { result[i].topic != result[j].topic }
+  }
+
+  claim every found in result {
+    found.charges == charges.filter(filed => topic_of(filed.charge) == found.topic)
+      and not found.charges.is_empty()
+  }
+
+  // The figures are exact, and the groups that clear the most come first.
+  claim every found in result { adds_up(found) }
+  claim every i in 1..result.size { result[i - 1].clears >= result[i].clears }
+
+  // However they're grouped, not a cent goes unasked about, or is asked about twice.
+  claim result.sum(found => found.total.units)
+    == charges.sum(filed => filed.charge.details.amount.units)
+
+  sorted_out = by_topic(charges)
+  groups = sorted_out.map((topic, members) => Group(topic, members))
+  prove groups.map(found => found.total.units)
+    == sorted_out.values().map(members => members.sum(cents))
+  prove groups.sum(found => found.total.units) == charges.sum(cents)
+  groups.sorted_by(found => -found.clears.units)
+}
+
+fn Group.new(topic: Topic, charges: List<Filed>) -> Group {
+  claim adds_up(result)
+
+  Group {
+    topic,
+    charges,
+    total: Money.units(charges.sum(cents)),
+    clears: Money.units(charges.sum(filed => cents(filed).abs())),
+  }
+}
+
+spec fn adds_up(found: Group) -> Bool {
+  found.total.units == found.charges.sum(filed => filed.charge.details.amount.units)
+    and found.clears.units == found.charges.sum(filed => filed.charge.details.amount.units.abs())
+}
+
+fn cents(filed: Filed) -> Int { filed.charge.details.amount.units }
+
+fn by_topic(charges: [Filed]) -> Map<Topic, List<Filed>> {
+  claim is_sorted_out(charges, result)
+
+  var groups = Map<Topic, List<Filed>>()
+  for done, filed in charges {
+    invariant is_sorted_out(charges[..done], groups)
+
+    groups.get_or_insert(topic_of(filed.charge), []).push(filed)
+  }
+
+  groups
+}
+
+spec fn is_sorted_out(charges: [Filed], groups: Map<Topic, List<Filed>>) -> Bool {
+  (every filed in charges { groups.has(topic_of(filed.charge)) })
+    and (every topic, members in groups {
+      members == charges.filter(filed => topic_of(filed.charge) == topic) and not members.is_empty()
+    })
+    and groups.values().sum(members => members.sum(cents)) == charges.sum(cents)
+}

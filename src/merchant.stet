@@ -1,0 +1,33 @@
+// Merchants' names, which a statement spells in many ways.
+import unicode
+
+// Two names are one merchant's if they have the same key, which is just their letters, without
+// capitals. Spaces go with the digits and punctuation, so that "WAL MART" matches "Wal-Mart".
+pub fn key(name: Str) -> Text {
+  var letters = ""
+  for c in unicode.name_key(name).chars {
+    if is_spelling(c) { letters.push_char(c) }
+  }
+
+  letters
+}
+
+// Many scripts write their vowels as marks, so those count as letters do.
+fn is_spelling(c: Char) -> Bool {
+  unicode.is_letter(c)
+    or (unicode.mark_category(c) is not none and not unicode.is_default_ignorable(c))
+}
+
+// Chooses one name to stand for several spellings. If they differ, whatever follows the last letter
+// is probably a store's or an order's number, so it's left off.
+pub fn title(spellings: [Text]) -> Text {
+  if spellings.all(name => name == spellings[0]) { return spellings.first() else "" }
+  spellings.map(name => without_number(name)).min_by(name => (is_shouted(name), name.size)) else ""
+}
+
+fn without_number(name: Str) -> Text {
+  (words, _) = unicode.split_suffix_where(name, c => not is_spelling(c))
+  if words.is_empty() { name } else { words }
+}
+
+fn is_shouted(name: Str) -> Bool { unicode.upper(name) == name }

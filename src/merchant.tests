@@ -1,0 +1,26 @@
+test "capitals, digits, punctuation and spaces don't tell merchants apart" {
+  expect key(each("UBER *TRIP 8841", "Uber Trip", " uber-trip #12 ", "UBERTRIP")) == "ubertrip"
+  expect key("McDonald’s №٣") == key("MCDONALD'S")
+  expect key("CAFÉ 21") == key("Cafe\u{301}")
+}
+
+test "letters do, in any script" {
+  expect key("Uber Trip") != key("Uber Eats")
+  expect key("Café") != key("Cafe")
+  expect key("東京駅") != key("大阪駅")
+  expect key("किला") != key("कला")
+}
+
+test "names with no letters are one merchant" { expect key("76") == key("7-11") }
+
+test "a number after a name never changes its key" (name: Text, number: u32) {
+  expect key("{name} #{number}.") == key(name)
+}
+
+test "a title is the tidiest spelling" {
+  expect title(["Studio 54", "Studio 54"]) == "Studio 54"
+  expect title(["SHELL 5741", "SHELL #22"]) == "SHELL"
+  expect title(["UBER *TRIP 8841", "UBERTRIP", "Uber Trip 2"]) == "Uber Trip"
+  expect title(["7-Eleven 12", "7-Eleven 340"]) == "7-Eleven"
+  expect title(["7-11", "76"]) == "76"
+}
