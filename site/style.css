@@ -1,11 +1,32 @@
 @import "stet/look";
 
-/* The build works out the page's colors from this one. `stet doc PAGE-PARTS.look` has the other settings, and the classes. */
-@palette { color: #0f766e }
+/* A ledger's green, on warm paper. */
+@palette { color: #256650; gray: warm }
 
+:root {
+  --font-heading: "Iowan Old Style", "Palatino Linotype", Palatino, Charter, Georgia, serif;
+  --radius: 0.5rem;
+}
+
+/* Signing in */
 .sign-in { width: 100%; max-width: 24rem; margin-inline: auto }
 .signed-out { visibility: hidden }
 .sign-in-again { width: 26rem; border: 0; background: none; box-shadow: none }
 .sign-in-again[open] { display: grid; gap: 1rem }
 .sign-in-again > .row { order: -1 }
 .sign-in-again::backdrop { background: var(--background) }
+
+/* A screen that's one column of cards */
+main.reading { max-width: 50rem }
+
+/* A title, with the money that it's about at the end of its line */
+.titled { display: flex; align-items: baseline; justify-content: space-between; gap: 1rem }
+.titled hgroup { min-width: 0; overflow-wrap: anywhere }
+.total { font: 600 1.375rem var(--font-heading); font-variant-numeric: lining-nums tabular-nums; white-space: nowrap }
+
+/* Charges, ruled like a statement */
+.lines { margin: 0; padding: 0; list-style: none; border-top: 1px solid var(--border) }
+.lines > li { display: flex; align-items: center; gap: 0.75rem; padding-block: 0.5rem; border-bottom: 1px solid var(--border) }
+.day { flex: none; width: 6.5rem; color: var(--muted-foreground) }
+.merchant { flex: 1; min-width: 0; overflow-wrap: anywhere }
+.amount { font-variant-numeric: tabular-nums; white-space: nowrap }

@@ -2,8 +2,10 @@ import server/access_test { Customer }
 import server/scenarios { anonymous }
 import server/two_worlds
 import ./account { signed_in }
+import ./helpers { details }
 import ./main { play }
 import ./people { invited }
+import ./charges
 
 // This fails if a user can see or change what's another's, or use what's only for staff. It finds
 // each export by itself.
@@ -36,7 +38,12 @@ const only_for_admins = """
 // This is called for each of two users, on one server. If the test can't make an export work, it
 // prints a line to add here, and a release waits for that.
 fn set_up_users(name: Str) -> Customer {
-  (user, signed_out, admin) = (invited(name).0, invited("old-{name}").0, signed_in("admin"))
+  ((user, user_id), (signed_out, _)) = (invited(name), invited("old-{name}"))
+  admin = signed_in("admin")
+  for shop in ["bakery", "taxi", "hotel"] {
+    _ = admin.send(Server.charges.add(details(user_id, "{name}'s {shop}", 12.00)))
+  }
+
   expect signed_out.post("/_calls/sign_out", "").status() == 204
   ((clerk, _), (leaver, leaver_id)) =
     (invited("clerk-{name}", :bookkeeper), invited("left-{name}", :bookkeeper))
@@ -44,7 +51,7 @@ fn set_up_users(name: Str) -> Customer {
     people: [user],
     staff: [copy admin, copy clerk],  // They may see every user's data.
     staff_only: ["/_calls/people/*", "/_calls/charges/*"],
-    refused: [(signed_out, "/_calls/account/my_name"), (clerk, only_for_admins)],
+    refused: [(signed_out, "/_calls/account/me"), (clerk, only_for_admins)],
     leavers: [(leaver, admin.new_call(Server.people.set_disabled(leaver_id, true)))],
   }
 }

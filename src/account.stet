@@ -1,16 +1,21 @@
 // Signing in, and a user's own account.
 import server/backend { Password, Session, User }
+import ./access
 import ./roles { Role }
 import ./state { database, State }
 
 pub type UserName = state.UserName
 
-pub fn name_of(db: State, user_id: Str) -> Text { db.people.get(user_id)?.name else "" }
+pub data Me { id: Text, name: Text, is_bookkeeper: Bool, is_admin: Bool }
 
-export query my_name(user: User, db: State) -> Text { name_of(db, user.id) }
-
-export query is_staff(user: User) -> Bool { user.role >= Role.bookkeeper.rank() }
-export query is_admin(user: User) -> Bool { user.role >= Role.admin.rank() }
+export query me(user: User, db: State) -> Me {
+  Me {
+    id: user.id,
+    name: db.name_of(user.id),
+    is_bookkeeper: access.is_bookkeeper(user),
+    is_admin: user.role >= Role.admin.rank(),
+  }
+}
 
 export mutation sign_in(edit session: Session, email: Text, password: Password) by anyone {
   safe to repeat

@@ -14,15 +14,24 @@ pub type UserName = Text
 // Someone who has left can't sign in, and their name stays for the sake of their charges.
 pub data Person { name: UserName, has_left: Bool = false }
 
+// `open` finds the charges that someone still has to explain.
+pub data ChargeIndexes { open: store.Index<Text> }
+
+pub ChargeIndexes is store.Indexes<Text, Private<Charge>> {
+  fn add_keys(edit self, _id: Text, stored: Private<Charge>) { @open.add(stored.owner) }
+}
+
 pub type State {
   // By user id. Everyone may see these.
   pub people: store.Table<Text, Person> = store.Table(),
 
   // By id. A row's owner is the person who is asked about it.
-  pub charges: store.Table<Text, Private<Charge>> = store.Table(),
+  pub charges: store.Table<Text, Private<Charge>, store.InMemory, ChargeIndexes> = store.Table(),
 }
 
 pub State is store.Tables
+
+pub fn State.name_of(self, person_id: Str) -> Text { @people.get(person_id)?.name else "" }
 
 pub fn State.save(edit self, id: Str, charge: Charge) {
   @charges.put(id, Private(charge.asked_id, charge))
