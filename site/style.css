@@ -26,7 +26,10 @@ main.reading { max-width: 50rem }
 
 /* Charges, ruled like a statement */
 .lines { margin: 0; padding: 0; list-style: none; border-top: 1px solid var(--border) }
-.lines > li { display: flex; align-items: center; gap: 0.75rem; padding-block: 0.5rem; border-bottom: 1px solid var(--border) }
+.lines > li { border-bottom: 1px solid var(--border) }
+.lines > li > * { display: flex; align-items: center; gap: 0.75rem; padding-block: 0.5rem; font-weight: normal }
+.lines label { cursor: pointer }
+.left-out :is(.merchant, .amount) { color: var(--muted-foreground); text-decoration: line-through }
 .day { flex: none; width: 6.5rem; color: var(--muted-foreground) }
 .merchant { flex: 1; min-width: 0; overflow-wrap: anywhere }
 .amount { font-variant-numeric: tabular-nums; white-space: nowrap }

@@ -1,7 +1,8 @@
 // Who may see which charges. Queries and mutations get their rows from these functions.
+import calls
 import server/backend { User }
 import server/private_rows { Private }
-import ./charge { Charge, Filed }
+import ./charge { Charge, Filed, Version }
 import ./roles { Role }
 import ./state { State }
 
@@ -20,9 +21,32 @@ pub fn asked_of(db: State, user: User) -> List<Filed> {
   visible(db, user, db.charges.all_with_key(it => it.open, user.id).keys())
 }
 
+// Returns a charge if the user may see it, and it's still open and just as they were shown it.
+pub fn open_as_shown(db: State, user: User, shown: Version) -> Charge {
+  if find(db, user, shown.id) is some(charge)
+      and charge.revision == shown.revision
+      and charge.answer is none {
+    return charge
+  }
+
+  // A stranger is told the same as someone whose screen is behind, and so learns nothing.
+  fail calls.not_found(
+    "A charge has changed or moved on since you saw it, so nothing was saved. Please look again."
+  )
+}
+
+// The same, for something that even a bookkeeper may only do to their own questions.
+pub fn own_as_shown(db: State, user: User, shown: Version) -> Charge {
+  charge = open_as_shown(db, user, shown)
+  if charge.asked_id != user.id { fail calls.forbidden("That question is for someone else.") }
+  charge
+}
+
+pub fn find(db: State, user: User, id: Str) -> Charge? { look_inside(user, try db.charges.get(id)) }
+
 // Returns those of these charges that the user may see, oldest first.
 fn visible(db: State, user: User, ids: [Text]) -> List<Filed> {
   ids
-    .filter_map(id => some(Filed { id, charge: try look_inside(user, try db.charges.get(id)) }))
+    .filter_map(id => some(Filed { id, charge: try find(db, user, id) }))
     .sorted_by(filed => (filed.charge.details.date, filed.id[..]))
 }

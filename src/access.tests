@@ -2,10 +2,11 @@ import server/access_test { Customer }
 import server/scenarios { anonymous }
 import server/two_worlds
 import ./account { signed_in }
-import ./helpers { details }
+import ./helpers { details, shown_to }
 import ./main { play }
 import ./people { invited }
 import ./charges
+import ./questions
 
 // This fails if a user can see or change what's another's, or use what's only for staff. It finds
 // each export by itself.
@@ -44,9 +45,11 @@ fn set_up_users(name: Str) -> Customer {
     _ = admin.send(Server.charges.add(details(user_id, "{name}'s {shop}", 12.00)))
   }
 
+  _ = user.send(Server.questions.explain([shown_to(user)[0]], :business, "{name}'s lunch"))
   expect signed_out.post("/_calls/sign_out", "").status() == 204
   ((clerk, _), (leaver, leaver_id)) =
     (invited("clerk-{name}", :bookkeeper), invited("left-{name}", :bookkeeper))
+  _ = admin.send(Server.charges.add(details(leaver_id, "{name}'s train", 12.00)))
   Customer {
     people: [user],
     staff: [copy admin, copy clerk],  // They may see every user's data.

@@ -1,6 +1,7 @@
 // A card charge, and what can happen to one.
 import time
 import ../share/money { Amount }
+import ./answer { Answer }
 
 // A form shows the message that follows each `where`.
 pub type Merchant = Text
@@ -9,8 +10,12 @@ pub type Merchant = Text
 // What the bookkeeper copies from the statement.
 pub data Details { date: time.Date, merchant: Merchant, amount: Amount, cardholder_id: Text }
 
-// `asked_id` is whoever has to explain it, which at first is the cardholder.
-pub data Charge { details: Details, asked_id: Text }
+pub data Charge {
+  details: Details,
+  asked_id: Text,          // whoever has to explain it, which at first is the cardholder
+  answer: Answer? = none,  // A charge is open until it has one.
+  revision: Int = 1,       // This goes up with every change.
+}
 
 pub fn Charge.new(details: Details) -> Charge {
   Charge { details, asked_id: details.cardholder_id }
@@ -18,3 +23,8 @@ pub fn Charge.new(details: Details) -> Charge {
 
 // A charge, with the id that it's saved under.
 pub data Filed { id: Text, charge: Charge }
+
+// A charge as someone was shown it. The page sends this back in place of an id.
+pub data Version { id: Text, revision: Int }
+
+pub fn Filed.version(self) -> Version { Version { id: @id, revision: @charge.revision } }

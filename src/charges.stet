@@ -8,7 +8,7 @@ import ./state { State }
 export mutation add(_: Staff, edit db: State, edit tx: Tx, details: Details) -> Text {
   check_details(db, details, tx.now)
   id = tx.new_id()
-  db.save(id, Charge(details))
+  db.add(id, Charge(details))
   id
 }
 

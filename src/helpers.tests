@@ -2,9 +2,10 @@
 import time
 import server/scenarios { TestClient }
 import ../share/money { Amount }
-import ./charge { Details, Merchant }
+import ./charge { Details, Merchant, Version }
 import ./charges
 import ./people { invited }
+import ./questions
 
 pub fn day(text: Str) -> time.Date { time.Date.parse(text) else panic("that isn't a date") }
 
@@ -45,4 +46,23 @@ pub fn Office.charge(
   date: Str = "2027-02-10",
 ) -> Text {
   @kim.send(Server.charges.add(details(cardholder_id, merchant, amount, date: date)))
+}
+
+pub fn Office.taxis_for_ann(self, amounts: [Amount]) {
+  for amount in amounts { _ = @charge(@ann_id, "Taxi", amount) }
+}
+
+// Every charge that this person is being asked about, as their screen would show it now.
+pub fn shown_to(person: TestClient) -> List<Version> {
+  person.send(Server.questions.mine()).flat_map(it => it.lines.map(line => copy line.version))
+}
+
+// The total of each of this person's questions.
+pub fn totals(person: TestClient) -> List<Text> {
+  person.send(Server.questions.mine()).map(it => "{it.total}")
+}
+
+// Has someone explain all that they're being asked, and returns the answer's id.
+pub fn explain_all(person: TestClient, text: Str = "Client visit") -> Text {
+  person.send(Server.questions.explain(shown_to(person), :business, text))
 }

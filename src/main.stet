@@ -18,7 +18,7 @@ import ./routes
 import ./state { database }
 
 // Nothing else can look inside a saved charge.
-claim never uses private_rows.read_as except [access.look_inside]
+claim never uses private_rows.read_as except [access.look_inside, state.inside]
 
 fn main() {
   system.private_file_modes()  // so that this machine's other users can't read what it saves

@@ -1,9 +1,37 @@
 // The questions that someone is being asked, and what they can do about them.
-import server/backend { User }
+import calls
+import unicode
+import server/backend { Tx, User }
 import ./access
+import ./answer { Answer, Kind, Words }
+import ./charge { Charge, Version }
 import ./shown { Question }
 import ./state { State }
 
 export query mine(user: User, db: State) -> List<Question> {
   shown.questions(db, access.asked_of(db, user))
+}
+
+// This takes the charges that were ticked, and not their question, which may have grown since.
+// Returns the answer's id.
+export mutation explain(
+  user: User,
+  edit db: State,
+  edit tx: Tx,
+  ticked: List<Version>,
+  kind: Kind,
+  text: Words,
+) -> Text {
+  if ticked.is_empty() { fail calls.invalid("Tick at least one charge.") }
+  if kind is :business and unicode.trim(text).is_empty() {
+    fail calls.invalid("Say what it was for.", field: "text")
+  }
+
+  answer = Answer { id: tx.new_id(), kind, text, at: tx.now }
+  for version in ticked {
+    charge = access.own_as_shown(db, user, version)
+    db.revise(version.id, Charge { ..charge, answer })
+  }
+
+  answer.id
 }

@@ -1,12 +1,12 @@
 // Charges and questions as the page is given them.
 import time
 import ../share/money { Money }
-import ./charge { Filed }
+import ./charge { Filed, Version }
 import ./grouping { Group }
 import ./merchant
 import ./state { State }
 
-pub data Line { key id: Text, date: time.Date, merchant: Text, amount: Money }
+pub data Line { version: Version, date: time.Date, merchant: Text, amount: Money }
 
 pub data Question {
   key id: Text,
@@ -35,7 +35,12 @@ fn Question.new(db: State, group: Group) -> Question {
 
 fn Line.new(filed: Filed) -> Line {
   details = filed.charge.details
-  Line { id: filed.id, date: details.date, merchant: details.merchant, amount: details.amount }
+  Line {
+    version: filed.version(),
+    date: details.date,
+    merchant: details.merchant,
+    amount: details.amount,
+  }
 }
 
 fn title_of(charges: [Filed]) -> Text {

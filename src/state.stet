@@ -6,6 +6,7 @@ import server/saved_state
 import server/store
 import ./charge { Charge }
 import ./roles { Role }
+import ./rules
 
 // A form shows the message that follows each `where`.
 pub type UserName = Text
@@ -18,7 +19,9 @@ pub data Person { name: UserName, has_left: Bool = false }
 pub data ChargeIndexes { open: store.Index<Text> }
 
 pub ChargeIndexes is store.Indexes<Text, Private<Charge>> {
-  fn add_keys(edit self, _id: Text, stored: Private<Charge>) { @open.add(stored.owner) }
+  fn add_keys(edit self, _id: Text, stored: Private<Charge>) {
+    if stored.read_for_index(@open).answer is none { @open.add(stored.owner) }
+  }
 }
 
 pub type State {
@@ -33,8 +36,13 @@ pub State is store.Tables
 
 pub fn State.name_of(self, person_id: Str) -> Text { @people.get(person_id)?.name else "" }
 
-pub fn State.save(edit self, id: Str, charge: Charge) {
-  @charges.put(id, Private(charge.asked_id, charge))
+pub fn State.add(edit self, id: Str, charge: Charge) {
+  @charges.insert(id, Private(charge.asked_id, charge))
+}
+
+// Saves a change to a charge, as its next revision.
+pub fn State.revise(edit self, id: Str, charge: Charge) {
+  @charges.put(id, Private(charge.asked_id, Charge { ..charge, revision: charge.revision + 1 }))
 }
 
 pub const database = saved_state.Database<State>.new()
@@ -68,5 +76,33 @@ pub State is saved_state.Stored {
     kept_entry =
       tx.keeps_rule("only a bookkeeper can add or delete a charge", is_bookkeeper or none_entered)
     proved require kept_entry
+
+    right_writer = after.all_edits(before, (was, now) => {
+      rules.is_explained_by_who_was_asked(was, now, tx.user_id)
+    })
+
+    kept_writer = tx.keeps_rule("only the person who is asked can explain a charge", right_writer)
+    proved require kept_writer
+
+    answers_stand = after.all_edits(before, rules.keeps_what_was_explained)
+    kept_answers = tx.keeps_rule("an answer and what it explains don't change", answers_stand)
+    proved require kept_answers
+
+    revised = after.all_edits(before, rules.is_new_revision)
+    kept_revisions = tx.keeps_rule("every change to a charge makes a new revision", revised)
+    proved require kept_revisions
   }
+}
+
+// Tests each charge that was there before a change and is still there after it.
+fn State.all_edits(self, before: State, rule: fn(Charge, Charge) -> Bool) -> Bool {
+  @charges.all_changes(before.charges, (_, old_row, new_row) => {
+    (some(was), some(now)) = (old_row, new_row) else return true
+    rule(inside(was), inside(now))
+  })
+}
+
+// The rules have to see every charge. No other module can call this.
+fn inside(stored: Private<Charge>) -> Charge {
+  stored.read(private_rows.read_as(stored.owner)) else panic("that's its owner")
 }

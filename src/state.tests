@@ -1,13 +1,14 @@
 // These tests break each rule on purpose. The mutations never do, so nothing else would notice if a
 // rule were weakened or removed.
+import ./answer { Answer }
 import ./helpers { details }
 
-// Returns whether the rules let `user_id` make this edit. Kim is the bookkeeper, and Ann is being
-// asked about charge "1".
-fn is_allowed(user_id: Str, make_edit: fn(edit State)) -> Bool {
+// Returns whether the rules let `user_id` make this edit. Kim is the bookkeeper, and charge "1" is
+// `first`.
+fn is_allowed(user_id: Str, first: Charge = taxi(), make_edit: fn(edit State)) -> Bool {
   var before = State {}
   for id in ["ann", "bo", "kim"] { before.people.insert(id, Person { name: "Someone" }) }
-  before.save("1", taxi())
+  before.add("1", first)
   role = if user_id == "kim" { Role.bookkeeper } else { Role.colleague }
   var after = copy before, tx = saved_state.fake_tx(user_id, Moment.epoch(), role.rank())
   make_edit(edit after)
@@ -17,14 +18,38 @@ fn is_allowed(user_id: Str, make_edit: fn(edit State)) -> Bool {
 
 fn taxi() -> Charge { Charge(details("ann", "Taxi", 12.00)) }
 
+fn explained(text: Str = "Airport") -> Charge {
+  Charge { ..taxi(), answer: Answer { id: "a", kind: :business, text, at: Moment.epoch() } }
+}
+
+fn may_turn(user_id: Str, was: Charge, now: Charge) -> Bool {
+  is_allowed(user_id, first: was, db => db.revise("1", now))
+}
+
 test "only a bookkeeper can change someone else" {
   expect is_allowed(each("ann", "kim"), db => db.people.put("ann", Person { name: "Ann" }))
   expect not is_allowed("bo", db => db.people.put("ann", Person { name: "Ann" }))
 }
 
 test "only a bookkeeper can add or delete a charge" {
-  expect is_allowed("kim", db => db.save("2", taxi()))
+  expect is_allowed("kim", db => db.add("2", taxi()))
   expect is_allowed("kim", db => db.charges.remove("1"))
-  expect not is_allowed("ann", db => db.save("2", taxi()))
+  expect not is_allowed("ann", db => db.add("2", taxi()))
   expect not is_allowed("ann", db => db.charges.remove("1"))
+}
+
+test "only the person who is asked can explain a charge" {
+  expect may_turn("ann", taxi(), explained())
+  expect not may_turn(each("bo", "kim"), taxi(), explained())
+}
+
+test "an answer and what it explains don't change" {
+  dearer = Charge { ..explained(), details: details("ann", "Taxi", 99.00) }
+  expect not may_turn("kim", explained(), dearer)
+  expect not may_turn("kim", explained(), Charge { ..explained(), asked_id: "bo" })
+  expect not may_turn(each("ann", "kim"), explained(), explained(text: "Station"))
+}
+
+test "every change to a charge makes a new revision" {
+  expect not is_allowed("ann", db => db.charges.put("1", Private("ann", explained())))
 }

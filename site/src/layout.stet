@@ -1,4 +1,5 @@
 // What the screens share.
+import widgets/toasts
 import ./sign_in { SignInAgain }
 
 // Goes around every screen.
@@ -7,7 +8,10 @@ pub view Layout(children: view()) {
   if Server.session_ended { <SignInAgain/> }
 
   // An invisible screen keeps its typing and its scroll position.
-  <div class.signed-out={Server.session_ended}>children()</div>
+  <div class.signed-out={Server.session_ended}>
+    children()
+    <toasts.ToastList/>
+  </div>
 
   // The last title wins, and the screen's may be private.
   if Server.session_ended { <title>"Sign in again"</title> }

@@ -1,12 +1,30 @@
 // One question, as the person who is asked sees it.
+import calls
 import locale
-import ../../src/shown { Question }
+import widgets/toasts
+import ../../src/answer { Kind, Words }
+import ../../src/charge { Version }
+import ../../src/questions
+import ../../src/shown { Line, Question }
 import ./figures { charge_count, dollars }
+import ./kinds
 
 pub view QuestionCard(question: Question, ...article) {
+  // A charge that's added or corrected while this card is open isn't in either list. So it shows up
+  // marked and unticked, and an answer that's half written can't come to cover it unnoticed.
+  var noticed = question.lines.map(line => line.version)
+  var ticked = question.lines.map(line => line.version)
+
+  live chosen = question.lines.filter(line => @ticked.has(line.version))
   live card = if question.is_own_card { "your card" } else { "{question.cardholder}'s card" }
 
-  <article class="card stack question" ...>
+  fn set_ticked(version: Version, is_ticked: Bool) {
+    @ticked.retain(other => other != version)
+    if is_ticked { @ticked.push(version) }
+    if not @noticed.has(version) { @noticed.push(version) }
+  }
+
+  <article class="card stack question" aria-label={question.title} ...>
     <header class="titled">
       <hgroup>
         <h2>{question.title}</h2>
@@ -15,13 +33,79 @@ pub view QuestionCard(question: Question, ...article) {
       <strong class="total">{dollars(question.total)}</strong>
     </header>
     <ul class="lines">
-      for line in question.lines {
-        <li>
-          <span class="day">{locale.date(line.date)}</span>
-          <span class="merchant">{line.merchant}</span>
-          <span class="amount">{dollars(line.amount)}</span>
-        </li>
+      for line in question.lines key line.version.id {
+        <TickedLine
+          line={line}
+          is_ticked={@ticked.has(line.version)}
+          is_new={not @noticed.has(line.version)}
+          on.tick={set_ticked(line.version, value)}
+        />
       }
     </ul>
+    <AnswerForm question={question} chosen={@chosen} on.done={@ticked = copy @noticed}/>
   </article>
+}
+
+view TickedLine(line: Line, is_ticked: Bool, is_new: Bool, on.tick: Bool) {
+  <li class.left-out={not is_ticked and not is_new}>
+    <label>
+      <input
+        type="checkbox"
+        aria-label="{line.merchant}, {locale.date(line.date)}, {dollars(line.amount)}"
+        checked={is_ticked}
+        on.change={on.tick(checked)}
+      />
+      <span class="day">{locale.date(line.date)}</span>
+      <span class="merchant">{line.merchant}</span>
+      if is_new { <span class="badge warning">"New or changed"</span> }
+      <span class="amount">{dollars(line.amount)}</span>
+    </label>
+  </li>
+}
+
+view AnswerForm(question: Question, chosen: List<Line>, on.done) {
+  var kind = Kind.business
+  var text = ""
+
+  live left_out = question.lines.size - chosen.size
+
+  fn explain() {
+    words = Words.of(@text) else fail calls.invalid("Keep it to 1,000 characters.")
+    count = chosen.size
+    _ = await Server.questions.explain(chosen.map(line => line.version), @kind, words)
+    toasts.show("Thanks! That's {charge_count(count)} explained.", kind: :success)
+  }
+
+  <form
+    key={question.id}
+    on.submit={
+      await explain()
+      (@kind, @text) = (:business, "")
+      on.done()
+    }
+  >
+    <div class="segmented" role="group" aria-label="Kind of charge">
+      for option in Kind.all key option {
+        <button type="button" aria-pressed={@kind == option} on.click={@kind = option}>
+          {kinds.choice(option)}
+        </button>
+      }
+    </div>
+    <label>
+      {kinds.prompt(@kind)}
+      <textarea name="text" rows="2" maxlength="1000" value={edit @text}></textarea>
+    </label>
+    <footer>
+      <button class="primary" disabled={chosen.is_empty()}>
+        if chosen.is_empty() {
+          "Tick a charge to explain"
+        } else {
+          "Explain {charge_count(chosen.size)} · {dollars(chosen.sum(line => line.amount))}"
+        }
+      </button>
+      if @left_out > 0 {
+        <small class="muted">"{@left_out} left out will stay open"</small>
+      }
+    </footer>
+  </form>
 }

@@ -1,0 +1,20 @@
+// How a saved charge may change. `State.rules` holds every edit to these. They're written apart
+// from the code that makes the edits, so that one slip can't change both.
+import ./charge { Charge }
+
+// A screen that's out of date is recognized by its revisions.
+pub fn is_new_revision(was: Charge, now: Charge) -> Bool {
+  now == was or now.revision > was.revision
+}
+
+pub fn is_explained_by_who_was_asked(was: Charge, now: Charge, user_id: Str) -> Bool {
+  was.answer is not none or now.answer is none or was.asked_id == user_id
+}
+
+// An answer is given for a charge as it stands, and then neither of them changes.
+pub fn keeps_what_was_explained(was: Charge, now: Charge) -> Bool {
+  answer = now.answer else return true
+  now.details == was.details
+    and now.asked_id == was.asked_id
+    and (was.answer is none or was.answer == answer)
+}
