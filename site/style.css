@@ -33,3 +33,9 @@ main.reading { max-width: 50rem }
 .day { flex: none; width: 6.5rem; color: var(--muted-foreground) }
 .merchant { flex: 1; min-width: 0; overflow-wrap: anywhere }
 .amount { font-variant-numeric: tabular-nums; white-space: nowrap }
+
+/* Why a question changed hands */
+.remarks { display: grid; gap: 0.5rem; margin: 0; padding: 0.75rem 1rem; list-style: none; background: var(--muted); border-radius: var(--radius) }
+.remarks p { display: flex; flex-wrap: wrap; gap: 0 0.5rem; margin: 0; font-weight: 500 }
+.remarks time { color: var(--muted-foreground); font-weight: normal }
+.remarks q { white-space: pre-wrap; overflow-wrap: anywhere }

@@ -12,7 +12,11 @@ import ./questions
 // each export by itself.
 test "each route keeps users apart" with scenarios {
   set_time_limit(5m)
-  access_test.run(play, set_up_users, [:shared("/_calls/reset/*")])
+  access_test.run(play, set_up_users, [
+    :shared("/_calls/reset/*"),
+    :shared_reply("/_calls/directory/everyone"),
+    :shared_input("/_calls/questions/pass_on", "to_id"),
+  ])
 }
 
 // The test above lets a `:shared` route send anything. This one plays a scene twice, changing only
@@ -40,15 +44,16 @@ const only_for_admins = """
 // prints a line to add here, and a release waits for that.
 fn set_up_users(name: Str) -> Customer {
   ((user, user_id), (signed_out, _)) = (invited(name), invited("old-{name}"))
+  ((clerk, clerk_id), (leaver, leaver_id)) =
+    (invited("clerk-{name}", :bookkeeper), invited("left-{name}", :bookkeeper))
   admin = signed_in("admin")
-  for shop in ["bakery", "taxi", "hotel"] {
+  for shop in ["bakery", "taxi", "hotel", "garage"] {
     _ = admin.send(Server.charges.add(details(user_id, "{name}'s {shop}", 12.00)))
   }
 
   _ = user.send(Server.questions.explain([shown_to(user)[0]], :business, "{name}'s lunch"))
+  user.send(Server.questions.pass_on([shown_to(user)[0]], clerk_id, "{name}'s note"))
   expect signed_out.post("/_calls/sign_out", "").status() == 204
-  ((clerk, _), (leaver, leaver_id)) =
-    (invited("clerk-{name}", :bookkeeper), invited("left-{name}", :bookkeeper))
   _ = admin.send(Server.charges.add(details(leaver_id, "{name}'s train", 12.00)))
   Customer {
     people: [user],

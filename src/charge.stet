@@ -1,7 +1,7 @@
 // A card charge, and what can happen to one.
 import time
 import ../share/money { Amount }
-import ./answer { Answer }
+import ./answer { Answer, Words }
 
 // A form shows the message that follows each `where`.
 pub type Merchant = Text
@@ -10,15 +10,35 @@ pub type Merchant = Text
 // What the bookkeeper copies from the statement.
 pub data Details { date: time.Date, merchant: Merchant, amount: Amount, cardholder_id: Text }
 
+// A charge is `passed` by the person who was asked, and `moved` by a bookkeeper.
+pub type Reason = passed | moved
+
+// Why a charge changed hands.
+pub data Note { author_id: Text, reason: Reason, text: Words, at: Moment }
+
 pub data Charge {
   details: Details,
-  asked_id: Text,          // whoever has to explain it, which at first is the cardholder
+  asked_id: Text,  // whoever has to explain it, which at first is the cardholder
+  passed_by: List<Text> = [],
+  notes: List<Note> = [],
   answer: Answer? = none,  // A charge is open until it has one.
   revision: Int = 1,       // This goes up with every change.
 }
 
 pub fn Charge.new(details: Details) -> Charge {
   Charge { details, asked_id: details.cardholder_id }
+}
+
+// Returns none if that would give it back to someone who has passed it on.
+pub fn Charge.handed_to(self, to_id: Text, by_id: Text, text: Words, at: Moment) -> Charge? {
+  claim (result is none) == (to_id == @asked_id or @passed_by.has(to_id))
+
+  if to_id == @asked_id or @passed_by.has(to_id) { return none }
+  var next = Charge { ..self, asked_id: to_id }
+  reason = if by_id == @asked_id { Reason.passed } else { Reason.moved }
+  if reason is :passed { next.passed_by.push(by_id) }
+  next.notes.push(Note { author_id: by_id, reason, text, at })
+  next
 }
 
 // A charge, with the id that it's saved under.

@@ -66,3 +66,7 @@ pub fn totals(person: TestClient) -> List<Text> {
 pub fn explain_all(person: TestClient, text: Str = "Client visit") -> Text {
   person.send(Server.questions.explain(shown_to(person), :business, text))
 }
+
+pub fn pass_all(person: TestClient, to_id: Str) {
+  person.send(Server.questions.pass_on(shown_to(person), to_id, ""))
+}

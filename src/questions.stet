@@ -35,3 +35,36 @@ export mutation explain(
 
   answer.id
 }
+
+// A bookkeeper may do this to anyone's question.
+export mutation pass_on(
+  user: User,
+  edit db: State,
+  edit tx: Tx,
+  ticked: List<Version>,
+  to_id: Text,
+  note: Words,
+) {
+  if ticked.is_empty() { fail calls.invalid("Tick at least one charge.") }
+  receiver = db.people.get(to_id) else fail calls.invalid("Choose someone to ask.", field: "to_id")
+  if receiver.has_left {
+    fail calls.invalid("{receiver.name} has left.", field: "to_id")
+  }
+
+  for version in ticked {
+    charge = access.open_as_shown(db, user, version)
+    passed = charge.handed_to(to_id, tx.user_id, note, tx.now)
+      else fail cannot_receive(receiver.name, has_it: charge.asked_id == to_id)
+    db.revise(version.id, passed)
+  }
+}
+
+fn cannot_receive(name: Str, has_it: Bool) -> calls.CallError {
+  message = if has_it {
+    "{name} already has this."
+  } else {
+    "{name} has already passed one of these on, so it can't go back to them."
+  }
+
+  calls.invalid(message, field: "to_id")
+}

@@ -18,3 +18,15 @@ pub fn keeps_what_was_explained(was: Charge, now: Charge) -> Bool {
     and now.asked_id == was.asked_id
     and (was.answer is none or was.answer == answer)
 }
+
+pub fn is_moved_by_who_may(was: Charge, now: Charge, user_id: Str, is_bookkeeper: Bool) -> Bool {
+  now.asked_id == was.asked_id or was.asked_id == user_id or is_bookkeeper
+}
+
+// Whoever passes a charge on is remembered for good, and it's never asked of any of them.
+pub fn never_returns(was: Charge, now: Charge, user_id: Str) -> Bool {
+  is_passed = was.asked_id == user_id and now.asked_id != user_id
+  (not is_passed or now.passed_by.has(user_id))
+    and was.passed_by.all(id => now.passed_by.has(id))
+    and (now.asked_id == was.asked_id or not now.passed_by.has(now.asked_id))
+}

@@ -1,20 +1,31 @@
 // Charges and questions as the page is given them.
 import time
 import ../share/money { Money }
-import ./charge { Filed, Version }
+import ./charge { Filed, Note, Reason, Version }
 import ./grouping { Group }
 import ./merchant
 import ./state { State }
 
-pub data Line { version: Version, date: time.Date, merchant: Text, amount: Money }
+pub data Line {
+  version: Version,
+  date: time.Date,
+  merchant: Text,
+  amount: Money,
+  passed_by: List<Text>,
+}
+
+// A note on `charge_count` of a question's charges.
+pub data Remark { author: Text, reason: Reason, text: Text, at: Moment, charge_count: Int }
 
 pub data Question {
   key id: Text,
   title: Text,
+  asked_id: Text,
   cardholder: Text,
   is_own_card: Bool,
   lines: List<Line>,
   total: Money,
+  remarks: List<Remark>,
 }
 
 pub fn questions(db: State, open: [Filed]) -> List<Question> {
@@ -26,10 +37,12 @@ fn Question.new(db: State, group: Group) -> Question {
   Question {
     id: "{asked_id}/{cardholder_id}/{merchant_key}",
     title: title_of(group.charges),
+    asked_id,
     cardholder: db.name_of(cardholder_id),
     is_own_card: asked_id == cardholder_id,
     lines: group.charges.map(filed => Line(filed)),
     total: group.total,
+    remarks: remarks(db, group.charges),
   }
 }
 
@@ -40,7 +53,26 @@ fn Line.new(filed: Filed) -> Line {
     date: details.date,
     merchant: details.merchant,
     amount: details.amount,
+    passed_by: filed.charge.passed_by,
   }
+}
+
+// Charges that changed hands together have the same note, which is shown once.
+fn remarks(db: State, charges: [Filed]) -> List<Remark> {
+  var counts = Map<Note, Int>()
+  for filed in charges {
+    for note in filed.charge.notes { counts.get_or_insert(note, 0) += 1 }
+  }
+
+  counts
+    .map((note, charge_count) => Remark {
+      author: db.name_of(note.author_id),
+      reason: note.reason,
+      text: note.text,
+      at: note.at,
+      charge_count,
+    })
+    .sorted_by(remark => remark.at)
 }
 
 fn title_of(charges: [Filed]) -> Text {

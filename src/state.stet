@@ -88,6 +88,17 @@ pub State is saved_state.Stored {
     kept_answers = tx.keeps_rule("an answer and what it explains don't change", answers_stand)
     proved require kept_answers
 
+    right_mover = after.all_edits(before, (was, now) => {
+      rules.is_moved_by_who_may(was, now, tx.user_id, is_bookkeeper)
+    })
+
+    kept_mover = tx.keeps_rule("only a bookkeeper can move someone else's charge", right_mover)
+    proved require kept_mover
+
+    no_return = after.all_edits(before, (was, now) => rules.never_returns(was, now, tx.user_id))
+    kept_no_return = tx.keeps_rule("a charge never returns to someone who passed it on", no_return)
+    proved require kept_no_return
+
     revised = after.all_edits(before, rules.is_new_revision)
     kept_revisions = tx.keeps_rule("every change to a charge makes a new revision", revised)
     proved require kept_revisions

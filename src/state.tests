@@ -53,3 +53,19 @@ test "an answer and what it explains don't change" {
 test "every change to a charge makes a new revision" {
   expect not is_allowed("ann", db => db.charges.put("1", Private("ann", explained())))
 }
+
+fn with_bo() -> Charge { Charge { ..taxi(), asked_id: "bo", passed_by: ["ann"] } }
+
+test "only a bookkeeper can move someone else's charge" {
+  expect may_turn(each("ann", "kim"), taxi(), with_bo())
+  expect not may_turn("bo", taxi(), with_bo())
+}
+
+test "a charge never returns to someone who passed it on" {
+  unrecorded = Charge { ..with_bo(), passed_by: [] }
+  expect not may_turn("ann", taxi(), unrecorded)
+  expect not may_turn(each("bo", "kim"), with_bo(), unrecorded)
+
+  returned = Charge { ..taxi(), passed_by: ["ann", "bo"] }
+  expect not may_turn(each("bo", "kim"), with_bo(), returned)
+}

@@ -8,12 +8,15 @@ import ../../src/questions
 import ../../src/shown { Line, Question }
 import ./figures { charge_count, dollars }
 import ./kinds
+import ./pass_dialog { PassDialog }
+import ./remarks { Remarks }
 
 pub view QuestionCard(question: Question, ...article) {
   // A charge that's added or corrected while this card is open isn't in either list. So it shows up
   // marked and unticked, and an answer that's half written can't come to cover it unnoticed.
   var noticed = question.lines.map(line => line.version)
   var ticked = question.lines.map(line => line.version)
+  var is_passing = false
 
   live chosen = question.lines.filter(line => @ticked.has(line.version))
   live card = if question.is_own_card { "your card" } else { "{question.cardholder}'s card" }
@@ -24,6 +27,12 @@ pub view QuestionCard(question: Question, ...article) {
     if not @noticed.has(version) { @noticed.push(version) }
   }
 
+  // What was left out is now the whole question.
+  fn start_over() {
+    @ticked = copy @noticed
+    @is_passing = false
+  }
+
   <article class="card stack question" aria-label={question.title} ...>
     <header class="titled">
       <hgroup>
@@ -32,6 +41,7 @@ pub view QuestionCard(question: Question, ...article) {
       </hgroup>
       <strong class="total">{dollars(question.total)}</strong>
     </header>
+    <Remarks question={question}/>
     <ul class="lines">
       for line in question.lines key line.version.id {
         <TickedLine
@@ -42,7 +52,21 @@ pub view QuestionCard(question: Question, ...article) {
         />
       }
     </ul>
-    <AnswerForm question={question} chosen={@chosen} on.done={@ticked = copy @noticed}/>
+    <AnswerForm
+      question={question}
+      chosen={@chosen}
+      on.done={start_over()}
+      on.pass={@is_passing = true}
+    />
+    if @is_passing {
+      <PassDialog
+        title={question.title}
+        lines={@chosen}
+        asked_id={question.asked_id}
+        on.close={@is_passing = false}
+        on.done={start_over()}
+      />
+    }
   </article>
 }
 
@@ -63,7 +87,7 @@ view TickedLine(line: Line, is_ticked: Bool, is_new: Bool, on.tick: Bool) {
   </li>
 }
 
-view AnswerForm(question: Question, chosen: List<Line>, on.done) {
+view AnswerForm(question: Question, chosen: List<Line>, on.done, on.pass) {
   var kind = Kind.business
   var text = ""
 
@@ -102,6 +126,9 @@ view AnswerForm(question: Question, chosen: List<Line>, on.done) {
         } else {
           "Explain {charge_count(chosen.size)} · {dollars(chosen.sum(line => line.amount))}"
         }
+      </button>
+      <button type="button" disabled={chosen.is_empty()} on.click={on.pass()}>
+        "Pass to someone else"
       </button>
       if @left_out > 0 {
         <small class="muted">"{@left_out} left out will stay open"</small>
