@@ -39,3 +39,10 @@ main.reading { max-width: 50rem }
 .remarks p { display: flex; flex-wrap: wrap; gap: 0 0.5rem; margin: 0; font-weight: 500 }
 .remarks time { color: var(--muted-foreground); font-weight: normal }
 .remarks q { white-space: pre-wrap; overflow-wrap: anywhere }
+
+/* A new charge's fields are in one row, like a line of the statement. */
+@media (width >= 52rem) {
+  form.entry { display: grid; grid-template-columns: 1.2fr 10.5rem 2fr 8rem auto; align-items: start; max-width: none }
+  form.entry > button { margin-top: 1.65rem }
+  form.entry > .form-error { grid-column: 1 / -1 }
+}

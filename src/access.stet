@@ -1,5 +1,6 @@
 // Who may see which charges. Queries and mutations get their rows from these functions.
 import calls
+import time
 import server/backend { User }
 import server/private_rows { Private }
 import ./charge { Charge, Filed, Version }
@@ -18,7 +19,16 @@ pub fn is_bookkeeper(user: User) -> Bool { user.role >= Role.bookkeeper.rank() }
 
 // The open charges that the user is being asked about, oldest first.
 pub fn asked_of(db: State, user: User) -> List<Filed> {
-  visible(db, user, db.charges.all_with_key(it => it.open, user.id).keys())
+  oldest_first(visible(db, user, db.charges.all_with_key(it => it.open, user.id).keys()))
+}
+
+// The last charges to be added, newest first.
+pub fn latest(db: State, user: User, count: Size) -> List<Filed> {
+  visible(db, user, db.charges.all().reversed().limit(count).keys())
+}
+
+pub fn on_day(db: State, user: User, cardholder_id: Text, date: time.Date) -> List<Filed> {
+  visible(db, user, db.charges.all_with_key(it => it.day, (cardholder_id, date)).keys())
 }
 
 // Returns a charge if the user may see it, and it's still open and just as they were shown it.
@@ -44,9 +54,11 @@ pub fn own_as_shown(db: State, user: User, shown: Version) -> Charge {
 
 pub fn find(db: State, user: User, id: Str) -> Charge? { look_inside(user, try db.charges.get(id)) }
 
-// Returns those of these charges that the user may see, oldest first.
+// Returns those of these charges that the user may see.
 fn visible(db: State, user: User, ids: [Text]) -> List<Filed> {
-  ids
-    .filter_map(id => some(Filed { id, charge: try find(db, user, id) }))
-    .sorted_by(filed => (filed.charge.details.date, filed.id[..]))
+  ids.filter_map(id => some(Filed { id, charge: try find(db, user, id) }))
+}
+
+fn oldest_first(charges: [Filed]) -> List<Filed> {
+  charges.sorted_by(filed => (filed.charge.details.date, filed.id[..]))
 }

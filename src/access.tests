@@ -2,10 +2,10 @@ import server/access_test { Customer }
 import server/scenarios { anonymous }
 import server/two_worlds
 import ./account { signed_in }
+import ./charges
 import ./helpers { details, shown_to }
 import ./main { play }
 import ./people { invited }
-import ./charges
 import ./questions
 
 // This fails if a user can see or change what's another's, or use what's only for staff. It finds
@@ -58,7 +58,7 @@ fn set_up_users(name: Str) -> Customer {
   Customer {
     people: [user],
     staff: [copy admin, copy clerk],  // They may see every user's data.
-    staff_only: ["/_calls/people/*", "/_calls/charges/*"],
+    staff_only: ["/_calls/people/*", "/_calls/charges/*", "/_calls/ledger/*"],
     refused: [(signed_out, "/_calls/account/me"), (clerk, only_for_admins)],
     leavers: [(leaver, admin.new_call(Server.people.set_disabled(leaver_id, true)))],
   }

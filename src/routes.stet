@@ -5,6 +5,7 @@ import ./account
 import ./account_mail
 import ./charges
 import ./directory
+import ./ledger
 import ./people
 import ./questions
 import ./reset
@@ -22,6 +23,7 @@ pub fn add(edit router: backend.Router) {
   account.add_routes(edit router)
   charges.add_routes(edit router)
   directory.add_routes(edit router)
+  ledger.add_routes(edit router)
   people.add_routes(edit router)
   questions.add_routes(edit router)
   reset.add_routes(edit router)

@@ -1,5 +1,6 @@
 // What the server saves, and the rules that it follows. Rows are held in memory, and each change is
 // synced to a log on disk before the reply is sent.
+import time
 import server/members
 import server/private_rows { Private }
 import server/saved_state
@@ -15,12 +16,16 @@ pub type UserName = Text
 // Someone who has left can't sign in, and their name stays for the sake of their charges.
 pub data Person { name: UserName, has_left: Bool = false }
 
-// `open` finds the charges that someone still has to explain.
-pub data ChargeIndexes { open: store.Index<Text> }
+pub data ChargeIndexes {
+  open: store.Index<Text>,              // by whoever still has to explain it
+  day: store.Index<(Text, time.Date)>,  // by cardholder and date
+}
 
 pub ChargeIndexes is store.Indexes<Text, Private<Charge>> {
   fn add_keys(edit self, _id: Text, stored: Private<Charge>) {
-    if stored.read_for_index(@open).answer is none { @open.add(stored.owner) }
+    charge = copy stored.read_for_index(@open)
+    @day.add((charge.details.cardholder_id, charge.details.date))
+    if charge.answer is none { @open.add(charge.asked_id) }
   }
 }
 

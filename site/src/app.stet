@@ -3,6 +3,7 @@ import calls { CallError }
 import site
 import ./layout { Layout }
 import ./account_screen
+import ./add_screen
 import ./people_screen
 import ./questions_screen
 import ./reset_screens

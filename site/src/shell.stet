@@ -1,6 +1,7 @@
 // The frame round every screen that needs an account.
 import avatar { Avatar }
 import icons { Icon }
+import router
 import widgets/menus
 import ../../src/account
 import ./layout { Layout }
@@ -13,6 +14,14 @@ pub view Shell(children: view()) in Layout {
   <div class="shell">
     <header>
       <a class="brand" href="/"><Icon name={icons.receipt_text}/>"A Few Questions"</a>
+      if @me.is_bookkeeper {
+        <nav>
+          <NavLink href="/add" page="add"><Icon name={icons.plus}/>"Add charges"</NavLink>
+          <NavLink href="/" page="">
+            <Icon name={icons.message_circle_question_mark}/>"Mine"
+          </NavLink>
+        </nav>
+      }
       <div class="row end">
         <menus.Menu class="ghost" aria-label="Account menu">
           view label() {
@@ -27,4 +36,13 @@ pub view Shell(children: view()) in Layout {
     </header>
     children()
   </div>
+}
+
+// `page` is the first segment of the link's path.
+view NavLink(page: Str, children: view(), ...a) {
+  live is_current = (router.segments().first() else "") == page
+
+  <a aria-current={if @is_current { "page" }} ...>
+    children()
+  </a>
 }

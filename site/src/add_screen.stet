@@ -1,0 +1,75 @@
+// Where the bookkeeper types in charges, one after another.
+import locale
+import ../../src/charge { Details }
+import ../../src/charges
+import ../../src/directory { Name }
+import ../../src/ledger
+import ./charge_table { LatestCharges }
+import ./layout { Field }
+import ./person_options { PersonOptions }
+import ./shell { Shell }
+
+view AddScreen() at "/add" in Shell {
+  live latest = await Server.ledger.latest()
+  live everyone = await Server.directory.everyone()
+
+  <title>"Add charges"</title>
+  <main class="flow">
+    <header>
+      <hgroup>
+        <h1>"Add charges"</h1>
+        <p>"Copy each one as the statement has it. They're gathered into questions for you."</p>
+      </hgroup>
+    </header>
+    <NewChargeForm everyone={@everyone}/>
+    <h2>"Last added"</h2>
+    <LatestCharges entries={@latest}/>
+  </main>
+}
+
+// A statement runs through one card by date, so those two fields keep what was last saved.
+view NewChargeForm(everyone: List<Name>) {
+  var cardholder_id = ""
+  var date = locale.local_date(Clock.now())
+
+  fn add(details: Details) {
+    _ = await Server.charges.add(details)
+    (@cardholder_id, @date) = (details.cardholder_id, details.date)
+  }
+
+  <form
+    class="card entry"
+    key={1}
+    on.submit={
+      await add(form)
+      form.reset()
+      Window.focus("date")
+    }
+  >
+    <div>
+      <label>
+        "Cardholder"
+        <select name="cardholder_id" value={@cardholder_id} required>
+          <PersonOptions people={everyone}/>
+        </select>
+      </label>
+    </div>
+    <Field label="Date" id="date" name="date" type="date" value={@date} required/>
+    <Field
+      label="Merchant"
+      name="merchant"
+      placeholder="UBER *TRIP 8841"
+      autocomplete="off"
+      required
+    />
+    <Field
+      label="Amount"
+      name="amount"
+      inputmode="decimal"
+      placeholder="0.00"
+      autocomplete="off"
+      required
+    />
+    <button class="primary">"Add"</button>
+  </form>
+}
