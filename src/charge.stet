@@ -29,6 +29,13 @@ pub fn Charge.new(details: Details) -> Charge {
   Charge { details, asked_id: details.cardholder_id }
 }
 
+// A charge that's with its cardholder follows them if they're corrected, unless the new one has
+// passed it on. One that has gone to someone else stays there.
+pub fn Charge.corrected(self, details: Details) -> Charge {
+  follows = @asked_id == @details.cardholder_id and not @passed_by.has(details.cardholder_id)
+  Charge { ..self, details, asked_id: if follows { details.cardholder_id } else { @asked_id } }
+}
+
 // Returns none if that would give it back to someone who has passed it on.
 pub fn Charge.handed_to(self, to_id: Text, by_id: Text, text: Words, at: Moment) -> Charge? {
   claim (result is none) == (to_id == @asked_id or @passed_by.has(to_id))

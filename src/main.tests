@@ -1,5 +1,6 @@
 // Scenes run the real main on a simulated network, disk and clock.
 import server/scenarios
+import ./helpers { Office, shown_to }  // so that stet eval has them
 
 // Starts the server and runs a scene.
 pub fn play(scene: fn()) {

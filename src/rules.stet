@@ -7,6 +7,10 @@ pub fn is_new_revision(was: Charge, now: Charge) -> Bool {
   now == was or now.revision > was.revision
 }
 
+pub fn is_corrected_by_who_may(was: Charge, now: Charge, is_bookkeeper: Bool) -> Bool {
+  now.details == was.details or (is_bookkeeper and was.answer is none)
+}
+
 pub fn is_explained_by_who_was_asked(was: Charge, now: Charge, user_id: Str) -> Bool {
   was.answer is not none or now.answer is none or was.asked_id == user_id
 }
@@ -23,9 +27,12 @@ pub fn is_moved_by_who_may(was: Charge, now: Charge, user_id: Str, is_bookkeeper
   now.asked_id == was.asked_id or was.asked_id == user_id or is_bookkeeper
 }
 
-// Whoever passes a charge on is remembered for good, and it's never asked of any of them.
+// Whoever passes a charge on is remembered for good, and it's never asked of any of them. A
+// bookkeeper who corrects a charge that was typed under their own name isn't passing it on.
 pub fn never_returns(was: Charge, now: Charge, user_id: Str) -> Bool {
-  is_passed = was.asked_id == user_id and now.asked_id != user_id
+  is_passed = was.asked_id == user_id
+    and now.asked_id != user_id
+    and now.details.cardholder_id == was.details.cardholder_id
   (not is_passed or now.passed_by.has(user_id))
     and was.passed_by.all(id => now.passed_by.has(id))
     and (now.asked_id == was.asked_id or not now.passed_by.has(now.asked_id))

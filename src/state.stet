@@ -82,6 +82,21 @@ pub State is saved_state.Stored {
       tx.keeps_rule("only a bookkeeper can add or delete a charge", is_bookkeeper or none_entered)
     proved require kept_entry
 
+    only_open_deleted = charges.all_changes(before.charges, (_, old_row, new_row) => {
+      was = old_row else return true
+      new_row is not none or inside(was).answer is none
+    })
+
+    kept_deleting = tx.keeps_rule("only an open charge can be deleted", only_open_deleted)
+    proved require kept_deleting
+
+    right_corrector = after.all_edits(before, (was, now) => {
+      rules.is_corrected_by_who_may(was, now, is_bookkeeper)
+    })
+
+    kept_corrector = tx.keeps_rule("only a bookkeeper can correct a charge", right_corrector)
+    proved require kept_corrector
+
     right_writer = after.all_edits(before, (was, now) => {
       rules.is_explained_by_who_was_asked(was, now, tx.user_id)
     })

@@ -38,6 +38,16 @@ test "only a bookkeeper can add or delete a charge" {
   expect not is_allowed("ann", db => db.charges.remove("1"))
 }
 
+test "only an open charge can be deleted" {
+  expect not is_allowed("kim", first: explained(), db => db.charges.remove("1"))
+}
+
+test "only a bookkeeper can correct a charge" {
+  cheaper = Charge(details("ann", "Taxi", 1.00))
+  expect may_turn("kim", taxi(), cheaper)
+  expect not may_turn("ann", taxi(), cheaper)
+}
+
 test "only the person who is asked can explain a charge" {
   expect may_turn("ann", taxi(), explained())
   expect not may_turn(each("bo", "kim"), taxi(), explained())

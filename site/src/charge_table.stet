@@ -2,6 +2,7 @@
 import locale
 import extra/data_table
 import ../../src/ledger { Entry }
+import ./charge_actions { ChargeActions }
 import ./figures { dollars }
 
 pub view LatestCharges(entries: List<Entry>) {
@@ -11,6 +12,7 @@ pub view LatestCharges(entries: List<Entry>) {
     data_table.column("cardholder", "Cardholder", sortable: false),
     data_table.column("status", "Status", sortable: false),
     data_table.column("details.amount", "Amount", sortable: false, numeric: true),
+    data_table.actions_column("Changes"),
   ]
 
   live table = data_table.table(entries, entry => entry.version.id, @columns)
@@ -29,6 +31,7 @@ pub view ChargeCell(entry: Entry, field: Text) {
     "details.date" => "{locale.date(entry.details.date)}"
     "details.amount" => <span class="amount">{dollars(entry.details.amount)}</span>
     "cardholder" => "{entry.cardholder}"
+    "actions" => <ChargeActions entry={entry}/>
     else => <Status entry={entry}/>
   }
 }

@@ -1,4 +1,5 @@
 // What the screens share.
+import widgets/dialog
 import widgets/toasts
 import ./sign_in { SignInAgain }
 
@@ -10,6 +11,7 @@ pub view Layout(children: view()) {
   // An invisible screen keeps its typing and its scroll position.
   <div class.signed-out={Server.session_ended}>
     children()
+    <dialog.ConfirmDialog/>
     <toasts.ToastList/>
   </div>
 
