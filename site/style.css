@@ -46,3 +46,6 @@ main.reading { max-width: 50rem }
   form.entry > button { margin-top: 1.65rem }
   form.entry > .form-error { grid-column: 1 / -1 }
 }
+
+/* An answer's own words */
+.explanation blockquote { margin: 0; padding-inline-start: 0.875rem; border-inline-start: 3px solid var(--primary); color: inherit; font-size: 1.0625rem; white-space: pre-wrap; overflow-wrap: anywhere }

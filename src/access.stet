@@ -3,6 +3,7 @@ import calls
 import time
 import server/backend { User }
 import server/private_rows { Private }
+import ./answer { Answer }
 import ./charge { Charge, Filed, Version }
 import ./roles { Role }
 import ./state { State }
@@ -20,6 +21,10 @@ pub fn is_bookkeeper(user: User) -> Bool { user.role >= Role.bookkeeper.rank() }
 // The open charges that the user is being asked about, oldest first.
 pub fn asked_of(db: State, user: User) -> List<Filed> {
   oldest_first(visible(db, user, db.charges.all_with_key(it => it.open, user.id).keys()))
+}
+
+pub fn unbooked(db: State, user: User) -> List<Filed> {
+  oldest_first(visible(db, user, db.charges.all_by(it => it.unbooked).keys()))
 }
 
 // The last charges to be added, newest first.
@@ -50,6 +55,22 @@ pub fn own_as_shown(db: State, user: User, shown: Version) -> Charge {
   charge = open_as_shown(db, user, shown)
   if charge.asked_id != user.id { fail calls.forbidden("That question is for someone else.") }
   charge
+}
+
+// The ids of the charges that an answer covers. To look inside them, use `explained`.
+pub fn covered_by(db: State, answer_id: Text) -> List<Text> {
+  ids = db.charges.all_with_key(it => it.answer, answer_id).keys()
+  if ids.is_empty() { fail answer_is_gone() }
+  ids
+}
+
+pub fn explained(db: State, user: User, id: Str) -> (Charge, Answer) {
+  charge = find(db, user, id) else fail answer_is_gone()
+  (charge, charge.answer else fail answer_is_gone())
+}
+
+fn answer_is_gone() -> calls.CallError {
+  calls.not_found("That answer has been taken back or sent back, so its charges are open again.")
 }
 
 pub fn find(db: State, user: User, id: Str) -> Charge? { look_inside(user, try db.charges.get(id)) }

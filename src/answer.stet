@@ -6,4 +6,4 @@ pub type Words = Text where it.char_count() <= 1_000, "Keep it to 1,000 characte
 
 // Each charge that an answer covers has a copy of it, with the same id. Its writer is whoever the
 // charge was asked of.
-pub data Answer { id: Text, kind: Kind, text: Words, at: Moment }
+pub data Answer { id: Text, kind: Kind, text: Words, at: Moment, is_booked: Bool = false }

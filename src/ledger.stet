@@ -7,7 +7,7 @@ import ./charge { Charge, Details, Filed, Version }
 import ./merchant
 import ./state { State }
 
-pub type Status = open | explained
+pub type Status = open | explained | booked
 
 // `asked` is whoever is being asked, or whoever answered.
 pub data Entry {
@@ -46,7 +46,8 @@ fn Entry.new(db: State, user: User, filed: Filed) -> Entry {
 }
 
 fn status_of(charge: Charge) -> Status {
-  if charge.answer is none { :open } else { :explained }
+  answer = charge.answer else return :open
+  if answer.is_booked { :booked } else { :explained }
 }
 
 // Two fares on one day can cost the same, so a twin is only pointed out, and never refused.

@@ -5,6 +5,7 @@ import server/backend { Tx, User }
 import ./access
 import ./answer { Answer, Kind, Words }
 import ./charge { Charge, Version }
+import ./grouping
 import ./shown { Question }
 import ./state { State }
 
@@ -26,6 +27,9 @@ export mutation explain(
   if kind is :business and unicode.trim(text).is_empty() {
     fail calls.invalid("Say what it was for.", field: "text")
   }
+
+  topics = ticked.map(version => grouping.topic_of(access.own_as_shown(db, user, version)))
+  if Set.of(topics).size > 1 { fail calls.invalid("Answer one question at a time.") }
 
   answer = Answer { id: tx.new_id(), kind, text, at: tx.now }
   for version in ticked {

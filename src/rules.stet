@@ -1,5 +1,6 @@
 // How a saved charge may change. `State.rules` holds every edit to these. They're written apart
 // from the code that makes the edits, so that one slip can't change both.
+import ./answer { Answer }
 import ./charge { Charge }
 
 // A screen that's out of date is recognized by its revisions.
@@ -20,8 +21,14 @@ pub fn keeps_what_was_explained(was: Charge, now: Charge) -> Bool {
   answer = now.answer else return true
   now.details == was.details
     and now.asked_id == was.asked_id
-    and (was.answer is none or was.answer == answer)
+    and (was.answer is none or was.answer == Answer { ..answer, is_booked: is_booked(was) })
 }
+
+pub fn is_booked_by_who_may(was: Charge, now: Charge, is_bookkeeper: Bool) -> Bool {
+  is_booked(now) == is_booked(was) or is_bookkeeper
+}
+
+fn is_booked(charge: Charge) -> Bool { charge.answer?.is_booked == true }
 
 pub fn is_moved_by_who_may(was: Charge, now: Charge, user_id: Str, is_bookkeeper: Bool) -> Bool {
   now.asked_id == was.asked_id or was.asked_id == user_id or is_bookkeeper

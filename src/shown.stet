@@ -1,6 +1,7 @@
 // Charges and questions as the page is given them.
 import time
 import ../share/money { Money }
+import ./answer { Answer }
 import ./charge { Filed, Note, Reason, Version }
 import ./grouping { Group }
 import ./merchant
@@ -28,6 +29,17 @@ pub data Question {
   remarks: List<Remark>,
 }
 
+// An answer, with the charges that it covers.
+pub data Explanation {
+  answer: Answer,
+  title: Text,
+  writer_id: Text,
+  writer: Text,
+  cardholder: Text,
+  lines: List<Line>,
+  total: Money,
+}
+
 pub fn questions(db: State, open: [Filed]) -> List<Question> {
   grouping.group(open).map(group => Question(db, group))
 }
@@ -43,6 +55,32 @@ fn Question.new(db: State, group: Group) -> Question {
     lines: group.charges.map(filed => Line(filed)),
     total: group.total,
     remarks: remarks(db, group.charges),
+  }
+}
+
+// Gives the oldest answer first.
+pub fn explanations(db: State, explained: [Filed]) -> List<Explanation> {
+  var covered = Map<Answer, List<Filed>>()
+  for filed in explained {
+    if filed.charge.answer is some(answer) { covered.get_or_insert(answer, []).push(filed) }
+  }
+
+  covered
+    .map((answer, charges) => Explanation(db, answer, charges))
+    .sorted_by(it => it.answer.id[..])
+}
+
+// An answer's charges all come from one question, so any of them can say whose they are.
+fn Explanation.new(db: State, answer: Answer, charges: [Filed]) -> Explanation {
+  first = charges[0].charge
+  Explanation {
+    answer,
+    title: title_of(charges),
+    writer_id: first.asked_id,
+    writer: db.name_of(first.asked_id),
+    cardholder: db.name_of(first.details.cardholder_id),
+    lines: charges.map(filed => Line(filed)),
+    total: charges.sum(filed => filed.charge.details.amount),
   }
 }
 

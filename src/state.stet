@@ -18,6 +18,8 @@ pub data Person { name: UserName, has_left: Bool = false }
 
 pub data ChargeIndexes {
   open: store.Index<Text>,              // by whoever still has to explain it
+  answer: store.Index<Text>,            // by its answer's id
+  unbooked: store.Index<Text>,          // the same, until that answer is booked
   day: store.Index<(Text, time.Date)>,  // by cardholder and date
 }
 
@@ -25,7 +27,12 @@ pub ChargeIndexes is store.Indexes<Text, Private<Charge>> {
   fn add_keys(edit self, _id: Text, stored: Private<Charge>) {
     charge = copy stored.read_for_index(@open)
     @day.add((charge.details.cardholder_id, charge.details.date))
-    if charge.answer is none { @open.add(charge.asked_id) }
+    if charge.answer is some(answer) {
+      @answer.add(answer.id)
+      if not answer.is_booked { @unbooked.add(answer.id) }
+    } else {
+      @open.add(charge.asked_id)
+    }
   }
 }
 
@@ -107,6 +114,11 @@ pub State is saved_state.Stored {
     answers_stand = after.all_edits(before, rules.keeps_what_was_explained)
     kept_answers = tx.keeps_rule("an answer and what it explains don't change", answers_stand)
     proved require kept_answers
+
+    right_booker =
+      after.all_edits(before, (was, now) => { rules.is_booked_by_who_may(was, now, is_bookkeeper) })
+    kept_booker = tx.keeps_rule("only a bookkeeper can say what's booked", right_booker)
+    proved require kept_booker
 
     right_mover = after.all_edits(before, (was, now) => {
       rules.is_moved_by_who_may(was, now, tx.user_id, is_bookkeeper)

@@ -64,6 +64,18 @@ test "every change to a charge makes a new revision" {
   expect not is_allowed("ann", db => db.charges.put("1", Private("ann", explained())))
 }
 
+fn booked() -> Charge {
+  var charge = explained()
+  if edit charge.answer is some(answer) { answer.is_booked = true }
+  charge
+}
+
+test "only a bookkeeper can say what's booked" {
+  expect may_turn("kim", explained(), booked()) and may_turn("kim", booked(), explained())
+  expect not may_turn("ann", each(taxi(), explained()), booked())
+  expect not may_turn("ann", booked(), explained())
+}
+
 fn with_bo() -> Charge { Charge { ..taxi(), asked_id: "bo", passed_by: ["ann"] } }
 
 test "only a bookkeeper can move someone else's charge" {

@@ -4,6 +4,7 @@ import site
 import ./layout { Layout }
 import ./account_screen
 import ./add_screen
+import ./answers_screen
 import ./people_screen
 import ./questions_screen
 import ./reset_screens

@@ -40,5 +40,6 @@ view Status(entry: Entry) {
   match entry.status {
     :open => <span class="status warning">"Asking {entry.asked}"</span>
     :explained => <span class="status success">"Explained by {entry.asked}"</span>
+    :booked => <span class="status">"Booked"</span>
   }
 }

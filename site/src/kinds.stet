@@ -12,3 +12,12 @@ pub table prompt(kind: Kind) -> Str {
   :personal => "How will you pay it back? (optional)"
   :unknown  => "Anything that might help? (optional)"
 }
+
+// Most charges are for work, so only the others are marked.
+pub view KindBadge(kind: Kind) {
+  match kind {
+    :business => {}
+    :personal => <span class="badge hue-2">"Personal"</span>
+    :unknown => <span class="badge danger">"Not recognized"</span>
+  }
+}

@@ -16,6 +16,7 @@ pub view Shell(children: view()) in Layout {
       <a class="brand" href="/"><Icon name={icons.receipt_text}/>"A Few Questions"</a>
       if @me.is_bookkeeper {
         <nav>
+          <NavLink href="/answers" page="answers"><Icon name={icons.inbox}/>"Answers"</NavLink>
           <NavLink href="/add" page="add"><Icon name={icons.plus}/>"Add charges"</NavLink>
           <NavLink href="/" page="">
             <Icon name={icons.message_circle_question_mark}/>"Mine"

@@ -1,0 +1,61 @@
+// The answers that have come in since the bookkeeper was last here.
+import icons { Icon }
+import widgets/toasts
+import ../../src/answers
+import ../../src/shown { Explanation }
+import ./explanation { ExplanationCard }
+import ./figures { charge_count, dollars }
+import ./shell { Shell }
+
+view AnswersScreen() at "/answers" in Shell {
+  live waiting = await Server.answers.to_book()
+
+  <title>"Answers"</title>
+  <main class="flow reading">
+    <header>
+      <hgroup>
+        <h1>"Answers"</h1>
+        if not @waiting.is_empty() { <p>{summary(@waiting)}</p> }
+      </hgroup>
+    </header>
+    if @waiting.is_empty() {
+      <div class="empty">
+        <Icon name={icons.inbox}/>
+        <h2>"No answers to book"</h2>
+        <p>"Each answer waits here until you've put it in the books."</p>
+      </div>
+    }
+    for explanation in @waiting key explanation.answer.id { <Review explanation={explanation}/> }
+  </main>
+}
+
+view Review(explanation: Explanation) {
+  <ExplanationCard explanation={explanation}>
+    <button class="primary" on.click={book(explanation.answer.id, explanation.title)}>
+      <Icon name={icons.check}/>
+      "Mark as booked"
+    </button>
+  </ExplanationCard>
+}
+
+// This is outside the card, so that Undo still works once that has gone.
+action book(answer_id: Text, title: Text) {
+  skip if running for answer_id
+
+  await Server.answers.set_booked(answer_id, true)
+  offer_undo(answer_id, title)
+}
+
+action offer_undo(answer_id: Text, title: Text) {
+  restart if running
+
+  if await toasts.show_with_button("{title} is booked.", "Undo", kind: :success) {
+    await Server.answers.set_booked(answer_id, false)
+  }
+}
+
+fn summary(waiting: [Explanation]) -> Text {
+  answers = waiting.size.with_noun("answer", "answers")
+  charges = charge_count(waiting.sum(it => it.lines.size))
+  "{answers} to book, covering {charges} and {dollars(waiting.sum(it => it.total))}"
+}
