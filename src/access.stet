@@ -69,6 +69,13 @@ pub fn explained(db: State, user: User, id: Str) -> (Charge, Answer) {
   (charge, charge.answer else fail answer_is_gone())
 }
 
+// The same, for something that even a bookkeeper may only do to their own answers.
+pub fn own_explained(db: State, user: User, id: Str) -> (Charge, Answer) {
+  (charge, answer) = explained(db, user, id)
+  if charge.asked_id != user.id { fail calls.forbidden("That's someone else's answer.") }
+  (charge, answer)
+}
+
 fn answer_is_gone() -> calls.CallError {
   calls.not_found("That answer has been taken back or sent back, so its charges are open again.")
 }

@@ -52,13 +52,18 @@ fn set_up_users(name: Str) -> Customer {
   }
 
   _ = user.send(Server.questions.explain([shown_to(user)[0]], :business, "{name}'s lunch"))
-  user.send(Server.questions.pass_on([shown_to(user)[0]], clerk_id, "{name}'s note"))
+  _ = user.send(Server.questions.pass_on([shown_to(user)[0]], clerk_id, "{name}'s note"))
   expect signed_out.post("/_calls/sign_out", "").status() == 204
   _ = admin.send(Server.charges.add(details(leaver_id, "{name}'s train", 12.00)))
   Customer {
     people: [user],
     staff: [copy admin, copy clerk],  // They may see every user's data.
-    staff_only: ["/_calls/people/*", "/_calls/charges/*", "/_calls/ledger/*", "/_calls/answers/*"],
+    staff_only: [
+      "/_calls/people/*",
+      "/_calls/charges/*",
+      "/_calls/ledger/*",
+      "/_calls/answers/* except /_calls/answers/take_back",
+    ],
     refused: [(signed_out, "/_calls/account/me"), (clerk, only_for_admins)],
     leavers: [(leaver, admin.new_call(Server.people.set_disabled(leaver_id, true)))],
   }

@@ -1,9 +1,11 @@
 // What becomes of an answer. An answer is never reworded, so its id says just what was read.
 import calls
+import unicode
 import server/backend { Staff, Tx, User }
 import ./access
-import ./answer { Answer }
-import ./charge { Charge }
+import ./answer { Answer, Words }
+import ./charge { Charge, Note }
+import ./handover { hand_over }
 import ./shown { Explanation }
 import ./state { State }
 
@@ -18,4 +20,51 @@ export mutation set_booked(staff: Staff, edit db: State, answer_id: Text, is_boo
     (charge, answer) = access.explained(db, user, id)
     db.revise(id, Charge { ..charge, answer: Answer { ..answer, is_booked } })
   }
+}
+
+export mutation take_back(user: User, edit db: State, answer_id: Text) {
+  for id in access.covered_by(db, answer_id) {
+    (charge, answer) = access.own_explained(db, user, id)
+    db.revise(id, reopened(charge, answer))
+  }
+}
+
+// Opens an answer's charges again, for its writer or for someone else.
+export mutation send_back(
+  staff: Staff,
+  edit db: State,
+  edit tx: Tx,
+  answer_id: Text,
+  to_id: Text,
+  note: Words,
+) {
+  if unicode.trim(note).is_empty() {
+    fail calls.invalid("Say what you'd like to know.", field: "note")
+  }
+
+  user = User.of_staff(staff)
+  for id in access.covered_by(db, answer_id) {
+    (charge, answer) = access.explained(db, user, id)
+    var open = reopened(charge, answer)
+    if to_id == charge.asked_id {
+      open.notes.push(Note {
+        author_id: tx.user_id,
+        reason: :asked_again(answer.text),
+        text: note,
+        at: tx.now,
+      })
+
+      db.revise(id, open)
+    } else {
+      db.revise(id, hand_over(db, tx, open, to_id, note))
+    }
+  }
+}
+
+fn reopened(charge: Charge, answer: Answer) -> Charge {
+  if answer.is_booked {
+    fail calls.invalid("That answer has been booked, so it stays unless a bookkeeper undoes that.")
+  }
+
+  Charge { ..charge, answer: none }
 }

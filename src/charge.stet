@@ -10,10 +10,11 @@ pub type Merchant = Text
 // What the bookkeeper copies from the statement.
 pub data Details { date: time.Date, merchant: Merchant, amount: Amount, cardholder_id: Text }
 
-// A charge is `passed` by the person who was asked, and `moved` by a bookkeeper.
-pub type Reason = passed | moved
+// A charge is `passed` by the person who was asked, and `moved` by a bookkeeper. One that's
+// `asked_again` has the words of the answer that wasn't enough.
+pub type Reason = passed | moved | asked_again(Words)
 
-// Why a charge changed hands.
+// Why a charge changed hands, or was opened again.
 pub data Note { author_id: Text, reason: Reason, text: Words, at: Moment }
 
 pub data Charge {

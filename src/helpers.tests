@@ -68,5 +68,5 @@ pub fn explain_all(person: TestClient, text: Str = "Client visit") -> Text {
 }
 
 pub fn pass_all(person: TestClient, to_id: Str) {
-  person.send(Server.questions.pass_on(shown_to(person), to_id, ""))
+  _ = person.send(Server.questions.pass_on(shown_to(person), to_id, ""))
 }

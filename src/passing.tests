@@ -48,7 +48,7 @@ test "a later charge from the same merchant still goes to the cardholder, and ha
     pass_all(office.ann, office.cy_id)
     expect totals(office.cy) == ["312.00"]
     expect pass_all(office.cy, office.bo_id) fails _
-    office.cy.send(Server.questions.pass_on([shown_to(office.cy)[1]], office.bo_id, ""))
+    _ = office.cy.send(Server.questions.pass_on([shown_to(office.cy)[1]], office.bo_id, ""))
     expect totals(office.bo) == ["300.00"] and totals(office.cy) == ["12.00"]
   })
 }
@@ -70,7 +70,7 @@ test "only the bookkeeper can move someone else's question, and it may be moved 
     office.taxis_for_ann([12.00])
     taking = Server.questions.pass_on(shown_to(office.ann), office.bo_id, "")
     expect office.bo.send(taking) fails e and e.kind is :not_found
-    office.kim.send(taking)
+    _ = office.kim.send(taking)
     pass_all(office.bo, office.ann_id)
     expect totals(office.ann) == ["12.00"]
   })

@@ -6,6 +6,7 @@ import ./access
 import ./answer { Answer, Kind, Words }
 import ./charge { Charge, Version }
 import ./grouping
+import ./handover { hand_over }
 import ./shown { Question }
 import ./state { State }
 
@@ -40,7 +41,7 @@ export mutation explain(
   answer.id
 }
 
-// A bookkeeper may do this to anyone's question.
+// A bookkeeper may do this to anyone's question. Returns the receiver's name.
 export mutation pass_on(
   user: User,
   edit db: State,
@@ -48,27 +49,12 @@ export mutation pass_on(
   ticked: List<Version>,
   to_id: Text,
   note: Words,
-) {
+) -> Text {
   if ticked.is_empty() { fail calls.invalid("Tick at least one charge.") }
-  receiver = db.people.get(to_id) else fail calls.invalid("Choose someone to ask.", field: "to_id")
-  if receiver.has_left {
-    fail calls.invalid("{receiver.name} has left.", field: "to_id")
-  }
-
   for version in ticked {
     charge = access.open_as_shown(db, user, version)
-    passed = charge.handed_to(to_id, tx.user_id, note, tx.now)
-      else fail cannot_receive(receiver.name, has_it: charge.asked_id == to_id)
-    db.revise(version.id, passed)
-  }
-}
-
-fn cannot_receive(name: Str, has_it: Bool) -> calls.CallError {
-  message = if has_it {
-    "{name} already has this."
-  } else {
-    "{name} has already passed one of these on, so it can't go back to them."
+    db.revise(version.id, hand_over(db, tx, charge, to_id, note))
   }
 
-  calls.invalid(message, field: "to_id")
+  db.name_of(to_id)
 }

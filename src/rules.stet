@@ -28,6 +28,11 @@ pub fn is_booked_by_who_may(was: Charge, now: Charge, is_bookkeeper: Bool) -> Bo
   is_booked(now) == is_booked(was) or is_bookkeeper
 }
 
+pub fn is_reopened_by_who_may(was: Charge, now: Charge, user_id: Str, is_bookkeeper: Bool) -> Bool {
+  is_reopened = was.answer is not none and now.answer is none
+  not is_reopened or (not is_booked(was) and (was.asked_id == user_id or is_bookkeeper))
+}
+
 fn is_booked(charge: Charge) -> Bool { charge.answer?.is_booked == true }
 
 pub fn is_moved_by_who_may(was: Charge, now: Charge, user_id: Str, is_bookkeeper: Bool) -> Bool {

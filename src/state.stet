@@ -120,6 +120,16 @@ pub State is saved_state.Stored {
     kept_booker = tx.keeps_rule("only a bookkeeper can say what's booked", right_booker)
     proved require kept_booker
 
+    right_reopener = after.all_edits(before, (was, now) => {
+      rules.is_reopened_by_who_may(was, now, tx.user_id, is_bookkeeper)
+    })
+
+    kept_reopener = tx.keeps_rule(
+      "only its writer or a bookkeeper can drop an answer, until it's booked",
+      right_reopener,
+    )
+    proved require kept_reopener
+
     right_mover = after.all_edits(before, (was, now) => {
       rules.is_moved_by_who_may(was, now, tx.user_id, is_bookkeeper)
     })

@@ -76,6 +76,12 @@ test "only a bookkeeper can say what's booked" {
   expect not may_turn("ann", booked(), explained())
 }
 
+test "only its writer or a bookkeeper can drop an answer, until it's booked" {
+  expect may_turn(each("ann", "kim"), explained(), taxi())
+  expect not may_turn("bo", explained(), taxi())
+  expect not may_turn(each("ann", "kim"), booked(), taxi())
+}
+
 fn with_bo() -> Charge { Charge { ..taxi(), asked_id: "bo", passed_by: ["ann"] } }
 
 test "only a bookkeeper can move someone else's charge" {

@@ -1,10 +1,13 @@
 // The answers that have come in since the bookkeeper was last here.
 import icons { Icon }
+import widgets/dialog
 import widgets/toasts
 import ../../src/answers
 import ../../src/shown { Explanation }
 import ./explanation { ExplanationCard }
 import ./figures { charge_count, dollars }
+import ./layout { NoteField }
+import ./receiver_field { ReceiverField }
 import ./shell { Shell }
 
 view AnswersScreen() at "/answers" in Shell {
@@ -30,12 +33,35 @@ view AnswersScreen() at "/answers" in Shell {
 }
 
 view Review(explanation: Explanation) {
+  var is_asking = false
+
   <ExplanationCard explanation={explanation}>
+    <button on.click={@is_asking = true}>"Ask again"</button>
     <button class="primary" on.click={book(explanation.answer.id, explanation.title)}>
       <Icon name={icons.check}/>
       "Mark as booked"
     </button>
   </ExplanationCard>
+  if @is_asking {
+    <AskAgain explanation={explanation} on.close={@is_asking = false}/>
+  }
+}
+
+view AskAgain(explanation: Explanation, on.close) {
+  <dialog.Dialog aria-label="Ask again" on.close={on.close()}>
+    <form on.submit={await Server.answers.send_back(explanation.answer.id, form)}>
+      <hgroup>
+        <h2>"Ask again about {explanation.title}"</h2>
+        <p>"This answer is dropped, and its charges are open again."</p>
+      </hgroup>
+      <NoteField label="What would you like to know?"/>
+      <ReceiverField label="Ask" lines={explanation.lines} initial_id={explanation.writer_id}/>
+      <footer>
+        <button type="button" on.click={on.close()}>"Cancel"</button>
+        <button class="primary">"Send"</button>
+      </footer>
+    </form>
+  </dialog.Dialog>
 }
 
 // This is outside the card, so that Undo still works once that has gone.

@@ -70,8 +70,8 @@ view Correction(entry: Entry, on.close) {
         </div>
       }
       <footer>
-        <button class="primary">"Save"</button>
         <button type="button" on.click={on.close()}>"Cancel"</button>
+        <button class="primary">"Save"</button>
       </footer>
     </form>
   </dialog.Dialog>

@@ -25,3 +25,7 @@ pub view Narrow(children: view()) in Layout { <main class="flow narrow">children
 // An input and its label. If what's typed is refused, Stet puts the reason after the label, inside
 // the div.
 pub view Field(label: Str, ...input) {<div><label>{label} <input .../></label></div>}
+
+pub view NoteField(label: Str) {
+  <div><label>{label} <textarea name="note" rows="2"></textarea></label></div>
+}

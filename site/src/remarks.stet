@@ -16,11 +16,15 @@ pub view Remarks(question: Question) {
             match remark.reason {
               :passed => "{remark.author} passed {what} on"
               :moved => "{remark.author} moved {what}"
+              :asked_again(_) => "{remark.author} asked again about {what}"
             }
           </span>
           <RelativeTime at={remark.at} is_past={true}/>
         </p>
         if not remark.text.is_blank() { <q>{remark.text}</q> }
+        if remark.reason is :asked_again(earlier) and not earlier.is_blank() {
+          <small class="muted">"The answer was " <q>{earlier}</q></small>
+        }
       </li>
     }
   </ul>
