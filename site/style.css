@@ -49,3 +49,9 @@ main.reading { max-width: 50rem }
 
 /* An answer's own words */
 .explanation blockquote { margin: 0; padding-inline-start: 0.875rem; border-inline-start: 3px solid var(--primary); color: inherit; font-size: 1.0625rem; white-space: pre-wrap; overflow-wrap: anywhere }
+
+/* A colleague's own answers */
+.my-answers li > div { min-width: 0; overflow-wrap: anywhere }
+.my-answers p { margin: 0 }
+.outcome { flex: none; width: 5.5rem; text-align: end }
+.suggestion { display: block; max-width: 100%; overflow: hidden; text-align: start; text-overflow: ellipsis; white-space: nowrap }

@@ -62,7 +62,7 @@ fn set_up_users(name: Str) -> Customer {
       "/_calls/people/*",
       "/_calls/charges/*",
       "/_calls/ledger/*",
-      "/_calls/answers/* except /_calls/answers/take_back",
+      "/_calls/answers/* except /_calls/answers/mine /_calls/answers/take_back",
     ],
     refused: [(signed_out, "/_calls/account/me"), (clerk, only_for_admins)],
     leavers: [(leaver, admin.new_call(Server.people.set_disabled(leaver_id, true)))],

@@ -9,6 +9,20 @@ import ./handover { hand_over }
 import ./shown { Explanation }
 import ./state { State }
 
+const least_to_show = 5
+
+// The user's own answers, newest first: all that can still be taken back, and the last few in any
+// case.
+export query mine(user: User, db: State) -> List<Explanation> {
+  all = shown.explanations(db, access.explained_by(db, user)).reversed()
+  var latest = List<Explanation>()
+  for position, explanation in all {
+    if position < least_to_show or not explanation.answer.is_booked { latest.push(explanation) }
+  }
+
+  latest
+}
+
 // The answers that aren't in the books yet, oldest first.
 export query to_book(staff: Staff, db: State) -> List<Explanation> {
   shown.explanations(db, access.unbooked(db, User.of_staff(staff)))

@@ -55,3 +55,56 @@ test "Kim reads each answer with just the charges it covers, books one, and undo
     expect tab.texts(css(".total")) == ["$30.30", "$5.00"]
   })
 }
+
+test "Ann sees her own answers, and takes back one that isn't booked" with test_tabs {
+  play(() => {
+    office = Office()
+    office.taxis_for_ann([12.00])
+    office.kim.send(Server.answers.set_booked(explain_all(office.ann, text: "Airport"), true))
+    _ = office.charge(office.ann_id, "Hotel", 40.00)
+    _ = office.charge(office.ann_id, "Hotel", 2.05)
+    _ = explain_all(office.ann, text: "Trade fair")
+    _ = office.charge(office.bo_id, "Bar", 9.00)
+    _ = explain_all(office.bo)
+
+    tab = office.ann.open_tab("/")
+    expect tab.texts(css(".my-answers p")) == ["Trade fair", "Airport"]
+    expect tab.texts(css(".my-answers .amount")) == ["$42.05", "$12.00"]
+    expect tab.texts(css(".outcome")) == ["Take back", "Booked"]
+    tab.click("Take back Hotel")
+    expect tab.is_visible("Explain 2 charges · $42.05")
+  })
+}
+
+test "an old answer stays on Ann's list until it's booked" {
+  play(() => {
+    office = Office()
+    for month in 1..=7 {
+      office.taxis_for_ann([12.00])
+      id = explain_all(office.ann, text: "{month}")
+      if month > 1 { office.kim.send(Server.answers.set_booked(id, true)) }
+    }
+
+    expect office.ann.send(Server.answers.mine()).map(it => Text(it.answer.text)).join("")
+      == "765431"
+  })
+}
+
+test "Ann is offered her own last answer about a merchant, and nobody else's" with test_tabs {
+  play(() => {
+    office = Office()
+    for (person, id, text) in [
+      (office.ann, office.ann_id, "Trial"),
+      (office.ann, office.ann_id, "Design license"),
+      (office.bo, office.bo_id, "Bo's secret"),
+    ] {
+      _ = office.charge(id, "ADOBE 01", 59.99)
+      _ = explain_all(person, text: text)
+    }
+
+    _ = office.charge(office.ann_id, "Adobe 02", 59.99)
+    tab = office.ann.open_tab("/")
+    tab.click(css(".suggestion"))
+    expect tab.value("What was it for?") == "Design license"
+  })
+}

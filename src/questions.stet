@@ -11,7 +11,7 @@ import ./shown { Question }
 import ./state { State }
 
 export query mine(user: User, db: State) -> List<Question> {
-  shown.questions(db, access.asked_of(db, user))
+  shown.questions(db, access.asked_of(db, user), explained: access.explained_by(db, user))
 }
 
 // This takes the charges that were ticked, and not their question, which may have grown since.

@@ -27,6 +27,7 @@ pub data Question {
   lines: List<Line>,
   total: Money,
   remarks: List<Remark>,
+  last_answer: Text?,
 }
 
 // An answer, with the charges that it covers.
@@ -40,11 +41,27 @@ pub data Explanation {
   total: Money,
 }
 
-pub fn questions(db: State, open: [Filed]) -> List<Question> {
-  grouping.group(open).map(group => Question(db, group))
+// `explained` are charges whose answers may be offered again, as suits a subscription.
+pub fn questions(db: State, open: [Filed], explained: [Filed] = []) -> List<Question> {
+  earlier = last_answers(explained)
+  grouping.group(open)
+    .map(group => Question(db, group, earlier.get(group.topic.merchant_key)?.text))
 }
 
-fn Question.new(db: State, group: Group) -> Question {
+// The latest reason that was given for buying something for work, by the merchant's key.
+fn last_answers(explained: [Filed]) -> Map<Text, Answer> {
+  var latest = Map<Text, Answer>()
+  for filed in explained {
+    answer = filed.charge.answer else continue
+    if answer.kind is not :business { continue }
+    edit known = latest.get_or_insert(merchant.key(filed.charge.details.merchant), answer)
+    if answer.id > known.id { known = answer }
+  }
+
+  latest
+}
+
+fn Question.new(db: State, group: Group, last_answer: Text?) -> Question {
   grouping.Topic { asked_id, cardholder_id, merchant_key } = group.topic
   Question {
     id: "{asked_id}/{cardholder_id}/{merchant_key}",
@@ -55,6 +72,7 @@ fn Question.new(db: State, group: Group) -> Question {
     lines: group.charges.map(filed => Line(filed)),
     total: group.total,
     remarks: remarks(db, group.charges),
+    last_answer,
   }
 }
 

@@ -20,6 +20,7 @@ pub data ChargeIndexes {
   open: store.Index<Text>,              // by whoever still has to explain it
   answer: store.Index<Text>,            // by its answer's id
   unbooked: store.Index<Text>,          // the same, until that answer is booked
+  writer: store.Index<Text>,            // by whoever explained it
   day: store.Index<(Text, time.Date)>,  // by cardholder and date
 }
 
@@ -29,6 +30,7 @@ pub ChargeIndexes is store.Indexes<Text, Private<Charge>> {
     @day.add((charge.details.cardholder_id, charge.details.date))
     if charge.answer is some(answer) {
       @answer.add(answer.id)
+      @writer.add(charge.asked_id)
       if not answer.is_booked { @unbooked.add(answer.id) }
     } else {
       @open.add(charge.asked_id)

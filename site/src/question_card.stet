@@ -34,13 +34,13 @@ pub view QuestionCard(question: Question, ...article) {
   }
 
   <article class="card stack question" aria-label={question.title} ...>
-    <header class="titled">
+    <div class="titled">
       <hgroup>
         <h2>{question.title}</h2>
         <p>"{charge_count(question.lines.size)} on {@card}"</p>
       </hgroup>
       <strong class="total">{dollars(question.total)}</strong>
-    </header>
+    </div>
     <Remarks question={question}/>
     <ul class="lines">
       for line in question.lines key line.version.id {
@@ -119,6 +119,11 @@ view AnswerForm(question: Question, chosen: List<Line>, on.done, on.pass) {
       {kinds.prompt(@kind)}
       <textarea name="text" rows="2" maxlength="1000" value={edit @text}></textarea>
     </label>
+    if question.last_answer is some(earlier) and @kind is :business and @text.is_empty() {
+      <button type="button" class="link suggestion" on.click={@text = earlier}>
+        "Same as last time: " <q>{earlier}</q>
+      </button>
+    }
     <footer>
       <button class="primary" disabled={chosen.is_empty()}>
         if chosen.is_empty() {

@@ -1,8 +1,10 @@
 // Someone's own questions, a few at a time.
 import icons { Icon }
+import ../../src/answers
 import ../../src/questions
 import ../../src/shown { Question }
 import ./figures { charge_count, dollars, question_count }
+import ./my_answers { MyAnswers }
 import ./question_card { QuestionCard }
 import ./shell { Shell }
 
@@ -10,6 +12,7 @@ const a_few = 3
 
 view QuestionsScreen() at "/" in Shell {
   live mine = await Server.questions.mine()
+  live my_answers = await Server.answers.mine()
 
   <title>"Your questions"</title>
   <main class="flow reading">
@@ -23,6 +26,7 @@ view QuestionsScreen() at "/" in Shell {
     } else {
       <QuestionList all={@mine}/>
     }
+    <MyAnswers explanations={@my_answers}/>
   </main>
 }
 
