@@ -17,12 +17,26 @@
 .sign-in-again::backdrop { background: var(--background) }
 
 /* A screen that's one column of cards */
-main.reading { max-width: 50rem }
+main.reading { max-width: 48rem }
 
 /* A title, with the money that it's about at the end of its line */
-.titled { display: flex; align-items: baseline; justify-content: space-between; gap: 1rem }
-.titled hgroup { min-width: 0; overflow-wrap: anywhere }
-.total { font: 600 1.375rem var(--font-heading); font-variant-numeric: lining-nums tabular-nums; white-space: nowrap }
+.titled { display: flex; align-items: start; gap: 0.75rem }
+.titled hgroup { flex: 1; gap: 0; min-width: 0; overflow-wrap: anywhere }
+.titled h2 { font-size: 1.125rem }
+.total, .stats dt + dd { font-family: var(--font-heading); font-variant-numeric: lining-nums tabular-nums; white-space: nowrap }
+.total { font-size: 1.375rem; font-weight: 600; line-height: 1.2 }
+
+/* A colleague's question */
+.question { border-top: 3px solid var(--primary) }
+.question > form { gap: 0.75rem; max-width: none }
+.question .segmented { justify-self: start }
+.question textarea { min-height: 3.5rem }
+.question > form > footer { justify-content: start; align-items: center; margin: 0; padding: 0; border: 0 }
+
+/* The board */
+.desks { display: grid; grid-template-columns: repeat(auto-fill, minmax(min(22rem, 100%), 1fr)); gap: 1rem; align-items: start }
+.desk summary { display: flex; align-items: center; gap: 0.5rem }
+.desk summary small { display: block; font-weight: normal }
 
 /* Charges, ruled like a statement */
 .lines { margin: 0; padding: 0; list-style: none; border-top: 1px solid var(--border) }
@@ -32,6 +46,9 @@ main.reading { max-width: 50rem }
 .left-out :is(.merchant, .amount) { color: var(--muted-foreground); text-decoration: line-through }
 .day { flex: none; width: 6.5rem; color: var(--muted-foreground) }
 .merchant { flex: 1; min-width: 0; overflow-wrap: anywhere }
+@media (width < 32rem) {
+  .lines .day { width: 3.25rem; font-size: 0.8125rem; line-height: 1.25 }
+}
 .amount { font-variant-numeric: tabular-nums; white-space: nowrap }
 
 /* Why a question changed hands */

@@ -42,7 +42,7 @@ test "an amount of nothing, or with part of a cent, is refused" {
 fn type_charge(tab: BrowserTab, merchant: Str, amount: Str) {
   tab.type("Merchant", merchant)
   tab.type("Amount", amount)
-  tab.click("Add")
+  tab.click(css("form button"))
 }
 
 test "the bookkeeper types in a run of charges, and a repeat is pointed out" with test_tabs {

@@ -4,6 +4,7 @@ import server/http
 import ./account
 import ./account_mail
 import ./answers
+import ./board
 import ./charges
 import ./directory
 import ./ledger
@@ -23,6 +24,7 @@ pub fn config() -> http.Config {
 pub fn add(edit router: backend.Router) {
   account.add_routes(edit router)
   answers.add_routes(edit router)
+  board.add_routes(edit router)
   charges.add_routes(edit router)
   directory.add_routes(edit router)
   ledger.add_routes(edit router)

@@ -5,6 +5,8 @@ import ./layout { Layout }
 import ./account_screen
 import ./add_screen
 import ./answers_screen
+import ./board_screen
+import ./home_screen
 import ./people_screen
 import ./questions_screen
 import ./reset_screens

@@ -10,7 +10,7 @@ import ./shell { Shell }
 
 const a_few = 3
 
-view QuestionsScreen() at "/" in Shell {
+view QuestionsScreen() at "/questions" in Shell {
   live mine = await Server.questions.mine()
   live my_answers = await Server.answers.mine()
 

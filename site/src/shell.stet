@@ -4,6 +4,8 @@ import icons { Icon }
 import router
 import widgets/menus
 import ../../src/account
+import ../../src/answers
+import ../../src/questions
 import ./layout { Layout }
 
 pub view Shell(children: view()) in Layout {
@@ -14,15 +16,7 @@ pub view Shell(children: view()) in Layout {
   <div class="shell">
     <header>
       <a class="brand" href="/"><Icon name={icons.receipt_text}/>"A Few Questions"</a>
-      if @me.is_bookkeeper {
-        <nav>
-          <NavLink href="/answers" page="answers"><Icon name={icons.inbox}/>"Answers"</NavLink>
-          <NavLink href="/add" page="add"><Icon name={icons.plus}/>"Add charges"</NavLink>
-          <NavLink href="/" page="">
-            <Icon name={icons.message_circle_question_mark}/>"Mine"
-          </NavLink>
-        </nav>
-      }
+      if @me.is_bookkeeper { <BookkeeperNav/> }
       <div class="row end">
         <menus.Menu class="ghost" aria-label="Account menu">
           view label() {
@@ -39,11 +33,27 @@ pub view Shell(children: view()) in Layout {
   </div>
 }
 
-// `page` is the first segment of the link's path.
-view NavLink(page: Str, children: view(), ...a) {
+view BookkeeperNav() {
+  live to_book = Server.answers.to_book()
+  live mine = Server.questions.mine()
+
+  <nav>
+    <NavLink page="board"><Icon name={icons.layout_grid}/>"Board"</NavLink>
+    <NavLink page="answers" waiting={@to_book?.size else 0}>
+      <Icon name={icons.inbox}/>"Answers"
+    </NavLink>
+    <NavLink page="add"><Icon name={icons.plus}/>"Add"</NavLink>
+    <NavLink page="questions" waiting={@mine?.size else 0}>
+      <Icon name={icons.message_circle_question_mark}/>"For me"
+    </NavLink>
+  </nav>
+}
+
+view NavLink(page: Str, waiting: Int = 0, children: view()) {
   live is_current = (router.segments().first() else "") == page
 
-  <a aria-current={if @is_current { "page" }} ...>
+  <a href="/{page}" aria-current={if @is_current { "page" }}>
     children()
+    if waiting > 0 { <span class="badge primary count">"{waiting}"</span> }
   </a>
 }

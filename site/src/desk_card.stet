@@ -1,0 +1,67 @@
+// One person's questions, as the bookkeeper sees them.
+import avatar { Avatar }
+import ../../src/board { Desk }
+import ../../src/shown { Line, Question }
+import ./explanation { Lines }
+import ./figures { charge_count, dollars, question_count }
+import ./pass_dialog { PassDialog }
+import ./remarks { Remarks }
+
+pub view DeskCard(desk: Desk) {
+  <article class="card stack desk" aria-label={desk.name} tabindex="-1">
+    <div class="titled">
+      <Avatar name={desk.name}/>
+      <hgroup>
+        <h2>{desk.name}</h2>
+        <p>{question_count(desk.questions.size)}</p>
+      </hgroup>
+      <strong class="total">{dollars(desk.total)}</strong>
+    </div>
+    if desk.has_left {
+      <p class="alert warning">"{desk.name} has left, so these need to go to someone else."</p>
+    }
+    <div>
+      for question in desk.questions { <QuestionRow question={question}/> }
+    </div>
+  </article>
+}
+
+view QuestionRow(question: Question) {
+  // These are the charges that were showing when the button was pressed.
+  var moving: List<Line>? = none
+
+  <details>
+    <summary>
+      <span class="merchant">
+        <span>{question.title}</span>
+        <small class="muted">
+          {charge_count(question.lines.size)}
+          if not question.is_own_card { " on {question.cardholder}'s card" }
+        </small>
+      </span>
+      <span class="amount">{dollars(question.total)}</span>
+    </summary>
+    <div class="stack">
+      <Remarks question={question}/>
+      <Lines lines={question.lines}/>
+      <div class="row">
+        <button
+          class="small end"
+          aria-label="Ask someone else about {question.title}"
+          on.click={@moving = question.lines}
+        >
+          "Ask someone else"
+        </button>
+      </div>
+    </div>
+  </details>
+  if @moving is some(lines) {
+    <PassDialog
+      title={question.title}
+      lines={lines}
+      asked_id={question.asked_id}
+      on.close={@moving = none}
+      on.done={@moving = none}
+    />
+  }
+}
