@@ -35,6 +35,8 @@ main.reading { max-width: 48rem }
 
 /* The board */
 .desks { display: grid; grid-template-columns: repeat(auto-fill, minmax(min(22rem, 100%), 1fr)); gap: 1rem; align-items: start }
+.stats + .desks { margin-top: 1.75rem }
+.desk details:last-of-type { border-bottom: 0 }
 .desk summary { display: flex; align-items: center; gap: 0.5rem }
 .desk summary small { display: block; font-weight: normal }
 
@@ -72,3 +74,6 @@ main.reading { max-width: 48rem }
 .my-answers p { margin: 0 }
 .outcome { flex: none; width: 5.5rem; text-align: end }
 .suggestion { display: block; max-width: 100%; overflow: hidden; text-align: start; text-overflow: ellipsis; white-space: nowrap }
+
+/* An answer in a table */
+.words { overflow-wrap: anywhere }

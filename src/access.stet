@@ -23,6 +23,10 @@ pub fn asked_of(db: State, user: User) -> List<Filed> {
   oldest_first(visible(db, user, db.charges.all_with_key(it => it.open, user.id).keys()))
 }
 
+pub fn all(db: State, user: User) -> List<Filed> {
+  oldest_first(visible(db, user, db.charges.all().keys()))
+}
+
 pub fn all_open(db: State, user: User) -> List<Filed> {
   oldest_first(visible(db, user, db.charges.all_by(it => it.open).keys()))
 }

@@ -1,6 +1,10 @@
 // The bookkeeper's list of every charge, with what has become of each.
 import fields
+import text_search
+import extra/data_table { Query, ServerPage }
+import extra/text_order
 import server/backend { Staff, User }
+import ../share/money { Money }
 import ./access
 import ./answer { Kind }
 import ./charge { Charge, Details, Filed, Version }
@@ -14,8 +18,11 @@ pub data Entry {
   version: Version,
   details: Details,
   cardholder: Text,
+  asked_id: Text,
   asked: Text,
+  passed_by: List<Text>,
   status: Status,
+  answer_id: Text?,
   kind: Kind?,
   explanation: Text,
   may_be_duplicate: Bool,
@@ -31,14 +38,53 @@ export query latest(staff: Staff, db: State) -> List<Entry> {
   access.latest(db, user, latest_count).map(filed => Entry(db, user, filed))
 }
 
+// `total` is for all the charges that match, on every page.
+pub data Found { page: ServerPage<Entry>, total: Money }
+
+export query search(staff: Staff, db: State, query: Query) -> Found {
+  words = query.search_words()
+  (statuses, cardholders) = (query.filter_values("status"), query.filter_values("cardholder"))
+  var found = entries(db, User.of_staff(staff))
+  found.retain(entry => statuses.is_empty() or statuses.has(entry.status.name))
+  found.retain(entry => cardholders.is_empty() or cardholders.has(entry.details.cardholder_id))
+  found.retain(entry => words.all(word => text_search.contains(searchable(entry), word)))
+  sort(edit found, query.order("-details.date"))
+  Found { page: query.page_of(found), total: found.sum(entry => entry.details.amount) }
+}
+
+// Gives the oldest first.
+pub fn entries(db: State, user: User) -> List<Entry> {
+  access.all(db, user).map(filed => Entry(db, user, filed))
+}
+
+fn searchable(entry: Entry) -> Text {
+  Details { merchant: name, amount, .. } = entry.details
+  "{name} {amount} {"{amount}".with_commas()} {entry.cardholder} {entry.asked} {entry.explanation}"
+}
+
+fn sort(edit found: List<Entry>, order: data_table.Sort) {
+  match order.field {
+    "details.merchant" => text_order.sort_by(edit found, entry => entry.details.merchant)
+    "details.amount" => found.sort_by(entry => entry.details.amount.units)
+    "cardholder" => text_order.sort_by(edit found, entry => entry.cardholder)
+    "status" => found.sort_by(entry => Int(entry.status))
+    else => {}  // They're already in order of date.
+  }
+
+  if order.is_descending { found.reverse() }
+}
+
 fn Entry.new(db: State, user: User, filed: Filed) -> Entry {
   charge = filed.charge
   Entry {
     version: filed.version(),
     details: charge.details,
     cardholder: db.name_of(charge.details.cardholder_id),
+    asked_id: charge.asked_id,
     asked: db.name_of(charge.asked_id),
+    passed_by: charge.passed_by,
     status: status_of(charge),
+    answer_id: charge.answer?.id,
     kind: charge.answer?.kind,
     explanation: charge.answer?.text else "",
     may_be_duplicate: has_twin(db, user, filed),

@@ -1,12 +1,14 @@
 // The server's routes.
 import server/backend
 import server/http
+import server/verbs { Verbs }
 import ./account
 import ./account_mail
 import ./answers
 import ./board
 import ./charges
 import ./directory
+import ./download
 import ./ledger
 import ./people
 import ./questions
@@ -31,6 +33,7 @@ pub fn add(edit router: backend.Router) {
   people.add_routes(edit router)
   questions.add_routes(edit router)
   reset.add_routes(edit router)
+  router.read("GET /charges.csv", download.all_charges)
   backend.add_sign_out(edit router, database)
   router.background(() => account_mail.send_links(database))
 }

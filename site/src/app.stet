@@ -7,6 +7,7 @@ import ./add_screen
 import ./answers_screen
 import ./board_screen
 import ./home_screen
+import ./ledger_screen
 import ./people_screen
 import ./questions_screen
 import ./reset_screens

@@ -1,18 +1,23 @@
-// What the bookkeeper can do to one open charge.
+// What the bookkeeper can do to one charge.
 import editing { Draft }
 import icons { Icon }
 import locale
 import widgets/dialog
 import widgets/menus
+import ../../src/answers
+import ../../src/charge { Details }
 import ../../src/charges
 import ../../src/directory
 import ../../src/ledger { Entry }
+import ../../src/shown { Line }
 import ./figures { dollars }
 import ./layout { Field }
+import ./pass_dialog { PassDialog }
 import ./person_options { PersonOptions }
 
 pub view ChargeActions(entry: Entry) {
   var is_correcting = false
+  var is_moving = false
 
   live details = entry.details
   live name = "{@details.merchant}, {locale.date(@details.date)}, {dollars(@details.amount)}"
@@ -30,16 +35,39 @@ pub view ChargeActions(entry: Entry) {
     }
   }
 
-  if entry.status is :open {
+  if entry.status is not :explained {
     <menus.Menu class="ghost icon small" aria-label="Change {@name}">
-      view label() { <Icon name={icons.ellipsis}/> }
-      <menus.MenuItem on.click={@is_correcting = true}>"Correct…"</menus.MenuItem>
-      <menus.MenuItem on.click={await delete()}>"Delete…"</menus.MenuItem>
+      view label() {
+        <Icon name={icons.ellipsis}/>
+      }
+      if entry.answer_id is some(answer_id) {
+        <menus.MenuItem on.click={await Server.answers.set_booked(answer_id, false)}>
+          "Mark its answer as not booked"
+        </menus.MenuItem>
+      } else {
+        <menus.MenuItem on.click={@is_correcting = true}>"Correct…"</menus.MenuItem>
+        <menus.MenuItem on.click={@is_moving = true}>"Ask someone else…"</menus.MenuItem>
+        <menus.MenuItem on.click={await delete()}>"Delete…"</menus.MenuItem>
+      }
     </menus.Menu>
   }
   if @is_correcting {
     <Correction entry={entry} on.close={@is_correcting = false}/>
   }
+  if @is_moving {
+    <PassDialog
+      title={@details.merchant}
+      lines={[as_line(entry)]}
+      asked_id={entry.asked_id}
+      on.close={@is_moving = false}
+      on.done={@is_moving = false}
+    />
+  }
+}
+
+fn as_line(entry: Entry) -> Line {
+  Details { date, merchant, amount, .. } = entry.details
+  Line { version: entry.version, date, merchant, amount, passed_by: entry.passed_by }
 }
 
 view Correction(entry: Entry, on.close) {

@@ -4,6 +4,7 @@ import extra/data_table
 import ../../src/ledger { Entry }
 import ./charge_actions { ChargeActions }
 import ./figures { dollars }
+import ./kinds { KindBadge }
 
 pub view LatestCharges(entries: List<Entry>) {
   live columns = [
@@ -11,7 +12,13 @@ pub view LatestCharges(entries: List<Entry>) {
     data_table.column("details.date", "Date", sortable: false),
     data_table.column("cardholder", "Cardholder", sortable: false),
     data_table.column("status", "Status", sortable: false),
-    data_table.column("details.amount", "Amount", sortable: false, numeric: true),
+    data_table.column(
+      "details.amount",
+      "Amount",
+      sortable: false,
+      numeric: true,
+      cell_class: "card-top",
+    ),
     data_table.actions_column("Changes"),
   ]
 
@@ -31,6 +38,10 @@ pub view ChargeCell(entry: Entry, field: Text) {
     "details.date" => "{locale.date(entry.details.date)}"
     "details.amount" => <span class="amount">{dollars(entry.details.amount)}</span>
     "cardholder" => "{entry.cardholder}"
+    "explanation" => {
+      if entry.kind is some(kind) and kind is not :business { <KindBadge kind={kind}/> " " }
+      <span class="words">{entry.explanation}</span>
+    }
     "actions" => <ChargeActions entry={entry}/>
     else => <Status entry={entry}/>
   }
@@ -39,7 +50,7 @@ pub view ChargeCell(entry: Entry, field: Text) {
 view Status(entry: Entry) {
   match entry.status {
     :open => <span class="status warning">"Asking {entry.asked}"</span>
-    :explained => <span class="status success">"Explained by {entry.asked}"</span>
+    :explained => <span class="status success">"Answered by {entry.asked}"</span>
     :booked => <span class="status">"Booked"</span>
   }
 }
