@@ -77,3 +77,10 @@ main.reading { max-width: 48rem }
 
 /* An answer in a table */
 .words { overflow-wrap: anywhere }
+
+/* Pasted charges */
+dialog.paste { width: 40rem }
+.paste form { max-width: none }
+.paste textarea { max-height: 10rem }
+.preview { max-height: 12rem; overflow: auto }
+.preview ul { margin: 0; padding: 0; list-style: none }

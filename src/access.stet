@@ -1,10 +1,9 @@
 // Who may see which charges. Queries and mutations get their rows from these functions.
 import calls
-import time
 import server/backend { User }
 import server/private_rows { Private }
 import ./answer { Answer }
-import ./charge { Charge, Filed, Version }
+import ./charge { Charge, Details, Filed, Version }
 import ./roles { Role }
 import ./state { State }
 
@@ -44,8 +43,10 @@ pub fn latest(db: State, user: User, count: Size) -> List<Filed> {
   visible(db, user, db.charges.all().reversed().limit(count).keys())
 }
 
-pub fn on_day(db: State, user: User, cardholder_id: Text, date: time.Date) -> List<Filed> {
-  visible(db, user, db.charges.all_with_key(it => it.day, (cardholder_id, date)).keys())
+// How many saved charges have details like these.
+pub fn count_like(db: State, user: User, details: Details) -> Int {
+  that_day = db.charges.all_with_key(it => it.day, (details.cardholder_id, details.date)).keys()
+  visible(db, user, that_day).count(filed => filed.charge.details.looks_like(details))
 }
 
 // Returns a charge if the user may see it, and it's still open and just as they were shown it.

@@ -2,6 +2,7 @@
 import time
 import ../share/money { Amount }
 import ./answer { Answer, Words }
+import ./merchant
 
 // A form shows the message that follows each `where`.
 pub type Merchant = Text
@@ -9,6 +10,13 @@ pub type Merchant = Text
 
 // What the bookkeeper copies from the statement.
 pub data Details { date: time.Date, merchant: Merchant, amount: Amount, cardholder_id: Text }
+
+// Says whether these may be one charge that was entered twice.
+pub fn Details.looks_like(self, other: Details) -> Bool {
+  (@amount, @date) == (other.amount, other.date)
+    and @cardholder_id == other.cardholder_id
+    and merchant.key(@merchant) == merchant.key(other.merchant)
+}
 
 // A charge is `passed` by the person who was asked, and `moved` by a bookkeeper. One that's
 // `asked_again` has the words of the answer that wasn't enough.

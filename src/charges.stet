@@ -13,6 +13,42 @@ export mutation add(_: Staff, edit db: State, edit tx: Tx, details: Details) -> 
   id
 }
 
+const max_pasted = 500
+
+// Adds all of these or none, apart from those that are skipped. Returns how many were added.
+export mutation add_many(
+  staff: Staff,
+  edit db: State,
+  edit tx: Tx,
+  pasted: List<Details>,
+  skips_known: Bool,
+) -> Int {
+  if pasted.size > max_pasted {
+    fail calls.invalid("Paste up to {max_pasted} charges at a time.")
+  }
+
+  for details in pasted {
+    check_details(db, details, tx.now) catch problem {
+      fail calls.invalid("{details.merchant}, {details.date}: {problem.message}")
+    }
+  }
+
+  fresh = if skips_known { not_yet_saved(db, User.of_staff(staff), pasted) } else { copy pasted }
+  for details in fresh { db.add(tx.new_id(), Charge(details)) }
+  fresh.size
+}
+
+// Each saved charge accounts for only one pasted one, so a second fare on the same day is kept.
+fn not_yet_saved(db: State, user: User, pasted: [Details]) -> List<Details> {
+  var fresh = List<Details>()
+  for position, details in pasted {
+    earlier = pasted[..position].count(other => other.looks_like(details))
+    if earlier >= access.count_like(db, user, details) { fresh.push(details) }
+  }
+
+  fresh
+}
+
 export mutation correct(
   staff: Staff,
   edit db: State,

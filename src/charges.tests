@@ -37,6 +37,33 @@ test "an amount of nothing, or with part of a cent, is refused" {
   })
 }
 
+test "a statement that's pasted again adds only what's new, unless Kim says otherwise" {
+  play(() => {
+    office = Office()
+    office.taxis_for_ann([12.00])
+    fare = details(office.ann_id, "TAXI 7", 12.00)
+    pasted = [fare, fare, details(office.ann_id, "Taxi", 12.00, date: "2027-02-11")]
+    expect office.kim.send(Server.charges.add_many(pasted, true)) == 2
+    expect office.kim.send(Server.charges.add_many(pasted, true)) == 0
+    expect office.kim.send(Server.charges.add_many(pasted, false)) == 3
+    expect totals(office.ann) == ["72.00"]
+  })
+}
+
+test "if a pasted charge is wrong, or there are too many, none is added" {
+  play(() => {
+    office = Office()
+    fare = details(office.ann_id, "Taxi", 12.00)
+    late = details(office.ann_id, "Hotel", 90.00, date: "2027-12-01")
+    expect office.kim.send(Server.charges.add_many([fare, late], true)) fails e
+      and e.message == "Hotel, 2027-12-01: That date hasn't come yet."
+    expect office.kim.send(Server.charges.add_many(List.filled(501, fare), true)) fails e
+      and e.message == "Paste up to 500 charges at a time."
+    expect office.ann.send(Server.charges.add_many([fare], true)) fails e and e.kind is :forbidden
+    expect totals(office.ann).is_empty()
+  })
+}
+
 // ## Through the page
 
 fn type_charge(tab: BrowserTab, merchant: Str, amount: Str) {
@@ -89,5 +116,25 @@ test "a charge is added once, whatever the network does" with test_tabs {
     type_charge(tab, "Taxi", "12")
     wait(45s)
     expect totals(office.ann) == ["12.00"]
+  })
+}
+
+test "Kim pastes a statement, mends a line, and sees how it was read" with test_tabs {
+  play(() => {
+    office = Office()
+    office.taxis_for_ann([12.00])
+    tab = office.kim.open_tab("/add")
+    tab.click("Paste several")
+    tab.type("Whose card", "Ann")
+    tab.type(css("textarea"), "2/10/27\tTaxi\t12\n2/3/27\tHotel\t90,50")
+    expect tab.is_visible("Line 2: “90,50” isn't an amount such as 42.50.")
+    expect tab.is_disabled(css("dialog .primary"))
+
+    tab.type(css("textarea"), "2/10/27\tTaxi\t12\n2/3/27\tHotel\t90.50")
+    expect tab.texts(css(".preview span"))
+      == ["Feb 10, 2027", "Taxi", "$12.00", "Feb 3, 2027", "Hotel", "$90.50"]
+    tab.click("Add 2 charges · $102.50")
+    expect tab.is_visible("1 charge added, and 1 already here.")
+    expect totals(office.ann) == ["90.50", "12.00"]
   })
 }

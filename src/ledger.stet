@@ -8,7 +8,6 @@ import ../share/money { Money }
 import ./access
 import ./answer { Kind }
 import ./charge { Charge, Details, Filed, Version }
-import ./merchant
 import ./state { State }
 
 pub type Status = open | explained | booked
@@ -25,7 +24,7 @@ pub data Entry {
   answer_id: Text?,
   kind: Kind?,
   explanation: Text,
-  may_be_duplicate: Bool,
+  may_be_duplicate: Bool,  // Two fares can cost the same, so this is only pointed out.
 }
 
 pub Entry is fields.Fields
@@ -58,8 +57,8 @@ pub fn entries(db: State, user: User) -> List<Entry> {
 }
 
 fn searchable(entry: Entry) -> Text {
-  Details { merchant: name, amount, .. } = entry.details
-  "{name} {amount} {"{amount}".with_commas()} {entry.cardholder} {entry.asked} {entry.explanation}"
+  Details { merchant, amount, .. } = entry.details
+  "{merchant} {amount} {"{amount}".with_commas()} {entry.cardholder} {entry.asked} {entry.explanation}"
 }
 
 fn sort(edit found: List<Entry>, order: data_table.Sort) {
@@ -87,21 +86,11 @@ fn Entry.new(db: State, user: User, filed: Filed) -> Entry {
     answer_id: charge.answer?.id,
     kind: charge.answer?.kind,
     explanation: charge.answer?.text else "",
-    may_be_duplicate: has_twin(db, user, filed),
+    may_be_duplicate: access.count_like(db, user, charge.details) > 1,
   }
 }
 
 fn status_of(charge: Charge) -> Status {
   answer = charge.answer else return :open
   if answer.is_booked { :booked } else { :explained }
-}
-
-// Two fares on one day can cost the same, so a twin is only pointed out, and never refused.
-fn has_twin(db: State, user: User, filed: Filed) -> Bool {
-  details = filed.charge.details
-  access.on_day(db, user, details.cardholder_id, details.date).any(other => {
-    other.id != filed.id
-      and other.charge.details.amount == details.amount
-      and merchant.key(other.charge.details.merchant) == merchant.key(details.merchant)
-  })
 }

@@ -1,4 +1,5 @@
 // Where the bookkeeper types in charges, one after another.
+import icons { Icon }
 import locale
 import ../../src/charge { Details }
 import ../../src/charges
@@ -6,12 +7,14 @@ import ../../src/directory { Name }
 import ../../src/ledger
 import ./charge_table { LatestCharges }
 import ./layout { Field }
+import ./paste_dialog { PasteDialog }
 import ./person_options { PersonOptions }
 import ./shell { Shell }
 
 view AddScreen() at "/add" in Shell {
   live latest = await Server.ledger.latest()
   live everyone = await Server.directory.everyone()
+  var is_pasting = false
 
   <title>"Add charges"</title>
   <main class="flow">
@@ -20,7 +23,13 @@ view AddScreen() at "/add" in Shell {
         <h1>"Add charges"</h1>
         <p>"Copy each one as the statement has it. They're gathered into questions for you."</p>
       </hgroup>
+      <button on.click={@is_pasting = true}>
+        <Icon name={icons.clipboard_paste}/>"Paste several"
+      </button>
     </header>
+    if @is_pasting {
+      <PasteDialog everyone={@everyone} on.close={@is_pasting = false}/>
+    }
     <NewChargeForm everyone={@everyone}/>
     <h2>"Last added"</h2>
     <LatestCharges entries={@latest}/>

@@ -2,8 +2,8 @@
 import avatar { Avatar }
 import ../../src/board { Desk }
 import ../../src/shown { Line, Question }
-import ./explanation { Lines }
 import ./figures { charge_count, dollars, question_count }
+import ./lines { Lines }
 import ./pass_dialog { PassDialog }
 import ./remarks { Remarks }
 

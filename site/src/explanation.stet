@@ -1,9 +1,9 @@
 // An answer, with the charges that it covers.
-import locale
 import widgets/relative_time { RelativeTime }
-import ../../src/shown { Explanation, Line }
+import ../../src/shown { Explanation }
 import ./figures { charge_count, dollars }
 import ./kinds { KindBadge }
+import ./lines { Lines }
 
 // `children` are its buttons.
 pub view ExplanationCard(explanation: Explanation, children: view()) {
@@ -26,18 +26,4 @@ pub view ExplanationCard(explanation: Explanation, children: view()) {
       <div class="row end">children()</div>
     </div>
   </article>
-}
-
-pub view Lines(lines: List<Line>) {
-  <ul class="lines">
-    for line in lines key line.version.id {
-      <li>
-        <div>
-          <span class="day">{locale.date(line.date)}</span>
-          <span class="merchant">{line.merchant}</span>
-          <span class="amount">{dollars(line.amount)}</span>
-        </div>
-      </li>
-    }
-  </ul>
 }

@@ -8,6 +8,7 @@ import ../../src/questions
 import ../../src/shown { Line, Question }
 import ./figures { charge_count, dollars }
 import ./kinds
+import ./lines { LineParts }
 import ./pass_dialog { PassDialog }
 import ./remarks { Remarks }
 
@@ -79,10 +80,9 @@ view TickedLine(line: Line, is_ticked: Bool, is_new: Bool, on.tick: Bool) {
         checked={is_ticked}
         on.change={on.tick(checked)}
       />
-      <span class="day">{locale.date(line.date)}</span>
-      <span class="merchant">{line.merchant}</span>
-      if is_new { <span class="badge warning">"New or changed"</span> }
-      <span class="amount">{dollars(line.amount)}</span>
+      <LineParts date={line.date} merchant={line.merchant} amount={line.amount}>
+        if is_new { " " <span class="badge warning">"New or changed"</span> }
+      </LineParts>
     </label>
   </li>
 }

@@ -1,0 +1,78 @@
+// Adds many charges from one card at once, after showing how each was read.
+import locale
+import widgets/dialog
+import widgets/toasts
+import ../../src/charge { Details }
+import ../../src/charges
+import ../../src/directory { Name }
+import ./figures { charge_count, dollars }
+import ./lines { LineParts }
+import ./person_options { PersonOptions }
+import ./statement { Statement }
+
+const example = "2027-02-03, UBER *TRIP 8841, 24.60"
+
+pub view PasteDialog(everyone: List<Name>, on.close) {
+  var text = ""
+
+  live pasted = statement.read(@text, locale.is_month_first())
+  live rows = @pasted.rows
+
+  fn add(cardholder_id: Text, skips_known: Bool) {
+    all = @rows.map(row => Details {
+      date: row.date,
+      merchant: row.merchant,
+      amount: row.amount,
+      cardholder_id,
+    })
+
+    added = await Server.charges.add_many(all, skips_known)
+    skipped = if added < all.size { ", and {all.size - added} already here" } else { "" }
+    toasts.show("{charge_count(added)} added{skipped}.", kind: :success)
+    await on.close()
+  }
+
+  <dialog.AlertDialog class="paste" aria-label="Paste charges" on.close={on.close()}>
+    <form on.submit={await add(form)}>
+      <h2>"Paste from a statement"</h2>
+      <div>
+        <label>
+          "Whose card"
+          <select name="cardholder_id" required><PersonOptions people={everyone}/></select>
+        </label>
+      </div>
+      <label>
+        "A date, a merchant and an amount on each line"
+        <textarea rows="4" wrap="off" placeholder={example} value={edit @text}></textarea>
+      </label>
+      <Preview pasted={@pasted}/>
+      <label>
+        <input type="checkbox" name="skips_known" checked/> "Skip charges that are already here"
+      </label>
+      <footer>
+        <button type="button" on.click={on.close()}>"Cancel"</button>
+        <button class="primary" disabled={@rows.is_empty() or not @pasted.problems.is_empty()}>
+          "Add {charge_count(@rows.size)} · {dollars(@rows.sum(row => row.amount))}"
+        </button>
+      </footer>
+    </form>
+  </dialog.AlertDialog>
+}
+
+view Preview(pasted: Statement) {
+  if not pasted.problems.is_empty() {
+    <div class="alert danger preview" role="status">
+      <ul>
+        for problem in pasted.problems key problem.line {
+          <li>"Line {problem.line}: {problem.message}"</li>
+        }
+      </ul>
+    </div>
+  } else if not pasted.rows.is_empty() {
+    <ul class="lines preview">
+      for row in pasted.rows key row.line {
+        <li><div><LineParts date={row.date} merchant={row.merchant} amount={row.amount}/></div></li>
+      }
+    </ul>
+  }
+}

@@ -1,0 +1,81 @@
+// Reads rows that were copied from a statement or a spreadsheet: a date, a merchant and an amount.
+import csv
+import time
+import unicode
+import ../../share/money { Amount, Money }
+import ../../src/charge { Merchant }
+
+pub data Row { line: Int, date: time.Date, merchant: Merchant, amount: Amount }
+pub data Problem { line: Int, message: Text }
+pub data Statement { rows: List<Row> = [], problems: List<Problem> = [] }
+
+// `is_month_first` says whether 3/4/2027 is in March.
+pub fn read(text: Str, is_month_first: Bool) -> Statement {
+  var statement = Statement {}
+  for index, line in text.lines() {
+    is_heading = index == 0 and not line.bytes.any(byte => byte.is_digit())
+    if line.is_blank() or is_heading { continue }
+    row = read_row(index + 1, line, is_month_first) catch problem {
+      statement.problems.push(problem)
+      continue
+    }
+
+    statement.rows.push(row)
+  }
+
+  statement
+}
+
+fn read_row(line: Int, text: Str, is_month_first: Bool) -> Row {
+  [date, merchant, amount] = cells(text)
+    else fail Problem { line, message: "It needs just a date, a merchant and an amount." }
+
+  Row {
+    line,
+    date: read_date(date, is_month_first)
+      else fail Problem { line, message: "“{date}” isn't a date such as 2027-02-15." },
+    merchant: Merchant.of(merchant)
+      else fail Problem { line, message: "It needs a merchant of up to 120 characters." },
+    amount: read_amount(amount)
+      else fail Problem { line, message: "“{amount}” isn't an amount such as 42.50." },
+  }
+}
+
+// A spreadsheet puts tabs between cells, and a CSV file puts commas.
+fn cells(line: Str) -> List<Text> {
+  if line.has('\t') {
+    return line.split('\t').list().map(cell => Text(unicode.trim(cell)))
+  }
+
+  rows = csv.rows(line, ',') catch _ { return [] }
+  rows.flat_map(row => row.map(cell => Text(unicode.trim(cell))))
+}
+
+fn read_date(text: Str, is_month_first: Bool) -> time.Date? {
+  if time.Date.parse(text) is some(date) { return date }
+  [first, second, last] = text.split('/').list() else return none
+  (month, day) = if is_month_first { (first, second) } else { (second, first) }
+  century = match last.size {
+    2 => "20"
+    4 => ""
+    else => return none
+  }
+
+  time.Date.parse("{century}{last}-{month.pad_start(2, fill: '0')}-{day.pad_start(2, fill: '0')}")
+}
+
+// A refund has a minus sign or parentheses.
+fn read_amount(text: Str) -> Amount? {
+  refund = text.strip_prefix("-") else text.strip_prefix("(")?.strip_suffix(")")
+  unsigned = refund else text
+  size = try read_unsigned(unsigned.strip_prefix("$") else unsigned)
+  Amount.of(if refund is none { size } else { -size })
+}
+
+// A comma may only be between thousands, so that 12,50 is refused, and isn't taken for 1,250.
+fn read_unsigned(text: Str) -> Money? {
+  if not text.bytes.all(byte => byte is '0'..='9' | '.' | ',') { return none }
+  digits = text.replace(",", "")
+  if text != digits and text != digits.with_commas() { return none }
+  Money.read(digits)
+}

@@ -1,0 +1,32 @@
+fn rows(text: Str, is_month_first: Bool = true) -> List<Text> {
+  read(text, is_month_first).rows.map(row => "{row.date}|{row.merchant}|{row.amount}")
+}
+
+test "rows are read from a spreadsheet or a CSV file, without the heading or blank lines" {
+  text =
+    "Date\tPayee\tAmount\r\n2027-02-03\tJoe's \"Diner\", NY\t$1,204.5\r\n\n2/4/27, Taxi ,(3.00)\n"
+  expect rows(text) == ["2027-02-03|Joe's \"Diner\", NY|1204.50", "2027-02-04|Taxi|-3.00"]
+  expect read(text, true).problems.is_empty()
+  expect rows(`02/04/2027,"Hotel, Inc","-$1,000"`) == ["2027-02-04|Hotel, Inc|-1000.00"]
+}
+
+test "a date is read in the reader's own order" {
+  expect rows("2/4/2027\tTaxi\t1", is_month_first: false) == ["2027-04-02|Taxi|1.00"]
+}
+
+test "whatever is in doubt is refused" {
+  expect read_amount(each("12,50", "1.234,50", "1,23,456", "1e3", "--5", "(5", "0", "1.005", ""))
+    is none
+  expect read_date(each("2/30/2027", "13/1/2027", "2/4", "2/4/202", "Feb 4"), true) is none
+}
+
+test "each line that can't be read is named" {
+  statement = read("2/4/27,Taxi,1,204.50\n2/4/27,Taxi,5\n2/4/27,,5\nsoon,Taxi,five", true)
+  expect statement.problems.map(it => it.line) == [1, 3, 4] and statement.rows.size == 1
+}
+
+test "any amount is read back to the cent" (amount: Amount) {
+  expect read_amount("{amount}".with_commas()) == amount
+}
+
+test "any text can be pasted" (text: Text) { _ = read(text, true) }
