@@ -62,6 +62,7 @@ fn set_up_users(name: Str) -> Customer {
       "/_calls/people/*",
       "/_calls/charges/*",
       "/_calls/ledger/*",
+      "/_calls/reminders/*",
       "/charges.csv",
       "/_calls/board/*",
       "/_calls/answers/* except /_calls/answers/mine /_calls/answers/take_back",

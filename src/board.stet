@@ -6,7 +6,14 @@ import ./shown { Question }
 import ./state { State }
 
 // One person's questions, in the order that they see them.
-pub data Desk { key id: Text, name: Text, has_left: Bool, questions: List<Question>, total: Money }
+pub data Desk {
+  key id: Text,
+  name: Text,
+  has_left: Bool,
+  reminded_at: Moment?,
+  questions: List<Question>,
+  total: Money,
+}
 
 // The desks that have the largest totals come first.
 export query desks(staff: Staff, db: State) -> List<Desk> {
@@ -19,10 +26,12 @@ export query desks(staff: Staff, db: State) -> List<Desk> {
 }
 
 fn Desk.new(db: State, id: Text, questions: List<Question>) -> Desk {
+  person = db.people.get(id) else panic("whoever is asked is on the list of people")
   Desk {
     id,
-    name: db.name_of(id),
-    has_left: db.people.get(id)?.has_left != false,
+    name: person.name,
+    has_left: person.has_left,
+    reminded_at: person.reminded_at,
     questions,
     total: questions.sum(question => question.total),
   }

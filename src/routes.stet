@@ -12,6 +12,7 @@ import ./download
 import ./ledger
 import ./people
 import ./questions
+import ./reminders
 import ./reset
 import ./state { database }
 
@@ -32,10 +33,12 @@ pub fn add(edit router: backend.Router) {
   ledger.add_routes(edit router)
   people.add_routes(edit router)
   questions.add_routes(edit router)
+  reminders.add_routes(edit router)
   reset.add_routes(edit router)
   router.read("GET /charges.csv", download.all_charges)
   backend.add_sign_out(edit router, database)
   router.background(() => account_mail.send_links(database))
+  router.background(() => reminders.deliver())
 }
 
 // Says who sent each request.

@@ -14,7 +14,7 @@ pub type UserName = Text
   where not it.is_blank() and it.char_count() <= 100, "Enter a name of up to 100 characters."
 
 // Someone who has left can't sign in, and their name stays for the sake of their charges.
-pub data Person { name: UserName, has_left: Bool = false }
+pub data Person { name: UserName, has_left: Bool = false, reminded_at: Moment? = none }
 
 pub data ChargeIndexes {
   open: store.Index<Text>,              // by whoever still has to explain it

@@ -1,6 +1,9 @@
 // One person's questions, as the bookkeeper sees them.
 import avatar { Avatar }
+import icons { Icon }
+import widgets/relative_time { RelativeTime }
 import ../../src/board { Desk }
+import ../../src/reminders
 import ../../src/shown { Line, Question }
 import ./figures { charge_count, dollars, question_count }
 import ./lines { Lines }
@@ -23,7 +26,20 @@ pub view DeskCard(desk: Desk) {
     <div>
       for question in desk.questions { <QuestionRow question={question}/> }
     </div>
+    if not desk.has_left { <Reminding desk={desk}/> }
   </article>
+}
+
+view Reminding(desk: Desk) {
+  <div class="row">
+    <button class="small" on.click={await Server.reminders.send(desk.id)}>
+      <Icon name={icons.mail}/>
+      "Remind {desk.name}"
+    </button>
+    if desk.reminded_at is some(at) {
+      <small class="muted">"Reminded " <RelativeTime at={at} is_past={true}/></small>
+    }
+  </div>
 }
 
 view QuestionRow(question: Question) {
