@@ -10,6 +10,8 @@
 
 /* Signing in */
 .sign-in { width: 100%; max-width: 24rem; margin-inline: auto }
+main > .sign-in { margin-top: 10vh }
+.sign-in hgroup > svg { width: 2.5rem; height: 2.5rem; margin-bottom: 0.5rem; color: var(--primary-text) }
 .signed-out { visibility: hidden }
 .sign-in-again { width: 26rem; border: 0; background: none; box-shadow: none }
 .sign-in-again[open] { display: grid; gap: 1rem }
@@ -84,3 +86,8 @@ dialog.paste { width: 40rem }
 .paste textarea { max-height: 10rem }
 .preview { max-height: 12rem; overflow: auto }
 .preview ul { margin: 0; padding: 0; list-style: none }
+
+/* The list of people */
+.people > li { align-items: center }
+.people > li > div { min-width: 0; overflow-wrap: anywhere }
+.menu-slot { flex: none; width: 2rem }

@@ -1,4 +1,6 @@
 // Signing in, and a user's own account.
+import calls { Edit }
+import unicode
 import server/backend { Password, Session, User }
 import ./access
 import ./roles { Role }
@@ -6,14 +8,41 @@ import ./state { database, State }
 
 pub type UserName = state.UserName
 
-pub data Me { id: Text, name: Text, is_bookkeeper: Bool, is_admin: Bool }
+pub data Me { id: Text, name: UserName, is_bookkeeper: Bool, is_admin: Bool }
 
 export query me(user: User, db: State) -> Me {
   Me {
     id: user.id,
-    name: db.name_of(user.id),
+    name: own_row(db, user).name,
     is_bookkeeper: access.is_bookkeeper(user),
     is_admin: user.role >= Role.admin.rank(),
+  }
+}
+
+export mutation rename(user: User, edit db: State, name: Edit<UserName>) -> UserName {
+  var person = own_row(db, user)
+  person.name = name.over(person.name)
+  check_name_is_free(db, person.name, user.id)
+  db.people.put(user.id, person)
+  person.name
+}
+
+fn own_row(db: State, user: User) -> state.Person {
+  db.people.get(user.id) else panic("every account is given a name")
+}
+
+// People are chosen by name, so if two shared one, charges would go to the wrong one.
+pub fn check_name_is_free(db: State, name: Str, own_id: Str) {
+  for row in db.people.all() {
+    other = row.value()
+    if row.key() != own_id
+        and not other.has_left
+        and unicode.name_key(other.name) == unicode.name_key(name) {
+      fail calls.invalid(
+        "Someone here is already called that. Add a last name or an initial.",
+        field: "name",
+      )
+    }
   }
 }
 

@@ -4,9 +4,11 @@
 //
 // Nothing here sets a password or an address, since whoever can do that can sign in as anyone, and
 // read what's private to them. People choose their own passwords, by a link that's mailed to them.
+import calls
 import server/backend { After, Staff, Tx }
 import server/members
 import server/password_reset
+import ./account
 import ./account { UserName }
 import ./account_mail
 import ./roles
@@ -65,6 +67,7 @@ Invitation is backend.Change {
     if @role is not :colleague { roles.check_at_least(staff.role, :admin) }
     member = password_reset.invite(edit tx, @email, members.as_staff(staff), database)
     members.set_role(edit tx, member.id, @role.rank(), members.as_staff(staff), database)
+    account.check_name_is_free(db, @name, member.id)
     db.people.put(member.id, state.Person { name: @name, has_left: member.disabled })
   }
 }
@@ -72,6 +75,10 @@ Invitation is backend.Change {
 // Removes someone who hasn't accepted, which ends their link and frees their address.
 export mutation withdraw(staff: Staff, edit db: State, edit tx: Tx, id: Text) {
   members.withdraw_invitation(edit tx, id, members.as_staff(staff), database)
+  if db.has_charges(id) {
+    fail calls.invalid("{db.name_of(id)} already has charges. Disable their account instead.")
+  }
+
   db.people.remove(id)
 }
 

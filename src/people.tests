@@ -1,10 +1,13 @@
 import test_tabs { open_tab }
 import server/scenarios { TestClient, anonymous, checkpoint }
 import ./account { mailed_code, signed_in }
+import ./charges
+import ./helpers { details }
 import ./main { play }
 import ./people
 import ./reset
 import ./roles { Role }
+import ./charge
 
 // Returns someone whom the admin has invited, and their account's id.
 pub fn invited(name: Str, role: Role = :colleague) -> (TestClient, Text) {
@@ -33,9 +36,11 @@ test "an admin invites someone as a bookkeeper, demotes them, and disables them"
 
     ann = signed_in("ann")
     expect ann.send(Server.people.list()).size == 2
-    office.click("Make ann@example.com colleague")
+    office.click("Change ann@example.com")
+    office.click("Make colleague")
     expect ann.send(Server.people.list()) fails e and e.kind is :forbidden
-    office.click("Disable ann@example.com")
+    office.click("Change ann@example.com")
+    office.click("Disable")
     expect ann.send(Server.people.list()) fails e and e.kind is :signed_out
   })
 }
@@ -57,5 +62,37 @@ test "an admin can disable another, even the first, but not themselves" with sce
     ann.send(Server.people.set_disabled(id_of(ann, "admin"), true))
     expect first.send(Server.people.list()) fails e and e.kind is :signed_out
     expect ann.send(Server.people.set_disabled(ann_id, true)) fails e and e.kind is :forbidden
+  })
+}
+
+test "an invitation can't be withdrawn while there are charges for that person" with scenarios {
+  play(() => {
+    admin = signed_in("admin")
+    admin.send(Server.people.invite("ann", "ann@example.com", :colleague))
+    id = id_of(admin, "ann")
+    charge_id = admin.send(Server.charges.add(details(id, "Taxi", 12.00)))
+    expect admin.send(Server.people.withdraw(id)) fails e
+      and e.message == "ann already has charges. Disable their account instead."
+    admin.send(Server.charges.delete(charge.Version { id: charge_id, revision: 1 }))
+    admin.send(Server.people.withdraw(id))
+  })
+}
+
+test "people can rename themselves, but nobody can take a name that's in use"
+    with scenarios, test_tabs {
+  play(() => {
+    (admin, _) = (signed_in("admin"), invited("ann"))
+    admin.send(Server.people.invite("bo", "bo@example.com", :colleague))
+    admin.send(Server.people.invite("bo", "bo@example.com", :colleague))
+    expect admin.send(Server.people.invite("Ann ", "other@example.com", :colleague)) fails e
+      and e.message.contains("already called that")
+
+    tab = admin.open_tab("/account")
+    tab.type("Your name, as colleagues see it", "ANN")
+    tab.click("Save name")
+    expect tab.has_text(test_tabs.css("form:first-of-type"), "already called that")
+    tab.type("Your name, as colleagues see it", "Kim")
+    tab.click("Save name")
+    expect admin.send(Server.account.me()).name == "Kim"
   })
 }

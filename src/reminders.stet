@@ -20,9 +20,7 @@ Reminder is backend.Change {
   fn save(self, _staff: Staff, edit db: State, edit tx: Tx) {
     var person = db.people.get(@person_id) else fail calls.not_found()
     if person.has_left { fail calls.invalid("{person.name} has left.") }
-    if open_count(db, @person_id) == 0 {
-      fail calls.invalid("{person.name} has no questions left.")
-    }
+    if db.open_count(@person_id) == 0 { fail calls.invalid("{person.name} has no questions left.") }
 
     if person.reminded_at is some(last) and tx.now < last + 1h {
       fail calls.invalid("{person.name} was reminded less than an hour ago.")
@@ -39,8 +37,6 @@ data Outbox {}
 
 Outbox is jobs.Queue { name = "reminders" }
 
-fn open_count(db: State, person_id: Text) -> Int { db.charges.count_by(it => it.open, person_id) }
-
 // Sends reminders until the server stops. `account_mail.send_links` logs any wrong setting.
 pub fn deliver() {
   (mailer, site_url) = account_mail.read_settings() catch _ { return }
@@ -50,7 +46,7 @@ pub fn deliver() {
 // If this fails, it's called again later, by when they may have answered or left.
 fn write_to(person_id: Text, mailer: Mailer, site_url: Href) {
   member = database.members().get(person_id) else return
-  count = open_count(database.state(), person_id)
+  count = database.state().open_count(person_id)
   if member.disabled or count == 0 { return }
 
   address = smtp.Address.parse_international(member.name) else return

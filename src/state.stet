@@ -50,6 +50,17 @@ pub State is store.Tables
 
 pub fn State.name_of(self, person_id: Str) -> Text { @people.get(person_id)?.name else "" }
 
+pub fn State.open_count(self, person_id: Text) -> Int {
+  @charges.count_by(it => it.open, person_id)
+}
+
+// Whether any charge is on their card, is asked of them, or was explained by them.
+pub fn State.has_charges(self, person_id: Text) -> Bool {
+  @open_count(person_id) > 0
+    or @charges.count_by(it => it.writer, person_id) > 0
+    or @charges.all_by(it => it.day).under(person_id).count() > 0
+}
+
 pub fn State.add(edit self, id: Str, charge: Charge) {
   @charges.insert(id, Private(charge.asked_id, charge))
 }
@@ -146,6 +157,24 @@ pub State is saved_state.Stored {
     revised = after.all_edits(before, rules.is_new_revision)
     kept_revisions = tx.keeps_rule("every change to a charge makes a new revision", revised)
     proved require kept_revisions
+  }
+
+  // These keep an open charge from being left out of everyone's questions.
+  fn invariants(before: State, after: State, edit checks: saved_state.Checks) {
+    State { people, charges } = after
+
+    is_filed_right = charges.all_changes(before.charges, (_, _, new_row) => {
+      row = new_row else return true
+      row.owner == inside(row).asked_id and people.has(row.owner)
+    })
+
+    checks.guard_rule("a charge belongs to one person, who is asked about it", is_filed_right)
+
+    none_stranded = people.all_changes(before.people, (id, _, person) => {
+      person is not none or not after.has_charges(id)
+    })
+
+    checks.guard_rule("nobody who has charges is removed", none_stranded)
   }
 }
 

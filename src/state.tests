@@ -7,7 +7,7 @@ import ./helpers { details }
 // `first`.
 fn is_allowed(user_id: Str, first: Charge = taxi(), make_edit: fn(edit State)) -> Bool {
   var before = State {}
-  for id in ["ann", "bo", "kim"] { before.people.insert(id, Person { name: "Someone" }) }
+  for id in ["ann", "bo", "cy", "kim"] { before.people.insert(id, Person { name: "Someone" }) }
   before.add("1", first)
   role = if user_id == "kim" { Role.bookkeeper } else { Role.colleague }
   var after = copy before, tx = saved_state.fake_tx(user_id, Moment.epoch(), role.rank())
@@ -96,4 +96,14 @@ test "a charge never returns to someone who passed it on" {
 
   returned = Charge { ..taxi(), passed_by: ["ann", "bo"] }
   expect not may_turn(each("bo", "kim"), with_bo(), returned)
+}
+
+test "a charge belongs to one person, who is asked about it" {
+  expect not is_allowed("kim", db => db.charges.put("2", Private("bo", taxi())))
+  expect not is_allowed("kim", db => db.add("2", Charge(details("nobody", "Taxi", 1.00))))
+}
+
+test "nobody who has charges is removed" {
+  expect is_allowed("kim", first: with_bo(), db => db.people.remove("cy"))
+  expect not is_allowed("kim", first: with_bo(), db => db.people.remove(each("ann", "bo")))
 }

@@ -1,14 +1,41 @@
 // A user's own account.
-import ../../src/account
+import editing { Draft }
+import widgets/toasts
+import ../../src/account { UserName }
 import ./layout { Field }
 import ./shell { Shell }
 
 view AccountScreen() at "/account" in Shell {
+  live me = await Server.account.me()
+
   <title>"Your account"</title>
   <main class="flow narrow">
     <h1>"Your account"</h1>
+    <NameForm name={@me.name}/>
     <PasswordForm/>
   </main>
+}
+
+view NameForm(name: UserName) {
+  var draft = Draft.of(name)
+
+  <form
+    class="card"
+    edits={edit @draft}
+    key={1}
+    on.submit={
+      await Server.account.rename(form)
+      toasts.show("Your name has been saved.", kind: :success)
+    }
+  >
+    <Field
+      label="Your name, as colleagues see it"
+      value={edit @draft}
+      required
+      autocomplete="name"
+    />
+    <button class="primary">"Save name"</button>
+  </form>
 }
 
 view PasswordForm() {

@@ -1,5 +1,8 @@
 // The bookkeeper's list of accounts. For anyone else the query is refused, and they get the error
 // page.
+import avatar { Avatar }
+import icons { Icon }
+import widgets/menus
 import ../../src/account
 import ../../src/people { Person }
 import ../../src/roles { Role }
@@ -12,8 +15,15 @@ view PeopleScreen() at "/people" in Shell {
 
   <title>"People"</title>
   <main class="flow reading">
-    <h1>"People"</h1>
-    <ul class="list">
+    <header>
+      <hgroup>
+        <h1>"People"</h1>
+        <p>
+          "You can add someone's charges as soon as they're invited. If they leave, disable them."
+        </p>
+      </hgroup>
+    </header>
+    <ul class="list people">
       for person in @everyone { <PersonRow person={person} is_admin={@me.is_admin}/> }
     </ul>
     <h2>"Invite someone"</h2>
@@ -48,37 +58,35 @@ view InvitationForm(is_admin: Bool) {
 
 view PersonRow(person: Person, is_admin: Bool) {
   <li tabindex="-1">
-    <div>
-      "{person.name} ({person.email})"
-      <small>
-        {person.role.name}
-        if person.is_invited { ", invited" }
-      </small>
-    </div>
-    if person.may_change {
-      for role in Role.all.filter(it => is_admin and it != person.role) key role {
-        <button
-          aria-label="Make {person.email} {role.name}"
-          on.click={await Server.people.set_role(person.id, role)}
-        >
-          "Make {role.name}"
-        </button>
-      }
-      verb = if person.is_disabled { "Enable" } else { "Disable" }
-      <button
-        aria-label="{verb} {person.email}"
-        on.click={await Server.people.set_disabled(person.id, not person.is_disabled)}
-      >
-        {verb}
-      </button>
-      if person.is_invited {
-        <button
-          aria-label="Delete {person.email}"
-          on.click={await Server.people.withdraw(person.id)}
-        >
-          "Delete"
-        </button>
-      }
+    <Avatar name={person.name}/>
+    <div>{person.name} <small>{person.email}</small></div>
+    if person.is_disabled {
+      <span class="badge danger">"disabled"</span>
+    } else if person.is_invited {
+      <span class="badge warning">"invited"</span>
     }
+    <span class="badge" class.primary={person.role is not :colleague}>{person.role.name}</span>
+    <span class="menu-slot">
+      if person.may_change { <PersonMenu person={person} is_admin={is_admin}/> }
+    </span>
   </li>
+}
+
+view PersonMenu(person: Person, is_admin: Bool) {
+  <menus.Menu class="ghost icon small" aria-label="Change {person.email}">
+    view label() { <Icon name={icons.ellipsis}/> }
+    for role in Role.all.filter(it => is_admin and it != person.role) key role {
+      <menus.MenuItem on.click={await Server.people.set_role(person.id, role)}>
+        "Make {role.name}"
+      </menus.MenuItem>
+    }
+    <menus.MenuItem on.click={await Server.people.set_disabled(person.id, not person.is_disabled)}>
+      if person.is_disabled { "Enable" } else { "Disable" }
+    </menus.MenuItem>
+    if person.is_invited {
+      <menus.MenuItem on.click={await Server.people.withdraw(person.id)}>
+        "Withdraw invitation"
+      </menus.MenuItem>
+    }
+  </menus.Menu>
 }

@@ -1,10 +1,17 @@
 // Signing in, which loads the page afresh at the same address.
+import icons { Icon }
 import ../../src/account
 import ./layout { Field }
 
 pub view SignInForm() {
   <form class="card sign-in" on.submit={await Server.account.sign_in(form)}>
-    <h1>"Welcome"</h1>
+    <hgroup>
+      <Icon name={icons.receipt_text}/>
+      <h1>"A Few Questions"</h1>
+      <p>
+        "Help the bookkeeper place a few card charges. If you have no account yet, ask them to invite you."
+      </p>
+    </hgroup>
     <Field label="Email" name="email" type="email" required autocomplete="username"/>
     <Field
       label="Password"
