@@ -1,10 +1,11 @@
 // Who may see which charges. Queries and mutations get their rows from these functions.
 import calls
-import server/backend { User }
+import server/backend { Staff, Tx, User }
 import server/private_rows { Private }
 import ./answer { Answer }
 import ./charge { Charge, Details, Filed, Version }
 import ./roles { Role }
+import ./rules { Actor }
 import ./state { State }
 
 // A bookkeeper may look inside every charge, and anyone else only those that they're asked about.
@@ -16,6 +17,10 @@ pub fn look_inside(user: User, stored: Private<Charge>) -> Charge? {
 }
 
 pub fn is_bookkeeper(user: User) -> Bool { user.role >= Role.bookkeeper.rank() }
+
+pub fn actor(user: User) -> Actor { Actor { id: user.id, is_bookkeeper: is_bookkeeper(user) } }
+
+pub fn bookkeeper(_: Staff, tx: Tx) -> Actor { Actor { id: tx.user_id, is_bookkeeper: true } }
 
 // The open charges that the user is being asked about, oldest first.
 pub fn asked_of(db: State, user: User) -> List<Filed> {
@@ -93,7 +98,16 @@ fn answer_is_gone() -> calls.CallError {
   calls.not_found("That answer has been taken back or sent back, so its charges are open again.")
 }
 
-pub fn find(db: State, user: User, id: Str) -> Charge? { look_inside(user, try db.charges.get(id)) }
+pub fn find(db: State, user: User, id: Text) -> Charge? {
+  claim if result is some(found) {
+    identical(db.saved(id), some(found)) and (found.asked_id == user.id or is_bookkeeper(user))
+  }
+
+  stored = try db.charges.get(id)
+  charge = try look_inside(user, stored)
+  if charge.asked_id != stored.owner { panic("State.invariants keeps these the same") }
+  charge
+}
 
 // Returns those of these charges that the user may see.
 fn visible(db: State, user: User, ids: [Text]) -> List<Filed> {

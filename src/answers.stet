@@ -4,7 +4,7 @@ import unicode
 import server/backend { Staff, Tx, User }
 import ./access
 import ./answer { Answer, Words }
-import ./charge { Charge, Note }
+import ./charge { Charge, Filed, Note, Reason }
 import ./handover { hand_over }
 import ./shown { Explanation }
 import ./state { State }
@@ -28,19 +28,35 @@ export query to_book(staff: Staff, db: State) -> List<Explanation> {
   shown.explanations(db, access.unbooked(db, User.of_staff(staff)))
 }
 
-export mutation set_booked(staff: Staff, edit db: State, answer_id: Text, is_booked: Bool) {
-  user = User.of_staff(staff)
-  for id in access.covered_by(db, answer_id) {
-    (charge, answer) = access.explained(db, user, id)
-    db.revise(id, Charge { ..charge, answer: Answer { ..answer, is_booked } })
+export mutation set_booked(
+  staff: Staff,
+  edit db: State,
+  edit tx: Tx,
+  answer_id: Text,
+  is_booked: Bool,
+) {
+  claim if succeeds {
+    state.follows_rules(old db, db, access.bookkeeper(staff, tx))
   }
+
+  user = User.of_staff(staff)
+  marked = access.covered_by(db, answer_id).map(id => {
+    (charge, answer) = access.explained(db, user, id)
+    Filed { id, charge: Charge { ..charge, answer: Answer { ..answer, is_booked } } }
+  })
+
+  db.revise(access.bookkeeper(staff, tx), marked)
 }
 
 export mutation take_back(user: User, edit db: State, answer_id: Text) {
-  for id in access.covered_by(db, answer_id) {
+  claim if succeeds { state.follows_rules(old db, db, access.actor(user)) }
+
+  open = access.covered_by(db, answer_id).map(id => {
     (charge, answer) = access.own_explained(db, user, id)
-    db.revise(id, reopened(charge, answer))
-  }
+    Filed { id, charge: reopened(charge, answer) }
+  })
+
+  db.revise(access.actor(user), open)
 }
 
 // Opens an answer's charges again, for its writer or for someone else.
@@ -52,27 +68,29 @@ export mutation send_back(
   to_id: Text,
   note: Words,
 ) {
+  claim if succeeds {
+    state.follows_rules(old db, db, access.bookkeeper(staff, tx))
+  }
+
   if unicode.trim(note).is_empty() {
     fail calls.invalid("Say what you'd like to know.", field: "note")
   }
 
   user = User.of_staff(staff)
-  for id in access.covered_by(db, answer_id) {
+  open = access.covered_by(db, answer_id).map(id => {
     (charge, answer) = access.explained(db, user, id)
-    var open = reopened(charge, answer)
+    var next = reopened(charge, answer)
     if to_id == charge.asked_id {
-      open.notes.push(Note {
-        author_id: tx.user_id,
-        reason: :asked_again(answer.text),
-        text: note,
-        at: tx.now,
-      })
-
-      db.revise(id, open)
+      reason = Reason.asked_again(answer.text)
+      next.notes.push(Note { author_id: tx.user_id, reason, text: note, at: tx.now })
     } else {
-      db.revise(id, hand_over(db, tx, open, to_id, note))
+      next = hand_over(db, next, to_id, tx.user_id, note, tx.now)
     }
-  }
+
+    Filed { id, charge: next }
+  })
+
+  db.revise(access.bookkeeper(staff, tx), open)
 }
 
 fn reopened(charge: Charge, answer: Answer) -> Charge {

@@ -50,7 +50,7 @@ pub fn Charge.handed_to(self, to_id: Text, by_id: Text, text: Words, at: Moment)
   claim (result is none) == (to_id == @asked_id or @passed_by.has(to_id))
 
   if to_id == @asked_id or @passed_by.has(to_id) { return none }
-  var next = Charge { ..self, asked_id: to_id }
+  var next = Charge { ..copy self, asked_id: to_id }
   reason = if by_id == @asked_id { Reason.passed } else { Reason.moved }
   if reason is :passed { next.passed_by.push(by_id) }
   next.notes.push(Note { author_id: by_id, reason, text, at })

@@ -3,7 +3,7 @@ import calls { Edit }
 import time
 import server/backend { Staff, Tx, User }
 import ./access
-import ./charge { Charge, Details, Version }
+import ./charge { Charge, Details, Filed, Version }
 import ./state { State }
 
 export mutation add(_: Staff, edit db: State, edit tx: Tx, details: Details) -> Text {
@@ -64,7 +64,10 @@ export mutation correct(
 
   details = change.over(charge.details)
   check_details(db, details, tx.now)
-  if details != charge.details { db.revise(id, charge.corrected(details)) }
+  if details != charge.details {
+    db.revise(access.bookkeeper(staff, tx), [Filed { id, charge: charge.corrected(details) }])
+  }
+
   details
 }
 

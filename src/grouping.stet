@@ -19,6 +19,8 @@ pub fn topic_of(charge: Charge) -> Topic {
   }
 }
 
+pub fn is_one_question(charges: [Filed]) -> Bool { by_topic(charges).size == 1 }
+
 // Groups that clear the same amount, and the charges in each, stay in the order that they came in.
 pub fn group(charges: [Filed]) -> List<Group> {
   // Every charge is in exactly one group: its topic has one, and only one, which holds just the

@@ -1,15 +1,21 @@
 // Gives a charge to someone else, or says why it can't go to them.
 import calls
-import server/backend { Tx }
 import ./answer { Words }
 import ./charge { Charge }
 import ./state { State }
 
-pub fn hand_over(db: State, tx: Tx, charge: Charge, to_id: Text, note: Words) -> Charge {
+pub fn hand_over(
+  db: State,
+  charge: Charge,
+  to_id: Text,
+  by_id: Text,
+  note: Words,
+  at: Moment,
+) -> Charge {
   receiver = db.people.get(to_id) else fail refusal("Choose someone to ask.")
   if receiver.has_left { fail refusal("{receiver.name} has left.") }
   if to_id == charge.asked_id { fail refusal("{receiver.name} already has this.") }
-  charge.handed_to(to_id, tx.user_id, note, tx.now) else fail refusal(
+  charge.handed_to(to_id, by_id, note, at) else fail refusal(
     "{receiver.name} has already passed one of these on, so it can't go back to them."
   )
 }

@@ -4,7 +4,7 @@ import unicode
 import server/backend { Tx, User }
 import ./access
 import ./answer { Answer, Kind, Words }
-import ./charge { Charge, Version }
+import ./charge { Charge, Filed, Version }
 import ./grouping
 import ./handover { hand_over }
 import ./shown { Question }
@@ -24,20 +24,24 @@ export mutation explain(
   kind: Kind,
   text: Words,
 ) -> Text {
+  claim if succeeds { state.follows_rules(old db, db, access.actor(user)) }
+
   if ticked.is_empty() { fail calls.invalid("Tick at least one charge.") }
   if kind is :business and unicode.trim(text).is_empty() {
     fail calls.invalid("Say what it was for.", field: "text")
   }
 
-  topics = ticked.map(version => grouping.topic_of(access.own_as_shown(db, user, version)))
-  if Set.of(topics).size > 1 { fail calls.invalid("Answer one question at a time.") }
-
   answer = Answer { id: tx.new_id(), kind, text, at: tx.now }
-  for version in ticked {
-    charge = access.own_as_shown(db, user, version)
-    db.revise(version.id, Charge { ..charge, answer })
+  explained = ticked.map(version => Filed {
+    id: version.id,
+    charge: Charge { ..access.own_as_shown(db, user, version), answer },
+  })
+
+  if not grouping.is_one_question(explained) {
+    fail calls.invalid("Answer one question at a time.")
   }
 
+  db.revise(access.actor(user), explained)
   answer.id
 }
 
@@ -50,11 +54,14 @@ export mutation pass_on(
   to_id: Text,
   note: Words,
 ) -> Text {
-  if ticked.is_empty() { fail calls.invalid("Tick at least one charge.") }
-  for version in ticked {
-    charge = access.open_as_shown(db, user, version)
-    db.revise(version.id, hand_over(db, tx, charge, to_id, note))
-  }
+  claim if succeeds { state.follows_rules(old db, db, access.actor(user)) }
 
+  if ticked.is_empty() { fail calls.invalid("Tick at least one charge.") }
+  passed = ticked.map(version => Filed {
+    id: version.id,
+    charge: hand_over(db, access.open_as_shown(db, user, version), to_id, user.id, note, tx.now),
+  })
+
+  db.revise(access.actor(user), passed)
   db.name_of(to_id)
 }

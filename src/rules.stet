@@ -3,49 +3,57 @@
 import ./answer { Answer }
 import ./charge { Charge }
 
-// A screen that's out of date is recognized by its revisions.
-pub fn is_new_revision(was: Charge, now: Charge) -> Bool {
-  now == was or now.revision > was.revision
+// Whoever is making a change.
+pub data Actor { id: Text, is_bookkeeper: Bool }
+
+pub fn only_bookkeeper_corrects(was: Charge, now: Charge, by: Actor) -> Bool {
+  now.details == was.details or (by.is_bookkeeper and was.answer is none)
 }
 
-pub fn is_corrected_by_who_may(was: Charge, now: Charge, is_bookkeeper: Bool) -> Bool {
-  now.details == was.details or (is_bookkeeper and was.answer is none)
-}
-
-pub fn is_explained_by_who_was_asked(was: Charge, now: Charge, user_id: Str) -> Bool {
-  was.answer is not none or now.answer is none or was.asked_id == user_id
+pub fn only_asked_explains(was: Charge, now: Charge, by: Actor) -> Bool {
+  was.answer is not none or now.answer is none or was.asked_id == by.id
 }
 
 // An answer is given for a charge as it stands, and then neither of them changes.
-pub fn keeps_what_was_explained(was: Charge, now: Charge) -> Bool {
+pub fn answer_stands(was: Charge, now: Charge) -> Bool {
   answer = now.answer else return true
   now.details == was.details
     and now.asked_id == was.asked_id
     and (was.answer is none or was.answer == Answer { ..answer, is_booked: is_booked(was) })
 }
 
-pub fn is_booked_by_who_may(was: Charge, now: Charge, is_bookkeeper: Bool) -> Bool {
-  is_booked(now) == is_booked(was) or is_bookkeeper
+pub fn only_bookkeeper_books(was: Charge, now: Charge, by: Actor) -> Bool {
+  is_booked(now) == is_booked(was) or by.is_bookkeeper
 }
 
-pub fn is_reopened_by_who_may(was: Charge, now: Charge, user_id: Str, is_bookkeeper: Bool) -> Bool {
+pub fn only_unbooked_reopens(was: Charge, now: Charge, by: Actor) -> Bool {
   is_reopened = was.answer is not none and now.answer is none
-  not is_reopened or (not is_booked(was) and (was.asked_id == user_id or is_bookkeeper))
+  not is_reopened or (not is_booked(was) and (was.asked_id == by.id or by.is_bookkeeper))
 }
 
 fn is_booked(charge: Charge) -> Bool { charge.answer?.is_booked == true }
 
-pub fn is_moved_by_who_may(was: Charge, now: Charge, user_id: Str, is_bookkeeper: Bool) -> Bool {
-  now.asked_id == was.asked_id or was.asked_id == user_id or is_bookkeeper
+pub fn only_holder_moves(was: Charge, now: Charge, by: Actor) -> Bool {
+  now.asked_id == was.asked_id or was.asked_id == by.id or by.is_bookkeeper
 }
 
 // Whoever passes a charge on is remembered for good, and it's never asked of any of them. A
 // bookkeeper who corrects a charge that was typed under their own name isn't passing it on.
-pub fn never_returns(was: Charge, now: Charge, user_id: Str) -> Bool {
-  is_passed = was.asked_id == user_id
-    and now.asked_id != user_id
+pub fn never_returns(was: Charge, now: Charge, by: Actor) -> Bool {
+  is_passed = was.asked_id == by.id
+    and now.asked_id != by.id
     and now.details.cardholder_id == was.details.cardholder_id
-  (not is_passed or now.passed_by.has(user_id))
+  (not is_passed or now.passed_by.has(by.id))
     and was.passed_by.all(id => now.passed_by.has(id))
     and (now.asked_id == was.asked_id or not now.passed_by.has(now.asked_id))
+}
+
+pub spec fn all_hold(was: Charge, now: Charge, by: Actor) -> Bool {
+  only_bookkeeper_corrects(was, now, by)
+    and only_asked_explains(was, now, by)
+    and answer_stands(was, now)
+    and only_bookkeeper_books(was, now, by)
+    and only_unbooked_reopens(was, now, by)
+    and only_holder_moves(was, now, by)
+    and never_returns(was, now, by)
 }

@@ -5,9 +5,9 @@ import server/members
 import server/private_rows { Private }
 import server/saved_state
 import server/store
-import ./charge { Charge }
+import ./charge { Charge, Filed }
 import ./roles { Role }
-import ./rules
+import ./rules { Actor }
 
 // A form shows the message that follows each `where`.
 pub type UserName = Text
@@ -65,9 +65,40 @@ pub fn State.add(edit self, id: Str, charge: Charge) {
   @charges.insert(id, Private(charge.asked_id, charge))
 }
 
-// Saves a change to a charge, as its next revision.
-pub fn State.revise(edit self, id: Str, charge: Charge) {
-  @charges.put(id, Private(charge.asked_id, Charge { ..charge, revision: charge.revision + 1 }))
+// Saves changes to some charges, as their next revisions. A caller has to show that each change is
+// one that the rules allow `by` to make, and the proofs of `State.rules` rest on that.
+pub fn State.revise(edit self, by: Actor, changed: [Filed]) {
+  proved require every filed in changed { @may_revise(by, filed) }
+  claim follows_rules(old self, self, by)
+
+  spec before = self
+  for filed in changed {
+    invariant follows_rules(before, self, by)
+
+    next = Charge { ..filed.charge, revision: filed.charge.revision + 1 }
+    @charges.put(filed.id, Private(next.asked_id, next))
+  }
+}
+
+// What's saved under an id. Only a proof can call this, so it can't give a charge away.
+pub spec fn State.saved(self, id: Text) -> Charge? {
+  if @charges.row(id) is some(row) { some(inside(row)) } else { none }
+}
+
+pub spec fn State.may_revise(self, by: Actor, filed: Filed) -> Bool {
+  @saved(filed.id) is some(was)
+    and was.revision == filed.charge.revision
+    and rules.all_hold(was, filed.charge, by)
+}
+
+pub spec fn follows_rules(before: State, after: State, by: Actor) -> Bool {
+  identical(after.people, before.people) and every id: Text {
+    identical(after.charges.row(id), before.charges.row(id))
+      or (before.saved(id) is some(was)
+        and after.saved(id) is some(now)
+        and now.revision > was.revision
+        and rules.all_hold(was, now, by))
+  }
 }
 
 pub const database = saved_state.Database<State>.new()
@@ -90,16 +121,18 @@ pub State is saved_state.Stored {
   // This runs after every change. If a rule is broken, nothing is saved.
   fn rules(before: State, after: State, edit tx: saved_state.Tx) {
     State { people, charges } = after
-    is_bookkeeper = tx.role >= Role.bookkeeper.rank()
+    by = Actor { id: tx.user_id, is_bookkeeper: tx.role >= Role.bookkeeper.rank() }
 
     only_own_name = people.all_changes(before.people, (id, _, _) => id == tx.user_id)
-    tx.guard_rule("only a bookkeeper can change someone else", only_own_name or is_bookkeeper)
+    tx.guard_rule("only a bookkeeper can change someone else", only_own_name or by.is_bookkeeper)
 
     none_entered =
       charges.all_changes(before.charges, (_, was, now) => { (was is none) == (now is none) })
 
-    kept_entry =
-      tx.keeps_rule("only a bookkeeper can add or delete a charge", is_bookkeeper or none_entered)
+    kept_entry = tx.keeps_rule(
+      "only a bookkeeper can add or delete a charge",
+      by.is_bookkeeper or none_entered,
+    )
     proved require kept_entry
 
     only_open_deleted = charges.all_changes(before.charges, (_, old_row, new_row) => {
@@ -110,32 +143,27 @@ pub State is saved_state.Stored {
     kept_deleting = tx.keeps_rule("only an open charge can be deleted", only_open_deleted)
     proved require kept_deleting
 
-    right_corrector = after.all_edits(before, (was, now) => {
-      rules.is_corrected_by_who_may(was, now, is_bookkeeper)
-    })
+    right_corrector =
+      after.all_edits(before, (was, now) => rules.only_bookkeeper_corrects(was, now, by))
 
     kept_corrector = tx.keeps_rule("only a bookkeeper can correct a charge", right_corrector)
     proved require kept_corrector
 
-    right_writer = after.all_edits(before, (was, now) => {
-      rules.is_explained_by_who_was_asked(was, now, tx.user_id)
-    })
+    right_writer = after.all_edits(before, (was, now) => rules.only_asked_explains(was, now, by))
 
     kept_writer = tx.keeps_rule("only the person who is asked can explain a charge", right_writer)
     proved require kept_writer
 
-    answers_stand = after.all_edits(before, rules.keeps_what_was_explained)
+    answers_stand = after.all_edits(before, rules.answer_stands)
     kept_answers = tx.keeps_rule("an answer and what it explains don't change", answers_stand)
     proved require kept_answers
 
-    right_booker =
-      after.all_edits(before, (was, now) => { rules.is_booked_by_who_may(was, now, is_bookkeeper) })
+    right_booker = after.all_edits(before, (was, now) => rules.only_bookkeeper_books(was, now, by))
     kept_booker = tx.keeps_rule("only a bookkeeper can say what's booked", right_booker)
     proved require kept_booker
 
-    right_reopener = after.all_edits(before, (was, now) => {
-      rules.is_reopened_by_who_may(was, now, tx.user_id, is_bookkeeper)
-    })
+    right_reopener =
+      after.all_edits(before, (was, now) => rules.only_unbooked_reopens(was, now, by))
 
     kept_reopener = tx.keeps_rule(
       "only its writer or a bookkeeper can drop an answer, until it's booked",
@@ -143,18 +171,17 @@ pub State is saved_state.Stored {
     )
     proved require kept_reopener
 
-    right_mover = after.all_edits(before, (was, now) => {
-      rules.is_moved_by_who_may(was, now, tx.user_id, is_bookkeeper)
-    })
+    right_mover = after.all_edits(before, (was, now) => rules.only_holder_moves(was, now, by))
 
     kept_mover = tx.keeps_rule("only a bookkeeper can move someone else's charge", right_mover)
     proved require kept_mover
 
-    no_return = after.all_edits(before, (was, now) => rules.never_returns(was, now, tx.user_id))
+    no_return = after.all_edits(before, (was, now) => rules.never_returns(was, now, by))
     kept_no_return = tx.keeps_rule("a charge never returns to someone who passed it on", no_return)
     proved require kept_no_return
 
-    revised = after.all_edits(before, rules.is_new_revision)
+    // A screen that's out of date is recognized by its revisions.
+    revised = after.all_edits(before, (was, now) => now == was or now.revision > was.revision)
     kept_revisions = tx.keeps_rule("every change to a charge makes a new revision", revised)
     proved require kept_revisions
   }
@@ -188,5 +215,7 @@ fn State.all_edits(self, before: State, rule: fn(Charge, Charge) -> Bool) -> Boo
 
 // The rules have to see every charge. No other module can call this.
 fn inside(stored: Private<Charge>) -> Charge {
-  stored.read(private_rows.read_as(stored.owner)) else panic("that's its owner")
+  claim never panics
+
+  stored.read(private_rows.read_as(stored.owner)) else never
 }

@@ -23,7 +23,10 @@ fn explained(text: Str = "Airport") -> Charge {
 }
 
 fn may_turn(user_id: Str, was: Charge, now: Charge) -> Bool {
-  is_allowed(user_id, first: was, db => db.revise("1", now))
+  is_allowed(user_id, first: was, db => db.charges.put("1", Private(now.asked_id, Charge {
+    ..now,
+    revision: was.revision + 1,
+  })))
 }
 
 test "only a bookkeeper can change someone else" {

@@ -50,6 +50,7 @@ view NewChargeForm(everyone: List<Name>) {
     class="card entry"
     key={1}
     on.submit={
+      // allow(unchecked-edit): This adds a charge, and replaces nothing.
       await add(form)
       form.reset()
       Window.focus("date")

@@ -49,6 +49,7 @@ view Review(explanation: Explanation) {
 
 view AskAgain(explanation: Explanation, on.close) {
   <dialog.Dialog aria-label="Ask again" on.close={on.close()}>
+    // allow(unchecked-edit): The id names the very answer that was read.
     <form on.submit={await Server.answers.send_back(explanation.answer.id, form)}>
       <hgroup>
         <h2>"Ask again about {explanation.title}"</h2>

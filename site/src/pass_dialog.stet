@@ -18,6 +18,7 @@ pub view PassDialog(title: Str, lines: List<Line>, asked_id: Str, on.close, on.d
   }
 
   <dialog.Dialog aria-label="Pass on" on.close={on.close()}>
+    // allow(unchecked-edit): The server checks that each charge is the version that was shown.
     <form on.submit={await pass_on(form)}>
       <hgroup>
         <h2>"Who would know about {title}?"</h2>

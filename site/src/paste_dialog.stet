@@ -33,6 +33,7 @@ pub view PasteDialog(everyone: List<Name>, on.close) {
   }
 
   <dialog.AlertDialog class="paste" aria-label="Paste charges" on.close={on.close()}>
+    // allow(unchecked-edit): This adds charges, and replaces nothing.
     <form on.submit={await add(form)}>
       <h2>"Paste from a statement"</h2>
       <div>
