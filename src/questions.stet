@@ -26,6 +26,19 @@ export mutation explain(
 ) -> Text {
   claim if succeeds { state.follows_rules(old db, db, access.actor(user)) }
 
+  // No charge is touched unless it was ticked, and is still the revision that was shown.
+  claim if succeeds {
+    every id: Text {
+      identical(db.saved(id), (old db).saved(id)) or any version in ticked { version.id == id }
+    }
+  }
+
+  claim if succeeds {
+    every version in ticked {
+      (old db).saved(version.id) is some(was) and was.revision == version.revision
+    }
+  }
+
   if ticked.is_empty() { fail calls.invalid("Tick at least one charge.") }
   if kind is :business and unicode.trim(text).is_empty() {
     fail calls.invalid("Say what it was for.", field: "text")

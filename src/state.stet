@@ -70,10 +70,12 @@ pub fn State.add(edit self, id: Str, charge: Charge) {
 pub fn State.revise(edit self, by: Actor, changed: [Filed]) {
   proved require every filed in changed { @may_revise(by, filed) }
   claim follows_rules(old self, self, by)
+  claim changes_only(old self, self, changed)
 
   spec before = self
   for filed in changed {
     invariant follows_rules(before, self, by)
+    invariant changes_only(before, self, changed)
 
     next = Charge { ..filed.charge, revision: filed.charge.revision + 1 }
     @charges.put(filed.id, Private(next.asked_id, next))
@@ -98,6 +100,12 @@ pub spec fn follows_rules(before: State, after: State, by: Actor) -> Bool {
         and after.saved(id) is some(now)
         and now.revision > was.revision
         and rules.all_hold(was, now, by))
+  }
+}
+
+spec fn changes_only(before: State, after: State, changed: [Filed]) -> Bool {
+  every id: Text {
+    identical(after.saved(id), before.saved(id)) or any filed in changed { filed.id == id }
   }
 }
 
