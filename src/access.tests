@@ -1,9 +1,12 @@
 import server/access_test { Customer }
-import server/scenarios { anonymous }
+import server/scenarios { Reply, anonymous }
 import server/two_worlds
+import ../share/money { Amount }
 import ./account { signed_in }
+import ./answer { Words }
+import ./charge { Merchant }
 import ./charges
-import ./helpers { details, shown_to }
+import ./helpers { Office, details, shown_to }
 import ./main { play }
 import ./people { invited }
 import ./questions
@@ -32,6 +35,25 @@ test "only staff can tell what a member's email address is" with scenarios {
       () => admin.post_call(Server.people.invite("Ann", "amy@example.com", :colleague)),
     )
   })
+}
+
+test "a colleague can't tell what anyone else is asked, or answers" with scenarios {
+  set_time_limit(5m)
+  two_worlds.run(play, worlds => {
+    office = Office()
+    _ = office.charge(office.bo_id, "Taxi", 5.00)
+    _ = worlds.secretly_either(
+      owner: office.ann,
+      outsiders: [office.bo, anonymous()],
+      () => charge_and_explain(office, "Taxi", 12.00, "Airport"),
+      () => charge_and_explain(office, "Casino", 900.00, "Morale"),
+    )
+  })
+}
+
+fn charge_and_explain(office: Office, name: Merchant, amount: Amount, text: Words) -> Reply {
+  for _ in 0..2 { _ = office.charge(office.ann_id, name, amount) }
+  office.ann.post_call(Server.questions.explain([shown_to(office.ann)[0]], :business, text))
 }
 
 // List what a lower role may use after `except`, so that a route that's added later is refused too.

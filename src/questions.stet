@@ -22,7 +22,7 @@ export mutation explain(
   edit tx: Tx,
   ticked: List<Version>,
   kind: Kind,
-  text: Words,
+  words: Words,
 ) -> Text {
   claim if succeeds { state.follows_rules(old db, db, access.actor(user)) }
 
@@ -40,11 +40,11 @@ export mutation explain(
   }
 
   if ticked.is_empty() { fail calls.invalid("Tick at least one charge.") }
-  if kind is :business and unicode.trim(text).is_empty() {
-    fail calls.invalid("Say what it was for.", field: "text")
+  if kind is :business and unicode.trim(words).is_empty() {
+    fail calls.invalid("Say what it was for.", field: "words")
   }
 
-  answer = Answer { id: tx.new_id(), kind, text, at: tx.now }
+  answer = Answer { id: tx.new_id(), kind, text: words, at: tx.now }
   explained = ticked.map(version => Filed {
     id: version.id,
     charge: Charge { ..access.own_as_shown(db, user, version), answer },

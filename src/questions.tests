@@ -1,6 +1,9 @@
+import calls { Edit }
 import test_tabs { css }
 import server/scenarios { anonymous, becomes_true, kill, start, wait }
-import ./helpers { Office, explain_all, shown_to, totals }
+import ./answers
+import ./charges
+import ./helpers { Office, details, explain_all, shown_to, totals }
 import ./main { play }
 
 with scenarios
@@ -82,6 +85,19 @@ test "an answer that's sent again after a restart is saved once" {
   })
 }
 
+test "an answer covers all of its charges or none, even if the server crashes or its disk fails" {
+  play(() => {
+    office = Office()
+    office.taxis_for_ann([12.00, 3.00])
+    same_call = office.ann.with_header("idempotency-key", "k1")
+    explaining = Server.questions.explain(shown_to(office.ann), :business, "Airport")
+    _ = simulate(() => same_call.post_call(explaining))
+    expect totals(office.ann).is_empty() or totals(office.ann) == ["15.00"]
+    _ = same_call.send(explaining)
+    expect office.kim.send(Server.answers.to_book()).map(it => "{it.total}") == ["15.00"]
+  })
+}
+
 // ## Through the page
 
 test "a colleague sees the three questions that clear the most, and can ask for the rest"
@@ -127,6 +143,9 @@ test "a colleague leaves a charge out, and then explains it by itself" with test
 
     tab.click("Personal")
     tab.click("Explain 1 charge · $5.00")
+    expect tab.is_visible("Thanks! That's 1 charge explained.")
+    expect office.kim.send(Server.answers.to_book()).map(it => it.answer.kind)
+      == [:business, :personal]
     expect tab.is_visible("Nothing to explain")
   })
 }
@@ -170,5 +189,37 @@ test "an answer gets through a bad network, and covers nothing that came meanwhi
     wait(45s)
     expect totals(office.ann) == ["800.00"]
     expect not tab.has_text(css("body"), "nothing was saved")
+  })
+}
+
+test "if a charge is corrected while an answer is on its way, Ann is told and keeps her words"
+    with test_tabs {
+  play(() => {
+    office = Office()
+    id = office.charge(office.ann_id, "Taxi", 8.00)
+    tab = office.ann.open_tab("/")
+    tab.type("What was it for?", "Airport")
+    tab.set_network(:late_request(5s))
+    tab.click("Explain 1 charge · $8.00")
+    change = Edit.of(details(office.ann_id, "Taxi", 8.00), details(office.ann_id, "Taxi", 800.00))
+    _ = office.kim.send(Server.charges.correct(id, change))
+    wait(30s)
+    expect tab.has_text(css(".question"), "nothing was saved") and tab.is_visible("New or changed")
+    expect tab.value("What was it for?") == "Airport" and totals(office.ann) == ["800.00"]
+  })
+}
+
+test "after a reload, words that come back don't cover more than they were written for"
+    with test_tabs {
+  play(() => {
+    office = Office()
+    office.taxis_for_ann([12.00, 3.00])
+    tab = office.ann.open_tab("/questions")
+    leaves_one_out = each(true, false)
+    if leaves_one_out { tab.click("Taxi, Feb 10, 2027, $3.00") }
+    tab.type("What was it for?", "Airport")
+    if not leaves_one_out { office.taxis_for_ann([800.00]) }
+    tab.reload()
+    expect tab.value("What was it for?") == ""
   })
 }

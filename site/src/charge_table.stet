@@ -40,7 +40,7 @@ pub view ChargeCell(entry: Entry, field: Text) {
     "cardholder" => "{entry.cardholder}"
     "explanation" => {
       if entry.kind is some(kind) and kind is not :business { <KindBadge kind={kind}/> " " }
-      <span class="words">{entry.explanation}</span>
+      if not entry.explanation.is_empty() { <span class="words">{entry.explanation}</span> }
     }
     "actions" => <ChargeActions entry={entry}/>
     else => <Status entry={entry}/>

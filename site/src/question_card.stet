@@ -1,5 +1,4 @@
 // One question, as the person who is asked sees it.
-import calls
 import locale
 import widgets/toasts
 import ../../src/answer { Kind, Words }
@@ -91,19 +90,23 @@ view AnswerForm(question: Question, chosen: List<Line>, on.done, on.pass) {
   var kind = Kind.business
   var text = ""
 
+  // With this as the form's key, words are only put back after a reload if they're about the same
+  // charges.
+  var first_shown =
+    question.lines.map(line => "{line.version.id}.{line.version.revision}").join(" ")
+
   live left_out = question.lines.size - chosen.size
 
-  fn explain() {
-    words = Words.of(@text) else fail calls.invalid("Keep it to 1,000 characters.")
+  fn explain(words: Words) {
     count = chosen.size
     _ = await Server.questions.explain(chosen.map(line => line.version), @kind, words)
     toasts.show("Thanks! That's {charge_count(count)} explained.", kind: :success)
   }
 
   <form
-    key={question.id}
+    key={@first_shown}
     on.submit={
-      await explain()
+      await explain(form)
       (@kind, @text) = (:business, "")
       on.done()
     }
@@ -117,7 +120,7 @@ view AnswerForm(question: Question, chosen: List<Line>, on.done, on.pass) {
     </div>
     <label>
       {kinds.prompt(@kind)}
-      <textarea name="text" rows="2" maxlength="1000" value={edit @text}></textarea>
+      <textarea name="words" rows="2" value={edit @text}></textarea>
     </label>
     if question.last_answer is some(earlier) and @kind is :business and @text.is_empty() {
       <button type="button" class="link suggestion" on.click={@text = earlier}>
