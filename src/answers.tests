@@ -108,3 +108,15 @@ test "Ann is offered her own last answer about a merchant, and nobody else's" wi
     expect tab.value("What was it for?") == "Design license"
   })
 }
+
+test "a personal charge is marked, and its words aren't offered as a reason for work"
+    with test_tabs {
+  play(() => {
+    office = Office()
+    office.taxis_for_ann([12.00])
+    _ = office.ann.send(Server.questions.explain(shown_to(office.ann), :personal, "I'll pay cash"))
+    expect office.kim.open_tab("/answers").texts(css(".explanation h2")) == ["Taxi Personal"]
+    office.taxis_for_ann([12.00])
+    expect office.ann.send(Server.questions.mine())[0].last_answer is none
+  })
+}

@@ -72,3 +72,18 @@ test "a colleague is offered none of the bookkeeper's screens, and is refused th
     expect office.ann.send(Server.board.desks()) fails e and e.kind is :forbidden
   })
 }
+
+test "a question opens to show its charges, and which of them a note is about" with test_tabs {
+  play(() => {
+    office = Office()
+    office.taxis_for_ann([1.00, 20.00])
+    pass_all(office.ann, office.bo_id)
+    office.taxis_for_ann([300.00])
+    _ = office.kim.send(Server.questions.pass_on(shown_to(office.ann), office.bo_id, "Also yours"))
+    tab = office.kim.open_tab("/board")
+    tab.click(css("summary"))
+    expect tab.texts(css(".lines .amount")) == ["$1.00", "$20.00", "$300.00"]
+    expect tab.texts(css(".remarks p > span"))
+      == ["Ann passed 2 of these on", "Kim moved 1 of these"]
+  })
+}

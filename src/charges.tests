@@ -50,6 +50,16 @@ test "a statement that's pasted again adds only what's new, unless Kim says othe
   })
 }
 
+test "the same fare on another card isn't taken for a repeat" {
+  play(() => {
+    office = Office()
+    office.taxis_for_ann([12.00])
+    pasted = [details(office.bo_id, "Taxi", 12.00), details(office.ann_id, "Taxi", 12.00)]
+    expect office.kim.send(Server.charges.add_many(pasted, true)) == 1
+    expect totals(office.ann) == ["12.00"] and totals(office.bo) == ["12.00"]
+  })
+}
+
 test "if a pasted charge is wrong, or there are too many, none is added" {
   play(() => {
     office = Office()
