@@ -80,6 +80,9 @@ main.reading { max-width: 48rem }
 /* An answer in a table */
 .words { overflow-wrap: anywhere }
 
+/* A row's dialog is drawn inside its cell, and shouldn't take that cell's layout. */
+td dialog { text-align: start; white-space: normal }
+
 /* Pasted charges */
 dialog.paste { width: 40rem }
 .paste form { max-width: none }

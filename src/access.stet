@@ -20,6 +20,7 @@ pub fn is_bookkeeper(user: User) -> Bool { user.role >= Role.bookkeeper.rank() }
 
 pub fn actor(user: User) -> Actor { Actor { id: user.id, is_bookkeeper: is_bookkeeper(user) } }
 
+// A proof can tie `tx.user_id` to the caller, as it can't `staff.id`.
 pub fn bookkeeper(_: Staff, tx: Tx) -> Actor { Actor { id: tx.user_id, is_bookkeeper: true } }
 
 // The open charges that the user is being asked about, oldest first.

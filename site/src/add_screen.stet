@@ -65,21 +65,8 @@ view NewChargeForm(everyone: List<Name>) {
       </label>
     </div>
     <Field label="Date" id="date" name="date" type="date" value={@date} required/>
-    <Field
-      label="Merchant"
-      name="merchant"
-      placeholder="UBER *TRIP 8841"
-      autocomplete="off"
-      required
-    />
-    <Field
-      label="Amount"
-      name="amount"
-      inputmode="decimal"
-      placeholder="0.00"
-      autocomplete="off"
-      required
-    />
+    <Field label="Merchant" name="merchant" autocomplete="off" required/>
+    <Field label="Amount" name="amount" inputmode="decimal" autocomplete="off" required/>
     <button class="primary">"Add"</button>
   </form>
 }

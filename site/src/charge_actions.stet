@@ -17,7 +17,7 @@ import ./person_options { PersonOptions }
 
 pub view ChargeActions(entry: Entry) {
   var is_correcting = false
-  var is_moving = false
+  var moving: Entry? = none  // This is the row as it was when they chose to move it.
 
   live details = entry.details
   live name = "{@details.merchant}, {locale.date(@details.date)}, {dollars(@details.amount)}"
@@ -46,7 +46,7 @@ pub view ChargeActions(entry: Entry) {
         </menus.MenuItem>
       } else {
         <menus.MenuItem on.click={@is_correcting = true}>"Correct…"</menus.MenuItem>
-        <menus.MenuItem on.click={@is_moving = true}>"Ask someone else…"</menus.MenuItem>
+        <menus.MenuItem on.click={@moving = entry}>"Ask someone else…"</menus.MenuItem>
         <menus.MenuItem on.click={await delete()}>"Delete…"</menus.MenuItem>
       }
     </menus.Menu>
@@ -54,13 +54,13 @@ pub view ChargeActions(entry: Entry) {
   if @is_correcting {
     <Correction entry={entry} on.close={@is_correcting = false}/>
   }
-  if @is_moving {
+  if @moving is some(shown) {
     <PassDialog
       title={@details.merchant}
-      lines={[as_line(entry)]}
-      asked_id={entry.asked_id}
-      on.close={@is_moving = false}
-      on.done={@is_moving = false}
+      lines={[as_line(shown)]}
+      asked_id={shown.asked_id}
+      on.close={@moving = none}
+      on.done={@moving = none}
     />
   }
 }
