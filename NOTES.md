@@ -7,6 +7,7 @@ Each has an answer for now, which the owner may want to change.
 - **Are refunds charges?** They're typed as negative amounts, and lower their question's total. In deciding which question clears the most money, a $90 refund counts as $90, since it needs explaining as much as a purchase does.
 - **Does a charge that's passed on join the receiver's own charges from that merchant?** No. It's still on the first person's card, so it's a separate question.
 - **What if nobody knows a charge?** Whoever has it answers "I don't recognize it", and the bookkeeper sees that flagged.
+- **Which currency?** All amounts are in one, which is shown as US dollars.
 - **How many is "a few"?** Three. The rest are one press away.
 
 ## Rules that must always hold
@@ -25,5 +26,22 @@ The charges:
 - An answer covers only the charges that its writer was shown and left ticked, as they were shown. It never covers one that was added or corrected since.
 - Only the person who is asked can explain a charge, and nobody can reword their answer.
 - A charge that has been explained can't be corrected, moved or deleted while that answer stands.
-- An answer that has been booked can't be taken back.
+- An answer can't be taken back or sent back while it's marked as booked.
 - A charge never returns to someone who passed it on, whoever tries to send it there.
+
+## Other rules that a user would notice
+- A charge can't be for nothing, for ten million or more, dated before 2000, or dated later than today is anywhere on Earth.
+- A charge with the same card, date, merchant and amount as another is marked "Duplicate?", and isn't refused. Pasting skips such charges unless it's told not to.
+- A paste has up to 500 charges from one card, and adds none if any line is wrong. A date such as 2/4/27 is read in the order that the reader's language uses.
+- Of two questions that clear the same amount, the one with the oldest charge comes first.
+- A charge that's added or corrected while its question is on someone's screen appears marked and unticked.
+- A charge that's left out of an answer stays open with the same person.
+- An answer says "for work", "personal" or "I don't recognize it". Only the first needs words. One answer is about one question.
+- Someone who has explained a merchant's charge as for work is offered those words the next time.
+- Whoever gets a charge sees the notes that it has gathered, including an earlier answer that its writer was asked again about.
+- When a bookkeeper moves someone else's question, that person hasn't passed it on, so it may come back to them. A charge that's deleted and typed in again is a new one.
+- Correcting the cardholder moves a charge to the new one if it was with the old one, unless the new one has passed it on.
+- Someone who has left can't be passed a charge. Their open questions, and any new charges on their card, stay on the board until a bookkeeper moves them.
+- An invitation can't be withdrawn while that person has charges.
+- Nobody can be invited under, or change to, the name of someone who is still here.
+- Nobody is mailed about their questions unless a bookkeeper presses Remind, which works once an hour for each person. The mail gives only the number of charges.
