@@ -34,7 +34,13 @@ export mutation add_many(
   }
 
   fresh = if skips_known { not_yet_saved(db, User.of_staff(staff), pasted) } else { copy pasted }
-  for details in fresh { db.add(tx.new_id(), Charge(details)) }
+  spec before = db
+  for details in fresh {
+    invariant state.only_adds_open(before, db)
+
+    db.add(tx.new_id(), Charge(details))
+  }
+
   fresh.size
 }
 

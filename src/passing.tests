@@ -78,10 +78,10 @@ test "only the bookkeeper can move someone else's question, and it may be moved 
 
 test "if a charge is explained, passed on and moved all at once, just one of those happens" {
   play(() => {
+    office = Office()
+    office.taxis_for_ann([12.00])
+    seen = shown_to(office.ann)
     simulate(only: [], () => {
-      office = Office()
-      office.taxis_for_ann([12.00])
-      seen = shown_to(office.ann)
       saved = tasks.map_index(3, i => {
         reply = match i {
           0 => office.ann.post_call(Server.questions.explain(seen, :business, "Airport"))

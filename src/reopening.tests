@@ -43,10 +43,10 @@ test "an answer that's booked stays, and one that's taken back can't be booked" 
 
 test "if an answer is booked and taken back at once, just one of those happens" {
   play(() => {
+    office = Office()
+    office.taxis_for_ann([12.00])
+    id = explain_all(office.ann)
     simulate(only: [], () => {
-      office = Office()
-      office.taxis_for_ann([12.00])
-      id = explain_all(office.ann)
       attempts = [
         (office.kim, Server.answers.set_booked(id, true)),
         (office.ann, Server.answers.take_back(id)),

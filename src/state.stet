@@ -103,6 +103,13 @@ pub spec fn follows_rules(before: State, after: State, by: Actor) -> Bool {
   }
 }
 
+pub spec fn only_adds_open(before: State, after: State) -> Bool {
+  every id: Text {
+    identical(after.charges.row(id), before.charges.row(id))
+      or (before.saved(id) is none and after.saved(id) is some(added) and added.answer is none)
+  }
+}
+
 spec fn changes_only(before: State, after: State, changed: [Filed]) -> Bool {
   every id: Text {
     identical(after.saved(id), before.saved(id)) or any filed in changed { filed.id == id }
@@ -143,13 +150,15 @@ pub State is saved_state.Stored {
     )
     proved require kept_entry
 
-    only_open_deleted = charges.all_changes(before.charges, (_, old_row, new_row) => {
-      was = old_row else return true
-      new_row is not none or inside(was).answer is none
+    come_and_go_open = charges.all_changes(before.charges, (_, old_row, new_row) => {
+      match (old_row, new_row) {
+        (none, some(row)) | (some(row), none) => inside(row).answer is none
+        else => true
+      }
     })
 
-    kept_deleting = tx.keeps_rule("only an open charge can be deleted", only_open_deleted)
-    proved require kept_deleting
+    kept_open = tx.keeps_rule("only an open charge can be added or deleted", come_and_go_open)
+    proved require kept_open
 
     right_corrector =
       after.all_edits(before, (was, now) => rules.only_bookkeeper_corrects(was, now, by))

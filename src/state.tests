@@ -41,7 +41,8 @@ test "only a bookkeeper can add or delete a charge" {
   expect not is_allowed("ann", db => db.charges.remove("1"))
 }
 
-test "only an open charge can be deleted" {
+test "only an open charge can be added or deleted" {
+  expect not is_allowed("kim", db => db.add("2", explained()))
   expect not is_allowed("kim", first: explained(), db => db.charges.remove("1"))
 }
 
