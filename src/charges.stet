@@ -36,7 +36,7 @@ export mutation add_many(
   fresh = if skips_known { not_yet_saved(db, User.of_staff(staff), pasted) } else { copy pasted }
   spec before = db
   for details in fresh {
-    invariant state.only_adds_open(before, db)
+    invariant state.only_adds_fresh(before, db)
 
     db.add(tx.new_id(), Charge(details))
   }

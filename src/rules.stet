@@ -6,6 +6,13 @@ import ./charge { Charge }
 // Whoever is making a change.
 pub data Actor { id: Text, is_bookkeeper: Bool }
 
+pub fn starts_fresh(added: Charge) -> Bool {
+  added.asked_id == added.details.cardholder_id
+    and added.passed_by.is_empty()
+    and added.notes.is_empty()
+    and added.answer is none
+}
+
 pub fn only_bookkeeper_corrects(was: Charge, now: Charge, by: Actor) -> Bool {
   now.details == was.details or (by.is_bookkeeper and was.answer is none)
 }
@@ -37,15 +44,22 @@ pub fn only_holder_moves(was: Charge, now: Charge, by: Actor) -> Bool {
   now.asked_id == was.asked_id or was.asked_id == by.id or by.is_bookkeeper
 }
 
-// Whoever passes a charge on is remembered for good, and it's never asked of any of them. A
-// bookkeeper who corrects a charge that was typed under their own name isn't passing it on.
-pub fn never_returns(was: Charge, now: Charge, by: Actor) -> Bool {
-  is_passed = was.asked_id == by.id
-    and now.asked_id != by.id
-    and now.details.cardholder_id == was.details.cardholder_id
-  (not is_passed or now.passed_by.has(by.id))
-    and was.passed_by.all(id => now.passed_by.has(id))
-    and (now.asked_id == was.asked_id or not now.passed_by.has(now.asked_id))
+// `passed_by` gains whoever passes a charge on, and never changes in any other way.
+pub fn records_passes(was: Charge, now: Charge, by: Actor) -> Bool {
+  if not is_pass(was, now, by) { return now.passed_by == was.passed_by }
+  now.passed_by.last() == by.id and now.passed_by[..now.passed_by.size - 1] == was.passed_by
+}
+
+// A bookkeeper isn't passing a charge on if they typed it under their own name, and it goes to the
+// right cardholder when they correct that.
+fn is_pass(was: Charge, now: Charge, by: Actor) -> Bool {
+  follows_card =
+    was.asked_id == was.details.cardholder_id and now.asked_id == now.details.cardholder_id
+  was.asked_id == by.id and now.asked_id != by.id and not follows_card
+}
+
+pub fn never_returns(was: Charge, now: Charge) -> Bool {
+  now.asked_id == was.asked_id or not now.passed_by.has(now.asked_id)
 }
 
 pub spec fn all_hold(was: Charge, now: Charge, by: Actor) -> Bool {
@@ -55,5 +69,27 @@ pub spec fn all_hold(was: Charge, now: Charge, by: Actor) -> Bool {
     and only_bookkeeper_books(was, now, by)
     and only_unbooked_reopens(was, now, by)
     and only_holder_moves(was, now, by)
-    and never_returns(was, now, by)
+    and records_passes(was, now, by)
+    and never_returns(was, now)
+}
+
+// The rules above are enough for what the brief promises. Here `changers[i]` turns `history[i]` into
+// the next, and someone hands the charge away at the step `passed_at`. However long the history goes
+// on, they're never asked about it again. This doesn't rely on what `passed_by` is meant to hold.
+pub proof fn passer_is_never_asked_again(history: [Charge], changers: [Actor], passed_at: Int) {
+  require history.size == changers.size + 1
+  require every i, by in changers { all_hold(history[i], history[i + 1], by) }
+  require 0 <= passed_at < changers.size
+  require history[passed_at].asked_id == changers[passed_at].id
+  require history[passed_at + 1].asked_id != changers[passed_at].id
+  require history[passed_at + 1].details == history[passed_at].details
+
+  claim every later in passed_at + 1..history.size {
+    history[later].asked_id != changers[passed_at].id
+  }
+
+  passer = changers[passed_at].id
+  prove every later in passed_at + 1..history.size {
+    history[later].passed_by.has(passer) and history[later].asked_id != passer
+  }
 }

@@ -103,10 +103,10 @@ pub spec fn follows_rules(before: State, after: State, by: Actor) -> Bool {
   }
 }
 
-pub spec fn only_adds_open(before: State, after: State) -> Bool {
+pub spec fn only_adds_fresh(before: State, after: State) -> Bool {
   every id: Text {
     identical(after.charges.row(id), before.charges.row(id))
-      or (before.saved(id) is none and after.saved(id) is some(added) and added.answer is none)
+      or (before.saved(id) is none and after.saved(id) is some(added) and rules.starts_fresh(added))
   }
 }
 
@@ -160,6 +160,14 @@ pub State is saved_state.Stored {
     kept_open = tx.keeps_rule("only an open charge can be added or deleted", come_and_go_open)
     proved require kept_open
 
+    start_fresh = charges.all_changes(before.charges, (_, old_row, new_row) => {
+      (none, some(row)) = (old_row, new_row) else return true
+      rules.starts_fresh(inside(row))
+    })
+
+    kept_fresh = tx.keeps_rule("a new charge is with its cardholder, and has no past", start_fresh)
+    proved require kept_fresh
+
     right_corrector =
       after.all_edits(before, (was, now) => rules.only_bookkeeper_corrects(was, now, by))
 
@@ -193,7 +201,11 @@ pub State is saved_state.Stored {
     kept_mover = tx.keeps_rule("only a bookkeeper can move someone else's charge", right_mover)
     proved require kept_mover
 
-    no_return = after.all_edits(before, (was, now) => rules.never_returns(was, now, by))
+    right_passers = after.all_edits(before, (was, now) => rules.records_passes(was, now, by))
+    kept_passers = tx.keeps_rule("a charge lists just those who passed it on", right_passers)
+    proved require kept_passers
+
+    no_return = after.all_edits(before, rules.never_returns)
     kept_no_return = tx.keeps_rule("a charge never returns to someone who passed it on", no_return)
     proved require kept_no_return
 
@@ -203,7 +215,8 @@ pub State is saved_state.Stored {
     proved require kept_revisions
   }
 
-  // These keep an open charge from being left out of everyone's questions.
+  // These are true of every row, whichever release saved it. The first and the last keep an open
+  // charge from being left out of everyone's questions.
   fn invariants(before: State, after: State, edit checks: saved_state.Checks) {
     State { people, charges } = after
 
@@ -213,6 +226,13 @@ pub State is saved_state.Stored {
     })
 
     checks.guard_rule("a charge belongs to one person, who is asked about it", is_filed_right)
+
+    not_with_passer = charges.all_changes(before.charges, (_, _, new_row) => {
+      charge = inside(new_row else return true)
+      not charge.passed_by.has(charge.asked_id)
+    })
+
+    checks.guard_rule("no charge is with someone who passed it on", not_with_passer)
 
     none_stranded = people.all_changes(before.people, (id, _, person) => {
       person is not none or not after.has_charges(id)

@@ -1,11 +1,12 @@
 // These tests break each rule on purpose. The mutations never do, so nothing else would notice if a
 // rule were weakened or removed.
 import ./answer { Answer }
+import ./charge { Note }
 import ./helpers { details }
 
-// Returns whether the rules let `user_id` make this edit. Kim is the bookkeeper, and charge "1" is
-// `first`.
-fn is_allowed(user_id: Str, first: Charge = taxi(), make_edit: fn(edit State)) -> Bool {
+// Returns the first rule that stops `user_id` from making this edit, so that one rule can't stand
+// in for another that's missing. Kim is the bookkeeper, and charge "1" is `first`.
+fn broken_by(user_id: Str, first: Charge = taxi(), make_edit: fn(edit State)) -> Text? {
   var before = State {}
   for id in ["ann", "bo", "cy", "kim"] { before.people.insert(id, Person { name: "Someone" }) }
   before.add("1", first)
@@ -13,7 +14,11 @@ fn is_allowed(user_id: Str, first: Charge = taxi(), make_edit: fn(edit State)) -
   var after = copy before, tx = saved_state.fake_tx(user_id, Moment.epoch(), role.rank())
   make_edit(edit after)
   saved_state.run_rules(before, after, edit tx)
-  tx.broken_rule is none
+  tx.broken_rule.map(rule => Text(rule.text()))
+}
+
+fn is_allowed(user_id: Str, first: Charge = taxi(), make_edit: fn(edit State)) -> Bool {
+  broken_by(user_id, first: first, make_edit) is none
 }
 
 fn taxi() -> Charge { Charge(details("ann", "Taxi", 12.00)) }
@@ -22,50 +27,70 @@ fn explained(text: Str = "Airport") -> Charge {
   Charge { ..taxi(), answer: Answer { id: "a", kind: :business, text, at: Moment.epoch() } }
 }
 
+fn turn(edit db: State, id: Str, now: Charge) {
+  db.charges.put(id, Private(now.asked_id, Charge { ..now, revision: now.revision + 1 }))
+}
+
+fn broken_by_turning(user_id: Str, was: Charge, now: Charge) -> Text? {
+  broken_by(user_id, first: was, db => turn(edit db, "1", now))
+}
+
 fn may_turn(user_id: Str, was: Charge, now: Charge) -> Bool {
-  is_allowed(user_id, first: was, db => db.charges.put("1", Private(now.asked_id, Charge {
-    ..now,
-    revision: was.revision + 1,
-  })))
+  broken_by_turning(user_id, was, now) is none
 }
 
 test "only a bookkeeper can change someone else" {
   expect is_allowed(each("ann", "kim"), db => db.people.put("ann", Person { name: "Ann" }))
-  expect not is_allowed("bo", db => db.people.put("ann", Person { name: "Ann" }))
+  expect broken_by("bo", db => db.people.put("ann", Person { name: "Ann" }))
+    == "only a bookkeeper can change someone else"
 }
 
 test "only a bookkeeper can add or delete a charge" {
+  rule = "only a bookkeeper can add or delete a charge"
   expect is_allowed("kim", db => db.add("2", taxi()))
   expect is_allowed("kim", db => db.charges.remove("1"))
-  expect not is_allowed("ann", db => db.add("2", taxi()))
-  expect not is_allowed("ann", db => db.charges.remove("1"))
+  expect broken_by("ann", db => db.add("2", taxi())) == rule
+  expect broken_by("ann", db => db.charges.remove("1")) == rule
 }
 
 test "only an open charge can be added or deleted" {
-  expect not is_allowed("kim", db => db.add("2", explained()))
-  expect not is_allowed("kim", first: explained(), db => db.charges.remove("1"))
+  rule = "only an open charge can be added or deleted"
+  expect broken_by("kim", db => db.add("2", explained())) == rule
+  expect broken_by("kim", first: explained(), db => db.charges.remove("1")) == rule
 }
 
 test "only a bookkeeper can correct a charge" {
+  rule = "only a bookkeeper can correct a charge"
   cheaper = Charge(details("ann", "Taxi", 1.00))
   expect may_turn("kim", taxi(), cheaper)
-  expect not may_turn("ann", taxi(), cheaper)
+  expect broken_by_turning("ann", taxi(), cheaper) == rule
+  expect broken_by_turning(
+    "kim",
+    explained(),
+    each(cheaper, Charge { ..explained(), details: cheaper.details }),
+  ) == rule
 }
 
 test "only the person who is asked can explain a charge" {
   expect may_turn("ann", taxi(), explained())
-  expect not may_turn(each("bo", "kim"), taxi(), explained())
+  expect broken_by_turning(each("bo", "kim"), taxi(), explained())
+    == "only the person who is asked can explain a charge"
 }
 
 test "an answer and what it explains don't change" {
-  dearer = Charge { ..explained(), details: details("ann", "Taxi", 99.00) }
-  expect not may_turn("kim", explained(), dearer)
-  expect not may_turn("kim", explained(), Charge { ..explained(), asked_id: "bo" })
-  expect not may_turn(each("ann", "kim"), explained(), explained(text: "Station"))
+  rule = "an answer and what it explains don't change"
+  expect broken_by_turning("kim", Charge(details("kim", "Taxi", 1.00)), Charge {
+    ..Charge(details("kim", "Taxi", 99.00)),
+    answer: explained().answer,
+  }) == rule
+
+  expect broken_by_turning("kim", explained(), Charge { ..explained(), asked_id: "bo" }) == rule
+  expect broken_by_turning(each("ann", "kim"), explained(), explained(text: "Station")) == rule
 }
 
 test "every change to a charge makes a new revision" {
-  expect not is_allowed("ann", db => db.charges.put("1", Private("ann", explained())))
+  expect broken_by("ann", db => db.charges.put("1", Private("ann", explained())))
+    == "every change to a charge makes a new revision"
 }
 
 fn booked() -> Charge {
@@ -75,39 +100,86 @@ fn booked() -> Charge {
 }
 
 test "only a bookkeeper can say what's booked" {
+  rule = "only a bookkeeper can say what's booked"
   expect may_turn("kim", explained(), booked()) and may_turn("kim", booked(), explained())
-  expect not may_turn("ann", each(taxi(), explained()), booked())
-  expect not may_turn("ann", booked(), explained())
+  expect broken_by_turning("ann", each(taxi(), explained()), booked()) == rule
+  expect broken_by_turning("ann", booked(), each(explained(), taxi())) == rule
 }
 
 test "only its writer or a bookkeeper can drop an answer, until it's booked" {
+  rule = "only its writer or a bookkeeper can drop an answer, until it's booked"
   expect may_turn(each("ann", "kim"), explained(), taxi())
-  expect not may_turn("bo", explained(), taxi())
-  expect not may_turn(each("ann", "kim"), booked(), taxi())
+  expect broken_by_turning("bo", explained(), taxi()) == rule
+  expect broken_by_turning("kim", booked(), taxi()) == rule
 }
 
 fn with_bo() -> Charge { Charge { ..taxi(), asked_id: "bo", passed_by: ["ann"] } }
 
+fn moved_to_bo() -> Charge { Charge { ..taxi(), asked_id: "bo" } }
+
 test "only a bookkeeper can move someone else's charge" {
-  expect may_turn(each("ann", "kim"), taxi(), with_bo())
-  expect not may_turn("bo", taxi(), with_bo())
+  expect may_turn("ann", taxi(), with_bo()) and may_turn("kim", taxi(), moved_to_bo())
+  expect broken_by_turning("bo", taxi(), each(with_bo(), moved_to_bo()))
+    == "only a bookkeeper can move someone else's charge"
+}
+
+test "a new charge is with its cardholder, and has no past" {
+  note = Note { author_id: "bo", reason: :passed, text: "Not mine", at: Moment.epoch() }
+  added =
+    each(moved_to_bo(), Charge { ..taxi(), passed_by: ["bo"] }, Charge { ..taxi(), notes: [note] })
+  expect broken_by("kim", db => db.add("2", added))
+    == "a new charge is with its cardholder, and has no past"
+}
+
+test "a charge lists just those who passed it on" {
+  (user_id, was, now) = each(
+    ("ann", taxi(), moved_to_bo()),    // A pass isn't recorded.
+    ("bo", with_bo(), moved_to_bo()),  // One is forgotten.
+    ("kim", with_bo(), moved_to_bo()),
+    ("kim", taxi(), with_bo()),  // Kim moved it, so Ann didn't pass it on.
+    ("ann", taxi(), Charge { ..with_bo(), passed_by: ["ann", "cy"] }),  // Cy never had it.
+    ("bo", taxi(), Charge { ..taxi(), passed_by: ["bo"] }),
+    ("ann", taxi(), Charge { ..taxi(), passed_by: ["ann"] }),  // Ann is still being asked.
+  )
+  expect broken_by_turning(user_id, was, now) == "a charge lists just those who passed it on"
+}
+
+test "a bookkeeper's correction only hides a pass if the charge follows its card" {
+  own = Charge(details("kim", "Taxi", 12.00))
+  expect may_turn("kim", own, taxi())
+  expect broken_by_turning("kim", each(own, Charge { ..taxi(), asked_id: "kim" }), Charge {
+    ..Charge(details("cy", "Taxi", 12.00)),
+    asked_id: "bo",
+  }) == "a charge lists just those who passed it on"
 }
 
 test "a charge never returns to someone who passed it on" {
-  unrecorded = Charge { ..with_bo(), passed_by: [] }
-  expect not may_turn("ann", taxi(), unrecorded)
-  expect not may_turn(each("bo", "kim"), with_bo(), unrecorded)
+  (user_id, returned) = each(
+    ("bo", Charge { ..taxi(), passed_by: ["ann", "bo"] }),
+    ("kim", Charge { ..taxi(), passed_by: ["ann"] }),
+  )
+  expect broken_by_turning(user_id, with_bo(), returned)
+    == "a charge never returns to someone who passed it on"
+}
 
-  returned = Charge { ..taxi(), passed_by: ["ann", "bo"] }
-  expect not may_turn(each("bo", "kim"), with_bo(), returned)
+test "no charge is with someone who passed it on, even if it was saved that way" {
+  stuck = Charge { ..taxi(), passed_by: ["ann"] }
+  expect broken_by_turning("ann", stuck, stuck) == "no charge is with someone who passed it on"
 }
 
 test "a charge belongs to one person, who is asked about it" {
-  expect not is_allowed("kim", db => db.charges.put("2", Private("bo", taxi())))
-  expect not is_allowed("kim", db => db.add("2", Charge(details("nobody", "Taxi", 1.00))))
+  rule = "a charge belongs to one person, who is asked about it"
+  expect broken_by("kim", db => db.charges.put("2", Private("bo", taxi()))) == rule
+  expect broken_by("kim", db => db.add("2", Charge(details("nobody", "Taxi", 1.00)))) == rule
 }
 
 test "nobody who has charges is removed" {
+  rule = "nobody who has charges is removed"
   expect is_allowed("kim", first: with_bo(), db => db.people.remove("cy"))
-  expect not is_allowed("kim", first: with_bo(), db => db.people.remove(each("ann", "bo")))
+  answered = Charge { ..with_bo(), answer: explained().answer }
+  expect broken_by(
+    "kim",
+    first: each(with_bo(), answered),
+    db => db.people.remove(each("ann", "bo")),
+  ) == rule
 }
