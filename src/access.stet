@@ -55,8 +55,25 @@ pub fn count_like(db: State, user: User, details: Details) -> Int {
   visible(db, user, that_day).count(filed => filed.charge.details.looks_like(details))
 }
 
+// Whether a charge is still open, and still the revision that was shown.
+pub spec fn is_as_shown(db: State, shown: Version) -> Bool {
+  db.saved(shown.id) is some(charge) and charge.revision == shown.revision and charge.answer is none
+}
+
 // Returns a charge if the user may see it, and it's still open and just as they were shown it.
 pub fn open_as_shown(db: State, user: User, shown: Version) -> Charge {
+  claim if succeeds {
+    identical(db.saved(shown.id), some(result))
+      and is_as_shown(db, shown)
+      and (result.asked_id == user.id or is_bookkeeper(user))
+  }
+
+  claim if db.is_valid()
+      and is_as_shown(db, shown)
+      and (db.saved(shown.id)?.asked_id == user.id or is_bookkeeper(user)) {
+    succeeds
+  }
+
   if find(db, user, shown.id) is some(charge)
       and charge.revision == shown.revision
       and charge.answer is none {
@@ -71,6 +88,16 @@ pub fn open_as_shown(db: State, user: User, shown: Version) -> Charge {
 
 // The same, for something that even a bookkeeper may only do to their own questions.
 pub fn own_as_shown(db: State, user: User, shown: Version) -> Charge {
+  claim if succeeds {
+    identical(db.saved(shown.id), some(result))
+      and is_as_shown(db, shown)
+      and result.asked_id == user.id
+  }
+
+  claim if db.is_valid() and is_as_shown(db, shown) and db.saved(shown.id)?.asked_id == user.id {
+    succeeds
+  }
+
   charge = open_as_shown(db, user, shown)
   if charge.asked_id != user.id { fail calls.forbidden("That question is for someone else.") }
   charge
@@ -102,6 +129,12 @@ fn answer_is_gone() -> calls.CallError {
 pub fn find(db: State, user: User, id: Text) -> Charge? {
   claim if result is some(found) {
     identical(db.saved(id), some(found)) and (found.asked_id == user.id or is_bookkeeper(user))
+  }
+
+  claim if db.is_valid()
+      and db.saved(id) is some(saved)
+      and (saved.asked_id == user.id or is_bookkeeper(user)) {
+    result is not none
   }
 
   stored = try db.charges.get(id)

@@ -19,7 +19,13 @@ pub fn topic_of(charge: Charge) -> Topic {
   }
 }
 
-pub fn is_one_question(charges: [Filed]) -> Bool { by_topic(charges).size == 1 }
+pub fn is_one_question(charges: [Filed]) -> Bool {
+  claim result
+    == (not charges.is_empty()
+      and every filed in charges { topic_of(filed.charge) == topic_of(charges[0].charge) })
+
+  by_topic(charges).size == 1
+}
 
 // Groups that clear the same amount, and the charges in each, stay in the order that they came in.
 pub fn group(charges: [Filed]) -> List<Group> {

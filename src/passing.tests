@@ -2,6 +2,7 @@
 import tasks
 import test_tabs { css }
 import server/scenarios { TestClient, becomes_true }
+import ./answers
 import ./helpers { Office, pass_all, shown_to, totals }
 import ./main { play }
 import ./people
@@ -73,6 +74,38 @@ test "only the bookkeeper can move someone else's question, and it may be moved 
     _ = office.kim.send(taking)
     pass_all(office.bo, office.ann_id)
     expect totals(office.ann) == ["12.00"]
+  })
+}
+
+test "if any charge in a pass is out of date, none of them goes" {
+  play(() => {
+    office = Office()
+    office.taxis_for_ann([12.00, 3.00])
+    seen = shown_to(office.ann)
+    answer_id = office.ann.send(Server.questions.explain([seen[1]], :personal, ""))
+    office.ann.send(Server.answers.take_back(answer_id))
+    for sender in [office.ann, office.kim] {
+      expect sender.send(Server.questions.pass_on(seen, office.bo_id, "")) fails e
+        and e.message.contains("nothing was saved")
+    }
+
+    expect totals(office.ann) == ["15.00"] and totals(office.bo).is_empty()
+  })
+}
+
+test "a charge that's listed twice is passed on once, and explained once" {
+  play(() => {
+    office = Office()
+    office.taxis_for_ann([12.00])
+    twice = shown_to(office.ann) + shown_to(office.ann)
+    _ = office.ann.send(Server.questions.pass_on(twice, office.bo_id, "Yours"))
+    question = copy office.bo.send(Server.questions.mine())[0]
+    expect question.lines.map(line => line.passed_by) == [[office.ann_id]]
+    expect question.remarks.map(remark => remark.charge_count) == [1]
+
+    version = question.lines[0].version
+    _ = office.bo.send(Server.questions.explain([version, version], :personal, ""))
+    expect office.kim.send(Server.answers.to_book()).map(it => "{it.total}") == ["12.00"]
   })
 }
 

@@ -4,7 +4,7 @@ import unicode
 import server/backend { Tx, User }
 import ./access
 import ./answer { Answer, Kind, Words }
-import ./charge { Charge, Filed, Version }
+import ./charge { Charge, Filed, Note, Version }
 import ./grouping
 import ./handover { hand_over }
 import ./shown { Question }
@@ -26,17 +26,25 @@ export mutation explain(
 ) -> Text {
   claim if succeeds { state.follows_rules(old db, db, access.actor(user)) }
 
-  // No charge is touched unless it was ticked, and is still the revision that was shown.
   claim if succeeds {
-    every id: Text {
-      identical(db.saved(id), (old db).saved(id)) or any version in ticked { version.id == id }
+    touches_only(old db, db, ticked) and are_as_shown(old db, ticked)
+  }
+
+  // Each ticked charge gets just the answer that was sent, and is otherwise as it was.
+  claim if succeeds {
+    every version in ticked {
+      (old db).saved(version.id) is some(was)
+        and db.saved(version.id) is some(now)
+        and state.is_next(
+          Charge { ..was, answer: Answer { id: result, kind, text: words, at: tx.now } },
+          now,
+        )
     }
   }
 
-  claim if succeeds {
-    every version in ticked {
-      (old db).saved(version.id) is some(was) and was.revision == version.revision
-    }
+  // An answer is refused just when it's unfair.
+  claim if (old db).is_valid() {
+    succeeds == is_fair_answer(old db, user, ticked, kind, words)
   }
 
   if ticked.is_empty() { fail calls.invalid("Tick at least one charge.") }
@@ -68,6 +76,33 @@ export mutation pass_on(
   note: Words,
 ) -> Text {
   claim if succeeds { state.follows_rules(old db, db, access.actor(user)) }
+  claim if succeeds {
+    touches_only(old db, db, ticked) and are_as_shown(old db, ticked)
+  }
+
+  // Each ticked charge goes to the receiver with the note, and is still open and otherwise as it
+  // was.
+  claim if succeeds {
+    every version in ticked {
+      (old db).saved(version.id) is some(was)
+        and db.saved(version.id) is some(now)
+        and now.asked_id == to_id
+        and now.answer is none
+        and now.details == was.details
+        and now.notes
+          == was.notes + [
+            Note {
+              author_id: user.id,
+              reason: if was.asked_id == user.id { :passed } else { :moved },
+              text: note,
+              at: tx.now,
+            },
+          ]
+    }
+  }
+
+  // A pass is refused just when it's unfair.
+  claim if (old db).is_valid() { succeeds == is_fair_pass(old db, user, ticked, to_id) }
 
   if ticked.is_empty() { fail calls.invalid("Tick at least one charge.") }
   passed = ticked.map(version => Filed {
@@ -77,4 +112,39 @@ export mutation pass_on(
 
   db.revise(access.actor(user), passed)
   db.name_of(to_id)
+}
+
+spec fn touches_only(before: State, after: State, ticked: [Version]) -> Bool {
+  every id: Text {
+    identical(after.saved(id), before.saved(id)) or any version in ticked { version.id == id }
+  }
+}
+
+spec fn are_as_shown(db: State, ticked: [Version]) -> Bool {
+  every version in ticked { access.is_as_shown(db, version) }
+}
+
+spec fn is_fair_answer(db: State, user: User, ticked: [Version], kind: Kind, words: Words) -> Bool {
+  not ticked.is_empty()
+    and are_as_shown(db, ticked)
+    and (kind is not :business or not unicode.trim(words).is_empty())
+    and (every version in ticked { db.saved(version.id)?.asked_id == user.id })
+    and every version in ticked {
+      db.saved(version.id) is some(charge)
+        and db.saved(ticked[0].id) is some(first)
+        and grouping.topic_of(charge) == grouping.topic_of(first)
+    }
+}
+
+spec fn is_fair_pass(db: State, user: User, ticked: [Version], to_id: Text) -> Bool {
+  not ticked.is_empty()
+    and are_as_shown(db, ticked)
+    and db.people.row(to_id) is some(receiver)
+    and not receiver.has_left
+    and every version in ticked {
+      db.saved(version.id) is some(charge)
+        and (charge.asked_id == user.id or access.is_bookkeeper(user))
+        and charge.asked_id != to_id
+        and not charge.passed_by.has(to_id)
+    }
 }

@@ -73,9 +73,10 @@ pub spec fn all_hold(was: Charge, now: Charge, by: Actor) -> Bool {
     and never_returns(was, now)
 }
 
-// The rules above are enough for what the brief promises. Here `changers[i]` turns `history[i]` into
-// the next, and someone hands the charge away at the step `passed_at`. However long the history goes
-// on, they're never asked about it again. This doesn't rely on what `passed_by` is meant to hold.
+// The rules above are enough for what the brief promises. Here `changers[i]` turns `history[i]`
+// into the next, and someone hands the charge away at the step `passed_at`. However long the
+// history goes on, they're never asked about it again. This doesn't rely on what `passed_by` is
+// meant to hold.
 pub proof fn passer_is_never_asked_again(history: [Charge], changers: [Actor], passed_at: Int) {
   require history.size == changers.size + 1
   require every i, by in changers { all_hold(history[i], history[i + 1], by) }

@@ -71,11 +71,13 @@ pub fn State.revise(edit self, by: Actor, changed: [Filed]) {
   proved require every filed in changed { @may_revise(by, filed) }
   claim follows_rules(old self, self, by)
   claim changes_only(old self, self, changed)
+  claim @has_saved(changed)
 
   spec before = self
-  for filed in changed {
+  for done, filed in changed {
     invariant follows_rules(before, self, by)
     invariant changes_only(before, self, changed)
+    invariant @has_saved(changed[..done])
 
     next = Charge { ..filed.charge, revision: filed.charge.revision + 1 }
     @charges.put(filed.id, Private(next.asked_id, next))
@@ -99,6 +101,7 @@ pub spec fn follows_rules(before: State, after: State, by: Actor) -> Bool {
       or (before.saved(id) is some(was)
         and after.saved(id) is some(now)
         and now.revision > was.revision
+        and after.files_right(id)
         and rules.all_hold(was, now, by))
   }
 }
@@ -106,7 +109,10 @@ pub spec fn follows_rules(before: State, after: State, by: Actor) -> Bool {
 pub spec fn only_adds_fresh(before: State, after: State) -> Bool {
   every id: Text {
     identical(after.charges.row(id), before.charges.row(id))
-      or (before.saved(id) is none and after.saved(id) is some(added) and rules.starts_fresh(added))
+      or (before.saved(id) is none
+        and after.saved(id) is some(added)
+        and rules.starts_fresh(added)
+        and after.files_right(id))
   }
 }
 
@@ -115,6 +121,33 @@ spec fn changes_only(before: State, after: State, changed: [Filed]) -> Bool {
     identical(after.saved(id), before.saved(id)) or any filed in changed { filed.id == id }
   }
 }
+
+// A charge that's listed twice is saved as one of the two.
+spec fn State.has_saved(self, changed: [Filed]) -> Bool {
+  every filed in changed {
+    any kept in changed {
+      kept.id == filed.id and @saved(filed.id) is some(now) and is_next(kept.charge, now)
+    }
+  }
+}
+
+// Whether `now` is `charge` at its next revision.
+pub spec fn is_next(charge: Charge, now: Charge) -> Bool {
+  now.revision == charge.revision + 1
+    and identical(Charge { ..now, revision: charge.revision }, charge)
+}
+
+// Every charge is filed under the person who is asked about it. `rules` proves that each change
+// keeps this true, and `invariants` tests it of the rows that a release starts with.
+pub spec fn State.is_valid(self) -> Bool {
+  every id: Text { @files_right(id) }
+}
+
+spec fn State.files_right(self, id: Text) -> Bool {
+  if @charges.row(id) is some(row) { is_filed_right(row) }
+}
+
+pub proof fn new_state_is_valid() { claim State {}.is_valid() }
 
 pub const database = saved_state.Database<State>.new()
 
@@ -213,6 +246,10 @@ pub State is saved_state.Stored {
     revised = after.all_edits(before, (was, now) => now == was or now.revision > was.revision)
     kept_revisions = tx.keeps_rule("every change to a charge makes a new revision", revised)
     proved require kept_revisions
+
+    if not tx.skips_proof {
+      proved require if before.is_valid() { after.is_valid() }
+    }
   }
 
   // These are true of every row, whichever release saved it. The first and the last keep an open
@@ -220,12 +257,12 @@ pub State is saved_state.Stored {
   fn invariants(before: State, after: State, edit checks: saved_state.Checks) {
     State { people, charges } = after
 
-    is_filed_right = charges.all_changes(before.charges, (_, _, new_row) => {
+    filed_right = charges.all_changes(before.charges, (_, _, new_row) => {
       row = new_row else return true
-      row.owner == inside(row).asked_id and people.has(row.owner)
+      is_filed_right(row) and people.has(row.owner)
     })
 
-    checks.guard_rule("a charge belongs to one person, who is asked about it", is_filed_right)
+    checks.guard_rule("a charge belongs to one person, who is asked about it", filed_right)
 
     not_with_passer = charges.all_changes(before.charges, (_, _, new_row) => {
       charge = inside(new_row else return true)
@@ -256,3 +293,5 @@ fn inside(stored: Private<Charge>) -> Charge {
 
   stored.read(private_rows.read_as(stored.owner)) else never
 }
+
+fn is_filed_right(row: Private<Charge>) -> Bool { row.owner == inside(row).asked_id }
