@@ -105,18 +105,51 @@ pub fn own_as_shown(db: State, user: User, shown: Version) -> Charge {
 
 // The ids of the charges that an answer covers. To look inside them, use `explained`.
 pub fn covered_by(db: State, answer_id: Text) -> List<Text> {
+  claim succeeds == any id: Text { db.covers(answer_id, id) }
+  claim if succeeds {
+    every id in result { db.covers(answer_id, id) }
+  }
+
+  claim if succeeds {
+    every id: Text {
+      if db.covers(answer_id, id) { result.has(id) }
+    }
+  }
+
   ids = db.charges.all_with_key(it => it.answer, answer_id).keys()
   if ids.is_empty() { fail answer_is_gone() }
   ids
 }
 
-pub fn explained(db: State, user: User, id: Str) -> (Charge, Answer) {
+pub fn explained(db: State, user: User, id: Text) -> (Charge, Answer) {
+  claim if succeeds {
+    identical(db.saved(id), some(result.0))
+      and identical(result.0.answer, some(result.1))
+      and (result.0.asked_id == user.id or is_bookkeeper(user))
+  }
+
+  claim if db.is_valid()
+      and db.answer_to(id) is not none
+      and (db.saved(id)?.asked_id == user.id or is_bookkeeper(user)) {
+    succeeds
+  }
+
   charge = find(db, user, id) else fail answer_is_gone()
   (charge, charge.answer else fail answer_is_gone())
 }
 
 // The same, for something that even a bookkeeper may only do to their own answers.
-pub fn own_explained(db: State, user: User, id: Str) -> (Charge, Answer) {
+pub fn own_explained(db: State, user: User, id: Text) -> (Charge, Answer) {
+  claim if succeeds {
+    identical(db.saved(id), some(result.0))
+      and identical(result.0.answer, some(result.1))
+      and result.0.asked_id == user.id
+  }
+
+  claim if db.is_valid() and db.answer_to(id) is not none and db.saved(id)?.asked_id == user.id {
+    succeeds
+  }
+
   (charge, answer) = explained(db, user, id)
   if charge.asked_id != user.id { fail calls.forbidden("That's someone else's answer.") }
   (charge, answer)

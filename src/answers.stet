@@ -6,6 +6,7 @@ import ./access
 import ./answer { Answer, Words }
 import ./charge { Charge, Filed, Note, Reason }
 import ./handover { hand_over }
+import ./roles { Role }
 import ./shown { Explanation }
 import ./state { State }
 
@@ -39,6 +40,25 @@ export mutation set_booked(
     state.follows_rules(old db, db, access.bookkeeper(staff, tx))
   }
 
+  claim if succeeds {
+    state.keeps_answers_whole(old db, db) and touches_only(old db, db, answer_id)
+  }
+
+  claim if succeeds {
+    every id: Text {
+      if (old db).covers(answer_id, id)
+          and (old db).saved(id) is some(was)
+          and was.answer is some(answer) {
+        db.saved(id) is some(now)
+          and state.is_next(Charge { ..was, answer: Answer { ..answer, is_booked } }, now)
+      }
+    }
+  }
+
+  claim if (old db).is_valid() and staff.role >= Role.bookkeeper.rank() {
+    succeeds == stands(old db, answer_id)
+  }
+
   user = User.of_staff(staff)
   marked = access.covered_by(db, answer_id).map(id => {
     (charge, answer) = access.explained(db, user, id)
@@ -50,6 +70,24 @@ export mutation set_booked(
 
 export mutation take_back(user: User, edit db: State, answer_id: Text) {
   claim if succeeds { state.follows_rules(old db, db, access.actor(user)) }
+  claim if succeeds {
+    state.keeps_answers_whole(old db, db) and touches_only(old db, db, answer_id)
+  }
+
+  claim if succeeds {
+    every id: Text {
+      if (old db).covers(answer_id, id) and (old db).saved(id) is some(was) {
+        db.saved(id) is some(now) and state.is_next(Charge { ..was, answer: none }, now)
+      }
+    }
+  }
+
+  claim if (old db).is_valid() {
+    succeeds
+      == (is_unbooked(old db, answer_id) and every id: Text {
+        if (old db).covers(answer_id, id) { (old db).saved(id)?.asked_id == user.id }
+      })
+  }
 
   open = access.covered_by(db, answer_id).map(id => {
     (charge, answer) = access.own_explained(db, user, id)
@@ -72,6 +110,25 @@ export mutation send_back(
     state.follows_rules(old db, db, access.bookkeeper(staff, tx))
   }
 
+  claim if succeeds {
+    state.keeps_answers_whole(old db, db) and touches_only(old db, db, answer_id)
+  }
+
+  claim if succeeds {
+    every id: Text {
+      if (old db).covers(answer_id, id) and (old db).saved(id) is some(was) {
+        db.saved(id) is some(now)
+          and now.answer is none
+          and now.asked_id == to_id
+          and now.details == was.details
+      }
+    }
+  }
+
+  claim if (old db).is_valid() and staff.role >= Role.bookkeeper.rank() {
+    succeeds == is_fair_to_send_back(old db, answer_id, to_id, note)
+  }
+
   if unicode.trim(note).is_empty() {
     fail calls.invalid("Say what you'd like to know.", field: "note")
   }
@@ -90,6 +147,25 @@ export mutation send_back(
     Filed { id, charge: next }
   })
 
+  prove every filed in open {
+    db.covers(answer_id, filed.id)
+      and filed.charge.answer is none
+      and filed.charge.asked_id == to_id
+      and db.saved(filed.id)?.details == filed.charge.details
+  }
+
+  prove every filed in open {
+    db.saved(filed.id) is some(was)
+      and was.answer?.is_booked == false
+      and (was.asked_id == to_id or handover.may_go(db, was, to_id))
+  }
+
+  prove every id: Text {
+    if db.covers(answer_id, id) {
+      any filed in open { filed.id == id }
+    }
+  }
+
   db.revise(access.bookkeeper(staff, tx), open)
 }
 
@@ -99,4 +175,28 @@ fn reopened(charge: Charge, answer: Answer) -> Charge {
   }
 
   Charge { ..charge, answer: none }
+}
+
+spec fn touches_only(before: State, after: State, answer_id: Text) -> Bool {
+  every id: Text {
+    identical(after.saved(id), before.saved(id)) or before.covers(answer_id, id)
+  }
+}
+
+spec fn stands(db: State, answer_id: Text) -> Bool {
+  any id: Text { db.covers(answer_id, id) }
+}
+
+spec fn is_unbooked(db: State, answer_id: Text) -> Bool {
+  stands(db, answer_id) and every id: Text {
+    if db.covers(answer_id, id) { db.answer_to(id)?.is_booked == false }
+  }
+}
+
+spec fn is_fair_to_send_back(db: State, answer_id: Text, to_id: Text, note: Words) -> Bool {
+  not unicode.trim(note).is_empty() and is_unbooked(db, answer_id) and every id: Text {
+    if db.covers(answer_id, id) and db.saved(id) is some(charge) {
+      charge.asked_id == to_id or handover.may_go(db, charge, to_id)
+    }
+  }
 }

@@ -12,12 +12,20 @@ pub fn hand_over(
   note: Words,
   at: Moment,
 ) -> Charge {
+  claim succeeds == may_go(db, charge, to_id)
+
   receiver = db.people.get(to_id) else fail refusal("Choose someone to ask.")
   if receiver.has_left { fail refusal("{receiver.name} has left.") }
   if to_id == charge.asked_id { fail refusal("{receiver.name} already has this.") }
   charge.handed_to(to_id, by_id, note, at) else fail refusal(
     "{receiver.name} has already passed one of these on, so it can't go back to them."
   )
+}
+
+pub spec fn may_go(db: State, charge: Charge, to_id: Text) -> Bool {
+  db.people.row(to_id)?.has_left == false
+    and charge.asked_id != to_id
+    and not charge.passed_by.has(to_id)
 }
 
 fn refusal(message: Str) -> calls.CallError { calls.invalid(message, field: "to_id") }

@@ -7,6 +7,7 @@ import ./answer { Answer, Kind, Words }
 import ./charge { Charge, Filed, Note, Version }
 import ./grouping
 import ./handover { hand_over }
+import ./roles { Role }
 import ./shown { Question }
 import ./state { State }
 
@@ -25,7 +26,7 @@ export mutation explain(
   words: Words,
 ) -> Text {
   claim if succeeds { state.follows_rules(old db, db, access.actor(user)) }
-
+  claim if succeeds { state.keeps_answers_whole(old db, db) }
   claim if succeeds {
     touches_only(old db, db, ticked) and are_as_shown(old db, ticked)
   }
@@ -53,6 +54,7 @@ export mutation explain(
   }
 
   answer = Answer { id: tx.new_id(), kind, text: words, at: tx.now }
+  if db.covered_count(answer.id) > 0 { panic("a new id isn't in use") }
   explained = ticked.map(version => Filed {
     id: version.id,
     charge: Charge { ..access.own_as_shown(db, user, version), answer },
@@ -76,6 +78,7 @@ export mutation pass_on(
   note: Words,
 ) -> Text {
   claim if succeeds { state.follows_rules(old db, db, access.actor(user)) }
+  claim if succeeds { state.keeps_answers_whole(old db, db) }
   claim if succeeds {
     touches_only(old db, db, ticked) and are_as_shown(old db, ticked)
   }
@@ -137,14 +140,9 @@ spec fn is_fair_answer(db: State, user: User, ticked: [Version], kind: Kind, wor
 }
 
 spec fn is_fair_pass(db: State, user: User, ticked: [Version], to_id: Text) -> Bool {
-  not ticked.is_empty()
-    and are_as_shown(db, ticked)
-    and db.people.row(to_id) is some(receiver)
-    and not receiver.has_left
-    and every version in ticked {
-      db.saved(version.id) is some(charge)
-        and (charge.asked_id == user.id or access.is_bookkeeper(user))
-        and charge.asked_id != to_id
-        and not charge.passed_by.has(to_id)
-    }
+  not ticked.is_empty() and are_as_shown(db, ticked) and every version in ticked {
+    db.saved(version.id) is some(charge)
+      and (charge.asked_id == user.id or user.role >= Role.bookkeeper.rank())
+      and handover.may_go(db, charge, to_id)
+  }
 }

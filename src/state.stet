@@ -5,6 +5,7 @@ import server/members
 import server/private_rows { Private }
 import server/saved_state
 import server/store
+import ./answer { Answer }
 import ./charge { Charge, Filed }
 import ./roles { Role }
 import ./rules { Actor }
@@ -54,6 +55,15 @@ pub fn State.open_count(self, person_id: Text) -> Int {
   @charges.count_by(it => it.open, person_id)
 }
 
+// How many charges an answer covers.
+pub fn State.covered_count(self, answer_id: Text) -> Int {
+  claim every id: Text {
+    if @covers(answer_id, id) { result > 0 }
+  }
+
+  @charges.count_by(it => it.answer, answer_id)
+}
+
 // Whether any charge is on their card, is asked of them, or was explained by them.
 pub fn State.has_charges(self, person_id: Text) -> Bool {
   @open_count(person_id) > 0
@@ -87,6 +97,43 @@ pub fn State.revise(edit self, by: Actor, changed: [Filed]) {
 // What's saved under an id. Only a proof can call this, so it can't give a charge away.
 pub spec fn State.saved(self, id: Text) -> Charge? {
   if @charges.row(id) is some(row) { some(inside(row)) } else { none }
+}
+
+pub spec fn State.answer_to(self, id: Text) -> Answer? { @saved(id)?.answer }
+
+pub spec fn State.covers(self, answer_id: Text, id: Text) -> Bool {
+  @answer_to(id) is some(answer) and answer.id == answer_id
+}
+
+spec fn State.share_answer(self, one: Text, other: Text) -> Bool {
+  @answer_to(one) is some(answer) and @covers(answer.id, other)
+}
+
+// The charges that have an answer's id all have the same answer, from the same person.
+pub spec fn State.answers_agree(self) -> Bool {
+  every one: Text {
+    every other: Text {
+      if @share_answer(one, other) {
+        @answer_to(one) == @answer_to(other) and @saved(one)?.asked_id == @saved(other)?.asked_id
+      }
+    }
+  }
+}
+
+// An answer's charges get it together, are booked together, and lose it together.
+pub spec fn keeps_answers_whole(before: State, after: State) -> Bool {
+  opaque
+
+  if before.answers_agree() {
+    after.answers_agree() and every one: Text {
+      every other: Text {
+        if before.share_answer(one, other) or after.share_answer(one, other) {
+          before.answer_to(one) == before.answer_to(other)
+            and after.answer_to(one) == after.answer_to(other)
+        }
+      }
+    }
+  }
 }
 
 pub spec fn State.may_revise(self, by: Actor, filed: Filed) -> Bool {
@@ -147,7 +194,7 @@ spec fn State.files_right(self, id: Text) -> Bool {
   if @charges.row(id) is some(row) { is_filed_right(row) }
 }
 
-pub proof fn new_state_is_valid() { claim State {}.is_valid() }
+pub proof fn new_state_is_valid() { claim State {}.is_valid() and State {}.answers_agree() }
 
 pub const database = saved_state.Database<State>.new()
 
@@ -247,7 +294,17 @@ pub State is saved_state.Stored {
     kept_revisions = tx.keeps_rule("every change to a charge makes a new revision", revised)
     proved require kept_revisions
 
+    // The index finds an answer's other charges without reading them.
+    come_and_go_whole = after.all_edits(before, (was, now) => match (was.answer, now.answer) {
+      (none, some(given)) => before.covered_count(given.id) == 0
+      (some(dropped), none) => after.covered_count(dropped.id) == 0
+      else => true
+    })
+
+    tx.guard_rule("an answer is given or dropped for all of its charges at once", come_and_go_whole)
+
     if not tx.skips_proof {
+      proved require keeps_answers_whole(before, after)
       proved require if before.is_valid() { after.is_valid() }
     }
   }
@@ -271,6 +328,15 @@ pub State is saved_state.Stored {
 
     checks.guard_rule("no charge is with someone who passed it on", not_with_passer)
 
+    copies_agree = charges.all_changes(before.charges, (_, _, new_row) => {
+      after.agrees_with_answer(inside(new_row else return true))
+    })
+
+    checks.guard_rule(
+      "an answer's charges agree on its words, its writer and whether it's booked",
+      copies_agree,
+    )
+
     none_stranded = people.all_changes(before.people, (id, _, person) => {
       person is not none or not after.has_charges(id)
     })
@@ -285,6 +351,18 @@ fn State.all_edits(self, before: State, rule: fn(Charge, Charge) -> Bool) -> Boo
     (some(was), some(now)) = (old_row, new_row) else return true
     rule(inside(was), inside(now))
   })
+}
+
+// Compares a charge with the first that its answer covers. A change may have left others alone, so
+// it also counts how many of them are booked.
+fn State.agrees_with_answer(self, charge: Charge) -> Bool {
+  answer = charge.answer else return true
+  unbooked_count = if answer.is_booked { 0 } else { @covered_count(answer.id) }
+  @charges.count_by(it => it.unbooked, answer.id) == unbooked_count
+    and @charges.all_with_key(it => it.answer, answer.id).limit(1).values().all(row => {
+      first = inside(row)
+      first.answer == answer and first.asked_id == charge.asked_id
+    })
 }
 
 // The rules have to see every charge. No other module can call this.

@@ -5,11 +5,18 @@ import ./charge { Note }
 import ./helpers { details }
 
 // Returns the first rule that stops `user_id` from making this edit, so that one rule can't stand
-// in for another that's missing. Kim is the bookkeeper, and charge "1" is `first`.
-fn broken_by(user_id: Str, first: Charge = taxi(), make_edit: fn(edit State)) -> Text? {
+// in for another that's missing. Kim is the bookkeeper, and charges "1" and "2" are `first` and
+// `second`.
+fn broken_by(
+  user_id: Str,
+  first: Charge = taxi(),
+  second: Charge? = none,
+  make_edit: fn(edit State),
+) -> Text? {
   var before = State {}
   for id in ["ann", "bo", "cy", "kim"] { before.people.insert(id, Person { name: "Someone" }) }
   before.add("1", first)
+  if second is some(charge) { before.add("2", charge) }
   role = if user_id == "kim" { Role.bookkeeper } else { Role.colleague }
   var after = copy before, tx = saved_state.fake_tx(user_id, Moment.epoch(), role.rank())
   make_edit(edit after)
@@ -111,6 +118,43 @@ test "only its writer or a bookkeeper can drop an answer, until it's booked" {
   expect may_turn(each("ann", "kim"), explained(), taxi())
   expect broken_by_turning("bo", explained(), taxi()) == rule
   expect broken_by_turning("kim", booked(), taxi()) == rule
+}
+
+// Starts with two charges that are both `was`, and turns those with these ids into `now`.
+fn broken_by_turning_pair(user_id: Str, was: Charge, ids: [Str], now: Charge) -> Text? {
+  broken_by(user_id, first: was, second: was, db => {
+    for id in ids { turn(edit db, id, now) }
+  })
+}
+
+test "an answer is given or dropped for all of its charges at once" {
+  rule = "an answer is given or dropped for all of its charges at once"
+  expect broken_by_turning_pair("ann", taxi(), ["1", "2"], explained()) is none
+  expect broken_by_turning_pair(each("ann", "kim"), explained(), ["1", "2"], taxi()) is none
+  expect broken_by_turning_pair(each("ann", "kim"), explained(), [each("1", "2")], taxi()) == rule
+
+  // Nor can a charge join an answer that was given without it.
+  expect broken_by("ann", first: explained(), second: taxi(), db => turn(edit db, "2", explained()))
+    == rule
+}
+
+const agreement = "an answer's charges agree on its words, its writer and whether it's booked"
+
+test "an answer is booked or unbooked as a whole" {
+  (was, now) = each((explained(), booked()), (booked(), explained()))
+  expect broken_by_turning_pair("kim", was, ["1", "2"], now) is none
+  expect broken_by_turning_pair("kim", was, [each("1", "2")], now) == agreement
+}
+
+test "an answer's charges have the same words and the same writer" {
+  expect broken_by("ann", second: taxi(), db => {
+    turn(edit db, "1", explained())
+    turn(edit db, "2", explained(text: "Station"))
+  }) == agreement
+
+  from_bo = Charge { ..with_bo(), answer: explained().answer }
+  expect broken_by("kim", first: explained(), second: from_bo, db => turn(edit db, "2", from_bo))
+    == agreement
 }
 
 fn with_bo() -> Charge { Charge { ..taxi(), asked_id: "bo", passed_by: ["ann"] } }
