@@ -25,7 +25,21 @@ pub fn bookkeeper(_: Staff, tx: Tx) -> Actor { Actor { id: tx.user_id, is_bookke
 
 // The open charges that the user is being asked about, oldest first.
 pub fn asked_of(db: State, user: User) -> List<Filed> {
-  oldest_first(visible(db, user, db.charges.all_with_key(it => it.open, user.id).keys()))
+  claim db.are_saved(result)
+  claim every filed in result { db.waits_on(filed.id) == user.id }
+  claim if db.is_valid() {
+    every id: Text {
+      if db.waits_on(id) == user.id { lists(result, id) }
+    }
+  }
+
+  ids = db.charges.all_with_key(it => it.open, user.id).keys()
+  prove every id in ids { db.waits_on(id) == user.id }
+  prove every id: Text {
+    if db.waits_on(id) == user.id { ids.has(id) }
+  }
+
+  oldest_first(visible(db, user, ids))
 }
 
 pub fn all(db: State, user: User) -> List<Filed> {
@@ -33,7 +47,23 @@ pub fn all(db: State, user: User) -> List<Filed> {
 }
 
 pub fn all_open(db: State, user: User) -> List<Filed> {
-  oldest_first(visible(db, user, db.charges.all_by(it => it.open).keys()))
+  claim db.are_saved(result)
+  claim every filed in result { db.waits_on(filed.id) is not none }
+  claim if db.is_valid() and user.role >= Role.bookkeeper.rank() {
+    every id: Text {
+      if db.waits_on(id) is not none { lists(result, id) }
+    }
+  }
+
+  // A walk in an index's order may give a row more than once, for all that a proof knows.
+  ids = Set.of(db.charges.all_by(it => it.open).keys()).into_list()
+  prove every id in ids { db.waits_on(id) is not none }
+  prove every id: Text {
+    if db.waits_on(id) is not none { ids.has(id) }
+  }
+
+  prove ids.all_distinct(id => id)
+  oldest_first(visible(db, user, ids))
 }
 
 pub fn explained_by(db: State, user: User) -> List<Filed> {
@@ -178,9 +208,25 @@ pub fn find(db: State, user: User, id: Text) -> Charge? {
 
 // Returns those of these charges that the user may see.
 fn visible(db: State, user: User, ids: [Text]) -> List<Filed> {
+  claim if ids.all_distinct(id => id) { db.are_saved(result) }
+  claim every filed in result { ids.has(filed.id) }
+  claim if db.is_valid() {
+    every id in ids {
+      if db.saved(id) is some(saved) and (saved.asked_id == user.id or is_bookkeeper(user)) {
+        lists(result, id)
+      }
+    }
+  }
+
   ids.filter_map(id => some(Filed { id, charge: try find(db, user, id) }))
 }
 
+pub spec fn lists(charges: [Filed], id: Text) -> Bool {
+  any filed in charges { filed.id == id }
+}
+
 fn oldest_first(charges: [Filed]) -> List<Filed> {
+  claim is_permutation(result, charges)
+
   charges.sorted_by(filed => (filed.charge.details.date, filed.id[..]))
 }

@@ -12,6 +12,10 @@ pub data Topic { asked_id: Text, cardholder_id: Text, merchant_key: Text }
 pub data Group { topic: Topic, charges: List<Filed>, total: Money, clears: Money }
 
 pub fn topic_of(charge: Charge) -> Topic {
+  // The claims about questions call this too, so they wouldn't notice a slip in it.
+  claim result.asked_id == charge.asked_id and result.cardholder_id == charge.details.cardholder_id
+  claim result.merchant_key == merchant.key(charge.details.merchant)
+
   Topic {
     asked_id: charge.asked_id,
     cardholder_id: charge.details.cardholder_id,
@@ -44,9 +48,15 @@ pub fn group(charges: [Filed]) -> List<Group> {
       and not found.charges.is_empty()
   }
 
+  claim every found in result {
+    every filed in found.charges { filed.charge.asked_id == found.topic.asked_id }
+  }
+
   // The figures are exact, and the groups that clear the most come first.
   claim every found in result { adds_up(found) }
-  claim every i in 1..result.size { result[i - 1].clears >= result[i].clears }
+  claim every i in 0..result.size {
+    every j in 0..i { result[j].clears >= result[i].clears }
+  }
 
   // However they're grouped, not a cent goes unasked about, or is asked about twice.
   claim result.sum(found => found.total.units)
@@ -71,7 +81,7 @@ fn Group.new(topic: Topic, charges: List<Filed>) -> Group {
   }
 }
 
-spec fn adds_up(found: Group) -> Bool {
+pub spec fn adds_up(found: Group) -> Bool {
   found.total.units == found.charges.sum(filed => filed.charge.details.amount.units)
     and found.clears.units == found.charges.sum(filed => filed.charge.details.amount.units.abs())
 }
@@ -80,10 +90,16 @@ fn cents(filed: Filed) -> Int { filed.charge.details.amount.units }
 
 fn by_topic(charges: [Filed]) -> Map<Topic, List<Filed>> {
   claim is_sorted_out(charges, result)
+  claim every topic, members in result {
+    every filed in members { filed.charge.asked_id == topic.asked_id }
+  }
 
   var groups = Map<Topic, List<Filed>>()
   for done, filed in charges {
     invariant is_sorted_out(charges[..done], groups)
+    invariant every topic, members in groups {
+      every member in members { member.charge.asked_id == topic.asked_id }
+    }
 
     groups.get_or_insert(topic_of(filed.charge), []).push(filed)
   }

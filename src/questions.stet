@@ -12,6 +12,17 @@ import ./shown { Question }
 import ./state { State }
 
 export query mine(user: User, db: State) -> List<Question> {
+  // Each open charge that the user is asked about is in exactly one question, and no other is.
+  claim succeeds and shown.are_sound(db, result)
+  claim succeeds and every question in result { question.asked_id == user.id }
+  claim if succeeds and db.is_valid() {
+    every id: Text {
+      if db.waits_on(id) == user.id {
+        any question in result { question.lists(id) }
+      }
+    }
+  }
+
   shown.questions(db, access.asked_of(db, user), explained: access.explained_by(db, user))
 }
 
@@ -114,6 +125,11 @@ export mutation pass_on(
   })
 
   db.revise(access.actor(user), passed)
+  prove every id: Text {
+    identical(db.saved(id), (old db).saved(id))
+      or (db.answer_to(id) is none and (old db).answer_to(id) is none)
+  }
+
   db.name_of(to_id)
 }
 

@@ -1,8 +1,10 @@
 // Charges and questions as the page is given them.
+part shown_lemmas
+
 import time
 import ../share/money { Money }
 import ./answer { Answer }
-import ./charge { Filed, Note, Reason, Version }
+import ./charge { Charge, Filed, Note, Reason, Version }
 import ./grouping { Group }
 import ./merchant
 import ./state { State }
@@ -43,9 +45,23 @@ pub data Explanation {
 
 // `explained` are charges whose answers may be offered again, as suits a subscription.
 pub fn questions(db: State, open: [Filed], explained: [Filed] = []) -> List<Question> {
+  claim if db.are_saved(open) and every filed in open { filed.charge.answer is none } {
+    are_sound(db, result)
+  }
+
+  claim every filed in open {
+    any question in result { question.lists(filed.id) }
+  }
+
+  claim every question in result {
+    any filed in open { filed.charge.asked_id == question.asked_id }
+  }
+
   earlier = last_answers(explained)
-  grouping.group(open)
-    .map(group => Question(db, group, earlier.get(group.topic.merchant_key)?.text))
+  groups = grouping.group(open)
+  asked = groups.map(group => Question(db, group, earlier.get(group.topic.merchant_key)?.text))
+  proof groups_make_questions(db, open, groups, asked)
+  asked
 }
 
 // The latest reason that was given for buying something for work, by the merchant's key.
@@ -62,6 +78,8 @@ fn last_answers(explained: [Filed]) -> Map<Text, Answer> {
 }
 
 fn Question.new(db: State, group: Group, last_answer: Text?) -> Question {
+  claim result.shows(group)
+
   grouping.Topic { asked_id, cardholder_id, merchant_key } = group.topic
   Question {
     id: "{asked_id}/{cardholder_id}/{merchant_key}",
@@ -133,4 +151,64 @@ fn remarks(db: State, charges: [Filed]) -> List<Remark> {
 
 fn title_of(charges: [Filed]) -> Text {
   merchant.title(charges.map(filed => Text(filed.charge.details.merchant.trim())))
+}
+
+// ## What the claims about questions mean
+
+// Each question is right, no two overlap, and those that clear the most money come first.
+pub spec fn are_sound(db: State, asked: [Question]) -> Bool {
+  opaque
+
+  (every question in asked { question.is_sound(db) }) and every i in 0..asked.size {
+    every j in 0..i {
+      asked[j].clears() >= asked[i].clears() and are_apart(db, asked[j], asked[i])
+    }
+  }
+}
+
+// Its lines are different open charges that belong together, and its total is their sum.
+pub spec fn Question.is_sound(self, db: State) -> Bool {
+  not @lines.is_empty()
+    and @lines.all_distinct(line => line.version.id)
+    and @total.units == @lines.sum(line => line.amount.units)
+    and (every line in @lines {
+      db.waits_on(line.version.id) == @asked_id
+        and db.saved(line.version.id) is some(charge)
+        and line.shows(line.version.id, charge)
+    })
+    and every line in @lines { line.topic(db) == @lines[0].topic(db) }
+}
+
+pub spec fn are_apart(db: State, one: Question, other: Question) -> Bool {
+  every line in one.lines {
+    every other_line in other.lines {
+      line.version.id != other_line.version.id and line.topic(db) != other_line.topic(db)
+    }
+  }
+}
+
+pub spec fn Question.lists(self, id: Text) -> Bool {
+  any line in @lines { line.version.id == id }
+}
+
+pub spec fn Question.clears(self) -> Int { @lines.sum(line => line.amount.units.abs()) }
+
+spec fn Question.shows(self, group: Group) -> Bool {
+  @asked_id == group.topic.asked_id
+    and @total == group.total
+    and @lines.size == group.charges.size
+    and every i, filed in group.charges { @lines[i].shows(filed.id, filed.charge) }
+}
+
+spec fn Line.shows(self, id: Text, charge: Charge) -> Bool {
+  @version.id == id
+    and @version.revision == charge.revision
+    and @date == charge.details.date
+    and @merchant == charge.details.merchant
+    and @amount.units == charge.details.amount.units
+    and @passed_by == charge.passed_by
+}
+
+spec fn Line.topic(self, db: State) -> grouping.Topic? {
+  if db.saved(@version.id) is some(charge) { some(grouping.topic_of(charge)) } else { none }
 }

@@ -99,6 +99,17 @@ pub spec fn State.saved(self, id: Text) -> Charge? {
   if @charges.row(id) is some(row) { some(inside(row)) } else { none }
 }
 
+// These are saved charges, just as they're saved, and none is listed twice.
+pub spec fn State.are_saved(self, listed: [Filed]) -> Bool {
+  listed.all_distinct(filed => filed.id)
+    and every filed in listed { identical(@saved(filed.id), some(filed.charge)) }
+}
+
+// Who is being asked about a charge. That's none unless it's saved and open.
+pub spec fn State.waits_on(self, id: Text) -> Text? {
+  if @saved(id) is some(charge) and charge.answer is none { some(charge.asked_id) } else { none }
+}
+
 pub spec fn State.answer_to(self, id: Text) -> Answer? { @saved(id)?.answer }
 
 pub spec fn State.covers(self, answer_id: Text, id: Text) -> Bool {
