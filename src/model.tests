@@ -1,19 +1,26 @@
-// Plays made-up weeks at the office against the server, and against a plain model of the brief.
+// Plays made-up weeks at the office against the server, and against a plain model of the brief. The
+// model says which requests are refused, and what everyone sees after each one.
+import calls { Edit }
+import random
 import extra/data_table
-import server/scenarios { TestClient }
+import server/scenarios { TestClient, kill, start }
 import ../share/money { Amount }
+import ./answer { Kind }
 import ./answers
 import ./board
-import ./charge { Version }
-import ./helpers { Office }
+import ./charge { Details, Version }
+import ./charges
+import ./helpers { Office, details }
 import ./ledger
 import ./main { play }
+import ./people { invited }
 import ./questions
+import ./shown { Explanation, Line, Question }
 
 with scenarios
 
-type Who = Int where 0 <= it <= 2
-type Cents = Int where 1 <= it <= 99_999
+// Kim keeps the books, and Di has left.
+type Who = ann | bo | kim | cy | di
 
 table Spelling | text: Str       | shop: Int {
   shouted      | "UBER *TRIP 88" | 1
@@ -21,95 +28,421 @@ table Spelling | text: Str       | shop: Int {
   other        | "Uber Eats #2"  | 2
 }
 
-// `pick` chooses a charge, whatever has become of it.
-type Step =
-  | add(cardholder: Who, spelling: Spelling, cents: Cents)
-  | explain(pick: u8)
-  | pass(pick: u8, to: Who)
-  | take_back(pick: u8)
-
-data Plain {
-  id: Text,
-  cardholder: Int,
-  shop: Int,
-  cents: Int,
-  holder: Int,
-  passers: List<Int> = [],
-  answer_id: Text? = none,
+// With so few, questions often tie, or add up to nothing.
+table Price | cents: Int {
+  fare      | 1_010
+  refund    | -1_010
+  double    | 2_020
+  cent      | 1
+  largest   | 999_999_999
 }
 
-test "everyone's questions match a plain model, whatever is done" (steps: List<Step>) {
+type Day = Int where 1 <= it <= 3
+
+data Typed { card: Who, spelling: Spelling, price: Price, day: Day }
+
+// A request is usually sent by the person who is asked.
+type Sender = asked | bookkeeper | anyone(Who)
+
+// Stands for the question that has the charge `pick`, as it was `age` steps ago. Each bit of
+// `left_out` unticks one of its other charges. A `stray` is ticked too, whichever question it's in.
+data Ticks { pick: u8, age: Age, left_out: u8, stray: u8? }
+
+type Age = Int where 0 <= it <= 3
+
+// An answer's `pick` counts back from the newest, and may find one that has been dropped.
+type Step =
+  | add(Typed)
+  | explain(ticks: Ticks, sender: Sender, kind: Kind)
+  | pass(ticks: Ticks, sender: Sender, to: Who)
+  | correct(pick: u8, typed: Typed)
+  | delete(pick: u8, age: Age)
+  | take_back(pick: u8, sender: Sender)
+  | send_back(pick: u8, to: Who?)  // With none, it goes to its writer.
+  | book(pick: u8, is_booked: Bool)
+  | restart
+
+type Steps = List<Step> where it.size <= 30
+
+test "the server agrees with a plain model, whatever is done" (steps: Steps) {
   set_time_limit(5m)
   play(() => {
-    office = Office()
-    var model = List<Plain>()
-    apply(office, edit model, :add(0, :tidy, 100))
-    for step in steps[..min(steps.size, 30)] { apply(office, edit model, step) }
+    var week = Week()
+    for step in steps { _ = week.take_step(step) }
+  })
+}
 
-    desks = office.kim.send(Server.board.desks())
-    for who in 0..3 {
-      asked = client(office, who).send(Server.questions.mine())
-      expect asked.map(it => it.total.units) == expected_totals(model, who)
-      expect asked.flat_map(it => it.lines.map(line => copy line.version.id)).sorted()
-        == model.filter(it => it.holder == who and it.answer_id is none).map(it => it.id).sorted()
-      on_board = desks.first_where(desk => desk.id == id_of(office, who))?.questions else []
-      expect on_board.map(it => it.lines) == asked.map(it => it.lines)
+// Generated lists are short, and seldom get a charge through several hands.
+test "it still agrees after a long week, in which each request is both accepted and refused" {
+  set_time_limit(5m)
+  var rng = random.new(each(1, 2, 3))
+  steps = List.filled_by(200, _ => likely_step(edit rng))
+  play(() => {
+    var week = Week(), outcomes = Set<(Text, Bool)>()
+    for step in steps { _ = outcomes.add(week.take_step(step)) }
+    for name in ["explain", "pass", "correct", "delete", "take back", "send back", "book"] {
+      expect outcomes.has((name, true)) and outcomes.has((name, false))
     }
   })
 }
 
-fn expected_totals(model: [Plain], who: Int) -> List<Int> {
-  var totals = Map<(Int, Int), Int>()
-  for plain in model {
-    if plain.holder == who and plain.answer_id is none {
-      totals.get_or_insert((plain.cardholder, plain.shop), 0) += plain.cents
+fn likely_step(edit rng: random.Rng) -> Step {
+  (pick, recent) = (u8(rng.below(256)), u8(rng.below(3)))
+  who = Who.all[rng.below(5)]
+  sender = [Sender.asked, :asked, :asked, :bookkeeper, :anyone(Who.all[rng.below(5)])][rng.below(5)]
+  age = Age(max(rng.below(7) - 3, 0))
+  stray = if rng.below(6) == 0 { some(u8(rng.below(256))) } else { none }
+  ticks = Ticks { pick, age, left_out: u8(rng.below(256) & rng.below(256)), stray }
+  typed = Typed {
+    card: [Who.ann, :ann, who][rng.below(3)],
+    spelling: Spelling.all[rng.below(3)],
+    price: Price.all[rng.below(5)],
+    day: 1 + rng.below(3),
+  }
+
+  match rng.below(41) {
+    0..=5 => :add(typed)
+    6..=13 => :explain(ticks, sender, Kind.all[rng.below(3)])
+    14..=21 => :pass(ticks, sender, who)
+    22..=25 => :correct(pick, typed)
+    26..=27 => :delete(pick, age)
+    28..=31 => :take_back(recent, sender)
+    32..=35 => :send_back(recent, if rng.below(2) == 0 { some(who) } else { none })
+    36..=39 => :book(recent, rng.below(3) > 0)
+    else => :restart
+  }
+}
+
+// ## The model
+
+data Said { id: Text, writer: Who, kind: Kind, words: Text, is_booked: Bool = false }
+
+data Plain {
+  id: Text,
+  typed: Typed,
+  holder: Who,
+  passers: List<Who> = [],
+  notes: List<Text> = [],
+  answer_id: Text? = none,
+  changes: Int = 0,
+  revision: Int = 0,  // This is copied from the server, only to be sent back.
+}
+
+fn Plain.topic(self) -> (Who, Who, Int) { (@holder, @typed.card, @typed.spelling.shop) }
+
+fn Plain.version(self) -> Version { Version { id: @id, revision: @revision } }
+
+fn Plain.may_go(self, to: Who) -> Bool { to != :di and to != @holder and not @passers.has(to) }
+
+fn Plain.go(edit self, sender: Who, to: Who) {
+  if sender == @holder { @passers.push(sender) }
+  @holder = to
+}
+
+type Week {
+  clients: List<TestClient>,
+  ids: List<Text>,
+  charges: List<Plain> = [],
+  said: List<Said> = [],
+  history: List<List<Plain>> = [],  // the charges after each step
+}
+
+// A week begins with a question of three charges, and an answer that covers two more.
+fn Week.new() -> Week {
+  (office, (_, di_id)) = (Office(), invited("Di"))
+  office.kim.send(Server.people.set_disabled(di_id, true))
+  var week = Week {
+    clients: [office.ann, office.bo, office.kim, office.cy],
+    ids: [office.ann_id, office.bo_id, office.kim_id, office.cy_id, di_id],
+  }
+
+  for price in Price.all {
+    _ = week.take_step(:add(Typed { card: :ann, spelling: :tidy, price, day: 2 }))
+  }
+
+  ticks = Ticks { pick: 0, age: 0, left_out: 0b11100, stray: none }
+  _ = week.take_step(:explain(ticks, :asked, :business))
+  week
+}
+
+// Returns the step's name, and whether it was accepted.
+fn Week.take_step(edit self, step: Step) -> (Text, Bool) {
+  outcome = match step {
+    :add(typed) => ("add", @add(typed))
+    :explain(ticks, sender, kind) => ("explain", @explain(@ticked(ticks), sender, kind))
+    :pass(ticks, sender, to) => ("pass", @pass(@ticked(ticks), sender, to))
+    :correct(pick, typed) => ("correct", @correct(pick, typed))
+    :delete(pick, age) => ("delete", @delete(pick, age))
+    :take_back(pick, sender) => ("take back", @take_back(@recent(pick), sender))
+    :send_back(pick, to) => ("send back", @send_back(@recent(pick), to))
+    :book(pick, is_booked) => ("book", @book(@recent(pick), is_booked))
+    :restart => {
+      kill()
+      start([])
+      ("restart", true)
     }
   }
 
-  totals.values().sorted().reversed()
+  @compare_questions()
+  @compare_answers()
+  @compare_ledger()
+  @history.push(@charges)
+  outcome
 }
 
-fn apply(office: Office, edit model: List<Plain>, step: Step) {
-  match step {
-    :add(cardholder, spelling, cents) => {
-      id = office.charge(id_of(office, cardholder), spelling.text, Amount.units(cents))
-      model.push(Plain { id, cardholder, shop: spelling.shop, cents, holder: cardholder })
+fn Week.add(edit self, typed: Typed) -> Bool {
+  id = @client(:kim).send(Server.charges.add(@details_of(typed)))
+  @charges.push(Plain { id, typed, holder: typed.card })
+  true
+}
+
+fn Week.explain(edit self, ticked: [Plain], sender: Sender, kind: Kind) -> Bool {
+  first = ticked.first() else return false
+  (writer, words) = (sender.who(first.holder), "answer {@history.size}")
+  explaining = Server.questions.explain(ticked.map(it => it.version()), kind, words)
+  is_fair =
+    ticked.all(it => @is_as_shown(it) and it.holder == writer and it.topic() == first.topic())
+  if not is_fair { return @refuses(writer, explaining) }
+
+  id = @client(writer).send(explaining)
+  @said.push(Said { id, writer, kind, words })
+  @change(ticked, plain => { plain.answer_id = id })
+  true
+}
+
+fn Week.pass(edit self, ticked: [Plain], sender: Sender, to: Who) -> Bool {
+  first = ticked.first() else return false
+  (who, note) = (sender.who(first.holder), "note {@history.size}")
+  passing = Server.questions.pass_on(ticked.map(it => it.version()), @id(to), note)
+  is_fair =
+    ticked.all(it => @is_as_shown(it) and (who == it.holder or who == :kim) and it.may_go(to))
+  if not is_fair { return @refuses(who, passing) }
+
+  _ = @client(who).send(passing)
+  @change(ticked, plain => {
+    plain.go(who, to)
+    plain.notes.push(note)
+  })
+
+  true
+}
+
+fn Week.correct(edit self, pick: u8, typed: Typed) -> Bool {
+  was = picked(@charges, pick) else return false
+  correcting = Server.charges.correct(was.id, Edit.of(@details_of(was.typed), @details_of(typed)))
+  if was.answer_id is not none { return @refuses(:kim, correcting) }
+
+  _ = @client(:kim).send(correcting)
+  if typed == was.typed { return true }
+  @change([was], plain => {
+    if plain.holder == plain.typed.card and not plain.passers.has(typed.card) {
+      plain.holder = typed.card
     }
-    :explain(pick) => explain(office, edit model[Int(pick) % model.size])
-    :pass(pick, to) => pass(office, edit model[Int(pick) % model.size], to)
-    :take_back(pick) => {
-      edit plain = model[Int(pick) % model.size]
-      answer_id = plain.answer_id.take() else return
-      client(office, plain.holder).send(Server.answers.take_back(answer_id))
+
+    plain.typed = typed
+  })
+
+  true
+}
+
+fn Week.delete(edit self, pick: u8, age: Age) -> Bool {
+  seen = picked(@as_of(age), pick) else return false
+  deleting = Server.charges.delete(seen.version())
+  if not @is_as_shown(seen) { return @refuses(:kim, deleting) }
+
+  @client(:kim).send(deleting)
+  @charges.retain(it => it.id != seen.id)
+  true
+}
+
+fn Week.take_back(edit self, said: Said, sender: Sender) -> Bool {
+  (who, covered) = (sender.who(said.writer), @covered_by(said))
+  taking = Server.answers.take_back(said.id)
+  if covered.is_empty() or said.is_booked or who != said.writer { return @refuses(who, taking) }
+
+  @client(who).send(taking)
+  @change(covered, plain => { plain.answer_id = none })
+  true
+}
+
+fn Week.send_back(edit self, said: Said, other: Who?) -> Bool {
+  (to, covered, note) = (other else said.writer, @covered_by(said), "note {@history.size}")
+  sending = Server.answers.send_back(said.id, @id(to), note)
+  may_go = to == said.writer or covered.all(it => it.may_go(to))
+  if covered.is_empty() or said.is_booked or not may_go { return @refuses(:kim, sending) }
+
+  @client(:kim).send(sending)
+  @change(covered, plain => {
+    if to != plain.holder { plain.go(:kim, to) }
+    plain.answer_id = none
+    plain.notes.push(note)
+  })
+
+  true
+}
+
+fn Week.book(edit self, said: Said, is_booked: Bool) -> Bool {
+  booking = Server.answers.set_booked(said.id, is_booked)
+  if @covered_by(said).is_empty() { return @refuses(:kim, booking) }
+
+  @client(:kim).send(booking)
+  for edit other in @said {
+    if other.id == said.id { other.is_booked = is_booked }
+  }
+
+  true
+}
+
+// A 500 wouldn't do, since that means that only a rule in `State` stopped it. Returns false.
+fn Week.refuses<T: Owned>(self, who: Who, call: calls.ExportCall<T>) -> Bool {
+  expect @client(who).send(call) fails e and e.kind is :invalid | :forbidden | :not_found
+  false
+}
+
+fn Week.change(edit self, chosen: [Plain], make_edit: fn(edit Plain)) {
+  for edit plain in @charges {
+    if chosen.any(it => it.id == plain.id) {
+      make_edit(edit plain)
+      plain.changes += 1
     }
   }
 }
 
-fn explain(office: Office, edit plain: Plain) {
-  holder = client(office, plain.holder)
-  explaining = Server.questions.explain([version_of(office, plain)], :personal, "")
-  if plain.answer_id is none {
-    plain.answer_id = holder.send(explaining)
-  } else {
-    expect holder.send(explaining) fails e and e.kind is :not_found
+fn Week.ticked(self, ticks: Ticks) -> List<Plain> {
+  open = @as_of(ticks.age).filter(it => it.answer_id is none)
+  chosen = picked(open, ticks.pick) else return []
+  var ticked = List<Plain>()
+  for position, plain in open.filter(it => it.topic() == chosen.topic()) {
+    is_left_out = (ticks.left_out >> (position % 8)) & 1 == 1
+    if plain.id == chosen.id or not is_left_out { ticked.push(plain) }
+  }
+
+  if ticks.stray is some(pick) and picked(@as_of(ticks.age), pick) is some(stray) {
+    ticked.push(stray)
+  }
+
+  ticked
+}
+
+fn picked(charges: [Plain], pick: u8) -> Plain? {
+  if charges.is_empty() { none } else { charges[Int(pick) % charges.size] }
+}
+
+fn Week.as_of(self, age: Age) -> List<Plain> { @history[@history.size - 1 - age] }
+
+fn Week.recent(self, pick: u8) -> Said { @said[@said.size - 1 - Int(pick) % @said.size] }
+
+fn Week.is_as_shown(self, seen: Plain) -> Bool {
+  @charges.any(it => it.id == seen.id and it.changes == seen.changes and it.answer_id is none)
+}
+
+fn Week.covered_by(self, said: Said) -> List<Plain> {
+  by_date(@charges.filter(it => it.answer_id == said.id))
+}
+
+// Di can't sign in, so Kim tries in her place.
+fn Sender.who(self, asked: Who) -> Who {
+  who = match self {
+    :asked => asked
+    :bookkeeper => Who.kim
+    :anyone(someone) => someone
+  }
+
+  if who == :di { :kim } else { who }
+}
+
+fn Week.client(self, who: Who) -> TestClient { @clients[Int(who)] }
+
+fn Week.id(self, who: Who) -> Text { @ids[Int(who)] }
+
+fn Week.details_of(self, typed: Typed) -> Details {
+  amount = Amount.units(typed.price.cents)
+  details(@id(typed.card), typed.spelling.text, amount, date: "2027-02-0{typed.day}")
+}
+
+// ## What everyone should see
+
+fn by_date(charges: [Plain]) -> List<Plain> { charges.sorted_by(it => it.typed.day) }
+
+fn total(charges: [Plain]) -> Int { charges.sum(it => it.typed.price.cents) }
+
+fn Week.compare_questions(self) {
+  desks = @client(:kim).send(Server.board.desks())
+  open = by_date(@charges.filter(it => it.answer_id is none))
+  expect desks.map(it => it.id).sorted()
+    == Set.of(open.map(it => @id(it.holder))).into_list().sorted()
+  expect desks.is_sorted_by(desk => -desk.total.units)
+  for who in Who.all {
+    held = open.filter(it => it.holder == who)
+    expected = held
+      .group_by(it => it.topic())
+      .values()
+      .sorted_by(question => -question.sum(it => it.typed.price.cents.abs()))
+    if who != :di {
+      @compare_list(@client(who).send(Server.questions.mine()), expected)
+    }
+
+    if desks.first_where(it => it.id == @id(who)) is some(desk) {
+      @compare_list(desk.questions, expected)
+      expect desk.total.units == total(held) and desk.has_left == (who == :di)
+    }
   }
 }
 
-fn pass(office: Office, edit plain: Plain, to: Int) {
-  passing = Server.questions.pass_on([version_of(office, plain)], id_of(office, to), "")
-  may_go = plain.answer_id is none and to != plain.holder and not plain.passers.has(to)
-  expect may_go != (client(office, plain.holder).send(passing) fails _)
-  if may_go {
-    plain.passers.push(plain.holder)
-    plain.holder = to
+fn Week.compare_list(self, sent: [Question], expected: [List<Plain>]) {
+  expect sent.size == expected.size and Set.of(sent.map(it => it.id)).size == sent.size
+  for i, question in sent {
+    first = expected[i][0]
+    @compare_lines(question.lines, expected[i])
+    expect question.total.units == total(expected[i])
+    expect question.cardholder.lower_ascii() == first.typed.card.name
+    expect question.is_own_card == (first.holder == first.typed.card)
+    expect question.remarks.flat_map(it => List.filled(it.charge_count, it.text)).sorted()
+      == expected[i].flat_map(it => copy it.notes).sorted()
   }
 }
 
-fn version_of(office: Office, plain: Plain) -> Version {
-  found = office.kim.send(Server.ledger.search(data_table.Query { page_size: 100 }))
-  found.page.rows.first_where(it => it.version.id == plain.id)?.version else panic("it's listed")
+fn Week.compare_lines(self, sent: [Line], expected: [Plain]) {
+  expect sent.map(it => it.version.id) == expected.map(it => it.id)
+  for i, line in sent {
+    Details { date, merchant, amount, .. } = @details_of(expected[i].typed)
+    expect line.date == date and line.merchant == merchant and line.amount == amount
+    expect line.passed_by == expected[i].passers.map(who => @id(who))
+  }
 }
 
-fn client(office: Office, who: Int) -> TestClient { [office.ann, office.bo, office.cy][who] }
+fn Week.compare_answers(self) {
+  standing = @said.filter(said => not @covered_by(said).is_empty())
+  to_book = @client(:kim).send(Server.answers.to_book())
+  @compare_explanations(to_book, standing.filter(it => not it.is_booked))
+  for who in [Who.ann, :bo, :kim, :cy] {
+    own = standing.filter(it => it.writer == who).reversed()
+    expected = own.first_items(5) + own[min(5, own.size)..].filter(it => not it.is_booked)
+    @compare_explanations(@client(who).send(Server.answers.mine()), expected)
+  }
+}
 
-fn id_of(office: Office, who: Int) -> Text { [office.ann_id, office.bo_id, office.cy_id][who] }
+fn Week.compare_explanations(self, sent: [Explanation], expected: [Said]) {
+  expect sent.map(it => it.answer.id) == expected.map(it => it.id)
+  for i, explanation in sent {
+    (answer, said) = (explanation.answer, expected[i])
+    expect answer.kind == said.kind and answer.text == said.words
+    expect answer.is_booked == said.is_booked and explanation.writer_id == @id(said.writer)
+    @compare_lines(explanation.lines, @covered_by(said))
+    expect explanation.total.units == total(@covered_by(said))
+  }
+}
+
+// This also notes each charge's revision, as a screen would.
+fn Week.compare_ledger(edit self) {
+  found = @client(:kim).send(Server.ledger.search(data_table.Query { page_size: 100 }))
+  expect found.page.rows.size == @charges.size and found.total.units == total(@charges)
+  for i in 0..@charges.size {
+    plain = copy @charges[i]
+    entry = found.page.rows.first_where(it => it.version.id == plain.id) else panic("it's listed")
+    is_booked = @said.any(it => plain.answer_id == it.id and it.is_booked)
+    expect entry.details == @details_of(plain.typed) and entry.asked_id == @id(plain.holder)
+    expect entry.answer_id == plain.answer_id and (entry.status is :booked) == is_booked
+    @charges[i].revision = entry.version.revision
+  }
+}
