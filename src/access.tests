@@ -1,12 +1,13 @@
+import json
 import server/access_test { Customer }
-import server/scenarios { Reply, anonymous }
+import server/scenarios { Reply, TestClient, anonymous }
 import server/two_worlds
 import ../share/money { Amount }
 import ./account { signed_in }
 import ./answer { Words }
-import ./charge { Merchant }
+import ./charge { Merchant, Version }
 import ./charges
-import ./helpers { Office, details, shown_to }
+import ./helpers { Office, details, pass_all, shown_to }
 import ./main { play }
 import ./people { invited }
 import ./questions
@@ -49,6 +50,51 @@ test "a colleague can't tell what anyone else is asked, or answers" with scenari
       () => charge_and_explain(office, "Casino", 900.00, "Morale"),
     )
   })
+}
+
+test "a colleague can't tell that someone else has a charge, even by its id" with scenarios {
+  set_time_limit(5m)
+  two_worlds.run(play, worlds => {
+    office = Office()
+    _ = office.charge(office.bo_id, "Taxi", 5.00)
+    added = worlds.secretly(
+      owner: office.ann,
+      outsiders: [office.bo, anonymous()],
+      () => office.kim.post_call(Server.charges.add(details(office.ann_id, "Taxi", 5.00))),
+    )
+
+    pry_at(office, office.bo, json.decode<Text>(added.body))
+  })
+}
+
+test "someone who has passed a charge on can't tell what became of it" with scenarios {
+  set_time_limit(5m)
+  is_passed_again = each(true, false)
+  two_worlds.run(play, worlds => {
+    office = Office()
+    id = office.charge(office.ann_id, "Taxi", 5.00)
+    pass_all(office.ann, office.bo_id)
+    office.taxis_for_ann([7.00])
+    seen = shown_to(office.bo)
+    _ = worlds.secretly(owner: office.bo, outsiders: [office.ann], () => if is_passed_again {
+      office.bo.post_call(Server.questions.pass_on(seen, office.cy_id, "Ann won't say"))
+    } else {
+      office.bo.post_call(Server.questions.explain(seen, :business, "Ann's night out"))
+    })
+
+    pry_at(office, office.ann, id)
+  })
+}
+
+// The writes that `two_worlds` makes up wouldn't have both a charge's id and its revision.
+fn pry_at(office: Office, outsider: TestClient, id: Text) {
+  for revision in 1..=3 {
+    ticked = [Version { id, revision }]
+    _ = outsider.post_call(Server.questions.explain(ticked, :personal, ""))
+    for to_id in [office.ann_id, office.bo_id, office.cy_id] {
+      _ = outsider.post_call(Server.questions.pass_on(ticked, to_id, ""))
+    }
+  }
 }
 
 fn charge_and_explain(office: Office, name: Merchant, amount: Amount, text: Words) -> Reply {
