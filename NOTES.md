@@ -3,7 +3,7 @@
 ## Open questions about the spec
 Each has an answer for now, which the owner may want to change.
 
-- **Do spaces count in a merchant's name?** The brief ignores capitals, digits and punctuation. Spaces are ignored too, so that "Wal-Mart", "WAL MART" and "Walmart" are one merchant. Accents count. Names with no letters at all, such as "76" and "7-11", all fall into one group.
+- **Do spaces count in a merchant's name?** The brief ignores capitals, digits and punctuation. Spaces are ignored too, so that "Wal-Mart", "WAL MART" and "Walmart" are one merchant. Accents count, but the dot on an i doesn't, or the Turkish "Kırmızı" wouldn't match "KIRMIZI". Names with no letters at all, such as "76" and "7-11", all fall into one group.
 - **Are refunds charges?** They're typed as negative amounts, and lower their question's total. In deciding which question clears the most money, a $90 refund counts as $90, since it needs explaining as much as a purchase does.
 - **Does a charge that's passed on join the receiver's own charges from that merchant?** No. It's still on the first person's card, so it's a separate question.
 - **What if nobody knows a charge?** Whoever has it answers "I don't recognize it", and the bookkeeper sees that flagged.

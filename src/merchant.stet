@@ -4,8 +4,10 @@ import unicode
 // Two names are one merchant's if they have the same key, which is just their letters, without
 // capitals. Spaces go with the digits and punctuation, so that "WAL MART" matches "Wal-Mart".
 pub fn key(name: Str) -> Text {
+  // The capital of ı is I, and in Turkish that of i is İ, so all four have to be one letter.
+  folded = unicode.name_key(name.replace("ı", "i")).replace("i\u{307}", "i")
   var letters = ""
-  for c in unicode.name_key(name).chars {
+  for c in folded.chars {
     if is_spelling(c) { letters.push_char(c) }
   }
 

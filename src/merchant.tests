@@ -17,6 +17,22 @@ test "a number after a name never changes its key" (name: Text, number: u32) {
   expect key("{name} #{number}.") == key(name)
 }
 
+test "no character's capital makes another merchant" {
+  for code in 0..0x2_0000 {
+    name = "a{Char.of(code) else continue}z"
+    expect key(unicode.upper(name)) == key(name) and key(unicode.lower(name)) == key(name)
+  }
+}
+
+test "Turkish names match their capitals too" {
+  expect key("İSTANBUL KIRMIZI") == key("İstanbul Kırmızı") and key("İPEK") == key("ipek")
+}
+
+test "of ASCII, just the letters count, wherever they stand" (bytes: List<u8>) {
+  name = bytes.map(byte => byte & 0x7f).utf8_lossy()
+  expect key(name).bytes == name.lower_ascii().bytes.filter(byte => byte is 'a'..='z')
+}
+
 test "a title is the tidiest spelling" {
   expect title(["Studio 54", "Studio 54"]) == "Studio 54"
   expect title(["SHELL 5741", "SHELL #22"]) == "SHELL"
