@@ -7,6 +7,12 @@ import ./charge { Charge, Details, Filed, Version }
 import ./state { State }
 
 export mutation add(_: Staff, edit db: State, edit tx: Tx, details: Details) -> Text {
+  claim if succeeds {
+    leaves_others(old db, db, result) and state.only_adds_fresh(old db, db)
+  }
+
+  claim if succeeds { db.saved(result)?.details == details }
+
   check_details(db, details, tx.now)
   id = tx.new_id()
   db.add(id, Charge(details))
@@ -62,6 +68,15 @@ export mutation correct(
   id: Text,
   change: Edit<Details>,
 ) -> Details {
+  claim if succeeds {
+    state.follows_rules(old db, db, access.bookkeeper(staff, tx))
+  }
+
+  claim if succeeds { state.keeps_answers_whole(old db, db) }
+  claim if succeeds {
+    leaves_others(old db, db, id) and db.saved(id)?.details == result
+  }
+
   charge = access.find(db, User.of_staff(staff), id)
     else fail calls.not_found("That charge has been deleted.")
   if charge.answer is not none {
@@ -78,6 +93,12 @@ export mutation correct(
 }
 
 export mutation delete(staff: Staff, edit db: State, shown: Version) {
+  claim if succeeds {
+    access.is_as_shown(old db, shown) and db.saved(shown.id) is none
+  }
+
+  claim if succeeds { leaves_others(old db, db, shown.id) }
+
   _ = access.open_as_shown(db, User.of_staff(staff), shown)
   db.charges.remove(shown.id)
 }
@@ -92,5 +113,11 @@ fn check_details(db: State, details: Details, now: Moment) {
 
   if not db.people.has(details.cardholder_id) {
     fail calls.invalid("Choose whose card it was.", field: "cardholder_id")
+  }
+}
+
+spec fn leaves_others(before: State, after: State, id: Text) -> Bool {
+  every other: Text {
+    other == id or identical(after.charges.row(other), before.charges.row(other))
   }
 }

@@ -1,5 +1,5 @@
 import test_tabs { open_tab }
-import server/scenarios { TestClient, anonymous, checkpoint }
+import server/scenarios { TestClient, anonymous, checkpoint, wait }
 import ./account { mailed_code, signed_in }
 import ./charges
 import ./helpers { details }
@@ -62,6 +62,27 @@ test "an admin can disable another, even the first, but not themselves" with sce
     ann.send(Server.people.set_disabled(id_of(ann, "admin"), true))
     expect first.send(Server.people.list()) fails e and e.kind is :signed_out
     expect ann.send(Server.people.set_disabled(ann_id, true)) fails e and e.kind is :forbidden
+  })
+}
+
+test "nobody gets in without an invitation, or with one that was withdrawn" with scenarios {
+  play(() => {
+    (admin, since) = (signed_in("admin"), checkpoint())
+    admin.send(Server.people.invite("ann", "ann@example.com", :colleague))
+    code = mailed_code("ann", since)
+    admin.send(Server.people.withdraw(id_of(admin, "ann")))
+    expect anonymous().send(Server.reset.set_password(code, "a-password")) fails e
+      and e.kind is :invalid
+
+    later = checkpoint()
+    for email in ["ann@example.com", "eve@example.com"] {
+      anonymous().send(Server.reset.send_link(email))
+      expect anonymous().send(Server.account.sign_in(email, "a-password")) fails e
+        and e.message == "Those details don't match an account."
+    }
+
+    wait(1m)
+    expect later.outgoing_calls("MAIL").is_empty() and admin.send(Server.people.list()).size == 1
   })
 }
 

@@ -332,6 +332,13 @@ pub State is saved_state.Stored {
 
     checks.guard_rule("a charge belongs to one person, who is asked about it", filed_right)
 
+    has_cardholder = charges.all_new_values(
+      before.charges,
+      row => inside(row).details.cardholder_id,
+      id => people.has(id),
+    )
+    checks.guard_rule("a charge's cardholder is on the list of people", has_cardholder)
+
     not_with_passer = charges.all_changes(before.charges, (_, _, new_row) => {
       charge = inside(new_row else return true)
       not charge.passed_by.has(charge.asked_id)

@@ -217,6 +217,13 @@ test "a charge belongs to one person, who is asked about it" {
   expect broken_by("kim", db => db.add("2", Charge(details("nobody", "Taxi", 1.00)))) == rule
 }
 
+test "a charge's cardholder is on the list of people" {
+  expect broken_by_turning("kim", taxi(), Charge {
+    ..taxi(),
+    details: details("nobody", "Taxi", 12.00),
+  }) == "a charge's cardholder is on the list of people"
+}
+
 test "nobody who has charges is removed" {
   rule = "nobody who has charges is removed"
   expect is_allowed("kim", first: with_bo(), db => db.people.remove("cy"))
