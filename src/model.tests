@@ -86,6 +86,16 @@ test "it still agrees after a long week, in which each request is both accepted 
   })
 }
 
+test "it agrees when a charge that was passed on has its card corrected twice" {
+  play(() => {
+    var week = Week()
+    _ = week.take_step(:pass(Ticks { pick: 0, age: 0, left_out: 0, stray: none }, :asked, :bo))
+    for card in [Who.bo, each(Who.ann, :cy)] {
+      expect week.take_step(:correct(2, Typed { card, spelling: :tidy, price: :fare, day: 2 })).1
+    }
+  })
+}
+
 fn likely_step(edit rng: random.Rng) -> Step {
   (pick, recent) = (u8(rng.below(256)), u8(rng.below(3)))
   who = Who.all[rng.below(5)]
