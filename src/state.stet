@@ -94,6 +94,8 @@ pub fn State.revise(edit self, by: Actor, changed: [Filed]) {
   }
 }
 
+// ## What the claims say of saved charges
+
 // What's saved under an id. Only a proof can call this, so it can't give a charge away.
 pub spec fn State.saved(self, id: Text) -> Charge? {
   if @charges.row(id) is some(row) { some(inside(row)) } else { none }
@@ -206,6 +208,8 @@ spec fn State.files_right(self, id: Text) -> Bool {
 }
 
 pub proof fn new_state_is_valid() { claim State {}.is_valid() and State {}.answers_agree() }
+
+// ## The store, and its rules
 
 pub const database = saved_state.Database<State>.new()
 
