@@ -27,7 +27,9 @@ The charges:
 - Only the person who is asked can explain a charge, and nobody can reword their answer.
 - A charge that has been explained can't be corrected, moved or deleted while that answer stands.
 - An answer can't be taken back or sent back while it's marked as booked.
-- A charge never returns to someone who passed it on, whoever tries to send it there.
+- An answer is booked, taken back or sent back as a whole, and no charge joins it later.
+- A new charge starts with its cardholder, and nobody has passed it on.
+- A charge never returns to someone who passed it on, whoever tries to send it there. Nobody counts as having passed it on unless they did.
 
 ## Other rules that a user would notice
 - A charge can't be for nothing, for ten million or more, dated before 2000, or dated later than today is anywhere on Earth.
@@ -41,7 +43,7 @@ The charges:
 - Whoever gets a charge sees the notes that it has gathered, including an earlier answer that its writer was asked again about.
 - When a bookkeeper moves someone else's question, that person hasn't passed it on, so it may come back to them. A charge that's deleted and typed in again is a new one.
 - Correcting the cardholder moves a charge to the new one if it was with the old one, unless the new one has passed it on.
-- Someone who has left can't be passed a charge. Their open questions, and any new charges on their card, stay on the board until a bookkeeper moves them.
+- Someone who has left can't be passed a charge. Their open questions, any new charges on their card, and any answer that's sent back to them stay on the board until a bookkeeper moves them.
 - An invitation can't be withdrawn while that person has charges.
 - Nobody can be invited under, or change to, the name of someone who is still here.
 - Nobody is mailed about their questions unless a bookkeeper presses Remind, which works once an hour for each person. The mail gives only the number of charges.

@@ -12,24 +12,39 @@ An admin keeps the books and gives out roles, and can demote or disable any othe
 
 ## What's proved and what's tested
 
-`stet prove` shows these, taking Stet's own store on trust:
+`stet prove` shows these, taking on trust Stet's own store, and its sign-in to say who is calling and in what role. They're about calls that end, so they don't rule out a panic, which saves nothing.
+
+**Of every mutation, including any that's added later:**
+
+- A new charge is open, is with its cardholder, and has no notes and no passers.
+- A charge lists just those who passed it on, and never goes back to any of them.
+- Only the person who is asked can explain a charge. While an answer stands, its words and its charges can't be changed or deleted.
+- An answer's charges get it together, are booked together, and lose it together. No charge joins it later. That a new answer's id isn't in use is checked on every call.
+- Only a bookkeeper can add, correct, delete or book a charge, or move someone else's. Only its writer or a bookkeeper can drop an answer, and not while it's booked.
+- Every change to a charge makes a new revision, and leaves it filed under the person who is asked.
+
+**Of today's queries and mutations:**
 
 | Proved | What that leaves to tests |
 |-|-|
-| Grouping puts each charge that it's given in exactly one question, with totals that are exact to the cent, and the most money first | Fetching the open charges, which names count as one merchant, and what the page is sent |
-| Answering touches only the charges that it lists, and is refused if any has changed since the revision that was sent. Every change makes a new revision | That the page lists just the ticked charges, and that they all get the answer |
-| No change gives a charge back to someone who passed it on | That a fair pass goes through |
-| Only the person who is asked can explain a charge. While an answer stands, its words and its charges can't be changed or deleted | |
-| Only a bookkeeper can add, correct, delete or book a charge, or move someone else's. Only its writer or a bookkeeper can drop an answer, and not while it's booked | That each of those works for the right person |
-| Outside the rules' own checks, one function can look inside a saved charge, and it does so only for a bookkeeper or the person that it's filed under | That no count, index or refusal gives a charge away |
+| The questions that someone is sent have each open charge that they're asked about exactly once, as it's saved, and no other. Two charges are in one question just if they have the same card and the same merchant. Totals are exact to the cent, and the most money comes first | Which names count as one merchant, the order of ties, and a question's title, cardholder's name, notes and suggested answer |
+| The board has every open charge exactly once, on the desk of the person who is asked, in questions that are right in those same ways. A desk's total is exact | The figures that the page adds up from them |
+| Answering gives each charge that it lists the answer that was sent, and touches no other. It's accepted just if it lists some charges, they're all open, at the revisions that were sent and in one of the caller's own questions, and an answer for work has words | That the page lists just the ticked charges, at the revisions that it showed |
+| Passing gives each charge that it lists to the receiver, with the note, and touches no other. It's accepted just if it lists some charges, they're all open and at the revisions that were sent, the caller has them or is a bookkeeper, and the receiver is still here, doesn't have any and has passed none on | The same |
+| Booking, taking back and sending back change all of that answer's charges and no other. Each is accepted just if the answer stands and NOTES.md allows it. Sending back also needs a note | That the note is saved, and the lists of answers |
+| Adding one charge saves what was sent. Adding, correcting or deleting one touches no other, and deleting is refused at a revision that's out of date | That a fair one goes through, that a correction saves what was typed, and where it sends the charge |
+| Outside the rules' own checks and the indexes, one function can look inside a saved charge, and it does so only for a bookkeeper or the person that it's filed under | That no count, index or refusal gives a charge away |
 
-That a charge is filed under the person who is asked, and that they're on the list of people, is checked on every change.
+**Checked as it runs, and not proved:** every change is refused if it leaves a charge whose cardholder or asked person isn't on the list of people, or if a colleague changes someone else's entry there. The proofs are about changes, so a new release also tests the rows that it finds. Each has to be filed under the person who is asked, who isn't one of its passers, and an answer's charges have to agree.
 
-Everything else is only tested, including the whole page, pasting, reminders and the download. The tests play several people against the real server, with stale screens, races, lost replies and crashes, and compare random sequences of work with a plain model. Tried by hand with 10,500 charges, no request that was timed took over 60 ms.
+**Only tested:** everything else, including the whole page, invitations and roles, pasting, reminders, the list of all charges and the download. The tests play several people against the real server, with stale screens, races, lost replies and crashes. src/model.tests compares made-up weeks of work with a plain model after every step, and src/access.tests plays a scene with and without a secret, to see that an outsider is sent the same.
+
+Tried by hand with 10,500 open charges, the board and someone's questions each took about 20 ms, and one answer to 5,000 of them took under 120 ms.
 
 ## Finding your way
 
 - src/charge.stet is a charge, src/grouping.stet makes the questions, src/rules.stet and src/state.stet say how saved data may change, and src/access.stet says who may see it.
+- Claims stand at the top of the function that they're about. src/state.stet and src/shown.stet define the words that they use.
 - src/routes.stet lists the files that the page calls. site/src/app.stet lists the screens.
 - Amounts are shown in the currency that share/money.stet names.
 
