@@ -124,7 +124,12 @@ export mutation pass_on(
     charge: hand_over(db, access.open_as_shown(db, user, version), to_id, user.id, note, tx.now),
   })
 
+  prove every filed in passed {
+    filed.charge.answer is none and db.answer_to(filed.id) is none
+  }
+
   db.revise(access.actor(user), passed)
+  prove every filed in passed { db.answer_to(filed.id) is none }
   prove every id: Text {
     identical(db.saved(id), (old db).saved(id))
       or (db.answer_to(id) is none and (old db).answer_to(id) is none)
