@@ -1,5 +1,6 @@
+import calls { Edit }
 import test_tabs { open_tab }
-import server/scenarios { TestClient, anonymous, checkpoint, wait }
+import server/scenarios { TestClient, anonymous, checkpoint, kill, start, wait }
 import ./account { mailed_code, signed_in }
 import ./charges
 import ./helpers { details }
@@ -115,5 +116,43 @@ test "people can rename themselves, but nobody can take a name that's in use"
     tab.type("Your name, as colleagues see it", "Kim")
     tab.click("Save name")
     expect admin.send(Server.account.me()).name == "Kim"
+  })
+}
+
+test "someone can't be enabled again while a newcomer has their name" with scenarios {
+  play(() => {
+    (admin, (_, ann_id)) = (signed_in("admin"), invited("Ann"))
+    admin.send(Server.people.set_disabled(ann_id, true))
+    admin.send(Server.people.invite("Ann", "new@example.com", :colleague))
+    expect admin.send(Server.people.set_disabled(ann_id, false)) fails e
+      and e.message == "Someone else here is now called Ann. Ask them to change their name first."
+
+    admin.send(Server.people.invite("Ann B", "new@example.com", :colleague))
+    admin.send(Server.people.set_disabled(ann_id, false))
+  })
+}
+
+test "each admin that the settings add has a name of their own" with scenarios {
+  play(() => {
+    for name in ["second", "third"] {
+      kill()
+      start(["ADMIN_EMAIL={name}@example.com"])
+    }
+
+    expect signed_in("third").send(Server.people.list()).map(it => it.name)
+      == ["Admin", "Admin 2", "Admin 3"]
+  })
+}
+
+test "a name is taken if it only differs in what a page doesn't show" with scenarios {
+  play(() => {
+    (admin, (bo, _)) = (signed_in("admin"), invited("Bo"))
+    admin.send(Server.people.invite("Ann Lee", "ann@example.com", :colleague))
+    for twin in [UserName("Ann  Lee"), "Ann\u{a0}Lee", "Ann Lee\u{200b}"] {
+      expect bo.send(Server.account.rename(Edit.of("Bo", twin))) fails e
+        and e.message.contains("already called that")
+    }
+
+    expect bo.send(Server.account.rename(Edit.of("Bo", "Annlee"))) == "Annlee"
   })
 }
