@@ -7,6 +7,7 @@ import server/saved_state
 import server/store
 import ./answer { Answer }
 import ./charge { Charge, Filed }
+import ./person_name
 import ./roles { Role }
 import ./rules { Actor }
 
@@ -50,6 +51,19 @@ pub type State {
 pub State is store.Tables
 
 pub fn State.name_of(self, person_id: Str) -> Text { @people.get(person_id)?.name else "" }
+
+// Whether anyone else who is still here has this name.
+pub fn State.is_name_taken(self, name: Str, own_id: Str) -> Bool {
+  wanted = person_name.key(name)
+  for row in @people.all() {
+    other = row.value()
+    if row.key() != own_id and not other.has_left and person_name.key(other.name) == wanted {
+      return true
+    }
+  }
+
+  false
+}
 
 pub fn State.open_count(self, person_id: Text) -> Int {
   @charges.count_by(it => it.open, person_id)
@@ -235,6 +249,15 @@ pub State is saved_state.Stored {
 
     only_own_name = people.all_changes(before.people, (id, _, _) => id == tx.user_id)
     tx.guard_rule("only a bookkeeper can change someone else", only_own_name or by.is_bookkeeper)
+
+    // This isn't an invariant, since an earlier release may have saved two people with one name.
+    names_differ = people.all_changes(before.people, (id, was, now) => {
+      person = now else return true
+      is_as_before = was?.name == person.name and was?.has_left == person.has_left
+      is_as_before or person.has_left or not after.is_name_taken(person.name, id)
+    })
+
+    tx.guard_rule("nobody takes the name of someone who is here", names_differ)
 
     none_entered =
       charges.all_changes(before.charges, (_, was, now) => { (was is none) == (now is none) })

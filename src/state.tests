@@ -52,6 +52,19 @@ test "only a bookkeeper can change someone else" {
     == "only a bookkeeper can change someone else"
 }
 
+test "nobody takes the name of someone who is here" {
+  rule = "nobody takes the name of someone who is here"
+  twin = Person { name: " SOME\u{ad}ONE" }
+  expect broken_by("kim", db => db.people.put(each("ann", "new"), twin)) == rule
+  expect is_allowed("kim", db => db.people.put("ann", Person { ..twin, has_left: true }))
+
+  // Those who already share a name can still be reminded.
+  expect is_allowed("kim", db => db.people.put("ann", Person {
+    name: "Someone",
+    reminded_at: Moment.epoch(),
+  }))
+}
+
 test "only a bookkeeper can add or delete a charge" {
   rule = "only a bookkeeper can add or delete a charge"
   expect is_allowed("kim", db => db.add("2", taxi()))
