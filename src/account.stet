@@ -1,6 +1,5 @@
 // Signing in, and a user's own account.
 import calls { Edit }
-import unicode
 import server/backend { Password, Session, User }
 import ./access
 import ./roles { Role }
@@ -31,18 +30,12 @@ fn own_row(db: State, user: User) -> state.Person {
   db.people.get(user.id) else panic("every account is given a name")
 }
 
-// People are chosen by name, so if two shared one, charges would go to the wrong one.
 pub fn check_name_is_free(db: State, name: Str, own_id: Str) {
-  for row in db.people.all() {
-    other = row.value()
-    if row.key() != own_id
-        and not other.has_left
-        and unicode.name_key(other.name) == unicode.name_key(name) {
-      fail calls.invalid(
-        "Someone here is already called that. Add a last name or an initial.",
-        field: "name",
-      )
-    }
+  if db.is_name_taken(name, own_id) {
+    fail calls.invalid(
+      "Someone here is already called that. Add a last name or an initial.",
+      field: "name",
+    )
   }
 }
 

@@ -24,9 +24,20 @@ pub fn add_first_admin() {
     database,
     Role.admin.rank(),
     (draft, admin) => {
-      draft.state.people.insert(admin.id, state.Person { name: "Admin" })
+      name = free_admin_name(draft.state, admin.id)
+      draft.state.people.insert(admin.id, state.Person { name })
     },
   )
+}
+
+fn free_admin_name(db: State, id: Str) -> UserName {
+  var name = "Admin", number = 1
+  while db.is_name_taken(name, id) {
+    number += 1
+    name = "Admin {number}"
+  }
+
+  UserName(name)
 }
 
 pub data Person {
@@ -99,6 +110,12 @@ export mutation set_disabled(
     members.disable(edit tx, id, members.as_staff(staff), database)
   } else {
     members.enable(edit tx, id, members.as_staff(staff), database)
+    name = db.name_of(id)
+    if db.is_name_taken(name, id) {
+      fail calls.invalid(
+        "Someone else here is now called {name}. Ask them to change their name first."
+      )
+    }
   }
 
   _ = db.people.update(id, person => { person.has_left = is_disabled })
