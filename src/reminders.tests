@@ -2,7 +2,7 @@ import test_tabs
 import server/scenarios { becomes_true, checkpoint, last_as_reply, wait }
 import ./helpers { Office }
 import ./main { play }
-import ./people
+import ./people { id_of }
 
 with scenarios
 
@@ -36,5 +36,19 @@ test "nobody is reminded twice in an hour, of nothing, after leaving, or by a co
     office.kim.send(reminding)
     office.kim.send(Server.people.set_disabled(office.ann_id, true))
     expect office.kim.send(reminding) fails e and e.message == "Ann has left."
+  })
+}
+
+test "inviting someone again doesn't forget that they were reminded" {
+  play(() => {
+    office = Office()
+    inviting = Server.people.invite("Di", "Di@example.com", :colleague)
+    office.kim.send(inviting)
+    di_id = id_of(office.kim, "Di")
+    _ = office.charge(di_id, "Taxi", 12.00)
+    office.kim.send(Server.reminders.send(di_id))
+    office.kim.send(inviting)
+    expect office.kim.send(Server.reminders.send(di_id)) fails e
+      and e.message == "Di was reminded less than an hour ago."
   })
 }
