@@ -259,6 +259,13 @@ pub State is saved_state.Stored {
 
     tx.guard_rule("nobody takes the name of someone who is here", names_differ)
 
+    are_spaced = people.all_changes(before.people, (_, was, now) => {
+      (some(last), some(person)) = (was?.reminded_at, now) else return true
+      person.reminded_at is some(latest) and (latest == last or latest >= last + 1h)
+    })
+
+    tx.guard_rule("a reminder is remembered until the next, an hour or more later", are_spaced)
+
     none_entered =
       charges.all_changes(before.charges, (_, was, now) => { (was is none) == (now is none) })
 

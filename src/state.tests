@@ -17,6 +17,10 @@ fn broken_by(
   for id in ["ann", "bo", "cy", "kim"] { before.people.insert(id, Person { name: "Someone" }) }
   before.add("1", first)
   if second is some(charge) { before.add("2", charge) }
+  broken_from(before, user_id, make_edit)
+}
+
+fn broken_from(before: State, user_id: Str, make_edit: fn(edit State)) -> Text? {
   role = if user_id == "kim" { Role.bookkeeper } else { Role.colleague }
   var after = copy before, tx = saved_state.fake_tx(user_id, Moment.epoch(), role.rank())
   make_edit(edit after)
@@ -63,6 +67,18 @@ test "nobody takes the name of someone who is here" {
     name: "Someone",
     reminded_at: Moment.epoch(),
   }))
+}
+
+test "a reminder is remembered until the next, an hour or more later" {
+  rule = "a reminder is remembered until the next, an hour or more later"
+  last = Moment.epoch()
+  var before = State {}
+  before.people.insert("ann", Person { name: "Ann", reminded_at: last })
+  (reminded_at, is_fair) =
+    each<(Moment?, Bool)>((last, true), (last + 1h, true), (last + 59m, false), (none, false))
+  broken =
+    broken_from(before, "kim", db => db.people.put("ann", Person { name: "Annie", reminded_at }))
+  expect if is_fair { broken is none } else { broken == rule }
 }
 
 test "only a bookkeeper can add or delete a charge" {
