@@ -79,7 +79,8 @@ Invitation is backend.Change {
     member = password_reset.invite(edit tx, @email, members.as_staff(staff), database)
     members.set_role(edit tx, member.id, @role.rank(), members.as_staff(staff), database)
     account.check_name_is_free(db, @name, member.id)
-    db.people.put(member.id, state.Person { name: @name, has_left: member.disabled })
+    reminded_at = db.people.get(member.id)?.reminded_at
+    db.people.put(member.id, state.Person { name: @name, has_left: member.disabled, reminded_at })
   }
 }
 
