@@ -1,10 +1,11 @@
 // Taking an answer back, and sending one back.
 import tasks
 import test_tabs { css }
-import server/scenarios { becomes_true }
+import server/scenarios { wait }
 import ./answers
 import ./helpers { Office, explain_all, pass_all, shown_to, totals }
 import ./main { play }
+import ./people
 import ./questions
 
 with scenarios
@@ -98,5 +99,22 @@ test "Kim asks for more, and Ann sees that with what she said before" with test_
     ann = office.ann.open_tab("/")
     expect ann.is_visible("Kim asked again about this")
     expect ann.texts(css(".remarks q")) == ["Which client?", "Client visit"]
+  })
+}
+
+test "if Ann leaves while Kim is asking her again, her answer is kept" with test_tabs {
+  play(() => {
+    office = Office()
+    office.taxis_for_ann([12.00])
+    id = explain_all(office.ann)
+    kim = office.kim.open_tab("/answers")
+    kim.click("Ask again")
+    kim.type("What would you like to know?", "Which client?")
+    kim.set_network(:late_request(5s))
+    kim.click("Send")
+    office.kim.send(Server.people.set_disabled(office.ann_id, true))
+    wait(30s)
+    expect office.kim.send(Server.answers.to_book()).map(it => it.answer.id) == [id]
+    expect kim.is_visible("Ann has left.")
   })
 }
