@@ -34,9 +34,10 @@ pub fn only_bookkeeper_books(was: Charge, now: Charge, by: Actor) -> Bool {
 }
 
 pub fn only_unbooked_reopens(was: Charge, now: Charge, by: Actor) -> Bool {
-  is_reopened = was.answer is not none and now.answer is none
-  not is_reopened or (not is_booked(was) and (was.asked_id == by.id or by.is_bookkeeper))
+  not is_reopened(was, now) or (not is_booked(was) and (was.asked_id == by.id or by.is_bookkeeper))
 }
+
+fn is_reopened(was: Charge, now: Charge) -> Bool { was.answer is not none and now.answer is none }
 
 fn is_booked(charge: Charge) -> Bool { charge.answer?.is_booked == true }
 
@@ -53,9 +54,16 @@ pub fn records_passes(was: Charge, now: Charge, by: Actor) -> Bool {
 // A bookkeeper isn't passing a charge on if they typed it under their own name, and it goes to the
 // right cardholder when they correct that.
 fn is_pass(was: Charge, now: Charge, by: Actor) -> Bool {
-  follows_card =
-    was.asked_id == was.details.cardholder_id and now.asked_id == now.details.cardholder_id
-  was.asked_id == by.id and now.asked_id != by.id and not follows_card
+  was.asked_id == by.id and now.asked_id != by.id and not follows_card(was, now)
+}
+
+fn follows_card(was: Charge, now: Charge) -> Bool {
+  was.asked_id == was.details.cardholder_id and now.asked_id == now.details.cardholder_id
+}
+
+// Whether a change opens a charge again, or hands it to someone.
+pub fn asks_anew(was: Charge, now: Charge) -> Bool {
+  is_reopened(was, now) or (now.asked_id != was.asked_id and not follows_card(was, now))
 }
 
 pub fn never_returns(was: Charge, now: Charge) -> Bool {

@@ -334,6 +334,12 @@ pub State is saved_state.Stored {
     kept_no_return = tx.keeps_rule("a charge never returns to someone who passed it on", no_return)
     proved require kept_no_return
 
+    can_answer = after.all_edits(before, (was, now) => {
+      not rules.asks_anew(was, now) or people.get(now.asked_id)?.has_left != true
+    })
+
+    tx.guard_rule("a charge isn't handed to someone who has left, or reopened for them", can_answer)
+
     // A screen that's out of date is recognized by its revisions.
     revised = after.all_edits(before, (was, now) => now == was or now.revision > was.revision)
     kept_revisions = tx.keeps_rule("every change to a charge makes a new revision", revised)

@@ -5,8 +5,8 @@ import ./charge { Note }
 import ./helpers { details }
 
 // Returns the first rule that stops `user_id` from making this edit, so that one rule can't stand
-// in for another that's missing. Kim is the bookkeeper, and charges "1" and "2" are `first` and
-// `second`.
+// in for another that's missing. Kim is the bookkeeper, Di has left, and charges "1" and "2" are
+// `first` and `second`.
 fn broken_by(
   user_id: Str,
   first: Charge = taxi(),
@@ -15,6 +15,7 @@ fn broken_by(
 ) -> Text? {
   var before = State {}
   for id in ["ann", "bo", "cy", "kim"] { before.people.insert(id, Person { name: "Someone" }) }
+  before.people.insert("di", Person { name: "Di", has_left: true })
   before.add("1", first)
   if second is some(charge) { before.add("2", charge) }
   broken_from(before, user_id, make_edit)
@@ -194,6 +195,16 @@ test "only a bookkeeper can move someone else's charge" {
   expect may_turn("ann", taxi(), with_bo()) and may_turn("kim", taxi(), moved_to_bo())
   expect broken_by_turning("bo", taxi(), each(with_bo(), moved_to_bo()))
     == "only a bookkeeper can move someone else's charge"
+}
+
+test "a charge isn't handed to someone who has left, or reopened for them" {
+  rule = "a charge isn't handed to someone who has left, or reopened for them"
+  on_her_card = Charge(details("di", "Taxi", 12.00))
+  answered = Charge { ..on_her_card, answer: explained().answer }
+  expect broken_by_turning("kim", taxi(), Charge { ..taxi(), asked_id: "di" }) == rule
+  expect broken_by_turning("kim", answered, on_her_card) == rule
+  expect may_turn("kim", answered, Charge { ..on_her_card, asked_id: "bo" })
+  expect may_turn("kim", taxi(), on_her_card)
 }
 
 test "a new charge is with its cardholder, and has no past" {
