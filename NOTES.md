@@ -43,7 +43,7 @@ The charges:
 - Whoever gets a charge sees the notes that it has gathered, including an earlier answer that its writer was asked again about.
 - When a bookkeeper moves someone else's question, that person hasn't passed it on, so it may come back to them. A charge that's deleted and typed in again is a new one.
 - Correcting the cardholder moves a charge to the new one if it was with the old one, unless the new one has passed it on.
-- Someone who has left can't be passed a charge. Their open questions, any new charges on their card, and any answer that's sent back to them stay on the board until a bookkeeper moves them.
+- Someone who has left can't be passed a charge, or asked again about an answer. Their open questions, and any new charges on their card, stay on the board until a bookkeeper moves them.
 - An invitation can't be withdrawn while that person has charges.
 - Nobody can be invited under, change to, or be enabled again with the name of someone who is still here. Capitals, extra spaces and invisible characters don't make a name different. An admin that the settings add is "Admin", or "Admin 2" and so on if that's taken.
 - Nobody is mailed about their questions unless a bookkeeper presses Remind, which works once an hour for each person. The mail gives only the number of charges.

@@ -133,6 +133,7 @@ export mutation send_back(
     fail calls.invalid("Say what you'd like to know.", field: "note")
   }
 
+  _ = handover.person_to_ask(db, to_id)
   user = User.of_staff(staff)
   open = access.covered_by(db, answer_id).map(id => {
     (charge, answer) = access.explained(db, user, id)
@@ -194,7 +195,7 @@ spec fn is_unbooked(db: State, answer_id: Text) -> Bool {
 }
 
 spec fn is_fair_to_send_back(db: State, answer_id: Text, to_id: Text, note: Words) -> Bool {
-  not unicode.trim(note).is_empty() and is_unbooked(db, answer_id) and every id: Text {
+  not unicode.trim(note).is_empty() and db.people.row(to_id)?.has_left == false and is_unbooked(db, answer_id) and every id: Text {
     if db.covers(answer_id, id) and db.saved(id) is some(charge) {
       charge.asked_id == to_id or handover.may_go(db, charge, to_id)
     }

@@ -2,7 +2,7 @@
 import calls
 import ./answer { Words }
 import ./charge { Charge }
-import ./state { State }
+import ./state { Person, State }
 
 pub fn hand_over(
   db: State,
@@ -14,12 +14,20 @@ pub fn hand_over(
 ) -> Charge {
   claim succeeds == may_go(db, charge, to_id)
 
-  receiver = db.people.get(to_id) else fail refusal("Choose someone to ask.")
-  if receiver.has_left { fail refusal("{receiver.name} has left.") }
+  receiver = person_to_ask(db, to_id)
   if to_id == charge.asked_id { fail refusal("{receiver.name} already has this.") }
   charge.handed_to(to_id, by_id, note, at) else fail refusal(
     "{receiver.name} has already passed one of these on, so it can't go back to them."
   )
+}
+
+// Fails unless they're still here.
+pub fn person_to_ask(db: State, id: Text) -> Person {
+  person = db.people.get(id) else fail refusal("Choose someone to ask.")
+
+  // This names no field. The page is about to clear that choice, and a message there would go too.
+  if person.has_left { fail calls.invalid("{person.name} has left.") }
+  person
 }
 
 pub spec fn may_go(db: State, charge: Charge, to_id: Text) -> Bool {
