@@ -156,3 +156,18 @@ test "Ann passes on part of a question, and Bo sees why and can't send it back" 
     expect bo.texts(css("option[disabled]")) == ["Ann (already passed it on)"]
   })
 }
+
+test "passing one charge on doesn't tick another that Ann left out of her answer" with test_tabs {
+  play(() => {
+    office = Office()
+    office.taxis_for_ann([12.00, 800.00])
+    ann = office.ann.open_tab("/")
+    ann.click("Taxi, Feb 10, 2027, $800.00")
+    ann.type("What was it for?", "Airport")
+    ann.click("Pass to someone else")
+    ann.type("Pass to", "Bo")
+    ann.click("Pass on")
+    expect ann.value("What was it for?") == "Airport"
+    expect not ann.is_checked("Taxi, Feb 10, 2027, $800.00")
+  })
+}
