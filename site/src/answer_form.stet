@@ -6,7 +6,8 @@ import ../../src/shown { Line, Question }
 import ./figures { charge_count, dollars }
 import ./kinds
 
-pub view AnswerForm(question: Question, chosen: List<Line>, on.done, on.pass) {
+// `on.pass` is told whether an answer has been begun.
+pub view AnswerForm(question: Question, chosen: List<Line>, on.done, on.pass: Bool) {
   var kind = Kind.business
   var text = ""
 
@@ -16,6 +17,7 @@ pub view AnswerForm(question: Question, chosen: List<Line>, on.done, on.pass) {
     question.lines.map(line => "{line.version.id}.{line.version.revision}").join(" ")
 
   live left_out = question.lines.size - chosen.size
+  live is_begun = not @text.is_blank() or @kind is not :business
 
   fn explain(words: Words) {
     count = chosen.size
@@ -55,7 +57,7 @@ pub view AnswerForm(question: Question, chosen: List<Line>, on.done, on.pass) {
           "Explain {charge_count(chosen.size)} · {dollars(chosen.sum(line => line.amount))}"
         }
       </button>
-      <button type="button" disabled={chosen.is_empty()} on.click={on.pass()}>
+      <button type="button" disabled={chosen.is_empty()} on.click={on.pass(@is_begun)}>
         "Pass to someone else"
       </button>
       if @left_out > 0 {

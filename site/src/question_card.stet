@@ -14,6 +14,7 @@ pub view QuestionCard(question: Question, ...article) {
   var noticed = question.lines.map(line => line.version)
   var ticked = question.lines.map(line => line.version)
   var is_passing = false
+  var is_answer_begun = false
 
   live chosen = question.lines.filter(line => @ticked.has(line.version))
   live card = if question.is_own_card { "your card" } else { "{question.cardholder}'s card" }
@@ -28,6 +29,11 @@ pub view QuestionCard(question: Question, ...article) {
   fn start_over() {
     @ticked = copy @noticed
     @is_passing = false
+  }
+
+  // An answer that's half written stays, and wasn't meant for the charges that are unticked.
+  fn finish_passing() {
+    if @is_answer_begun { @is_passing = false } else { start_over() }
   }
 
   <article class="card stack question" aria-label={question.title} ...>
@@ -53,7 +59,7 @@ pub view QuestionCard(question: Question, ...article) {
       question={question}
       chosen={@chosen}
       on.done={start_over()}
-      on.pass={@is_passing = true}
+      on.pass={(@is_passing, @is_answer_begun) = (true, value)}
     />
     if @is_passing {
       <PassDialog
@@ -61,7 +67,7 @@ pub view QuestionCard(question: Question, ...article) {
         lines={@chosen}
         asked_id={question.asked_id}
         on.close={@is_passing = false}
-        on.done={start_over()}
+        on.done={finish_passing()}
       />
     }
   </article>
