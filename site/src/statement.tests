@@ -20,6 +20,10 @@ test "whatever is in doubt is refused" {
   expect read_date(each("2/30/2027", "13/1/2027", "2/4", "2/4/202", "Feb 4"), true) is none
 }
 
+test "a dot between thousands, or a comma before decimals, isn't taken for the other" {
+  expect read_amount(each("1.250", "-12.000", "0,125")) is none
+}
+
 test "each line that can't be read is named" {
   statement = read("2/4/27,Taxi,1,204.50\n2/4/27,Taxi,5\n2/4/27,,5\nsoon,Taxi,five", true)
   expect statement.problems.map(it => it.line) == [1, 3, 4] and statement.rows.size == 1
