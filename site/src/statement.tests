@@ -33,4 +33,13 @@ test "any amount is read back to the cent" (amount: Amount) {
   expect read_amount("{amount}".with_commas()) == amount
 }
 
+test "however a statement writes an amount, it's read exactly or refused" (tens: u16) {
+  whole = Int(tens) * 10 + each(0, 5)
+  (thousands, point) = each((",", "."), (".", ","), (" ", ","), ("", ","))
+  (fraction, cents) = each(("", 0), ("5", 50), ("05", 5))
+  text = whole.with_commas().replace(",", thousands)
+    + if fraction == "" { "" } else { point + fraction }
+  if read_amount(text) is some(amount) { expect amount.units == whole * 100 + cents }
+}
+
 test "any text can be pasted" (text: Text) { _ = read(text, true) }
