@@ -73,9 +73,11 @@ fn read_amount(text: Str) -> Amount? {
 }
 
 // A comma may only be between thousands, so that 12,50 is refused, and isn't taken for 1,250.
+// Likewise a point may only come before cents, so that 1.250 isn't taken for 1.25.
 fn read_unsigned(text: Str) -> Money? {
   if not text.bytes.all(byte => byte is '0'..='9' | '.' | ',') { return none }
   digits = text.replace(",", "")
-  if text != digits and text != digits.with_commas() { return none }
+  if text != digits and (text != digits.with_commas() or text.starts_with("0")) { return none }
+  if text.cut('.').1 is some(cents) and cents.size > 2 { return none }
   Money.read(digits)
 }
