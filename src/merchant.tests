@@ -28,6 +28,10 @@ test "Turkish names match their capitals too" {
   expect key("İSTANBUL KIRMIZI") == key("İstanbul Kırmızı") and key("İPEK") == key("ipek")
 }
 
+test "an apostrophe is punctuation, even where Unicode calls it a letter" {
+  expect key("Hawai\u{2bb}i Gas") == key("HAWAI'I GAS") and key("М\u{2bc}ясо") == key("М'ЯСО")
+}
+
 test "of ASCII, just the letters count, wherever they stand" (bytes: List<u8>) {
   name = bytes.map(byte => byte & 0x7f).utf8_lossy()
   expect key(name).bytes == name.lower_ascii().bytes.filter(byte => byte is 'a'..='z')
