@@ -32,6 +32,22 @@ test "an apostrophe is punctuation, even where Unicode calls it a letter" {
   expect key("Hawai\u{2bb}i Gas") == key("HAWAI'I GAS") and key("М\u{2bc}ясо") == key("М'ЯСО")
 }
 
+test "nothing that reads as punctuation or a digit, or can't be seen, makes another merchant" {
+  var extras: List<Text> = ["7\u{fe0f}\u{20e3}"]  // a digit on a key cap
+  apostrophes = "\u{2b9}\u{2ba}\u{2bb}\u{2bc}\u{2bd}\u{2be}\u{2bf}\u{2ee}"
+  for c in apostrophes.chars { extras.push("{c}") }
+  for code in 0..0x2_0000 {
+    c = Char.of(code) else continue
+    if unicode.is_punctuation_or_symbol(c)
+        or unicode.is_digit(c)
+        or unicode.is_default_ignorable(c) {
+      extras.push("{c}")
+    }
+  }
+
+  expect extras.filter(extra => key("a{extra}z") != "az") == []
+}
+
 test "of ASCII, just the letters count, wherever they stand" (bytes: List<u8>) {
   name = bytes.map(byte => byte & 0x7f).utf8_lossy()
   expect key(name).bytes == name.lower_ascii().bytes.filter(byte => byte is 'a'..='z')
