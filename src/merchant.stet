@@ -6,18 +6,25 @@ import unicode
 pub fn key(name: Str) -> Text {
   // The capital of ı is I, and in Turkish that of i is İ, so all four have to be one letter.
   folded = unicode.name_key(name.replace("ı", "i")).replace("i\u{307}", "i")
-  var letters = ""
+  var letters = "", is_in_letter = false
   for c in folded.chars {
-    if is_spelling(c) { letters.push_char(c) }
+    if unicode.is_default_ignorable(c) { continue }
+
+    // Many scripts write their vowels as marks, so a mark stays or goes with whatever it's on.
+    if not is_mark(c) { is_in_letter = is_letter(c) }
+    if is_in_letter { letters.push_char(c) }
   }
 
   letters
 }
 
-// Many scripts write their vowels as marks, so those count as letters do.
-fn is_spelling(c: Char) -> Bool {
-  unicode.is_letter(c)
-    or (unicode.mark_category(c) is not none and not unicode.is_default_ignorable(c))
+// Unicode counts some apostrophes and quotes as letters, such as the one in Hawaiʻi.
+fn is_letter(c: Char) -> Bool {
+  unicode.is_letter(c) and c is not '\u{2b9}'..='\u{2bf}' | '\u{2ee}'
+}
+
+fn is_mark(c: Char) -> Bool {
+  unicode.mark_category(c) is not none and not unicode.is_default_ignorable(c)
 }
 
 // Chooses one name to stand for several spellings. If they differ, whatever follows the last letter
@@ -28,7 +35,7 @@ pub fn title(spellings: [Text]) -> Text {
 }
 
 fn without_number(name: Str) -> Text {
-  (words, _) = unicode.split_suffix_where(name, c => not is_spelling(c))
+  (words, _) = unicode.split_suffix_where(name, c => not (is_letter(c) or is_mark(c)))
   if words.is_empty() { name } else { words }
 }
 
