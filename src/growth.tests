@@ -3,22 +3,42 @@
 import sim
 import extra/data_table { Query }
 import server/scenarios
+import ./board
+import ./charge { Details }
 import ./charges
 import ./helpers { Office, details }
 import ./ledger
 import ./main { play }
+import ./questions
 
 with scenarios
 
-test "the list of all charges copes with many on one card and one day" {
+type Job = search | download | latest | paste_again | board | questions
+
+// Charges that are all alike fall into one question, and are all each other's duplicates.
+test "twice as many charges are about twice the work, even on one card and one day" {
+  set_time_limit(2m)
   play(() => {
-    office = Office()
-    tolls = List.filled(150, details(office.ann_id, "Toll", 2.50))
-    costs = List.filled_by(2, _ => {
-      _ = office.kim.send(Server.charges.add_many(tolls, false))
-      sim.bytes_allocated(() => { _ = office.kim.send(Server.ledger.search(Query {})) })
+    (office, job) = (Office(), each(Job.all))
+    toll = details(office.ann_id, "Toll", 2.50)
+    costs = [100, 200].map(count => {
+      _ = office.kim.send(Server.charges.add_many(List.filled(100, toll), false))
+      sim.bytes_allocated(() => run(office, job, List.filled(count, toll)))
     })
 
     expect costs[1] < costs[0] * 5 / 2
   })
+}
+
+fn run(office: Office, job: Job, saved: List<Details>) {
+  match job {
+    :search => { _ = office.kim.send(Server.ledger.search(Query {})) }
+    :download => { expect office.kim.get("/charges.csv").status() == 200 }
+    :latest => { _ = office.kim.send(Server.ledger.latest()) }
+    :paste_again => {
+      expect office.kim.send(Server.charges.add_many(saved, true)) == 0
+    }
+    :board => { _ = office.kim.send(Server.board.desks()) }
+    :questions => { _ = office.ann.send(Server.questions.mine()) }
+  }
 }

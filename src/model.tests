@@ -138,6 +138,10 @@ data Plain {
   revision: Int = 0,  // This is copied from the server, only to be sent back.
 }
 
+fn Typed.is_like(self, other: Typed) -> Bool {
+  @spelling.shop == other.spelling.shop and other == Typed { ..self, spelling: other.spelling }
+}
+
 fn Plain.topic(self) -> (Who, Who, Int) { (@holder, @typed.card, @typed.spelling.shop) }
 
 fn Plain.version(self) -> Version { Version { id: @id, revision: @revision } }
@@ -453,6 +457,7 @@ fn Week.compare_ledger(edit self) {
     is_booked = @said.any(it => plain.answer_id == it.id and it.is_booked)
     expect entry.details == @details_of(plain.typed) and entry.asked_id == @id(plain.holder)
     expect entry.answer_id == plain.answer_id and (entry.status is :booked) == is_booked
+    expect entry.may_be_duplicate == (@charges.count(it => it.typed.is_like(plain.typed)) > 1)
     @charges[i].revision = entry.version.revision
   }
 }
