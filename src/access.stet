@@ -3,7 +3,7 @@ import calls
 import server/backend { Staff, Tx, User }
 import server/private_rows { Private }
 import ./answer { Answer }
-import ./charge { Charge, Details, Filed, Version }
+import ./charge { Charge, Details, Filed, Likeness, Version }
 import ./roles { Role }
 import ./rules { Actor }
 import ./state { State }
@@ -79,10 +79,16 @@ pub fn latest(db: State, user: User, count: Size) -> List<Filed> {
   visible(db, user, db.charges.all().reversed().limit(count).keys())
 }
 
-// How many saved charges have details like these.
-pub fn count_like(db: State, user: User, details: Details) -> Int {
-  that_day = db.charges.all_with_key(it => it.day, (details.cardholder_id, details.date)).keys()
-  visible(db, user, that_day).count(filed => filed.charge.details.looks_like(details))
+// Counts the saved charges that have each likeness, on the cards and days that these have.
+pub fn count_alike(db: State, user: User, wanted: [Details]) -> Map<Likeness, Int> {
+  var counts = Map<Likeness, Int>()
+  for day in Set.of(wanted.map(details => (copy details.cardholder_id, details.date))) {
+    for filed in visible(db, user, db.charges.all_with_key(it => it.day, day).keys()) {
+      counts.get_or_insert(filed.charge.details.likeness(), 0) += 1
+    }
+  }
+
+  counts
 }
 
 // Whether a charge is still open, and still the revision that was shown.

@@ -11,11 +11,11 @@ pub type Merchant = Text
 // What the bookkeeper copies from the statement.
 pub data Details { date: time.Date, merchant: Merchant, amount: Amount, cardholder_id: Text }
 
-// Says whether these may be one charge that was entered twice.
-pub fn Details.looks_like(self, other: Details) -> Bool {
-  (@amount, @date) == (other.amount, other.date)
-    and @cardholder_id == other.cardholder_id
-    and merchant.key(@merchant) == merchant.key(other.merchant)
+// Two charges that have the same likeness may be one that was entered twice.
+pub type Likeness { cardholder_id: Text, date: time.Date, merchant_key: Text, amount: Amount }
+
+pub fn Details.likeness(self) -> Likeness {
+  Likeness { cardholder_id: @cardholder_id, date: @date, merchant_key: merchant.key(@merchant), amount: @amount }
 }
 
 // A charge is `passed` by the person who was asked, and `moved` by a bookkeeper. One that's

@@ -52,10 +52,10 @@ export mutation add_many(
 
 // Each saved charge accounts for only one pasted one, so a second fare on the same day is kept.
 fn not_yet_saved(db: State, user: User, pasted: [Details]) -> List<Details> {
-  var fresh = List<Details>()
-  for position, details in pasted {
-    earlier = pasted[..position].count(other => other.looks_like(details))
-    if earlier >= access.count_like(db, user, details) { fresh.push(details) }
+  var unmatched = access.count_alike(db, user, pasted), fresh = List<Details>()
+  for details in pasted {
+    edit saved = unmatched.get_or_insert(details.likeness(), 0)
+    if saved > 0 { saved -= 1 } else { fresh.push(details) }
   }
 
   fresh

@@ -34,7 +34,7 @@ const latest_count = 20
 // The charges that were typed in last, newest first.
 export query latest(staff: Staff, db: State) -> List<Entry> {
   user = User.of_staff(staff)
-  access.latest(db, user, latest_count).map(filed => Entry(db, user, filed))
+  entries_for(db, user, access.latest(db, user, latest_count))
 }
 
 // `total` is for all the charges that match, on every page.
@@ -52,8 +52,14 @@ export query search(staff: Staff, db: State, query: Query) -> Found {
 }
 
 // Gives the oldest first.
-pub fn entries(db: State, user: User) -> List<Entry> {
-  access.all(db, user).map(filed => Entry(db, user, filed))
+pub fn entries(db: State, user: User) -> List<Entry> { entries_for(db, user, access.all(db, user)) }
+
+fn entries_for(db: State, user: User, charges: [Filed]) -> List<Entry> {
+  counts = access.count_alike(db, user, charges.map(filed => copy filed.charge.details))
+  charges.map(filed => {
+    alike = counts.get(filed.charge.details.likeness()) else panic("a charge is like itself")
+    Entry(db, filed, alike > 1)
+  })
 }
 
 fn searchable(entry: Entry) -> Text {
@@ -73,7 +79,7 @@ fn sort(edit found: List<Entry>, order: data_table.Sort) {
   if order.is_descending { found.reverse() }
 }
 
-fn Entry.new(db: State, user: User, filed: Filed) -> Entry {
+fn Entry.new(db: State, filed: Filed, may_be_duplicate: Bool) -> Entry {
   charge = filed.charge
   Entry {
     version: filed.version(),
@@ -86,7 +92,7 @@ fn Entry.new(db: State, user: User, filed: Filed) -> Entry {
     answer_id: charge.answer?.id,
     kind: charge.answer?.kind,
     explanation: charge.answer?.text else "",
-    may_be_duplicate: access.count_like(db, user, charge.details) > 1,
+    may_be_duplicate,
   }
 }
 
