@@ -3,10 +3,11 @@
 import sim
 import extra/data_table { Query }
 import server/scenarios
+import ./answer { Words }
 import ./board
 import ./charge { Details }
 import ./charges
-import ./helpers { Office, details }
+import ./helpers { Office, details, shown_to }
 import ./ledger
 import ./main { play }
 import ./questions
@@ -41,4 +42,19 @@ fn run(office: Office, job: Job, saved: List<Details>) {
     :board => { _ = office.kim.send(Server.board.desks()) }
     :questions => { _ = office.ann.send(Server.questions.mine()) }
   }
+}
+
+test "a charge that's listed many times isn't copied for each" {
+  play(() => {
+    office = Office()
+    office.taxis_for_ann([12.00])
+    note = Words("語".repeat(1_000))
+    _ = office.ann.send(Server.questions.pass_on(shown_to(office.ann), office.bo_id, note))
+    ticked = List.filled(1_000, shown_to(office.bo)[0])
+    call = each(
+      Server.questions.explain(ticked, :business, note),
+      Server.questions.pass_on(ticked, office.cy_id, note),
+    )
+    expect sim.bytes_allocated(() => { _ = office.bo.send(call) }) < ticked.size * note.size
+  })
 }
