@@ -66,7 +66,7 @@ export mutation explain(
 
   answer = Answer { id: tx.new_id(), kind, text: words, at: tx.now }
   if db.covered_count(answer.id) > 0 { panic("a new id isn't in use") }
-  explained = ticked.map(version => Filed {
+  explained = once_each(ticked).map(version => Filed {
     id: version.id,
     charge: Charge { ..access.own_as_shown(db, user, version), answer },
   })
@@ -119,7 +119,7 @@ export mutation pass_on(
   claim if (old db).is_valid() { succeeds == is_fair_pass(old db, user, ticked, to_id) }
 
   if ticked.is_empty() { fail calls.invalid("Tick at least one charge.") }
-  passed = ticked.map(version => Filed {
+  passed = once_each(ticked).map(version => Filed {
     id: version.id,
     charge: hand_over(db, access.open_as_shown(db, user, version), to_id, user.id, note, tx.now),
   })
@@ -137,6 +137,9 @@ export mutation pass_on(
 
   db.name_of(to_id)
 }
+
+// Otherwise a caller could fill the memory with copies of one charge.
+fn once_each(ticked: [Version]) -> List<Version> { Set.of(ticked).into_list() }
 
 spec fn touches_only(before: State, after: State, ticked: [Version]) -> Bool {
   every id: Text {
