@@ -195,9 +195,12 @@ spec fn is_unbooked(db: State, answer_id: Text) -> Bool {
 }
 
 spec fn is_fair_to_send_back(db: State, answer_id: Text, to_id: Text, note: Words) -> Bool {
-  not unicode.trim(note).is_empty() and db.people.row(to_id)?.has_left == false and is_unbooked(db, answer_id) and every id: Text {
-    if db.covers(answer_id, id) and db.saved(id) is some(charge) {
-      charge.asked_id == to_id or handover.may_go(db, charge, to_id)
+  not unicode.trim(note).is_empty()
+    and db.people.row(to_id)?.has_left == false
+    and is_unbooked(db, answer_id)
+    and every id: Text {
+      if db.covers(answer_id, id) and db.saved(id) is some(charge) {
+        charge.asked_id == to_id or handover.may_go(db, charge, to_id)
+      }
     }
-  }
 }

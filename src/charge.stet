@@ -15,7 +15,12 @@ pub data Details { date: time.Date, merchant: Merchant, amount: Amount, cardhold
 pub type Likeness { cardholder_id: Text, date: time.Date, merchant_key: Text, amount: Amount }
 
 pub fn Details.likeness(self) -> Likeness {
-  Likeness { cardholder_id: @cardholder_id, date: @date, merchant_key: merchant.key(@merchant), amount: @amount }
+  Likeness {
+    cardholder_id: @cardholder_id,
+    date: @date,
+    merchant_key: merchant.key(@merchant),
+    amount: @amount,
+  }
 }
 
 // A charge is `passed` by the person who was asked, and `moved` by a bookkeeper. One that's
