@@ -17,8 +17,15 @@ import ./people
 import ./routes
 import ./state { database }
 
-// Nothing else can look inside a saved charge.
-claim never uses private_rows.read_as except [access.look_inside, state.inside]
+// Nothing else can look inside a saved charge. Don't list the rules' helper, `state.inside`, or a
+// query could show any charge through some other function in that file.
+claim never uses private_rows.read_as except [
+  access.look_inside,
+  state.State.rules,
+  state.State.invariants,
+]
+
+claim never uses private_rows.Private.read_for_index except [state.ChargeIndexes.add_keys]
 
 fn main() {
   system.private_file_modes()  // so that this machine's other users can't read what it saves
