@@ -70,6 +70,14 @@ pub fn never_returns(was: Charge, now: Charge) -> Bool {
   now.asked_id == was.asked_id or not now.passed_by.has(now.asked_id)
 }
 
+// A note is never changed or removed, and a new one bears the name of whoever wrote it.
+pub fn keeps_notes(was: Charge, now: Charge, by: Actor) -> Bool {
+  if now.notes == was.notes { return true }
+  now.notes.last()?.author_id == by.id
+    and now.notes[..now.notes.size - 1] == was.notes
+    and (was.asked_id == by.id or by.is_bookkeeper)
+}
+
 pub spec fn all_hold(was: Charge, now: Charge, by: Actor) -> Bool {
   only_bookkeeper_corrects(was, now, by)
     and only_asked_explains(was, now, by)
@@ -79,6 +87,7 @@ pub spec fn all_hold(was: Charge, now: Charge, by: Actor) -> Bool {
     and only_holder_moves(was, now, by)
     and records_passes(was, now, by)
     and never_returns(was, now)
+    and keeps_notes(was, now, by)
 }
 
 // The rules above are enough for what the brief promises. Here `changers[i]` turns `history[i]`

@@ -334,6 +334,10 @@ pub State is saved_state.Stored {
     kept_no_return = tx.keeps_rule("a charge never returns to someone who passed it on", no_return)
     proved require kept_no_return
 
+    right_notes = after.all_edits(before, (was, now) => rules.keeps_notes(was, now, by))
+    kept_notes = tx.keeps_rule("a note is only added, by its author", right_notes)
+    proved require kept_notes
+
     can_answer = after.all_edits(before, (was, now) => {
       not rules.asks_anew(was, now) or people.get(now.asked_id)?.has_left != true
     })

@@ -207,6 +207,22 @@ test "a charge isn't handed to someone who has left, or reopened for them" {
   expect may_turn("kim", taxi(), on_her_card)
 }
 
+fn noted_by(authors: [Str]) -> Charge {
+  notes = authors.map(author_id => Note { author_id, reason: :moved, text: "", at: Moment.epoch() })
+  Charge { ..taxi(), notes }
+}
+
+test "a note is only added, by its author" {
+  expect may_turn("kim", noted_by(["cy"]), noted_by(["cy", "kim"]))
+  (user_id, now) = each(
+    ("kim", taxi()),                   // One is removed.
+    ("kim", noted_by(["kim"])),        // One is replaced.
+    ("kim", noted_by(["cy", "ann"])),  // Ann didn't write it.
+    ("bo", noted_by(["cy", "bo"])),    // Bo isn't being asked.
+  )
+  expect broken_by_turning(user_id, noted_by(["cy"]), now) == "a note is only added, by its author"
+}
+
 test "a new charge is with its cardholder, and has no past" {
   note = Note { author_id: "bo", reason: :passed, text: "Not mine", at: Moment.epoch() }
   added =
