@@ -100,18 +100,7 @@ export mutation pass_on(
     every version in ticked {
       (old db).saved(version.id) is some(was)
         and db.saved(version.id) is some(now)
-        and now.asked_id == to_id
-        and now.answer is none
-        and now.details == was.details
-        and now.notes
-          == was.notes + [
-            Note {
-              author_id: user.id,
-              reason: if was.asked_id == user.id { :passed } else { :moved },
-              text: note,
-              at: tx.now,
-            },
-          ]
+        and is_passed(was, now, user.id, to_id, note, tx.now)
     }
   }
 
@@ -128,6 +117,16 @@ export mutation pass_on(
     filed.charge.answer is none and db.answer_to(filed.id) is none
   }
 
+  prove every filed in passed {
+    db.saved(filed.id) is some(was)
+      and is_passed(was, filed.charge, user.id, to_id, note, tx.now)
+      and handover.may_go(db, was, to_id)
+  }
+
+  prove every version in ticked {
+    any filed in passed { filed.id == version.id }
+  }
+
   db.revise(access.actor(user), passed)
   prove every filed in passed { db.answer_to(filed.id) is none }
   prove every id: Text {
@@ -139,12 +138,39 @@ export mutation pass_on(
 }
 
 // Otherwise a caller could fill the memory with copies of one charge.
-fn once_each(ticked: [Version]) -> List<Version> { Set.of(ticked).into_list() }
+fn once_each(ticked: [Version]) -> List<Version> {
+  claim every version in ticked { result.has(version) }
+  claim every version in result { ticked.has(version) }
+
+  Set.of(ticked).into_list()
+}
 
 spec fn touches_only(before: State, after: State, ticked: [Version]) -> Bool {
   every id: Text {
     identical(after.saved(id), before.saved(id)) or any version in ticked { version.id == id }
   }
+}
+
+spec fn is_passed(
+  was: Charge,
+  now: Charge,
+  by_id: Text,
+  to_id: Text,
+  text: Words,
+  at: Moment,
+) -> Bool {
+  now.asked_id == to_id
+    and now.answer is none
+    and now.details == was.details
+    and now.notes
+      == was.notes + [
+        Note {
+          author_id: by_id,
+          reason: if was.asked_id == by_id { :passed } else { :moved },
+          text,
+          at,
+        },
+      ]
 }
 
 spec fn are_as_shown(db: State, ticked: [Version]) -> Bool {
