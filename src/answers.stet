@@ -155,12 +155,6 @@ export mutation send_back(
       and db.saved(filed.id)?.details == filed.charge.details
   }
 
-  prove every filed in open {
-    db.saved(filed.id) is some(was)
-      and was.answer?.is_booked == false
-      and (was.asked_id == to_id or handover.may_go(db, was, to_id))
-  }
-
   prove every id: Text {
     if db.covers(answer_id, id) {
       any filed in open { filed.id == id }

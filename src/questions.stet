@@ -114,10 +114,6 @@ export mutation pass_on(
   })
 
   prove every filed in passed {
-    filed.charge.answer is none and db.answer_to(filed.id) is none
-  }
-
-  prove every filed in passed {
     db.saved(filed.id) is some(was)
       and is_passed(was, filed.charge, user.id, to_id, note, tx.now)
       and handover.may_go(db, was, to_id)

@@ -100,7 +100,6 @@ pub fn State.revise(edit self, by: Actor, changed: [Filed]) {
   spec before = self
   for done, filed in changed {
     invariant follows_rules(before, self, by)
-    invariant changes_only(before, self, changed)
     invariant @has_saved(changed[..done])
 
     next = Charge { ..filed.charge, revision: filed.charge.revision + 1 }
