@@ -18,12 +18,13 @@ An admin keeps the books and gives out roles, and can demote or disable any othe
 
 - A new charge is open, is with its cardholder, and has no notes and no passers.
 - A charge lists just those who passed it on, and never goes back to any of them.
+- A charge's notes are never changed or removed, and a new one bears the name of whoever wrote it.
 - Only the person who is asked can explain a charge. While an answer stands, its words and its charges can't be changed or deleted.
 - An answer's charges get it together, are booked together, and lose it together. No charge joins it later. That a new answer's id isn't in use is checked on every call.
 - Only a bookkeeper can add, correct, delete or book a charge, or move someone else's. Only its writer or a bookkeeper can drop an answer, and not while it's booked.
 - Every change to a charge makes a new revision, and leaves it filed under the person who is asked.
 
-**Of today's queries and mutations:**
+**Of today's queries and mutations.** One that's added later needs claims of its own, even to show that its answers cover only what was shown.
 
 | Proved | What that leaves to tests |
 |-|-|
@@ -35,11 +36,11 @@ An admin keeps the books and gives out roles, and can demote or disable any othe
 | Adding one charge saves what was sent. Adding, correcting or deleting one touches no other, and deleting is refused at a revision that's out of date | That a fair one goes through, that a correction saves what was typed, and where it sends the charge |
 | Outside the rules' own checks and the indexes, one function can look inside a saved charge, and it does so only for a bookkeeper or the person that it's filed under | That no count, index or refusal gives a charge away |
 
-**Checked as it runs, and not proved:** every change is refused if it leaves a charge whose cardholder or asked person isn't on the list of people, or if a colleague changes someone else's entry there. The proofs are about changes, so a new release also tests the rows that it finds. Each has to be filed under the person who is asked, who isn't one of its passers, and an answer's charges have to agree.
+**Checked as it runs, and not proved:** every change is refused if it leaves a charge whose cardholder or asked person isn't on the list of people, or if a colleague changes someone else's entry there. So is one that gives someone a name that's in use, forgets a reminder or records another within the hour, or hands or reopens a charge to someone who has left. The proofs are about changes, so a new release also tests the rows that it finds. Each has to be filed under the person who is asked, who isn't one of its passers, and an answer's charges have to agree.
 
-**Only tested:** everything else, including the whole page, invitations and roles, pasting, reminders, the list of all charges and the download. The tests play several people against the real server, with stale screens, races, lost replies and crashes. src/model.tests compares made-up weeks of work with a plain model after every step, and src/access.tests plays a scene with and without a secret, to see that an outsider is sent the same.
+**Only tested:** everything else, including the whole page, invitations and roles, pasting, reminders, the list of all charges and the download. The tests play several people against the real server, with stale screens, races, lost replies and crashes. src/model.tests compares made-up weeks of work with a plain model after every step, src/ticking.tests sees that the page adds nothing to an answer, and src/access.tests plays a scene with and without a secret, to see that an outsider is sent the same.
 
-Tried by hand with 10,500 open charges, the board and someone's questions each took about 20 ms, and one answer to 5,000 of them took under 120 ms.
+Tried by hand with 10,500 open charges, the board, someone's questions, a search and the download each took about 20 ms, and one answer to 5,000 of them took under 120 ms.
 
 ## Finding your way
 
