@@ -1,7 +1,8 @@
 import test_tabs { BrowserTab, css }
-import server/scenarios { anonymous, wait }
+import server/scenarios { TestClient, anonymous, wait }
 import ./helpers { Office, details, totals }
 import ./main { play }
+import ./questions
 
 with scenarios
 
@@ -47,6 +48,22 @@ test "a statement that's pasted again adds only what's new, unless Kim says othe
     expect office.kim.send(Server.charges.add_many(pasted, true)) == 0
     expect office.kim.send(Server.charges.add_many(pasted, false)) == 3
     expect totals(office.ann) == ["72.00"]
+  })
+}
+
+// The merchant of each charge that someone is being asked about, in the order that they were added.
+fn merchants(person: TestClient) -> List<Text> {
+  person.send(Server.questions.mine()).flat_map(it => it.lines.map(line => copy line.merchant))
+}
+
+test "a pasted ticket isn't taken for another that differs only in its number" {
+  play(() => {
+    office = Office()
+    _ = office.charge(office.ann_id, "DELTA AIR 0062341", 612.40)
+    saved = details(office.ann_id, "DELTA AIR 0062341", 612.40)
+    other = details(office.ann_id, "DELTA AIR 0062342", 612.40)
+    _ = office.kim.send(Server.charges.add_many(each<List<Details>>([other, saved], [other]), true))
+    expect merchants(office.ann) == ["DELTA AIR 0062341", "DELTA AIR 0062342"]
   })
 }
 
