@@ -29,6 +29,9 @@ export mutation add_many(
   pasted: List<Details>,
   skips_known: Bool,
 ) -> Int {
+  // No pasted charge is lost.
+  claim if succeeds { every details in pasted { db.has_charge(details) } }
+
   if pasted.size > max_pasted {
     fail calls.invalid("Paste up to {max_pasted} charges at a time.")
   }

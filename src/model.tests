@@ -22,10 +22,13 @@ with scenarios
 // Kim keeps the books, and Di has left.
 type Who = ann | bo | kim | cy | di
 
-table Spelling | text: Str       | shop: Int {
-  shouted      | "UBER *TRIP 88" | 1
-  tidy         | "Uber Trip"     | 1
-  other        | "Uber Eats #2"  | 2
+table Spelling | text: Str        | shop: Int {
+  shouted      | "UBER *TRIP 88"  | 1
+  renumbered   | "UBER *TRIP 99"  | 1
+  quiet        | "Uber *Trip 88"  | 1
+  spaced       | "UBER  *TRIP 88" | 1
+  tidy         | "Uber Trip"      | 1
+  other        | "Uber Eats #2"   | 2
 }
 
 // With so few, questions often tie, or add up to nothing.
@@ -41,6 +44,13 @@ type Day = Int where 1 <= it <= 3
 
 data Typed { card: Who, spelling: Spelling, price: Price, day: Day }
 
+// A pasted line copies the saved charge `pick`, and may differ from it in one way.
+data Copied { pick: u8, difference: Difference? }
+
+type Difference = card(Who) | spelling(Spelling) | price(Price) | day(Day)
+
+type Paste = List<Copied> where it.size <= 3
+
 // A request is usually sent by the person who is asked.
 type Sender = asked | bookkeeper | anyone(Who)
 
@@ -53,6 +63,7 @@ type Age = Int where 0 <= it <= 3
 // An answer's `pick` counts back from the newest, and may find one that has been dropped.
 type Step =
   | add(Typed)
+  | paste(lines: Paste, skips_known: Bool)
   | explain(ticks: Ticks, sender: Sender, kind: Kind)
   | pass(ticks: Ticks, sender: Sender, to: Who)
   | correct(pick: u8, typed: Typed)
@@ -105,12 +116,12 @@ fn likely_step(edit rng: random.Rng) -> Step {
   ticks = Ticks { pick, age, left_out: u8(rng.below(256) & rng.below(256)), stray }
   typed = Typed {
     card: [Who.ann, :ann, who][rng.below(3)],
-    spelling: Spelling.all[rng.below(3)],
+    spelling: Spelling.all[rng.below(Spelling.all.size)],
     price: Price.all[rng.below(5)],
     day: 1 + rng.below(3),
   }
 
-  match rng.below(41) {
+  match rng.below(45) {
     0..=5 => :add(typed)
     6..=13 => :explain(ticks, sender, Kind.all[rng.below(3)])
     14..=21 => :pass(ticks, sender, who)
@@ -119,8 +130,25 @@ fn likely_step(edit rng: random.Rng) -> Step {
     28..=31 => :take_back(recent, sender)
     32..=35 => :send_back(recent, if rng.below(2) == 0 { some(who) } else { none })
     36..=39 => :book(recent, rng.below(3) > 0)
+    40..=43 => {
+      lines = List.filled_by(3, _ => likely_line(edit rng, typed))
+      :paste(Paste(lines), rng.below(4) > 0)
+    }
     else => :restart
   }
+}
+
+// With so few to pick from, a paste often has a line twice.
+fn likely_line(edit rng: random.Rng, other: Typed) -> Copied {
+  difference: Difference? = match rng.below(8) {
+    0 => :card(other.card)
+    1 => :price(other.price)
+    2 => :day(other.day)
+    3..=4 => :spelling(other.spelling)
+    else => none
+  }
+
+  Copied { pick: u8(rng.below(3)), difference }
 }
 
 // ## The model
@@ -183,6 +211,8 @@ fn Week.new() -> Week {
 fn Week.take_step(edit self, step: Step) -> (Text, Bool) {
   outcome = match step {
     :add(typed) => ("add", @add(typed))
+    :paste(lines, skips_known) =>
+      ("paste", @paste(lines.filter_map(it => @typed_of(it)), skips_known))
     :explain(ticks, sender, kind) => ("explain", @explain(@ticked(ticks), sender, kind))
     :pass(ticks, sender, to) => ("pass", @pass(@ticked(ticks), sender, to))
     :correct(pick, typed) => ("correct", @correct(pick, typed))
@@ -207,6 +237,32 @@ fn Week.take_step(edit self, step: Step) -> (Text, Bool) {
 fn Week.add(edit self, typed: Typed) -> Bool {
   id = @client(:kim).send(Server.charges.add(@details_of(typed)))
   @charges.push(Plain { id, typed, holder: typed.card })
+  true
+}
+
+// Each saved charge accounts for the earliest line that's just like it, and the rest are added.
+fn Week.paste(edit self, lines: [Typed], skips_known: Bool) -> Bool {
+  var is_skipped = List.filled(lines.size, false)
+  for plain in @charges {
+    for i, typed in lines {
+      if skips_known and typed == plain.typed and not is_skipped[i] {
+        is_skipped[i] = true
+        break
+      }
+    }
+  }
+
+  _ = @client(:kim).send(Server.charges.add_many(lines.map(it => @details_of(it)), skips_known))
+  var new_ids = @client(:kim)
+    .send(Server.ledger.latest())
+    .map(it => copy it.version.id)
+    .filter(id => not @charges.any(it => it.id == id))
+  expect new_ids.size == is_skipped.count(it => not it)
+  for i, typed in lines {
+    if is_skipped[i] { continue }
+    @charges.push(Plain { id: new_ids.pop() else panic("it was added"), typed, holder: typed.card })
+  }
+
   true
 }
 
@@ -336,6 +392,17 @@ fn Week.ticked(self, ticks: Ticks) -> List<Plain> {
   }
 
   ticked
+}
+
+fn Week.typed_of(self, line: Copied) -> Typed? {
+  typed = try picked(@charges, line.pick)?.typed
+  match line.difference {
+    none => typed
+    some(:card(card)) => Typed { ..typed, card }
+    some(:spelling(spelling)) => Typed { ..typed, spelling }
+    some(:price(price)) => Typed { ..typed, price }
+    some(:day(day)) => Typed { ..typed, day }
+  }
 }
 
 fn picked(charges: [Plain], pick: u8) -> Plain? {

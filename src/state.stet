@@ -6,7 +6,7 @@ import server/private_rows { Private }
 import server/saved_state
 import server/store
 import ./answer { Answer }
-import ./charge { Charge, Filed }
+import ./charge { Charge, Details, Filed }
 import ./person_name
 import ./roles { Role }
 import ./rules { Actor }
@@ -118,6 +118,11 @@ pub spec fn State.saved(self, id: Text) -> Charge? {
 pub spec fn State.are_saved(self, listed: [Filed]) -> Bool {
   listed.all_distinct(filed => filed.id)
     and every filed in listed { identical(@saved(filed.id), some(filed.charge)) }
+}
+
+// Whether a saved charge has just this card, date, amount and merchant's text.
+pub spec fn State.has_charge(self, details: Details) -> Bool {
+  any id: Text { @saved(id)?.details == details }
 }
 
 // Who is being asked about a charge. That's none unless it's saved and open.
