@@ -1,7 +1,7 @@
 # Notes
 
 ## Open questions about the spec
-- **Should a paste skip a charge that only looks like a saved one?** The owner has said no. It still does, until that fault is fixed.
+None.
 
 ## Rules that must always hold
 Who may see and do what:
@@ -31,7 +31,8 @@ The charges:
 - A refund is typed as a negative amount, and lowers its question's total. In deciding which question clears the most money, a $90 refund counts as $90.
 - Spaces in a merchant's name are ignored, so "Wal-Mart", "WAL MART" and "Walmart" are one merchant. Accents count, even where capitals drop them, so "Καφές" and "ΚΑΦΕΣ" are two. The dot on an i doesn't, so "Kırmızı" matches "KIRMIZI". Names with no letters at all, such as "76" and "7-11", all fall into one group.
 - A charge can't be for nothing, for ten million or more, dated before 2000, or dated later than today is anywhere on Earth.
-- A charge with the same card, date, merchant and amount as another is marked "Duplicate?", and isn't refused. Pasting skips such charges unless it's told not to.
+- A charge with the same card, date, merchant and amount as another is marked "Duplicate?", and isn't refused.
+- A pasted line is skipped only if a saved charge has the same card, date and amount, and the same merchant text, character for character. Spaces around a pasted cell aren't part of it. Each saved charge accounts for one line at most, the earliest that matches. With "Skip charges that are already here" unticked, every line is added.
 - A paste has up to 500 charges from one card, and adds none if any line is wrong. A date such as 2/4/27 is read in the order that the reader's language uses. Amounts such as 12,50 and 1.250 are refused.
 - A colleague is shown three questions. The rest are one press away.
 - Of two questions that clear the same amount, the one with the oldest charge comes first.

@@ -2,6 +2,8 @@
 
 A bookkeeper's query board. The bookkeeper types or pastes in the card charges that nobody has explained, and the app gathers them into a few questions for each colleague, largest first. A colleague explains a whole group at once, leaves some charges out, or passes them on. The bookkeeper sees what's open and with whom, sends reminders, marks each answer as booked or asks again, and can download everything as CSV.
 
+Pasting a statement again skips the charges that are already here. A charge that's spelled differently the second time is added, and at most marked "Duplicate?".
+
 ## Starting it
 
     ADMIN_EMAIL=you@example.com ADMIN_PASSWORD=… stet run --watch

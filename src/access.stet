@@ -1,5 +1,6 @@
 // Who may see which charges. Queries and mutations get their rows from these functions.
 import calls
+import time
 import server/backend { Staff, Tx, User }
 import server/private_rows { Private }
 import ./answer { Answer }
@@ -79,16 +80,28 @@ pub fn latest(db: State, user: User, count: Size) -> List<Filed> {
   visible(db, user, db.charges.all().reversed().limit(count).keys())
 }
 
+// The saved charges on the cards and days that these have.
+pub fn on_same_days(db: State, user: User, wanted: [Details]) -> List<Filed> {
+  claim db.are_saved(result)
+
+  ids = days_of(wanted).flat_map(day => db.charges.all_with_key(it => it.day, day).keys())
+  visible(db, user, Set.of(ids).into_list())
+}
+
 // Counts the saved charges that have each likeness, on the cards and days that these have.
 pub fn count_alike(db: State, user: User, wanted: [Details]) -> Map<Likeness, Int> {
   var counts = Map<Likeness, Int>()
-  for day in Set.of(wanted.map(details => (copy details.cardholder_id, details.date))) {
+  for day in days_of(wanted) {
     for filed in visible(db, user, db.charges.all_with_key(it => it.day, day).keys()) {
       counts.get_or_insert(filed.charge.details.likeness(), 0) += 1
     }
   }
 
   counts
+}
+
+fn days_of(charges: [Details]) -> List<(Text, time.Date)> {
+  Set.of(charges.map(details => (copy details.cardholder_id, details.date))).into_list()
 }
 
 // Whether a charge is still open, and still the revision that was shown.

@@ -21,16 +21,29 @@ export mutation add(_: Staff, edit db: State, edit tx: Tx, details: Details) -> 
 
 const max_pasted = 500
 
-// Adds all of these or none, apart from those that are skipped. Returns how many were added.
+// The saved charge that stands for a pasted one. If that was skipped, this was already there.
+pub data Outcome { id: Text, is_skipped: Bool }
+
+// Adds all of these or none, apart from those that are skipped. Returns what became of each.
 export mutation add_many(
   staff: Staff,
   edit db: State,
   edit tx: Tx,
   pasted: List<Details>,
   skips_known: Bool,
-) -> Int {
+) -> List<Outcome> {
   // No pasted charge is lost.
-  claim if succeeds { every details in pasted { db.has_charge(details) } }
+  claim if succeeds {
+    every details in pasted { db.has_charge(details) }
+  }
+
+  claim if succeeds {
+    accounts_for(old db, db, pasted, result) and state.only_adds_fresh(old db, db)
+  }
+
+  claim if succeeds and not skips_known {
+    every outcome in result { not outcome.is_skipped }
+  }
 
   if pasted.size > max_pasted {
     fail calls.invalid("Paste up to {max_pasted} charges at a time.")
@@ -42,26 +55,56 @@ export mutation add_many(
     }
   }
 
-  fresh = if skips_known { not_yet_saved(db, User.of_staff(staff), pasted) } else { copy pasted }
+  known = if skips_known { access.on_same_days(db, User.of_staff(staff), pasted) } else { [] }
+  twins = find_twins(known, pasted)
+  var outcomes = List<Outcome>()
   spec before = db
-  for details in fresh {
-    invariant state.only_adds_fresh(before, db)
-
-    db.add(tx.new_id(), Charge(details))
+  prove every i, twin in twins {
+    if twin is some(id) { skips_known and before.saved(id)?.details == pasted[i] }
   }
 
-  fresh.size
+  for done, details in pasted {
+    invariant state.only_adds_fresh(before, db)
+    invariant accounts_for(before, db, pasted[..done], outcomes)
+    invariant every i, outcome in outcomes {
+      if outcome.is_skipped { twins[i] == outcome.id }
+    }
+
+    if twins[done] is some(id) {
+      prove every outcome in outcomes { outcome.id != id }
+      outcomes.push(Outcome { id, is_skipped: true })
+    } else {
+      id = tx.new_id()
+      spec so_far = db
+      db.add(id, Charge(details))
+      prove so_far.saved(id) is none and before.saved(id) is none
+      prove every outcome in outcomes { outcome.id != id }
+      outcomes.push(Outcome { id, is_skipped: false })
+    }
+  }
+
+  outcomes
 }
 
-// Each saved charge accounts for only one pasted one, so a second fare on the same day is kept.
-fn not_yet_saved(db: State, user: User, pasted: [Details]) -> List<Details> {
-  var unmatched = access.count_alike(db, user, pasted), fresh = List<Details>()
-  for details in pasted {
-    edit saved = unmatched.get_or_insert(details.likeness(), 0)
-    if saved > 0 { saved -= 1 } else { fresh.push(details) }
+// Gives the id of the saved charge that accounts for each pasted one, if any does. Each accounts
+// for only one, so a second fare on the same day is kept.
+fn find_twins(saved: [Filed], pasted: [Details]) -> List<Text?> {
+  proved require saved.all_distinct(filed => filed.id)
+  claim result.size == pasted.size and are_twins(saved, pasted, result)
+
+  var unmatched = saved.group_by(filed => copy filed.charge.details), twins = List<Text?>()
+  for done, details in pasted {
+    invariant twins.size == done and are_twins(saved, pasted, twins)
+    invariant every key, same in unmatched {
+      same.all_distinct(filed => filed.id) and every filed in same {
+        saved.has(filed) and filed.charge.details == key and not twins.has(filed.id)
+      }
+    }
+
+    twins.push(unmatched.get_or_insert(details, []).pop()?.id)
   }
 
-  fresh
+  twins
 }
 
 export mutation correct(
@@ -122,5 +165,28 @@ fn check_details(db: State, details: Details, now: Moment) {
 spec fn leaves_others(before: State, after: State, id: Text) -> Bool {
   every other: Text {
     other == id or identical(after.charges.row(other), before.charges.row(other))
+  }
+}
+
+// Each pasted line has a saved charge to itself, which is just as the line was written. The line is
+// skipped if that was already there, and nothing else is added.
+spec fn accounts_for(before: State, after: State, pasted: [Details], outcomes: [Outcome]) -> Bool {
+  outcomes.size == pasted.size
+    and outcomes.all_distinct(outcome => outcome.id)
+    and (every i, outcome in outcomes {
+      after.saved(outcome.id)?.details == pasted[i]
+        and outcome.is_skipped == (before.saved(outcome.id) is not none)
+    })
+    and every id: Text {
+      identical(after.saved(id), before.saved(id)) or any outcome in outcomes { outcome.id == id }
+    }
+}
+
+spec fn are_twins(saved: [Filed], pasted: [Details], twins: [Text?]) -> Bool {
+  every i, twin in twins {
+    if twin is some(id) {
+      (any filed in saved { filed.id == id and filed.charge.details == pasted[i] })
+        and every j in 0..i { twins[j] != id }
+    }
   }
 }

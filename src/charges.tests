@@ -1,5 +1,7 @@
+import tasks
 import test_tabs { BrowserTab, css }
 import server/scenarios { TestClient, anonymous, wait }
+import ./account { signed_in }
 import ./helpers { Office, details, totals }
 import ./main { play }
 import ./questions
@@ -38,15 +40,20 @@ test "an amount of nothing, or with part of a cent, is refused" {
   })
 }
 
+// Has Kim paste these, and returns whether each was skipped.
+fn skips(office: Office, pasted: List<Details>, skips_known: Bool = true) -> List<Bool> {
+  office.kim.send(Server.charges.add_many(pasted, skips_known)).map(it => it.is_skipped)
+}
+
 test "a statement that's pasted again adds only what's new, unless Kim says otherwise" {
   play(() => {
     office = Office()
     office.taxis_for_ann([12.00])
-    fare = details(office.ann_id, "TAXI 7", 12.00)
+    fare = details(office.ann_id, "Taxi", 12.00)
     pasted = [fare, fare, details(office.ann_id, "Taxi", 12.00, date: "2027-02-11")]
-    expect office.kim.send(Server.charges.add_many(pasted, true)) == 2
-    expect office.kim.send(Server.charges.add_many(pasted, true)) == 0
-    expect office.kim.send(Server.charges.add_many(pasted, false)) == 3
+    expect skips(office, pasted) == [true, false, false]
+    expect skips(office, pasted) == [true, true, true]
+    expect skips(office, pasted, skips_known: false) == [false, false, false]
     expect totals(office.ann) == ["72.00"]
   })
 }
@@ -62,7 +69,7 @@ test "a pasted ticket isn't taken for another that differs only in its number" {
     _ = office.charge(office.ann_id, "DELTA AIR 0062341", 612.40)
     saved = details(office.ann_id, "DELTA AIR 0062341", 612.40)
     other = details(office.ann_id, "DELTA AIR 0062342", 612.40)
-    _ = office.kim.send(Server.charges.add_many(each<List<Details>>([other, saved], [other]), true))
+    _ = skips(office, each<List<Details>>([other, saved], [other]))
     expect merchants(office.ann) == ["DELTA AIR 0062341", "DELTA AIR 0062342"]
   })
 }
@@ -72,8 +79,21 @@ test "the same fare on another card isn't taken for a repeat" {
     office = Office()
     office.taxis_for_ann([12.00])
     pasted = [details(office.bo_id, "Taxi", 12.00), details(office.ann_id, "Taxi", 12.00)]
-    expect office.kim.send(Server.charges.add_many(pasted, true)) == 1
+    expect skips(office, pasted) == [false, true]
     expect totals(office.ann) == ["12.00"] and totals(office.bo) == ["12.00"]
+  })
+}
+
+test "if two bookkeepers paste the same statement at once, each charge is added once" {
+  play(() => {
+    office = Office()
+    bookkeepers = [office.kim, signed_in("admin")]
+    pasted = [details(office.ann_id, "Taxi 1", 12.00), details(office.ann_id, "Taxi 2", 12.00)]
+    simulate(only: [], () => {
+      outcomes = tasks.map_index(2, i => bookkeepers[i].send(Server.charges.add_many(pasted, true)))
+      expect outcomes.map(both => both.count(it => it.is_skipped)).sorted() == [0, 2]
+      expect merchants(office.ann) == ["Taxi 1", "Taxi 2"]
+    })
   })
 }
 

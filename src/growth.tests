@@ -37,7 +37,7 @@ fn run(office: Office, job: Job, saved: List<Details>) {
     :download => { expect office.kim.get("/charges.csv").status() == 200 }
     :latest => { _ = office.kim.send(Server.ledger.latest()) }
     :paste_again => {
-      expect office.kim.send(Server.charges.add_many(saved, true)) == 0
+      expect office.kim.send(Server.charges.add_many(saved, true)).all(it => it.is_skipped)
     }
     :board => { _ = office.kim.send(Server.board.desks()) }
     :questions => { _ = office.ann.send(Server.questions.mine()) }

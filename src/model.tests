@@ -252,15 +252,13 @@ fn Week.paste(edit self, lines: [Typed], skips_known: Bool) -> Bool {
     }
   }
 
-  _ = @client(:kim).send(Server.charges.add_many(lines.map(it => @details_of(it)), skips_known))
-  var new_ids = @client(:kim)
-    .send(Server.ledger.latest())
-    .map(it => copy it.version.id)
-    .filter(id => not @charges.any(it => it.id == id))
-  expect new_ids.size == is_skipped.count(it => not it)
+  pasting = Server.charges.add_many(lines.map(it => @details_of(it)), skips_known)
+  outcomes = @client(:kim).send(pasting)
+  expect outcomes.map(it => it.is_skipped) == is_skipped
   for i, typed in lines {
-    if is_skipped[i] { continue }
-    @charges.push(Plain { id: new_ids.pop() else panic("it was added"), typed, holder: typed.card })
+    if not is_skipped[i] {
+      @charges.push(Plain { id: outcomes[i].id, typed, holder: typed.card })
+    }
   }
 
   true

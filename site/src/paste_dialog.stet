@@ -26,7 +26,8 @@ pub view PasteDialog(everyone: List<Name>, on.close) {
       cardholder_id,
     })
 
-    added = await Server.charges.add_many(all, skips_known)
+    outcomes = await Server.charges.add_many(all, skips_known)
+    added = outcomes.count(it => not it.is_skipped)
     skipped = if added < all.size { ", and {all.size - added} already here" } else { "" }
     toasts.show("{charge_count(added)} added{skipped}.", kind: :success)
     await on.close()
