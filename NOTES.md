@@ -33,6 +33,7 @@ The charges:
 - A charge can't be for nothing, for ten million or more, dated before 2000, or dated later than today is anywhere on Earth.
 - A charge with the same card, date, merchant and amount as another is marked "Duplicate?", and isn't refused.
 - A pasted line is skipped only if a saved charge has the same card, date and amount, and the same merchant text, character for character. Spaces around a pasted cell aren't part of it. Each saved charge accounts for one line at most, the earliest that matches. With "Skip charges that are already here" unticked, every line is added.
+- After a paste, the page lists the lines that were skipped, each with its line number in the pasted text, date, merchant and amount. The list stays until the bookkeeper dismisses it or leaves the screen, or the next paste is accepted and replaces it.
 - A paste has up to 500 charges from one card, and adds none if any line is wrong. A date such as 2/4/27 is read in the order that the reader's language uses. Amounts such as 12,50 and 1.250 are refused.
 - A colleague is shown three questions. The rest are one press away.
 - Of two questions that clear the same amount, the one with the oldest charge comes first.

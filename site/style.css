@@ -89,6 +89,7 @@ dialog.paste { width: 40rem }
 .paste textarea { max-height: 10rem }
 .preview { max-height: 12rem; overflow: auto }
 .preview ul { margin: 0; padding: 0; list-style: none }
+.line-number { flex: none; min-width: 3.75rem; font-weight: 500 }
 
 /* The list of people */
 .people > li { align-items: center }

@@ -8,18 +8,20 @@ import ../../src/directory { Name }
 import ./figures { charge_count, dollars }
 import ./lines { LineParts }
 import ./person_options { PersonOptions }
-import ./statement { Statement }
+import ./statement { Row, Statement }
 
 const example = "2027-02-03, UBER *TRIP 8841, 24.60"
 
-pub view PasteDialog(everyone: List<Name>, on.close) {
+// `on.paste` is given the rows that were skipped.
+pub view PasteDialog(everyone: List<Name>, on.paste: List<Row>, on.close) {
   var text = ""
 
   live pasted = statement.read(@text, locale.is_month_first())
   live rows = @pasted.rows
 
   fn add(cardholder_id: Text, skips_known: Bool) {
-    all = @rows.map(row => Details {
+    sent = copy @rows  // The text may be edited before the reply comes.
+    all = sent.map(row => Details {
       date: row.date,
       merchant: row.merchant,
       amount: row.amount,
@@ -27,9 +29,14 @@ pub view PasteDialog(everyone: List<Name>, on.close) {
     })
 
     outcomes = await Server.charges.add_many(all, skips_known)
-    added = outcomes.count(it => not it.is_skipped)
-    skipped = if added < all.size { ", and {all.size - added} already here" } else { "" }
-    toasts.show("{charge_count(added)} added{skipped}.", kind: :success)
+    var skipped = List<Row>()
+    for i, row in sent {
+      if outcomes[i].is_skipped { skipped.push(row) }
+    }
+
+    already_here = if skipped.is_empty() { "" } else { ", and {skipped.size} already here" }
+    toasts.show("{charge_count(sent.size - skipped.size)} added{already_here}.", kind: :success)
+    await on.paste(skipped)
     await on.close()
   }
 

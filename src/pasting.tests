@@ -1,0 +1,119 @@
+// What the page says about the lines that a paste skips.
+import test_tabs { BrowserTab, css }
+import server/scenarios { wait }
+import ./helpers { Office, totals }
+import ./main { play }
+import ./questions
+
+with scenarios
+
+fn paste_for_ann(tab: BrowserTab, lines: [Str], skips_known: Bool = true) {
+  tab.click("Paste several")
+  tab.type("Whose card", "Ann")
+  tab.paste(css("textarea"), lines.join("\n"))
+  if not skips_known { tab.click("Skip charges that are already here") }
+  tab.click(css("dialog .primary"))
+}
+
+fn skipped(tab: BrowserTab) -> List<Text> { tab.texts(css(".skipped .line-number")) }
+
+// The merchants in the one question that Ann is being asked.
+fn anns_question(office: Office) -> List<Text> {
+  [question] = office.ann.send(Server.questions.mine()) else panic("she has one question")
+  question.lines.map(line => copy line.merchant)
+}
+
+test "Kim pastes two tickets, then again, and then without skipping" with test_tabs {
+  play(() => {
+    office = Office()
+    _ = office.charge(office.ann_id, "DELTA AIR 0062341", 612.40, date: "2027-01-02")
+    tickets: [Str] = [
+      "2027-01-02, DELTA AIR 0062342, 612.40",
+      "2027-01-02, DELTA AIR 0062341, 612.40",
+    ]
+    tab = office.kim.open_tab("/add")
+    paste_for_ann(tab, tickets)
+    expect tab.is_visible("1 charge added, and 1 already here.")
+    expect tab.texts(css(".skipped li span"))
+      == ["Line 2", "Jan 2, 2027", "DELTA AIR 0062341", "$612.40"]
+    expect anns_question(office) == ["DELTA AIR 0062341", "DELTA AIR 0062342"]
+    expect totals(office.ann) == ["1224.80"]
+    expect tab.count(css(".badge", text: "Duplicate?")) == 2
+
+    paste_for_ann(tab, tickets)
+    expect skipped(tab) == ["Line 1", "Line 2"] and totals(office.ann) == ["1224.80"]
+
+    paste_for_ann(tab, tickets, skips_known: false)
+    expect tab.is_visible("2 charges added.") and tab.count(css(".skipped")) == 0
+    expect anns_question(office).size == 4 and totals(office.ann) == ["2449.60"]
+  })
+}
+
+test "a saved charge accounts for one line, in its own spelling, and a heading is a line"
+    with test_tabs {
+  play(() => {
+    office = Office()
+    _ = office.charge(office.ann_id, "UBER *TRIP 88", 24.60, date: "2027-01-02")
+    tab = office.kim.open_tab("/add")
+    paste_for_ann(tab, [
+      "Date, Merchant, Amount",
+      "2027-01-02, UBER *TRIP 88, 24.60",
+      "2027-01-02, UBER *TRIP 88, 24.60",
+      "2027-01-02, Uber *Trip 88, 24.60",
+    ])
+
+    expect skipped(tab) == ["Line 2"] and totals(office.ann) == ["73.80"]
+    expect anns_question(office) == ["UBER *TRIP 88", "UBER *TRIP 88", "Uber *Trip 88"]
+  })
+}
+
+const taxi = "2027-02-10, Taxi, 12"
+
+test "the list stays until Kim dismisses it or leaves the screen" with test_tabs {
+  play(() => {
+    office = Office()
+    office.taxis_for_ann([12.00])
+    tab = office.kim.open_tab("/add")
+    paste_for_ann(tab, ["", "", taxi])
+    office.taxis_for_ann([3.00])
+    wait(5m)
+    paste_for_ann(tab, ["2027-12-01, Hotel, 90"])
+    expect tab.is_visible("Hotel, 2027-12-01: That date hasn't come yet.")
+    tab.click("Cancel")
+    expect skipped(tab) == ["Line 3"]
+
+    for control in each<List<Text>>(["Dismiss"], ["Board", "Add"]) {
+      tab.click(css("nav a, .skipped button", text: control))
+    }
+
+    expect tab.is_visible("Last added") and tab.count(css(".skipped")) == 0
+  })
+}
+
+test "the list is of the lines that were sent, whatever happens before the reply" with test_tabs {
+  play(() => {
+    office = Office()
+    office.taxis_for_ann([12.00])
+    tab = office.kim.open_tab("/add")
+    tab.set_network(each(:late_request(5s), :lost_reply(1)))
+    paste_for_ann(tab, ["2027-02-10, Hotel, 90", taxi])
+    tab.type(css("textarea"), "2027-02-11, Zoo, 1")
+    if each(true, false) { tab.click("Cancel") }
+    wait(45s)
+    expect tab.texts(css(".skipped li span")) == ["Line 2", "Feb 10, 2027", "Taxi", "$12.00"]
+    expect totals(office.ann) == ["90.00", "12.00"]
+  })
+}
+
+test "the largest paste is accounted for, even if its reply is lost" with test_tabs {
+  set_time_limit(2m)
+  play(() => {
+    office = Office()
+    office.taxis_for_ann([12.00])
+    tab = office.kim.open_tab("/add")
+    tab.set_network(:lost_reply(1))
+    paste_for_ann(tab, List.filled(499, "2027-02-10, Taxi, 1") + [taxi])
+    wait(45s)
+    expect skipped(tab) == ["Line 500"] and totals(office.ann) == ["511.00"]
+  })
+}
