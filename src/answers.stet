@@ -3,7 +3,7 @@ import calls
 import unicode
 import server/backend { Staff, Tx, User }
 import ./access
-import ./answer { Answer, Words }
+import ./answer { Answer, EarlierAnswer, Ending, Words }
 import ./charge { Charge, Filed, Note, Reason }
 import ./handover { hand_over }
 import ./roles { Role }
@@ -77,7 +77,12 @@ export mutation take_back(user: User, edit db: State, answer_id: Text) {
   claim if succeeds {
     every id: Text {
       if (old db).covers(answer_id, id) and (old db).saved(id) is some(was) {
-        db.saved(id) is some(now) and state.is_next(Charge { ..was, answer: none }, now)
+        db.saved(id) is some(now)
+          and state.is_next(
+            Charge { ..was, answer: none, earlier_answers: now.earlier_answers },
+            now,
+          )
+          and keeps_answer(was, now, :taken_back)
       }
     }
   }
@@ -91,7 +96,7 @@ export mutation take_back(user: User, edit db: State, answer_id: Text) {
 
   open = access.covered_by(db, answer_id).map(id => {
     (charge, answer) = access.own_explained(db, user, id)
-    Filed { id, charge: reopened(charge, answer) }
+    Filed { id, charge: reopened(charge, answer, :taken_back) }
   })
 
   db.revise(access.actor(user), open)
@@ -121,6 +126,7 @@ export mutation send_back(
           and now.answer is none
           and now.asked_id == to_id
           and now.details == was.details
+          and keeps_answer(was, now, :sent_back(tx.user_id))
       }
     }
   }
@@ -137,7 +143,7 @@ export mutation send_back(
   user = User.of_staff(staff)
   open = access.covered_by(db, answer_id).map(id => {
     (charge, answer) = access.explained(db, user, id)
-    var next = reopened(charge, answer)
+    var next = reopened(charge, answer, :sent_back(tx.user_id))
     if to_id == charge.asked_id {
       reason = Reason.asked_again(answer.text)
       next.notes.push(Note { author_id: tx.user_id, reason, text: note, at: tx.now })
@@ -152,7 +158,9 @@ export mutation send_back(
     db.covers(answer_id, filed.id)
       and filed.charge.answer is none
       and filed.charge.asked_id == to_id
-      and db.saved(filed.id)?.details == filed.charge.details
+      and db.saved(filed.id) is some(was)
+      and was.details == filed.charge.details
+      and keeps_answer(was, filed.charge, :sent_back(tx.user_id))
   }
 
   prove every id: Text {
@@ -164,12 +172,20 @@ export mutation send_back(
   db.revise(access.bookkeeper(staff, tx), open)
 }
 
-fn reopened(charge: Charge, answer: Answer) -> Charge {
+fn reopened(charge: Charge, answer: Answer, ending: Ending) -> Charge {
   if answer.is_booked {
     fail calls.invalid("That answer has been booked, so it stays unless a bookkeeper undoes that.")
   }
 
-  Charge { ..charge, answer: none }
+  var open = Charge { ..copy charge, answer: none }
+  open.earlier_answers.push(EarlierAnswer { answer, writer_id: charge.asked_id, ending })
+  open
+}
+
+spec fn keeps_answer(was: Charge, now: Charge, ending: Ending) -> Bool {
+  was.answer is some(answer)
+    and now.earlier_answers
+      == was.earlier_answers + [EarlierAnswer { answer, writer_id: was.asked_id, ending }]
 }
 
 spec fn touches_only(before: State, after: State, answer_id: Text) -> Bool {

@@ -1,7 +1,7 @@
 // A card charge, and what can happen to one.
 import time
 import ../share/money { Amount }
-import ./answer { Answer, Words }
+import ./answer { Answer, EarlierAnswer, Words }
 import ./merchant
 
 // A form shows the message that follows each `where`.
@@ -37,6 +37,9 @@ pub data Charge {
   notes: List<Note> = [],
   answer: Answer? = none,  // A charge is open until it has one.
   revision: Int = 1,       // This goes up with every change.
+
+  // Oldest first. These explain nothing, and only bookkeepers are sent them.
+  earlier_answers: List<EarlierAnswer> = [],
 }
 
 pub fn Charge.new(details: Details) -> Charge {

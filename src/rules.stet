@@ -11,6 +11,7 @@ pub fn starts_fresh(added: Charge) -> Bool {
     and added.passed_by.is_empty()
     and added.notes.is_empty()
     and added.answer is none
+    and added.earlier_answers.is_empty()
 }
 
 pub fn only_bookkeeper_corrects(was: Charge, now: Charge, by: Actor) -> Bool {
@@ -78,6 +79,20 @@ pub fn keeps_notes(was: Charge, now: Charge, by: Actor) -> Bool {
     and (was.asked_id == by.id or by.is_bookkeeper)
 }
 
+// `earlier_answers` gains each answer that's dropped, with who wrote it and who dropped it, and
+// never changes in any other way.
+pub fn keeps_dropped_answers(was: Charge, now: Charge, by: Actor) -> Bool {
+  if not is_reopened(was, now) { return now.earlier_answers == was.earlier_answers }
+  kept = now.earlier_answers.last() else return false
+  now.earlier_answers[..now.earlier_answers.size - 1] == was.earlier_answers
+    and was.answer == kept.answer
+    and kept.writer_id == was.asked_id
+    and match kept.ending {
+      :taken_back => by.id == was.asked_id
+      :sent_back(by_id) => by.id == by_id and by.is_bookkeeper
+    }
+}
+
 pub spec fn all_hold(was: Charge, now: Charge, by: Actor) -> Bool {
   only_bookkeeper_corrects(was, now, by)
     and only_asked_explains(was, now, by)
@@ -88,6 +103,7 @@ pub spec fn all_hold(was: Charge, now: Charge, by: Actor) -> Bool {
     and records_passes(was, now, by)
     and never_returns(was, now)
     and keeps_notes(was, now, by)
+    and keeps_dropped_answers(was, now, by)
 }
 
 // The rules above are enough for what the brief promises. Here `changers[i]` turns `history[i]`
@@ -110,4 +126,32 @@ pub proof fn passer_is_never_asked_again(history: [Charge], changers: [Actor], p
   prove every later in passed_at + 1..history.size {
     history[later].passed_by.has(passer) and history[later].asked_id != passer
   }
+}
+
+// Nor is an answer ever lost or reworded. If one stands at the step `given_at`, then at every later
+// step the charge still says that its writer said it.
+pub proof fn answer_is_never_lost(
+  history: [Charge],
+  changers: [Actor],
+  given_at: Int,
+  given: Answer,
+) {
+  require history.size == changers.size + 1
+  require every i, by in changers { all_hold(history[i], history[i + 1], by) }
+  require 0 <= given_at < history.size and history[given_at].answer == given
+
+  claim every later in given_at..history.size {
+    remembers(history[later], history[given_at].asked_id, given)
+  }
+}
+
+spec fn remembers(charge: Charge, writer_id: Text, given: Answer) -> Bool {
+  (charge.answer is some(answer) and charge.asked_id == writer_id and says_same(answer, given))
+    or any earlier in charge.earlier_answers {
+      earlier.writer_id == writer_id and says_same(earlier.answer, given)
+    }
+}
+
+spec fn says_same(one: Answer, other: Answer) -> Bool {
+  one.id == other.id and one.kind == other.kind and one.text == other.text and one.at == other.at
 }

@@ -342,6 +342,10 @@ pub State is saved_state.Stored {
     kept_notes = tx.keeps_rule("a note is only added, by its author", right_notes)
     proved require kept_notes
 
+    none_lost = after.all_edits(before, (was, now) => rules.keeps_dropped_answers(was, now, by))
+    kept_dropped = tx.keeps_rule("a charge keeps just the answers that were dropped", none_lost)
+    proved require kept_dropped
+
     can_answer = after.all_edits(before, (was, now) => {
       not rules.asks_anew(was, now) or people.get(now.asked_id)?.has_left != true
     })

@@ -1,6 +1,6 @@
 // These tests break each rule on purpose. The mutations never do, so nothing else would notice if a
 // rule were weakened or removed.
-import ./answer { Answer }
+import ./answer { Answer, EarlierAnswer, Ending }
 import ./charge { Note }
 import ./helpers { details }
 
@@ -37,6 +37,18 @@ fn taxi() -> Charge { Charge(details("ann", "Taxi", 12.00)) }
 
 fn explained(text: Str = "Airport") -> Charge {
   Charge { ..taxi(), answer: Answer { id: "a", kind: :business, text, at: Moment.epoch() } }
+}
+
+// Returns the charge with its answer dropped.
+fn reopened(charge: Charge, ending: Ending) -> Charge {
+  answer = charge.answer else panic("it's explained")
+  kept = EarlierAnswer { answer, writer_id: charge.asked_id, ending }
+  Charge { ..charge, answer: none, earlier_answers: charge.earlier_answers + [kept] }
+}
+
+// Who drops Ann's answer, and how.
+fn each_dropper() -> (Text, Ending) {
+  each<(Text, Ending)>(("ann", :taken_back), ("kim", :sent_back("kim")))
 }
 
 fn turn(edit db: State, id: Str, now: Charge) {
@@ -145,9 +157,45 @@ test "only a bookkeeper can say what's booked" {
 
 test "only its writer or a bookkeeper can drop an answer, until it's booked" {
   rule = "only its writer or a bookkeeper can drop an answer, until it's booked"
-  expect may_turn(each("ann", "kim"), explained(), taxi())
-  expect broken_by_turning("bo", explained(), taxi()) == rule
-  expect broken_by_turning("kim", booked(), taxi()) == rule
+  (user_id, ending) = each_dropper()
+  expect may_turn(user_id, explained(), reopened(explained(), ending))
+  expect broken_by_turning("bo", explained(), reopened(explained(), ending)) == rule
+  expect broken_by_turning("kim", booked(), reopened(booked(), :sent_back("kim"))) == rule
+}
+
+const memory = "a charge keeps just the answers that were dropped"
+
+test "a dropped answer is kept after the earlier ones, as it was, with who dropped it" {
+  once = reopened(explained(text: "Lunch"), :taken_back)
+  was = Charge { ..once, answer: explained().answer }
+  twice = reopened(was, :taken_back)
+  expect may_turn("ann", was, twice)
+
+  (user_id, now) = each(
+    ("ann", once),                                // It's lost.
+    ("ann", reopened(explained(), :taken_back)),  // The one before it is lost.
+    ("ann", Charge { ..twice, earlier_answers: twice.earlier_answers.reversed() }),
+    ("ann", reopened(Charge { ..was, answer: explained(text: "Station").answer }, :taken_back)),
+    ("ann", Charge { ..reopened(Charge { ..was, asked_id: "bo" }, :taken_back), asked_id: "ann" }),
+    ("ann", reopened(was, :sent_back("ann"))),  // She isn't a bookkeeper.
+    ("kim", twice),                             // Ann didn't take it back.
+    ("kim", reopened(was, :sent_back("cy"))),
+  )
+  expect broken_by_turning(user_id, was, now) == memory
+}
+
+test "no other change removes, rewords or makes up an earlier answer" {
+  kept = reopened(explained(), :taken_back)
+  (was, now) = each(
+    (kept, taxi()),
+    (kept, Charge(details("ann", "Taxi", 1.00))),
+    (kept, moved_to_bo()),
+    (kept, reopened(explained(text: "Station"), :taken_back)),
+    (taxi(), kept),
+  )
+  expect broken_by_turning("kim", was, now) == memory
+  expect broken_by_turning("ann", kept, explained()) == memory
+  expect is_allowed("kim", first: kept, db => db.charges.remove("1"))
 }
 
 // Starts with two charges that are both `was`, and turns those with these ids into `now`.
@@ -160,8 +208,10 @@ fn broken_by_turning_pair(user_id: Str, was: Charge, ids: [Str], now: Charge) ->
 test "an answer is given or dropped for all of its charges at once" {
   rule = "an answer is given or dropped for all of its charges at once"
   expect broken_by_turning_pair("ann", taxi(), ["1", "2"], explained()) is none
-  expect broken_by_turning_pair(each("ann", "kim"), explained(), ["1", "2"], taxi()) is none
-  expect broken_by_turning_pair(each("ann", "kim"), explained(), [each("1", "2")], taxi()) == rule
+  (user_id, ending) = each_dropper()
+  open = reopened(explained(), ending)
+  expect broken_by_turning_pair(user_id, explained(), ["1", "2"], open) is none
+  expect broken_by_turning_pair(user_id, explained(), [each("1", "2")], open) == rule
 
   // Nor can a charge join an answer that was given without it.
   expect broken_by("ann", first: explained(), second: taxi(), db => turn(edit db, "2", explained()))
@@ -202,8 +252,9 @@ test "a charge isn't handed to someone who has left, or reopened for them" {
   on_her_card = Charge(details("di", "Taxi", 12.00))
   answered = Charge { ..on_her_card, answer: explained().answer }
   expect broken_by_turning("kim", taxi(), Charge { ..taxi(), asked_id: "di" }) == rule
-  expect broken_by_turning("kim", answered, on_her_card) == rule
-  expect may_turn("kim", answered, Charge { ..on_her_card, asked_id: "bo" })
+  open = reopened(answered, :sent_back("kim"))
+  expect broken_by_turning("kim", answered, open) == rule
+  expect may_turn("kim", answered, Charge { ..open, asked_id: "bo" })
   expect may_turn("kim", taxi(), on_her_card)
 }
 
@@ -225,8 +276,12 @@ test "a note is only added, by its author" {
 
 test "a new charge is with its cardholder, and has no past" {
   note = Note { author_id: "bo", reason: :passed, text: "Not mine", at: Moment.epoch() }
-  added =
-    each(moved_to_bo(), Charge { ..taxi(), passed_by: ["bo"] }, Charge { ..taxi(), notes: [note] })
+  added = each(
+    moved_to_bo(),
+    Charge { ..taxi(), passed_by: ["bo"] },
+    Charge { ..taxi(), notes: [note] },
+    reopened(explained(), :taken_back),
+  )
   expect broken_by("kim", db => db.add("2", added))
     == "a new charge is with its cardholder, and has no past"
 }
