@@ -61,6 +61,11 @@ main.reading { max-width: 48rem }
 .remarks time { color: var(--muted-foreground); font-weight: normal }
 .remarks q { white-space: pre-wrap; overflow-wrap: anywhere }
 
+/* Answers that were taken back or sent back */
+.earlier small { display: block }
+.earlier p { overflow-wrap: anywhere }
+td .earlier { margin-block: 0.25rem; padding: 0.5rem 0.75rem }
+
 /* A new charge's fields are in one row, like a line of the statement. */
 @media (width >= 52rem) {
   form.entry { display: grid; grid-template-columns: 1.2fr 10.5rem 2fr 8rem auto; align-items: start; max-width: none }

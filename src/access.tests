@@ -11,6 +11,7 @@ import ./helpers { Office, details, pass_all, shown_to }
 import ./main { play }
 import ./people { invited }
 import ./questions
+import ./answers
 
 // This fails if a user can see or change what's another's, or use what's only for staff. It finds
 // each export by itself.
@@ -83,6 +84,34 @@ test "someone who has passed a charge on can't tell what became of it" with scen
     })
 
     pry_at(office, office.ann, id)
+  })
+}
+
+test "no colleague can tell what an earlier answer said, even one who now has its charges"
+    with scenarios {
+  set_time_limit(5m)
+  is_sent_back = each(true, false)
+  two_worlds.run(play, worlds => {
+    office = Office()
+    for _ in 0..2 { _ = office.charge(office.bo_id, "Bistro", 85.00) }
+    seen = shown_to(office.bo)
+    answered = worlds.secretly_either(
+      owner: office.kim,
+      outsiders: [office.bo, office.cy],
+      () => office.bo.post_call(Server.questions.explain(seen, :personal, "Birthday dinner")),
+      () => office.bo.post_call(Server.questions.explain(seen, :business, "Client")),
+    )
+
+    id = json.decode<Text>(answered.body)
+    if is_sent_back {
+      office.kim.send(Server.answers.send_back(id, office.cy_id, "Was this the team meal?"))
+    } else {
+      office.bo.send(Server.answers.take_back(id))
+    }
+
+    // One charge is then among their answers, and the other is still among their questions.
+    holder = if is_sent_back { office.cy } else { office.bo }
+    _ = holder.send(Server.questions.explain(shown_to(holder)[..1], :business, "Team meal"))
   })
 }
 

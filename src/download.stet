@@ -1,6 +1,6 @@
 // Every charge as a spreadsheet, to take to the accounting program.
 import csv
-import server/backend { Request, Staff, User }
+import server/backend { Request, Staff }
 import server/http
 import server/sheets
 import ./answer { Kind }
@@ -16,7 +16,7 @@ pub fn all_charges(staff: Staff, request: Request) -> http.Response {
     // A Writer for people keeps a spreadsheet from running an answer as a formula.
     var sheet = csv.Writer.for_people(',')
     sheet.write_row(headings)
-    for entry in ledger.entries(db, User.of_staff(staff)) { sheet.write_row(cells(entry)) }
+    for entry in ledger.entries(db, staff) { sheet.write_row(cells(entry)) }
     sheets.download("charges.csv", sheet)
   })
 }

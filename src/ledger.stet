@@ -8,6 +8,7 @@ import ../share/money { Money }
 import ./access
 import ./answer { Kind }
 import ./charge { Charge, Details, Filed, Version }
+import ./earlier { Earlier }
 import ./state { State }
 
 pub type Status = open | explained | booked
@@ -24,6 +25,7 @@ pub data Entry {
   answer_id: Text?,
   kind: Kind?,
   explanation: Text,
+  earlier: List<Earlier>,
   may_be_duplicate: Bool,  // Two fares can cost the same, so this is only pointed out.
 }
 
@@ -33,8 +35,7 @@ const latest_count = 20
 
 // The charges that were typed in last, newest first.
 export query latest(staff: Staff, db: State) -> List<Entry> {
-  user = User.of_staff(staff)
-  entries_for(db, user, access.latest(db, user, latest_count))
+  entries_for(db, staff, access.latest(db, User.of_staff(staff), latest_count))
 }
 
 // `total` is for all the charges that match, on every page.
@@ -43,7 +44,7 @@ pub data Found { page: ServerPage<Entry>, total: Money }
 export query search(staff: Staff, db: State, query: Query) -> Found {
   words = query.search_words()
   (statuses, cardholders) = (query.filter_values("status"), query.filter_values("cardholder"))
-  var found = entries(db, User.of_staff(staff))
+  var found = entries(db, staff)
   found.retain(entry => statuses.is_empty() or statuses.has(entry.status.name))
   found.retain(entry => cardholders.is_empty() or cardholders.has(entry.details.cardholder_id))
   found.retain(entry => words.all(word => text_search.contains(searchable(entry), word)))
@@ -52,13 +53,16 @@ export query search(staff: Staff, db: State, query: Query) -> Found {
 }
 
 // Gives the oldest first.
-pub fn entries(db: State, user: User) -> List<Entry> { entries_for(db, user, access.all(db, user)) }
+pub fn entries(db: State, staff: Staff) -> List<Entry> {
+  entries_for(db, staff, access.all(db, User.of_staff(staff)))
+}
 
-fn entries_for(db: State, user: User, charges: [Filed]) -> List<Entry> {
+fn entries_for(db: State, staff: Staff, charges: [Filed]) -> List<Entry> {
+  user = User.of_staff(staff)
   counts = access.count_alike(db, user, charges.map(filed => copy filed.charge.details))
   charges.map(filed => {
     alike = counts.get(filed.charge.details.likeness()) else panic("a charge is like itself")
-    Entry(db, filed, alike > 1)
+    Entry(db, staff, filed, alike > 1)
   })
 }
 
@@ -79,7 +83,7 @@ fn sort(edit found: List<Entry>, order: data_table.Sort) {
   if order.is_descending { found.reverse() }
 }
 
-fn Entry.new(db: State, filed: Filed, may_be_duplicate: Bool) -> Entry {
+fn Entry.new(db: State, staff: Staff, filed: Filed, may_be_duplicate: Bool) -> Entry {
   charge = filed.charge
   Entry {
     version: filed.version(),
@@ -92,6 +96,7 @@ fn Entry.new(db: State, filed: Filed, may_be_duplicate: Bool) -> Entry {
     answer_id: charge.answer?.id,
     kind: charge.answer?.kind,
     explanation: charge.answer?.text else "",
+    earlier: earlier.answers_to(staff, db, [filed]),
     may_be_duplicate,
   }
 }

@@ -10,6 +10,7 @@ import ./answers
 import ./board
 import ./charge { Details, Version }
 import ./charges
+import ./earlier { Earlier }
 import ./helpers { Office, details }
 import ./ledger
 import ./main { play }
@@ -153,7 +154,14 @@ fn likely_line(edit rng: random.Rng, other: Typed) -> Copied {
 
 // ## The model
 
-data Said { id: Text, writer: Who, kind: Kind, words: Text, is_booked: Bool = false }
+data Said {
+  id: Text,
+  writer: Who,
+  kind: Kind,
+  words: Text,
+  is_booked: Bool = false,
+  was_sent_back: Bool = false,
+}
 
 data Plain {
   id: Text,
@@ -162,6 +170,7 @@ data Plain {
   passers: List<Who> = [],
   notes: List<Text> = [],
   answer_id: Text? = none,
+  dropped_ids: List<Text> = [],
   changes: Int = 0,
   revision: Int = 0,  // This is copied from the server, only to be sent back.
 }
@@ -179,6 +188,11 @@ fn Plain.may_go(self, to: Who) -> Bool { to != :di and to != @holder and not @pa
 fn Plain.go(edit self, sender: Who, to: Who) {
   if sender == @holder { @passers.push(sender) }
   @holder = to
+}
+
+fn Plain.drop_answer(edit self, said: Said) {
+  @answer_id = none
+  @dropped_ids.push(said.id)
 }
 
 type Week {
@@ -329,7 +343,7 @@ fn Week.take_back(edit self, said: Said, sender: Sender) -> Bool {
   if covered.is_empty() or said.is_booked or who != said.writer { return @refuses(who, taking) }
 
   @client(who).send(taking)
-  @change(covered, plain => { plain.answer_id = none })
+  @change(covered, plain => plain.drop_answer(said))
   true
 }
 
@@ -342,9 +356,13 @@ fn Week.send_back(edit self, said: Said, other: Who?) -> Bool {
   @client(:kim).send(sending)
   @change(covered, plain => {
     if to != plain.holder { plain.go(:kim, to) }
-    plain.answer_id = none
+    plain.drop_answer(said)
     plain.notes.push(note)
   })
+
+  for edit any_said in @said {
+    if any_said.id == said.id { any_said.was_sent_back = true }
+  }
 
   true
 }
@@ -512,6 +530,18 @@ fn Week.compare_explanations(self, sent: [Explanation], expected: [Said]) {
   }
 }
 
+fn Week.compare_earlier(self, sent: [Earlier], charges: [Plain]) {
+  expected = @said.filter(said => charges.any(it => it.dropped_ids.has(said.id)))
+  expect sent.map(it => it.id) == expected.map(it => it.id)
+  for i, shown in sent {
+    said = expected[i]
+    expect shown.writer.lower_ascii() == said.writer.name
+    expect shown.kind == said.kind and shown.text == said.words
+    expect shown.sent_back_by == if said.was_sent_back { some("Kim") } else { none }
+    expect shown.charge_count == charges.count(it => it.dropped_ids.has(said.id))
+  }
+}
+
 // This also notes each charge's revision, as a screen would.
 fn Week.compare_ledger(edit self) {
   found = @client(:kim).send(Server.ledger.search(data_table.Query { page_size: 100 }))
@@ -523,6 +553,7 @@ fn Week.compare_ledger(edit self) {
     expect entry.details == @details_of(plain.typed) and entry.asked_id == @id(plain.holder)
     expect entry.answer_id == plain.answer_id and (entry.status is :booked) == is_booked
     expect entry.may_be_duplicate == (@charges.count(it => it.typed.is_like(plain.typed)) > 1)
+    @compare_earlier(entry.earlier, [plain])
     @charges[i].revision = entry.version.revision
   }
 }

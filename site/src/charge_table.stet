@@ -3,6 +3,7 @@ import locale
 import extra/data_table
 import ../../src/ledger { Entry }
 import ./charge_actions { ChargeActions }
+import ./earlier_answers { EarlierAnswers }
 import ./figures { dollars }
 import ./kinds { KindBadge }
 
@@ -41,6 +42,7 @@ pub view ChargeCell(entry: Entry, field: Text) {
     "explanation" => {
       if entry.kind is some(kind) and kind is not :business { <KindBadge kind={kind}/> " " }
       if not entry.explanation.is_empty() { <span class="words">{entry.explanation}</span> }
+      <EarlierAnswers answers={entry.earlier}/>
     }
     "actions" => <ChargeActions entry={entry}/>
     else => <Status entry={entry}/>

@@ -7,6 +7,13 @@ pub table choice(kind: Kind) -> Str {
   :unknown  => "I don't recognize it"
 }
 
+// These follow "Bo said".
+pub table in_sentence(kind: Kind) -> Str {
+  :business => "for work"
+  :personal => "personal"
+  :unknown  => "not recognized"
+}
+
 pub table prompt(kind: Kind) -> Str {
   :business => "What was it for?"
   :personal => "How will you pay it back? (optional)"
