@@ -7,7 +7,7 @@ import ./answer { Answer, EarlierAnswer, Ending, Words }
 import ./charge { Charge, Filed, Note, Reason }
 import ./handover { hand_over }
 import ./roles { Role }
-import ./shown { Explanation }
+import ./shown { Explanation, Waiting }
 import ./state { State }
 
 const least_to_show = 5
@@ -25,8 +25,8 @@ export query mine(user: User, db: State) -> List<Explanation> {
 }
 
 // The answers that aren't in the books yet, oldest first.
-export query to_book(staff: Staff, db: State) -> List<Explanation> {
-  shown.explanations(db, access.unbooked(db, User.of_staff(staff)))
+export query to_book(staff: Staff, db: State) -> List<Waiting> {
+  shown.waiting(staff, db, access.unbooked(db, User.of_staff(staff)))
 }
 
 export mutation set_booked(

@@ -4,17 +4,18 @@ import sim
 import extra/data_table { Query }
 import server/scenarios
 import ./answer { Words }
+import ./answers
 import ./board
 import ./charge { Details }
 import ./charges
-import ./helpers { Office, details, shown_to }
+import ./helpers { Office, details, explain_all, shown_to }
 import ./ledger
 import ./main { play }
 import ./questions
 
 with scenarios
 
-type Job = search | download | latest | paste_again | board | questions
+type Job = search | download | latest | paste_again | board | questions | to_book
 
 // Charges that are all alike fall into one question, and are all each other's duplicates.
 test "twice as many charges are about twice the work, even on one card and one day" {
@@ -31,6 +32,28 @@ test "twice as many charges are about twice the work, even on one card and one d
   })
 }
 
+test "twice as many charges, or earlier answers, are about twice the work to show" {
+  set_time_limit(2m)
+  play(() => {
+    (office, job) = (Office(), each(Job.search, :download, :to_book))
+    tolls = List.filled(20, details(office.ann_id, "Toll", 2.50))
+    adds_charges = each(true, false)
+    costs = [0, 1].map(round => {
+      if round == 0 or adds_charges { _ = office.kim.send(Server.charges.add_many(tolls, false)) }
+      for _ in 0..10 {
+        office.ann.send(Server.answers.take_back(explain_all(office.ann)))
+      }
+
+      id = explain_all(office.ann)
+      cost = sim.bytes_allocated(() => run(office, job, []))
+      if not adds_charges { office.ann.send(Server.answers.take_back(id)) }
+      cost
+    })
+
+    expect costs[1] < costs[0] * 5 / 2
+  })
+}
+
 fn run(office: Office, job: Job, saved: List<Details>) {
   match job {
     :search => { _ = office.kim.send(Server.ledger.search(Query {})) }
@@ -39,6 +62,7 @@ fn run(office: Office, job: Job, saved: List<Details>) {
     :paste_again => {
       expect office.kim.send(Server.charges.add_many(saved, true)).all(it => it.is_skipped)
     }
+    :to_book => { _ = office.kim.send(Server.answers.to_book()) }
     :board => { _ = office.kim.send(Server.board.desks()) }
     :questions => { _ = office.ann.send(Server.questions.mine()) }
   }

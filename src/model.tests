@@ -511,7 +511,9 @@ fn Week.compare_lines(self, sent: [Line], expected: [Plain]) {
 fn Week.compare_answers(self) {
   standing = @said.filter(said => not @covered_by(said).is_empty())
   to_book = @client(:kim).send(Server.answers.to_book())
-  @compare_explanations(to_book, standing.filter(it => not it.is_booked))
+  unbooked = standing.filter(it => not it.is_booked)
+  @compare_explanations(to_book.map(it => copy it.explanation), unbooked)
+  for i, waiting in to_book { @compare_earlier(waiting.earlier, @covered_by(unbooked[i])) }
   for who in [Who.ann, :bo, :kim, :cy] {
     own = standing.filter(it => it.writer == who).reversed()
     expected = own.first_items(5) + own[min(5, own.size)..].filter(it => not it.is_booked)

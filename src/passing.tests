@@ -105,7 +105,8 @@ test "a charge that's listed twice is passed on once, and explained once" {
 
     version = question.lines[0].version
     _ = office.bo.send(Server.questions.explain([version, version], :personal, ""))
-    expect office.kim.send(Server.answers.to_book()).map(it => "{it.total}") == ["12.00"]
+    expect office.kim.send(Server.answers.to_book()).map(it => "{it.explanation.total}")
+      == ["12.00"]
   })
 }
 

@@ -94,7 +94,8 @@ test "an answer covers all of its charges or none, even if the server crashes or
     _ = simulate(() => same_call.post_call(explaining))
     expect totals(office.ann).is_empty() or totals(office.ann) == ["15.00"]
     _ = same_call.send(explaining)
-    expect office.kim.send(Server.answers.to_book()).map(it => "{it.total}") == ["15.00"]
+    expect office.kim.send(Server.answers.to_book()).map(it => "{it.explanation.total}")
+      == ["15.00"]
   })
 }
 
@@ -144,7 +145,7 @@ test "a colleague leaves a charge out, and then explains it by itself" with test
     tab.click("Personal")
     tab.click("Explain 1 charge · $5.00")
     expect tab.is_visible("Thanks! That's 1 charge explained.")
-    expect office.kim.send(Server.answers.to_book()).map(it => it.answer.kind)
+    expect office.kim.send(Server.answers.to_book()).map(it => it.explanation.answer.kind)
       == [:business, :personal]
     expect tab.is_visible("Nothing to explain")
   })

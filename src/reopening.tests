@@ -114,7 +114,7 @@ test "if Ann leaves while Kim is asking her again, her answer is kept" with test
     kim.click("Send")
     office.kim.send(Server.people.set_disabled(office.ann_id, true))
     wait(30s)
-    expect office.kim.send(Server.answers.to_book()).map(it => it.answer.id) == [id]
+    expect office.kim.send(Server.answers.to_book()).map(it => it.explanation.answer.id) == [id]
     expect kim.is_visible("Ann has left.")
   })
 }

@@ -2,9 +2,11 @@
 part shown_lemmas
 
 import time
+import server/backend { Staff }
 import ../share/money { Money }
 import ./answer { Answer }
 import ./charge { Charge, Filed, Note, Reason, Version }
+import ./earlier { Earlier }
 import ./grouping { Group }
 import ./merchant
 import ./state { State }
@@ -43,6 +45,10 @@ pub data Explanation {
   total: Money,
 }
 
+// An answer that's waiting to be booked. Colleagues are sent an Explanation, so that can't have the
+// earlier answers.
+pub data Waiting { explanation: Explanation, earlier: List<Earlier> }
+
 // `explained` are charges whose answers may be offered again, as suits a subscription.
 pub fn questions(db: State, open: [Filed], explained: [Filed] = []) -> List<Question> {
   claim if db.are_saved(open) and every filed in open { filed.charge.answer is none } {
@@ -57,9 +63,9 @@ pub fn questions(db: State, open: [Filed], explained: [Filed] = []) -> List<Ques
     any filed in open { filed.charge.asked_id == question.asked_id }
   }
 
-  earlier = last_answers(explained)
+  latest = last_answers(explained)
   groups = grouping.group(open)
-  asked = groups.map(group => Question(db, group, earlier.get(group.topic.merchant_key)?.text))
+  asked = groups.map(group => Question(db, group, latest.get(group.topic.merchant_key)?.text))
   proof groups_make_questions(db, open, groups, asked)
   asked
 }
@@ -96,14 +102,28 @@ fn Question.new(db: State, group: Group, last_answer: Text?) -> Question {
 
 // Gives the oldest answer first.
 pub fn explanations(db: State, explained: [Filed]) -> List<Explanation> {
+  by_answer(explained)
+    .map((answer, charges) => Explanation(db, answer, charges))
+    .sorted_by(it => it.answer.id[..])
+}
+
+// The same, for a bookkeeper to book.
+pub fn waiting(staff: Staff, db: State, explained: [Filed]) -> List<Waiting> {
+  by_answer(explained)
+    .map((answer, charges) => Waiting {
+      explanation: Explanation(db, answer, charges),
+      earlier: earlier.answers_to(staff, db, charges),
+    })
+    .sorted_by(it => it.explanation.answer.id[..])
+}
+
+fn by_answer(explained: [Filed]) -> Map<Answer, List<Filed>> {
   var covered = Map<Answer, List<Filed>>()
   for filed in explained {
     if filed.charge.answer is some(answer) { covered.get_or_insert(answer, []).push(filed) }
   }
 
   covered
-    .map((answer, charges) => Explanation(db, answer, charges))
-    .sorted_by(it => it.answer.id[..])
 }
 
 // An answer's charges all come from one question, so any of them can say whose they are.

@@ -4,6 +4,7 @@ import widgets/dialog
 import widgets/toasts
 import ../../src/answers
 import ../../src/shown { Explanation }
+import ../../src/earlier { Earlier }
 import ./explanation { ExplanationCard }
 import ./figures { charge_count, dollars }
 import ./layout { NoteField }
@@ -18,7 +19,7 @@ view AnswersScreen() at "/answers" in Shell {
     <header>
       <hgroup>
         <h1>"Answers"</h1>
-        if not @waiting.is_empty() { <p>{summary(@waiting)}</p> }
+        if not @waiting.is_empty() { <p>{summary(@waiting.map(it => copy it.explanation))}</p> }
       </hgroup>
     </header>
     if @waiting.is_empty() {
@@ -28,14 +29,16 @@ view AnswersScreen() at "/answers" in Shell {
         <p>"Each answer waits here until you've put it in the books."</p>
       </div>
     }
-    for explanation in @waiting key explanation.answer.id { <Review explanation={explanation}/> }
+    for item in @waiting key item.explanation.answer.id {
+      <Review explanation={item.explanation} earlier={item.earlier}/>
+    }
   </main>
 }
 
-view Review(explanation: Explanation) {
+view Review(explanation: Explanation, earlier: List<Earlier>) {
   var is_asking = false
 
-  <ExplanationCard explanation={explanation}>
+  <ExplanationCard explanation={explanation} earlier={earlier}>
     <button on.click={@is_asking = true}>"Ask again"</button>
     <button class="primary" on.click={book(explanation.answer.id, explanation.title)}>
       <Icon name={icons.check}/>

@@ -21,7 +21,7 @@ view BoardScreen() at "/board" in Shell {
       </hgroup>
       <a class="button primary" href="/add"><Icon name={icons.plus}/>"Add charges"</a>
     </header>
-    <Figures desks={@desks} to_book={@to_book}/>
+    <Figures desks={@desks} to_book={@to_book.map(it => copy it.explanation)}/>
     if @desks.is_empty() {
       <div class="empty">
         <Icon name={icons.circle_check_big}/>

@@ -3,19 +3,26 @@ import widgets/relative_time { RelativeTime }
 import ../../src/earlier { Earlier }
 import ./kinds
 
-pub view EarlierAnswers(answers: List<Earlier>) {
+// `charge_count` is how many charges these are shown beside.
+pub view EarlierAnswers(answers: List<Earlier>, charge_count: Int = 1) {
   if answers.is_empty() { return }
 
   <ol class="remarks earlier" aria-label="Earlier answers">
     for answer in answers {
       <li>
         <p>
-          <span>"{answer.writer} said {kinds.in_sentence(answer.kind)}"</span>
+          <span>
+            "{answer.writer} said {kinds.in_sentence(answer.kind)}"
+            if answer.charge_count < charge_count {
+              " about {answer.charge_count} of the {charge_count} charges"
+            }
+          </span>
           <RelativeTime at={answer.at} is_past={true}/>
         </p>
         if not answer.text.is_blank() { <q>{answer.text}</q> }
         <small class="muted">
-          if answer.sent_back_by is some(name) { "Sent back by {name}" } else { "Taken back" }
+          "Earlier answer, "
+          if answer.sent_back_by is some(name) { "sent back by {name}" } else { "taken back" }
         </small>
       </li>
     }

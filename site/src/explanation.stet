@@ -1,12 +1,14 @@
 // An answer, with the charges that it covers.
 import widgets/relative_time { RelativeTime }
+import ../../src/earlier { Earlier }
 import ../../src/shown { Explanation }
+import ./earlier_answers { EarlierAnswers }
 import ./figures { charge_count, dollars }
 import ./kinds { KindBadge }
 import ./lines { Lines }
 
 // `children` are its buttons.
-pub view ExplanationCard(explanation: Explanation, children: view()) {
+pub view ExplanationCard(explanation: Explanation, earlier: List<Earlier>, children: view()) {
   live answer = explanation.answer
 
   <article class="card stack explanation" aria-label={explanation.title} tabindex="-1">
@@ -18,6 +20,7 @@ pub view ExplanationCard(explanation: Explanation, children: view()) {
       <strong class="total">{dollars(explanation.total)}</strong>
     </div>
     if not @answer.text.is_blank() { <blockquote>{@answer.text}</blockquote> }
+    <EarlierAnswers answers={earlier} charge_count={explanation.lines.size}/>
     <Lines lines={explanation.lines}/>
     <div class="row">
       <small class="muted">
