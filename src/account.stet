@@ -31,7 +31,17 @@ fn own_row(db: State, user: User) -> state.Person {
 }
 
 pub fn check_name_is_free(db: State, name: Str, own_id: Str) {
-  if db.is_name_taken(name, own_id) {
+  others = db.namesakes(name, own_id)
+
+  // An earlier release gave out the names of those who had left, and whoever got one may keep it.
+  if others.any(other => other.has_left) and db.name_of(own_id) != name {
+    fail calls.invalid(
+      "That name belongs to someone who has left. Add a last name or an initial.",
+      field: "name",
+    )
+  }
+
+  if others.any(other => not other.has_left) {
     fail calls.invalid(
       "Someone here is already called that. Add a last name or an initial.",
       field: "name",

@@ -32,7 +32,7 @@ pub fn add_first_admin() {
 
 fn free_admin_name(db: State, id: Str) -> UserName {
   var name = "Admin", number = 1
-  while db.is_name_taken(name, id) {
+  while not db.namesakes(name, id).is_empty() {
     number += 1
     name = "Admin {number}"
   }
@@ -111,13 +111,18 @@ export mutation set_disabled(
     members.disable(edit tx, id, members.as_staff(staff), database)
   } else {
     members.enable(edit tx, id, members.as_staff(staff), database)
-    name = db.name_of(id)
-    if db.is_name_taken(name, id) {
-      fail calls.invalid(
-        "Someone else here is now called {name}. Ask them to change their name first."
-      )
-    }
+    check_may_return(db, id)
   }
 
   _ = db.people.update(id, person => { person.has_left = is_disabled })
+}
+
+// An earlier release may have given their name to someone else after they left.
+fn check_may_return(db: State, id: Text) {
+  name = db.name_of(id)
+  if db.namesakes(name, id).any(other => not other.has_left) {
+    fail calls.invalid(
+      "Someone else here is now called {name}. Ask them to change their name first."
+    )
+  }
 }

@@ -119,16 +119,63 @@ test "people can rename themselves, but nobody can take a name that's in use"
   })
 }
 
-test "someone can't be enabled again while a newcomer has their name" with scenarios {
+test "a name stays taken after its owner leaves, until an invitation is withdrawn"
+    with scenarios, test_tabs {
   play(() => {
-    (admin, (_, ann_id)) = (signed_in("admin"), invited("Ann"))
-    admin.send(Server.people.set_disabled(ann_id, true))
-    admin.send(Server.people.invite("Ann", "new@example.com", :colleague))
-    expect admin.send(Server.people.set_disabled(ann_id, false)) fails e
-      and e.message == "Someone else here is now called Ann. Ask them to change their name first."
+    ((kim, _), (bo, _), (_, dee_id)) = (invited("Kim", :bookkeeper), invited("Bo"), invited("Dee"))
+    kim.send(Server.people.set_disabled(dee_id, true))
+    refusal = "That name belongs to someone who has left. Add a last name or an initial."
+    office = kim.open_tab("/people")
+    office.type("Their name", "dee")
+    office.type("Their email", "park@example.com")
+    office.click("Invite")
+    expect office.is_visible(refusal) and kim.send(Server.people.list()).size == 4
 
-    admin.send(Server.people.invite("Ann B", "new@example.com", :colleague))
-    admin.send(Server.people.set_disabled(ann_id, false))
+    tab = bo.open_tab("/account")
+    tab.type("Your name, as colleagues see it", "Dee")
+    tab.click("Save name")
+    expect tab.is_visible(refusal)
+
+    kim.send(Server.people.invite("Dee Park", "park@example.com", :colleague))
+    kim.send(Server.people.set_disabled(dee_id, false))
+    renaming = Server.account.rename(Edit.of("Bo", "Dee Park"))
+    expect bo.send(renaming) fails e and e.message.contains("already called that")
+    kim.send(Server.people.withdraw(id_of(kim, "park")))
+    expect bo.send(renaming) == "Dee Park"
+  })
+}
+
+// Only an earlier release could save this, so no scene can get here.
+fn two_dees(has_second_left: Bool = false) -> State {
+  var db = State {}
+  db.people.insert("first", state.Person { name: "Dee", has_left: true })
+  db.people.insert("second", state.Person { name: "dee", has_left: has_second_left })
+  db
+}
+
+test "someone can't be enabled again while a newcomer has their name" {
+  var db = two_dees()
+  expect check_may_return(db, "first") fails e
+    and e.message == "Someone else here is now called Dee. Ask them to change their name first."
+
+  db.people.put("second", state.Person { name: "Dee B" })
+  expect check_may_return(db, "first") succeeds
+  expect check_may_return(two_dees(has_second_left: true), "first") succeeds
+}
+
+test "a newcomer who has the name of someone who has left keeps it, just as it's spelled" {
+  expect account.check_name_is_free(two_dees(), "dee", "second") succeeds
+  expect account.check_name_is_free(two_dees(), "Dee", each("second", "third")) fails e
+    and e.message.contains("someone who has left")
+}
+
+test "an admin that the settings add doesn't take the name of one who has left" with scenarios {
+  play(() => {
+    (ann, _) = invited("ann", :admin)
+    ann.send(Server.people.set_disabled(id_of(ann, "admin"), true))
+    kill()
+    start(["ADMIN_EMAIL=second@example.com"])
+    expect signed_in("second").send(Server.account.me()).name == "Admin 2"
   })
 }
 

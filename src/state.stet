@@ -52,17 +52,16 @@ pub State is store.Tables
 
 pub fn State.name_of(self, person_id: Str) -> Text { @people.get(person_id)?.name else "" }
 
-// Whether anyone else who is still here has this name.
-pub fn State.is_name_taken(self, name: Str, own_id: Str) -> Bool {
+// Everyone else who has this name, here or not.
+pub fn State.namesakes(self, name: Str, own_id: Str) -> List<Person> {
   wanted = person_name.key(name)
+  var found = List<Person>()
   for row in @people.all() {
     other = row.value()
-    if row.key() != own_id and not other.has_left and person_name.key(other.name) == wanted {
-      return true
-    }
+    if row.key() != own_id and person_name.key(other.name) == wanted { found.push(other) }
   }
 
-  false
+  found
 }
 
 pub fn State.open_count(self, person_id: Text) -> Int {
@@ -254,14 +253,21 @@ pub State is saved_state.Stored {
     only_own_name = people.all_changes(before.people, (id, _, _) => id == tx.user_id)
     tx.guard_rule("only a bookkeeper can change someone else", only_own_name or by.is_bookkeeper)
 
-    // This isn't an invariant, since an earlier release may have saved two people with one name.
+    // These aren't invariants, since an earlier release may have saved two people with one name.
     names_differ = people.all_changes(before.people, (id, was, now) => {
       person = now else return true
-      is_as_before = was?.name == person.name and was?.has_left == person.has_left
-      is_as_before or person.has_left or not after.is_name_taken(person.name, id)
+      was?.name == person.name or after.namesakes(person.name, id).is_empty()
     })
 
-    tx.guard_rule("nobody takes the name of someone who is here", names_differ)
+    tx.guard_rule("nobody takes the name of someone else, here or not", names_differ)
+
+    return_alone = people.all_changes(before.people, (id, was, now) => {
+      person = now else return true
+      is_back = was?.has_left == true and not person.has_left
+      not is_back or after.namesakes(person.name, id).all(other => other.has_left)
+    })
+
+    tx.guard_rule("nobody comes back while someone here has their name", return_alone)
 
     are_spaced = people.all_changes(before.people, (_, was, now) => {
       (some(last), some(person)) = (was?.reminded_at, now) else return true

@@ -69,17 +69,30 @@ test "only a bookkeeper can change someone else" {
     == "only a bookkeeper can change someone else"
 }
 
-test "nobody takes the name of someone who is here" {
-  rule = "nobody takes the name of someone who is here"
-  twin = Person { name: " SOME\u{ad}ONE" }
+test "nobody takes the name of someone else, here or not" {
+  rule = "nobody takes the name of someone else, here or not"
+  twin = Person { name: each<UserName>(" SOME\u{ad}ONE", "di"), has_left: each(false, true) }
   expect broken_by("kim", db => db.people.put(each("ann", "new"), twin)) == rule
-  expect is_allowed("kim", db => db.people.put("ann", Person { ..twin, has_left: true }))
 
-  // Those who already share a name can still be reminded.
+  // Those who already share a name can still leave, or be reminded.
+  expect is_allowed("kim", db => db.people.put("ann", Person { name: "Someone", has_left: true }))
   expect is_allowed("kim", db => db.people.put("ann", Person {
     name: "Someone",
     reminded_at: Moment.epoch(),
   }))
+}
+
+test "nobody comes back while someone here has their name" {
+  has_left = each(false, true)
+  var before = State {}
+  before.people.insert("first", Person { name: "Dee", has_left: true })
+  before.people.insert("second", Person { name: "dee", has_left })
+  broken = broken_from(before, "kim", db => db.people.put("first", Person { name: "Dee" }))
+  expect if has_left {
+    broken is none
+  } else {
+    broken == "nobody comes back while someone here has their name"
+  }
 }
 
 test "a reminder is remembered until the next, an hour or more later" {
