@@ -1,8 +1,8 @@
 # A Few Questions
 
-A bookkeeper's query board. The bookkeeper types or pastes in the card charges that nobody has explained, and the app gathers them into a few questions for each colleague, largest first. A colleague explains a whole group at once, leaves some charges out, or passes them on. The bookkeeper sees what's open and with whom, sends reminders, marks each answer as booked or asks again, and can download everything as CSV.
+A bookkeeper's query board. The bookkeeper types or pastes in the card charges that nobody has explained, and the app gathers them into a few questions for each colleague, largest first. A colleague explains a whole group at once, leaves some charges out, or passes them on. The bookkeeper sees what's open and with whom, sends reminders, marks each answer as booked or asks again, and can download every charge as CSV. An answer that's taken back or sent back is kept, for bookkeepers to see.
 
-Pasting a statement again skips the charges that are already here. A charge that's spelled differently the second time is added, and at most marked "Duplicate?".
+Pasting a statement again skips the charges that are already here, and lists those lines. A charge that's spelled differently the second time is added, and at most marked "Duplicate?".
 
 ## Starting it
 
@@ -10,7 +10,7 @@ Pasting a statement again skips the charges that are already here. A charge that
 
 Open http://127.0.0.1:8081 and sign in. Set your name under Your account, and invite your colleagues under People. Both are in the menu at the top right. With no mail settings, the invitations are printed in the terminal. That command and `stet test` need Node 22.15 or later.
 
-An admin keeps the books and gives out roles, and can demote or disable any other admin. NOTES.md has the rules, and the questions that the brief left open.
+An admin keeps the books and gives out roles, and can demote or disable any other admin. NOTES.md has the rules.
 
 ## What's proved and what's tested
 
@@ -18,10 +18,11 @@ An admin keeps the books and gives out roles, and can demote or disable any othe
 
 **Of every mutation, including any that's added later:**
 
-- A new charge is open, is with its cardholder, and has no notes and no passers.
+- A new charge is open, is with its cardholder, and has no notes, passers or earlier answers.
 - A charge lists just those who passed it on, and never goes back to any of them.
 - A charge's notes are never changed or removed, and a new one bears the name of whoever wrote it.
 - Only the person who is asked can explain a charge. While an answer stands, its words and its charges can't be changed or deleted.
+- While a charge exists, no answer to it is lost or reworded. One that's dropped is kept after the earlier ones, with its writer and who dropped it, and nothing else changes that list.
 - An answer's charges get it together, are booked together, and lose it together. No charge joins it later. That a new answer's id isn't in use is checked on every call.
 - Only a bookkeeper can add, correct, delete or book a charge, or move someone else's. Only its writer or a bookkeeper can drop an answer, and not while it's booked.
 - Every change to a charge makes a new revision, and leaves it filed under the person who is asked.
@@ -34,24 +35,25 @@ An admin keeps the books and gives out roles, and can demote or disable any othe
 | The board has every open charge exactly once, on the desk of the person who is asked, in questions that are right in those same ways. A desk's total is exact | The figures that the page adds up from them |
 | Answering gives each charge that it lists the answer that was sent, and touches no other. It's accepted just if it lists some charges, they're all open, at the revisions that were sent and in one of the caller's own questions, and an answer for work has words | That the page lists just the ticked charges, at the revisions that it showed |
 | Passing gives each charge that it lists to the receiver, with the note, and touches no other. It's accepted just if it lists some charges, they're all open and at the revisions that were sent, the caller has them or is a bookkeeper, and the receiver is still here, doesn't have any and has passed none on | The same |
-| Booking, taking back and sending back change all of that answer's charges and no other. Each is accepted just if the answer stands and NOTES.md allows it. Sending back also needs a note | That the note is saved, and the lists of answers |
+| Booking, taking back and sending back change all of that answer's charges and no other. Each is accepted just if the answer stands and NOTES.md allows it. Sending back also needs a note. A dropped answer is kept as taken back, or as sent back by the caller, whichever happened | That the note is saved, and the lists of answers and of earlier answers |
+| Each line that an accepted paste sends has a saved charge to itself, with just that card, date, amount and merchant text. The reply calls it skipped just if that charge was there before, and none is skipped with skipping off. Nothing else is added or changed | That a fair paste goes through, that a repeat is skipped and it's the earliest line, how the text is read, and the page's list of skipped lines |
 | Adding one charge saves what was sent. Adding, correcting or deleting one touches no other, and deleting is refused at a revision that's out of date | That a fair one goes through, that a correction saves what was typed, and where it sends the charge |
-| Outside the rules' own checks and the indexes, one function can look inside a saved charge, and it does so only for a bookkeeper or the person that it's filed under | That no count, index or refusal gives a charge away |
+| Outside the rules' own checks and the indexes, one function can look inside a saved charge, and it does so only for a bookkeeper or the person that it's filed under | That no count, index or refusal gives a charge away, and that a colleague is sent nothing of their own charges' earlier answers |
 
-**Checked as it runs, and not proved:** every change is refused if it leaves a charge whose cardholder or asked person isn't on the list of people, or if a colleague changes someone else's entry there. So is one that gives someone a name that's in use, forgets a reminder or records another within the hour, or hands or reopens a charge to someone who has left. The proofs are about changes, so a new release also tests the rows that it finds. Each has to be filed under the person who is asked, who isn't one of its passers, and an answer's charges have to agree.
+**Checked as it runs, and not proved:** every change is refused if it leaves a charge whose cardholder or asked person isn't on the list of people, or if a colleague changes someone else's entry there. So is one that gives someone the name of anyone else on that list, enables someone while a person who is here has their name, forgets a reminder or records another within the hour, or hands or reopens a charge to someone who has left. The proofs are about changes, so a new release also tests the rows that it finds. Each has to be filed under the person who is asked, who isn't one of its passers, and an answer's charges have to agree.
 
-**Only tested:** everything else, including the whole page, invitations and roles, pasting, reminders, the list of all charges and the download. The tests play several people against the real server, with stale screens, races, lost replies and crashes. src/model.tests compares made-up weeks of work with a plain model after every step, src/ticking.tests sees that the page adds nothing to an answer, and src/access.tests plays a scene with and without a secret, to see that an outsider is sent the same.
+**Only tested:** everything else, including the whole page, invitations and roles, reminders, the list of all charges and the download. The tests play several people against the real server, with stale screens, races, lost replies and crashes. src/model.tests compares made-up weeks of work with a plain model after every step, src/ticking.tests sees that the page adds nothing to an answer, and src/access.tests plays a scene with and without a secret, to see that an outsider is sent the same.
 
-Tried by hand with 10,500 open charges, the board, someone's questions, a search and the download each took about 20 ms, and one answer to 5,000 of them took under 120 ms.
+Tried by hand with 10,500 open charges, the board, someone's questions, a search and the download each took about 20 ms, and one answer to 5,000 of them took under 120 ms. Each charge has its own copy of its earlier answers, and nothing limits how many. With four short ones on those 5,000 charges, a search took about 30 ms and sending an answer back about 170 ms. The store refuses a change of over 64 MB, which that question reached after four more of the longest kind.
 
 ## Finding your way
 
-- src/charge.stet is a charge, src/grouping.stet makes the questions, src/rules.stet and src/state.stet say how saved data may change, and src/access.stet says who may see it.
+- src/charge.stet is a charge, src/grouping.stet makes the questions, src/rules.stet and src/state.stet say how saved data may change, and src/access.stet says who may see it. Earlier answers reach the page only through src/earlier.stet.
 - Claims stand at the top of the function that they're about. src/state.stet and src/shown.stet define the words that they use.
 - src/routes.stet lists the files that the page calls. site/src/app.stet lists the screens.
 - Amounts are shown in the currency that share/money.stet names.
 
-The page uses Stet's look, data table, dialogs, menus, toasts, avatars and icons. It leaves out the combobox, since an office's names fit in a plain select. The few charges inside a question are a plain list and not a data table, since they're a form's checkboxes, with nothing to sort or page. Pasting doesn't use the data table's grid, which edits rows that already exist.
+The page uses Stet's look, data table, dialogs, menus, toasts, avatars and icons. It leaves out the combobox, since an office's names fit in a plain select. The few charges inside a question are a plain list and not a data table, since they're a form's checkboxes, with nothing to sort or page. A paste's skipped lines and a charge's earlier answers are plain lists too, since they're only read, in one order. Pasting doesn't use the data table's grid, which edits rows that already exist.
 
 ## Putting it online
 Stet's pages are experimental, and `stet doc KNOWN.pages` lists their known bugs.
