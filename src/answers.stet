@@ -100,6 +100,9 @@ export mutation take_back(user: User, edit db: State, answer_id: Text) {
   })
 
   db.revise(access.actor(user), open)
+  prove touches_only(old db, db, answer_id) and every id: Text {
+    if (old db).covers(answer_id, id) { db.answer_to(id) is none }
+  }
 }
 
 // Opens an answer's charges again, for its writer or for someone else.
