@@ -7,12 +7,13 @@ None.
 Who may see and do what:
 
 - Nobody gets in without an invitation.
-- A **colleague** sees the charges that they're being asked about, their own answers, and everyone's names. They see nothing of any other charge, even one that they've passed on. They learn nothing from a charge's earlier answers, and aren't sent even their own.
+- A **colleague** sees the charges that they're being asked about, their own answers, and everyone's names. They see nothing of any other charge, even one that they've passed on. They aren't sent a charge's earlier answers, even their own, and learn nothing from them. Only a note can quote one, as below.
 - A **bookkeeper** sees every charge and answer. Only they can add, correct or delete a charge, move someone else's question, send an answer back, or mark it as booked. They can be asked questions like anyone else, and may move a charge to themselves, explain it and book it alone.
 - An **admin** is a bookkeeper who also gives out roles.
 
 The charges:
 
+- Every line of an accepted paste is either added as it was written, or listed as skipped because that very charge is already saved. Blank lines don't count, and nor does a first line with no digits, which is a heading.
 - Every open charge is in exactly one question, which is asked of one person.
 - A question's total is the sum of its charges, to the cent.
 - The questions that clear the most money come first.

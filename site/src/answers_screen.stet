@@ -3,8 +3,8 @@ import icons { Icon }
 import widgets/dialog
 import widgets/toasts
 import ../../src/answers
-import ../../src/shown { Explanation }
 import ../../src/earlier { Earlier }
+import ../../src/shown { Explanation }
 import ./explanation { ExplanationCard }
 import ./figures { charge_count, dollars }
 import ./layout { NoteField }
