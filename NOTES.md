@@ -7,14 +7,14 @@ None.
 Who may see and do what:
 
 - Nobody gets in without an invitation.
-- A **colleague** sees the charges that they're being asked about, their own answers, and everyone's names. They see nothing of any other charge, even one that they've passed on. They aren't sent a charge's earlier answers, even their own, and learn nothing from them. Only a note can quote one, as below.
-- A **bookkeeper** sees every charge and answer. Only they can add, correct or delete a charge, move someone else's question, send an answer back, or mark it as booked. They can be asked questions like anyone else, and may move a charge to themselves, explain it and book it alone.
+- A **colleague** sees the charges that they're being asked about, their own answers, and everyone's names. They see nothing of any other charge, even one that they've passed on. They aren't sent a charge's earlier answers, even their own, and learn nothing from them. Only a note can quote one, as below. Of the named merchants, they're sent just the names on their own questions and answers, and never the list or the beginnings.
+- A **bookkeeper** sees every charge and answer. Only they can add, correct or delete a charge, move someone else's question, send an answer back, mark it as booked, or list, preview, add, change or remove a named merchant. They can be asked questions like anyone else, and may move a charge to themselves, explain it and book it alone.
 - An **admin** is a bookkeeper who also gives out roles.
 
 The charges:
 
 - Every line of an accepted paste is either added as it was written, or listed as skipped because that very charge is already saved. Blank lines don't count, and nor does a first line with no digits, which is a heading.
-- Every open charge is in exactly one question, which is asked of one person.
+- Every open charge is in exactly one question, which is asked of one person, whatever the named merchants are and in whatever order they were made.
 - A question's total is the sum of its charges, to the cent.
 - The questions that clear the most money come first.
 - An answer covers only the charges that its writer was shown and left ticked, as they were shown. It never covers one that was added or corrected since.
@@ -27,24 +27,42 @@ The charges:
 - A new charge starts with its cardholder, nobody has passed it on, and it has no earlier answers. One that's deleted and typed in again is a new one.
 - A charge never returns to someone who passed it on, whoever tries to send it there. Nobody counts as having passed it on unless they did.
 
+Named merchants:
+
+- Naming only regroups. It changes no charge, answer or note, nor who is asked, and never parts charges that would be in one question without it.
+- A charge belongs to the named merchant with the longest beginning that its text starts with, comparing just the letters. The name plays no part. That's so at once for every charge, whether it's old, new, corrected or reopened.
+- Open charges of one named merchant, on one card and asked of one person, are one question. A charge of no named merchant never joins it.
+- Regrouping never parts or joins answers that stand, and never adds a ticked charge to a half-written answer.
+- No two named merchants have the same name, compared as people's names are, or a beginning with the same letters.
+- A change or removal from an outdated screen never silently undoes a newer change to that merchant.
+
 ## Other rules that a user would notice
 - All amounts are in one currency, which is shown as US dollars.
 - A refund is typed as a negative amount, and lowers its question's total. In deciding which question clears the most money, a $90 refund counts as $90.
 - Spaces in a merchant's name are ignored, so "Wal-Mart", "WAL MART" and "Walmart" are one merchant. Accents count, even where capitals drop them, so "Καφές" and "ΚΑΦΕΣ" are two. The dot on an i doesn't, so "Kırmızı" matches "KIRMIZI". Names with no letters at all, such as "76" and "7-11", all fall into one group.
+- There can be 500 named merchants. Each has a name of up to 60 characters that isn't blank, and 1 to 20 beginnings of up to 120 characters, each with a letter in it. A name or a beginning that's taken is refused, and the refusal says whose it is.
+- Beginnings are typed one to a line. Blank lines and the spaces around a beginning don't count. Of several with the same letters, the first is kept, and they count once toward the 20.
+- A beginning ends at a whole letter, with all of its accents and vowel marks. So "Cafe" doesn't catch "Café", nor "कल" catch "कला".
+- Before a merchant is saved or removed, the bookkeeper sees each different text that it would gain or lose among all saved charges, open or not, and the number of everyone's open questions before and after. Saving waits for that to be shown, and isn't refused if charges or other merchants change meanwhile.
+- A change or removal is refused unless the merchant is just as that screen had it. A screen that has heard of the other change shows it, and asks before saving. A change doesn't bring back a merchant that was removed.
+- A merchant that's started from a question on the board has that title as its name and as its beginning. A question that's already a named merchant's doesn't offer this.
+- A named merchant's question is titled with its name, and each line shows the bank's text. An answer is titled with the name while all of its charges belong to that merchant.
+- An answer from an earlier screen is accepted if its charges are unchanged and still in one question. If they aren't in one, the refusal says that they were regrouped.
+- The list of all charges shows a named merchant beside the bank's text. Search finds either, and sorting goes by the bank's text. The download's last column, "Named merchant", has the name or nothing.
 - A charge can't be for nothing, for ten million or more, dated before 2000, or dated later than today is anywhere on Earth.
-- A charge with the same card, date, merchant and amount as another is marked "Duplicate?", and isn't refused.
+- A charge with the same card, date, merchant and amount as another is marked "Duplicate?", and isn't refused. Named merchants play no part in that, or in skipping pasted lines.
 - A pasted line is skipped only if a saved charge has the same card, date and amount, and the same merchant text, character for character. Spaces around a pasted cell aren't part of it. Each saved charge accounts for one line at most, the earliest that matches. With "Skip charges that are already here" unticked, every line is added.
 - After a paste, the page lists the lines that were skipped, each with its line number in the pasted text, date, merchant and amount. The list stays until the bookkeeper dismisses it or leaves the screen, or the next paste is accepted and replaces it.
 - A paste has up to 500 charges from one card, and adds none if any line is wrong. A date such as 2/4/27 is read in the order that the reader's language uses. Amounts such as 12,50 and 1.250 are refused.
 - A colleague is shown three questions. The rest are one press away.
 - Of two questions that clear the same amount, the one with the oldest charge comes first.
-- A charge that's added or corrected while its question is on someone's screen appears marked and unticked.
+- A charge that's added, corrected or regrouped into a question that's on someone's screen appears marked and unticked, even if it was there before and left.
 - A charge that's left out of an answer stays open with the same person. It's ticked again once the others are explained or passed on, unless an answer is still half written.
 - If a page is reloaded, or a question goes away, a half-written answer is quoted in a notice, and isn't put back.
 - An answer says "for work", "personal" or "I don't recognize it". Only the first needs words. One answer is about one question.
 - If nobody knows a charge, whoever has it answers "I don't recognize it", and the bookkeeper sees that flagged.
 - Bookkeepers see a charge's earlier answers, oldest first, in the list of all charges. They also see them beside an answer that's waiting to be booked, each once, with how many of its charges it was about if not all.
-- Someone who has explained a merchant's charge as for work is offered those words the next time.
+- Someone who has explained a merchant's charge as for work is offered those words the next time. For a named merchant, that's their latest such answer with any charge that belongs to it now.
 - A charge that's passed on is still on the first person's card, so it doesn't join the receiver's own charges from that merchant.
 - Whoever gets a charge sees the notes that it has gathered. A note that asked an answer's writer again quotes that answer's words.
 - When a bookkeeper moves someone else's question, that person hasn't passed it on, so it may come back to them. Nor has a bookkeeper who corrects a charge from their own card to another.
