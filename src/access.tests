@@ -159,6 +159,7 @@ fn set_up_users(name: Str) -> Customer {
       "/_calls/people/*",
       "/_calls/charges/*",
       "/_calls/ledger/*",
+      "/_calls/merchants/*",
       "/_calls/reminders/*",
       "/charges.csv",
       "/_calls/board/*",

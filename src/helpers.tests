@@ -1,9 +1,12 @@
 // What the other tests share.
+import calls { Edit, Seen }
 import time
 import server/scenarios { TestClient }
 import ../share/money { Amount }
 import ./charge { Details, Merchant, Version }
 import ./charges
+import ./merchants { Listed, Naming }
+import ./named_merchant { MerchantName }
 import ./people { invited }
 import ./questions
 
@@ -51,6 +54,28 @@ pub fn Office.charge(
 pub fn Office.taxis_for_ann(self, amounts: [Amount]) {
   for amount in amounts { _ = @charge(@ann_id, "Taxi", amount) }
 }
+
+// Has Kim name a merchant, with a beginning on each line, and returns its id.
+pub fn Office.name(self, name: MerchantName, beginnings: Str) -> Text {
+  @kim.send(Server.merchants.add(Naming { name, beginnings }))
+}
+
+pub fn Office.name_amazon(self) -> Text { @name("Amazon", "AMZN\namazon.com") }
+
+pub fn Office.change(self, merchant_id: Str, name: MerchantName, beginnings: Str) {
+  change = Edit.of(@listed(merchant_id).naming, Naming { name, beginnings })
+  _ = @kim.send(Server.merchants.change(merchant_id, change))
+}
+
+pub fn Office.remove(self, merchant_id: Str) {
+  @kim.send(Server.merchants.remove(Seen.of(@listed(merchant_id))))
+}
+
+fn Office.listed(self, merchant_id: Str) -> Listed {
+  listed_merchants(self).first_where(it => it.id == merchant_id) else panic("it's listed")
+}
+
+pub fn listed_merchants(office: Office) -> List<Listed> { office.kim.send(Server.merchants.list()) }
 
 // Every charge that this person is being asked about, as their screen would show it now.
 pub fn shown_to(person: TestClient) -> List<Version> {

@@ -10,6 +10,7 @@ import ./charges
 import ./directory
 import ./download
 import ./ledger
+import ./merchants
 import ./people
 import ./questions
 import ./reminders
@@ -31,6 +32,7 @@ pub fn add(edit router: backend.Router) {
   charges.add_routes(edit router)
   directory.add_routes(edit router)
   ledger.add_routes(edit router)
+  merchants.add_routes(edit router)
   people.add_routes(edit router)
   questions.add_routes(edit router)
   reminders.add_routes(edit router)

@@ -7,6 +7,8 @@ import server/saved_state
 import server/store
 import ./answer { Answer }
 import ./charge { Charge, Details, Filed }
+import ./merchant
+import ./named_merchant { NamedMerchant, max_merchants }
 import ./person_name
 import ./roles { Role }
 import ./rules { Actor }
@@ -40,12 +42,28 @@ pub ChargeIndexes is store.Indexes<Text, Private<Charge>> {
   }
 }
 
+// The store refuses a change that gives two merchants one of these keys.
+pub data MerchantIndexes {
+  name: store.Index<Text>,
+  letters: store.Index<Text>,  // of each beginning
+}
+
+pub MerchantIndexes is store.Indexes<Text, NamedMerchant> {
+  fn add_keys(edit self, _id: Text, named: NamedMerchant) {
+    @name.add_unique(person_name.key(named.name))
+    for beginning in named.beginnings { @letters.add_unique(merchant.key(beginning)) }
+  }
+}
+
 pub type State {
   // By user id. Everyone may see these.
   pub people: store.Table<Text, Person> = store.Table(),
 
   // By id. A row's owner is the person who is asked about it.
   pub charges: store.Table<Text, Private<Charge>, store.InMemory, ChargeIndexes> = store.Table(),
+
+  // By id. Only bookkeepers may see the list, or a merchant's beginnings.
+  pub merchants: store.Table<Text, NamedMerchant, store.InMemory, MerchantIndexes> = store.Table(),
 }
 
 pub State is store.Tables
@@ -247,7 +265,7 @@ pub State is saved_state.Stored {
 
   // This runs after every change. If a rule is broken, nothing is saved.
   fn rules(before: State, after: State, edit tx: saved_state.Tx) {
-    State { people, charges } = after
+    State { people, charges, merchants } = after
     by = Actor { id: tx.user_id, is_bookkeeper: tx.role >= Role.bookkeeper.rank() }
 
     only_own_name = people.all_changes(before.people, (id, _, _) => id == tx.user_id)
@@ -275,6 +293,13 @@ pub State is saved_state.Stored {
     })
 
     tx.guard_rule("a reminder is remembered until the next, an hour or more later", are_spaced)
+
+    same_merchants = merchants.all_changes(before.merchants, (_, was, now) => was == now)
+    tx.guard_rule("only a bookkeeper can name merchants", same_merchants or by.is_bookkeeper)
+
+    only_regroups =
+      same_merchants or charges.all_changes(before.charges, (_, was, now) => was == now)
+    tx.guard_rule("naming a merchant changes no charge", only_regroups)
 
     none_entered =
       charges.all_changes(before.charges, (_, was, now) => { (was is none) == (now is none) })
@@ -381,7 +406,7 @@ pub State is saved_state.Stored {
   // These are true of every row, whichever release saved it. The first and the last keep an open
   // charge from being left out of everyone's questions.
   fn invariants(before: State, after: State, edit checks: saved_state.Checks) {
-    State { people, charges } = after
+    State { people, charges, merchants } = after
 
     filed_right = charges.all_changes(before.charges, (_, _, new_row) => {
       row = new_row else return true
@@ -418,6 +443,14 @@ pub State is saved_state.Stored {
     })
 
     checks.guard_rule("nobody who has charges is removed", none_stranded)
+
+    have_letters = merchants.all_changes(before.merchants, (_, _, new_row) => {
+      named = new_row else return true
+      named.beginnings.all(beginning => not merchant.key(beginning).is_empty())
+    })
+
+    checks.guard_rule("a merchant's beginnings all have letters", have_letters)
+    checks.guard_rule("there aren't too many merchants", merchants.size() <= max_merchants)
   }
 }
 

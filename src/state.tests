@@ -3,6 +3,7 @@
 import ./answer { Answer, EarlierAnswer, Ending }
 import ./charge { Note }
 import ./helpers { details }
+import ./named_merchant { Beginning, MerchantName }
 
 // Returns the first rule that stops `user_id` from making this edit, so that one rule can't stand
 // in for another that's missing. Kim is the bookkeeper, Di has left, and charges "1" and "2" are
@@ -357,4 +358,69 @@ test "nobody who has charges is removed" {
     first: each(with_bo(), answered),
     db => db.people.remove(each("ann", "bo")),
   ) == rule
+}
+
+fn cabs(beginning: Beginning = "Taxi") -> NamedMerchant {
+  NamedMerchant { name: "Cabs", beginnings: [beginning] }
+}
+
+test "only a bookkeeper can name merchants" {
+  var before = State {}
+  before.merchants.insert("m", cabs())
+  (user_id, (id, now)) = (
+    each("ann", "kim"),
+    each<(Text, NamedMerchant?)>(
+      ("m", none),
+      ("m", cabs("Cab")),
+      ("n", NamedMerchant { name: "Uber", beginnings: ["Uber"] }),
+    ),
+  )
+  broken = broken_from(before, user_id, db => {
+    if now is some(named) { db.merchants.put(id, named) } else { db.merchants.remove(id) }
+  })
+
+  expect if user_id == "kim" {
+    broken is none
+  } else {
+    broken == "only a bookkeeper can name merchants"
+  }
+}
+
+test "naming a merchant changes no charge" {
+  expect broken_by("kim", db => {
+    db.merchants.insert("m", cabs())
+    turn(edit db, "1", taxi())
+  }) == "naming a merchant changes no charge"
+}
+
+test "a merchant's beginnings all have letters" {
+  expect broken_by("kim", db => db.merchants.insert("m", cabs(each<Beginning>("76", ""))))
+    == "a merchant's beginnings all have letters"
+}
+
+test "no two merchants have one name, or one beginning" {
+  var db = State {}
+  db.merchants.insert("m", cabs())
+  expect db.merchants.has_conflict("n", NamedMerchant { name: " CABS", beginnings: ["Uber"] })
+  expect db.merchants.has_conflict("n", NamedMerchant {
+    name: "Uber",
+    beginnings: ["U", "TA-XI 2"],
+  })
+
+  expect not db.merchants.has_conflict("n", NamedMerchant { name: "Taxi", beginnings: ["Taxis"] })
+}
+
+test "there aren't too many merchants" {
+  count = each(500, 501)
+  broken = broken_by("kim", db => {
+    for i in 0..count {
+      beginning = Beginning("{Char(0x4e00 + i)}")
+      db.merchants.insert("{i}", NamedMerchant {
+        name: MerchantName("{i}"),
+        beginnings: [beginning],
+      })
+    }
+  })
+
+  expect if count == 500 { broken is none } else { broken == "there aren't too many merchants" }
 }

@@ -1,0 +1,91 @@
+// The bookkeeper names merchants, so that their charges make fewer questions.
+import calls { Edit, Seen }
+import unicode
+import server/backend { Staff, Tx }
+import ./merchant
+import ./named_merchant { Beginning, Beginnings, MerchantName, NamedMerchant, max_merchants }
+import ./person_name
+import ./state { State }
+
+// A merchant as its form has it, with a beginning on each line.
+pub data Naming { name: MerchantName, beginnings: Text }
+
+pub data Listed { key id: Text, naming: Naming }
+
+export query list(_: Staff, db: State) -> List<Listed> {
+  db.merchants.all()
+    .map(row => Listed { id: row.key(), naming: Naming(row.value()) })
+    .sorted_by(listed => person_name.key(listed.naming.name))
+}
+
+export mutation add(_: Staff, edit db: State, edit tx: Tx, naming: Naming) -> Text {
+  if db.merchants.size() >= max_merchants {
+    fail calls.invalid("There can be up to {max_merchants} named merchants. Remove one first.")
+  }
+
+  id = tx.new_id()
+  db.merchants.insert(id, checked(db, id, naming))
+  id
+}
+
+export mutation change(_: Staff, edit db: State, id: Text, naming: Edit<Naming>) -> Naming {
+  changed = checked(db, id, naming.over(saved_naming(db, id)))
+  db.merchants.put(id, changed)
+  Naming(changed)
+}
+
+export mutation remove(_: Staff, edit db: State, shown: Seen<Listed>) {
+  id = shown.value.id
+  shown.check_unchanged(Listed { id, naming: saved_naming(db, id) })
+  db.merchants.remove(id)
+}
+
+fn Naming.new(named: NamedMerchant) -> Naming {
+  Naming { name: named.name, beginnings: named.beginnings.map(it => Text(it)).join("\n") }
+}
+
+fn saved_naming(db: State, id: Text) -> Naming {
+  Naming(db.merchants.get(id) else fail calls.not_found("That merchant has been removed."))
+}
+
+fn checked(db: State, own_id: Str, naming: Naming) -> NamedMerchant {
+  NamedMerchant {
+    name: checked_name(db, own_id, naming.name),
+    beginnings: checked_beginnings(db, own_id, naming.beginnings),
+  }
+}
+
+fn checked_name(db: State, own_id: Str, typed: MerchantName) -> MerchantName {
+  name_key = person_name.key(typed)
+  if name_key.is_empty() { fail calls.invalid("Enter a name.", field: "name") }
+  if db.merchants.find(it => it.name, name_key) is some((id, other)) and id != own_id {
+    fail calls.invalid("There's already a merchant called {other.name}.", field: "name")
+  }
+
+  MerchantName(unicode.trim(typed))
+}
+
+// Of several lines that have the same letters, this keeps the first.
+fn checked_beginnings(db: State, own_id: Str, typed: Str) -> Beginnings {
+  var beginnings = List<Beginning>(), all_letters = Set<Text>()
+  for line in typed.lines() {
+    beginning =
+      Beginning.of(unicode.trim(line)) else fail refusal("Keep each beginning to 120 characters.")
+    if beginning.is_empty() { continue }
+
+    letters = merchant.key(beginning)
+    if letters.is_empty() {
+      fail refusal("“{beginning}” has no letters, and only letters count.")
+    }
+
+    if db.merchants.find(it => it.letters, letters) is some((id, other)) and id != own_id {
+      fail refusal("{other.name} already has a beginning with the same letters as “{beginning}”.")
+    }
+
+    if all_letters.add(letters) { beginnings.push(beginning) }
+  }
+
+  Beginnings.of(beginnings) else fail refusal("Enter 1 to 20 beginnings, one on each line.")
+}
+
+fn refusal(message: Str) -> calls.CallError { calls.invalid(message, field: "beginnings") }

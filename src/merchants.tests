@@ -1,0 +1,146 @@
+import tasks
+import server/scenarios { kill, start }
+import ./helpers { Office, listed_merchants }
+import ./main { play }
+
+with scenarios
+
+fn namings(office: Office) -> List<Text> {
+  listed_merchants(office).map(it => "{it.naming.name}: {it.naming.beginnings.replace("\n", "|")}")
+}
+
+// Lines that all have different letters.
+fn different_lines(count: Int, start: Str = "") -> Text {
+  List.filled_by(count, i => "{start}{Char('a' + i / 26)}{Char('a' + i % 26)}").join("\n")
+}
+
+test "Kim adds, changes and removes merchants, which are listed by name and outlast a restart" {
+  play(() => {
+    office = Office()
+    expect namings(office) == []
+    uber_id = office.name("Uber", "uber")
+    _ = office.name(" delta ", "DELTA AIR")
+    amazon_id = office.name_amazon()
+    office.change(uber_id, "UBER", "Uber\nUbr")
+    kill()
+    start([])
+    expect namings(office) == ["Amazon: AMZN|amazon.com", "delta: DELTA AIR", "UBER: Uber|Ubr"]
+
+    // What a merchant had is free once it's gone.
+    office.remove(amazon_id)
+    _ = office.name("AMAZON", "amzn")
+    expect namings(office) == ["AMAZON: amzn", "delta: DELTA AIR", "UBER: Uber|Ubr"]
+  })
+}
+
+test "a name or a beginning that's taken is refused, and so is one with nothing in it" {
+  play(() => {
+    office = Office()
+    _ = office.name("Coffee", "Cafe")
+    (name, beginnings, message) = each<(MerchantName, Text, Text)>(
+      ("Snacks", "CA-FE 24", "Coffee already has a beginning with the same letters as “CA-FE 24”."),
+      ("COFFEE", "Starbucks", "There's already a merchant called Coffee."),
+      (" Cof\u{ad}fee", "Starbucks", "There's already a merchant called Coffee."),
+      ("Gas", "76", "“76” has no letters, and only letters count."),
+      ("Gas", "Shell\n76", "“76” has no letters, and only letters count."),
+      ("Gas", " \n\n", "Enter 1 to 20 beginnings, one on each line."),
+      ("Gas", different_lines(21), "Enter 1 to 20 beginnings, one on each line."),
+      ("Gas", "é".repeat(121), "Keep each beginning to 120 characters."),
+      ("\u{ad} \u{200e}", "Shell", "Enter a name."),
+    )
+    expect office.name(name, beginnings) fails e and e.message == message
+    id = office.name("Tea", "Cafeteria")
+    expect office.change(id, name, beginnings) fails e and e.message == message
+    expect namings(office) == ["Coffee: Cafe", "Tea: Cafeteria"]
+  })
+}
+
+test "a name has up to 60 characters" {
+  expect MerchantName.of("語".repeat(60)) is not none
+  expect MerchantName.of(each("a".repeat(61), " ", "")) is none
+}
+
+test "repeats count once, even toward the limit, and blank lines don't count" {
+  play(() => {
+    office = Office()
+    _ = office.name("Amazon", " AMZN \r\n\r\namzn*24\nA.M.Z.N")
+    expect namings(office) == ["Amazon: AMZN"]
+
+    most = "{different_lines(19)}\n{"語".repeat(120)}"
+    _ = office.name("Many", "{most}\nAA\nab 2")
+    expect listed_merchants(office)[1].naming.beginnings == most
+  })
+}
+
+test "there can be 500 merchants, and one of those can still be changed" {
+  set_time_limit(2m)
+  play(() => {
+    office = Office()
+    ids = different_lines(500).lines().map(line => office.name(MerchantName(line), line))
+    expect office.name_amazon() fails e and e.message.contains("up to 500")
+    office.change(ids[0], "Delta", "Delta")
+    office.remove(ids[1])
+    _ = office.name_amazon()
+  })
+}
+
+test "a colleague can't list, add, change or remove a merchant" {
+  play(() => {
+    office = Office()
+    id = office.name("Coffee", "Cafe")
+    (listed, tea) = (copy listed_merchants(office)[0], Naming { name: "Tea", beginnings: "Tea" })
+    statuses = [
+      office.bo.post_call(Server.merchants.list()).status(),
+      office.bo.post_call(Server.merchants.add(tea)).status(),
+      office.bo.post_call(Server.merchants.change(id, Edit.of(listed.naming, tea))).status(),
+      office.bo.post_call(Server.merchants.remove(Seen.of(listed))).status(),
+    ]
+    expect statuses.all(status => status == 403) and namings(office) == ["Coffee: Cafe"]
+  })
+}
+
+test "a change or a removal from an outdated screen is refused" {
+  play(() => {
+    office = Office()
+    id = office.name_amazon()
+    seen = copy listed_merchants(office)[0]
+    audible = Naming { ..seen.naming, beginnings: "AMZN\namazon.com\nAudible" }
+    changing = Server.merchants.change(id, Edit.of(seen.naming, audible))
+    office.change(id, "Amazon", "AMZN\namazon.com\nPrime Video")
+    expect office.kim.send(changing) fails e and e.code == "changed_elsewhere"
+    expect office.kim.send(Server.merchants.remove(Seen.of(seen))) fails e
+      and e.code == "changed_elsewhere"
+    expect namings(office) == ["Amazon: AMZN|amazon.com|Prime Video"]
+
+    office.remove(id)
+    expect office.kim.send(changing) fails e and e.message == "That merchant has been removed."
+    expect namings(office) == []
+  })
+}
+
+test "of two who claim one beginning or change one merchant at the same time, just one does" {
+  play(() => {
+    office = Office()
+    id = office.name("Uber", "uber")
+    seen = copy listed_merchants(office)[0].naming
+    rivals = [
+      Naming { name: "Amazon", beginnings: "AMZN" },
+      Naming { name: "Shop", beginnings: "amzn" },
+    ]
+    is_change = each(true, false)
+    simulate(only: [], () => {
+      saved = tasks.map_index(2, i => {
+        reply = if is_change {
+          office.kim.post_call(Server.merchants.change(id, Edit.of(seen, rivals[i])))
+        } else {
+          office.kim.post_call(Server.merchants.add(rivals[i]))
+        }
+
+        reply.status() < 300
+      })
+
+      expect saved[0] != saved[1]
+      expect listed_merchants(office)[0].naming == rivals[if saved[0] { 0 } else { 1 }]
+    })
+  })
+}
