@@ -23,7 +23,9 @@ test "one answer can't span two questions" {
     office = Office()
     office.taxis_for_ann([12.00])
     _ = office.charge(office.ann_id, "Hotel", 90.00)
-    expect explain_all(office.ann) fails e and e.message == "Answer one question at a time."
+    expect explain_all(office.ann) fails e
+      and e.message
+        == "These charges were regrouped, so nothing was saved. Answer one question at a time."
   })
 }
 

@@ -3,40 +3,50 @@
 import ../share/money { Money }
 import ./charge { Charge, Filed }
 import ./merchant
+import ./named_merchant { Catalog }
+
+// Whom a charge was paid to. Without a named merchant, that goes by the letters of its text.
+pub type Payee = named(merchant_id: Text) | unnamed(letters: Text)
 
 // What the charges in one question have in common.
-pub data Topic { asked_id: Text, cardholder_id: Text, merchant_key: Text }
+pub data Topic { asked_id: Text, cardholder_id: Text, payee: Payee }
 
 // The charges in one question. `clears` counts a refund as so much more money to explain, where
 // `total` takes it off.
 pub data Group { topic: Topic, charges: List<Filed>, total: Money, clears: Money }
 
-pub fn topic_of(charge: Charge) -> Topic {
+pub fn payee_of(catalog: Catalog, charge: Charge) -> Payee {
+  letters = merchant.key(charge.details.merchant)
+  if catalog.owner_of(letters) is some(id) { :named(id) } else { :unnamed(letters) }
+}
+
+pub fn topic_of(catalog: Catalog, charge: Charge) -> Topic {
   // The claims about questions call this too, so they wouldn't notice a slip in it.
   claim result.asked_id == charge.asked_id and result.cardholder_id == charge.details.cardholder_id
-  claim result.merchant_key == merchant.key(charge.details.merchant)
+  claim result.payee == payee_of(catalog, charge)
 
   Topic {
     asked_id: charge.asked_id,
     cardholder_id: charge.details.cardholder_id,
-    merchant_key: merchant.key(charge.details.merchant),
+    payee: payee_of(catalog, charge),
   }
 }
 
-pub fn is_one_question(charges: [Filed]) -> Bool {
+pub fn is_one_question(catalog: Catalog, charges: [Filed]) -> Bool {
   claim result
-    == (not charges.is_empty()
-      and every filed in charges { topic_of(filed.charge) == topic_of(charges[0].charge) })
+    == (not charges.is_empty() and every filed in charges {
+      topic_of(catalog, filed.charge) == topic_of(catalog, charges[0].charge)
+    })
 
-  by_topic(charges).size == 1
+  by_topic(catalog, charges).size == 1
 }
 
 // Groups that clear the same amount, and the charges in each, stay in the order that they came in.
-pub fn group(charges: [Filed]) -> List<Group> {
+pub fn group(catalog: Catalog, charges: [Filed]) -> List<Group> {
   // Every charge is in exactly one group: its topic has one, and only one, which holds just the
   // charges that have that topic.
   claim every filed in charges {
-    any found in result { found.topic == topic_of(filed.charge) }
+    any found in result { found.topic == topic_of(catalog, filed.charge) }
   }
 
   claim every i in 0..result.size {
@@ -44,7 +54,7 @@ pub fn group(charges: [Filed]) -> List<Group> {
   }
 
   claim every found in result {
-    found.charges == charges.filter(filed => topic_of(filed.charge) == found.topic)
+    found.charges == charges.filter(filed => topic_of(catalog, filed.charge) == found.topic)
       and not found.charges.is_empty()
   }
 
@@ -62,7 +72,7 @@ pub fn group(charges: [Filed]) -> List<Group> {
   claim result.sum(found => found.total.units)
     == charges.sum(filed => filed.charge.details.amount.units)
 
-  sorted_out = by_topic(charges)
+  sorted_out = by_topic(catalog, charges)
   groups = sorted_out.map((topic, members) => Group(topic, members))
   prove groups.map(found => found.total.units)
     == sorted_out.values().map(members => members.sum(cents))
@@ -88,29 +98,30 @@ pub spec fn adds_up(found: Group) -> Bool {
 
 fn cents(filed: Filed) -> Int { filed.charge.details.amount.units }
 
-fn by_topic(charges: [Filed]) -> Map<Topic, List<Filed>> {
-  claim is_sorted_out(charges, result)
+fn by_topic(catalog: Catalog, charges: [Filed]) -> Map<Topic, List<Filed>> {
+  claim is_sorted_out(catalog, charges, result)
   claim every topic, members in result {
     every filed in members { filed.charge.asked_id == topic.asked_id }
   }
 
   var groups = Map<Topic, List<Filed>>()
   for done, filed in charges {
-    invariant is_sorted_out(charges[..done], groups)
+    invariant is_sorted_out(catalog, charges[..done], groups)
     invariant every topic, members in groups {
       every member in members { member.charge.asked_id == topic.asked_id }
     }
 
-    groups.get_or_insert(topic_of(filed.charge), []).push(filed)
+    groups.get_or_insert(topic_of(catalog, filed.charge), []).push(filed)
   }
 
   groups
 }
 
-spec fn is_sorted_out(charges: [Filed], groups: Map<Topic, List<Filed>>) -> Bool {
-  (every filed in charges { groups.has(topic_of(filed.charge)) })
+spec fn is_sorted_out(catalog: Catalog, charges: [Filed], groups: Map<Topic, List<Filed>>) -> Bool {
+  (every filed in charges { groups.has(topic_of(catalog, filed.charge)) })
     and (every topic, members in groups {
-      members == charges.filter(filed => topic_of(filed.charge) == topic) and not members.is_empty()
+      members == charges.filter(filed => topic_of(catalog, filed.charge) == topic)
+        and not members.is_empty()
     })
     and groups.values().sum(members => members.sum(cents)) == charges.sum(cents)
 }

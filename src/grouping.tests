@@ -11,7 +11,7 @@ fn ids(groups: [Group]) -> List<Text> {
 }
 
 test "charges are grouped by cardholder and merchant, with the most money first" {
-  groups = group([
+  groups = group(Catalog([]), [
     filed("a", "ann", "UBER *TRIP 1", 0.10),
     filed("b", "bo", "Uber Trip", 0.25),
     filed("c", "ann", "Uber Eats", 9.00),
@@ -22,7 +22,7 @@ test "charges are grouped by cardholder and merchant, with the most money first"
 }
 
 test "a refund lowers the total, but is more money to clear" {
-  groups = group([
+  groups = group(Catalog([]), [
     filed("a", "ann", "Cafe", 100.00),
     filed("b", "ann", "Hotel", 90.00),
     filed("c", "ann", "Hotel", -90.00),
@@ -32,6 +32,7 @@ test "a refund lowers the total, but is more money to clear" {
 }
 
 test "groups that tie stay in order, and no charges make no groups" {
-  expect ids(group([filed("a", "ann", "Zoo", 5.00), filed("b", "ann", "Bar", 5.00)])) == ["a", "b"]
-  expect group([]).is_empty()
+  expect ids(group(Catalog([]), [filed("a", "ann", "Zoo", 5.00), filed("b", "ann", "Bar", 5.00)]))
+    == ["a", "b"]
+  expect group(Catalog([]), []).is_empty()
 }

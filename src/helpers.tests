@@ -55,6 +55,22 @@ pub fn Office.taxis_for_ann(self, amounts: [Amount]) {
   for amount in amounts { _ = @charge(@ann_id, "Taxi", amount) }
 }
 
+pub const dear_order: Merchant = "AMZN Mktp US*2K4AB12C3"
+pub const cheap_order: Merchant = "AMZN Mktp US*RT5GH88Z1"
+
+// Has Kim add these charges, all dated 2027-01-02.
+pub fn Office.enter(self, cardholder_id: Str, entered: [(Merchant, Amount)]) {
+  for (merchant, amount) in entered {
+    _ = @charge(cardholder_id, merchant, amount, date: "2027-01-02")
+  }
+}
+
+pub fn Office.with_two_orders() -> Office {
+  office = Office()
+  office.enter(office.ann_id, [(dear_order, 129.99), (cheap_order, 18.45)])
+  office
+}
+
 // Has Kim name a merchant, with a beginning on each line, and returns its id.
 pub fn Office.name(self, name: MerchantName, beginnings: Str) -> Text {
   @kim.send(Server.merchants.add(Naming { name, beginnings }))
@@ -85,6 +101,11 @@ pub fn shown_to(person: TestClient) -> List<Version> {
 // The total of each of this person's questions.
 pub fn totals(person: TestClient) -> List<Text> {
   person.send(Server.questions.mine()).map(it => "{it.total}")
+}
+
+// The title and total of each of this person's questions.
+pub fn asked(person: TestClient) -> List<Text> {
+  person.send(Server.questions.mine()).map(it => "{it.title} {it.total}")
 }
 
 // Has someone explain all that they're being asked, and returns the answer's id.

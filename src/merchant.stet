@@ -23,7 +23,7 @@ fn is_letter(c: Char) -> Bool {
   unicode.is_letter(c) and c is not '\u{2b9}'..='\u{2bf}' | '\u{2ee}'
 }
 
-fn is_mark(c: Char) -> Bool {
+pub fn is_mark(c: Char) -> Bool {
   unicode.mark_category(c) is not none and not unicode.is_default_ignorable(c)
 }
 

@@ -1,4 +1,5 @@
 // A merchant that a bookkeeper has named, to gather the many texts that a bank gives it.
+import ./merchant
 
 // A form shows the message that follows the `where`.
 pub type MerchantName = Text
@@ -12,3 +13,37 @@ pub type Beginnings = List<Beginning> where 1 <= it.size <= 20
 pub data NamedMerchant { name: MerchantName, beginnings: Beginnings }
 
 pub const max_merchants = 500
+
+// Finds the named merchant that a text belongs to. It's worked out afresh for each request.
+pub type Catalog {
+  owners: Map<Text, Text> = Map(),  // a merchant's id, by the letters of each of its beginnings
+}
+
+pub fn Catalog.new(merchants: [(Text, NamedMerchant)]) -> Catalog {
+  var catalog = Catalog {}
+  for (id, named) in merchants { catalog.add(id, named.beginnings) }
+  catalog
+}
+
+fn Catalog.add(edit self, id: Text, beginnings: [Beginning]) {
+  for beginning in beginnings { @owners[merchant.key(beginning)] = id }
+}
+
+// The id of the merchant with the longest beginning that these letters start with.
+pub fn Catalog.owner_of(self, letters: Str) -> Text? {
+  for end in reverse 1..=letters.size {
+    if letters.slice(0, end) is some(start)
+        and @owners.get(start) is some(id)
+        and ends_letter(letters, end) {
+      return id
+    }
+  }
+
+  none
+}
+
+// A letter isn't parted from its accents, which some scripts write as marks after it.
+fn ends_letter(letters: Str, end: Int) -> Bool {
+  var rest = letters[end..]
+  not (rest.next_char() is some(next) and merchant.is_mark(next))
+}

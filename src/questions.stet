@@ -71,8 +71,11 @@ export mutation explain(
     charge: Charge { ..access.own_as_shown(db, user, version), answer },
   })
 
-  if not grouping.is_one_question(explained) {
-    fail calls.invalid("Answer one question at a time.")
+  // The page only sends charges from one question, so these have been parted since.
+  if not grouping.is_one_question(db.catalog(), explained) {
+    fail calls.invalid(
+      "These charges were regrouped, so nothing was saved. Answer one question at a time."
+    )
   }
 
   db.revise(access.actor(user), explained)
@@ -181,7 +184,7 @@ spec fn is_fair_answer(db: State, user: User, ticked: [Version], kind: Kind, wor
     and every version in ticked {
       db.saved(version.id) is some(charge)
         and db.saved(ticked[0].id) is some(first)
-        and grouping.topic_of(charge) == grouping.topic_of(first)
+        and grouping.topic_of(db.catalog(), charge) == grouping.topic_of(db.catalog(), first)
     }
 }
 

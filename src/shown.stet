@@ -7,8 +7,9 @@ import ../share/money { Money }
 import ./answer { Answer }
 import ./charge { Charge, Filed, Note, Reason, Version }
 import ./earlier { Earlier }
-import ./grouping { Group }
+import ./grouping { Group, Payee }
 import ./merchant
+import ./named_merchant { Catalog }
 import ./state { State }
 
 pub data Line {
@@ -63,20 +64,21 @@ pub fn questions(db: State, open: [Filed], explained: [Filed] = []) -> List<Ques
     any filed in open { filed.charge.asked_id == question.asked_id }
   }
 
-  latest = last_answers(explained)
-  groups = grouping.group(open)
-  asked = groups.map(group => Question(db, group, latest.get(group.topic.merchant_key)?.text))
+  catalog = db.catalog()
+  latest = last_answers(catalog, explained)
+  groups = grouping.group(catalog, open)
+  asked = groups.map(group => Question(db, group, latest.get(group.topic.payee)?.text))
   proof groups_make_questions(db, open, groups, asked)
   asked
 }
 
-// The latest reason that was given for buying something for work, by the merchant's key.
-fn last_answers(explained: [Filed]) -> Map<Text, Answer> {
-  var latest = Map<Text, Answer>()
+// The latest reason that was given for buying something for work, by its payee.
+fn last_answers(catalog: Catalog, explained: [Filed]) -> Map<Payee, Answer> {
+  var latest = Map<Payee, Answer>()
   for filed in explained {
     answer = filed.charge.answer else continue
     if answer.kind is not :business { continue }
-    edit known = latest.get_or_insert(merchant.key(filed.charge.details.merchant), answer)
+    edit known = latest.get_or_insert(grouping.payee_of(catalog, filed.charge), answer)
     if answer.id > known.id { known = answer }
   }
 
@@ -86,10 +88,17 @@ fn last_answers(explained: [Filed]) -> Map<Text, Answer> {
 fn Question.new(db: State, group: Group, last_answer: Text?) -> Question {
   claim result.shows(group)
 
-  grouping.Topic { asked_id, cardholder_id, merchant_key } = group.topic
+  grouping.Topic { asked_id, cardholder_id, payee } = group.topic
+
+  // A question keeps its id when its merchant is changed, so that a half-written answer stays.
+  (payee_id, title) = match payee {
+    :named(merchant_id) => ("#{merchant_id}", db.merchant_name(merchant_id))
+    :unnamed(letters) => (letters, title_of(group.charges))
+  }
+
   Question {
-    id: "{asked_id}/{cardholder_id}/{merchant_key}",
-    title: title_of(group.charges),
+    id: "{asked_id}/{cardholder_id}/{payee_id}",
+    title,
     asked_id,
     cardholder: db.name_of(cardholder_id),
     is_own_card: asked_id == cardholder_id,
@@ -102,16 +111,18 @@ fn Question.new(db: State, group: Group, last_answer: Text?) -> Question {
 
 // Gives the oldest answer first.
 pub fn explanations(db: State, explained: [Filed]) -> List<Explanation> {
+  catalog = db.catalog()
   by_answer(explained)
-    .map((answer, charges) => Explanation(db, answer, charges))
+    .map((answer, charges) => Explanation(db, catalog, answer, charges))
     .sorted_by(it => it.answer.id[..])
 }
 
 // The same, for a bookkeeper to book.
 pub fn waiting(staff: Staff, db: State, explained: [Filed]) -> List<Waiting> {
+  catalog = db.catalog()
   by_answer(explained)
     .map((answer, charges) => Waiting {
-      explanation: Explanation(db, answer, charges),
+      explanation: Explanation(db, catalog, answer, charges),
       earlier: earlier.answers_to(staff, db, charges),
     })
     .sorted_by(it => it.explanation.answer.id[..])
@@ -126,12 +137,12 @@ fn by_answer(explained: [Filed]) -> Map<Answer, List<Filed>> {
   covered
 }
 
-// An answer's charges all come from one question, so any of them can say whose they are.
-fn Explanation.new(db: State, answer: Answer, charges: [Filed]) -> Explanation {
+// An answer's charges all came from one question, so any of them can say whose they are.
+fn Explanation.new(db: State, catalog: Catalog, answer: Answer, charges: [Filed]) -> Explanation {
   first = charges[0].charge
   Explanation {
     answer,
-    title: title_of(charges),
+    title: shared_name(db, catalog, charges) else title_of(charges),
     writer_id: first.asked_id,
     writer: db.name_of(first.asked_id),
     cardholder: db.name_of(first.details.cardholder_id),
@@ -167,6 +178,14 @@ fn remarks(db: State, charges: [Filed]) -> List<Remark> {
       charge_count,
     })
     .sorted_by(remark => remark.at)
+}
+
+// The name of the merchant that all of these belong to, if there is one.
+fn shared_name(db: State, catalog: Catalog, charges: [Filed]) -> Text? {
+  payee = grouping.payee_of(catalog, charges[0].charge)
+  :named(merchant_id) = payee else return none
+  if charges.any(filed => grouping.payee_of(catalog, filed.charge) != payee) { return none }
+  db.merchant_name(merchant_id)
 }
 
 fn title_of(charges: [Filed]) -> Text {
@@ -230,5 +249,9 @@ spec fn Line.shows(self, id: Text, charge: Charge) -> Bool {
 }
 
 spec fn Line.topic(self, db: State) -> grouping.Topic? {
-  if db.saved(@version.id) is some(charge) { some(grouping.topic_of(charge)) } else { none }
+  if db.saved(@version.id) is some(charge) {
+    some(grouping.topic_of(db.catalog(), charge))
+  } else {
+    none
+  }
 }

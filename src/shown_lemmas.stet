@@ -4,11 +4,12 @@ part of shown
 proof fn groups_make_questions(db: State, open: [Filed], groups: [Group], asked: [Question]) {
   require asked.size == groups.size and every i, group in groups { asked[i].shows(group) }
   require every filed in open {
-    any group in groups { group.topic == grouping.topic_of(filed.charge) }
+    any group in groups { group.topic == grouping.topic_of(db.catalog(), filed.charge) }
   }
 
   require every group in groups {
-    group.charges == open.filter(filed => grouping.topic_of(filed.charge) == group.topic)
+    group.charges
+        == open.filter(filed => grouping.topic_of(db.catalog(), filed.charge) == group.topic)
       and not group.charges.is_empty()
       and grouping.adds_up(group)
       and every filed in group.charges { filed.charge.asked_id == group.topic.asked_id }
@@ -34,7 +35,7 @@ proof fn groups_make_questions(db: State, open: [Filed], groups: [Group], asked:
 
   prove every group in groups {
     every filed in group.charges {
-      open.has(filed) and grouping.topic_of(filed.charge) == group.topic
+      open.has(filed) and grouping.topic_of(db.catalog(), filed.charge) == group.topic
     }
   }
 
@@ -54,7 +55,11 @@ proof fn groups_make_questions(db: State, open: [Filed], groups: [Group], asked:
     every group in groups { db.are_saved(group.charges) }
   } by {
     prove every group in groups { db.are_saved(group.charges) } by {
-      some_are_saved(db, open, filed => grouping.topic_of(filed.charge) == group.topic)
+      some_are_saved(
+        db,
+        open,
+        filed => grouping.topic_of(db.catalog(), filed.charge) == group.topic,
+      )
     }
   }
 

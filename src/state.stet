@@ -8,7 +8,7 @@ import server/store
 import ./answer { Answer }
 import ./charge { Charge, Details, Filed }
 import ./merchant
-import ./named_merchant { NamedMerchant, max_merchants }
+import ./named_merchant { Catalog, NamedMerchant, max_merchants }
 import ./person_name
 import ./roles { Role }
 import ./rules { Actor }
@@ -80,6 +80,12 @@ pub fn State.namesakes(self, name: Str, own_id: Str) -> List<Person> {
   }
 
   found
+}
+
+pub fn State.catalog(self) -> Catalog { Catalog(@merchants.all().to_list()) }
+
+pub fn State.merchant_name(self, merchant_id: Text) -> Text {
+  @merchants.read(merchant_id, named => Text(named.name)) else panic("a catalog's ids are saved")
 }
 
 pub fn State.open_count(self, person_id: Text) -> Int {
