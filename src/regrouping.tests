@@ -1,7 +1,8 @@
 // What naming a merchant does to questions and answers.
 import calls { Edit }
 import tasks
-import server/scenarios { TestClient, kill, start }
+import test_tabs { css }
+import server/scenarios { TestClient, kill, start, wait }
 import ./answers
 import ./charges
 import ./helpers { Office, asked, cheap_order, dear_order, details, explain_all, shown_to, totals }
@@ -190,5 +191,89 @@ test "if a merchant is removed just as it's answered, the answer covers both ord
         totals(office.ann) == ["129.99", "18.45"] and to_book(office) == []
       }
     })
+  })
+}
+
+// ## Through the page
+
+const cheap_box = "AMZN Mktp US*RT5GH88Z1, Jan 2, 2027, $18.45"
+
+test "an answer that's on its way when Kim names Amazon covers just its own order" with test_tabs {
+  play(() => {
+    office = Office.with_two_orders()
+    tab = office.ann.open_tab("/questions")
+    tab.type(css("[aria-label='{dear_order}'] textarea"), "Monitor")
+    tab.set_network(:late_request(5s))
+    tab.click("Explain 1 charge · $129.99")
+    _ = office.name_amazon()
+    wait(30s)
+    expect to_book(office) == ["Amazon 129.99"]
+    expect tab.texts(css(".question h2, .question .total")) == ["Amazon", "$18.45"]
+    expect tab.texts(css(".question .merchant")) == [cheap_order]
+    expect tab.texts(css(".suggestion q")) == ["Monitor"]
+  })
+}
+
+test "if Kim removes Amazon while an answer is on its way, Ann is told, and her words are quoted"
+    with test_tabs {
+  play(() => {
+    office = Office.with_two_orders()
+    id = office.name_amazon()
+    tab = office.ann.open_tab("/questions")
+    tab.type("What was it for?", "Supplies")
+    tab.set_network(:late_request(5s))
+    tab.click("Explain 2 charges · $148.44")
+    office.remove(id)
+    wait(30s)
+    expect tab.has_text(css("#notices"), "regrouped") and tab.has_text(css("#notices"), "Supplies")
+    expect tab.texts(css(".question .total")) == ["$129.99", "$18.45"]
+  })
+}
+
+test "words about a question that naming takes away are quoted, and don't move to the new one"
+    with test_tabs {
+  play(() => {
+    office = Office.with_two_orders()
+    tab = office.ann.open_tab("/questions")
+    tab.type(css("[aria-label='{dear_order}'] textarea"), "Monitor")
+    _ = office.name_amazon()
+    wait(15s)
+    expect tab.texts(css(".question h2")) == ["Amazon"] and tab.value("What was it for?") == ""
+    expect tab.has_text(css("#notices"), "Monitor")
+  })
+}
+
+test "a half-written answer stays when its merchant changes, and a charge that joins is unticked"
+    with test_tabs {
+  play(() => {
+    office = Office.with_two_orders()
+    id = office.name("Amazon", dear_order)
+    tab = office.ann.open_tab("/questions")
+    tab.type(css("[aria-label='Amazon'] textarea"), "Monitor")
+    office.change(id, "Amazon.com", "AMZN")
+    wait(15s)
+    expect tab.is_visible("New or changed") and not tab.is_checked(cheap_box)
+    tab.click("Explain 1 charge · $129.99")
+    expect to_book(office) == ["Amazon.com 129.99"]
+  })
+}
+
+test "a charge that leaves a question and comes back isn't ticked in the answer begun meanwhile"
+    with test_tabs {
+  play(() => {
+    office = Office.with_two_orders()
+    _ = office.name_amazon()
+    tab = office.ann.open_tab("/questions")
+    other_id = office.name("Other", cheap_order)
+    wait(15s)
+    tab.type(css("[aria-label='Amazon'] textarea"), "Monitor")
+    office.remove(other_id)
+    wait(15s)
+    expect tab.is_visible("New or changed") and not tab.is_checked(cheap_box)
+    expect tab.value("What was it for?") == "Monitor"
+
+    // Everything is ticked after a reload, so the words can't be put back.
+    tab.reload()
+    expect tab.value("What was it for?") == ""
   })
 }

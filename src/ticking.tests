@@ -1,23 +1,25 @@
 // The server's claims can't tell whether the page sends just what its reader chose.
-import test_tabs { BrowserTab }
+import test_tabs { BrowserTab, css }
 import server/scenarios { wait }
 import ../share/money { Amount }
 import ./answers
+import ./charge { Merchant }
 import ./helpers { Office }
 import ./main { play }
 
 with scenarios
 
 type Place = Int where 0 <= it <= 2
-type Step = toggle(Place) | write | say_personal | pass | explain | another_arrives
+type Step = toggle(Place) | write | say_personal | pass | explain | another_arrives | regroup
 type Steps = List<Step> where it.size <= 8
 
 test "once an answer is begun, only its writer ticks a charge, and it covers just those" (
   steps: Steps,
+  is_named: Bool,
 ) with test_tabs {
   set_time_limit(5m)
   play(() => {
-    var sitting = Sitting()
+    var sitting = Sitting(is_named: is_named)
     for step in steps { sitting.take_step(step) }
   })
 }
@@ -32,38 +34,65 @@ test "that's so however it's begun, and whatever happens next" with test_tabs {
   })
 }
 
-// Ann has one question on her screen. Each charge is known by its amount in dollars.
+test "that's so when a ticked charge is regrouped away and back, whenever it's begun"
+    with test_tabs {
+  set_time_limit(5m)
+  play(() => {
+    var sitting = Sitting(is_named: true), steps: List<Step> = [:regroup, :regroup, :explain]
+    steps.insert(each(0, 1), each(Step.write, :say_personal))
+    for step in steps { sitting.take_step(step) }
+  })
+}
+
+// Ann has one question on her screen. Each charge is known by its amount in dollars. If the
+// question is a named merchant's, their texts differ, so that another merchant can take one away.
 type Sitting {
   office: Office,
   tab: BrowserTab,
+  is_named: Bool,
+  taken_away: (Int, Text)? = none,  // a charge, and the id of the merchant that has it
   open: List<Int> = [1, 2, 3],
   latest: Int = 3,
   is_begun: Bool = false,
 }
 
 // She has left out the last of three charges.
-fn Sitting.new() -> Sitting {
+fn Sitting.new(is_named: Bool = false) -> Sitting {
   office = Office()
-  office.taxis_for_ann([1.00, 2.00, 3.00])
-  tab = office.ann.open_tab("/questions")
-  tab.click(box(3))
-  Sitting { office, tab }
+  if is_named { _ = office.name("Taxi", "Taxi") }
+  for dollars in 1..=3 { add_taxi(office, is_named, dollars) }
+  sitting = Sitting { office, tab: office.ann.open_tab("/questions"), is_named }
+  sitting.tab.click(sitting.box(3))
+  sitting
 }
 
-fn box(dollars: Int) -> Text { "Taxi, Feb 10, 2027, ${dollars}.00" }
+fn text(is_named: Bool, dollars: Int) -> Merchant {
+  if is_named { Merchant("Taxi {Char('A' + dollars)}") } else { "Taxi" }
+}
 
-fn Sitting.ticked(self) -> List<Int> { @open.filter(dollars => @tab.is_checked(box(dollars))) }
+fn add_taxi(office: Office, is_named: Bool, dollars: Int) {
+  _ = office.charge(office.ann_id, text(is_named, dollars), Amount.units(dollars * 100))
+}
+
+fn Sitting.box(self, dollars: Int) -> Text {
+  "{text(@is_named, dollars)}, Feb 10, 2027, ${dollars}.00"
+}
+
+const card = "[aria-label='Taxi']"
+
+fn Sitting.ticked(self) -> List<Int> { @open.filter(dollars => @tab.is_checked(@box(dollars))) }
 
 fn Sitting.take_step(edit self, step: Step) {
   if @open.is_empty() { return }
   ticked = @ticked()
   match step {
-    :toggle(place) => @tab.click(box(@open[place % @open.size]))
-    :write => @tab.type(test_tabs.css("textarea"), "Airport")
-    :say_personal => @tab.click("Personal")
+    :toggle(place) => @tab.click(@box(@open[place % @open.size]))
+    :write => @tab.type(css("{card} textarea"), "Airport")
+    :say_personal => @tab.click(css("{card} button", text: "Personal"))
     :pass => if not ticked.is_empty() { @pass(ticked) }
     :explain => if @is_begun and not ticked.is_empty() { @explain(ticked) }
     :another_arrives => @add_another()
+    :regroup => @regroup()
   }
 
   if step is :write | :say_personal { @is_begun = true }
@@ -71,7 +100,7 @@ fn Sitting.take_step(edit self, step: Step) {
 }
 
 fn Sitting.pass(edit self, ticked: [Int]) {
-  @tab.click("Pass to someone else")
+  @tab.click(css("{card} button", text: "Pass to someone else"))
   @tab.type("Pass to", "Bo")
   @tab.click("Pass on")
   wait(1s)
@@ -79,7 +108,7 @@ fn Sitting.pass(edit self, ticked: [Int]) {
 }
 
 fn Sitting.explain(edit self, ticked: [Int]) {
-  @tab.click(test_tabs.css(".question .primary"))
+  @tab.click(css("{card} .primary"))
   wait(1s)
   sent = copy @office.ann.send(Server.answers.mine())[0]
   expect sent.lines.map(line => line.amount.units / 100) == ticked
@@ -89,7 +118,21 @@ fn Sitting.explain(edit self, ticked: [Int]) {
 
 fn Sitting.add_another(edit self) {
   @latest += 1
-  @office.taxis_for_ann([Amount.units(@latest * 100)])
+  add_taxi(@office, @is_named, @latest)
   @open.push(@latest)
+  wait(15s)
+}
+
+// Takes the first charge away to another merchant, or brings back the one that was taken.
+fn Sitting.regroup(edit self) {
+  if @taken_away.take() is some((dollars, merchant_id)) {
+    @office.remove(merchant_id)
+    @open.push(dollars)
+    @open.sort()
+  } else if @is_named and @open.size > 1 {
+    dollars = @open.remove(0)
+    @taken_away = (dollars, @office.name("Other", text(@is_named, dollars)))
+  }
+
   wait(15s)
 }
