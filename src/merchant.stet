@@ -18,12 +18,19 @@ pub fn key(name: Str) -> Text {
   letters
 }
 
+// Whether a key can be cut at `end` without parting a letter from its accents, which some scripts
+// write as marks after it.
+pub fn ends_letter(letters: Str, end: Int) -> Bool {
+  var rest = letters.slice(end, letters.size) else return false
+  not (rest.next_char() is some(next) and is_mark(next))
+}
+
 // Unicode counts some apostrophes and quotes as letters, such as the one in Hawaiʻi.
 fn is_letter(c: Char) -> Bool {
   unicode.is_letter(c) and c is not '\u{2b9}'..='\u{2bf}' | '\u{2ee}'
 }
 
-pub fn is_mark(c: Char) -> Bool {
+fn is_mark(c: Char) -> Bool {
   unicode.mark_category(c) is not none and not unicode.is_default_ignorable(c)
 }
 

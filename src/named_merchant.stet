@@ -34,16 +34,10 @@ pub fn Catalog.owner_of(self, letters: Str) -> Text? {
   for end in reverse 1..=letters.size {
     if letters.slice(0, end) is some(start)
         and @owners.get(start) is some(id)
-        and ends_letter(letters, end) {
+        and merchant.ends_letter(letters, end) {
       return id
     }
   }
 
   none
-}
-
-// A letter isn't parted from its accents, which some scripts write as marks after it.
-fn ends_letter(letters: Str, end: Int) -> Bool {
-  var rest = letters[end..]
-  not (rest.next_char() is some(next) and merchant.is_mark(next))
 }

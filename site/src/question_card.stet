@@ -9,8 +9,9 @@ import ./pass_dialog { PassDialog }
 import ./remarks { Remarks }
 
 pub view QuestionCard(question: Question, ...article) {
-  // A charge that joins this card while it's open, or is corrected, isn't in either list. So it shows
-  // up marked and unticked, and an answer that's half written can't come to cover it unnoticed.
+  // A charge that joins this card while it's open, or is corrected, isn't in either list. So it
+  // shows up marked and unticked, and an answer that's half written can't come to cover it
+  // unnoticed.
   var noticed = question.lines.map(line => line.version)
   var ticked = question.lines.map(line => line.version)
   var is_passing = false
@@ -19,7 +20,8 @@ pub view QuestionCard(question: Question, ...article) {
   live chosen = question.lines.filter(line => @ticked.has(line.version))
   live card = if question.is_own_card { "your card" } else { "{question.cardholder}'s card" }
 
-  // Regrouping doesn't change a charge's version, so one that left could otherwise come back ticked.
+  // Regrouping doesn't change a charge's version, so one that left could otherwise come back
+  // ticked.
   task forget_those_that_left {
     restart on question.lines
 
