@@ -82,6 +82,9 @@ td .earlier { margin-block: 0.25rem; padding: 0.5rem 0.75rem }
 .outcome { flex: none; width: 5.5rem; text-align: end }
 .suggestion { display: block; max-width: 100%; overflow: hidden; text-align: start; text-overflow: ellipsis; white-space: nowrap }
 
+/* A merchant's name, beside the bank's text */
+.badge.named { max-width: 100%; white-space: normal; overflow-wrap: anywhere }
+
 /* An answer in a table */
 .words { overflow-wrap: anywhere }
 

@@ -9,6 +9,7 @@ import ./state { database }
 
 const headings: List<Text> = [
   "Date", "Merchant", "Amount", "Cardholder", "Status", "Asked of", "Kind", "Answer",
+  "Named merchant",
 ]
 
 pub fn all_charges(staff: Staff, request: Request) -> http.Response {
@@ -31,6 +32,7 @@ fn cells(entry: Entry) -> List<Text> {
     entry.asked,
     describe(entry.kind),
     entry.explanation,
+    entry.named_merchant else "",
   ]
 }
 

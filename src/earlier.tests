@@ -40,8 +40,8 @@ test "before booking a gift, Kim sees once that Bo first said personal" with tes
     expect tab.texts(css(".earlier span, .earlier small"))
       == ["Bo said personal", "Earlier answer, taken back"]
     expect csv.rows(office.kim.get("/charges.csv").body, ',')[1..].map(row => row.join("|")) == [
-      "2027-01-02|Spa|240.00|Bo|explained|Bo|for work|Client gift",
-      "2027-01-02|Spa|60.00|Bo|explained|Bo|for work|Client gift",
+      "2027-01-02|Spa|240.00|Bo|explained|Bo|for work|Client gift|",
+      "2027-01-02|Spa|60.00|Bo|explained|Bo|for work|Client gift|",
     ]
 
     // Bo isn't sent it, or even a place for it.

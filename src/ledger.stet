@@ -9,6 +9,8 @@ import ./access
 import ./answer { Kind }
 import ./charge { Charge, Details, Filed, Version }
 import ./earlier { Earlier }
+import ./merchant
+import ./named_merchant { Catalog }
 import ./state { State }
 
 pub type Status = open | explained | booked
@@ -17,6 +19,7 @@ pub type Status = open | explained | booked
 pub data Entry {
   version: Version,
   details: Details,
+  named_merchant: Text?,
   cardholder: Text,
   asked_id: Text,
   asked: Text,
@@ -60,15 +63,17 @@ pub fn entries(db: State, staff: Staff) -> List<Entry> {
 fn entries_for(db: State, staff: Staff, charges: [Filed]) -> List<Entry> {
   user = User.of_staff(staff)
   counts = access.count_alike(db, user, charges.map(filed => copy filed.charge.details))
+  catalog = db.catalog()
   charges.map(filed => {
     alike = counts.get(filed.charge.details.likeness()) else panic("a charge is like itself")
-    Entry(db, staff, filed, alike > 1)
+    Entry(db, staff, catalog, filed, alike > 1)
   })
 }
 
 fn searchable(entry: Entry) -> Text {
-  Details { merchant, amount, .. } = entry.details
-  "{merchant} {amount} {"{amount}".with_commas()} {entry.cardholder} {entry.asked} {entry.explanation}"
+  amount = entry.details.amount
+  names = "{entry.details.merchant} {entry.named_merchant else ""}"
+  "{names} {amount} {"{amount}".with_commas()} {entry.cardholder} {entry.asked} {entry.explanation}"
 }
 
 fn sort(edit found: List<Entry>, order: data_table.Sort) {
@@ -83,11 +88,19 @@ fn sort(edit found: List<Entry>, order: data_table.Sort) {
   if order.is_descending { found.reverse() }
 }
 
-fn Entry.new(db: State, staff: Staff, filed: Filed, may_be_duplicate: Bool) -> Entry {
+fn Entry.new(
+  db: State,
+  staff: Staff,
+  catalog: Catalog,
+  filed: Filed,
+  may_be_duplicate: Bool,
+) -> Entry {
   charge = filed.charge
   Entry {
     version: filed.version(),
     details: charge.details,
+    named_merchant: catalog.owner_of(merchant.key(charge.details.merchant))
+      .map(id => db.merchant_name(id)),
     cardholder: db.name_of(charge.details.cardholder_id),
     asked_id: charge.asked_id,
     asked: db.name_of(charge.asked_id),

@@ -2,7 +2,8 @@ import csv
 import test_tabs { css }
 import server/scenarios { anonymous, wait }
 import ./answers
-import ./helpers { Office, explain_all, pass_all, totals }
+import ./charges
+import ./helpers { Office, cheap_order, dear_order, details, explain_all, pass_all, totals }
 import ./main { play }
 
 with scenarios
@@ -75,11 +76,48 @@ test "only a bookkeeper can download the charges, and an answer can't run as a f
     expect office.ann.get("/charges.csv").status() == 403
     expect anonymous().get("/charges.csv").status() == 401
     expect csv.rows(office.kim.get("/charges.csv").body, ',').map(row => row.join("|")) == [
-      "Date|Merchant|Amount|Cardholder|Status|Asked of|Kind|Answer",
-      "2027-01-05|Hotel|900.00|Ann|booked|Ann|for work|Trade fair",
-      "2027-01-20|Café|-4.05|Cy|open|Cy||",
-      "2027-02-01|taxi|12.30|Ann|explained|Bo|for work|'=1+1, to the fair",
-      "2027-02-20|Zoo|100.00|Cy|open|Cy||",
+      "Date|Merchant|Amount|Cardholder|Status|Asked of|Kind|Answer|Named merchant",
+      "2027-01-05|Hotel|900.00|Ann|booked|Ann|for work|Trade fair|",
+      "2027-01-20|Café|-4.05|Cy|open|Cy|||",
+      "2027-02-01|taxi|12.30|Ann|explained|Bo|for work|'=1+1, to the fair|",
+      "2027-02-20|Zoo|100.00|Cy|open|Cy|||",
     ]
+  })
+}
+
+test "a merchant's name is shown, searched and downloaded, and makes no charge a duplicate"
+    with test_tabs {
+  play(() => {
+    office = Office()
+    office.enter(office.ann_id, [(dear_order, 20.00), (cheap_order, 20.00), ("Taxi", 12.00)])
+    _ = office.name_amazon()
+    third = details(office.ann_id, "AMZN Mktp US*7HH2", 20.00, date: "2027-01-02")
+    expect not office.kim.send(Server.charges.add_many([third], true))[0].is_skipped
+
+    tab = office.kim.open_tab("/charges")
+    expect tab.is_visible("4 charges, $72.00 in all") and not tab.is_visible("Duplicate?")
+    expect tab.texts(css("td .merchant, td .named"))
+      == ["AMZN Mktp US*7HH2", "Amazon", "Taxi", cheap_order, "Amazon", dear_order, "Amazon"]
+    tab.type("Search", each("amazon", "amzn"))
+    wait(1s)
+    expect tab.is_visible("3 charges, $60.00 found")
+
+    rows = csv.rows(office.kim.get("/charges.csv").body, ',')
+    expect rows.map(row => "{row[1]}|{row[8..].join("|")}") == [
+      "Merchant|Named merchant",
+      "{dear_order}|Amazon",
+      "{cheap_order}|Amazon",
+      "Taxi|",
+      "AMZN Mktp US*7HH2|Amazon",
+    ]
+  })
+}
+
+test "an explained charge has its merchant's name too, which can't run as a formula" {
+  play(() => {
+    office = busy_office()
+    _ = office.name("=Inn", "Hotel")
+    expect csv.rows(office.kim.get("/charges.csv").body, ',')[1].join("|")
+      == "2027-01-05|Hotel|900.00|Ann|booked|Ann|for work|Trade fair|'=Inn"
   })
 }

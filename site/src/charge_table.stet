@@ -34,6 +34,7 @@ pub view ChargeCell(entry: Entry, field: Text) {
   match field {
     "details.merchant" => {
       <span class="merchant">{entry.details.merchant}</span>
+      if entry.named_merchant is some(name) { " " <span class="badge named">{name}</span> }
       if entry.may_be_duplicate { " " <span class="badge warning">"Duplicate?"</span> }
     }
     "details.date" => "{locale.date(entry.details.date)}"
