@@ -1,7 +1,9 @@
 // The bookkeeper names merchants, so that their charges make fewer questions.
 import calls { Edit, Seen }
 import unicode
-import server/backend { Staff, Tx }
+import server/backend { Staff, Tx, User }
+import ./access
+import ./grouping
 import ./merchant
 import ./named_merchant { Beginning, Beginnings, MerchantName, NamedMerchant, max_merchants }
 import ./person_name
@@ -16,6 +18,24 @@ export query list(_: Staff, db: State) -> List<Listed> {
   db.merchants.all()
     .map(row => Listed { id: row.key(), naming: Naming(row.value()) })
     .sorted_by(listed => person_name.key(listed.naming.name))
+}
+
+// What saving would do. It lists each different text once, of any saved charge, open or not.
+pub data Preview {
+  gained: List<Text>,
+  lost: List<Text>,
+  questions_before: Int,
+  questions_after: Int,
+}
+
+// A new merchant has no id yet. Beginnings that couldn't be saved are refused here too.
+export query preview(staff: Staff, db: State, id: Text?, beginnings: Text) -> Preview {
+  own_id = id else "new"
+  Preview(db, staff, own_id, checked_beginnings(db, own_id, beginnings))
+}
+
+export query preview_removal(staff: Staff, db: State, id: Text) -> Preview {
+  Preview(db, staff, id, [])
 }
 
 export mutation add(_: Staff, edit db: State, edit tx: Tx, naming: Naming) -> Text {
@@ -38,6 +58,26 @@ export mutation remove(_: Staff, edit db: State, shown: Seen<Listed>) {
   id = shown.value.id
   shown.check_unchanged(Listed { id, naming: saved_naming(db, id) })
   db.merchants.remove(id)
+}
+
+fn Preview.new(db: State, staff: Staff, id: Text, beginnings: [Beginning]) -> Preview {
+  before = db.catalog()
+  after = before.with_beginnings(id, beginnings)
+  var charges = access.all(db, User.of_staff(staff)), gained = List<Text>(), lost = List<Text>()
+  for text in Set.of(charges.map(filed => Text(filed.charge.details.merchant))) {
+    letters = merchant.key(text)
+    (was_its, is_its) = (before.owner_of(letters) == id, after.owner_of(letters) == id)
+    if is_its and not was_its { gained.push(text) }
+    if was_its and not is_its { lost.push(text) }
+  }
+
+  charges.retain(filed => filed.charge.answer is none)
+  Preview {
+    gained: gained.sorted(),
+    lost: lost.sorted(),
+    questions_before: grouping.group(before, charges).size,
+    questions_after: grouping.group(after, charges).size,
+  }
 }
 
 fn Naming.new(named: NamedMerchant) -> Naming {

@@ -1,6 +1,6 @@
 import tasks
 import server/scenarios { kill, start }
-import ./helpers { Office, listed_merchants }
+import ./helpers { Office, cheap_order, dear_order, explain_all, listed_merchants }
 import ./main { play }
 
 with scenarios
@@ -49,6 +49,11 @@ test "a name or a beginning that's taken is refused, and so is one with nothing 
       ("\u{ad} \u{200e}", "Shell", "Enter a name."),
     )
     expect office.name(name, beginnings) fails e and e.message == message
+    if message.contains("letters") or message.contains("beginning") {
+      expect office.kim.send(Server.merchants.preview(none, beginnings)) fails e
+        and e.message == message
+    }
+
     id = office.name("Tea", "Cafeteria")
     expect office.change(id, name, beginnings) fails e and e.message == message
     expect namings(office) == ["Coffee: Cafe", "Tea: Cafeteria"]
@@ -84,13 +89,15 @@ test "there can be 500 merchants, and one of those can still be changed" {
   })
 }
 
-test "a colleague can't list, add, change or remove a merchant" {
+test "a colleague can't list, preview, add, change or remove a merchant" {
   play(() => {
     office = Office()
     id = office.name("Coffee", "Cafe")
     (listed, tea) = (copy listed_merchants(office)[0], Naming { name: "Tea", beginnings: "Tea" })
     statuses = [
       office.bo.post_call(Server.merchants.list()).status(),
+      office.bo.post_call(Server.merchants.preview(none, "Tea")).status(),
+      office.bo.post_call(Server.merchants.preview_removal(id)).status(),
       office.bo.post_call(Server.merchants.add(tea)).status(),
       office.bo.post_call(Server.merchants.change(id, Edit.of(listed.naming, tea))).status(),
       office.bo.post_call(Server.merchants.remove(Seen.of(listed))).status(),
@@ -142,5 +149,51 @@ test "of two who claim one beginning or change one merchant at the same time, ju
       expect saved[0] != saved[1]
       expect listed_merchants(office)[0].naming == rivals[if saved[0] { 0 } else { 1 }]
     })
+  })
+}
+
+test "a preview lists each text that's gained or lost once, and counts only open questions" {
+  play(() => {
+    office = Office.with_two_orders()
+    office.enter(office.ann_id, [(dear_order, 1.00), ("Prime Video", 9.00)])
+    office.enter(office.bo_id, [("Amazon.com*MB7Q", 40.00)])
+    _ = explain_all(office.bo)
+    expect office.kim.send(Server.merchants.preview(none, "AMZN\namazon.com")) == Preview {
+      gained: [dear_order, cheap_order, "Amazon.com*MB7Q"],
+      lost: [],
+      questions_before: 3,
+      questions_after: 2,
+    }
+
+    expect namings(office) == []
+
+    id = office.name_amazon()
+    expect office.kim.send(Server.merchants.preview(id, "AMZN\nPrime")) == Preview {
+      gained: ["Prime Video"],
+      lost: ["Amazon.com*MB7Q"],
+      questions_before: 2,
+      questions_after: 1,
+    }
+
+    expect office.kim.send(Server.merchants.preview_removal(id)) == Preview {
+      gained: [],
+      lost: [dear_order, cheap_order, "Amazon.com*MB7Q"],
+      questions_before: 2,
+      questions_after: 3,
+    }
+  })
+}
+
+test "a preview leaves out what a longer beginning keeps, and has what's taken from a shorter" {
+  play(() => {
+    office = Office()
+    office.enter(office.ann_id, [("UBER *TRIP", 1.00), ("UBEREATS", 2.00), ("UBER", 3.00)])
+    (saved, typed, gained, counts) = each<(Text, Text, List<Text>, (Int, Int))>(
+      ("Uber Eats", "uber", ["UBER", "UBER *TRIP"], (3, 2)),
+      ("uber", "Uber Eats", ["UBEREATS"], (1, 2)),
+    )
+    _ = office.name("Saved", saved)
+    expect office.kim.send(Server.merchants.preview(none, typed))
+      == Preview { gained, lost: [], questions_before: counts.0, questions_after: counts.1 }
   })
 }

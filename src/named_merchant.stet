@@ -25,6 +25,14 @@ pub fn Catalog.new(merchants: [(Text, NamedMerchant)]) -> Catalog {
   catalog
 }
 
+// The catalog as it would be if this merchant had just these beginnings.
+pub fn Catalog.with_beginnings(self, id: Text, beginnings: [Beginning]) -> Catalog {
+  var changed = copy self
+  changed.owners.retain((_, owner_id) => owner_id != id)
+  changed.add(id, beginnings)
+  changed
+}
+
 fn Catalog.add(edit self, id: Text, beginnings: [Beginning]) {
   for beginning in beginnings { @owners[merchant.key(beginning)] = id }
 }
