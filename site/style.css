@@ -82,8 +82,8 @@ td .earlier { margin-block: 0.25rem; padding: 0.5rem 0.75rem }
 .outcome { flex: none; width: 5.5rem; text-align: end }
 .suggestion { display: block; max-width: 100%; overflow: hidden; text-align: start; text-overflow: ellipsis; white-space: nowrap }
 
-/* A merchant's name, beside the bank's text */
-.badge.named { max-width: 100%; white-space: normal; overflow-wrap: anywhere }
+/* A merchant's name or beginning, which may be long */
+.badge.named, .beginnings .badge { max-width: 100%; white-space: normal; overflow-wrap: anywhere }
 
 /* An answer in a table */
 .words { overflow-wrap: anywhere }
@@ -98,6 +98,14 @@ dialog.paste { width: 40rem }
 .preview { max-height: 12rem; overflow: auto }
 .preview ul { margin: 0; padding: 0; list-style: none }
 .line-number { flex: none; min-width: 3.75rem; font-weight: 500 }
+
+/* Named merchants */
+dialog.naming { width: 34rem }
+.naming form { max-width: none }
+.naming hgroup, .naming .alert { overflow-wrap: anywhere }
+.naming textarea { max-height: 10rem }
+.beginnings { --gap: 0.25rem }
+.texts .preview { margin-top: 0.25rem }
 
 /* The list of people */
 .people > li { align-items: center }

@@ -67,7 +67,7 @@ test "a colleague is offered none of the bookkeeper's screens, and is refused th
     _ = office.charge(office.bo_id, "Casino", 77.00)
     tab = office.ann.open_tab("/")
     expect tab.address() == "/questions" and tab.count(css("nav a")) == 0
-    tab.visit(each("/board", "/answers", "/add", "/charges", "/people"))
+    tab.visit(each("/board", "/answers", "/add", "/charges", "/merchants", "/people"))
     expect tab.is_visible("Go to the start") and not tab.has_text(css("body"), "Casino")
     expect office.ann.send(Server.board.desks()) fails e and e.kind is :forbidden
   })

@@ -8,6 +8,7 @@ import ./answers_screen
 import ./board_screen
 import ./home_screen
 import ./ledger_screen
+import ./merchants_screen
 import ./people_screen
 import ./questions_screen
 import ./reset_screens

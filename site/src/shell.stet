@@ -44,6 +44,7 @@ view BookkeeperNav() {
     </NavLink>
     <NavLink page="add"><Icon name={icons.plus}/>"Add"</NavLink>
     <NavLink page="charges"><Icon name={icons.table_2}/>"Charges"</NavLink>
+    <NavLink page="merchants"><Icon name={icons.store}/>"Merchants"</NavLink>
     <NavLink page="questions" waiting={@mine?.size else 0}>
       <Icon name={icons.message_circle_question_mark}/>"For me"
     </NavLink>
