@@ -1,6 +1,7 @@
 // Naming merchants through the page.
 import test_tabs { BrowserTab, css }
 import server/scenarios { wait }
+import ./charge { Merchant }
 import ./helpers { Office, asked, cheap_order, dear_order, listed_merchants }
 import ./main { play }
 
@@ -119,5 +120,43 @@ test "a second screen doesn't undo a change, whether or not it has heard of it" 
     expect saved_beginnings(office) == ["AMZN\namazon.com\nPrime Video"]
     expect second.has_text(css("dialog"), "Prime Video")
     expect second.has_text(css(".form-error"), "this has changed since")
+  })
+}
+
+test "Kim starts a merchant from a question on the board, with its title filled in" with test_tabs {
+  play(() => {
+    tab = Office.with_two_orders().kim.open_tab("/board")
+    tab.click(css("details:first-of-type > summary"))
+    tab.click("Name the merchant of {dear_order}")
+    expect tab.value("Name") == dear_order and tab.value(beginnings_field) == dear_order
+    expect tab.is_visible("Gains 1 text")
+
+    tab.type("Name", "Amazon")
+    tab.type(beginnings_field, "AMZN")
+    expect tab.is_visible("Open questions: 2 now, 1 afterward.")
+    tab.click("Save")
+    expect tab.texts(css("summary .merchant > span, summary .amount")) == ["Amazon", "$148.44"]
+    tab.click(css("summary"))
+    expect tab.texts(css(".lines .merchant")) == [dear_order, cheap_order]
+    expect tab.texts(css("details button")) == ["Ask someone else"]
+  })
+}
+
+test "a title can be saved just as it's filled in, unless it's too long for a name" with test_tabs {
+  play(() => {
+    office = Office()
+    title = Merchant("x".repeat(each(60, 61)))
+    office.enter(office.ann_id, [(title, 1.00)])
+    tab = office.kim.open_tab("/board")
+    tab.click(css("summary"))
+    tab.click("Name the merchant of {title}")
+    tab.click("Save")
+    if title.size > 60 {
+      expect tab.is_visible("Enter a name of up to 60 characters.")
+      tab.type("Name", "X")
+      tab.click("Save")
+    }
+
+    expect saved_beginnings(office) == [title]
   })
 }

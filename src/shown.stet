@@ -26,6 +26,7 @@ pub data Remark { author: Text, reason: Reason, text: Text, at: Moment, charge_c
 pub data Question {
   key id: Text,
   title: Text,
+  is_named: Bool,  // whether it's about a named merchant
   asked_id: Text,
   cardholder: Text,
   is_own_card: Bool,
@@ -99,6 +100,7 @@ fn Question.new(db: State, group: Group, last_answer: Text?) -> Question {
   Question {
     id: "{asked_id}/{cardholder_id}/{payee_id}",
     title,
+    is_named: payee is :named(_),
     asked_id,
     cardholder: db.name_of(cardholder_id),
     is_own_card: asked_id == cardholder_id,

@@ -6,11 +6,15 @@ import ../../src/board { Desk }
 import ../../src/shown { Explanation }
 import ./desk_card { DeskCard }
 import ./figures { charge_count, dollars, question_count }
+import ./merchant_dialogs { NamingDialog }
 import ./shell { Shell }
 
 view BoardScreen() at "/board" in Shell {
   live desks = await Server.board.desks()
   live to_book = await Server.answers.to_book()
+
+  // The dialog is here, since saving it takes away the question that it came from.
+  var naming_title: Text? = none
 
   <title>"The board"</title>
   <main class="flow">
@@ -34,8 +38,11 @@ view BoardScreen() at "/board" in Shell {
       </div>
     }
     <div class="desks">
-      for desk in @desks { <DeskCard desk={desk}/> }
+      for desk in @desks { <DeskCard desk={desk} on.name={@naming_title = value}/> }
     </div>
+    if @naming_title is some(title) {
+      <NamingDialog title={title} on.close={@naming_title = none}/>
+    }
   </main>
 }
 

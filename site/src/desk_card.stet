@@ -10,7 +10,8 @@ import ./lines { Lines }
 import ./pass_dialog { PassDialog }
 import ./remarks { Remarks }
 
-pub view DeskCard(desk: Desk) {
+// `on.name` is given the title of a question whose merchant is to be named.
+pub view DeskCard(desk: Desk, on.name: Text) {
   <article class="card stack desk" aria-label={desk.name} tabindex="-1">
     <div class="titled">
       <Avatar name={desk.name}/>
@@ -24,7 +25,9 @@ pub view DeskCard(desk: Desk) {
       <p class="alert warning">"{desk.name} has left, so these need to go to someone else."</p>
     }
     <div>
-      for question in desk.questions { <QuestionRow question={question}/> }
+      for question in desk.questions {
+        <QuestionRow question={question} on.name={on.name(question.title)}/>
+      }
     </div>
     if not desk.has_left { <Reminding desk={desk}/> }
   </article>
@@ -42,7 +45,7 @@ view Reminding(desk: Desk) {
   </div>
 }
 
-view QuestionRow(question: Question) {
+view QuestionRow(question: Question, on.name) {
   // These are the charges that were showing when the button was pressed.
   var moving: List<Line>? = none
 
@@ -61,6 +64,15 @@ view QuestionRow(question: Question) {
       <Remarks question={question}/>
       <Lines lines={question.lines}/>
       <div class="row">
+        if not question.is_named {
+          <button
+            class="small"
+            aria-label="Name the merchant of {question.title}"
+            on.click={on.name()}
+          >
+            "Name the merchant"
+          </button>
+        }
         <button
           class="small end"
           aria-label="Ask someone else about {question.title}"

@@ -6,8 +6,12 @@ import ../../src/merchants { Listed, Naming }
 import ./layout { Field }
 import ./merchant_preview { MerchantPreview }
 
-pub view NamingDialog(on.close) {
-  var draft = Draft<Naming>.blank()
+// A `title` starts out as both the name and the beginning. It may have to be shortened for a name.
+pub view NamingDialog(title: Str = "", on.close) {
+  var draft = Draft<Naming>.blank().preset((edit new) => {
+    editing.enter(edit new.name, title)
+    editing.enter(edit new.beginnings, title)
+  })
 
   <dialog.AlertDialog class="naming" aria-label="Name a merchant" on.close={on.close()}>
     <form
