@@ -18,6 +18,11 @@ main > .sign-in { margin-top: 10vh }
 .sign-in-again > .row { order: -1 }
 .sign-in-again::backdrop { background: var(--background) }
 
+/* On a tablet, a bookkeeper's links only fit in the bar without their icons. */
+@media (48rem <= width < 60rem) {
+  .shell > header nav svg { display: none }
+}
+
 /* A screen that's one column of cards */
 main.reading { max-width: 48rem }
 
