@@ -12,7 +12,12 @@ pub type Merchant = Text
 pub data Details { date: time.Date, merchant: Merchant, amount: Amount, cardholder_id: Text }
 
 // Two charges that have the same likeness may be one that was entered twice.
-pub type Likeness { cardholder_id: Text, date: time.Date, merchant_key: Text, amount: Amount }
+pub type Likeness {
+  cardholder_id: Text,
+  date: time.Date,
+  pub readonly merchant_key: Text,
+  amount: Amount,
+}
 
 pub fn Details.likeness(self) -> Likeness {
   Likeness {

@@ -15,9 +15,12 @@ pub data Topic { asked_id: Text, cardholder_id: Text, payee: Payee }
 // `total` takes it off.
 pub data Group { topic: Topic, charges: List<Filed>, total: Money, clears: Money }
 
-pub fn payee_of(catalog: Catalog, charge: Charge) -> Payee {
-  letters = merchant.key(charge.details.merchant)
+pub fn Payee.new(catalog: Catalog, letters: Text) -> Payee {
   if catalog.owner_of(letters) is some(id) { :named(id) } else { :unnamed(letters) }
+}
+
+pub fn payee_of(catalog: Catalog, charge: Charge) -> Payee {
+  Payee(catalog, merchant.key(charge.details.merchant))
 }
 
 pub fn topic_of(catalog: Catalog, charge: Charge) -> Topic {

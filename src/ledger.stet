@@ -9,8 +9,6 @@ import ./access
 import ./answer { Kind }
 import ./charge { Charge, Details, Filed, Version }
 import ./earlier { Earlier }
-import ./merchant
-import ./named_merchant { Catalog }
 import ./state { State }
 
 pub type Status = open | explained | booked
@@ -65,8 +63,10 @@ fn entries_for(db: State, staff: Staff, charges: [Filed]) -> List<Entry> {
   counts = access.count_alike(db, user, charges.map(filed => copy filed.charge.details))
   catalog = db.catalog()
   charges.map(filed => {
-    alike = counts.get(filed.charge.details.likeness()) else panic("a charge is like itself")
-    Entry(db, staff, catalog, filed, alike > 1)
+    likeness = filed.charge.details.likeness()
+    alike = counts.get(likeness) else panic("a charge is like itself")
+    named_merchant = catalog.owner_of(likeness.merchant_key).map(id => db.merchant_name(id))
+    Entry(db, staff, filed, named_merchant, alike > 1)
   })
 }
 
@@ -91,16 +91,15 @@ fn sort(edit found: List<Entry>, order: data_table.Sort) {
 fn Entry.new(
   db: State,
   staff: Staff,
-  catalog: Catalog,
   filed: Filed,
+  named_merchant: Text?,
   may_be_duplicate: Bool,
 ) -> Entry {
   charge = filed.charge
   Entry {
     version: filed.version(),
     details: charge.details,
-    named_merchant: catalog.owner_of(merchant.key(charge.details.merchant))
-      .map(id => db.merchant_name(id)),
+    named_merchant,
     cardholder: db.name_of(charge.details.cardholder_id),
     asked_id: charge.asked_id,
     asked: db.name_of(charge.asked_id),

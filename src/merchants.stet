@@ -3,7 +3,8 @@ import calls { Edit, Seen }
 import unicode
 import server/backend { Staff, Tx, User }
 import ./access
-import ./grouping
+import ./charge { Charge }
+import ./grouping { Payee, Topic }
 import ./merchant
 import ./named_merchant { Beginning, Beginnings, MerchantName, NamedMerchant, max_merchants }
 import ./person_name
@@ -63,20 +64,25 @@ export mutation remove(_: Staff, edit db: State, shown: Seen<Listed>) {
 fn Preview.new(db: State, staff: Staff, id: Text, beginnings: [Beginning]) -> Preview {
   before = db.catalog()
   after = before.with_beginnings(id, beginnings)
-  var charges = access.all(db, User.of_staff(staff)), gained = List<Text>(), lost = List<Text>()
-  for text in Set.of(charges.map(filed => Text(filed.charge.details.merchant))) {
-    letters = merchant.key(text)
-    (was_its, is_its) = (before.owner_of(letters) == id, after.owner_of(letters) == id)
-    if is_its and not was_its { gained.push(text) }
-    if was_its and not is_its { lost.push(text) }
+  var gained = Set<Text>(), lost = Set<Text>()
+  var topics_before = Set<Topic>(), topics_after = Set<Topic>()
+  for filed in access.all(db, User.of_staff(staff)) {
+    Charge { details, asked_id, answer, .. } = filed.charge
+    letters = merchant.key(details.merchant)  // This is the slow part, so it's done just once.
+    (was, now) = (Payee(before, letters), Payee(after, letters))
+    if was != now and now == :named(id) { _ = gained.add(details.merchant) }
+    if was != now and was == :named(id) { _ = lost.add(details.merchant) }
+    if answer is none {
+      _ = topics_before.add(Topic { asked_id, cardholder_id: details.cardholder_id, payee: was })
+      _ = topics_after.add(Topic { asked_id, cardholder_id: details.cardholder_id, payee: now })
+    }
   }
 
-  charges.retain(filed => filed.charge.answer is none)
   Preview {
-    gained: gained.sorted(),
-    lost: lost.sorted(),
-    questions_before: grouping.group(before, charges).size,
-    questions_after: grouping.group(after, charges).size,
+    gained: gained.into_list().sorted(),
+    lost: lost.into_list().sorted(),
+    questions_before: topics_before.size,
+    questions_after: topics_after.size,
   }
 }
 
