@@ -1,6 +1,6 @@
 // Plays made-up weeks at the office against the server, and against a plain model of the brief. The
 // model says which requests are refused, and what everyone sees after each one.
-import calls { Edit }
+import calls { Edit, Seen }
 import random
 import extra/data_table
 import server/scenarios { TestClient, kill, start }
@@ -14,6 +14,8 @@ import ./earlier { Earlier }
 import ./helpers { Office, details }
 import ./ledger
 import ./main { play }
+import ./merchants { Listed, Naming, Preview }
+import ./named_merchant { MerchantName }
 import ./people { invited }
 import ./questions
 import ./shown { Explanation, Line, Question }
@@ -23,14 +25,35 @@ with scenarios
 // Kim keeps the books, and Di has left.
 type Who = ann | bo | kim | cy | di
 
-table Spelling | text: Str        | shop: Int {
-  shouted      | "UBER *TRIP 88"  | 1
-  renumbered   | "UBER *TRIP 99"  | 1
-  quiet        | "Uber *Trip 88"  | 1
-  spaced       | "UBER  *TRIP 88" | 1
-  tidy         | "Uber Trip"      | 1
-  other        | "Uber Eats #2"   | 2
+table Spelling | text: Str        | letters: Str {
+  shouted      | "UBER *TRIP 88"  | "ubertrip"
+  renumbered   | "UBER *TRIP 99"  | "ubertrip"
+  quiet        | "Uber *Trip 88"  | "ubertrip"
+  spaced       | "UBER  *TRIP 88" | "ubertrip"
+  tidy         | "Uber Trip"      | "ubertrip"
+  other        | "Uber Eats #2"   | "ubereats"
+  coded        | "UBER *TRIP K3X" | "ubertripkx"
+  rival        | "Lyft 7"         | "lyft"
 }
+
+// The merchants that Kim may name. One has the very name of a charge that may not belong to it.
+table Brand | title: Str {
+  rides     | "Rides"
+  meals     | "Meals"
+  lyft      | "Lyft 7"
+}
+
+table Start | typed: Str  | letters: Str {
+  short     | "uber"      | "uber"
+  dashed    | "U-BER 1"   | "uber"
+  trip      | "Uber Trip" | "ubertrip"
+  code      | "ubertripk" | "ubertripk"
+  eats      | "UBER E"    | "ubere"
+  rival     | "Ly"        | "ly"
+  number    | "76"        | ""
+}
+
+type Starts = List<Start> where it.size <= 2
 
 // With so few, questions often tie, or add up to nothing.
 table Price | cents: Int {
@@ -72,6 +95,8 @@ type Step =
   | take_back(pick: u8, sender: Sender)
   | send_back(pick: u8, to: Who?)  // With none, it goes to its writer.
   | book(pick: u8, is_booked: Bool)
+  | name(brand: Brand, starts: Starts)  // This changes it if it's already named.
+  | remove(Brand)
   | restart
 
 type Steps = List<Step> where it.size <= 30
@@ -92,7 +117,9 @@ test "it still agrees after a long week, in which each request is both accepted 
   play(() => {
     var week = Week(), outcomes = Set<(Text, Bool)>()
     for step in steps { _ = outcomes.add(week.take_step(step)) }
-    for name in ["explain", "pass", "correct", "delete", "take back", "send back", "book"] {
+    for name in [
+      "explain", "pass", "correct", "delete", "take back", "send back", "book", "name", "remove",
+    ] {
       expect outcomes.has((name, true)) and outcomes.has((name, false))
     }
   })
@@ -105,6 +132,18 @@ test "it agrees when a charge that was passed on has its card corrected twice" {
     for card in [Who.bo, each(Who.ann, :cy)] {
       expect week.take_step(:correct(2, Typed { card, spelling: :tidy, price: :fare, day: 2 })).1
     }
+  })
+}
+
+test "it agrees when an answer is sent from before its charges were joined or parted" {
+  play(() => {
+    var week = Week()
+    _ = week.take_step(:add(Typed { card: :ann, spelling: :coded, price: :fare, day: 1 }))
+    _ = week.take_step(:name(:rides, [:short]))
+    _ = week.take_step(each(Step.remove(:rides), :name(:meals, [:code]), :name(:meals, [:trip])))
+    ticks = Ticks { pick: 0, age: Age(each(0..=2)), left_out: 0, stray: none }
+    _ = week.take_step(:explain(ticks, :asked, :business))
+    _ = week.take_step(:remove(each(Brand.rides, :meals)))
   })
 }
 
@@ -122,7 +161,7 @@ fn likely_step(edit rng: random.Rng) -> Step {
     day: 1 + rng.below(3),
   }
 
-  match rng.below(45) {
+  match rng.below(53) {
     0..=5 => :add(typed)
     6..=13 => :explain(ticks, sender, Kind.all[rng.below(3)])
     14..=21 => :pass(ticks, sender, who)
@@ -135,6 +174,11 @@ fn likely_step(edit rng: random.Rng) -> Step {
       lines = List.filled_by(3, _ => likely_line(edit rng, typed))
       :paste(Paste(lines), rng.below(4) > 0)
     }
+    44..=49 => {
+      starts = List.filled_by(1 + rng.below(2), _ => Start.all[rng.below(Start.all.size)])
+      :name(Brand.all[rng.below(3)], Starts(starts))
+    }
+    50..=51 => :remove(Brand.all[rng.below(3)])
     else => :restart
   }
 }
@@ -172,14 +216,29 @@ data Plain {
   answer_id: Text? = none,
   dropped_ids: List<Text> = [],
   changes: Int = 0,
-  revision: Int = 0,  // This is copied from the server, only to be sent back.
+  brand: Brand? = none,  // This is worked out after each step, so that an old screen has its own.
+  revision: Int = 0,     // This is copied from the server, only to be sent back.
 }
 
 fn Typed.is_like(self, other: Typed) -> Bool {
-  @spelling.shop == other.spelling.shop and other == Typed { ..self, spelling: other.spelling }
+  @spelling.letters == other.spelling.letters
+    and other == Typed { ..self, spelling: other.spelling }
 }
 
-fn Plain.topic(self) -> (Who, Who, Int) { (@holder, @typed.card, @typed.spelling.shop) }
+fn Plain.payee(self) -> Text {
+  if @brand is some(brand) { "named {brand.name}" } else { @typed.spelling.letters }
+}
+
+fn Plain.topic(self) -> (Who, Who, Text) { (@holder, @typed.card, @payee()) }
+
+data Named { id: Text, brand: Brand, starts: List<Start> }
+
+fn brand_of(named: [Named], spelling: Spelling) -> Brand? {
+  named
+    .flat_map(it => it.starts.map(start => (it.brand, start)))
+    .filter(((_, start)) => spelling.letters.starts_with(start.letters))
+    .max_by(((_, start)) => start.letters.size)?.0
+}
 
 fn Plain.version(self) -> Version { Version { id: @id, revision: @revision } }
 
@@ -200,6 +259,7 @@ type Week {
   ids: List<Text>,
   charges: List<Plain> = [],
   said: List<Said> = [],
+  named: List<Named> = [],
   history: List<List<Plain>> = [],  // the charges after each step
 }
 
@@ -234,6 +294,8 @@ fn Week.take_step(edit self, step: Step) -> (Text, Bool) {
     :take_back(pick, sender) => ("take back", @take_back(@recent(pick), sender))
     :send_back(pick, to) => ("send back", @send_back(@recent(pick), to))
     :book(pick, is_booked) => ("book", @book(@recent(pick), is_booked))
+    :name(brand, starts) => ("name", @name(brand, starts))
+    :remove(brand) => ("remove", @remove(brand))
     :restart => {
       kill()
       start([])
@@ -241,6 +303,7 @@ fn Week.take_step(edit self, step: Step) -> (Text, Bool) {
     }
   }
 
+  @regroup()
   @compare_questions()
   @compare_answers()
   @compare_ledger()
@@ -282,8 +345,8 @@ fn Week.explain(edit self, ticked: [Plain], sender: Sender, kind: Kind) -> Bool 
   first = ticked.first() else return false
   (writer, words) = (sender.who(first.holder), "answer {@history.size}")
   explaining = Server.questions.explain(ticked.map(it => it.version()), kind, words)
-  is_fair =
-    ticked.all(it => @is_as_shown(it) and it.holder == writer and it.topic() == first.topic())
+  topics = Set.of(@charges.filter(now => ticked.any(it => it.id == now.id)).map(it => it.topic()))
+  is_fair = ticked.all(it => @is_as_shown(it) and it.holder == writer) and topics.size == 1
   if not is_fair { return @refuses(writer, explaining) }
 
   id = @client(writer).send(explaining)
@@ -377,6 +440,83 @@ fn Week.book(edit self, said: Said, is_booked: Bool) -> Bool {
   }
 
   true
+}
+
+fn Week.name(edit self, brand: Brand, starts: [Start]) -> Bool {
+  (was, others) =
+    (@named.first_where(it => it.brand == brand), @named.filter(it => it.brand != brand))
+  naming = naming_of(brand, starts)
+  previewing = Server.merchants.preview(was?.id, naming.beginnings)
+  is_fair = not starts.is_empty() and starts.all(start => {
+    start.letters != ""
+      and not others.any(other => other.starts.any(it => it.letters == start.letters))
+  })
+
+  if not is_fair {
+    _ = @refuses(:kim, previewing)
+    if was is some(saved) { return @refuses(:kim, saved.changing_to(naming)) }
+    return @refuses(:kim, Server.merchants.add(naming))
+  }
+
+  preview = @client(:kim).send(previewing)
+  id = if was is some(saved) {
+    _ = @client(:kim).send(saved.changing_to(naming))
+    copy saved.id
+  } else {
+    @client(:kim).send(Server.merchants.add(naming))
+  }
+
+  once_each = starts.group_by(it => Text(it.letters)).values().map(same => same[0])
+  @become(others + [Named { id, brand, starts: once_each }], brand, preview)
+  true
+}
+
+fn Week.remove(edit self, brand: Brand) -> Bool {
+  was = @named.first_where(it => it.brand == brand)
+  listed = Listed { id: was?.id else "gone", naming: naming_of(brand, was?.starts else []) }
+  removing = Server.merchants.remove(Seen.of(listed))
+  if was is none { return @refuses(:kim, removing) }
+
+  preview = @client(:kim).send(Server.merchants.preview_removal(listed.id))
+  @client(:kim).send(removing)
+  @become(@named.filter(it => it.brand != brand), brand, preview)
+  true
+}
+
+fn naming_of(brand: Brand, starts: [Start]) -> Naming {
+  Naming { name: MerchantName(brand.title), beginnings: starts.map(it => it.typed).join("\n") }
+}
+
+fn Named.changing_to(self, naming: Naming) -> calls.ExportCall<Naming> {
+  Server.merchants.change(@id, Edit.of(naming_of(@brand, @starts), naming))
+}
+
+// Takes these as the merchants, and sees that the preview foretold what that does to `brand`.
+fn Week.become(edit self, named: List<Named>, brand: Brand, preview: Preview) {
+  (texts_before, questions_before) = (@texts_of(brand), @question_count())
+  @named = named
+  @regroup()
+  expect preview == Preview {
+    gained: @texts_of(brand).filter(text => not texts_before.has(text)),
+    lost: texts_before.filter(text => not @texts_of(brand).has(text)),
+    questions_before,
+    questions_after: @question_count(),
+  }
+}
+
+fn Week.regroup(edit self) {
+  for i in 0..@charges.size {
+    @charges[i].brand = brand_of(@named, @charges[i].typed.spelling)
+  }
+}
+
+fn Week.texts_of(self, brand: Brand) -> List<Text> {
+  texts = @charges.filter(it => it.brand == brand).map(it => Text(it.typed.spelling.text))
+  Set.of(texts).into_list().sorted()
+}
+
+fn Week.question_count(self) -> Int {
+  Set.of(@charges.filter(it => it.answer_id is none).map(it => it.topic())).size
 }
 
 // A 500 wouldn't do, since that means that only a rule in `State` stopped it. Returns false.
@@ -476,7 +616,9 @@ fn Week.compare_questions(self) {
       .values()
       .sorted_by(question => -question.sum(it => it.typed.price.cents.abs()))
     if who != :di {
-      @compare_list(@client(who).send(Server.questions.mine()), expected)
+      mine = @client(who).send(Server.questions.mine())
+      @compare_list(mine, expected)
+      expect mine.map(it => copy it.last_answer) == expected.map(it => @last_words(who, it[0]))
     }
 
     if desks.first_where(it => it.id == @id(who)) is some(desk) {
@@ -486,11 +628,30 @@ fn Week.compare_questions(self) {
   }
 }
 
+fn Week.last_words(self, who: Who, open: Plain) -> Text? {
+  @said.last_where(said => {
+    said.writer == who
+      and said.kind is :business
+      and @covered_by(said).any(it => it.payee() == open.payee())
+  })?.words
+}
+
+// Without a merchant's name, a title is some charge's text, or the start of it.
+fn compare_title(title: Str, charges: [Plain]) {
+  if charges[0].brand is some(brand) and charges.all(it => it.brand == brand) {
+    expect title == brand.title
+  } else {
+    expect not title.is_empty() and charges.any(it => it.typed.spelling.text.starts_with(title))
+  }
+}
+
 fn Week.compare_list(self, sent: [Question], expected: [List<Plain>]) {
   expect sent.size == expected.size and Set.of(sent.map(it => it.id)).size == sent.size
   for i, question in sent {
     first = expected[i][0]
     @compare_lines(question.lines, expected[i])
+    compare_title(question.title, expected[i])
+    expect question.is_named == (first.brand is not none)
     expect question.total.units == total(expected[i])
     expect question.cardholder.lower_ascii() == first.typed.card.name
     expect question.is_own_card == (first.holder == first.typed.card)
@@ -528,6 +689,7 @@ fn Week.compare_explanations(self, sent: [Explanation], expected: [Said]) {
     expect answer.kind == said.kind and answer.text == said.words
     expect answer.is_booked == said.is_booked and explanation.writer_id == @id(said.writer)
     @compare_lines(explanation.lines, @covered_by(said))
+    compare_title(explanation.title, @covered_by(said))
     expect explanation.total.units == total(@covered_by(said))
   }
 }
@@ -555,6 +717,7 @@ fn Week.compare_ledger(edit self) {
     expect entry.details == @details_of(plain.typed) and entry.asked_id == @id(plain.holder)
     expect entry.answer_id == plain.answer_id and (entry.status is :booked) == is_booked
     expect entry.may_be_duplicate == (@charges.count(it => it.typed.is_like(plain.typed)) > 1)
+    expect entry.named_merchant == plain.brand.map(it => Text(it.title))
     @compare_earlier(entry.earlier, [plain])
     @charges[i].revision = entry.version.revision
   }
