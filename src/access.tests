@@ -9,6 +9,7 @@ import ./charge { Merchant, Version }
 import ./charges
 import ./helpers { Office, details, pass_all, shown_to }
 import ./main { play }
+import ./merchants { Naming }
 import ./people { invited }
 import ./questions
 import ./answers
@@ -115,6 +116,34 @@ test "no colleague can tell what an earlier answer said, even one who now has it
   })
 }
 
+test "a colleague can't tell a merchant's beginnings, or the name of one that isn't theirs"
+    with scenarios {
+  set_time_limit(5m)
+  is_theirs = each(true, false)
+  two_worlds.run(play, worlds => {
+    office = Office.with_two_orders()
+    _ = office.ann.send(Server.questions.explain(shown_to(office.ann)[..1], :business, "Monitor"))
+    (one, other) = if is_theirs {
+      (
+        Naming { name: "Amazon", beginnings: "AMZN" },
+        Naming { name: "Amazon", beginnings: "AM\nPrime" },
+      )
+    } else {
+      (
+        Naming { name: "Clinic", beginnings: "Clinic" },
+        Naming { name: "Casino", beginnings: "Bet" },
+      )
+    }
+
+    _ = worlds.secretly_either(
+      owner: office.kim,
+      outsiders: [office.ann, office.bo, anonymous()],
+      () => office.kim.post_call(Server.merchants.add(one)),
+      () => office.kim.post_call(Server.merchants.add(other)),
+    )
+  })
+}
+
 // The writes that `two_worlds` makes up wouldn't have both a charge's id and its revision.
 fn pry_at(office: Office, outsider: TestClient, id: Text) {
   for revision in 1..=3 {
@@ -148,6 +177,8 @@ fn set_up_users(name: Str) -> Customer {
     _ = admin.send(Server.charges.add(details(user_id, "{name}'s {shop}", 12.00)))
   }
 
+  naming = Naming { name: "{name}'s cabs", beginnings: "{name}'s taxi" }
+  _ = admin.send(Server.merchants.add(naming))
   _ = user.send(Server.questions.explain([shown_to(user)[0]], :business, "{name}'s lunch"))
   _ = user.send(Server.questions.pass_on([shown_to(user)[0]], clerk_id, "{name}'s note"))
   expect signed_out.post("/_calls/sign_out", "").status() == 204

@@ -6,16 +6,27 @@ import server/scenarios
 import ./answer { Words }
 import ./answers
 import ./board
-import ./charge { Details }
+import ./charge { Details, Merchant }
 import ./charges
 import ./helpers { Office, details, explain_all, shown_to }
 import ./ledger
 import ./main { play }
+import ./merchants
+import ./named_merchant { MerchantName }
 import ./questions
 
 with scenarios
 
-type Job = search | download | latest | paste_again | board | questions | to_book
+type Job =
+  | search
+  | download
+  | latest
+  | paste_again
+  | board
+  | questions
+  | to_book
+  | preview
+  | merchants
 
 // Charges that are all alike fall into one question, and are all each other's duplicates.
 test "twice as many charges are about twice the work, even on one card and one day" {
@@ -54,6 +65,22 @@ test "twice as many charges, or earlier answers, are about twice the work to sho
   })
 }
 
+test "twice as many merchants, each with its own charge, are about twice the work" {
+  set_time_limit(2m)
+  play(() => {
+    (office, job) = (Office(), each(Job.board, :questions, :search, :preview, :merchants))
+    costs = [0, 40].map(first => {
+      texts = List.filled_by(40, i => "Toll {Char(0x4e00 + first + i)}")
+      for text in texts { _ = office.name(MerchantName(text), text) }
+      tolls = texts.map(text => details(office.ann_id, Merchant(text), 2.50))
+      _ = office.kim.send(Server.charges.add_many(tolls, false))
+      sim.bytes_allocated(() => run(office, job, []))
+    })
+
+    expect costs[1] < costs[0] * 5 / 2
+  })
+}
+
 fn run(office: Office, job: Job, saved: List<Details>) {
   match job {
     :search => { _ = office.kim.send(Server.ledger.search(Query {})) }
@@ -63,6 +90,8 @@ fn run(office: Office, job: Job, saved: List<Details>) {
       expect office.kim.send(Server.charges.add_many(saved, true)).all(it => it.is_skipped)
     }
     :to_book => { _ = office.kim.send(Server.answers.to_book()) }
+    :preview => { _ = office.kim.send(Server.merchants.preview(none, "Toll")) }
+    :merchants => { _ = office.kim.send(Server.merchants.list()) }
     :board => { _ = office.kim.send(Server.board.desks()) }
     :questions => { _ = office.ann.send(Server.questions.mine()) }
   }
