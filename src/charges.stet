@@ -163,7 +163,7 @@ fn check_details(db: State, details: Details, now: Moment) {
 }
 
 spec fn leaves_others(before: State, after: State, id: Text) -> Bool {
-  every other: Text {
+  identical(after.merchants, before.merchants) and every other: Text {
     other == id or identical(after.charges.row(other), before.charges.row(other))
   }
 }

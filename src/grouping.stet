@@ -35,13 +35,41 @@ pub fn topic_of(catalog: Catalog, charge: Charge) -> Topic {
   }
 }
 
+// Naming never parts charges that would be in one question without it. Nor does it join charges
+// that are on different cards or with different people, or one of no named merchant to any that it
+// wasn't with already.
+pub proof fn naming_only_joins(catalog: Catalog, one: Charge, other: Charge) {
+  spec are_together = topic_of(catalog, one) == topic_of(catalog, other)
+  spec letters = merchant.key(one.details.merchant)
+  spec other_letters = merchant.key(other.details.merchant)
+  spec is_same_desk =
+    one.asked_id == other.asked_id and one.details.cardholder_id == other.details.cardholder_id
+  claim if is_same_desk and letters == other_letters { are_together }
+  claim are_together
+    == (is_same_desk
+      and catalog.owner_of(letters) == catalog.owner_of(other_letters)
+      and (catalog.owner_of(letters) is not none or letters == other_letters))
+}
+
 pub fn is_one_question(catalog: Catalog, charges: [Filed]) -> Bool {
   claim result
     == (not charges.is_empty() and every filed in charges {
       topic_of(catalog, filed.charge) == topic_of(catalog, charges[0].charge)
     })
 
-  by_topic(catalog, charges).size == 1
+  groups = by_topic(catalog, charges)
+  prove every topic, members in groups {
+    charges.has(members[0]) and topic_of(catalog, members[0].charge) == topic
+  }
+
+  prove if groups.size > 1 { groups.entry_list()[0].key != groups.entry_list()[1].key }
+  prove if groups.size == 1 {
+    every filed in charges {
+      topic_of(catalog, filed.charge) == groups.entry_list()[0].key
+    }
+  }
+
+  groups.size == 1
 }
 
 // Groups that clear the same amount, and the charges in each, stay in the order that they came in.

@@ -76,7 +76,9 @@ test "accents count, the name plays no part, and an unnamed charge never joins a
       ("CAFE NERO 12", 9.00), ("Café 9", 8.00), ("LE CAFE", 7.00), ("Coffee", 6.00),
     ])
     expect asked(office.ann) == ["Coffee 9.00", "Café 9 8.00", "LE CAFE 7.00", "Coffee 6.00"]
-    expect Set.of(office.ann.send(Server.questions.mine()).map(it => it.id)).size == 4
+    mine = office.ann.send(Server.questions.mine())
+    expect mine.map(it => it.is_named) == [true, false, false, false]
+    expect Set.of(mine.map(it => it.id)).size == 4
   })
 }
 

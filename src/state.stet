@@ -197,18 +197,20 @@ pub spec fn State.may_revise(self, by: Actor, filed: Filed) -> Bool {
 }
 
 pub spec fn follows_rules(before: State, after: State, by: Actor) -> Bool {
-  identical(after.people, before.people) and every id: Text {
-    identical(after.charges.row(id), before.charges.row(id))
-      or (before.saved(id) is some(was)
-        and after.saved(id) is some(now)
-        and now.revision > was.revision
-        and after.files_right(id)
-        and rules.all_hold(was, now, by))
-  }
+  identical(after.people, before.people)
+    and identical(after.merchants, before.merchants)
+    and every id: Text {
+      identical(after.charges.row(id), before.charges.row(id))
+        or (before.saved(id) is some(was)
+          and after.saved(id) is some(now)
+          and now.revision > was.revision
+          and after.files_right(id)
+          and rules.all_hold(was, now, by))
+    }
 }
 
 pub spec fn only_adds_fresh(before: State, after: State) -> Bool {
-  every id: Text {
+  identical(after.merchants, before.merchants) and every id: Text {
     identical(after.charges.row(id), before.charges.row(id))
       or (before.saved(id) is none
         and after.saved(id) is some(added)
@@ -301,11 +303,14 @@ pub State is saved_state.Stored {
     tx.guard_rule("a reminder is remembered until the next, an hour or more later", are_spaced)
 
     same_merchants = merchants.all_changes(before.merchants, (_, was, now) => was == now)
-    tx.guard_rule("only a bookkeeper can name merchants", same_merchants or by.is_bookkeeper)
+    kept_namer =
+      tx.keeps_rule("only a bookkeeper can name merchants", same_merchants or by.is_bookkeeper)
+    proved require kept_namer
 
     only_regroups =
       same_merchants or charges.all_changes(before.charges, (_, was, now) => was == now)
-    tx.guard_rule("naming a merchant changes no charge", only_regroups)
+    kept_charges = tx.keeps_rule("naming a merchant changes no charge", only_regroups)
+    proved require kept_charges
 
     none_entered =
       charges.all_changes(before.charges, (_, was, now) => { (was is none) == (now is none) })
