@@ -1,6 +1,9 @@
 import test_tabs { css }
 import server/scenarios
-import ./helpers { Office, explain_all, pass_all, shown_to, totals }
+import ../share/money { Amount }
+import ./charge { Merchant }
+import ./charges
+import ./helpers { Office, details, explain_all, pass_all, shown_to, totals }
 import ./main { play }
 import ./people
 import ./questions
@@ -85,5 +88,22 @@ test "a question opens to show its charges, and which of them a note is about" w
     expect tab.texts(css(".lines .amount")) == ["$1.00", "$20.00", "$300.00"]
     expect tab.texts(css(".remarks p > span"))
       == ["Ann passed 2 of these on", "Kim moved 1 of these"]
+  })
+}
+
+test "a long desk counts all of its questions, and draws just those near the window"
+    with test_tabs {
+  set_time_limit(2m)
+  play(() => {
+    office = Office()
+    tolls = List.filled_by(300, i => {
+      details(office.ann_id, Merchant("Toll {Char(0x4e00 + i)}"), Amount.units(300 - i))
+    })
+
+    _ = office.kim.send(Server.charges.add_many(tolls, false))
+    tab = office.kim.open_tab("/board")
+    expect tab.is_visible("300 charges in 300 questions")
+    amounts = tab.texts(css("summary .amount"))
+    expect amounts[..3] == ["$3.00", "$2.99", "$2.98"] and amounts.size < 100
   })
 }

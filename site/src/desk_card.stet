@@ -25,7 +25,7 @@ pub view DeskCard(desk: Desk, on.name: Text) {
       <p class="alert warning">"{desk.name} has left, so these need to go to someone else."</p>
     }
     <div>
-      for question in desk.questions {
+      for question in desk.questions row_height 60 {
         <QuestionRow question={question} on.name={on.name(question.title)}/>
       }
     </div>
