@@ -41,7 +41,7 @@ Named merchants:
 - A refund is typed as a negative amount, and lowers its question's total. In deciding which question clears the most money, a $90 refund counts as $90.
 - Spaces in a merchant's name are ignored, so "Wal-Mart", "WAL MART" and "Walmart" are one merchant. Accents count, even where capitals drop them, so "Καφές" and "ΚΑΦΕΣ" are two. The dot on an i doesn't, so "Kırmızı" matches "KIRMIZI". Names with no letters at all, such as "76" and "7-11", all fall into one group.
 - There can be 500 named merchants. Each has a name of up to 60 characters that isn't blank, and 1 to 20 beginnings of up to 120 characters, each with a letter in it. A name or a beginning that's taken is refused, and the refusal says whose it is.
-- Beginnings are typed one to a line. Blank lines and the spaces around a beginning don't count. Of several with the same letters, the first is kept, and they count once toward the 20.
+- Beginnings are typed one to a line. Blank lines don't count, and the spaces around a name or a beginning aren't saved. Of several with the same letters, the first is kept, and they count once toward the 20.
 - A beginning ends at a whole letter, with all of its accents and vowel marks. So "Cafe" doesn't catch "Café", nor "कल" catch "कला".
 - Before a merchant is saved or removed, the bookkeeper sees each different text that it would gain or lose among all saved charges, open or not, and the number of everyone's open questions before and after. Saving waits for that to be shown, and isn't refused if charges or other merchants change meanwhile.
 - A change or removal is refused unless the merchant is just as that screen had it. A screen that has heard of the other change shows it, and asks before saving. A change doesn't bring back a merchant that was removed.
@@ -54,6 +54,7 @@ Named merchants:
 - A pasted line is skipped only if a saved charge has the same card, date and amount, and the same merchant text, character for character. Spaces around a pasted cell aren't part of it. Each saved charge accounts for one line at most, the earliest that matches. With "Skip charges that are already here" unticked, every line is added.
 - After a paste, the page lists the lines that were skipped, each with its line number in the pasted text, date, merchant and amount. The list stays until the bookkeeper dismisses it or leaves the screen, or the next paste is accepted and replaces it.
 - A paste has up to 500 charges from one card, and adds none if any line is wrong. A date such as 2/4/27 is read in the order that the reader's language uses. Amounts such as 12,50 and 1.250 are refused.
+- The board draws only the questions near the window, so one that was opened may have closed when it's scrolled back to.
 - A colleague is shown three questions. The rest are one press away.
 - Of two questions that clear the same amount, the one with the oldest charge comes first.
 - A charge that's added, corrected or regrouped into a question that's on someone's screen appears marked and unticked, even if it was there before and left.

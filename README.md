@@ -4,11 +4,13 @@ A bookkeeper's query board. The bookkeeper types or pastes in the card charges t
 
 Pasting a statement again skips the charges that are already here, and lists those lines. A charge that's spelled differently the second time is added, and at most marked "Duplicate?".
 
+Banks put order codes and towns in a merchant's text, so nearly every charge can become its own question. To gather them, name the merchant, under Merchants or from a question on the board, and say how its texts begin: "Amazon" might have "AMZN" and "amazon.com". Only letters are compared, and the longest beginning wins. **A beginning catches whatever starts with its letters, so "uber" also catches "UBERTO'S PIZZA" until you name that too.** Before you save, you see which texts the merchant would gain or lose.
+
 ## Starting it
 
     ADMIN_EMAIL=you@example.com ADMIN_PASSWORD=… stet run --watch
 
-Open http://127.0.0.1:8081 and sign in. Set your name under Your account, and invite your colleagues under People. Both are in the menu at the top right. With no mail settings, the invitations are printed in the terminal. That command and `stet test` need Node 22.15 or later.
+Open http://127.0.0.1:8081 and sign in. Set your name under Your account, and invite your colleagues under People. Both are in the menu at the top right. With no mail settings, the invitations are printed in the terminal. That command and `stet test` need Node 22.15 or later, and the tests of the board and the Merchants screen run in Chromium.
 
 An admin keeps the books and gives out roles, and can demote or disable any other admin. NOTES.md has the rules.
 
@@ -25,13 +27,16 @@ An admin keeps the books and gives out roles, and can demote or disable any othe
 - While a charge exists, no answer to it is lost or reworded. One that's dropped is kept after the earlier ones, with its writer and who dropped it, and nothing else changes that list.
 - An answer's charges get it together, are booked together, and lose it together. No charge joins it later. That a new answer's id isn't in use is checked on every call.
 - Only a bookkeeper can add, correct, delete or book a charge, or move someone else's. Only its writer or a bookkeeper can drop an answer, and not while it's booked.
+- Only a bookkeeper can add, change or remove a named merchant, and a change that does so touches no charge, answer or note.
 - Every change to a charge makes a new revision, and leaves it filed under the person who is asked.
 
 **Of today's queries and mutations.** One that's added later needs claims of its own, even to show that its answers cover only what was shown.
 
 | Proved | What that leaves to tests |
 |-|-|
-| The questions that someone is sent have each open charge that they're asked about exactly once, as it's saved, and no other. Two charges are in one question just if they have the same card and the same merchant. Totals are exact to the cent, and the most money comes first | Which names count as one merchant, the order of ties, and a question's title, cardholder's name, notes and suggested answer |
+| The questions that someone is sent have each open charge that they're asked about exactly once, as it's saved, and no other. Two charges are in one question just if they have the same card, and either belong to one named merchant or belong to none and have the same letters. So naming never parts charges that would be together without it. Totals are exact to the cent, and the most money comes first | What counts as a text's letters, the order of ties, and a question's title, cardholder's name, notes and suggested answer |
+| A text belongs to the named merchant with the longest beginning that its letters start with, and to none if there's no such beginning | Where a letter with accents ends, and the names in titles, the list of all charges and the download |
+| Adding, changing or removing a named merchant touches no other, and no person. A removal is accepted only if the merchant is just as it was shown | That a fair one goes through and saves what was typed, that an outdated change is refused, and the preview |
 | The board has every open charge exactly once, on the desk of the person who is asked, in questions that are right in those same ways. A desk's total is exact | The figures that the page adds up from them |
 | Answering gives each charge that it lists the answer that was sent, and touches no other. It's accepted just if it lists some charges, they're all open, at the revisions that were sent and in one of the caller's own questions, and an answer for work has words | That the page lists just the ticked charges, at the revisions that it showed |
 | Passing gives each charge that it lists to the receiver, with the note, and touches no other. It's accepted just if it lists some charges, they're all open and at the revisions that were sent, the caller has them or is a bookkeeper, and the receiver is still here, doesn't have any and has passed none on | The same |
@@ -40,20 +45,22 @@ An admin keeps the books and gives out roles, and can demote or disable any othe
 | Adding one charge saves what was sent. Adding, correcting or deleting one touches no other, and deleting is refused at a revision that's out of date | That a fair one goes through, that a correction saves what was typed, and where it sends the charge |
 | Outside the rules' own checks and the indexes, one function can look inside a saved charge, and it does so only for a bookkeeper or the person that it's filed under | That no count, index or refusal gives a charge away, and that a colleague is sent nothing of their own charges' earlier answers |
 
-**Checked as it runs, and not proved:** every change is refused if it leaves a charge whose cardholder or asked person isn't on the list of people, or if a colleague changes someone else's entry there. So is one that gives someone the name of anyone else on that list, enables someone while a person who is here has their name, forgets a reminder or records another within the hour, or hands or reopens a charge to someone who has left. The proofs are about changes, so a new release also tests the rows that it finds. Each has to be filed under the person who is asked, who isn't one of its passers, and an answer's charges have to agree.
+**Checked as it runs, and not proved:** every change is refused if it leaves a charge whose cardholder or asked person isn't on the list of people, or if a colleague changes someone else's entry there. So is one that gives someone the name of anyone else on that list, enables someone while a person who is here has their name, forgets a reminder or records another within the hour, or hands or reopens a charge to someone who has left. So is one that leaves two named merchants with one name or one beginning, a beginning with no letters, or over 500 merchants. It's because no two share a beginning that the order they were made in can't matter. The proofs are about changes, so a new release also tests the rows that it finds. Each has to be filed under the person who is asked, who isn't one of its passers, and an answer's charges have to agree.
 
-**Only tested:** everything else, including the whole page, invitations and roles, reminders, the list of all charges and the download. The tests play several people against the real server, with stale screens, races, lost replies and crashes. src/model.tests compares made-up weeks of work with a plain model after every step, src/ticking.tests sees that the page adds nothing to an answer, and src/access.tests plays a scene with and without a secret, to see that an outsider is sent the same.
+**Only tested:** everything else, including the whole page, invitations and roles, reminders, the list of all charges and the download, and that a colleague is sent no merchant's beginnings and no name but those on their own questions and answers. The tests play several people against the real server, with stale screens, races, lost replies and crashes. src/model.tests compares made-up weeks of work with a plain model after every step, src/ticking.tests sees that the page adds nothing to an answer, even when charges are regrouped, and src/access.tests plays a scene with and without a secret, to see that an outsider is sent the same.
 
 Tried by hand with 10,500 open charges, the board, someone's questions, a search and the download each took about 20 ms, and one answer to 5,000 of them took under 120 ms. Each charge has its own copy of its earlier answers, and nothing limits how many. With four short ones on those 5,000 charges, a search took about 30 ms and sending an answer back about 170 ms. The store refuses a change of over 64 MB, which that question reached after four more of the longest kind.
 
+With 10,000 open charges and 500 merchants of 20 beginnings each, the server took about 30 ms for the board and under 20 ms for a preview. With every text and beginning made of 120 accented letters, the slowest kind that was tried, each took just under half a second. With 10,000 questions on one desk, Chromium showed the board in about 130 ms.
+
 ## Finding your way
 
-- src/charge.stet is a charge, src/grouping.stet makes the questions, src/rules.stet and src/state.stet say how saved data may change, and src/access.stet says who may see it. Earlier answers reach the page only through src/earlier.stet.
+- src/charge.stet is a charge, src/named_merchant.stet finds its named merchant, src/grouping.stet makes the questions, src/rules.stet and src/state.stet say how saved data may change, and src/access.stet says who may see it. Earlier answers reach the page only through src/earlier.stet.
 - Claims stand at the top of the function that they're about. src/state.stet and src/shown.stet define the words that they use.
 - src/routes.stet lists the files that the page calls. site/src/app.stet lists the screens.
 - Amounts are shown in the currency that share/money.stet names.
 
-The page uses Stet's look, data table, dialogs, menus, toasts, avatars and icons. It leaves out the combobox, since an office's names fit in a plain select. The few charges inside a question are a plain list and not a data table, since they're a form's checkboxes, with nothing to sort or page. A paste's skipped lines and a charge's earlier answers are plain lists too, since they're only read, in one order. Pasting doesn't use the data table's grid, which edits rows that already exist.
+The page uses Stet's look, data table, dialogs, menus, toasts, avatars and icons. It leaves out the combobox, since an office's names fit in a plain select. A merchant's beginnings are lines of a text box and not the combobox's chips, since a comma would split one such as "Amazon.com, Inc", and the preview couldn't follow a chip that's still being typed. The few charges inside a question are a plain list and not a data table, since they're a form's checkboxes, with nothing to sort or page. A paste's skipped lines, a preview's texts and a charge's earlier answers are plain lists too, since they're only read, in one order. Pasting doesn't use the data table's grid, which edits rows that already exist.
 
 ## Putting it online
 Stet's pages are experimental, and `stet doc KNOWN.pages` lists their known bugs.
