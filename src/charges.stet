@@ -79,7 +79,15 @@ export mutation add_many(
       db.add(id, Charge(details))
       prove so_far.saved(id) is none and before.saved(id) is none
       prove every outcome in outcomes { outcome.id != id }
+      prove every other: Text {
+        other == id or identical(db.saved(other), so_far.saved(other))
+      }
+
       outcomes.push(Outcome { id, is_skipped: false })
+      prove every other: Text {
+        identical(db.saved(other), before.saved(other))
+          or any outcome in outcomes { outcome.id == other }
+      }
     }
   }
 
