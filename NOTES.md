@@ -1,7 +1,7 @@
 # Notes
 
 ## Open questions about the spec
-None.
+- The ticket has "Same as last time for all" answer each question that has words to offer, but an answer may cover only charges that were shown and left ticked. That rule wins. So the button lists every charge before it saves, leaves unticked ones open, and skips a question with nothing ticked, which then doesn't count toward the two. Is that what's wanted?
 
 ## Rules that must always hold
 Who may see and do what:
@@ -26,6 +26,11 @@ The charges:
 - An earlier answer explains nothing. It plays no part in questions, totals, statuses, search or the download.
 - A new charge starts with its cardholder, nobody has passed it on, and it has no earlier answers. One that's deleted and typed in again is a new one.
 - A charge never returns to someone who passed it on, whoever tries to send it there. Nobody counts as having passed it on unless they did.
+
+"Same as last time for all":
+
+- One use saves all of its answers or none, and never saves them twice.
+- Each of its answers is an ordinary one for work, is about one question, and has just the words that were offered for that question.
 
 Named merchants:
 
@@ -64,6 +69,9 @@ Named merchants:
 - If nobody knows a charge, whoever has it answers "I don't recognize it", and the bookkeeper sees that flagged.
 - Bookkeepers see a charge's earlier answers, oldest first, in the list of all charges. They also see them beside an answer that's waiting to be booked, each once, with how many of its charges it was about if not all.
 - Someone who has explained a merchant's charge as for work is offered those words the next time. For a named merchant, that's their latest such answer with any charge that belongs to it now.
+- "Same as last time for all" is at the top of someone's own questions when it would answer two or more, counting those behind "Show the rest". It leaves alone a question that has no words to offer, no ticked charge, anything but spaces in its box, or "Personal" or "I don't recognize it" chosen. Words that "Same as last time" put in the box count as writing.
+- That button first lists each question that it would answer, with its words, notes and charges, and one more press saves just that list. The list doesn't change while it's open. Afterward the person is told the number of questions and of charges, and their total.
+- It's all refused if a listed charge has changed or moved on, if listed questions have been parted or joined, or if one's words are no longer those on offer. The list then closes, the reason is shown, and the next press makes a new list.
 - A charge that's passed on is still on the first person's card, so it doesn't join the receiver's own charges from that merchant.
 - Whoever gets a charge sees the notes that it has gathered. A note that asked an answer's writer again quotes that answer's words.
 - When a bookkeeper moves someone else's question, that person hasn't passed it on, so it may come back to them. Nor has a bookkeeper who corrects a charge from their own card to another.
