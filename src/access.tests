@@ -7,11 +7,11 @@ import ./account { signed_in }
 import ./answer { Words }
 import ./charge { Merchant, Version }
 import ./charges
-import ./helpers { Office, details, pass_all, shown_to }
+import ./helpers { Office, details, pass_all, repeats_for, shown_to }
 import ./main { play }
 import ./merchants { Naming }
 import ./people { invited }
-import ./questions
+import ./questions { Repeat }
 import ./answers
 
 // This fails if a user can see or change what's another's, or use what's only for staff. It finds
@@ -149,6 +149,7 @@ fn pry_at(office: Office, outsider: TestClient, id: Text) {
   for revision in 1..=3 {
     ticked = [Version { id, revision }]
     _ = outsider.post_call(Server.questions.explain(ticked, :personal, ""))
+    _ = outsider.post_call(Server.questions.repeat_answers([Repeat { ticked, words: "Airport" }]))
     for to_id in [office.ann_id, office.bo_id, office.cy_id] {
       _ = outsider.post_call(Server.questions.pass_on(ticked, to_id, ""))
     }
@@ -181,6 +182,9 @@ fn set_up_users(name: Str) -> Customer {
   _ = admin.send(Server.merchants.add(naming))
   _ = user.send(Server.questions.explain([shown_to(user)[0]], :business, "{name}'s lunch"))
   _ = user.send(Server.questions.pass_on([shown_to(user)[0]], clerk_id, "{name}'s note"))
+  _ = admin.send(Server.charges.add(details(user_id, "{name}'s bakery", 12.00)))
+  _ = user.send(Server.questions.repeat_answers(repeats_for(user)))
+  _ = admin.send(Server.charges.add(details(user_id, "{name}'s bakery", 12.00)))
   expect signed_out.post("/_calls/sign_out", "").status() == 204
   _ = admin.send(Server.charges.add(details(leaver_id, "{name}'s train", 12.00)))
   Customer {

@@ -3,12 +3,14 @@ import calls { Edit, Seen }
 import time
 import server/scenarios { TestClient }
 import ../share/money { Amount }
+import ./answer { Words }
+import ./answers
 import ./charge { Details, Merchant, Version }
 import ./charges
 import ./merchants { Listed, Naming }
 import ./named_merchant { MerchantName }
 import ./people { invited }
-import ./questions
+import ./questions { Repeat }
 
 pub fn day(text: Str) -> time.Date { time.Date.parse(text) else panic("that isn't a date") }
 
@@ -115,4 +117,49 @@ pub fn explain_all(person: TestClient, text: Str = "Client visit") -> Text {
 
 pub fn pass_all(person: TestClient, to_id: Str) {
   _ = person.send(Server.questions.pass_on(shown_to(person), to_id, ""))
+}
+
+// Has someone explain a charge on their own card as for work, and returns the answer's id.
+pub fn Office.explained_last_month(
+  self,
+  person: TestClient,
+  person_id: Str,
+  merchant: Merchant,
+  words: Words,
+) -> Text {
+  id = @charge(person_id, merchant, 1.00, date: "2026-12-02")
+  ticked = shown_to(person).filter(version => version.id == id)
+  person.send(Server.questions.explain(ticked, :business, words))
+}
+
+pub const adobe: (Merchant, Amount) = ("Adobe", 59.99)
+pub const zoom: (Merchant, Amount) = ("Zoom", 15.99)
+pub const dropbox: (Merchant, Amount) = ("Dropbox", 11.99)
+
+// Ann explained three subscriptions last month, and Kim has booked them. Now she has these charges.
+pub fn Office.with_subscriptions(entered: [(Merchant, Amount)]) -> Office {
+  office = Office()
+  last_month: List<(Merchant, Words)> =
+    [("Adobe", "Design software"), ("Zoom", "Client calls"), ("Dropbox", "File sharing")]
+  for (merchant, words) in last_month {
+    id = office.explained_last_month(office.ann, office.ann_id, merchant, words)
+    office.kim.send(Server.answers.set_booked(id, true))
+  }
+
+  office.enter(office.ann_id, entered)
+  office
+}
+
+// Each of this person's questions that has words to offer, as their screen would show it now.
+pub fn repeats_for(person: TestClient) -> List<Repeat> {
+  person.send(Server.questions.mine()).filter_map(it => some(Repeat {
+    ticked: it.lines.map(line => copy line.version),
+    words: Words(try it.last_answer),
+  }))
+}
+
+// The words and total of each answer that Kim has to book.
+pub fn Office.words_to_book(self) -> List<Text> {
+  @kim.send(Server.answers.to_book())
+    .map(it => "{it.explanation.answer.text} {it.explanation.total}")
 }

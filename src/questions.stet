@@ -5,7 +5,7 @@ import server/backend { Tx, User }
 import ./access
 import ./answer { Answer, Kind, Words }
 import ./charge { Charge, Filed, Note, Version }
-import ./grouping
+import ./grouping { Topic }
 import ./handover { hand_over }
 import ./roles { Role }
 import ./shown { Question }
@@ -59,17 +59,8 @@ export mutation explain(
     succeeds == is_fair_answer(old db, user, ticked, kind, words)
   }
 
-  if ticked.is_empty() { fail calls.invalid("Tick at least one charge.") }
-  if kind is :business and unicode.trim(words).is_empty() {
-    fail calls.invalid("Say what it was for.", field: "words")
-  }
-
-  answer = Answer { id: tx.new_id(), kind, text: words, at: tx.now }
-  if db.covered_count(answer.id) > 0 { panic("a new id isn't in use") }
-  explained = once_each(ticked).map(version => Filed {
-    id: version.id,
-    charge: Charge { ..access.own_as_shown(db, user, version), answer },
-  })
+  answer = new_answer(db, edit tx, kind, words)
+  explained = with_answer(db, user, ticked, answer)
 
   // The page only sends charges from one question, so these have been parted since.
   if not grouping.is_one_question(db.catalog(), explained) {
@@ -80,6 +71,64 @@ export mutation explain(
 
   db.revise(access.actor(user), explained)
   answer.id
+}
+
+// The ticked charges of one question, and last time's words as they were offered for it.
+pub data Repeat { ticked: List<Version>, words: Words }
+
+// Answers each of these questions as for work, or none of them. Returns the answers' ids.
+export mutation repeat_answers(
+  user: User,
+  edit db: State,
+  edit tx: Tx,
+  repeats: List<Repeat>,
+) -> List<Text> {
+  if repeats.is_empty() { fail calls.invalid("There's no question to answer.") }
+  catalog = db.catalog()
+  offered = shown.last_answers(catalog, access.explained_by(db, user))
+  var answer_ids = List<Text>(), topics = Set<Topic>(), explained = List<Filed>()
+  for repeat in repeats {
+    answer = new_answer(db, edit tx, :business, repeat.words)
+    charges = with_answer(db, user, repeat.ticked, answer)
+    topic = grouping.topic_of(catalog, charges[0].charge)
+
+    // The page sends each question once, so these have been parted or joined since.
+    if not grouping.is_one_question(catalog, charges) or not topics.add(topic) {
+      fail calls.invalid("Your questions were regrouped, so nothing was saved. Please look again.")
+    }
+
+    if offered.get(topic.payee)?.text != repeat.words {
+      merchant = charges[0].charge.details.merchant
+      fail calls.invalid(
+        "Last time's words for {merchant} have changed, so nothing was saved. Please look again."
+      )
+    }
+
+    answer_ids.push(answer.id)
+    explained.append(charges)
+  }
+
+  db.revise(access.actor(user), explained)
+  answer_ids
+}
+
+fn new_answer(db: State, edit tx: Tx, kind: Kind, words: Words) -> Answer {
+  answer = Answer { id: tx.new_id(), kind, text: words, at: tx.now }
+  if db.covered_count(answer.id) > 0 { panic("a new id isn't in use") }
+  answer
+}
+
+// Returns the ticked charges as they'd be with this answer, if the user may give it.
+fn with_answer(db: State, user: User, ticked: [Version], answer: Answer) -> List<Filed> {
+  if ticked.is_empty() { fail calls.invalid("Tick at least one charge.") }
+  if answer.kind is :business and unicode.trim(answer.text).is_empty() {
+    fail calls.invalid("Say what it was for.", field: "words")
+  }
+
+  once_each(ticked).map(version => Filed {
+    id: version.id,
+    charge: Charge { ..access.own_as_shown(db, user, version), answer },
+  })
 }
 
 // A bookkeeper may do this to anyone's question. Returns the receiver's name.

@@ -74,7 +74,7 @@ pub fn questions(db: State, open: [Filed], explained: [Filed] = []) -> List<Ques
 }
 
 // The latest reason that was given for buying something for work, by its payee.
-fn last_answers(catalog: Catalog, explained: [Filed]) -> Map<Payee, Answer> {
+pub fn last_answers(catalog: Catalog, explained: [Filed]) -> Map<Payee, Answer> {
   var latest = Map<Payee, Answer>()
   for filed in explained {
     answer = filed.charge.answer else continue
