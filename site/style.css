@@ -40,6 +40,14 @@ main.reading { max-width: 48rem }
 .question textarea { min-height: 3.5rem }
 .question > form > footer { justify-content: start; align-items: center; margin: 0; padding: 0; border: 0 }
 
+/* What "Same as last time for all" is about to save */
+dialog.repeats { width: 36rem }
+.offers { --gap: 1.25rem; margin-block: 1rem }
+.offers > article { --gap: 0.5rem }
+.offers hgroup { gap: 0; overflow-wrap: anywhere }
+.offers h3 small { color: var(--muted-foreground); font-weight: normal }
+.offers hgroup q { color: var(--foreground); white-space: pre-wrap }
+
 /* The board */
 .desks { display: grid; grid-template-columns: repeat(auto-fill, minmax(min(22rem, 100%), 1fr)); gap: 1rem; align-items: start }
 .stats + .desks { margin-top: 1.75rem }

@@ -139,8 +139,9 @@ pub const dropbox: (Merchant, Amount) = ("Dropbox", 11.99)
 // Ann explained three subscriptions last month, and Kim has booked them. Now she has these charges.
 pub fn Office.with_subscriptions(entered: [(Merchant, Amount)]) -> Office {
   office = Office()
-  last_month: List<(Merchant, Words)> =
-    [("Adobe", "Design software"), ("Zoom", "Client calls"), ("Dropbox", "File sharing")]
+  last_month: List<(Merchant, Words)> = [
+    ("Adobe", "Design software"), ("Zoom", "Client calls"), ("Dropbox", "File sharing"),
+  ]
   for (merchant, words) in last_month {
     id = office.explained_last_month(office.ann, office.ann_id, merchant, words)
     office.kim.send(Server.answers.set_booked(id, true))

@@ -6,18 +6,20 @@ import ../../src/shown { Line, Question }
 import ./figures { charge_count, dollars }
 import ./kinds
 
-// `on.pass` is told whether an answer has been begun.
-pub view AnswerForm(question: Question, chosen: List<Line>, on.done, on.pass: Bool) {
-  var kind = Kind.business
-  var text = ""
-
+pub view AnswerForm(
+  question: Question,
+  chosen: List<Line>,
+  edit kind: Kind,
+  edit text: Text,
+  on.done,
+  on.pass,
+) {
   // With this as the form's key, words are only put back after a reload if they're about the same
   // charges.
   var first_shown =
     question.lines.map(line => "{line.version.id}.{line.version.revision}").join(" ")
 
   live left_out = question.lines.size - chosen.size
-  live is_begun = not @text.is_blank() or @kind is not :business
 
   fn explain(words: Words) {
     count = chosen.size
@@ -57,7 +59,7 @@ pub view AnswerForm(question: Question, chosen: List<Line>, on.done, on.pass: Bo
           "Explain {charge_count(chosen.size)} · {dollars(chosen.sum(line => line.amount))}"
         }
       </button>
-      <button type="button" disabled={chosen.is_empty()} on.click={on.pass(@is_begun)}>
+      <button type="button" disabled={chosen.is_empty()} on.click={on.pass()}>
         "Pass to someone else"
       </button>
       if @left_out > 0 {

@@ -1,5 +1,6 @@
 // One question, as the person who is asked sees it.
 import locale
+import ../../src/answer { Kind }
 import ../../src/charge { Version }
 import ../../src/shown { Line, Question }
 import ./answer_form { AnswerForm }
@@ -8,15 +9,24 @@ import ./lines { LineParts }
 import ./pass_dialog { PassDialog }
 import ./remarks { Remarks }
 
-pub view QuestionCard(question: Question, ...article) {
+// `on.repeatable` is told which charges "Same as last time for all" may cover, and `times_repeated`
+// goes up each time that it has covered them.
+pub view QuestionCard(
+  question: Question,
+  times_repeated: Int,
+  on.repeatable: List<Line>,
+  ...article,
+) {
   // A charge that joins this card while it's open, or is corrected, isn't in either list. So it
   // shows up marked and unticked, and an answer that's half written can't come to cover it
   // unnoticed.
   var noticed = question.lines.map(line => line.version)
   var ticked = question.lines.map(line => line.version)
   var is_passing = false
-  var is_answer_begun = false
+  var kind = Kind.business
+  var text = ""
 
+  live is_answer_begun = not @text.is_blank() or @kind is not :business
   live chosen = question.lines.filter(line => @ticked.has(line.version))
   live card = if question.is_own_card { "your card" } else { "{question.cardholder}'s card" }
 
@@ -28,6 +38,18 @@ pub view QuestionCard(question: Question, ...article) {
     listed = Set.of(question.lines.map(line => line.version))
     @noticed.retain(version => listed.has(version))
     @ticked.retain(version => listed.has(version))
+  }
+
+  task report_repeatable {
+    restart on @chosen, @is_answer_begun
+
+    on.repeatable(if @is_answer_begun { [] } else { copy @chosen })
+  }
+
+  task follow_repeat {
+    restart on times_repeated
+
+    if not @is_answer_begun { start_over() }
   }
 
   fn set_ticked(version: Version, is_ticked: Bool) {
@@ -69,8 +91,10 @@ pub view QuestionCard(question: Question, ...article) {
     <AnswerForm
       question={question}
       chosen={@chosen}
+      kind={edit @kind}
+      text={edit @text}
       on.done={start_over()}
-      on.pass={(@is_passing, @is_answer_begun) = (true, value)}
+      on.pass={@is_passing = true}
     />
     if @is_passing {
       <PassDialog

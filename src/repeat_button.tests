@@ -1,0 +1,151 @@
+// "Same as last time for all", through the page.
+import test_tabs { BrowserTab, css }
+import server/scenarios { kill, start, wait }
+import ./answers
+import ./charges
+import ./helpers { Office, adobe, asked, dropbox, pass_all, shown_to, zoom }
+import ./main { play }
+import ./questions
+
+with scenarios
+
+const button = "Same as last time for all"
+
+fn confirm(tab: BrowserTab) { tab.click(css("dialog .primary")) }
+
+fn use_button(tab: BrowserTab) {
+  tab.click(button)
+  confirm(tab)
+}
+
+fn is_told(tab: BrowserTab, figures: Str) -> Bool {
+  tab.is_visible("Thanks! You've explained {figures} in all.")
+}
+
+fn card(title: Str) -> Text { ".question[aria-label='{title}']" }
+
+fn choose(tab: BrowserTab, title: Str, kind: Str) {
+  tab.click(css("{card(title)} button", text: kind))
+}
+
+// ## The ticket's cases
+
+test "one use explains three questions, and each answer then stands by itself" with test_tabs {
+  play(() => {
+    office = Office.with_subscriptions([adobe, zoom, dropbox, ("Zoom", 4.01)])
+    tab = office.ann.open_tab("/questions")
+    use_button(tab)
+    expect is_told(tab, "3 questions about 4 charges, $91.98")
+    kill()
+    start([])
+    expect office.words_to_book()
+      == ["Design software 59.99", "Client calls 20.00", "File sharing 11.99"]
+    expect office.kim.open_tab("/answers").texts(css(".explanation blockquote"))
+      == ["Design software", "Client calls", "File sharing"]
+
+    tab.click("Take back Zoom")
+    expect tab.texts(css(".question .total")) == ["$20.00"]
+    expect office.words_to_book() == ["Design software 59.99", "File sharing 11.99"]
+  })
+}
+
+test "a question with no words to offer is left, and the button goes" with test_tabs {
+  play(() => {
+    office = Office.with_subscriptions([adobe, zoom, ("Hotel", 240.00)])
+    tab = office.ann.open_tab("/questions")
+    use_button(tab)
+    expect is_told(tab, "2 questions about 2 charges, $75.98")
+    expect tab.texts(css(".question h2")) == ["Hotel"] and not tab.is_visible(button)
+  })
+}
+
+test "there's no button unless two questions have the person's own words for work" with test_tabs {
+  play(() => {
+    office = Office.with_subscriptions([("Spa", 45.00)])
+    _ = office.ann.send(Server.questions.explain(shown_to(office.ann), :personal, "I'll pay cash"))
+    office.enter(office.ann_id, [adobe, ("Spa", 60.00)])
+    office.enter(office.bo_id, [adobe, zoom])
+    for person in [office.ann, office.bo] {
+      tab = person.open_tab("/questions")
+      expect tab.count(css(".question")) == 2 and not tab.is_visible(button)
+    }
+  })
+}
+
+test "a question that's begun doesn't count, and keeps what was put there" with test_tabs {
+  play(() => {
+    office = Office.with_subscriptions([adobe, zoom, dropbox])
+    tab = office.ann.open_tab("/questions")
+    tab.type(css("{card("Zoom")} textarea"), "Webinar")
+    choose(tab, "Dropbox", each("Personal", "I don't recognize it"))
+    expect not tab.is_visible(button)
+
+    choose(tab, "Dropbox", "For work")
+    use_button(tab)
+    expect is_told(tab, "2 questions about 2 charges, $71.98")
+    expect office.words_to_book() == ["Design software 59.99", "File sharing 11.99"]
+    expect asked(office.ann) == ["Zoom 15.99"] and tab.value("What was it for?") == "Webinar"
+  })
+}
+
+test "if a charge is deleted first, nothing is saved, Ann is told why, and she can try again"
+    with test_tabs {
+  play(() => {
+    office = Office.with_subscriptions([adobe, zoom, dropbox])
+    tab = office.ann.open_tab("/questions")
+    deleting = Server.charges.delete(shown_to(office.ann)[1])
+    tab.click(button)
+    if each(true, false) {
+      tab.set_network(:late_request(5s))
+      confirm(tab)
+      office.kim.send(deleting)
+    } else {
+      office.kim.send(deleting)
+      wait(15s)
+      confirm(tab)
+    }
+
+    wait(30s)
+    expect tab.has_text(css("body"), "A charge has changed or moved on since you saw it")
+    expect office.words_to_book().is_empty()
+
+    use_button(tab)
+    expect is_told(tab, "2 questions about 2 charges, $71.98")
+    expect office.words_to_book() == ["Design software 59.99", "File sharing 11.99"]
+    expect not tab.has_text(css("body"), "nothing was saved")
+  })
+}
+
+test "on a bad network the answers are saved once, and Ann is told so" with test_tabs {
+  play(() => {
+    office = Office.with_subscriptions([adobe, zoom])
+    tab = office.ann.open_tab("/questions")
+    tab.set_network(each(:lost_reply(1), :lost_request(1), :late_request(5s), :repeat(5s)))
+    use_button(tab)
+    wait(10s)
+    expect is_told(tab, "2 questions about 2 charges, $75.98")
+    expect office.words_to_book() == ["Design software 59.99", "Client calls 15.99"]
+    expect tab.is_visible("Nothing to explain")
+    expect not tab.has_text(css("body"), "nothing was saved")
+  })
+}
+
+test "a refund lowers the total, and a charge that was passed on gets its own answer"
+    with test_tabs {
+  play(() => {
+    office = Office.with_subscriptions([adobe, ("Zoom", -15.99)])
+    office.enter(office.bo_id, [adobe])
+    pass_all(office.bo, office.ann_id)
+    tab = office.ann.open_tab("/questions")
+    use_button(tab)
+    expect is_told(tab, "3 questions about 3 charges, $103.99")
+    expect office.kim.send(Server.answers.to_book()).map(it => {
+      "{it.explanation.writer}, {it.explanation.cardholder}'s card: {it.explanation.answer.text}"
+    })
+      == [
+        "Ann, Ann's card: Design software",
+        "Ann, Bo's card: Design software",
+        "Ann, Ann's card: Client calls",
+      ]
+  })
+}
