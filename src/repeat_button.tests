@@ -149,3 +149,131 @@ test "a refund lowers the total, and a charge that was passed on gets its own an
       ]
   })
 }
+
+// ## What it covers
+
+fn listed(tab: BrowserTab, part: Str) -> List<Text> { tab.texts(css(".repeats {part}")) }
+
+test "it counts and lists the questions that are still to come, and Cancel saves nothing"
+    with test_tabs {
+  play(() => {
+    office =
+      Office.with_subscriptions([adobe, ("Hotel", 240.00), ("Delta", 410.00), ("Avis", 88.00)])
+    office.enter(office.bo_id, [zoom, ("Zoom", 4.01)])
+    _ = office.bo.send(Server.questions.pass_on(shown_to(office.bo), office.ann_id, "Your seats"))
+    tab = office.ann.open_tab("/questions")
+    expect tab.texts(css(".question h2")) == ["Delta", "Hotel", "Avis"]
+
+    tab.click(button)
+    expect tab.is_visible("This explains 2 questions about 3 charges, $79.99 in all, as for work.")
+    expect listed(tab, "h3") == ["Adobe", "Zoom on Bo's card"]
+    expect listed(tab, "q") == ["Design software", "Client calls", "Your seats"]
+    expect listed(tab, ".amount") == ["$59.99", "$15.99", "$4.01"]
+    tab.click("Cancel")
+    expect listed(tab, "h3").is_empty() and office.words_to_book().is_empty()
+
+    use_button(tab)
+    expect office.words_to_book() == ["Design software 59.99", "Client calls 20.00"]
+  })
+}
+
+test "a bookkeeper has it for her own questions, and nobody else's" with test_tabs {
+  play(() => {
+    office = Office.with_subscriptions([adobe, zoom])
+    _ = office.explained_last_month(office.kim, office.kim_id, "Adobe", "Invoices")
+    _ = office.explained_last_month(office.kim, office.kim_id, "Zoom", "Audit calls")
+    office.enter(office.kim_id, [adobe, zoom])
+    use_button(office.kim.open_tab("/questions"))
+    expect office.words_to_book()[2..] == ["Invoices 59.99", "Audit calls 15.99"]
+    expect asked(office.ann) == ["Adobe 59.99", "Zoom 15.99"]
+  })
+}
+
+test "it covers no unticked charge, and one that was left out is then ticked again" with test_tabs {
+  play(() => {
+    office = Office.with_subscriptions([adobe, zoom, ("Zoom", 4.01)])
+    tab = office.ann.open_tab("/questions")
+    tab.click("Zoom, Jan 2, 2027, $4.01")
+    office.enter(office.ann_id, [("Adobe", 800.00)])
+    wait(15s)
+    tab.click(button)
+    expect listed(tab, ".amount") == ["$59.99", "$15.99"]
+    expect listed(tab, "article > small") == List.filled(2, Text("1 left out will stay open"))
+
+    confirm(tab)
+    expect is_told(tab, "2 questions about 2 charges, $75.98")
+    expect asked(office.ann) == ["Adobe 800.00", "Zoom 4.01"]
+    expect tab.is_checked("Zoom, Jan 2, 2027, $4.01")
+    expect not tab.is_checked("Adobe, Jan 2, 2027, $800.00")
+  })
+}
+
+test "a question with nothing ticked doesn't count, and is left as it is" with test_tabs {
+  play(() => {
+    office = Office.with_subscriptions([adobe, zoom, dropbox])
+    tab = office.ann.open_tab("/questions")
+    tab.click("Zoom, Jan 2, 2027, $15.99")
+    tab.click("Adobe, Jan 2, 2027, $59.99")
+    expect not tab.is_visible(button)
+
+    tab.click("Adobe, Jan 2, 2027, $59.99")
+    use_button(tab)
+    expect asked(office.ann) == ["Zoom 15.99"] and not tab.is_checked("Zoom, Jan 2, 2027, $15.99")
+  })
+}
+
+test "nothing joins the list while it's being read" with test_tabs {
+  play(() => {
+    office = Office.with_subscriptions([adobe, zoom])
+    tab = office.ann.open_tab("/questions")
+    tab.click(button)
+    office.enter(office.ann_id, [dropbox, ("Zoom", 800.00)])
+    wait(15s)
+    confirm(tab)
+    expect is_told(tab, "2 questions about 2 charges, $75.98")
+    expect asked(office.ann) == ["Zoom 800.00", "Dropbox 11.99"]
+  })
+}
+
+test "a begun question is left alone, even once larger ones have taken its place" with test_tabs {
+  play(() => {
+    office = Office.with_subscriptions([adobe, zoom, dropbox])
+    tab = office.ann.open_tab("/questions")
+    way = each("Personal", "Same as last time: File sharing")
+    choose(tab, "Dropbox", way)
+    office.enter(office.ann_id, [("Hotel", 240.00), ("Delta", 410.00), ("Avis", 88.00)])
+    wait(15s)
+    use_button(tab)
+    expect office.words_to_book() == ["Design software 59.99", "Client calls 15.99"]
+    expect tab.texts(css("{card("Dropbox")} [aria-pressed='true']"))
+      == [if way == "Personal" { "Personal" } else { "For work" }]
+  })
+}
+
+test "if every question has gone before it arrives, Ann is still told why" with test_tabs {
+  play(() => {
+    office = Office.with_subscriptions([adobe, zoom])
+    tab = office.ann.open_tab("/questions")
+    tab.set_network(:late_request(5s))
+    use_button(tab)
+    _ = office.kim.send(Server.questions.pass_on(shown_to(office.ann), office.bo_id, ""))
+    wait(30s)
+    expect tab.is_visible("Nothing to explain") and tab.has_text(css("body"), "nothing was saved")
+  })
+}
+
+test "after an outage nothing is saved, and Ann can try again" with test_tabs {
+  play(() => {
+    office = Office.with_subscriptions([adobe, zoom])
+    tab = office.ann.open_tab("/questions")
+    tab.set_network(:offline)
+    use_button(tab)
+    wait(45s)
+    tab.set_network(:ok)
+    wait(45s)
+    expect office.words_to_book().is_empty() and tab.count(css("[role='alert']")) > 0
+
+    use_button(tab)
+    expect office.words_to_book() == ["Design software 59.99", "Client calls 15.99"]
+  })
+}

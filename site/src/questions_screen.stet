@@ -35,7 +35,8 @@ view QuestionsScreen() at "/questions" in Shell {
 view QuestionList(all: List<Question>) {
   var shows_all = false
 
-  // A question that they've begun on stays, even if a larger one arrives and takes its place.
+  // A question that they've begun on stays, even if a larger one arrives and takes its place. In
+  // Safari, a click on a button or a checkbox doesn't give it the focus.
   var begun = Set<Text>()
 
   // By question id, for "Same as last time for all".
@@ -78,6 +79,7 @@ view QuestionList(all: List<Question>) {
       times_repeated={@times_repeated.get(question.id) else 0}
       on.repeatable={@repeatable[question.id] = value}
       on.focusin={_ = @begun.add(question.id)}
+      on.pointerup={_ = @begun.add(question.id)}
     />
   }
   if not @later.is_empty() {
