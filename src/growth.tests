@@ -8,7 +8,7 @@ import ./answers
 import ./board
 import ./charge { Details, Merchant }
 import ./charges
-import ./helpers { Office, details, explain_all, shown_to }
+import ./helpers { Office, details, explain_all, repeats_for, shown_to }
 import ./ledger
 import ./main { play }
 import ./merchants
@@ -75,6 +75,29 @@ test "twice as many merchants, each with its own charge, are about twice the wor
       tolls = texts.map(text => details(office.ann_id, Merchant(text), 2.50))
       _ = office.kim.send(Server.charges.add_many(tolls, false))
       sim.bytes_allocated(() => run(office, job, []))
+    })
+
+    expect costs[1] < costs[0] * 5 / 2
+  })
+}
+
+test "last time's words for twice as many questions are about twice the work" {
+  set_time_limit(2m)
+  play(() => {
+    office = Office()
+    var texts = List<Merchant>()
+    costs = [0, 30].map(first => {
+      for i in first..first + 30 {
+        text = Merchant("Toll {Char(0x4e00 + i)}")
+        _ = office.name(MerchantName(text), text)
+        _ = office.explained_last_month(office.ann, office.ann_id, text, "Bridge")
+        texts.push(text)
+      }
+
+      tolls = texts.map(text => details(office.ann_id, text, 2.50))
+      _ = office.kim.send(Server.charges.add_many(tolls, false))
+      repeating = Server.questions.repeat_answers(repeats_for(office.ann))
+      sim.bytes_allocated(() => { expect office.ann.send(repeating).size == texts.size })
     })
 
     expect costs[1] < costs[0] * 5 / 2

@@ -5,7 +5,7 @@ import random
 import extra/data_table
 import server/scenarios { TestClient, kill, start }
 import ../share/money { Amount }
-import ./answer { Kind }
+import ./answer { Kind, Words }
 import ./answers
 import ./board
 import ./charge { Details, Version }
@@ -17,7 +17,7 @@ import ./main { play }
 import ./merchants { Listed, Naming, Preview }
 import ./named_merchant { MerchantName }
 import ./people { invited }
-import ./questions
+import ./questions { Repeat }
 import ./shown { Explanation, Line, Question }
 
 with scenarios
@@ -89,6 +89,7 @@ type Step =
   | add(Typed)
   | paste(lines: Paste, skips_known: Bool)
   | explain(ticks: Ticks, sender: Sender, kind: Kind)
+  | repeat(ticks: Ticks, sender: Sender)  // This is for all of that person's questions.
   | pass(ticks: Ticks, sender: Sender, to: Who)
   | correct(pick: u8, typed: Typed)
   | delete(pick: u8, age: Age)
@@ -118,7 +119,8 @@ test "it still agrees after a long week, in which each request is both accepted 
     var week = Week(), outcomes = Set<(Text, Bool)>()
     for step in steps { _ = outcomes.add(week.take_step(step)) }
     for name in [
-      "explain", "pass", "correct", "delete", "take back", "send back", "book", "name", "remove",
+      "explain", "repeat", "pass", "correct", "delete", "take back", "send back", "book", "name",
+      "remove",
     ] {
       expect outcomes.has((name, true)) and outcomes.has((name, false))
     }
@@ -147,6 +149,22 @@ test "it agrees when an answer is sent from before its charges were joined or pa
   })
 }
 
+test "it agrees when last time's words are sent for two questions, from before or after a change" {
+  set_time_limit(5m)
+  play(() => {
+    var week = Week()
+    all = Ticks { pick: 0, age: 0, left_out: 0, stray: none }
+    coded = Step.add(Typed { card: :ann, spelling: :coded, price: :fare, day: 3 })
+    for step in [coded, :explain(Ticks { ..all, pick: 3 }, :asked, :business), coded] {
+      _ = week.take_step(step)
+    }
+
+    expect week.repeatable(all).size == 2
+    _ = week.take_step(each(Step.restart, :name(:rides, [:short]), :take_back(0, :asked), coded))
+    _ = week.take_step(:repeat(Ticks { ..all, age: Age(each(0, 1)) }, :asked))
+  })
+}
+
 fn likely_step(edit rng: random.Rng) -> Step {
   (pick, recent) = (u8(rng.below(256)), u8(rng.below(3)))
   who = Who.all[rng.below(5)]
@@ -161,9 +179,9 @@ fn likely_step(edit rng: random.Rng) -> Step {
     day: 1 + rng.below(3),
   }
 
-  match rng.below(53) {
+  match rng.below(59) {
     0..=5 => :add(typed)
-    6..=13 => :explain(ticks, sender, Kind.all[rng.below(3)])
+    6..=13 => :explain(ticks, sender, [Kind.business, :business, :personal, :unknown][rng.below(4)])
     14..=21 => :pass(ticks, sender, who)
     22..=25 => :correct(pick, typed)
     26..=27 => :delete(pick, age)
@@ -179,6 +197,7 @@ fn likely_step(edit rng: random.Rng) -> Step {
       :name(Brand.all[rng.below(3)], Starts(starts))
     }
     50..=51 => :remove(Brand.all[rng.below(3)])
+    52..=57 => :repeat(ticks, sender)
     else => :restart
   }
 }
@@ -216,8 +235,9 @@ data Plain {
   answer_id: Text? = none,
   dropped_ids: List<Text> = [],
   changes: Int = 0,
-  brand: Brand? = none,  // This is worked out after each step, so that an old screen has its own.
-  revision: Int = 0,     // This is copied from the server, only to be sent back.
+  brand: Brand? = none,   // This is worked out after each step, so that an old screen has its own.
+  offered: Text? = none,  // So is this.
+  revision: Int = 0,      // This is copied from the server, only to be sent back.
 }
 
 fn Typed.is_like(self, other: Typed) -> Bool {
@@ -288,6 +308,7 @@ fn Week.take_step(edit self, step: Step) -> (Text, Bool) {
     :paste(lines, skips_known) =>
       ("paste", @paste(lines.filter_map(it => @typed_of(it)), skips_known))
     :explain(ticks, sender, kind) => ("explain", @explain(@ticked(ticks), sender, kind))
+    :repeat(ticks, sender) => ("repeat", @repeat(@repeatable(ticks), sender))
     :pass(ticks, sender, to) => ("pass", @pass(@ticked(ticks), sender, to))
     :correct(pick, typed) => ("correct", @correct(pick, typed))
     :delete(pick, age) => ("delete", @delete(pick, age))
@@ -304,6 +325,10 @@ fn Week.take_step(edit self, step: Step) -> (Text, Bool) {
   }
 
   @regroup()
+  for i in 0..@charges.size {
+    @charges[i].offered = @last_words(@charges[i].holder, @charges[i])
+  }
+
   @compare_questions()
   @compare_answers()
   @compare_ledger()
@@ -345,14 +370,46 @@ fn Week.explain(edit self, ticked: [Plain], sender: Sender, kind: Kind) -> Bool 
   first = ticked.first() else return false
   (writer, words) = (sender.who(first.holder), "answer {@history.size}")
   explaining = Server.questions.explain(ticked.map(it => it.version()), kind, words)
-  topics = Set.of(@charges.filter(now => ticked.any(it => it.id == now.id)).map(it => it.topic()))
-  is_fair = ticked.all(it => @is_as_shown(it) and it.holder == writer) and topics.size == 1
-  if not is_fair { return @refuses(writer, explaining) }
+  if not @may_explain(writer, ticked) { return @refuses(writer, explaining) }
 
   id = @client(writer).send(explaining)
   @said.push(Said { id, writer, kind, words })
   @change(ticked, plain => { plain.answer_id = id })
   true
+}
+
+// Each question gets the words that its screen offered, or else none of them does.
+fn Week.repeat(edit self, listed: [List<Plain>], sender: Sender) -> Bool {
+  writer = sender.who(listed.first()?.first()?.holder else :ann)
+  repeats = listed.map(ticked => Repeat {
+    ticked: ticked.map(it => it.version()),
+    words: Words(ticked[0].offered else panic("it had words to offer")),
+  })
+
+  repeating = Server.questions.repeat_answers(repeats)
+  is_fair = not listed.is_empty()
+    and listed.all(ticked => @may_explain(writer, ticked))
+    and listed.all(ticked => @as_now(ticked)[0].offered == ticked[0].offered)
+    and Set.of(listed.map(ticked => @as_now(ticked)[0].topic())).size == listed.size
+  if not is_fair { return @refuses(writer, repeating) }
+
+  ids = @client(writer).send(repeating)
+  expect ids.size == listed.size
+  for i, id in ids {
+    @said.push(Said { id, writer, kind: :business, words: repeats[i].words })
+    @change(listed[i], plain => { plain.answer_id = id })
+  }
+
+  true
+}
+
+fn Week.may_explain(self, writer: Who, ticked: [Plain]) -> Bool {
+  ticked.all(it => @is_as_shown(it) and it.holder == writer)
+    and Set.of(@as_now(ticked).map(it => it.topic())).size == 1
+}
+
+fn Week.as_now(self, seen: [Plain]) -> List<Plain> {
+  @charges.filter(now => seen.any(it => it.id == now.id))
 }
 
 fn Week.pass(edit self, ticked: [Plain], sender: Sender, to: Who) -> Bool {
@@ -548,6 +605,18 @@ fn Week.ticked(self, ticks: Ticks) -> List<Plain> {
   }
 
   ticked
+}
+
+// The ticked charges of each question that had words to offer, for whoever had the charge `pick`.
+fn Week.repeatable(self, ticks: Ticks) -> List<List<Plain>> {
+  open = @as_of(ticks.age).filter(it => it.answer_id is none and it.offered is not none)
+  chosen = picked(open, ticks.pick) else return []
+  var ticked = List<Plain>()
+  for position, plain in open.filter(it => it.holder == chosen.holder) {
+    if (ticks.left_out >> (position % 8)) & 1 == 0 { ticked.push(plain) }
+  }
+
+  ticked.group_by(it => it.topic()).values()
 }
 
 fn Week.typed_of(self, line: Copied) -> Typed? {
