@@ -68,7 +68,12 @@ pub fn all_open(db: State, user: User) -> List<Filed> {
 }
 
 pub fn explained_by(db: State, user: User) -> List<Filed> {
-  oldest_first(visible(db, user, db.charges.all_with_key(it => it.writer, user.id).keys()))
+  claim db.are_saved(result)
+  claim every filed in result { filed.charge.asked_id == user.id }
+
+  ids = db.charges.all_with_key(it => it.writer, user.id).keys()
+  prove every id in ids { db.saved(id)?.asked_id == user.id }
+  oldest_first(visible(db, user, ids))
 }
 
 pub fn unbooked(db: State, user: User) -> List<Filed> {

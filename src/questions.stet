@@ -1,12 +1,15 @@
 // The questions that someone is being asked, and what they can do about them.
+part questions_lemmas
+
 import calls
 import unicode
 import server/backend { Tx, User }
 import ./access
 import ./answer { Answer, Kind, Words }
 import ./charge { Charge, Filed, Note, Version }
-import ./grouping { Topic }
+import ./grouping { Payee, Topic }
 import ./handover { hand_over }
+import ./named_merchant { Catalog }
 import ./roles { Role }
 import ./shown { Question }
 import ./state { State }
@@ -83,33 +86,96 @@ export mutation repeat_answers(
   edit tx: Tx,
   repeats: List<Repeat>,
 ) -> List<Text> {
+  claim if succeeds { state.follows_rules(old db, db, access.actor(user)) }
+  claim if succeeds { state.keeps_answers_whole(old db, db) }
+  claim if succeeds {
+    every id: Text {
+      identical(db.saved(id), (old db).saved(id)) or any repeat in repeats { repeat.lists(id) }
+    }
+  }
+
+  // Every question gets an answer of its own, with the words that were sent for it.
+  claim if succeeds {
+    result.size == repeats.size and result.all_distinct(id => id) and every i, repeat in repeats {
+      have_answer(old db, db, repeat.ticked, repeat.as_answer(result[i], tx.now))
+    }
+  }
+
+  // They're refused just when one is unfair. A request that comes again is no longer as shown.
+  claim if (old db).is_valid() { succeeds == are_fair_repeats(old db, user, repeats) }
+
+  // Nobody is made to say something that they haven't said about that merchant.
+  claim if succeeds {
+    every repeat in repeats {
+      has_said(old db, user, repeat.topic(old db)?.payee, repeat.words)
+    }
+  }
+
   if repeats.is_empty() { fail calls.invalid("There's no question to answer.") }
   catalog = db.catalog()
   offered = shown.last_answers(catalog, access.explained_by(db, user))
   var answer_ids = List<Text>(), topics = Set<Topic>(), explained = List<Filed>()
-  for repeat in repeats {
+  for done, repeat in repeats {
+    invariant answer_ids.size == done and are_new(db, answer_ids)
+    invariant every i in 0..done { is_fair_repeat(db, user, offered, repeats[i]) }
+    invariant are_topics_of(db, repeats[..done], topics)
+    invariant are_given(db, repeats[..done], answer_ids, tx.now, explained)
+
     answer = new_answer(db, edit tx, :business, repeat.words)
-    charges = with_answer(db, user, repeat.ticked, answer)
-    topic = grouping.topic_of(catalog, charges[0].charge)
-
-    // The page sends each question once, so these have been parted or joined since.
-    if not grouping.is_one_question(catalog, charges) or not topics.add(topic) {
-      fail calls.invalid("Your questions were regrouped, so nothing was saved. Please look again.")
-    }
-
-    if offered.get(topic.payee)?.text != repeat.words {
-      merchant = charges[0].charge.details.merchant
-      fail calls.invalid(
-        "Last time's words for {merchant} have changed, so nothing was saved. Please look again."
-      )
-    }
-
+    if answer_ids.last() is some(last) and last >= answer.id { panic("a new id sorts last") }
+    (topic, charges) = with_offered(db, user, catalog, offered, repeat, answer)
+    proof one_more_topic(db, repeats, done, topics, topic)
+    if not topics.add(topic) { fail regrouped() }
+    proof one_more_given(db, repeats, done, answer_ids, answer, explained, charges)
     answer_ids.push(answer.id)
     explained.append(charges)
   }
 
   db.revise(access.actor(user), explained)
+  proof repeats_are_saved(old db, db, user, offered, repeats, answer_ids, tx.now, explained)
   answer_ids
+}
+
+// Like `with_answer`, for words that have to be the ones on offer. This also returns the topic.
+fn with_offered(
+  db: State,
+  user: User,
+  catalog: Catalog,
+  offered: Map<Payee, Answer>,
+  repeat: Repeat,
+  answer: Answer,
+) -> (Topic, List<Filed>) {
+  proved require identical(catalog, db.catalog())
+  proved require answer.kind is :business and answer.text == repeat.words
+  claim if succeeds {
+    is_fair_repeat(db, user, offered, repeat) and repeat.topic(db) == result.0
+  }
+
+  claim if succeeds { are_answered(db, repeat.ticked, answer, result.1) }
+  claim if db.is_valid() and is_fair_repeat(db, user, offered, repeat) { succeeds }
+
+  charges = with_answer(db, user, repeat.ticked, answer)
+  prove every filed in charges {
+    db.saved(filed.id) is some(was)
+      and grouping.topic_of(catalog, filed.charge) == grouping.topic_of(catalog, was)
+  }
+
+  prove access.lists(charges, repeat.ticked[0].id)
+  if not grouping.is_one_question(catalog, charges) { fail regrouped() }
+  topic = grouping.topic_of(catalog, charges[0].charge)
+  if offered.get(topic.payee)?.text != repeat.words {
+    merchant = charges[0].charge.details.merchant
+    fail calls.invalid(
+      "Last time's words for {merchant} have changed, so nothing was saved. Please look again."
+    )
+  }
+
+  (topic, charges)
+}
+
+// The page sends each question once and by itself, so they have been parted or joined since.
+fn regrouped() -> calls.CallError {
+  calls.invalid("Your questions were regrouped, so nothing was saved. Please look again.")
 }
 
 fn new_answer(db: State, edit tx: Tx, kind: Kind, words: Words) -> Answer {
@@ -120,6 +186,13 @@ fn new_answer(db: State, edit tx: Tx, kind: Kind, words: Words) -> Answer {
 
 // Returns the ticked charges as they'd be with this answer, if the user may give it.
 fn with_answer(db: State, user: User, ticked: [Version], answer: Answer) -> List<Filed> {
+  claim if succeeds {
+    may_answer(db, user, ticked, answer.kind, answer.text)
+      and are_answered(db, ticked, answer, result)
+  }
+
+  claim if db.is_valid() and may_answer(db, user, ticked, answer.kind, answer.text) { succeeds }
+
   if ticked.is_empty() { fail calls.invalid("Tick at least one charge.") }
   if answer.kind is :business and unicode.trim(answer.text).is_empty() {
     fail calls.invalid("Say what it was for.", field: "words")
@@ -225,16 +298,68 @@ spec fn are_as_shown(db: State, ticked: [Version]) -> Bool {
   every version in ticked { access.is_as_shown(db, version) }
 }
 
-spec fn is_fair_answer(db: State, user: User, ticked: [Version], kind: Kind, words: Words) -> Bool {
+spec fn may_answer(db: State, user: User, ticked: [Version], kind: Kind, words: Words) -> Bool {
   not ticked.is_empty()
     and are_as_shown(db, ticked)
     and (kind is not :business or not unicode.trim(words).is_empty())
-    and (every version in ticked { db.saved(version.id)?.asked_id == user.id })
-    and every version in ticked {
-      db.saved(version.id) is some(charge)
-        and db.saved(ticked[0].id) is some(first)
-        and grouping.topic_of(db.catalog(), charge) == grouping.topic_of(db.catalog(), first)
-    }
+    and every version in ticked { db.saved(version.id)?.asked_id == user.id }
+}
+
+spec fn is_fair_answer(db: State, user: User, ticked: [Version], kind: Kind, words: Words) -> Bool {
+  may_answer(db, user, ticked, kind, words) and every version in ticked {
+    db.saved(version.id) is some(charge)
+      and db.saved(ticked[0].id) is some(first)
+      and grouping.topic_of(db.catalog(), charge) == grouping.topic_of(db.catalog(), first)
+  }
+}
+
+spec fn Repeat.lists(self, id: Text) -> Bool {
+  any version in @ticked { version.id == id }
+}
+
+spec fn Repeat.topic(self, db: State) -> Topic? {
+  opaque
+
+  grouping.topic_of(db.catalog(), try db.saved((try @ticked.first()).id))
+}
+
+spec fn Repeat.as_answer(self, id: Text, at: Moment) -> Answer {
+  Answer { id, kind: :business, text: @words, at }
+}
+
+spec fn have_answer(before: State, after: State, ticked: [Version], answer: Answer) -> Bool {
+  every version in ticked {
+    before.saved(version.id) is some(was)
+      and after.saved(version.id) is some(now)
+      and state.is_next(Charge { ..was, answer }, now)
+  }
+}
+
+spec fn is_fair_repeat(db: State, user: User, offered: Map<Payee, Answer>, repeat: Repeat) -> Bool {
+  opaque
+
+  is_fair_answer(db, user, repeat.ticked, :business, repeat.words)
+    and repeat.topic(db) is some(topic)
+    and offered.get(topic.payee)?.text == repeat.words
+}
+
+spec fn are_fair_repeats(db: State, user: User, repeats: [Repeat]) -> Bool {
+  offered = shown.last_answers(db.catalog(), access.explained_by(db, user))
+  not repeats.is_empty()
+    and (every repeat in repeats { is_fair_repeat(db, user, offered, repeat) })
+    and repeats.all_distinct(repeat => repeat.topic(db))
+}
+
+// Whether an answer of theirs stands that gives these words, as for work, to this payee.
+spec fn has_said(db: State, user: User, payee: Payee?, words: Words) -> Bool {
+  any id: Text {
+    db.saved(id) is some(charge)
+      and charge.asked_id == user.id
+      and charge.answer is some(answer)
+      and answer.kind is :business
+      and answer.text == words
+      and payee == grouping.payee_of(db.catalog(), charge)
+  }
 }
 
 spec fn is_fair_pass(db: State, user: User, ticked: [Version], to_id: Text) -> Bool {

@@ -75,6 +75,12 @@ pub fn questions(db: State, open: [Filed], explained: [Filed] = []) -> List<Ques
 
 // The latest reason that was given for buying something for work, by its payee.
 pub fn last_answers(catalog: Catalog, explained: [Filed]) -> Map<Payee, Answer> {
+  claim every payee, answer in result {
+    answer.kind is :business and any filed in explained {
+      filed.charge.answer == answer and grouping.payee_of(catalog, filed.charge) == payee
+    }
+  }
+
   var latest = Map<Payee, Answer>()
   for filed in explained {
     answer = filed.charge.answer else continue

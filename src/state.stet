@@ -219,14 +219,14 @@ pub spec fn only_adds_fresh(before: State, after: State) -> Bool {
   }
 }
 
-spec fn changes_only(before: State, after: State, changed: [Filed]) -> Bool {
+pub spec fn changes_only(before: State, after: State, changed: [Filed]) -> Bool {
   every id: Text {
     identical(after.saved(id), before.saved(id)) or any filed in changed { filed.id == id }
   }
 }
 
 // A charge that's listed twice is saved as one of the two.
-spec fn State.has_saved(self, changed: [Filed]) -> Bool {
+pub spec fn State.has_saved(self, changed: [Filed]) -> Bool {
   every filed in changed {
     any kept in changed {
       kept.id == filed.id and @saved(filed.id) is some(now) and is_next(kept.charge, now)
