@@ -124,9 +124,7 @@ export mutation repeat_answers(
     answer = new_answer(db, edit tx, :business, repeat.words)
     if answer_ids.last() is some(last) and last >= answer.id { panic("a new id sorts last") }
     (topic, charges) = with_offered(db, user, catalog, offered, repeat, answer)
-    proof one_more_topic(db, repeats, done, topics, topic)
     if not topics.add(topic) { fail regrouped() }
-    proof one_more_given(db, repeats, done, answer_ids, answer, explained, charges)
     answer_ids.push(answer.id)
     explained.append(charges)
   }

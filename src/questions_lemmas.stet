@@ -49,27 +49,6 @@ spec fn are_given(
     }
 }
 
-proof fn one_more_topic(db: State, repeats: [Repeat], done: Int, topics: Set<Topic>, topic: Topic) {
-  require 0 <= done < repeats.size and repeats[done].topic(db) == topic
-  require are_topics_of(db, repeats[..done], topics)
-  claim if topics.has(topic) { not repeats.all_distinct(repeat => repeat.topic(db)) }
-}
-
-proof fn one_more_given(
-  db: State,
-  repeats: [Repeat],
-  done: Int,
-  answer_ids: [Text],
-  answer: Answer,
-  explained: [Filed],
-  charges: [Filed],
-) {
-  require 0 <= done < repeats.size and answer == repeats[done].as_answer(answer.id, answer.at)
-  require are_given(db, repeats[..done], answer_ids, answer.at, explained)
-  require are_answered(db, repeats[done].ticked, answer, charges)
-  claim are_given(db, repeats[..done + 1], answer_ids + [answer.id], answer.at, explained + charges)
-}
-
 proof fn repeats_are_saved(
   before: State,
   after: State,
