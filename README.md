@@ -2,6 +2,8 @@
 
 A bookkeeper's query board. The bookkeeper types or pastes in the card charges that nobody has explained, and the app gathers them into a few questions for each colleague, largest first. A colleague explains a whole group at once, leaves some charges out, or passes them on. The bookkeeper sees what's open and with whom, sends reminders, marks each answer as booked or asks again, and can download every charge as CSV. An answer that's taken back or sent back is kept, for bookkeepers to see.
 
+Someone who has explained a merchant as for work is offered those words next time. When two or more of their questions have words to offer, "Same as last time for all" lists them, and one more press gives each its own answer. It leaves alone any question that they've begun on, and any charge that isn't ticked.
+
 Pasting a statement again skips the charges that are already here, and lists those lines. A charge that's spelled differently the second time is added, and at most marked "Duplicate?".
 
 Banks put order codes and towns in a merchant's text, so nearly every charge can become its own question. To gather them, name the merchant, under Merchants or from a question on the board, and say how its texts begin: "Amazon" might have "AMZN" and "amazon.com". Only letters are compared, and the longest beginning wins. **A beginning catches whatever starts with its letters, so "uber" also catches "UBERTO'S PIZZA" until you name that too.** Before you save, you see which texts the merchant would gain or lose.
@@ -39,6 +41,7 @@ An admin keeps the books and gives out roles, and can demote or disable any othe
 | Adding, changing or removing a named merchant touches no other, and no person. A removal is accepted only if the merchant is just as it was shown | That a fair one goes through and saves what was typed, that an outdated change is refused, and the preview |
 | The board has every open charge exactly once, on the desk of the person who is asked, in questions that are right in those same ways. A desk's total is exact | The figures that the page adds up from them |
 | Answering gives each charge that it lists the answer that was sent, and touches no other. It's accepted just if it lists some charges, they're all open, at the revisions that were sent and in one of the caller's own questions, and an answer for work has words | That the page lists just the ticked charges, at the revisions that it showed |
+| "Same as last time for all" gives every question that it lists an answer of its own, for work and with the words that were sent for it, and touches no other charge. It's accepted just if it lists some questions, each would be accepted as an answer by itself, no two are the same question, and each has the words that the server finds to offer. Those are always the words of a standing answer for work that the caller gave to a charge of that merchant. So once it's saved, the same request is out of date. That its answers' ids differ is checked on every call | That the words found are the latest, and the ones that the question showed. That a refusal or a crash saves none of it, which rests on the store. Which questions and charges the page lists, and the figures that it gives |
 | Passing gives each charge that it lists to the receiver, with the note, and touches no other. It's accepted just if it lists some charges, they're all open and at the revisions that were sent, the caller has them or is a bookkeeper, and the receiver is still here, doesn't have any and has passed none on | The same |
 | Booking, taking back and sending back change all of that answer's charges and no other. Each is accepted just if the answer stands and NOTES.md allows it. Sending back also needs a note. A dropped answer is kept as taken back, or as sent back by the caller, whichever happened | That the note is saved, and the lists of answers and of earlier answers |
 | Each line that an accepted paste sends has a saved charge to itself, with just that card, date, amount and merchant text. The reply calls it skipped just if that charge was there before, and none is skipped with skipping off. Nothing else is added or changed | That a fair paste goes through, that a repeat is skipped and it's the earliest line, how the text is read, and the page's list of skipped lines |
@@ -51,16 +54,18 @@ An admin keeps the books and gives out roles, and can demote or disable any othe
 
 Tried by hand with 10,500 open charges, the board, someone's questions, a search and the download each took about 20 ms, and one answer to 5,000 of them took under 120 ms. Each charge has its own copy of its earlier answers, and nothing limits how many. With four short ones on those 5,000 charges, a search took about 30 ms and sending an answer back about 170 ms. The store refuses a change of over 64 MB, which that question reached after four more of the longest kind.
 
+Giving last time's words to 10,000 questions at once took the server about 450 ms, and to two questions of 5,000 charges, with the longest words, about 600 ms. The server refuses a request of over 2 MB and saves nothing, which takes some 20,000 questions with short words, or 650 with 1,000 Chinese characters each.
+
 With 10,000 open charges and 500 merchants of 20 beginnings each, the server took about 30 ms for the board and under 20 ms for a preview. With every text and beginning made of 120 accented letters, the slowest kind that was tried, each took just under half a second. With 10,000 questions on one desk, Chromium showed the board in about 130 ms.
 
 ## Finding your way
 
 - src/charge.stet is a charge, src/named_merchant.stet finds its named merchant, src/grouping.stet makes the questions, src/rules.stet and src/state.stet say how saved data may change, and src/access.stet says who may see it. Earlier answers reach the page only through src/earlier.stet.
-- Claims stand at the top of the function that they're about. src/state.stet and src/shown.stet define the words that they use.
+- Claims stand at the top of the function that they're about. src/state.stet and src/shown.stet define the words that several files' claims use.
 - src/routes.stet lists the files that the page calls. site/src/app.stet lists the screens.
 - Amounts are shown in the currency that share/money.stet names.
 
-The page uses Stet's look, data table, dialogs, menus, toasts, avatars and icons. It leaves out the combobox, since an office's names fit in a plain select. A merchant's beginnings are lines of a text box and not the combobox's chips, since a comma would split one such as "Amazon.com, Inc", and the preview couldn't follow a chip that's still being typed. The few charges inside a question are a plain list and not a data table, since they're a form's checkboxes, with nothing to sort or page. A paste's skipped lines, a preview's texts and a charge's earlier answers are plain lists too, since they're only read, in one order. Pasting doesn't use the data table's grid, which edits rows that already exist.
+The page uses Stet's look, data table, dialogs, menus, toasts, avatars and icons. It leaves out the combobox, since an office's names fit in a plain select. A merchant's beginnings are lines of a text box and not the combobox's chips, since a comma would split one such as "Amazon.com, Inc", and the preview couldn't follow a chip that's still being typed. The few charges inside a question are a plain list and not a data table, since they're a form's checkboxes, with nothing to sort or page. A paste's skipped lines, a preview's texts, the list that "Same as last time for all" confirms and a charge's earlier answers are plain lists too, since they're only read, in one order. Pasting doesn't use the data table's grid, which edits rows that already exist.
 
 ## Putting it online
 Stet's pages are experimental, and `stet doc KNOWN.pages` lists their known bugs.
