@@ -18,13 +18,15 @@ An admin keeps the books and gives out roles, and can demote or disable any othe
 
 ## What's proved and what's tested
 
-`stet prove` shows these, taking on trust Stet's own store, and its sign-in to say who is calling and in what role. They're about calls that end, so they don't rule out a panic, which saves nothing.
+`stet prove` shows these, taking on trust Stet's own store, and its sign-in to say who is calling and in what role. They're about calls that end, so they don't rule out a panic, which saves nothing. A mutation is a request that changes saved data, and a charge's revision counts its changes.
+
+**The proofs are about the server, and not the page.** So it's only tested that the page sends just the charges that were shown and left ticked, leaves alone a question that's begun, and reads a pasted statement correctly. REVIEWS.md has cases where it doesn't.
 
 **Of every mutation, including any that's added later:**
 
 - A new charge is open, is with its cardholder, and has no notes, passers or earlier answers.
-- A charge lists just those who passed it on, and never goes back to any of them.
-- A charge's notes are never changed or removed, and a new one bears the name of whoever wrote it.
+- A charge lists just those who passed it on, and never goes back to any of them. If it's typed or pasted in again and added, the copy is a new charge, which starts with its cardholder.
+- While a charge exists, its notes are never changed or removed, and a new one bears the name of whoever wrote it.
 - Only the person who is asked can explain a charge. While an answer stands, its words and its charges can't be changed or deleted.
 - While a charge exists, no answer to it is lost or reworded. One that's dropped is kept after the earlier ones, with its writer and who dropped it, and nothing else changes that list.
 - An answer's charges get it together, are booked together, and lose it together. No charge joins it later. That a new answer's id isn't in use is checked on every call.
@@ -36,19 +38,27 @@ An admin keeps the books and gives out roles, and can demote or disable any othe
 
 | Proved | What that leaves to tests |
 |-|-|
-| The questions that someone is sent have each open charge that they're asked about exactly once, as it's saved, and no other. Two charges are in one question just if they have the same card, and either belong to one named merchant or belong to none and have the same letters. So naming never parts charges that would be together without it. Totals are exact to the cent, and the most money comes first | What counts as a text's letters, the order of ties, and a question's title, cardholder's name, notes and suggested answer |
-| A text belongs to the named merchant with the longest beginning that its letters start with, and to none if there's no such beginning | Where a letter with accents ends, and the names in titles, the list of all charges and the download |
+| Someone's questions have each open charge that they're asked about exactly once, as it's saved, and no other. Two of those are in one question just if they have the same card and the same merchant. That's the named merchant, or without one, the text's letters. So naming never parts charges that would be together without it. Totals are exact to the cent. The most money comes first, counting a $90 refund as $90 | What counts as a text's letters, the order of ties, and a question's title, cardholder's name, notes and suggested answer |
+| A text belongs to the named merchant with the longest beginning that its letters start with, and to none if there's no such beginning | That all the saved merchants are looked through, where a letter with accents ends, and the names in titles, the list of all charges and the download |
 | Adding, changing or removing a named merchant touches no other, and no person. A removal is accepted only if the merchant is just as it was shown | That a fair one goes through and saves what was typed, that an outdated change is refused, and the preview |
 | The board has every open charge exactly once, on the desk of the person who is asked, in questions that are right in those same ways. A desk's total is exact | The figures that the page adds up from them |
-| Answering gives each charge that it lists the answer that was sent, and touches no other. It's accepted just if it lists some charges, they're all open, at the revisions that were sent and in one of the caller's own questions, and an answer for work has words | That the page lists just the ticked charges, at the revisions that it showed |
-| "Same as last time for all" gives every question that it lists an answer of its own, for work and with the words that were sent for it, and touches no other charge. It's accepted just if it lists some questions, each would be accepted as an answer by itself, no two are the same question, and each has the words that the server finds to offer. Those are always the words of a standing answer for work that the caller gave to a charge of that merchant. So once it's saved, the same request is out of date. That its answers' ids differ is checked on every call | That the words found are the latest, and the ones that the question showed. That a refusal or a crash saves none of it, which rests on the store. Which questions and charges the page lists, and the figures that it gives |
-| Passing gives each charge that it lists to the receiver, with the note, and touches no other. It's accepted just if it lists some charges, they're all open and at the revisions that were sent, the caller has them or is a bookkeeper, and the receiver is still here, doesn't have any and has passed none on | The same |
-| Booking, taking back and sending back change all of that answer's charges and no other. Each is accepted just if the answer stands and NOTES.md allows it. Sending back also needs a note. A dropped answer is kept as taken back, or as sent back by the caller, whichever happened | That the note is saved, and the lists of answers and of earlier answers |
+| Answering gives each charge that it lists the answer that was sent, and touches no other. It's accepted just if it lists some charges, they're all open, at the revisions that were sent and in one of the caller's own questions, and an answer for work has words | Which charges the page lists, as above |
+| "Same as last time for all" gives every question that it lists an answer of its own, for work and with the words that were sent for it, and touches no other charge. The words are always from a standing answer for work that the caller gave about that merchant. It's accepted just if it lists one or more different questions, each would be accepted by itself, and each has the words that the server finds to offer. The same request can't be saved twice. That its answers' ids differ is checked on every call | That the server finds words whenever there are some, and that they're the latest and the ones that the question showed. That a refusal or a crash saves none of it, which rests on the store. Which questions and charges the page lists, and the figures that it gives |
+| Passing gives each charge that it lists to the receiver, with the note, and touches no other. It's accepted just if it lists some charges, they're all open and at the revisions that were sent, the caller has them or is a bookkeeper, and the receiver is still here, doesn't have any of them and has passed none of them on | Which charges the page lists, as above |
+| Booking, taking back and sending back change all of that answer's charges and no other. Each needs the answer to stand. A bookkeeper can then always book it or undo that. While it isn't booked, its writer can take it back, and a bookkeeper can send it back with a note, to anyone who is still here and hasn't passed on any of its charges. A dropped answer is kept as taken back, or as sent back by the caller, whichever happened | That the note is saved, and the lists of answers and of earlier answers |
 | Each line that an accepted paste sends has a saved charge to itself, with just that card, date, amount and merchant text. The reply calls it skipped just if that charge was there before, and none is skipped with skipping off. Nothing else is added or changed | That a fair paste goes through, that a repeat is skipped and it's the earliest line, how the text is read, and the page's list of skipped lines |
-| Adding one charge saves what was sent. Adding, correcting or deleting one touches no other, and deleting is refused at a revision that's out of date | That a fair one goes through, that a correction saves what was typed, and where it sends the charge |
+| Adding one charge saves what was sent. Adding, correcting or deleting one touches no other, and deleting is refused at a revision that's out of date | That a fair one goes through, that a correction saves what was typed and is refused if it's out of date, and where it sends the charge |
 | Outside the rules' own checks and the indexes, one function can look inside a saved charge, and it does so only for a bookkeeper or the person that it's filed under | That no count, index or refusal gives a charge away, and that a colleague is sent nothing of their own charges' earlier answers |
 
-**Checked as it runs, and not proved:** every change is refused if it leaves a charge whose cardholder or asked person isn't on the list of people, or if a colleague changes someone else's entry there. So is one that gives someone the name of anyone else on that list, enables someone while a person who is here has their name, forgets a reminder or records another within the hour, or hands or reopens a charge to someone who has left. So is one that leaves two named merchants with one name or one beginning, a beginning with no letters, or over 500 merchants. It's because no two share a beginning that the order they were made in can't matter. The proofs are about changes, so a new release also tests the rows that it finds. Each has to be filed under the person who is asked, who isn't one of its passers, and an answer's charges have to agree.
+**Checked as it runs, and not proved.** A change is refused if it:
+
+- leaves a charge whose cardholder or asked person isn't on the list of people, or is a colleague's change to someone else's entry there;
+- gives someone the name of anyone else on that list, or enables someone while a person who is here has their name;
+- forgets a reminder, or records another within the hour;
+- passes, moves or reopens a charge to someone who has left. A charge that's added to their card, or corrected to it, can still go to them;
+- leaves two named merchants with one name or one beginning, a beginning with no letters, or over 500 merchants. Since no two share a beginning, the order they were made in can't matter.
+
+The proofs are about changes, so a new release also tests the rows that it finds. Each has to be filed under the person who is asked, who isn't one of its passers, and an answer's charges have to agree.
 
 **Only tested:** everything else, including the whole page, invitations and roles, reminders, the list of all charges and the download, and that a colleague is sent no merchant's beginnings and no name but those on their own questions and answers. The tests play several people against the real server, with stale screens, races, lost replies and crashes. src/model.tests compares made-up weeks of work with a plain model after every step, src/ticking.tests sees that the page adds nothing to an answer, even when charges are regrouped, and src/access.tests plays a scene with and without a secret, to see that an outsider is sent the same.
 
