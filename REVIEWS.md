@@ -40,3 +40,42 @@ Each of these was seen, and is within the written rules or is a gap that README.
 4. **A very large answer can become impossible to send back.** With 5,000 charges in one question, and answers and notes of 1,000 Chinese characters, the second sending back was refused with "a change can write at most 67108864 bytes (max_change_bytes)…". It could still be booked. An ordinary office won't get near this.
 
 Smaller things: searching for "$59.99", as the list writes it, finds nothing, though "59.99" does. "Hotel (Paris)" with "HOTEL (PARIS)" is titled "Hotel (Paris". A paste's first line is dropped as a heading if its digits are all full-width ones, such as "５".
+
+## 2027-01-09, of 1be7b3a
+
+One more bug, in the page. The program wasn't changed, so the two above are still open.
+
+### What was tried
+This review looked where the one above didn't, using the built server, Chromium and a stand-in mail relay. Apart from what's below, all of these went right:
+
+- Questions and desks that change places during typing or under an open dialog, a double click on "Mark as booked", and a receiver who leaves while "Ask again" is open.
+- Pressing and typing before the page's script has come, and a session that ends in the middle of an answer.
+- A relay that refuses one address and defers another, and killing the server while a reminder waits. Odd email addresses, and the link of an invitee who was disabled.
+- Two admins disabling each other at once, and demoting one whose screen is open.
+- Upgrading data from a575288, before earlier answers and named merchants, with an answer half written in the old page.
+- Searching in several scripts, odd page numbers and sizes, the longest beginnings, and scrolling a preview of 300 texts on a phone.
+- 100,000 booked charges, where the screens' queries, the download and a restart each took under half a second. The button for 1,000 questions, and 1,000 answers to book.
+
+### Bug 3: after Back on a slow or broken connection, "Personal" and an untick are silently undone, and a new charge arrives ticked
+**Input.** As in bug 1, Ann has last month's words, and now has Adobe 59.99, Zoom 15.99, Zoom 4.01 and Dropbox 11.99. No merchant is named.
+
+1. Ann opens her questions, and then Your account from the menu.
+2. Kim adds a Zoom charge for 700.00 on Ann's card.
+3. Ann's connection slows to 3 seconds a request, or goes offline, and she presses the browser's Back. Her three questions show at once, without the new charge.
+4. She unticks the Zoom for 4.01 and chooses "Personal" for Dropbox. She types nothing, and the screen shows both choices.
+5. The reply arrives, or the connection comes back ten seconds later. She presses "Same as last time for all", and confirms.
+
+**Right answer.** Two answers, for $75.98, with Dropbox, the 4.01 and the 700.00 still open. The ticket says that the button leaves alone a question where "Personal" is chosen, "and what they've put there stays". NOTES.md says that an answer covers only charges that were left ticked, and that a charge that's added to a question on someone's screen appears marked and unticked. The program does give $75.98 if Ann stays on her questions while Kim adds the charge, or if she goes Back and nothing has changed.
+
+**What it did.** In step 5, before she pressed anything, Dropbox went back to "For work", the 4.01 was ticked again, and the 700.00 appeared ticked. There was no "New or changed" mark and no notice. The list to confirm had all five charges, $791.98. Kim got "Client calls" for $720.00 and "File sharing" for $11.99, both as for work. A new charge from another merchant, such as a hotel, undoes her choices too. If she has typed words, they're taken out of the box and quoted in a notice, which doesn't mention the ticks or "Personal".
+
+### For the owner to decide
+Each of these was seen, and is within the written rules.
+
+5. **The button offers a charge the very words that it was just left out of.** Cy unticks a taxi for 45.00 and explains the other as "Ride to client". He unticks a cafe for 60.00 and explains the other as "Client coffee". The two that he left out are ticked again, "Same as last time for all" appears, and it saves them with those words, as for work. Its list doesn't say that he left them out. Should it leave such charges alone?
+6. **A personal answer can be read by a colleague.** Ann answers "Personal", with "My fertility treatment, I will pay it back". Kim asks her again, and later moves the question to Bo. Bo's screen quotes Ann's words in full. The dialog for passing on doesn't warn that earlier notes go along. Should the quote be shown only to its writer and to bookkeepers?
+7. **Mail that's refused looks sent.** When the relay refused Ann's address for good, the board said "Reminded now", and another reminder was refused for the hour. An invitation to a refused address succeeds too. Only the server's log says otherwise. Should the bookkeeper be told?
+8. **An invitation to the wrong address is hard to mend once it has charges.** Withdrawing it is refused with "Disable their account instead". After that, Di can't be invited at her right address as "Di", since the name "belongs to someone who has left", and the disabled entry can't be renamed. Before it's disabled, inviting the same address as "Ed" renames it with no warning, and Di's charges are then shown as Ed's. Should an invitation's address be correctable?
+9. **A reload, or a visit to another screen, drops "Personal" and unticks with no notice,** unless words were typed too. The button then covers those charges. Should these choices be kept, or count as a half-written answer?
+
+Smaller things: the name "Admin" followed by a blank Braille character (U+2800), or with a Cyrillic "А", is accepted beside "Admin". The half-width beginning "ｶ" catches "ｶﾞｽﾄ", though "カ" rightly doesn't catch "ガスト".
