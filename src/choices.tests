@@ -1,0 +1,58 @@
+// What someone has ticked, chosen and written outlasts other people's changes.
+import test_tabs { BrowserTab, css }
+import server/scenarios { wait }
+import ./helpers { Office, adobe, asked, dropbox, zoom }
+import ./main { play }
+
+with scenarios
+
+const small_zoom = "Zoom, Jan 2, 2027, $4.01"
+
+fn four_charges() -> Office {
+  Office.with_subscriptions([adobe, zoom, ("Zoom", 4.01), dropbox])
+}
+
+fn card(title: Str) -> Text { ".question[aria-label='{title}']" }
+
+fn make_choices(tab: BrowserTab) {
+  tab.click(small_zoom)
+  tab.click(css("{card("Dropbox")} button", text: "Personal"))
+}
+
+fn has_choices(tab: BrowserTab) -> Bool {
+  not tab.is_checked(small_zoom)
+    and tab.texts(css("{card("Dropbox")} [aria-pressed='true']")) == ["Personal"]
+}
+
+fn use_button(tab: BrowserTab) {
+  tab.click("Same as last time for all")
+  tab.click(css("dialog .primary"))
+}
+
+test "after Back with no connection, Ann's choices stay, or aren't taken until it's up to date"
+    with test_tabs {
+  play(() => {
+    office = four_charges()
+    tab = office.ann.open_tab("/questions")
+    tab.click("Account menu")
+    tab.click("Your account")
+    office.enter(office.ann_id, [("Zoom", 700.00)])
+    tab.set_network(:offline)
+    tab.back()
+    has_to_wait = tab.count(css("main input, main textarea, main button")) == 0
+    if not has_to_wait { make_choices(tab) }
+    expect not tab.is_visible("Nothing to explain")
+
+    tab.set_network(:ok)
+    wait(30s)
+    if has_to_wait {
+      tab.click("Zoom, Jan 2, 2027, $700.00")
+      make_choices(tab)
+    }
+
+    expect has_choices(tab) and not tab.is_checked("Zoom, Jan 2, 2027, $700.00")
+    use_button(tab)
+    expect tab.is_visible("Thanks! You've explained 2 questions about 2 charges, $75.98 in all.")
+    expect asked(office.ann) == ["Zoom 704.01", "Dropbox 11.99"]
+  })
+}
