@@ -1,0 +1,212 @@
+// Whatever others do, and however late the page hears of it, it undoes none of Ann's choices.
+import calls { Edit }
+import test_tabs { BrowserTab, css }
+import server/scenarios { wait }
+import ../share/money { Amount }
+import ./account { signed_in }
+import ./answers
+import ./charge { Details }
+import ./charges
+import ./helpers { Office }
+import ./ledger { Entry }
+import ./main { play }
+import ./people
+import ./roles { Role }
+
+with scenarios
+
+// Ann has last time's words for each of these.
+table Shop | text: Str {
+  adobe    | "Adobe"
+  zoom     | "Zoom"
+  dropbox  | "Dropbox"
+}
+
+// Each charge is known by its amount in dollars, and these are the first four.
+type Dollars = Int where 1 <= it <= 4
+
+// Ann does this to a charge, or to its question.
+type Choice = untick(Dollars) | personal(Dollars) | unknown(Dollars) | write(Dollars)
+
+type Change = add(Shop) | correct_date(Dollars) | delete(Dollars) | unbook | promote_ann
+
+// How Ann's page comes to hear of a change.
+type Way = at_once | on_reconnecting | after_back
+
+data Round { way: Way, choices: [Choice; 2], changes: [Change; 2] }
+
+test "nobody else's change undoes a choice" (role: Role, rounds: [Round; 3]) with test_tabs {
+  set_time_limit(5m)
+  play(() => {
+    var visit = Visit(role)
+    for round in rounds { visit.take_round(round) }
+  })
+}
+
+test "that's so for each thing that can change behind Back" with test_tabs {
+  set_time_limit(5m)
+  play(() => {
+    var visit = Visit(each(Role.colleague, :bookkeeper))
+    change = each(Change.add(:zoom), :correct_date(1), :delete(1), :unbook, :promote_ann)
+    choices = [Choice.untick(3), :personal(4)]
+    visit.take_round(Round { way: :after_back, choices, changes: [change, change] })
+  })
+}
+
+// ## What the screen shows
+
+data Row { dollars: Int, is_ticked: Bool, is_marked: Bool }
+
+data Card { selector: Text, rows: List<Row>, kind: Text, words: Text }
+
+fn Card.charges(self) -> List<Int> { @rows.map(it => it.dollars).sorted() }
+
+fn Card.row(self, dollars: Int) -> Row? { @rows.first_where(it => it.dollars == dollars) }
+
+fn read_cards(tab: BrowserTab) -> List<Card> {
+  List.filled_by(tab.count(css(".question")), i => {
+    selector = ".question:nth-of-type({i + 1})"
+    Card {
+      selector,
+      rows: List.filled_by(tab.count(css("{selector} .lines li")), j => {
+        read_row(tab, "{selector} .lines li:nth-child({j + 1})")
+      }),
+      kind: copy tab.texts(css("{selector} [aria-pressed='true']"))[0],
+      words: tab.value(css("{selector} textarea")),
+    }
+  })
+}
+
+fn read_row(tab: BrowserTab, selector: Str) -> Row {
+  Row {
+    dollars: dollars_in(tab.texts(css("{selector} .amount"))[0]),
+    is_ticked: tab.is_checked(css("{selector} input")),
+    is_marked: tab.count(css("{selector} .badge")) > 0,
+  }
+}
+
+fn dollars_in(amount: Str) -> Int {
+  amount.strip_prefix("$")?.strip_suffix(".00")?.to_int() else panic("it's whole dollars")
+}
+
+// ## A visit to the screen
+
+type Visit {
+  office: Office,
+  tab: BrowserTab,
+  latest: Int = 4,
+  unticked: Set<Int> = Set(),
+  not_for_work: Set<Int> = Set(),
+}
+
+fn Visit.new(role: Role) -> Visit {
+  office =
+    Office.with_subscriptions([("Adobe", 1.00), ("Zoom", 2.00), ("Zoom", 3.00), ("Dropbox", 4.00)])
+  set_anns_role(office, role)
+  Visit { office, tab: office.ann.open_tab("/questions") }
+}
+
+fn set_anns_role(office: Office, role: Role) {
+  signed_in("admin").send(Server.people.set_role(office.ann_id, role))
+}
+
+fn Visit.take_round(edit self, round: Round) {
+  if round.way is :after_back {
+    @tab.click("Account menu")
+    @tab.click("Your account")
+    @unticked = Set()
+    @not_for_work = Set()
+  }
+
+  if round.way is not :at_once { @tab.set_network(:offline) }
+  if round.way is :after_back { @tab.back() }
+  for choice in round.choices { @choose(choice) }
+  var before = read_cards(@tab)
+  for change in round.changes {
+    @make(change)
+    if round.way is :at_once { before = @check_since(before) }
+  }
+
+  @tab.set_network(:ok)
+  _ = @check_since(before)
+}
+
+fn Visit.choose(edit self, choice: Choice) {
+  (:untick(dollars) | :personal(dollars) | :unknown(dollars) | :write(dollars)) = choice
+  card = read_cards(@tab).first_where(it => it.row(dollars) is not none) else return
+  match choice {
+    :untick(_) => if card.row(dollars)?.is_ticked == true {
+      @tab.click(css("{card.selector} input[aria-label$='${dollars}.00']"))
+      _ = @unticked.add(dollars)
+    }
+    :personal(_) => @tab.click(css("{card.selector} button", text: "Personal"))
+    :unknown(_) => @tab.click(css("{card.selector} button", text: "I don't recognize it"))
+    :write(_) => @tab.type(css("{card.selector} textarea"), "About {dollars}")
+  }
+
+  if choice is :personal(_) | :unknown(_) {
+    for row in card.rows { _ = @not_for_work.add(row.dollars) }
+  }
+}
+
+fn Visit.make(edit self, change: Change) {
+  kim = copy @office.kim
+  match change {
+    :add(shop) => {
+      @latest += 1
+      @office.enter(@office.ann_id, [(shop.text, Amount.units(@latest * 100))])
+    }
+    :correct_date(dollars) => if @open_charge(dollars) is some(entry) {
+      date = entry.details.date.plus_days(1) else panic("there's a next day")
+      @correct(entry, Details { ..entry.details, date })
+    }
+    :delete(dollars) => if @open_charge(dollars) is some(entry) {
+      kim.send(Server.charges.delete(entry.version))
+    }
+    :unbook => {
+      answer_id = copy @office.ann.send(Server.answers.mine())[0].answer.id
+      kim.send(Server.answers.set_booked(answer_id, false))
+    }
+    :promote_ann => set_anns_role(@office, :admin)
+  }
+}
+
+fn Visit.open_charge(self, dollars: Int) -> Entry? {
+  @office.kim.send(Server.ledger.latest())
+    .first_where(it => it.status is :open and it.details.amount.units == dollars * 100)
+}
+
+fn Visit.correct(self, entry: Entry, details: Details) {
+  _ = @office.kim.send(Server.charges.correct(entry.version.id, Edit.of(entry.details, details)))
+}
+
+// Lets the page catch up, and returns what it then shows.
+fn Visit.check_since(self, before: [Card]) -> List<Card> {
+  wait(30s)
+  after = read_cards(@tab)
+  for card in after {
+    for row in card.rows.filter(it => it.is_ticked) {
+      expect not @unticked.has(row.dollars)
+      expect not (card.kind == "For work" and @not_for_work.has(row.dollars))
+    }
+
+    if before.first_where(it => it.charges() == card.charges()) is some(was) {
+      expect card.kind == was.kind and card.words == was.words
+      for row in card.rows.filter(it => not it.is_marked) { expect was.row(row.dollars) == row }
+    }
+  }
+
+  @check_button()
+  after
+}
+
+// The button also covers questions that are behind "Show the rest".
+fn Visit.check_button(self) {
+  if not @tab.is_visible("Same as last time for all") { return }
+  @tab.click("Same as last time for all")
+  for dollars in @tab.texts(css(".repeats .amount")).map(dollars_in) {
+    expect not @unticked.has(dollars) and not @not_for_work.has(dollars)
+  }
+
+  @tab.click("Cancel")
+}
