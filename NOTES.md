@@ -18,6 +18,7 @@ The charges:
 - A question's total is the sum of its charges, to the cent.
 - The questions that clear the most money come first.
 - An answer covers only the charges that its writer was shown and left ticked, as they were shown. It never covers one that was added or corrected since.
+- While someone's questions stay on their screen, nobody else's change ticks a charge that they unticked, or leaves one that they called personal or unrecognized ticked as for work.
 - Only the person who is asked can explain a charge, and nobody can reword their answer.
 - A charge that has been explained can't be corrected, moved or deleted while that answer stands.
 - An answer can't be taken back or sent back while it's marked as booked.
@@ -60,6 +61,7 @@ Named merchants:
 - After a paste, the page lists the lines that were skipped, each with its line number in the pasted text, date, merchant and amount. The list stays until the bookkeeper dismisses it or leaves the screen, or the next paste is accepted and replaces it.
 - A paste has up to 500 charges from one card, and adds none if any line is wrong. A date such as 2/4/27 is read in the order that the reader's language uses. Amounts such as 12,50 and 1.250 are refused.
 - The board draws only the questions near the window, so one that was opened may have closed when it's scrolled back to.
+- After Back, a colleague's questions aren't shown until they're up to date. A bookkeeper's own are shown at once, and keep their ticks, choices and words as they catch up.
 - A colleague is shown three questions. The rest are one press away.
 - Of two questions that clear the same amount, the one with the oldest charge comes first.
 - A charge that's added, corrected or regrouped into a question that's on someone's screen appears marked and unticked, even if it was there before and left.

@@ -1,8 +1,10 @@
 // What someone has ticked, chosen and written outlasts other people's changes.
 import test_tabs { BrowserTab, css }
 import server/scenarios { wait }
+import ./account { signed_in }
 import ./helpers { Office, adobe, asked, dropbox, zoom }
 import ./main { play }
+import ./people
 
 with scenarios
 
@@ -33,11 +35,15 @@ test "after Back with no connection, Ann's choices stay, or aren't taken until i
     with test_tabs {
   play(() => {
     office = four_charges()
+    if each(false, true) {
+      signed_in("admin").send(Server.people.set_role(office.ann_id, :bookkeeper))
+    }
+
     tab = office.ann.open_tab("/questions")
     tab.click("Account menu")
     tab.click("Your account")
-    office.enter(office.ann_id, [("Zoom", 700.00)])
     tab.set_network(:offline)
+    office.enter(office.ann_id, [("Zoom", 700.00)])
     tab.back()
     has_to_wait = tab.count(css("main input, main textarea, main button")) == 0
     if not has_to_wait { make_choices(tab) }
@@ -48,6 +54,8 @@ test "after Back with no connection, Ann's choices stay, or aren't taken until i
     if has_to_wait {
       tab.click("Zoom, Jan 2, 2027, $700.00")
       make_choices(tab)
+    } else {
+      expect tab.texts(css(".lines .merchant")).count(it => it == "Zoom New or changed") == 1
     }
 
     expect has_choices(tab) and not tab.is_checked("Zoom, Jan 2, 2027, $700.00")

@@ -13,22 +13,29 @@ import ./shell { Shell }
 const a_few = 3
 
 view QuestionsScreen() at "/questions" in Shell {
-  live mine = await Server.questions.mine()
-  live my_answers = await Server.answers.mine()
+  // These mustn't be awaited. Back would then show their old results, and start the screen over if
+  // they had changed, undoing whatever was chosen meanwhile.
+  live mine = Server.questions.mine()
+  live my_answers = Server.answers.mine()
 
   <title>"Your questions"</title>
   <main class="flow reading">
-    if @mine.is_empty() {
-      <h1>"Your questions"</h1>
-      <div class="empty">
-        <Icon name={icons.coffee}/>
-        <h2>"Nothing to explain"</h2>
-        <p>"When the bookkeeper has a question about a card charge, it will be here."</p>
-      </div>
+    if @mine is some(all) {
+      if all.is_empty() {
+        <h1>"Your questions"</h1>
+        <div class="empty">
+          <Icon name={icons.coffee}/>
+          <h2>"Nothing to explain"</h2>
+          <p>"When the bookkeeper has a question about a card charge, it will be here."</p>
+        </div>
+      } else {
+        <QuestionList all={all}/>
+      }
+      <MyAnswers explanations={@my_answers else []}/>
     } else {
-      <QuestionList all={@mine}/>
+      <h1>"Your questions"</h1>
+      <p class="muted" role="status">{@mine.failure?.message else "Getting your questions…"}</p>
     }
-    <MyAnswers explanations={@my_answers}/>
   </main>
 }
 
