@@ -64,3 +64,48 @@ test "after Back with no connection, Ann's choices stay, or aren't taken until i
     expect asked(office.ann) == ["Zoom 704.01", "Dropbox 11.99"]
   })
 }
+
+fn marked(tab: BrowserTab) -> List<Text> { tab.texts(css(".lines .badge, .lines .amount")) }
+
+test "naming or removing a merchant leaves a question with the same charges as Ann had it"
+    with test_tabs {
+  play(() => {
+    office = four_charges()
+    tab = office.ann.open_tab("/questions")
+    make_choices(tab)
+    words = css("{card("Dropbox")} textarea")
+    tab.type(words, "Family photos")
+    var latest_id = ""
+    for step in 0..3 {
+      match step {
+        0 => latest_id = office.name("Zoom Video", "Zoom")
+        1 => latest_id = office.name("Dropbox", "Dropbox")
+        else => office.remove(latest_id)
+      }
+
+      wait(15s)
+      expect tab.texts(css(".question h2")) == ["Adobe", "Zoom Video", "Dropbox"]
+      expect has_choices(tab) and tab.value(words) == "Family photos" and tab.is_focused(words)
+      expect not tab.is_visible("New or changed") and not tab.has_text(css("#notices"), "Family")
+    }
+
+    use_button(tab)
+    expect office.words_to_book() == ["Design software 59.99", "Client calls 15.99"]
+  })
+}
+
+test "when Kim joins two questions, what Ann unticked or had begun on is marked and unticked"
+    with test_tabs {
+  play(() => {
+    office = four_charges()
+    tab = office.ann.open_tab("/questions")
+    make_choices(tab)
+    _ = office.name("Software", "Zoom\nDropbox")
+    wait(15s)
+    expect tab.texts(css(".question h2, .question .total"))
+      == ["Adobe", "$59.99", "Software", "$31.99"]
+    expect marked(tab)
+      == ["$59.99", "$15.99", "New or changed", "$4.01", "New or changed", "$11.99"]
+    expect tab.texts(css("{card("Software")} .primary")) == ["Explain 1 charge · $15.99"]
+  })
+}
