@@ -10,7 +10,9 @@ import ./charges
 import ./helpers { Office }
 import ./ledger { Entry }
 import ./main { play }
+import ./named_merchant { MerchantName }
 import ./people
+import ./questions
 import ./roles { Role }
 
 with scenarios
@@ -28,7 +30,23 @@ type Dollars = Int where 1 <= it <= 4
 // Ann does this to a charge, or to its question.
 type Choice = untick(Dollars) | personal(Dollars) | unknown(Dollars) | write(Dollars)
 
-type Change = add(Shop) | correct_date(Dollars) | delete(Dollars) | unbook | promote_ann
+// Kim names each of these, or removes it if it's named. The longer beginning wins.
+table Brand  | beginnings: Str {
+  video      | "Zoom"
+  files      | "Dropbox"
+  software   | "Zoo\nDrop"
+  everything | "Z\nD\nA"
+}
+
+type Change =
+  | add(Shop)
+  | correct_date(Dollars)
+  | correct_shop(dollars: Dollars, shop: Shop)
+  | delete(Dollars)
+  | move(Dollars)  // This goes to Bo, or back to Ann.
+  | name_or_remove(Brand)
+  | unbook
+  | promote_ann
 
 // How Ann's page comes to hear of a change.
 type Way = at_once | on_reconnecting | after_back
@@ -53,6 +71,35 @@ test "that's so for each thing that can change behind Back" with test_tabs {
   })
 }
 
+test "that's so for each way that questions are renamed, joined and parted" with test_tabs {
+  set_time_limit(5m)
+  play(() => {
+    var visit = Visit(:colleague)
+    (way, first) = (each(Way.at_once, :on_reconnecting), each(Brand.all))
+    visit.make(:name_or_remove(first))
+    wait(30s)
+    changes = [
+      Change.name_or_remove(each(Brand.all)),
+      each(Change.add(:zoom), :name_or_remove(first)),
+    ]
+    visit.take_round(Round { way, choices: [:untick(3), :personal(4)], changes })
+  })
+}
+
+test "that's so when a charge is corrected to another shop, or moved away and back" with test_tabs {
+  set_time_limit(5m)
+  play(() => {
+    var visit = Visit(:colleague)
+    visit.make(:delete(2))
+    dollars = Dollars(each(3, 4))
+    changes = each(
+      [Change.move(dollars), :move(dollars)],
+      [Change.delete(1), :correct_shop(dollars, :adobe)],
+    )
+    visit.take_round(Round { way: :at_once, choices: [:untick(3), :personal(4)], changes })
+  })
+}
+
 // ## What the screen shows
 
 data Row { dollars: Int, is_ticked: Bool, is_marked: Bool }
@@ -60,6 +107,8 @@ data Row { dollars: Int, is_ticked: Bool, is_marked: Bool }
 data Card { selector: Text, rows: List<Row>, kind: Text, words: Text }
 
 fn Card.charges(self) -> List<Int> { @rows.map(it => it.dollars).sorted() }
+
+fn Card.is_begun(self) -> Bool { @kind != "For work" or @words != "" }
 
 fn Card.row(self, dollars: Int) -> Row? { @rows.first_where(it => it.dollars == dollars) }
 
@@ -95,6 +144,8 @@ type Visit {
   office: Office,
   tab: BrowserTab,
   latest: Int = 4,
+  named: Map<Brand, Text> = Map(),
+  changed: Set<Int> = Set(),  // corrected or moved since the screen was last read
   unticked: Set<Int> = Set(),
   not_for_work: Set<Int> = Set(),
 }
@@ -150,6 +201,10 @@ fn Visit.choose(edit self, choice: Choice) {
 }
 
 fn Visit.make(edit self, change: Change) {
+  if change is :correct_date(dollars) | :correct_shop(dollars, _) | :move(dollars) {
+    _ = @changed.add(dollars)
+  }
+
   kim = copy @office.kim
   match change {
     :add(shop) => {
@@ -159,6 +214,18 @@ fn Visit.make(edit self, change: Change) {
     :correct_date(dollars) => if @open_charge(dollars) is some(entry) {
       date = entry.details.date.plus_days(1) else panic("there's a next day")
       @correct(entry, Details { ..entry.details, date })
+    }
+    :correct_shop(dollars, shop) => if @open_charge(dollars) is some(entry) {
+      @correct(entry, Details { ..entry.details, merchant: shop.text })
+    }
+    :move(dollars) => if @open_charge(dollars) is some(entry) {
+      to_id = if entry.asked_id == @office.ann_id { @office.bo_id } else { @office.ann_id }
+      _ = kim.send(Server.questions.pass_on([entry.version], to_id, ""))
+    }
+    :name_or_remove(brand) => if @named.swap_remove(brand) is some(id) {
+      @office.remove(id)
+    } else {
+      @named[brand] = @office.name(MerchantName(brand.name), brand.beginnings)
     }
     :delete(dollars) => if @open_charge(dollars) is some(entry) {
       kim.send(Server.charges.delete(entry.version))
@@ -181,7 +248,7 @@ fn Visit.correct(self, entry: Entry, details: Details) {
 }
 
 // Lets the page catch up, and returns what it then shows.
-fn Visit.check_since(self, before: [Card]) -> List<Card> {
+fn Visit.check_since(edit self, before: [Card]) -> List<Card> {
   wait(30s)
   after = read_cards(@tab)
   for card in after {
@@ -192,10 +259,21 @@ fn Visit.check_since(self, before: [Card]) -> List<Card> {
 
     if before.first_where(it => it.charges() == card.charges()) is some(was) {
       expect card.kind == was.kind and card.words == was.words
-      for row in card.rows.filter(it => not it.is_marked) { expect was.row(row.dollars) == row }
+      for row in card.rows.filter(it => not @changed.has(it.dollars)) {
+        expect was.row(row.dollars) == row
+      }
+    } else {
+      for was in before.filter(it => it.is_begun()) {
+        // What's begun stays with one question at most, and its other charges are held back.
+        is_same_answer = card.kind == was.kind and card.words == was.words
+        for row in card.rows.filter(it => was.row(it.dollars) is not none) {
+          expect is_same_answer or (row.is_marked and not row.is_ticked)
+        }
+      }
     }
   }
 
+  @changed = Set()
   @check_button()
   after
 }
