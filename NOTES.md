@@ -1,7 +1,7 @@
 # Notes
 
 ## Open questions about the spec
-- The ticket has "Same as last time for all" answer each question that has words to offer, but an answer may cover only charges that were shown and left ticked. That rule wins. So the button lists every charge before it saves, leaves unticked ones open, and skips a question with nothing ticked, which then doesn't count toward the two. Is that what's wanted?
+- Does a saved answer still count as calling a charge personal or unrecognized? It's taken to. So if Kim sends one back while its writer's questions are still on their screen, its charges come back marked and unticked. After a reload, or if the writer takes it back, they're ticked.
 
 ## Rules that must always hold
 Who may see and do what:
@@ -65,13 +65,15 @@ Named merchants:
 - A colleague is shown three questions. The rest are one press away.
 - Of two questions that clear the same amount, the one with the oldest charge comes first.
 - A charge that's added, corrected or regrouped into a question that's on someone's screen appears marked and unticked, even if it was there before and left.
+- A question that keeps the same charges keeps its ticks, choice and words, whatever is named or removed. Charges that have come or gone meanwhile don't make it a different question.
+- A charge that was unticked, or whose question was begun, appears marked and unticked if it changes question or is moved away and back. Its new question is shown, even if it isn't among the first three. In a question that's new to the screen, the other charges are ticked.
 - A charge that's left out of an answer stays open with the same person. It's ticked again once the others are explained or passed on, unless an answer is still half written.
 - If a page is reloaded, or a question goes away, a half-written answer is quoted in a notice, and isn't put back.
 - An answer says "for work", "personal" or "I don't recognize it". Only the first needs words. One answer is about one question.
 - If nobody knows a charge, whoever has it answers "I don't recognize it", and the bookkeeper sees that flagged.
 - Bookkeepers see a charge's earlier answers, oldest first, in the list of all charges. They also see them beside an answer that's waiting to be booked, each once, with how many of its charges it was about if not all.
 - Someone who has explained a merchant's charge as for work is offered those words the next time. For a named merchant, that's their latest such answer with any charge that belongs to it now.
-- "Same as last time for all" is at the top of someone's own questions when it would answer two or more, counting those behind "Show the rest". It leaves alone a question that has no words to offer, no ticked charge, anything but spaces in its box, or "Personal" or "I don't recognize it" chosen. Words that "Same as last time" put in the box count as writing.
+- "Same as last time for all" is at the top of someone's own questions when it would answer two or more, counting those behind "Show the rest". It leaves unticked charges open. It leaves alone, and doesn't count, a question that has no words to offer, no ticked charge, anything but spaces in its box, or "Personal" or "I don't recognize it" chosen. Words that "Same as last time" put in the box count as writing.
 - That button first lists each question that it would answer, with its words, notes and charges, and one more press saves just that list. The list doesn't change while it's open. Afterward the person is told the number of questions and of charges, and their total.
 - It's all refused if a listed charge has changed or moved on, if listed questions have been parted or joined, or if one's words are no longer those on offer. The list then closes, the reason is shown, and the next press makes a new list.
 - A charge that's passed on is still on the first person's card, so it doesn't join the receiver's own charges from that merchant.

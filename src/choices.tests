@@ -2,6 +2,7 @@
 import test_tabs { BrowserTab, css }
 import server/scenarios { wait }
 import ./account { signed_in }
+import ./answers
 import ./helpers { Office, adobe, asked, dropbox, zoom }
 import ./main { play }
 import ./people
@@ -86,7 +87,7 @@ test "naming or removing a merchant leaves a question with the same charges as A
       wait(15s)
       expect tab.texts(css(".question h2")) == ["Adobe", "Zoom Video", "Dropbox"]
       expect has_choices(tab) and tab.value(words) == "Family photos" and tab.is_focused(words)
-      expect not tab.is_visible("New or changed") and not tab.has_text(css("#notices"), "Family")
+      expect not tab.is_visible("New or changed") and tab.count(css("#notices")) == 0
     }
 
     use_button(tab)
@@ -107,5 +108,46 @@ test "when Kim joins two questions, what Ann unticked or had begun on is marked 
     expect marked(tab)
       == ["$59.99", "$15.99", "New or changed", "$4.01", "New or changed", "$11.99"]
     expect tab.texts(css("{card("Software")} .primary")) == ["Explain 1 charge · $15.99"]
+  })
+}
+
+test "the parts of a question that was begun stay in sight, and its words are quoted"
+    with test_tabs {
+  play(() => {
+    office = four_charges()
+    office.enter(office.ann_id, [("Hotel", 240.00), ("Delta", 25.00), ("Avis", 21.00)])
+    id = office.name("Software", "Zoom\nDropbox")
+    tab = office.ann.open_tab("/questions")
+    tab.type(css("{card("Software")} textarea"), "Family things")
+    office.remove(id)
+    wait(15s)
+    expect tab.texts(css(".question h2")) == ["Hotel", "Adobe", "Delta", "Zoom", "Dropbox"]
+    expect tab.count(css(".lines .badge")) == 3 and not tab.is_checked(small_zoom)
+    expect tab.has_text(css("#notices"), "Family things")
+    expect not tab.is_visible("Same as last time for all")
+  })
+}
+
+test "an answered charge comes back ticked, unless someone else undid a personal answer"
+    with test_tabs {
+  play(() => {
+    office = Office.with_subscriptions([dropbox])
+    tab = office.ann.open_tab("/questions")
+    (kind, is_sent_back) = (each("For work", "Personal"), each(true, false))
+    tab.click(kind)
+    tab.type(css("textarea"), "Photos")
+    tab.click("Explain 1 charge · $11.99")
+    expect tab.is_visible("Nothing to explain")
+    if is_sent_back {
+      id = copy office.kim.send(Server.answers.to_book())[0].explanation.answer.id
+      office.kim.send(Server.answers.send_back(id, office.ann_id, "Whose?"))
+    } else {
+      tab.click("Take back Dropbox")
+    }
+
+    wait(15s)
+    is_held = is_sent_back and kind == "Personal"
+    expect tab.is_checked("Dropbox, Jan 2, 2027, $11.99") != is_held
+    expect tab.is_visible("New or changed") == is_held
   })
 }

@@ -1,22 +1,25 @@
 // What someone has said lately, so that they can see where it went, and undo a mistake.
 import widgets/relative_time { RelativeTime }
 import ../../src/answers
-import ../../src/shown { Explanation }
+import ../../src/shown { Explanation, Line }
 import ./figures { charge_count, dollars }
 import ./kinds { KindBadge }
 
-pub view MyAnswers(explanations: List<Explanation>) {
+// `on.take_back` is given an answer's charges before they're open again.
+pub view MyAnswers(explanations: List<Explanation>, on.take_back: List<Line>) {
   if explanations.is_empty() { return }
 
   <section class="my-answers">
     <h2>"Your latest answers"</h2>
     <ul class="list">
-      for explanation in explanations key explanation.answer.id { <Row explanation={explanation}/> }
+      for explanation in explanations key explanation.answer.id {
+        <Row explanation={explanation} on.take_back={on.take_back(explanation.lines)}/>
+      }
     </ul>
   </section>
 }
 
-view Row(explanation: Explanation) {
+view Row(explanation: Explanation, on.take_back) {
   live answer = explanation.answer
 
   <li tabindex="-1">
@@ -35,7 +38,10 @@ view Row(explanation: Explanation) {
         <button
           class="small"
           aria-label="Take back {explanation.title}"
-          on.click={await Server.answers.take_back(@answer.id)}
+          on.click={
+            on.take_back()
+            await Server.answers.take_back(@answer.id)
+          }
         >
           "Take back"
         </button>

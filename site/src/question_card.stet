@@ -9,10 +9,12 @@ import ./lines { LineParts }
 import ./pass_dialog { PassDialog }
 import ./remarks { Remarks }
 
-// `on.repeatable` is told which charges "Same as last time for all" may cover, and `times_repeated`
-// goes up each time that it has covered them.
+// Any charge that isn't in `first_ticked` starts out marked and unticked. `on.repeatable` is told
+// which charges "Same as last time for all" may cover, and `times_repeated` goes up each time that
+// it has covered them.
 pub view QuestionCard(
   question: Question,
+  first_ticked: List<Line>,
   times_repeated: Int,
   on.repeatable: List<Line>,
   ...article,
@@ -20,8 +22,8 @@ pub view QuestionCard(
   // A charge that joins this card while it's open, or is corrected, isn't in either list. So it
   // shows up marked and unticked, and an answer that's half written can't come to cover it
   // unnoticed.
-  var noticed = question.lines.map(line => line.version)
-  var ticked = question.lines.map(line => line.version)
+  var noticed = first_ticked.map(line => line.version)
+  var ticked = first_ticked.map(line => line.version)
   var is_passing = false
   var kind = Kind.business
   var text = ""
@@ -41,7 +43,7 @@ pub view QuestionCard(
   }
 
   task report_repeatable {
-    restart on @chosen, @is_answer_begun
+    restart on question.lines, @chosen, @is_answer_begun
 
     on.repeatable(if @is_answer_begun { [] } else { copy @chosen })
   }

@@ -4,6 +4,7 @@ import ../../src/answer { Words }
 import ../../src/answers
 import ../../src/questions
 import ../../src/shown { Line, Question }
+import ./card_numbers { CardNumbers, Contents }
 import ./figures { charge_count, dollars, question_count }
 import ./my_answers { MyAnswers }
 import ./question_card { QuestionCard }
@@ -18,6 +19,19 @@ view QuestionsScreen() at "/questions" in Shell {
   live mine = Server.questions.mine()
   live my_answers = Server.answers.mine()
 
+  // The ids of the charges that were unticked, or in a question that was begun, when a card last
+  // showed them. These outlast their cards, so that nobody else's change can tick one.
+  var held = Set<Text>()
+
+  // One that was called personal or unrecognized stays held, in case that answer is sent back.
+  task release_those_for_work {
+    restart on @my_answers
+
+    for explanation in @my_answers else [] {
+      if explanation.answer.kind is :business { release(edit @held, explanation.lines) }
+    }
+  }
+
   <title>"Your questions"</title>
   <main class="flow reading">
     if @mine is some(all) {
@@ -29,9 +43,9 @@ view QuestionsScreen() at "/questions" in Shell {
           <p>"When the bookkeeper has a question about a card charge, it will be here."</p>
         </div>
       } else {
-        <QuestionList all={all}/>
+        <QuestionList all={all} held={edit @held}/>
       }
-      <MyAnswers explanations={@my_answers else []}/>
+      <MyAnswers explanations={@my_answers else []} on.take_back={release(edit @held, value)}/>
     } else {
       <h1>"Your questions"</h1>
       <p class="muted" role="status">{@mine.failure?.message else "Getting your questions…"}</p>
@@ -39,35 +53,57 @@ view QuestionsScreen() at "/questions" in Shell {
   </main>
 }
 
-view QuestionList(all: List<Question>) {
+view QuestionList(all: List<Question>, edit held: Set<Text>) {
   var shows_all = false
+  var last_numbers = CardNumbers(all.map(contents))
 
-  // A question that they've begun on stays, even if a larger one arrives and takes its place. In
+  // A card that they've begun on stays, even if a larger one arrives and takes its place. In
   // Safari, a click on a button or a checkbox doesn't give it the focus.
-  var begun = Set<Text>()
+  var begun = Set<Int>()
 
-  // By question id, for "Same as last time for all".
-  var repeatable = Map<Text, List<Line>>()
-  var times_repeated = Map<Text, Int>()
+  // By card, for "Same as last time for all".
+  var times_repeated = Map<Int, Int>()
 
+  live numbers = @last_numbers.after(all.map(contents))
   live leading = all[..min(a_few, all.size)].map(question => question.id)
   live later = all.filter(it => not is_drawn(it))
   live offers = all.filter_map(it => offer_for(it))
 
-  fn is_drawn(question: Question) -> Bool {
-    @shows_all or @leading.has(question.id) or @begun.has(question.id)
-  }
+  // A held charge that changes question stays in sight.
+  task follow_regrouping {
+    restart on all
 
-  // Until a card says otherwise, nothing is written in it and every charge is ticked.
-  fn offer_for(question: Question) -> Offer? {
-    words = try question.last_answer
-    lines = if is_drawn(question) and @repeatable.get(question.id) is some(reported) {
-      copy reported
-    } else {
-      copy question.lines
+    for question in all.map(contents) {
+      card = @numbers.of(question.id)
+      if question.charge_ids.any(id => @held.has(id) and @last_numbers.of_charge(id) != card) {
+        _ = @begun.add(card)
+      }
     }
 
-    if lines.is_empty() { none } else { Offer { question, lines, words: Words(words) } }
+    @last_numbers = copy @numbers
+  }
+
+  fn is_drawn(question: Question) -> Bool {
+    @shows_all or @leading.has(question.id) or @begun.has(@numbers.of(question.id))
+  }
+
+  fn not_held(question: Question) -> List<Line> {
+    question.lines.filter(line => not @held.has(line.version.id))
+  }
+
+  fn hold_all_but(question: Question, repeatable: [Line]) {
+    for line in question.lines { _ = @held.add(line.version.id) }
+    release(edit @held, repeatable)
+  }
+
+  fn offer_for(question: Question) -> Offer? {
+    words = Words(try question.last_answer)
+    lines = not_held(question)
+    if lines.is_empty() {
+      none
+    } else {
+      Offer { question, card: @numbers.of(question.id), lines, words }
+    }
   }
 
   <header>
@@ -77,16 +113,18 @@ view QuestionList(all: List<Question>) {
     </hgroup>
     <RepeatAll
       offers={@offers}
-      on.done={for offer in value { @times_repeated.get_or_insert(offer.question.id, 0) += 1 }}
+      on.done={for offer in value { @times_repeated.get_or_insert(offer.card, 0) += 1 }}
     />
   </header>
-  for question in all if is_drawn(question) {
+  for question in all if is_drawn(question) key @numbers.of(question.id) {
+    card = @numbers.of(question.id)
     <QuestionCard
       question={question}
-      times_repeated={@times_repeated.get(question.id) else 0}
-      on.repeatable={@repeatable[question.id] = value}
-      on.focusin={_ = @begun.add(question.id)}
-      on.pointerup={_ = @begun.add(question.id)}
+      first_ticked={not_held(question)}
+      times_repeated={@times_repeated.get(card) else 0}
+      on.repeatable={hold_all_but(question, value)}
+      on.focusin={_ = @begun.add(card)}
+      on.pointerup={_ = @begun.add(card)}
     />
   }
   if not @later.is_empty() {
@@ -95,6 +133,14 @@ view QuestionList(all: List<Question>) {
       <button class="end" on.click={@shows_all = true}>"Show the rest"</button>
     </div>
   }
+}
+
+fn contents(question: Question) -> Contents {
+  Contents { id: question.id, charge_ids: question.lines.map(line => copy line.version.id) }
+}
+
+fn release(edit held: Set<Text>, lines: [Line]) {
+  for line in lines { _ = held.swap_remove(line.version.id) }
 }
 
 fn summary(list: [Question]) -> Text {
