@@ -1,15 +1,23 @@
 // What the page says about the lines that a paste skips.
+import calls { Edit }
 import test_tabs { BrowserTab, css }
-import server/scenarios { wait }
-import ./helpers { Office, totals }
+import server/scenarios { kill, start, wait }
+import ./charge { Details, Merchant }
+import ./charges
+import ./helpers { Office, shown_to, totals }
+import ./ledger
 import ./main { play }
 import ./questions
 
 with scenarios
 
 fn paste_for_ann(tab: BrowserTab, lines: [Str], skips_known: Bool = true) {
+  paste_for(tab, "Ann", lines, skips_known)
+}
+
+fn paste_for(tab: BrowserTab, name: Str, lines: [Str], skips_known: Bool) {
   tab.click("Paste several")
-  tab.type("Whose card", "Ann")
+  tab.type("Whose card", name)
   tab.paste(css("textarea"), lines.join("\n"))
   if not skips_known { tab.click("Skip charges that are already here") }
   tab.click(css("dialog .primary"))
@@ -115,5 +123,70 @@ test "the largest paste is accounted for, even if its reply is lost" with test_t
     paste_for_ann(tab, List.filled(499, "2027-02-10, Taxi, 1") + [taxi])
     wait(45s)
     expect skipped(tab) == ["Line 500"] and totals(office.ann) == ["511.00"]
+  })
+}
+
+// ## Charges that were corrected
+
+// Has Kim correct the latest charge from this merchant.
+fn correct(office: Office, merchant: Merchant, change: fn(Details) -> Details) {
+  entry = office.kim.send(Server.ledger.latest()).first_where(it => it.details.merchant == merchant)
+    else panic("it's saved")
+  correction = Edit.of(entry.details, change(entry.details))
+  _ = office.kim.send(Server.charges.correct(entry.version.id, correction))
+}
+
+fn skipped_with_marks(tab: BrowserTab) -> List<Text> {
+  tab.texts(css(".skipped .line-number, .skipped .badge"))
+}
+
+const corrected = "Corrected since"
+
+test "a statement that's pasted again doesn't bring back what Kim has corrected" with test_tabs {
+  play(() => {
+    office = Office()
+    statement: [Str] = ["2027-01-02,Hotel,240.00", "2027-01-02,Spa,60.00"]
+    paste_for_ann(office.kim.open_tab("/add"), statement)
+    _ = office.ann.send(Server.questions.pass_on(shown_to(office.ann)[1..], office.cy_id, ""))
+    correct(office, "Hotel", it => Details { ..it, cardholder_id: office.bo_id })
+    correct(office, "Spa", it => Details { ..it, merchant: "Spa Hotel" })
+    kill()
+    start([])
+
+    tab = office.kim.open_tab("/add")
+    paste_for_ann(tab, statement)
+    expect totals(office.ann) == [] and totals(office.bo) == ["240.00"]
+    expect totals(office.cy) == ["60.00"]
+    expect skipped_with_marks(tab) == ["Line 1", corrected, "Line 2", corrected]
+
+    paste_for(tab, "Bo", statement[..1], true)
+    expect skipped_with_marks(tab) == ["Line 1"] and totals(office.bo) == ["240.00"]
+  })
+}
+
+test "a corrected charge accounts for one line, after those that were never corrected"
+    with test_tabs {
+  play(() => {
+    office = Office()
+    (tab, fare) = (office.kim.open_tab("/add"), "2027-01-02,Taxi,20.00")
+    paste_for_ann(tab, [fare])
+    correct(office, "Taxi", it => Details { ..it, amount: 22.00 })
+    paste_for_ann(tab, [fare, fare])
+    expect totals(office.ann) == ["42.00"] and skipped_with_marks(tab) == ["Line 1", corrected]
+
+    paste_for_ann(tab, [fare, fare])
+    expect skipped_with_marks(tab) == ["Line 1", "Line 2", corrected]
+    paste_for_ann(tab, [fare], skips_known: false)
+    expect totals(office.ann) == ["62.00"]
+  })
+}
+
+test "a charge that was typed in matches only as it is now" with test_tabs {
+  play(() => {
+    office = Office()
+    office.enter(office.ann_id, [("Cafe", 5.00)])
+    correct(office, "Cafe", it => Details { ..it, amount: 50.00 })
+    paste_for_ann(office.kim.open_tab("/add"), ["2027-01-02,Cafe,5.00"])
+    expect totals(office.ann) == ["55.00"]
   })
 }
