@@ -1,3 +1,4 @@
+import calls { Edit }
 import tasks
 import test_tabs { BrowserTab, css }
 import server/scenarios { TestClient, anonymous, wait }
@@ -81,6 +82,47 @@ test "the same fare on another card isn't taken for a repeat" {
     pasted = [details(office.bo_id, "Taxi", 12.00), details(office.ann_id, "Taxi", 12.00)]
     expect skips(office, pasted) == [false, true]
     expect totals(office.ann) == ["12.00"] and totals(office.bo) == ["12.00"]
+  })
+}
+
+// Each of these differs from the first in one way. With so few, one charge is often corrected to
+// what another said.
+type Fare = usual | other_card | other_day | other_text | other_amount
+
+fn Fare.details(self, office: Office) -> Details {
+  usual = details(office.ann_id, "Taxi", 12.00)
+  match self {
+    :usual => usual
+    :other_card => Details { ..usual, cardholder_id: office.bo_id }
+    :other_day => details(office.ann_id, "Taxi", 12.00, date: "2027-02-11")
+    :other_text => Details { ..usual, merchant: "Cab" }
+    :other_amount => Details { ..usual, amount: 21.00 }
+  }
+}
+
+// A line of a statement, and what Kim corrects it to, twice over.
+type History = [Fare; 3]
+
+test "however a statement was corrected, pasting it again adds nothing" (
+  histories: [History; 5],
+  skips_known: Bool,
+) {
+  set_time_limit(2m)
+  play(() => {
+    office = Office()
+    stages = [0, 1, 2].map(stage => histories.map(it => it[stage].details(office)))
+    for i, outcome in office.kim.send(Server.charges.add_many(stages[0], skips_known)) {
+      for stage in 1..3 {
+        change = Edit.of(stages[stage - 1][i], stages[stage][i])
+        _ = office.kim.send(Server.charges.correct(outcome.id, change))
+      }
+    }
+
+    // Nor does one in which the bank has made some of the corrections too.
+    for mended in 0..=histories.size {
+      pasted = stages[2][..mended] + stages[0][mended..]
+      expect skips(office, pasted).all(it => it) and skips(office, pasted.reversed()).all(it => it)
+    }
   })
 }
 

@@ -68,8 +68,9 @@ type Day = Int where 1 <= it <= 3
 
 data Typed { card: Who, spelling: Spelling, price: Price, day: Day }
 
-// A pasted line copies the saved charge `pick`, and may differ from it in one way.
-data Copied { pick: u8, difference: Difference? }
+// A pasted line copies the saved charge `pick`, as it is now or as it was first entered, and may
+// differ from it in one way.
+data Copied { pick: u8, is_as_entered: Bool, difference: Difference? }
 
 type Difference = card(Who) | spelling(Spelling) | price(Price) | day(Day)
 
@@ -134,6 +135,18 @@ test "it agrees when a charge that was passed on has its card corrected twice" {
     for card in [Who.bo, each(Who.ann, :cy)] {
       expect week.take_step(:correct(2, Typed { card, spelling: :tidy, price: :fare, day: 2 })).1
     }
+  })
+}
+
+test "it agrees when a charge that was typed or pasted in is corrected, and pasted again" {
+  play(() => {
+    var week = Week()
+    line = Copied { pick: 2, is_as_entered: true, difference: none }
+    _ = week.take_step(:paste([line], false))
+    pick = u8(each(2, 5))
+    _ = week.take_step(:correct(pick, Typed { card: :bo, spelling: :tidy, price: :fare, day: 1 }))
+    now = Copied { pick, is_as_entered: false, difference: none }
+    _ = week.take_step(:paste(each<Paste>([line, line, line], [line, now, line]), true))
   })
 }
 
@@ -212,7 +225,7 @@ fn likely_line(edit rng: random.Rng, other: Typed) -> Copied {
     else => none
   }
 
-  Copied { pick: u8(rng.below(3)), difference }
+  Copied { pick: u8(rng.below(3)), is_as_entered: rng.below(2) == 0, difference }
 }
 
 // ## The model
@@ -229,6 +242,8 @@ data Said {
 data Plain {
   id: Text,
   typed: Typed,
+  entered: Typed,
+  was_pasted: Bool = false,
   holder: Who,
   passers: List<Who> = [],
   notes: List<Text> = [],
@@ -338,20 +353,26 @@ fn Week.take_step(edit self, step: Step) -> (Text, Bool) {
 
 fn Week.add(edit self, typed: Typed) -> Bool {
   id = @client(:kim).send(Server.charges.add(@details_of(typed)))
-  @charges.push(Plain { id, typed, holder: typed.card })
+  @charges.push(Plain { id, typed, entered: typed, holder: typed.card })
   true
 }
 
-// Each saved charge accounts for the earliest line that's just like it, and the rest are added.
+// Whether each of these lines can have one of these charges to itself. This tries every way.
+fn can_account_for(charges: [Plain], lines: [Typed]) -> Bool {
+  line = lines.first() else return true
+  charges.any(plain => {
+    (plain.typed == line or (plain.was_pasted and plain.entered == line))
+      and can_account_for(charges.filter(other => other.id != plain.id), lines[1..])
+  })
+}
+
+// A line is skipped if it can be, along with the earlier ones that were.
 fn Week.paste(edit self, lines: [Typed], skips_known: Bool) -> Bool {
-  var is_skipped = List.filled(lines.size, false)
-  for plain in @charges {
-    for i, typed in lines {
-      if skips_known and typed == plain.typed and not is_skipped[i] {
-        is_skipped[i] = true
-        break
-      }
-    }
+  var skipped = List<Typed>(), is_skipped = List<Bool>()
+  for typed in lines {
+    is_known = skips_known and can_account_for(@charges, skipped + [typed])
+    if is_known { skipped.push(typed) }
+    is_skipped.push(is_known)
   }
 
   pasting = Server.charges.add_many(lines.map(it => @details_of(it)), skips_known)
@@ -359,7 +380,13 @@ fn Week.paste(edit self, lines: [Typed], skips_known: Bool) -> Bool {
   expect outcomes.map(it => it.is_skipped) == is_skipped
   for i, typed in lines {
     if not is_skipped[i] {
-      @charges.push(Plain { id: outcomes[i].id, typed, holder: typed.card })
+      @charges.push(Plain {
+        id: outcomes[i].id,
+        typed,
+        entered: typed,
+        was_pasted: true,
+        holder: typed.card,
+      })
     }
   }
 
@@ -620,7 +647,8 @@ fn Week.repeatable(self, ticks: Ticks) -> List<List<Plain>> {
 }
 
 fn Week.typed_of(self, line: Copied) -> Typed? {
-  typed = try picked(@charges, line.pick)?.typed
+  plain = try picked(@charges, line.pick)
+  typed = if line.is_as_entered { plain.entered } else { plain.typed }
   match line.difference {
     none => typed
     some(:card(card)) => Typed { ..typed, card }
