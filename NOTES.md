@@ -13,7 +13,7 @@ Who may see and do what:
 
 The charges:
 
-- Every line of an accepted paste is either added as it was written, or listed as skipped because that very charge is already saved. Blank lines don't count, and nor does a first line with no digits, which is a heading.
+- Every line of an accepted paste is either added as it was written, or listed as skipped and has a saved charge to itself. Blank lines don't count, and nor does a first line with no digits, which is a heading.
 - Every open charge is in exactly one question, which is asked of one person, whatever the named merchants are and in whatever order they were made.
 - A question's total is the sum of its charges, to the cent.
 - The questions that clear the most money come first.
@@ -57,8 +57,9 @@ Named merchants:
 - The list of all charges shows a named merchant beside the bank's text. Search finds either, and sorting goes by the bank's text. The download's last column, "Named merchant", has the name or nothing.
 - A charge can't be for nothing, for ten million or more, dated before 2000, or dated later than today is anywhere on Earth.
 - A charge with the same card, date, merchant and amount as another is marked "Duplicate?", and isn't refused. Named merchants play no part in that, or in skipping pasted lines.
-- A pasted line is skipped only if a saved charge has the same card, date and amount, and the same merchant text, character for character. Spaces around a pasted cell aren't part of it. Each saved charge accounts for one line at most, the earliest that matches. With "Skip charges that are already here" unticked, every line is added.
-- After a paste, the page lists the lines that were skipped, each with its line number in the pasted text, date, merchant and amount. The list stays until the bookkeeper dismisses it or leaves the screen, or the next paste is accepted and replaces it.
+- A pasted line is skipped only if a saved charge has the same card, date and amount, and the same merchant text, character for character, or had when it was pasted. A charge that was typed in, or saved by a release that didn't remember pastes, matches only as it is now. Spaces around a pasted cell aren't part of it. With "Skip charges that are already here" unticked, every line is added.
+- Each saved charge accounts for one line at most. As many lines as possible are skipped, and the earliest if there's a choice. Charges that were never corrected are used up first, and one that was corrected back to what was pasted counts as one of them.
+- After a paste, the page lists the lines that were skipped, each with its line number in the pasted text, date, merchant and amount, and "Corrected since" if its charge now says something else. The list stays until the bookkeeper dismisses it or leaves the screen, or the next paste is accepted and replaces it.
 - A paste has up to 500 charges from one card, and adds none if any line is wrong. A date such as 2/4/27 is read in the order that the reader's language uses. Amounts such as 12,50 and 1.250 are refused.
 - The board draws only the questions near the window, so one that was opened may have closed when it's scrolled back to.
 - After Back, a colleague's questions aren't shown until they're up to date. A bookkeeper's own are shown at once, and keep their ticks, choices and words as they catch up.

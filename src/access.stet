@@ -85,11 +85,15 @@ pub fn latest(db: State, user: User, count: Size) -> List<Filed> {
   visible(db, user, db.charges.all().reversed().limit(count).keys())
 }
 
-// The saved charges on the cards and days that these have.
+// The saved charges that are on the cards and days that these have, or were pasted there.
 pub fn on_same_days(db: State, user: User, wanted: [Details]) -> List<Filed> {
   claim db.are_saved(result)
 
-  ids = days_of(wanted).flat_map(day => db.charges.all_with_key(it => it.day, day).keys())
+  ids = days_of(wanted).flat_map(day => {
+    db.charges.all_with_key(it => it.day, day).keys()
+      + db.charges.all_with_key(it => it.pasted_day, day).keys()
+  })
+
   visible(db, user, Set.of(ids).into_list())
 }
 

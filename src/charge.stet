@@ -45,10 +45,23 @@ pub data Charge {
 
   // Oldest first. These explain nothing, and only bookkeepers are sent them.
   earlier_answers: List<EarlierAnswer> = [],
+
+  // What it said when it was pasted. That's none if it was typed in, or an older release saved it.
+  pasted_as: Details? = none,
 }
 
 pub fn Charge.new(details: Details) -> Charge {
   Charge { details, asked_id: details.cardholder_id }
+}
+
+// What it said when it was pasted, if it now says something else.
+pub fn Charge.before_correction(self) -> Details? {
+  if @pasted_as == @details { none } else { copy @pasted_as }
+}
+
+// Whether it says just what a pasted line does, or did when it was pasted.
+pub spec fn Charge.stands_for(self, line: Details) -> Bool {
+  @details == line or @pasted_as == line
 }
 
 // A charge that's with its cardholder follows them if they're corrected, unless the new one has

@@ -5,13 +5,16 @@ import server/backend { Staff, Tx, User }
 import ./access
 import ./charge { Charge, Details, Filed, Version }
 import ./state { State }
+import ./twins
 
 export mutation add(_: Staff, edit db: State, edit tx: Tx, details: Details) -> Text {
   claim if succeeds {
     leaves_others(old db, db, result) and state.only_adds_fresh(old db, db)
   }
 
-  claim if succeeds { db.saved(result)?.details == details }
+  claim if succeeds {
+    db.saved(result) is some(added) and added.details == details and added.pasted_as is none
+  }
 
   check_details(db, details, tx.now)
   id = tx.new_id()
@@ -22,7 +25,8 @@ export mutation add(_: Staff, edit db: State, edit tx: Tx, details: Details) -> 
 const max_pasted = 500
 
 // The saved charge that stands for a pasted one. If that was skipped, this was already there.
-pub data Outcome { id: Text, is_skipped: Bool }
+// If it `is_corrected`, it no longer says what the line does.
+pub data Outcome { id: Text, is_skipped: Bool, is_corrected: Bool }
 
 // Adds all of these or none, apart from those that are skipped. Returns what became of each.
 export mutation add_many(
@@ -56,34 +60,32 @@ export mutation add_many(
   }
 
   known = if skips_known { access.on_same_days(db, User.of_staff(staff), pasted) } else { [] }
-  twins = find_twins(known, pasted)
+  places = twins.find(known, pasted)
   var outcomes = List<Outcome>()
   spec before = db
-  prove every i, twin in twins {
-    if twin is some(id) { skips_known and before.saved(id)?.details == pasted[i] }
-  }
-
   for done, details in pasted {
     invariant state.only_adds_fresh(before, db)
     invariant accounts_for(before, db, pasted[..done], outcomes)
     invariant every i, outcome in outcomes {
-      if outcome.is_skipped { twins[i] == outcome.id }
+      if outcome.is_skipped { places[i] is some(place) and known[place].id == outcome.id }
     }
 
-    if twins[done] is some(id) {
+    if places[done] is some(place) {
+      Filed { id, charge } = known[place]
+      prove identical(before.saved(id), some(charge))
       prove every outcome in outcomes { outcome.id != id }
-      outcomes.push(Outcome { id, is_skipped: true })
+      outcomes.push(Outcome { id, is_skipped: true, is_corrected: charge.details != details })
     } else {
       id = tx.new_id()
       spec so_far = db
-      db.add(id, Charge(details))
+      db.add(id, Charge { ..Charge(details), pasted_as: details })
       prove so_far.saved(id) is none and before.saved(id) is none
       prove every outcome in outcomes { outcome.id != id }
       prove every other: Text {
         other == id or identical(db.saved(other), so_far.saved(other))
       }
 
-      outcomes.push(Outcome { id, is_skipped: false })
+      outcomes.push(Outcome { id, is_skipped: false, is_corrected: false })
       prove every other: Text {
         identical(db.saved(other), before.saved(other))
           or any outcome in outcomes { outcome.id == other }
@@ -92,27 +94,6 @@ export mutation add_many(
   }
 
   outcomes
-}
-
-// Gives the id of the saved charge that accounts for each pasted one, if any does. Each accounts
-// for only one, so a second fare on the same day is kept.
-fn find_twins(saved: [Filed], pasted: [Details]) -> List<Text?> {
-  proved require saved.all_distinct(filed => filed.id)
-  claim result.size == pasted.size and are_twins(saved, pasted, result)
-
-  var unmatched = saved.group_by(filed => copy filed.charge.details), twins = List<Text?>()
-  for done, details in pasted {
-    invariant twins.size == done and are_twins(saved, pasted, twins)
-    invariant every key, same in unmatched {
-      same.all_distinct(filed => filed.id) and every filed in same {
-        saved.has(filed) and filed.charge.details == key and not twins.has(filed.id)
-      }
-    }
-
-    twins.push(unmatched.get_or_insert(details, []).pop()?.id)
-  }
-
-  twins
 }
 
 export mutation correct(
@@ -176,25 +157,23 @@ spec fn leaves_others(before: State, after: State, id: Text) -> Bool {
   }
 }
 
-// Each pasted line has a saved charge to itself, which is just as the line was written. The line is
-// skipped if that was already there, and nothing else is added.
+// Each pasted line has a saved charge to itself, which is just as the line was written, or was when
+// it was pasted. The line is skipped if that was already there, and nothing else is added.
 spec fn accounts_for(before: State, after: State, pasted: [Details], outcomes: [Outcome]) -> Bool {
   outcomes.size == pasted.size
     and outcomes.all_distinct(outcome => outcome.id)
     and (every i, outcome in outcomes {
-      after.saved(outcome.id)?.details == pasted[i]
+      after.saved(outcome.id) is some(charge)
+        and charge.stands_for(pasted[i])
+        and outcome.is_corrected == (charge.details != pasted[i])
         and outcome.is_skipped == (before.saved(outcome.id) is not none)
+        and if outcome.is_skipped {
+          identical(before.saved(outcome.id), some(charge))
+        } else {
+          charge.details == pasted[i] and charge.pasted_as == pasted[i]
+        }
     })
     and every id: Text {
       identical(after.saved(id), before.saved(id)) or any outcome in outcomes { outcome.id == id }
     }
-}
-
-spec fn are_twins(saved: [Filed], pasted: [Details], twins: [Text?]) -> Bool {
-  every i, twin in twins {
-    if twin is some(id) {
-      (any filed in saved { filed.id == id and filed.charge.details == pasted[i] })
-        and every j in 0..i { twins[j] != id }
-    }
-  }
 }

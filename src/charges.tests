@@ -2,6 +2,7 @@ import calls { Edit }
 import tasks
 import test_tabs { BrowserTab, css }
 import server/scenarios { TestClient, anonymous, wait }
+import ../share/money { Amount }
 import ./account { signed_in }
 import ./helpers { Office, details, totals }
 import ./main { play }
@@ -123,6 +124,20 @@ test "however a statement was corrected, pasting it again adds nothing" (
       pasted = stages[2][..mended] + stages[0][mended..]
       expect skips(office, pasted).all(it => it) and skips(office, pasted.reversed()).all(it => it)
     }
+  })
+}
+
+test "in the largest paste, every line can move to another charge to make room for the last" {
+  set_time_limit(2m)
+  play(() => {
+    office = Office()
+    fares = List.filled_by(501, i => details(office.ann_id, "Taxi", Amount.units(i + 1)))
+    for i, outcome in office.kim.send(Server.charges.add_many(fares[..500], true)) {
+      _ = office.kim.send(Server.charges.correct(outcome.id, Edit.of(fares[i], fares[i + 1])))
+    }
+
+    again = office.kim.send(Server.charges.add_many(fares[..500].reversed(), true))
+    expect again.all(it => it.is_skipped and it.is_corrected)
   })
 }
 

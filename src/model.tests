@@ -379,7 +379,17 @@ fn Week.paste(edit self, lines: [Typed], skips_known: Bool) -> Bool {
   outcomes = @client(:kim).send(pasting)
   expect outcomes.map(it => it.is_skipped) == is_skipped
   for i, typed in lines {
-    if not is_skipped[i] {
+    if is_skipped[i] {
+      twin = @charges.first_where(it => it.id == outcomes[i].id) else panic("it's saved")
+      expect outcomes[i].is_corrected == (twin.typed != typed)
+
+      // Those that were never corrected are used up first.
+      if twin.was_pasted and twin.typed != twin.entered {
+        for plain in @charges.filter(it => it.typed == typed and it.entered == typed) {
+          expect outcomes[..i].any(it => it.id == plain.id)
+        }
+      }
+    } else {
       @charges.push(Plain {
         id: outcomes[i].id,
         typed,

@@ -12,7 +12,10 @@ pub fn starts_fresh(added: Charge) -> Bool {
     and added.notes.is_empty()
     and added.answer is none
     and added.earlier_answers.is_empty()
+    and (added.pasted_as is none or added.pasted_as == added.details)
 }
+
+pub fn keeps_what_was_pasted(was: Charge, now: Charge) -> Bool { now.pasted_as == was.pasted_as }
 
 pub fn only_bookkeeper_corrects(was: Charge, now: Charge, by: Actor) -> Bool {
   now.details == was.details or (by.is_bookkeeper and was.answer is none)
@@ -104,6 +107,7 @@ pub spec fn all_hold(was: Charge, now: Charge, by: Actor) -> Bool {
     and never_returns(was, now)
     and keeps_notes(was, now, by)
     and keeps_dropped_answers(was, now, by)
+    and keeps_what_was_pasted(was, now)
 }
 
 // The rules above are enough for what the brief promises. Here `changers[i]` turns `history[i]`

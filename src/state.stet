@@ -26,12 +26,19 @@ pub data ChargeIndexes {
   unbooked: store.Index<Text>,          // the same, until that answer is booked
   writer: store.Index<Text>,            // by whoever explained it
   day: store.Index<(Text, time.Date)>,  // by cardholder and date
+
+  // The same, as it was pasted, if it has been corrected since.
+  pasted_day: store.Index<(Text, time.Date)>,
 }
 
 pub ChargeIndexes is store.Indexes<Text, Private<Charge>> {
   fn add_keys(edit self, _id: Text, stored: Private<Charge>) {
     charge = copy stored.read_for_index(@open)
     @day.add((charge.details.cardholder_id, charge.details.date))
+    if charge.before_correction() is some(pasted) {
+      @pasted_day.add((pasted.cardholder_id, pasted.date))
+    }
+
     if charge.answer is some(answer) {
       @answer.add(answer.id)
       @writer.add(charge.asked_id)
@@ -143,9 +150,10 @@ pub spec fn State.are_saved(self, listed: [Filed]) -> Bool {
     and every filed in listed { identical(@saved(filed.id), some(filed.charge)) }
 }
 
-// Whether a saved charge has just this card, date, amount and merchant's text.
+// Whether a saved charge has just this card, date, amount and merchant's text, or had when it was
+// pasted.
 pub spec fn State.has_charge(self, details: Details) -> Bool {
-  any id: Text { @saved(id)?.details == details }
+  any id: Text { @saved(id) is some(charge) and charge.stands_for(details) }
 }
 
 // Who is being asked about a charge. That's none unless it's saved and open.
@@ -387,6 +395,10 @@ pub State is saved_state.Stored {
     none_lost = after.all_edits(before, (was, now) => rules.keeps_dropped_answers(was, now, by))
     kept_dropped = tx.keeps_rule("a charge keeps just the answers that were dropped", none_lost)
     proved require kept_dropped
+
+    remember_paste = after.all_edits(before, rules.keeps_what_was_pasted)
+    kept_paste = tx.keeps_rule("a charge remembers how it was pasted", remember_paste)
+    proved require kept_paste
 
     can_answer = after.all_edits(before, (was, now) => {
       not rules.asks_anew(was, now) or people.get(now.asked_id)?.has_left != true

@@ -288,12 +288,25 @@ test "a note is only added, by its author" {
   expect broken_by_turning(user_id, noted_by(["cy"]), now) == "a note is only added, by its author"
 }
 
+test "a charge remembers how it was pasted" {
+  cheaper = details("ann", "Taxi", 1.00)
+  pasted = Charge { ..taxi(), pasted_as: taxi().details }
+  expect may_turn("kim", pasted, pasted.corrected(cheaper))
+  (was, now) = each(
+    (pasted, Charge(cheaper)),
+    (pasted, Charge { ..Charge(cheaper), pasted_as: cheaper }),
+    (taxi(), pasted),
+  )
+  expect broken_by_turning("kim", was, now) == "a charge remembers how it was pasted"
+}
+
 test "a new charge is with its cardholder, and has no past" {
   note = Note { author_id: "bo", reason: :passed, text: "Not mine", at: Moment.epoch() }
   added = each(
     moved_to_bo(),
     Charge { ..taxi(), passed_by: ["bo"] },
     Charge { ..taxi(), notes: [note] },
+    Charge { ..taxi(), pasted_as: details("ann", "Taxi", 1.00) },
     reopened(explained(), :taken_back),
   )
   expect broken_by("kim", db => db.add("2", added))

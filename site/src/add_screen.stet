@@ -10,14 +10,13 @@ import ./layout { Field }
 import ./paste_dialog { PasteDialog }
 import ./person_options { PersonOptions }
 import ./shell { Shell }
-import ./skipped_lines { SkippedLines }
-import ./statement { Row }
+import ./skipped_lines { Skipped, SkippedLines }
 
 view AddScreen() at "/add" in Shell {
   live latest = await Server.ledger.latest()
   live everyone = await Server.directory.everyone()
   var is_pasting = false
-  var skipped: List<Row> = []  // by the last paste
+  var skipped: List<Skipped> = []  // by the last paste
 
   <title>"Add charges"</title>
   <main class="flow">
@@ -33,7 +32,7 @@ view AddScreen() at "/add" in Shell {
     if @is_pasting {
       <PasteDialog everyone={@everyone} on.paste={@skipped = value} on.close={@is_pasting = false}/>
     }
-    <SkippedLines rows={@skipped} on.dismiss={@skipped = []}/>
+    <SkippedLines lines={@skipped} on.dismiss={@skipped = []}/>
     <NewChargeForm everyone={@everyone}/>
     <h2>"Last added"</h2>
     <LatestCharges entries={@latest}/>

@@ -8,12 +8,13 @@ import ../../src/directory { Name }
 import ./figures { charge_count, dollars }
 import ./lines { LineParts }
 import ./person_options { PersonOptions }
-import ./statement { Row, Statement }
+import ./skipped_lines { Skipped }
+import ./statement { Statement }
 
 const example = "2027-02-03, UBER *TRIP 8841, 24.60"
 
 // `on.paste` is given the rows that were skipped.
-pub view PasteDialog(everyone: List<Name>, on.paste: List<Row>, on.close) {
+pub view PasteDialog(everyone: List<Name>, on.paste: List<Skipped>, on.close) {
   var text = ""
 
   live pasted = statement.read(@text, locale.is_month_first())
@@ -29,9 +30,11 @@ pub view PasteDialog(everyone: List<Name>, on.paste: List<Row>, on.close) {
     })
 
     outcomes = await Server.charges.add_many(all, skips_known)
-    var skipped = List<Row>()
+    var skipped = List<Skipped>()
     for i, row in sent {
-      if outcomes[i].is_skipped { skipped.push(row) }
+      if outcomes[i].is_skipped {
+        skipped.push(Skipped { row, is_corrected: outcomes[i].is_corrected })
+      }
     }
 
     already_here = if skipped.is_empty() { "" } else { ", and {skipped.size} already here" }
