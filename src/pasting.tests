@@ -1,6 +1,7 @@
 // What the page says about the lines that a paste skips.
 import calls { Edit }
-import test_tabs { BrowserTab, css }
+import csv
+import test_tabs { BrowserTab, css, open_blank_tab }
 import server/scenarios { kill, start, wait }
 import ./charge { Details, Merchant }
 import ./charges
@@ -188,5 +189,50 @@ test "a charge that was typed in matches only as it is now" with test_tabs {
     correct(office, "Cafe", it => Details { ..it, amount: 50.00 })
     paste_for_ann(office.kim.open_tab("/add"), ["2027-01-02,Cafe,5.00"])
     expect totals(office.ann) == ["55.00"]
+  })
+}
+
+// ## Dates with slashes
+
+const order = "Order of dates"
+
+fn open_in(office: Office, language: Str) -> BrowserTab {
+  open_blank_tab(browser: "laptop").set_language(language)
+  office.kim.open_tab("/add", browser: "laptop")
+}
+
+fn begin_paste(tab: BrowserTab, lines: [Str]) {
+  tab.click("Paste several")
+  tab.type("Whose card", "Ann")
+  tab.paste(css("textarea"), lines.join("\n"))
+}
+
+fn downloaded_dates(office: Office) -> List<Text> {
+  csv.rows(office.kim.get("/charges.csv").body, ',')[1..].map(row => "{row[1]} {row[0]}")
+}
+
+test "Kim says how a statement writes its dates, and her browser remembers" with test_tabs {
+  play(() => {
+    office = Office()
+    (tab, add) = (open_in(office, each("fr-FR", "en-US")), css("dialog .primary"))
+    begin_paste(tab, ["2026-04-02,Bus,3"])
+    expect not tab.is_visible(order)
+    tab.click(add)
+
+    begin_paste(tab, ["02/04/2026,Taxi,5", "25/12/2026,Taxi,5"])
+    expect tab.is_disabled(add) and tab.texts(css(".preview li")) == []
+    tab.type(order, "month/day/year")
+    expect tab.is_disabled(add)
+    expect tab.texts(css(".preview li"))
+      == ["Line 2: “25/12/2026” isn't a date in the order month/day/year."]
+    tab.type(order, "day/month/year")
+    tab.click(add)
+    expect downloaded_dates(office) == ["Bus 2026-04-02", "Taxi 2026-04-02", "Taxi 2026-12-25"]
+
+    tab.reload()
+    begin_paste(tab, ["03/04/26,Taxi,5"])
+    expect tab.value(order) == "day_first" and tab.texts(css(".preview .day")) == ["Apr 3, 2026"]
+    tab.type(order, "month/day/year")
+    expect tab.texts(css(".preview .day")) == ["Mar 4, 2026"] and not tab.is_disabled(add)
   })
 }
