@@ -13,6 +13,8 @@ limits src/main.stet
 // The sites that the page may load from or send to. It checks each address against this as it runs (stet doc NEEDS, Pages).
 limits site
   may connect to self
+  // A browser's language can't tell how a bank writes its dates.
+  nobody may use locale.is_month_first, locale.is_year_first
 
 ui site/
 shared share/  // Both the server and the page may import these files, so anyone can read them.

@@ -236,3 +236,37 @@ test "Kim says how a statement writes its dates, and her browser remembers" with
     expect tab.texts(css(".preview .day")) == ["Mar 4, 2026"] and not tab.is_disabled(add)
   })
 }
+
+table Language | tag: Str {
+  american     | "en-US"
+  british      | "en-GB"
+  french       | "fr-FR"
+  brazilian    | "pt-BR"
+  japanese     | "ja-JP"
+}
+
+type Month = Int where 1 <= it <= 12
+type Day = Int where 1 <= it <= 28
+
+test "in any language, a pasted date is saved as its bank meant it" (
+  language: Language,
+  is_day_first: Bool,
+  month: Month,
+  day: Day,
+) with test_tabs {
+  set_time_limit(5m)
+  play(() => {
+    office = Office()
+    (tab, add) = (open_in(office, language.tag), css("dialog .primary"))
+    written = if is_day_first { "{day}/{month}/26" } else { "{month}/{day}/26" }
+    begin_paste(tab, ["2026-01-31,Bus,3", "{written},Taxi,5"])
+    if tab.is_visible(order) {
+      expect tab.is_disabled(add)
+      tab.type(order, if is_day_first { "day/month/year" } else { "month/day/year" })
+    }
+
+    tab.click(add)
+    expect downloaded_dates(office).sorted()
+      == ["Bus 2026-01-31", "Taxi 2026-{month.zero_pad(2)}-{day.zero_pad(2)}"]
+  })
+}
