@@ -4,7 +4,9 @@ A bookkeeper's query board. The bookkeeper types or pastes in the card charges t
 
 Someone who has explained a merchant as for work is offered those words next time. When two or more of their questions have words to offer, "Same as last time for all" lists them, and one more press gives each its own answer. It leaves alone any question that they've begun on, and any charge that isn't ticked.
 
-Pasting a statement again skips the charges that are already here, and lists those lines. A charge that's spelled differently the second time is added, and at most marked "Duplicate?".
+A pasted date is written as 2027-02-15, or with slashes. **A date with slashes has its year last,** and you say whether its month or its day comes first. Your browser remembers that choice.
+
+Pasting a statement again skips the charges that are already here, even those that were corrected after they were pasted, and lists those lines. A charge that's spelled differently the second time is added, and at most marked "Duplicate?".
 
 Banks put order codes and towns in a merchant's text, so nearly every charge can become its own question. To gather them, name the merchant, under Merchants or from a question on the board, and say how its texts begin: "Amazon" might have "AMZN" and "amazon.com". Only letters are compared, and the longest beginning wins. **A beginning catches whatever starts with its letters, so "uber" also catches "UBERTO'S PIZZA" until you name that too.** Before you save, you see which texts the merchant would gain or lose.
 

@@ -231,6 +231,7 @@ test "Kim pastes a statement, mends a line, and sees how it was read" with test_
     tab.click("Paste several")
     tab.type("Whose card", "Ann")
     tab.type(css("textarea"), "2/10/27\tTaxi\t12\n2/3/27\tHotel\t90,50")
+    tab.type("Order of dates", "month/day/year")
     expect tab.is_visible("Line 2: “90,50” isn't an amount such as 42.50.")
     expect tab.is_disabled(css("dialog .primary"))
 

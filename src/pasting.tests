@@ -237,6 +237,23 @@ test "Kim says how a statement writes its dates, and her browser remembers" with
   })
 }
 
+test "another tab's choice doesn't change an open paste, and a full browser can still choose"
+    with test_tabs {
+  play(() => {
+    office = Office()
+    (tab, other) = (office.kim.open_tab("/add"), office.kim.open_tab("/add"))
+    if each(false, true) { tab.set_storage_full(true) }
+    for (one, choice) in [(tab, "day/month/year"), (other, "month/day/year")] {
+      begin_paste(one, ["02/04/2026,Taxi,5"])
+      one.type(order, choice)
+    }
+
+    wait(5s)
+    tab.click(css("dialog .primary"))
+    expect downloaded_dates(office) == ["Taxi 2026-04-02"]
+  })
+}
+
 table Language | tag: Str {
   american     | "en-US"
   british      | "en-GB"

@@ -1,5 +1,5 @@
 // Adds many charges from one card at once, after showing how each was read.
-import locale
+import storage
 import widgets/dialog
 import widgets/toasts
 import ../../src/charge { Details }
@@ -9,15 +9,19 @@ import ./figures { charge_count, dollars }
 import ./lines { LineParts }
 import ./person_options { PersonOptions }
 import ./skipped_lines { Skipped }
-import ./statement { Statement }
+import ./statement { DateOrder, Statement }
 
 const example = "2027-02-03, UBER *TRIP 8841, 24.60"
 
 // `on.paste` is given the rows that were skipped.
 pub view PasteDialog(everyone: List<Name>, on.paste: List<Skipped>, on.close) {
+  live remembered = storage.slot<DateOrder?>("date_order", none, area: :device)
   var text = ""
 
-  live pasted = statement.read(@text, locale.is_month_first())
+  // This is a copy, so that another tab can't change how these lines are read.
+  var order = @remembered.value
+
+  live pasted = statement.read(@text, @order)
   live rows = @pasted.rows
 
   fn add(cardholder_id: Text, skips_known: Bool) {
@@ -57,7 +61,10 @@ pub view PasteDialog(everyone: List<Name>, on.paste: List<Skipped>, on.close) {
         "A date, a merchant and an amount on each line"
         <textarea rows="4" wrap="off" placeholder={example} value={edit @text}></textarea>
       </label>
-      <Preview pasted={@pasted}/>
+      if @pasted.needs_order {
+        <OrderField order={edit @order} on.choose={@remembered.set(@order)}/>
+      }
+      if not @pasted.needs_order or @order is not none { <Preview pasted={@pasted}/> }
       <label>
         <input type="checkbox" name="skips_known" checked/> "Skip charges that are already here"
       </label>
@@ -69,6 +76,20 @@ pub view PasteDialog(everyone: List<Name>, on.paste: List<Skipped>, on.close) {
       </footer>
     </form>
   </dialog.AlertDialog>
+}
+
+view OrderField(edit order: DateOrder?, on.choose) {
+  <div>
+    <label>
+      "Order of dates"
+      <select value={edit @order} on.change={on.choose()}>
+        <option value="" disabled>"Choose how this statement writes them"</option>
+        for option in DateOrder.all key option {
+          <option value={option.name}>{option.label}</option>
+        }
+      </select>
+    </label>
+  </div>
 }
 
 view Preview(pasted: Statement) {

@@ -1,5 +1,6 @@
 // Reads rows that were copied from a statement or a spreadsheet: a date, a merchant and an amount.
 import csv
+import json { Json }
 import time
 import unicode
 import ../../share/money { Amount, Money }
@@ -7,15 +8,27 @@ import ../../src/charge { Merchant }
 
 pub data Row { line: Int, date: time.Date, merchant: Merchant, amount: Amount }
 pub data Problem { line: Int, message: Text }
-pub data Statement { rows: List<Row> = [], problems: List<Problem> = [] }
 
-// `is_month_first` says whether 3/4/2027 is in March.
-pub fn read(text: Str, is_month_first: Bool) -> Statement {
+// It `needs_order` if any of its dates has slashes.
+pub data Statement { rows: List<Row> = [], problems: List<Problem> = [], needs_order: Bool = false }
+
+// How a bank writes a date that has slashes.
+pub table DateOrder | label: Str {
+  month_first       | "month/day/year"
+  day_first         | "day/month/year"
+}
+
+pub DateOrder is Json
+
+// With no order, each date that has slashes is a problem.
+pub fn read(text: Str, order: DateOrder?) -> Statement {
   var statement = Statement {}
   for index, line in text.lines() {
     is_heading = index == 0 and not line.bytes.any(byte => byte.is_digit())
     if line.is_blank() or is_heading { continue }
-    row = read_row(index + 1, line, is_month_first) catch problem {
+    found = cells(line)
+    if found.first()?.has('/') == true { statement.needs_order = true }
+    row = read_row(index + 1, found, order) catch problem {
       statement.problems.push(problem)
       continue
     }
@@ -26,14 +39,13 @@ pub fn read(text: Str, is_month_first: Bool) -> Statement {
   statement
 }
 
-fn read_row(line: Int, text: Str, is_month_first: Bool) -> Row {
-  [date, merchant, amount] = cells(text)
+fn read_row(line: Int, found: [Text], order: DateOrder?) -> Row {
+  [date, merchant, amount] = found
     else fail Problem { line, message: "It needs just a date, a merchant and an amount." }
 
   Row {
     line,
-    date: read_date(date, is_month_first)
-      else fail Problem { line, message: "“{date}” isn't a date such as 2027-02-15." },
+    date: read_date(date, order) else fail Problem { line, message: date_problem(date, order) },
     merchant: Merchant.of(merchant)
       else fail Problem { line, message: "It needs a merchant of up to 120 characters." },
     amount: read_amount(amount)
@@ -51,10 +63,22 @@ fn cells(line: Str) -> List<Text> {
   rows.flat_map(row => row.map(cell => Text(unicode.trim(cell))))
 }
 
-fn read_date(text: Str, is_month_first: Bool) -> time.Date? {
+fn date_problem(text: Str, order: DateOrder?) -> Text {
+  if text.has('/') and order is some(chosen) {
+    "“{text}” isn't a date in the order {chosen.label}."
+  } else {
+    "“{text}” isn't a date such as 2027-02-15."
+  }
+}
+
+fn read_date(text: Str, order: DateOrder?) -> time.Date? {
   if time.Date.parse(text) is some(date) { return date }
   [first, second, last] = text.split('/').list() else return none
-  (month, day) = if is_month_first { (first, second) } else { (second, first) }
+  (month, day) = match try order {
+    :month_first => (first, second)
+    :day_first => (second, first)
+  }
+
   century = match last.size {
     2 => "20"
     4 => ""
