@@ -1,13 +1,14 @@
+import calls { Edit }
 import json
 import server/access_test { Customer }
 import server/scenarios { Reply, TestClient, anonymous }
 import server/two_worlds
 import ../share/money { Amount }
 import ./account { signed_in }
-import ./answer { Words }
-import ./charge { Merchant, Version }
+import ./answer { Kind, Words }
+import ./charge { Details, Merchant, Version }
 import ./charges
-import ./helpers { Office, details, pass_all, repeats_for, shown_to }
+import ./helpers { Office, details, explain_all, pass_all, repeats_for, shown_to }
 import ./main { play }
 import ./merchants { Naming }
 import ./people { invited }
@@ -113,6 +114,48 @@ test "no colleague can tell what an earlier answer said, even one who now has it
     // One charge is then among their answers, and the other is still among their questions.
     holder = if is_sent_back { office.cy } else { office.bo }
     _ = holder.send(Server.questions.explain(shown_to(holder)[..1], :business, "Team meal"))
+  })
+}
+
+// How a charge that Ann was asked about again gets to Bo.
+type Way = passed | moved | sent_on | card_corrected
+
+test "a colleague can't tell what a note quotes of someone else, however they get its charge"
+    with scenarios {
+  set_time_limit(5m)
+  (way, kind) = each(
+    (Way.passed, Kind.business),
+    (:moved, :personal),
+    (:sent_on, :unknown),
+    (:card_corrected, :personal),
+  )
+  two_worlds.run(play, worlds => {
+    office = Office()
+    typed = details(office.ann_id, "Clinic", 300.00)
+    id = office.kim.send(Server.charges.add(typed))
+    seen = shown_to(office.ann)
+    answered = worlds.secretly_either(
+      owner: office.ann,
+      outsiders: [office.bo],
+      () => office.ann.post_call(Server.questions.explain(seen, kind, "My treatment")),
+      () => office.ann.post_call(Server.questions.explain(seen, :personal, "")),
+    )
+
+    answer_id = json.decode<Text>(answered.body)
+    office.kim.send(Server.answers.send_back(answer_id, office.ann_id, "When?"))
+    match way {
+      :passed => pass_all(office.ann, office.bo_id)
+      :moved => {
+        _ = office.kim.send(Server.questions.pass_on(shown_to(office.ann), office.bo_id, ""))
+      }
+      :sent_on => {
+        office.kim.send(Server.answers.send_back(explain_all(office.ann), office.bo_id, "Yours?"))
+      }
+      :card_corrected => {
+        change = Edit.of(typed, Details { ..typed, cardholder_id: office.bo_id })
+        _ = office.kim.send(Server.charges.correct(id, change))
+      }
+    }
   })
 }
 

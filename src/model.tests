@@ -18,7 +18,7 @@ import ./merchants { Listed, Naming, Preview }
 import ./named_merchant { MerchantName }
 import ./people { invited }
 import ./questions { Repeat }
-import ./shown { Explanation, Line, Question }
+import ./shown { Explanation, Line, Question, Remark }
 
 with scenarios
 
@@ -239,6 +239,14 @@ data Said {
   was_sent_back: Bool = false,
 }
 
+// A note that asks an answer's writer again quotes that answer.
+data Noted { text: Text, quoted: Said? = none }
+
+fn Noted.as_read_by(self, reader: Who) -> (Text, Text) {
+  may_read = reader == :kim or @quoted?.writer == reader
+  (@text, if may_read { @quoted?.words else "" } else { "" })
+}
+
 data Plain {
   id: Text,
   typed: Typed,
@@ -246,7 +254,7 @@ data Plain {
   was_pasted: Bool = false,
   holder: Who,
   passers: List<Who> = [],
-  notes: List<Text> = [],
+  notes: List<Noted> = [],
   answer_id: Text? = none,
   dropped_ids: List<Text> = [],
   changes: Int = 0,
@@ -460,7 +468,7 @@ fn Week.pass(edit self, ticked: [Plain], sender: Sender, to: Who) -> Bool {
   _ = @client(who).send(passing)
   @change(ticked, plain => {
     plain.go(who, to)
-    plain.notes.push(note)
+    plain.notes.push(Noted { text: note })
   })
 
   true
@@ -514,7 +522,10 @@ fn Week.send_back(edit self, said: Said, other: Who?) -> Bool {
   @change(covered, plain => {
     if to != plain.holder { plain.go(:kim, to) }
     plain.drop_answer(said)
-    plain.notes.push(note)
+    plain.notes.push(Noted {
+      text: note,
+      quoted: if to == said.writer { some(said) } else { none },
+    })
   })
 
   for edit any_said in @said {
@@ -724,12 +735,12 @@ fn Week.compare_questions(self) {
       .sorted_by(question => -question.sum(it => it.typed.price.cents.abs()))
     if who != :di {
       mine = @client(who).send(Server.questions.mine())
-      @compare_list(mine, expected)
+      @compare_list(who, mine, expected)
       expect mine.map(it => copy it.last_answer) == expected.map(it => @last_words(who, it[0]))
     }
 
     if desks.first_where(it => it.id == @id(who)) is some(desk) {
-      @compare_list(desk.questions, expected)
+      @compare_list(:kim, desk.questions, expected)
       expect desk.total.units == total(held) and desk.has_left == (who == :di)
     }
   }
@@ -752,7 +763,7 @@ fn compare_title(title: Str, charges: [Plain]) {
   }
 }
 
-fn Week.compare_list(self, sent: [Question], expected: [List<Plain>]) {
+fn Week.compare_list(self, reader: Who, sent: [Question], expected: [List<Plain>]) {
   expect sent.size == expected.size and Set.of(sent.map(it => it.id)).size == sent.size
   for i, question in sent {
     first = expected[i][0]
@@ -762,9 +773,13 @@ fn Week.compare_list(self, sent: [Question], expected: [List<Plain>]) {
     expect question.total.units == total(expected[i])
     expect question.cardholder.lower_ascii() == first.typed.card.name
     expect question.is_own_card == (first.holder == first.typed.card)
-    expect question.remarks.flat_map(it => List.filled(it.charge_count, it.text)).sorted()
-      == expected[i].flat_map(it => copy it.notes).sorted()
+    expect question.remarks.flat_map(it => List.filled(it.charge_count, as_read(it))).sorted()
+      == expected[i].flat_map(it => it.notes.map(note => note.as_read_by(reader))).sorted()
   }
+}
+
+fn as_read(remark: Remark) -> (Text, Text) {
+  (remark.text, if remark.reason is :asked_again(words) { Text(words) } else { "" })
 }
 
 fn Week.compare_lines(self, sent: [Line], expected: [Plain]) {

@@ -26,6 +26,9 @@ export query mine(user: User, db: State) -> List<Question> {
     }
   }
 
+  // A colleague is quoted no words but their own.
+  claim succeeds and every question in result { question.may_be_sent(db, access.actor(user)) }
+
   shown.questions(db, access.asked_of(db, user), explained: access.explained_by(db, user))
 }
 

@@ -10,6 +10,7 @@ import ./earlier { Earlier }
 import ./grouping { Group, Payee }
 import ./merchant
 import ./named_merchant { Catalog }
+import ./rules { Actor }
 import ./state { State }
 
 pub data Line {
@@ -236,6 +237,19 @@ pub spec fn are_apart(db: State, one: Question, other: Question) -> Bool {
 
 pub spec fn Question.lists(self, id: Text) -> Bool {
   any line in @lines { line.version.id == id }
+}
+
+// Whatever its notes quote is from an answer that the reader wrote, unless they're a bookkeeper.
+pub spec fn Question.may_be_sent(self, db: State, reader: Actor) -> Bool {
+  every remark in @remarks {
+    if remark.reason is :asked_again(words) and words != "" and not reader.is_bookkeeper {
+      any id: Text { db.saved(id) is some(charge) and once_said(charge, reader.id, words) }
+    }
+  }
+}
+
+spec fn once_said(charge: Charge, writer_id: Text, words: Text) -> Bool {
+  any kept in charge.earlier_answers { kept.writer_id == writer_id and kept.answer.text == words }
 }
 
 pub spec fn Question.clears(self) -> Int { @lines.sum(line => line.amount.units.abs()) }
