@@ -7,7 +7,8 @@
 Who may see and do what:
 
 - Nobody gets in without an invitation.
-- A **colleague** sees the charges that they're being asked about, their own answers, and everyone's names. They see nothing of any other charge, even one that they've passed on. They aren't sent a charge's earlier answers, even their own, and learn nothing from them. Only a note can quote one, as below. Of the named merchants, they're sent just the names on their own questions and answers, and never the list or the beginnings.
+- A **colleague** sees the charges that they're being asked about, their own answers, and everyone's names. They see nothing of any other charge, even one that they've passed on. They aren't sent a charge's earlier answers, even their own, and learn nothing from them. Only a note can quote one of their own, as below. Of the named merchants, they're sent just the names on their own questions and answers, and never the list or the beginnings.
+- An answer's words are sent only to its writer and to bookkeepers.
 - A **bookkeeper** sees every charge and answer. Only they can add, correct or delete a charge, move someone else's question, send an answer back, mark it as booked, or list, preview, add, change or remove a named merchant. They can be asked questions like anyone else, and may move a charge to themselves, explain it and book it alone.
 - An **admin** is a bookkeeper who also gives out roles.
 
@@ -79,7 +80,7 @@ Named merchants:
 - That button first lists each question that it would answer, with its words, notes and charges, and one more press saves just that list. The list doesn't change while it's open. Afterward the person is told the number of questions and of charges, and their total.
 - It's all refused if a listed charge has changed or moved on, if listed questions have been parted or joined, or if one's words are no longer those on offer. The list then closes, the reason is shown, and the next press makes a new list.
 - A charge that's passed on is still on the first person's card, so it doesn't join the receiver's own charges from that merchant.
-- Whoever gets a charge sees the notes that it has gathered. A note that asked an answer's writer again quotes that answer's words.
+- Whoever gets a charge sees the notes that it has gathered. A note that asked an answer's writer again quotes that answer's words, to that writer and to bookkeepers. Anyone else gets the note alone. If the note is from before earlier answers were kept, its writer can't be told, and only bookkeepers get the quote.
 - When a bookkeeper moves someone else's question, that person hasn't passed it on, so it may come back to them. Nor has a bookkeeper who corrects a charge from their own card to another.
 - Correcting the cardholder moves a charge to the new one if it was with the old one, unless the new one has passed it on.
 - Someone who has left can't be passed a charge, or asked again about an answer. Their open questions, and any new charges on their card, stay on the board until a bookkeeper moves them.

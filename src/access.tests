@@ -135,7 +135,7 @@ test "a colleague can't tell what a note quotes of someone else, however they ge
     id = office.kim.send(Server.charges.add(typed))
     seen = shown_to(office.ann)
     answered = worlds.secretly_either(
-      owner: office.ann,
+      owner: office.kim,
       outsiders: [office.bo],
       () => office.ann.post_call(Server.questions.explain(seen, kind, "My treatment")),
       () => office.ann.post_call(Server.questions.explain(seen, :personal, "")),

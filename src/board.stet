@@ -33,7 +33,8 @@ export query desks(staff: Staff, db: State) -> List<Desk> {
   claim succeeds and every desk in result { desk.is_sound(db) }
   claim succeeds and every i in 1..result.size { result[i - 1].total >= result[i].total }
 
-  asked = shown.questions(db, access.all_open(db, User.of_staff(staff)))
+  user = User.of_staff(staff)
+  asked = shown.questions(db, access.actor(user), access.all_open(db, user))
   by_person = asked.group_by(question => copy question.asked_id)
   prove every id, questions in by_person { shown.are_sound(db, questions) } by {
     shown.some_are_sound(db, asked, question => question.asked_id == id)

@@ -83,6 +83,17 @@ pub fn Charge.handed_to(self, to_id: Text, by_id: Text, text: Words, at: Moment)
   next
 }
 
+// Who wrote the words that one of its notes quotes. That's none if the note quotes nothing, or is
+// from before earlier answers were kept. Two people may have said the same, so the time counts too.
+pub fn Charge.quoted_writer(self, note: Note) -> Text? {
+  :asked_again(words) = note.reason else return none
+  @earlier_answers.last_where(kept => {
+    kept.answer.at <= note.at
+      and kept.ending == :sent_back(note.author_id)
+      and kept.answer.text == words
+  })?.writer_id
+}
+
 // A charge, with the id that it's saved under.
 pub data Filed { id: Text, charge: Charge }
 

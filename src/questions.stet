@@ -29,7 +29,8 @@ export query mine(user: User, db: State) -> List<Question> {
   // A colleague is quoted no words but their own.
   claim succeeds and every question in result { question.may_be_sent(db, access.actor(user)) }
 
-  shown.questions(db, access.asked_of(db, user), explained: access.explained_by(db, user))
+  open = access.asked_of(db, user)
+  shown.questions(db, access.actor(user), open, explained: access.explained_by(db, user))
 }
 
 // This takes the charges that were ticked, and not their question, which may have grown since.

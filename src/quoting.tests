@@ -1,9 +1,11 @@
 // Who is sent the words that a note quotes.
 import test_tabs { css }
-import server/scenarios { wait }
+import server/scenarios { TestClient, wait }
+import ./answer { Answer, EarlierAnswer }
 import ./answers
 import ./board
-import ./helpers { Office, shown_to }
+import ./charge { Charge, Note }
+import ./helpers { Office, details, explain_all, shown_to }
 import ./main { play }
 import ./questions
 
@@ -30,4 +32,40 @@ test "when Kim moves a question that she asked again, Bo gets her note without A
     wait(15s)
     expect ann.texts(css(".remarks q")) == ["When?", secret]
   })
+}
+
+fn quotes(person: TestClient) -> List<Text> {
+  person.send(Server.questions.mine())[0].remarks.filter_map(remark => match remark.reason {
+    :asked_again(words) => some("{remark.text} {words}")
+    else => none
+  })
+}
+
+test "two people who gave the same words are each quoted only under the note that asked them" {
+  play(() => {
+    office = Office()
+    office.taxis_for_ann([12.00])
+    for (person, id, note, next_id) in [
+      (office.ann, office.ann_id, "Ann?", office.bo_id),
+      (office.bo, office.bo_id, "Bo?", office.ann_id),
+    ] {
+      office.kim.send(Server.answers.send_back(explain_all(person, text: "Lunch"), id, note))
+      if id == office.bo_id { expect quotes(person) == ["Ann? ", "Bo? Lunch"] }
+      _ = office.kim.send(Server.questions.pass_on(shown_to(person), next_id, ""))
+    }
+
+    expect quotes(office.ann) == ["Ann? Lunch", "Bo? "]
+    _ = office.kim.send(Server.questions.pass_on(shown_to(office.ann), office.kim_id, ""))
+    expect quotes(office.kim) == ["Ann? Lunch", "Bo? Lunch"]
+  })
+}
+
+test "a quote from before earlier answers were kept has no writer, whoever says the same later" {
+  note = Note { author_id: "kim", reason: :asked_again("Lunch"), text: "Who?", at: Moment.epoch() }
+  var saved = Charge { ..Charge(details("ann", "Taxi", 12.00)), notes: [note] }
+  expect saved.quoted_writer(note) is none
+
+  answer = Answer { id: "a", kind: :business, text: "Lunch", at: note.at + 1h }
+  saved.earlier_answers.push(EarlierAnswer { answer, writer_id: "bo", ending: :sent_back("kim") })
+  expect saved.quoted_writer(note) is none
 }

@@ -21,7 +21,8 @@ pub data Line {
   passed_by: List<Text>,
 }
 
-// A note on `charge_count` of a question's charges.
+// A note on `charge_count` of a question's charges. Its quote is blank if the reader mayn't have
+// it.
 pub data Remark { author: Text, reason: Reason, text: Text, at: Moment, charge_count: Int }
 
 pub data Question {
@@ -53,7 +54,12 @@ pub data Explanation {
 pub data Waiting { explanation: Explanation, earlier: List<Earlier> }
 
 // `explained` are charges whose answers may be offered again, as suits a subscription.
-pub fn questions(db: State, open: [Filed], explained: [Filed] = []) -> List<Question> {
+pub fn questions(
+  db: State,
+  reader: Actor,
+  open: [Filed],
+  explained: [Filed] = [],
+) -> List<Question> {
   claim if db.are_saved(open) and every filed in open { filed.charge.answer is none } {
     are_sound(db, result)
   }
@@ -66,11 +72,24 @@ pub fn questions(db: State, open: [Filed], explained: [Filed] = []) -> List<Ques
     any filed in open { filed.charge.asked_id == question.asked_id }
   }
 
+  claim if db.are_saved(open) {
+    every question in result { question.may_be_sent(db, reader) }
+  }
+
   catalog = db.catalog()
   latest = last_answers(catalog, explained)
   groups = grouping.group(catalog, open)
-  asked = groups.map(group => Question(db, group, latest.get(group.topic.payee)?.text))
+  asked = groups.map(group => Question(db, reader, group, latest.get(group.topic.payee)?.text))
   proof groups_make_questions(db, open, groups, asked)
+  prove every group in groups { every filed in group.charges { open.has(filed) } }
+  prove every i, question in asked {
+    every remark in question.remarks { may_quote(groups[i].charges, reader, remark.reason) }
+  }
+
+  prove every question in asked {
+    every remark in question.remarks { may_quote(open, reader, remark.reason) }
+  }
+
   asked
 }
 
@@ -93,8 +112,9 @@ pub fn last_answers(catalog: Catalog, explained: [Filed]) -> Map<Payee, Answer> 
   latest
 }
 
-fn Question.new(db: State, group: Group, last_answer: Text?) -> Question {
+fn Question.new(db: State, reader: Actor, group: Group, last_answer: Text?) -> Question {
   claim result.shows(group)
+  claim every remark in result.remarks { may_quote(group.charges, reader, remark.reason) }
 
   grouping.Topic { asked_id, cardholder_id, payee } = group.topic
 
@@ -113,7 +133,7 @@ fn Question.new(db: State, group: Group, last_answer: Text?) -> Question {
     is_own_card: asked_id == cardholder_id,
     lines: group.charges.map(filed => Line(filed)),
     total: group.total,
-    remarks: remarks(db, group.charges),
+    remarks: remarks(db, reader, group.charges),
     last_answer,
   }
 }
@@ -172,10 +192,25 @@ fn Line.new(filed: Filed) -> Line {
 }
 
 // Charges that changed hands together have the same note, which is shown once.
-fn remarks(db: State, charges: [Filed]) -> List<Remark> {
+fn remarks(db: State, reader: Actor, charges: [Filed]) -> List<Remark> {
+  claim every remark in result { may_quote(charges, reader, remark.reason) }
+
   var counts = Map<Note, Int>()
   for filed in charges {
-    for note in filed.charge.notes { counts.get_or_insert(note, 0) += 1 }
+    invariant every note, _ in counts { may_quote(charges, reader, note.reason) }
+
+    for note in filed.charge.notes {
+      invariant every counted, _ in counts { may_quote(charges, reader, counted.reason) }
+
+      is_withheld = note.reason is :asked_again(_)
+        and not reader.is_bookkeeper
+        and filed.charge.quoted_writer(note) != reader.id
+      if is_withheld {
+        counts.get_or_insert(Note { ..note, reason: :asked_again("") }, 0) += 1
+      } else {
+        counts.get_or_insert(note, 0) += 1
+      }
+    }
   }
 
   counts
@@ -243,8 +278,16 @@ pub spec fn Question.lists(self, id: Text) -> Bool {
 pub spec fn Question.may_be_sent(self, db: State, reader: Actor) -> Bool {
   every remark in @remarks {
     if remark.reason is :asked_again(words) and words != "" and not reader.is_bookkeeper {
-      any id: Text { db.saved(id) is some(charge) and once_said(charge, reader.id, words) }
+      any id: Text {
+        db.saved(id) is some(charge) and once_said(charge, reader.id, words)
+      }
     }
+  }
+}
+
+spec fn may_quote(charges: [Filed], reader: Actor, reason: Reason) -> Bool {
+  if reason is :asked_again(words) and words != "" and not reader.is_bookkeeper {
+    any filed in charges { once_said(filed.charge, reader.id, words) }
   }
 }
 
