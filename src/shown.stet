@@ -81,7 +81,10 @@ pub fn questions(
   groups = grouping.group(catalog, open)
   asked = groups.map(group => Question(db, reader, group, latest.get(group.topic.payee)?.text))
   proof groups_make_questions(db, open, groups, asked)
-  prove every group in groups { every filed in group.charges { open.has(filed) } }
+  prove every group in groups {
+    every filed in group.charges { open.has(filed) }
+  }
+
   prove every i, question in asked {
     every remark in question.remarks { may_quote(groups[i].charges, reader, remark.reason) }
   }
@@ -200,8 +203,6 @@ fn remarks(db: State, reader: Actor, charges: [Filed]) -> List<Remark> {
     invariant every note, _ in counts { may_quote(charges, reader, note.reason) }
 
     for note in filed.charge.notes {
-      invariant every counted, _ in counts { may_quote(charges, reader, counted.reason) }
-
       is_withheld = note.reason is :asked_again(_)
         and not reader.is_bookkeeper
         and filed.charge.quoted_writer(note) != reader.id

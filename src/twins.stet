@@ -13,15 +13,12 @@ pub fn find(saved: [Filed], pasted: [Details]) -> List<Int?> {
   candidates = candidates_in(saved)
   var line_of = Map<Int, Int>()
   for line in 0..pasted.size {
-    invariant are_paired(candidates, pasted, line_of)
-
     var tried = Set<Details>()
     _ = pair_up(candidates, pasted, line, edit line_of, edit tried)
   }
 
   var twins = List<Int?>.filled(pasted.size, none)
   for place, line in line_of {
-    invariant twins.size == pasted.size
     invariant every i, twin in twins {
       if twin is some(taken) { line_of.get(taken) == i }
     }
@@ -51,8 +48,6 @@ fn candidates_in(saved: [Filed]) -> Map<Details, List<Int>> {
   }
 
   for place, filed in saved {
-    invariant are_candidates(saved, candidates)
-
     if filed.charge.before_correction() is some(details) {
       candidates.get_or_insert(details, []).push(place)
     }
