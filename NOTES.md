@@ -62,7 +62,7 @@ Named merchants:
 - Each saved charge accounts for one line at most. As many lines as possible are skipped, and the earliest if there's a choice. Charges that were never corrected are used up first, and one that was corrected back to what was pasted counts as one of them.
 - After a paste, the page lists the lines that were skipped, each with its line number in the pasted text, date, merchant and amount, and "Corrected since" if its charge now says something else. The list stays until the bookkeeper dismisses it or leaves the screen, or the next paste is accepted and replaces it.
 - A paste has up to 500 charges from one card, and adds none if any line is wrong. Amounts such as 12,50 and 1.250 are refused.
-- If any pasted date has slashes, even 4/4/27, nothing is shown or added until the bookkeeper has chosen month/day/year or day/month/year for the whole paste. The browser remembers the last choice, for every card and for whoever signs in there, and shows it with the next such paste.
+- If any pasted date has slashes, even 4/4/27, no line is previewed or added until the bookkeeper has chosen month/day/year or day/month/year for the whole paste. The browser remembers the last choice, for every card and for whoever signs in there, and shows it with the next such paste.
 - The board draws only the questions near the window, so one that was opened may have closed when it's scrolled back to.
 - After Back, a colleague's questions aren't shown until they're up to date. A bookkeeper's own are shown at once, and keep their ticks, choices and words as they catch up.
 - A colleague is shown three questions. The rest are one press away.

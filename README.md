@@ -22,11 +22,12 @@ An admin keeps the books and gives out roles, and can demote or disable any othe
 
 `stet prove` shows these, taking on trust Stet's own store, and its sign-in to say who is calling and in what role. They're about calls that end, so they don't rule out a panic, which saves nothing. A mutation is a request that changes saved data, and a charge's revision counts its changes.
 
-**The proofs are about the server, and not the page.** So it's only tested that the page sends just the charges that were shown and left ticked, leaves alone a question that's begun, and reads a pasted statement correctly. REVIEWS.md has cases where it doesn't.
+**The proofs are about the server, and not the page.** So it's only tested that the page sends just the charges that were shown and left ticked, leaves alone a question that's begun, keeps someone's choices through other people's changes, and reads a pasted statement correctly.
 
 **Of every mutation, including any that's added later:**
 
 - A new charge is open, is with its cardholder, and has no notes, passers or earlier answers.
+- What a charge remembers of being pasted is what it first said, and never changes.
 - A charge lists just those who passed it on, and never goes back to any of them. If it's typed or pasted in again and added, the copy is a new charge, which starts with its cardholder.
 - While a charge exists, its notes are never changed or removed, and a new one bears the name of whoever wrote it.
 - Only the person who is asked can explain a charge. While an answer stands, its words and its charges can't be changed or deleted.
@@ -41,6 +42,7 @@ An admin keeps the books and gives out roles, and can demote or disable any othe
 | Proved | What that leaves to tests |
 |-|-|
 | Someone's questions have each open charge that they're asked about exactly once, as it's saved, and no other. Two of those are in one question just if they have the same card and the same merchant. That's the named merchant, or without one, the text's letters. So naming never parts charges that would be together without it. Totals are exact to the cent. The most money comes first, counting a $90 refund as $90 | What counts as a text's letters, the order of ties, and a question's title, cardholder's name, notes and suggested answer |
+| In a colleague's questions, a note quotes only words that they themselves wrote, in an answer that was dropped | That it's the very answer that the note was about, that its writer and bookkeepers do get the quote, and that no other reply has someone else's words |
 | A text belongs to the named merchant with the longest beginning that its letters start with, and to none if there's no such beginning | That all the saved merchants are looked through, where a letter with accents ends, and the names in titles, the list of all charges and the download |
 | Adding, changing or removing a named merchant touches no other, and no person. A removal is accepted only if the merchant is just as it was shown | That a fair one goes through and saves what was typed, that an outdated change is refused, and the preview |
 | The board has every open charge exactly once, on the desk of the person who is asked, in questions that are right in those same ways. A desk's total is exact | The figures that the page adds up from them |
@@ -48,8 +50,8 @@ An admin keeps the books and gives out roles, and can demote or disable any othe
 | "Same as last time for all" gives every question that it lists an answer of its own, for work and with the words that were sent for it, and touches no other charge. The words are always from a standing answer for work that the caller gave about that merchant. It's accepted just if it lists one or more different questions, each would be accepted by itself, and each has the words that the server finds to offer. The same request can't be saved twice. That its answers' ids differ is checked on every call | That the server finds words whenever there are some, and that they're the latest and the ones that the question showed. That a refusal or a crash saves none of it, which rests on the store. Which questions and charges the page lists, and the figures that it gives |
 | Passing gives each charge that it lists to the receiver, with the note, and touches no other. It's accepted just if it lists some charges, they're all open and at the revisions that were sent, the caller has them or is a bookkeeper, and the receiver is still here, doesn't have any of them and has passed none of them on | Which charges the page lists, as above |
 | Booking, taking back and sending back change all of that answer's charges and no other. Each needs the answer to stand. A bookkeeper can then always book it or undo that. While it isn't booked, its writer can take it back, and a bookkeeper can send it back with a note, to anyone who is still here and hasn't passed on any of its charges. A dropped answer is kept as taken back, or as sent back by the caller, whichever happened | That the note is saved, and the lists of answers and of earlier answers |
-| Each line that an accepted paste sends has a saved charge to itself, with just that card, date, amount and merchant text. The reply calls it skipped just if that charge was there before, and none is skipped with skipping off. Nothing else is added or changed | That a fair paste goes through, that a repeat is skipped and it's the earliest line, how the text is read, and the page's list of skipped lines |
-| Adding one charge saves what was sent. Adding, correcting or deleting one touches no other, and deleting is refused at a revision that's out of date | That a fair one goes through, that a correction saves what was typed and is refused if it's out of date, and where it sends the charge |
+| Each line that an accepted paste sends has a saved charge to itself, which has just that card, date, amount and merchant text, or had when it was pasted. The reply calls it skipped just if that charge was there before, and corrected just if it now says something else. None is skipped with skipping off. A line that's added is saved and remembered as it was sent, and nothing else is added or changed | That a fair paste goes through, that every repeat is skipped, which line and which charge go together, how the text is read, and the page's list of skipped lines |
+| Adding one charge saves what was sent, and not as a paste. Adding, correcting or deleting one touches no other, and deleting is refused at a revision that's out of date | That a fair one goes through, that a correction saves what was typed and is refused if it's out of date, and where it sends the charge |
 | Outside the rules' own checks and the indexes, one function can look inside a saved charge, and it does so only for a bookkeeper or the person that it's filed under | That no count, index or refusal gives a charge away, and that a colleague is sent nothing of their own charges' earlier answers |
 
 **Checked as it runs, and not proved.** A change is refused if it:
@@ -62,7 +64,7 @@ An admin keeps the books and gives out roles, and can demote or disable any othe
 
 The proofs are about changes, so a new release also tests the rows that it finds. Each has to be filed under the person who is asked, who isn't one of its passers, and an answer's charges have to agree.
 
-**Only tested:** everything else, including the whole page, invitations and roles, reminders, the list of all charges and the download, and that a colleague is sent no merchant's beginnings and no name but those on their own questions and answers. The tests play several people against the real server, with stale screens, races, lost replies and crashes. src/model.tests compares made-up weeks of work with a plain model after every step, src/ticking.tests sees that the page adds nothing to an answer, even when charges are regrouped, and src/access.tests plays a scene with and without a secret, to see that an outsider is sent the same.
+**Only tested:** everything else, including the whole page, invitations and roles, reminders, the list of all charges and the download, and that a colleague is sent no merchant's beginnings and no name but those on their own questions and answers. The tests play several people against the real server, with stale screens, races, lost replies and crashes. src/model.tests compares made-up weeks of work with a plain model after every step, src/ticking.tests sees that the page adds nothing to an answer, even when charges are regrouped, src/undoing.tests sees that nobody else's change undoes a choice, and src/access.tests plays a scene with and without a secret, to see that an outsider is sent the same.
 
 Tried by hand with 10,500 open charges, the board, someone's questions, a search and the download each took about 20 ms, and one answer to 5,000 of them took under 120 ms. Each charge has its own copy of its earlier answers, and nothing limits how many. With four short ones on those 5,000 charges, a search took about 30 ms and sending an answer back about 170 ms. The store refuses a change of over 64 MB, which that question reached after four more of the longest kind.
 
@@ -72,9 +74,9 @@ With 10,000 open charges and 500 merchants of 20 beginnings each, the server too
 
 ## Finding your way
 
-- src/charge.stet is a charge, src/named_merchant.stet finds its named merchant, src/grouping.stet makes the questions, src/rules.stet and src/state.stet say how saved data may change, and src/access.stet says who may see it. Earlier answers reach the page only through src/earlier.stet.
+- src/charge.stet is a charge, src/named_merchant.stet finds its named merchant, src/grouping.stet makes the questions, src/twins.stet finds what a paste repeats, src/rules.stet and src/state.stet say how saved data may change, and src/access.stet says who may see it. Earlier answers reach the page only through src/earlier.stet.
 - Claims stand at the top of the function that they're about. src/state.stet and src/shown.stet define the words that several files' claims use.
-- src/routes.stet lists the files that the page calls. site/src/app.stet lists the screens.
+- src/routes.stet lists the files that the page calls. site/src/app.stet lists the screens, and site/src/card_numbers.stet keeps a question's card when it's regrouped.
 - Amounts are shown in the currency that share/money.stet names.
 
 The page uses Stet's look, data table, dialogs, menus, toasts, avatars and icons. It leaves out the combobox, since an office's names fit in a plain select. A merchant's beginnings are lines of a text box and not the combobox's chips, since a comma would split one such as "Amazon.com, Inc", and the preview couldn't follow a chip that's still being typed. The few charges inside a question are a plain list and not a data table, since they're a form's checkboxes, with nothing to sort or page. A paste's skipped lines, a preview's texts, the list that "Same as last time for all" confirms and a charge's earlier answers are plain lists too, since they're only read, in one order. Pasting doesn't use the data table's grid, which edits rows that already exist.
