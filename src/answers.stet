@@ -154,6 +154,8 @@ export mutation send_back(
       next = hand_over(db, next, to_id, tx.user_id, note, tx.now)
     }
 
+    prove next.answer is none and next.asked_id == to_id and next.details == charge.details
+    prove keeps_answer(charge, next, :sent_back(tx.user_id))
     Filed { id, charge: next }
   })
 
