@@ -20,7 +20,7 @@ test "the board shows what's open with each person, and what has been answered" 
     office.taxis_for_ann([0.10, 0.20])
     pass_all(office.ann, office.bo_id)
     _ = office.charge(office.ann_id, "Hotel", 100.00)
-    _ = office.charge(office.bo_id, "Taxi", 60.00, date: "2027-01-15")
+    _ = office.charge(office.bo_id, "Taxi", 60.00, date: "2026-12-15")
     _ = office.charge(office.bo_id, "Adobe", 70.00)
 
     tab = office.kim.open_tab("/")
@@ -28,7 +28,7 @@ test "the board shows what's open with each person, and what has been answered" 
     expect tab.texts(css(".stats dd")) == [
       "$230.30", "5 charges in 4 questions",
       "$80.01", "2 answers, 1 not recognized",
-      "Jan 15, 2027", "Waiting on 2 people in all",
+      "Dec 15, 2026", "Waiting on 2 people in all",
     ]
     expect tab.texts(css(".desk h2")) == ["Bo", "Ann"]
     expect tab.texts(css(".desk hgroup p")) == ["3 questions", "1 question"]

@@ -230,14 +230,14 @@ test "Kim pastes a statement, mends a line, and sees how it was read" with test_
     tab = office.kim.open_tab("/add")
     tab.click("Paste several")
     tab.type("Whose card", "Ann")
-    tab.type(css("textarea"), "2/10/27\tTaxi\t12\n2/3/27\tHotel\t90,50")
+    tab.type(css("textarea"), "1/2/27\tTaxi\t12\n2/3/27\tHotel\t90,50")
     tab.type("Order of dates", "month/day/year")
     expect tab.is_visible("Line 2: “90,50” isn't an amount such as 42.50.")
     expect tab.is_disabled(css("dialog .primary"))
 
-    tab.type(css("textarea"), "2/10/27\tTaxi\t12\n2/3/27\tHotel\t90.50")
+    tab.type(css("textarea"), "1/2/27\tTaxi\t12\n2/3/27\tHotel\t90.50")
     expect tab.texts(css(".preview span"))
-      == ["Feb 10, 2027", "Taxi", "$12.00", "Feb 3, 2027", "Hotel", "$90.50"]
+      == ["Jan 2, 2027", "Taxi", "$12.00", "Feb 3, 2027", "Hotel", "$90.50"]
     tab.click("Add 2 charges · $102.50")
     expect tab.is_visible("1 charge added, and 1 already here.")
     expect totals(office.ann) == ["90.50", "12.00"]

@@ -44,7 +44,7 @@ test "after Back with no connection, Ann's choices stay, or aren't taken until i
     tab.click("Account menu")
     tab.click("Your account")
     tab.set_network(:offline)
-    office.enter(office.ann_id, [("Zoom", 700.00)])
+    office.charge_each(office.ann_id, [("Zoom", 700.00)])
     tab.back()
     has_to_wait = tab.count(css("main input, main textarea, main button")) == 0
     if not has_to_wait { make_choices(tab) }
@@ -115,7 +115,7 @@ test "the parts of a question that was begun stay in sight, and its words are qu
     with test_tabs {
   play(() => {
     office = four_charges()
-    office.enter(office.ann_id, [("Hotel", 240.00), ("Delta", 25.00), ("Avis", 21.00)])
+    office.charge_each(office.ann_id, [("Hotel", 240.00), ("Delta", 25.00), ("Avis", 21.00)])
     id = office.name("Software", "Zoom\nDropbox")
     tab = office.ann.open_tab("/questions")
     tab.type(css("{card("Software")} textarea"), "Family things")

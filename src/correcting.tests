@@ -85,7 +85,7 @@ test "Kim corrects an amount, which unticks it on Ann's screen, and then deletes
     office = Office()
     office.taxis_for_ann([8.00])
     (ann, kim) = (office.ann.open_tab("/"), office.kim.open_tab("/add"))
-    kim.click("Change Taxi, Feb 10, 2027, $8.00")
+    kim.click("Change Taxi, Jan 2, 2027, $8.00")
     kim.click("Correct…")
     kim.type(css("dialog input[inputmode]"), "80")
     kim.click("Save")
@@ -93,7 +93,7 @@ test "Kim corrects an amount, which unticks it on Ann's screen, and then deletes
     expect becomes_true(15s, () => ann.is_visible("New or changed"))
     expect ann.is_disabled("Tick a charge to explain")
 
-    kim.click("Change Taxi, Feb 10, 2027, $80.00")
+    kim.click("Change Taxi, Jan 2, 2027, $80.00")
     kim.click("Delete…")
     kim.click("Delete")
     expect becomes_true(15s, () => ann.is_visible("Nothing to explain"))

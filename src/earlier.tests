@@ -23,8 +23,8 @@ fn call_personal(person: TestClient, ticked: [Version], words: Words = "") -> Te
 // Bo has spa charges of $240 and then $60.
 fn spa_office() -> Office {
   office = Office()
-  _ = office.charge(office.bo_id, "Spa", 240.00, date: "2027-01-02")
-  _ = office.charge(office.bo_id, "Spa", 60.00, date: "2027-01-02")
+  _ = office.charge(office.bo_id, "Spa", 240.00)
+  _ = office.charge(office.bo_id, "Spa", 60.00)
   office
 }
 
@@ -99,7 +99,7 @@ test "if an answer is taken back and sent back at once, it's kept once, as it en
 test "an answer that's sent on to Cy outlasts a correction and a restart" with test_tabs {
   play(() => {
     office = Office()
-    id = office.charge(office.bo_id, "Bistro", 85.00, date: "2027-01-02")
+    id = office.charge(office.bo_id, "Bistro", 85.00)
     answer_id = call_personal(office.bo, shown_to(office.bo), words: "Birthday dinner")
     wait(5m)
     office.kim.send(Server.answers.send_back(answer_id, office.cy_id, "Was this the team meal?"))
@@ -107,7 +107,7 @@ test "an answer that's sent on to Cy outlasts a correction and a restart" with t
     expect sent.contains("Was this the team meal?")
     expect not sent.contains("Birthday") and not sent.contains("personal")
 
-    was = details(office.bo_id, "Bistro", 85.00, date: "2027-01-02")
+    was = details(office.bo_id, "Bistro", 85.00)
     _ = office.kim.send(Server.charges.correct(id, Edit.of(was, Details { ..was, amount: 58.00 })))
     kill()
     start([])

@@ -14,12 +14,14 @@ import ./questions { Repeat }
 
 pub fn day(text: Str) -> time.Date { time.Date.parse(text) else panic("that isn't a date") }
 
-// A scene starts on 2027-03-01.
+// A charge has this date unless a test gives another. A scene starts on 2027-03-01.
+const usual_date = "2027-01-02"
+
 pub fn details(
   cardholder_id: Str,
   merchant: Merchant,
   amount: Amount,
-  date: Str = "2027-02-10",
+  date: Str = usual_date,
 ) -> Details {
   Details { date: day(date), merchant, amount, cardholder_id }
 }
@@ -48,9 +50,13 @@ pub fn Office.charge(
   cardholder_id: Str,
   merchant: Merchant,
   amount: Amount,
-  date: Str = "2027-02-10",
+  date: Str = usual_date,
 ) -> Text {
   @kim.send(Server.charges.add(details(cardholder_id, merchant, amount, date: date)))
+}
+
+pub fn Office.charge_each(self, cardholder_id: Str, entered: [(Merchant, Amount)]) {
+  for (merchant, amount) in entered { _ = @charge(cardholder_id, merchant, amount) }
 }
 
 pub fn Office.taxis_for_ann(self, amounts: [Amount]) {
@@ -60,16 +66,9 @@ pub fn Office.taxis_for_ann(self, amounts: [Amount]) {
 pub const dear_order: Merchant = "AMZN Mktp US*2K4AB12C3"
 pub const cheap_order: Merchant = "AMZN Mktp US*RT5GH88Z1"
 
-// Has Kim add these charges, all dated 2027-01-02.
-pub fn Office.enter(self, cardholder_id: Str, entered: [(Merchant, Amount)]) {
-  for (merchant, amount) in entered {
-    _ = @charge(cardholder_id, merchant, amount, date: "2027-01-02")
-  }
-}
-
 pub fn Office.with_two_orders() -> Office {
   office = Office()
-  office.enter(office.ann_id, [(dear_order, 129.99), (cheap_order, 18.45)])
+  office.charge_each(office.ann_id, [(dear_order, 129.99), (cheap_order, 18.45)])
   office
 }
 
@@ -147,7 +146,7 @@ pub fn Office.with_subscriptions(entered: [(Merchant, Amount)]) -> Office {
     office.kim.send(Server.answers.set_booked(id, true))
   }
 
-  office.enter(office.ann_id, entered)
+  office.charge_each(office.ann_id, entered)
   office
 }
 

@@ -89,9 +89,9 @@ test "a merchant's name is shown, searched and downloaded, and makes no charge a
     with test_tabs {
   play(() => {
     office = Office()
-    office.enter(office.ann_id, [(dear_order, 20.00), (cheap_order, 20.00), ("Taxi", 12.00)])
+    office.charge_each(office.ann_id, [(dear_order, 20.00), (cheap_order, 20.00), ("Taxi", 12.00)])
     _ = office.name_amazon()
-    third = details(office.ann_id, "AMZN Mktp US*7HH2", 20.00, date: "2027-01-02")
+    third = details(office.ann_id, "AMZN Mktp US*7HH2", 20.00)
     expect not office.kim.send(Server.charges.add_many([third], true))[0].is_skipped
 
     tab = office.kim.open_tab("/charges")

@@ -155,8 +155,8 @@ test "of two who claim one beginning or change one merchant at the same time, ju
 test "a preview lists each text that's gained or lost once, and counts only open questions" {
   play(() => {
     office = Office.with_two_orders()
-    office.enter(office.ann_id, [(dear_order, 1.00), ("Prime Video", 9.00)])
-    office.enter(office.bo_id, [("Amazon.com*MB7Q", 40.00)])
+    office.charge_each(office.ann_id, [(dear_order, 1.00), ("Prime Video", 9.00)])
+    office.charge_each(office.bo_id, [("Amazon.com*MB7Q", 40.00)])
     _ = explain_all(office.bo)
     expect office.kim.send(Server.merchants.preview(none, "AMZN\namazon.com")) == Preview {
       gained: [dear_order, cheap_order, "Amazon.com*MB7Q"],
@@ -187,7 +187,7 @@ test "a preview lists each text that's gained or lost once, and counts only open
 test "a preview leaves out what a longer beginning keeps, and has what's taken from a shorter" {
   play(() => {
     office = Office()
-    office.enter(office.ann_id, [("UBER *TRIP", 1.00), ("UBEREATS", 2.00), ("UBER", 3.00)])
+    office.charge_each(office.ann_id, [("UBER *TRIP", 1.00), ("UBEREATS", 2.00), ("UBER", 3.00)])
     (saved, typed, gained, counts) = each<(Text, Text, List<Text>, (Int, Int))>(
       ("Uber Eats", "uber", ["UBER", "UBER *TRIP"], (3, 2)),
       ("uber", "Uber Eats", ["UBEREATS"], (1, 2)),

@@ -21,8 +21,8 @@ fn saved_beginnings(office: Office) -> List<Text> {
 test "Kim sees what naming, changing and removing Amazon would do, and does each" with test_tabs {
   play(() => {
     office = Office.with_two_orders()
-    office.enter(office.ann_id, [("Amazon.com*MB7Q", 40.00), ("DELTA AIR 0062341", 150.00)])
-    office.enter(office.bo_id, [("AMZN Mktp US*9XK2P", 25.00)])
+    office.charge_each(office.ann_id, [("Amazon.com*MB7Q", 40.00), ("DELTA AIR 0062341", 150.00)])
+    office.charge_each(office.bo_id, [("AMZN Mktp US*9XK2P", 25.00)])
     tab = office.kim.open_tab("/board")
     tab.click("Merchants")
     expect tab.is_visible("No merchants have been named yet.")
@@ -146,7 +146,7 @@ test "a title can be saved just as it's filled in, unless it's too long for a na
   play(() => {
     office = Office()
     title = Merchant("x".repeat(each(60, 61)))
-    office.enter(office.ann_id, [(title, 1.00)])
+    office.charge_each(office.ann_id, [(title, 1.00)])
     tab = office.kim.open_tab("/board")
     tab.click(css("summary"))
     tab.click("Name the merchant of {title}")

@@ -139,7 +139,7 @@ test "Ann passes on part of a question, and Bo sees why and can't send it back" 
     office = Office()
     office.taxis_for_ann([12.00, 3.50])
     ann = office.ann.open_tab("/")
-    ann.click("Taxi, Feb 10, 2027, $3.50")
+    ann.click("Taxi, Jan 2, 2027, $3.50")
     ann.click("Pass to someone else")
     expect ann.is_visible("1 charge, $12.00")
     ann.type("Pass to", "Bo")
@@ -163,12 +163,12 @@ test "passing one charge on doesn't tick another that Ann left out of her answer
     office = Office()
     office.taxis_for_ann([12.00, 800.00])
     ann = office.ann.open_tab("/")
-    ann.click("Taxi, Feb 10, 2027, $800.00")
+    ann.click("Taxi, Jan 2, 2027, $800.00")
     ann.type("What was it for?", "Airport")
     ann.click("Pass to someone else")
     ann.type("Pass to", "Bo")
     ann.click("Pass on")
     expect ann.value("What was it for?") == "Airport"
-    expect not ann.is_checked("Taxi, Feb 10, 2027, $800.00")
+    expect not ann.is_checked("Taxi, Jan 2, 2027, $800.00")
   })
 }

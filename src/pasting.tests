@@ -35,7 +35,7 @@ fn anns_question(office: Office) -> List<Text> {
 test "Kim pastes two tickets, then again, and then without skipping" with test_tabs {
   play(() => {
     office = Office()
-    _ = office.charge(office.ann_id, "DELTA AIR 0062341", 612.40, date: "2027-01-02")
+    _ = office.charge(office.ann_id, "DELTA AIR 0062341", 612.40)
     tickets: [Str] = [
       "2027-01-02, DELTA AIR 0062342, 612.40",
       "2027-01-02, DELTA AIR 0062341, 612.40",
@@ -62,7 +62,7 @@ test "a saved charge accounts for one line, in its own spelling, and a heading i
     with test_tabs {
   play(() => {
     office = Office()
-    _ = office.charge(office.ann_id, "UBER *TRIP 88", 24.60, date: "2027-01-02")
+    _ = office.charge(office.ann_id, "UBER *TRIP 88", 24.60)
     tab = office.kim.open_tab("/add")
     paste_for_ann(tab, [
       "Date, Merchant, Amount",
@@ -76,7 +76,7 @@ test "a saved charge accounts for one line, in its own spelling, and a heading i
   })
 }
 
-const taxi = "2027-02-10, Taxi, 12"
+const taxi = "2027-01-02, Taxi, 12"
 
 test "the list stays until Kim dismisses it or leaves the screen" with test_tabs {
   play(() => {
@@ -105,11 +105,11 @@ test "the list is of the lines that were sent, whatever happens before the reply
     office.taxis_for_ann([12.00])
     tab = office.kim.open_tab("/add")
     tab.set_network(each(:late_request(5s), :lost_reply(1)))
-    paste_for_ann(tab, ["2027-02-10, Hotel, 90", taxi])
+    paste_for_ann(tab, ["2027-01-02, Hotel, 90", taxi])
     tab.type(css("textarea"), "2027-02-11, Zoo, 1")
     if each(true, false) { tab.click("Cancel") }
     wait(45s)
-    expect tab.texts(css(".skipped li span")) == ["Line 2", "Feb 10, 2027", "Taxi", "$12.00"]
+    expect tab.texts(css(".skipped li span")) == ["Line 2", "Jan 2, 2027", "Taxi", "$12.00"]
     expect totals(office.ann) == ["90.00", "12.00"]
   })
 }
@@ -121,7 +121,7 @@ test "the largest paste is accounted for, even if its reply is lost" with test_t
     office.taxis_for_ann([12.00])
     tab = office.kim.open_tab("/add")
     tab.set_network(:lost_reply(1))
-    paste_for_ann(tab, List.filled(499, "2027-02-10, Taxi, 1") + [taxi])
+    paste_for_ann(tab, List.filled(499, "2027-01-02, Taxi, 1") + [taxi])
     wait(45s)
     expect skipped(tab) == ["Line 500"] and totals(office.ann) == ["511.00"]
   })
@@ -185,7 +185,7 @@ test "a corrected charge accounts for one line, after those that were never corr
 test "a charge that was typed in matches only as it is now" with test_tabs {
   play(() => {
     office = Office()
-    office.enter(office.ann_id, [("Cafe", 5.00)])
+    office.charge_each(office.ann_id, [("Cafe", 5.00)])
     correct(office, "Cafe", it => Details { ..it, amount: 50.00 })
     paste_for_ann(office.kim.open_tab("/add"), ["2027-01-02,Cafe,5.00"])
     expect totals(office.ann) == ["55.00"]

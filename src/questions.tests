@@ -136,7 +136,7 @@ test "a colleague leaves a charge out, and then explains it by itself" with test
     tab.click("Explain 3 charges · $35.30")
     expect tab.is_visible("Say what it was for.")
 
-    tab.click("Taxi, Feb 10, 2027, $5.00")
+    tab.click("Taxi, Jan 2, 2027, $5.00")
     expect tab.is_visible("1 left out will stay open")
     tab.type("What was it for?", "Airport")
     tab.click("Explain 2 charges · $30.30")
@@ -159,7 +159,7 @@ test "a charge that arrives while someone types is marked, and isn't covered" wi
     tab.type("What was it for?", "Airport")
     _ = office.charge(office.ann_id, "TAXI 99", 800.00)
     expect becomes_true(15s, () => tab.is_visible("New or changed"))
-    expect not tab.is_checked("TAXI 99, Feb 10, 2027, $800.00")
+    expect not tab.is_checked("TAXI 99, Jan 2, 2027, $800.00")
     tab.click("Explain 1 charge · $12.00")
     expect totals(office.ann) == ["800.00"]
   })
@@ -217,7 +217,7 @@ test "after a reload, words that come back don't cover more than they were writt
     office.taxis_for_ann([12.00, 3.00])
     tab = office.ann.open_tab("/questions")
     leaves_one_out = each(true, false)
-    if leaves_one_out { tab.click("Taxi, Feb 10, 2027, $3.00") }
+    if leaves_one_out { tab.click("Taxi, Jan 2, 2027, $3.00") }
     tab.type("What was it for?", "Airport")
     if not leaves_one_out { office.taxis_for_ann([800.00]) }
     tab.reload()

@@ -17,7 +17,7 @@ test "when Kim moves a question that she asked again, Bo gets her note without A
     with test_tabs {
   play(() => {
     office = Office()
-    office.enter(office.ann_id, [("Clinic", 300.00)])
+    office.charge_each(office.ann_id, [("Clinic", 300.00)])
     id = office.ann.send(Server.questions.explain(shown_to(office.ann), :personal, secret))
     office.kim.send(Server.answers.send_back(id, office.ann_id, "When?"))
     (ann, bo) = (office.ann.open_tab("/questions"), office.bo.open_tab("/questions"))

@@ -25,8 +25,8 @@ fn offered(person: TestClient) -> List<Text> {
 test "naming Amazon gathers each person's orders, and removing it parts them again" {
   play(() => {
     office = Office.with_two_orders()
-    office.enter(office.ann_id, [("Amazon.com*MB7Q", 40.00), ("DELTA AIR 0062341", 150.00)])
-    office.enter(office.bo_id, [("AMZN Mktp US*9XK2P", 25.00)])
+    office.charge_each(office.ann_id, [("Amazon.com*MB7Q", 40.00), ("DELTA AIR 0062341", 150.00)])
+    office.charge_each(office.bo_id, [("AMZN Mktp US*9XK2P", 25.00)])
     id = office.name_amazon()
     kill()
     start([])
@@ -48,7 +48,7 @@ test "naming Amazon gathers each person's orders, and removing it parts them aga
 test "the longest beginning wins, in whichever order the merchants were made" {
   play(() => {
     office = Office()
-    office.enter(office.ann_id, [
+    office.charge_each(office.ann_id, [
       ("UBER *TRIP K3X9P", 24.60),
       ("UBER *TRIP 7QW2M", 31.10),
       ("UBEREATS 8005928996", 42.00),
@@ -62,7 +62,7 @@ test "the longest beginning wins, in whichever order the merchants were made" {
       if i == 0 and name == "Uber" { expect asked(office.ann) == ["Uber 116.70"] }
     }
 
-    trip = details(office.ann_id, "UBER *TRIP ZZ81A", 10.00, date: "2027-01-02")
+    trip = details(office.ann_id, "UBER *TRIP ZZ81A", 10.00)
     _ = office.kim.send(Server.charges.add_many([trip], true))
     expect asked(office.ann) == ["Uber 65.70", "Uber Eats 42.00", "Uberto's 19.00"]
   })
@@ -72,7 +72,7 @@ test "accents count, the name plays no part, and an unnamed charge never joins a
   play(() => {
     office = Office()
     _ = office.name("Coffee", "Cafe")
-    office.enter(office.ann_id, [
+    office.charge_each(office.ann_id, [
       ("CAFE NERO 12", 9.00), ("Café 9", 8.00), ("LE CAFE", 7.00), ("Coffee", 6.00),
     ])
     expect asked(office.ann) == ["Coffee 9.00", "Café 9 8.00", "LE CAFE 7.00", "Coffee 6.00"]
@@ -97,7 +97,7 @@ test "a corrected charge goes to the merchant that it now belongs to" {
 test "an answer from before a merchant was named covers just its charge, and is offered again" {
   play(() => {
     office = Office.with_two_orders()
-    office.enter(office.bo_id, [("AMZN Mktp US*9XK2P", 25.00)])
+    office.charge_each(office.bo_id, [("AMZN Mktp US*9XK2P", 25.00)])
     seen = shown_to(office.ann)
     id = office.name_amazon()
     _ = office.ann.send(Server.questions.explain(seen[..1], :business, "Monitor"))
@@ -162,7 +162,7 @@ test "a merchant's charges on two cards are two questions, and none returns to i
     seen = shown_to(office.ann)
     _ = office.ann.send(Server.questions.pass_on(seen[..1], office.bo_id, ""))
     _ = office.kim.send(Server.questions.pass_on(seen[1..], office.bo_id, ""))
-    office.enter(office.bo_id, [("AMZN Mktp US*9XK2P", 25.00)])
+    office.charge_each(office.bo_id, [("AMZN Mktp US*9XK2P", 25.00)])
     _ = office.name_amazon()
     expect asked(office.bo) == ["Amazon 148.44", "Amazon 25.00"]
     expect office.bo.send(Server.questions.mine()).map(it => it.cardholder) == ["Ann", "Bo"]

@@ -63,8 +63,8 @@ test "there's no button unless two questions have the person's own words for wor
   play(() => {
     office = Office.with_subscriptions([("Spa", 45.00)])
     _ = office.ann.send(Server.questions.explain(shown_to(office.ann), :personal, "I'll pay cash"))
-    office.enter(office.ann_id, [adobe, ("Spa", 60.00)])
-    office.enter(office.bo_id, [adobe, zoom])
+    office.charge_each(office.ann_id, [adobe, ("Spa", 60.00)])
+    office.charge_each(office.bo_id, [adobe, zoom])
     for person in [office.ann, office.bo] {
       tab = person.open_tab("/questions")
       expect tab.count(css(".question")) == 2 and not tab.is_visible(button)
@@ -134,7 +134,7 @@ test "a refund lowers the total, and a charge that was passed on gets its own an
     with test_tabs {
   play(() => {
     office = Office.with_subscriptions([adobe, ("Zoom", -15.99)])
-    office.enter(office.bo_id, [adobe])
+    office.charge_each(office.bo_id, [adobe])
     pass_all(office.bo, office.ann_id)
     tab = office.ann.open_tab("/questions")
     use_button(tab)
@@ -159,7 +159,7 @@ test "it counts and lists the questions that are still to come, and Cancel saves
   play(() => {
     office =
       Office.with_subscriptions([adobe, ("Hotel", 240.00), ("Delta", 410.00), ("Avis", 88.00)])
-    office.enter(office.bo_id, [zoom, ("Zoom", 4.01)])
+    office.charge_each(office.bo_id, [zoom, ("Zoom", 4.01)])
     _ = office.bo.send(Server.questions.pass_on(shown_to(office.bo), office.ann_id, "Your seats"))
     tab = office.ann.open_tab("/questions")
     expect tab.texts(css(".question h2")) == ["Delta", "Hotel", "Avis"]
@@ -182,7 +182,7 @@ test "a bookkeeper has it for her own questions, and nobody else's" with test_ta
     office = Office.with_subscriptions([adobe, zoom])
     _ = office.explained_last_month(office.kim, office.kim_id, "Adobe", "Invoices")
     _ = office.explained_last_month(office.kim, office.kim_id, "Zoom", "Audit calls")
-    office.enter(office.kim_id, [adobe, zoom])
+    office.charge_each(office.kim_id, [adobe, zoom])
     use_button(office.kim.open_tab("/questions"))
     expect office.words_to_book()[2..] == ["Invoices 59.99", "Audit calls 15.99"]
     expect asked(office.ann) == ["Adobe 59.99", "Zoom 15.99"]
@@ -194,7 +194,7 @@ test "it covers no unticked charge, and one that was left out is then ticked aga
     office = Office.with_subscriptions([adobe, zoom, ("Zoom", 4.01)])
     tab = office.ann.open_tab("/questions")
     tab.click("Zoom, Jan 2, 2027, $4.01")
-    office.enter(office.ann_id, [("Adobe", 800.00)])
+    office.charge_each(office.ann_id, [("Adobe", 800.00)])
     wait(15s)
     tab.click(button)
     expect listed(tab, ".amount") == ["$59.99", "$15.99"]
@@ -227,7 +227,7 @@ test "nothing joins the list while it's being read" with test_tabs {
     office = Office.with_subscriptions([adobe, zoom])
     tab = office.ann.open_tab("/questions")
     tab.click(button)
-    office.enter(office.ann_id, [dropbox, ("Zoom", 800.00)])
+    office.charge_each(office.ann_id, [dropbox, ("Zoom", 800.00)])
     wait(15s)
     confirm(tab)
     expect is_told(tab, "2 questions about 2 charges, $75.98")
@@ -241,7 +241,7 @@ test "a begun question is left alone, even once larger ones have taken its place
     tab = office.ann.open_tab("/questions")
     way = each("Personal", "Same as last time: File sharing")
     choose(tab, "Dropbox", way)
-    office.enter(office.ann_id, [("Hotel", 240.00), ("Delta", 410.00), ("Avis", 88.00)])
+    office.charge_each(office.ann_id, [("Hotel", 240.00), ("Delta", 410.00), ("Avis", 88.00)])
     wait(15s)
     use_button(tab)
     expect office.words_to_book() == ["Design software 59.99", "Client calls 15.99"]

@@ -34,7 +34,7 @@ test "the answers cover no charge that was left out, or added since" {
     office = Office.with_subscriptions([adobe, zoom, ("Zoom", 4.01)])
     var repeats = repeats_for(office.ann)
     _ = repeats[1].ticked.pop()
-    office.enter(office.ann_id, [("Adobe", 800.00)])
+    office.charge_each(office.ann_id, [("Adobe", 800.00)])
     _ = office.ann.send(Server.questions.repeat_answers(repeats))
     expect office.words_to_book() == both and asked(office.ann) == ["Adobe 800.00", "Zoom 4.01"]
   })
@@ -51,7 +51,7 @@ test "if any one charge has changed or moved on, none of the answers is saved" {
     match each(Meanwhile.all) {
       :deleted => office.kim.send(Server.charges.delete(ticked[0]))
       :corrected => {
-        was = details(office.ann_id, merchant, amount, date: "2027-01-02")
+        was = details(office.ann_id, merchant, amount)
         change = Edit.of(was, details(office.ann_id, merchant, 800.00))
         _ = office.kim.send(Server.charges.correct(ticked[0].id, change))
       }
@@ -77,7 +77,7 @@ test "none is saved if questions have been joined or parted, even though their w
       _ = office.explained_last_month(office.ann, office.ann_id, merchant, "Software")
     }
 
-    office.enter(office.ann_id, [adobe, zoom, dropbox])
+    office.charge_each(office.ann_id, [adobe, zoom, dropbox])
     apart = repeats_for(office.ann)
     id = office.name("Tools", "Zoom\nDropbox")
     joined = repeats_for(office.ann)

@@ -75,7 +75,7 @@ fn add_taxi(office: Office, is_named: Bool, dollars: Int) {
 }
 
 fn Sitting.box(self, dollars: Int) -> Text {
-  "{text(@is_named, dollars)}, Feb 10, 2027, ${dollars}.00"
+  "{text(@is_named, dollars)}, Jan 2, 2027, ${dollars}.00"
 }
 
 const card = "[aria-label='Taxi']"

@@ -209,7 +209,7 @@ fn Visit.make(edit self, change: Change) {
   match change {
     :add(shop) => {
       @latest += 1
-      @office.enter(@office.ann_id, [(shop.text, Amount.units(@latest * 100))])
+      @office.charge_each(@office.ann_id, [(shop.text, Amount.units(@latest * 100))])
     }
     :correct_date(dollars) => if @open_charge(dollars) is some(entry) {
       date = entry.details.date.plus_days(1) else panic("there's a next day")
