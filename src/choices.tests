@@ -6,6 +6,7 @@ import ./answers
 import ./helpers { Office, adobe, asked, dropbox, zoom }
 import ./main { play }
 import ./people
+import ./screen_helpers { choose, panel, repeat_button, use_repeat_button }
 
 with scenarios
 
@@ -15,21 +16,14 @@ fn four_charges() -> Office {
   Office.with_subscriptions([adobe, zoom, ("Zoom", 4.01), dropbox])
 }
 
-fn card(title: Str) -> Text { ".question[aria-label='{title}']" }
-
 fn make_choices(tab: BrowserTab) {
   tab.click(small_zoom)
-  tab.click(css("{card("Dropbox")} button", text: "Personal"))
+  choose(tab, "Dropbox", "Personal")
 }
 
 fn has_choices(tab: BrowserTab) -> Bool {
   not tab.is_checked(small_zoom)
-    and tab.texts(css("{card("Dropbox")} [aria-pressed='true']")) == ["Personal"]
-}
-
-fn use_button(tab: BrowserTab) {
-  tab.click("Same as last time for all")
-  tab.click(css("dialog .primary"))
+    and tab.texts(css("{panel("Dropbox")} [aria-pressed='true']")) == ["Personal"]
 }
 
 test "after Back with no connection, Ann's choices stay, or aren't taken until it's up to date"
@@ -60,7 +54,7 @@ test "after Back with no connection, Ann's choices stay, or aren't taken until i
     }
 
     expect has_choices(tab) and not tab.is_checked("Zoom, Jan 2, 2027, $700.00")
-    use_button(tab)
+    use_repeat_button(tab)
     expect tab.is_visible("Thanks! You've explained 2 questions about 2 charges, $75.98 in all.")
     expect asked(office.ann) == ["Zoom 704.01", "Dropbox 11.99"]
   })
@@ -74,7 +68,7 @@ test "naming or removing a merchant leaves a question with the same charges as A
     office = four_charges()
     tab = office.ann.open_tab("/questions")
     make_choices(tab)
-    words = css("{card("Dropbox")} textarea")
+    words = css("{panel("Dropbox")} textarea")
     tab.type(words, "Family photos")
     var latest_id = ""
     for step in 0..3 {
@@ -90,7 +84,7 @@ test "naming or removing a merchant leaves a question with the same charges as A
       expect not tab.is_visible("New or changed") and tab.count(css("#notices")) == 0
     }
 
-    use_button(tab)
+    use_repeat_button(tab)
     expect office.words_to_book() == ["Design software 59.99", "Client calls 15.99"]
   })
 }
@@ -107,7 +101,7 @@ test "when Kim joins two questions, what Ann unticked or had begun on is marked 
       == ["Adobe", "$59.99", "Software", "$31.99"]
     expect marked(tab)
       == ["$59.99", "$15.99", "New or changed", "$4.01", "New or changed", "$11.99"]
-    expect tab.texts(css("{card("Software")} .primary")) == ["Explain 1 charge · $15.99"]
+    expect tab.texts(css("{panel("Software")} .primary")) == ["Explain 1 charge · $15.99"]
   })
 }
 
@@ -118,13 +112,13 @@ test "the parts of a question that was begun stay in sight, and its words are qu
     office.charge_each(office.ann_id, [("Hotel", 240.00), ("Delta", 25.00), ("Avis", 21.00)])
     id = office.name("Software", "Zoom\nDropbox")
     tab = office.ann.open_tab("/questions")
-    tab.type(css("{card("Software")} textarea"), "Family things")
+    tab.type(css("{panel("Software")} textarea"), "Family things")
     office.remove(id)
     wait(15s)
     expect tab.texts(css(".question h2")) == ["Hotel", "Adobe", "Delta", "Zoom", "Dropbox"]
     expect tab.count(css(".lines .badge")) == 3 and not tab.is_checked(small_zoom)
     expect tab.has_text(css("#notices"), "Family things")
-    expect not tab.is_visible("Same as last time for all")
+    expect not tab.is_visible(repeat_button)
   })
 }
 

@@ -11,18 +11,12 @@ import ./questions
 
 with scenarios
 
-// Has Kim correct the last charge that she added.
-fn correct(office: Office, corrected: Details) {
-  entry = copy office.kim.send(Server.ledger.latest())[0]
-  _ = office.kim.send(Server.charges.correct(entry.version.id, Edit.of(entry.details, corrected)))
-}
-
 test "an answer to a charge that has since been corrected is refused" {
   play(() => {
     office = Office()
-    office.taxis_for_ann([8.00])
+    id = office.charge(office.ann_id, "Taxi", 8.00)
     seen = shown_to(office.ann)
-    correct(office, details(office.ann_id, "Taxi", 800.00))
+    office.correct(id, it => Details { ..it, amount: 800.00 })
     expect office.ann.send(Server.questions.explain(seen, :business, "Airport")) fails _
     expect office.kim.send(Server.charges.delete(seen[0])) fails _
     expect totals(office.ann) == ["800.00"]
@@ -33,12 +27,12 @@ test "correcting a merchant or a cardholder puts a charge in the right question"
   play(() => {
     office = Office()
     office.taxis_for_ann([1.00])
-    _ = office.charge(office.kim_id, "Txai", 20.00)
-    correct(office, details(office.ann_id, "Taxi", 20.00))
+    id = office.charge(office.kim_id, "Txai", 20.00)
+    office.correct(id, it => Details { ..it, merchant: "Taxi", cardholder_id: office.ann_id })
     expect totals(office.ann) == ["21.00"] and totals(office.kim).is_empty()
 
     // That wasn't Kim passing it on, so it can be hers again.
-    correct(office, details(office.kim_id, "Taxi", 20.00))
+    office.correct(id, it => Details { ..it, cardholder_id: office.kim_id })
     expect totals(office.kim) == ["20.00"]
   })
 }
@@ -46,9 +40,12 @@ test "correcting a merchant or a cardholder puts a charge in the right question"
 test "correcting the cardholder doesn't return a charge to someone who passed it on" {
   play(() => {
     office = Office()
-    office.taxis_for_ann([12.00])
+    id = office.charge(office.ann_id, "Taxi", 12.00)
     pass_all(office.ann, office.bo_id)
-    for id in [office.bo_id, office.ann_id] { correct(office, details(id, "Taxi", 12.00)) }
+    for cardholder_id in [office.bo_id, office.ann_id] {
+      office.correct(id, it => Details { ..it, cardholder_id })
+    }
+
     expect totals(office.ann).is_empty() and totals(office.bo) == ["12.00"]
   })
 }
@@ -56,9 +53,9 @@ test "correcting the cardholder doesn't return a charge to someone who passed it
 test "a charge that has been explained can't be corrected or deleted" {
   play(() => {
     office = Office()
-    office.taxis_for_ann([12.00])
+    id = office.charge(office.ann_id, "Taxi", 12.00)
     _ = explain_all(office.ann)
-    expect correct(office, details(office.ann_id, "Taxi", 99.00)) fails e
+    expect office.correct(id, it => Details { ..it, amount: 99.00 }) fails e
       and e.message.contains("has been explained")
     version = copy office.kim.send(Server.ledger.latest())[0].version
     expect office.kim.send(Server.charges.delete(version)) fails e and e.kind is :not_found

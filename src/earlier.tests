@@ -1,4 +1,3 @@
-import calls { Edit }
 import csv
 import tasks
 import test_tabs { css }
@@ -8,7 +7,7 @@ import ./answer { Words }
 import ./answers
 import ./charge { Details, Version }
 import ./charges
-import ./helpers { Office, details, explain_all, shown_to, totals }
+import ./helpers { Office, explain_all, shown_to, totals }
 import ./ledger
 import ./main { play }
 import ./people
@@ -107,8 +106,7 @@ test "an answer that's sent on to Cy outlasts a correction and a restart" with t
     expect sent.contains("Was this the team meal?")
     expect not sent.contains("Birthday") and not sent.contains("personal")
 
-    was = details(office.bo_id, "Bistro", 85.00)
-    _ = office.kim.send(Server.charges.correct(id, Edit.of(was, Details { ..was, amount: 58.00 })))
+    office.correct(id, it => Details { ..it, amount: 58.00 })
     kill()
     start([])
     tab = office.kim.open_tab("/charges")

@@ -7,6 +7,7 @@ import ./answer { Words }
 import ./answers
 import ./charge { Details, Merchant, Version }
 import ./charges
+import ./ledger
 import ./merchants { Listed, Naming }
 import ./named_merchant { MerchantName }
 import ./people { invited }
@@ -61,6 +62,13 @@ pub fn Office.charge_each(self, cardholder_id: Str, entered: [(Merchant, Amount)
 
 pub fn Office.taxis_for_ann(self, amounts: [Amount]) {
   for amount in amounts { _ = @charge(@ann_id, "Taxi", amount) }
+}
+
+// Has Kim correct one of the last charges that she added.
+pub fn Office.correct(self, id: Str, change: fn(Details) -> Details) {
+  entry = @kim.send(Server.ledger.latest()).first_where(it => it.version.id == id)
+    else panic("it's among the last to be added")
+  _ = @kim.send(Server.charges.correct(id, Edit.of(entry.details, change(entry.details))))
 }
 
 pub const dear_order: Merchant = "AMZN Mktp US*2K4AB12C3"

@@ -4,7 +4,6 @@ import csv
 import test_tabs { BrowserTab, css, open_blank_tab }
 import server/scenarios { kill, start, wait }
 import ./charge { Details, Merchant }
-import ./charges
 import ./helpers { Office, shown_to, totals }
 import ./ledger
 import ./main { play }
@@ -12,14 +11,15 @@ import ./questions
 
 with scenarios
 
-fn paste_for_ann(tab: BrowserTab, lines: [Str], skips_known: Bool = true) {
-  paste_for(tab, "Ann", lines, skips_known)
+// Fills in the dialog, and leaves it open.
+fn begin_paste(tab: BrowserTab, lines: [Str], cardholder: Str = "Ann") {
+  tab.click("Paste several")
+  tab.type("Whose card", cardholder)
+  tab.paste(css("textarea"), lines.join("\n"))
 }
 
-fn paste_for(tab: BrowserTab, name: Str, lines: [Str], skips_known: Bool) {
-  tab.click("Paste several")
-  tab.type("Whose card", name)
-  tab.paste(css("textarea"), lines.join("\n"))
+fn paste(tab: BrowserTab, lines: [Str], cardholder: Str = "Ann", skips_known: Bool = true) {
+  begin_paste(tab, lines, cardholder: cardholder)
   if not skips_known { tab.click("Skip charges that are already here") }
   tab.click(css("dialog .primary"))
 }
@@ -41,7 +41,7 @@ test "Kim pastes two tickets, then again, and then without skipping" with test_t
       "2027-01-02, DELTA AIR 0062341, 612.40",
     ]
     tab = office.kim.open_tab("/add")
-    paste_for_ann(tab, tickets)
+    paste(tab, tickets)
     expect tab.is_visible("1 charge added, and 1 already here.")
     expect tab.texts(css(".skipped li span"))
       == ["Line 2", "Jan 2, 2027", "DELTA AIR 0062341", "$612.40"]
@@ -49,10 +49,10 @@ test "Kim pastes two tickets, then again, and then without skipping" with test_t
     expect totals(office.ann) == ["1224.80"]
     expect tab.count(css(".badge", text: "Duplicate?")) == 2
 
-    paste_for_ann(tab, tickets)
+    paste(tab, tickets)
     expect skipped(tab) == ["Line 1", "Line 2"] and totals(office.ann) == ["1224.80"]
 
-    paste_for_ann(tab, tickets, skips_known: false)
+    paste(tab, tickets, skips_known: false)
     expect tab.is_visible("2 charges added.") and tab.count(css(".skipped")) == 0
     expect anns_question(office).size == 4 and totals(office.ann) == ["2449.60"]
   })
@@ -64,7 +64,7 @@ test "a saved charge accounts for one line, in its own spelling, and a heading i
     office = Office()
     _ = office.charge(office.ann_id, "UBER *TRIP 88", 24.60)
     tab = office.kim.open_tab("/add")
-    paste_for_ann(tab, [
+    paste(tab, [
       "Date, Merchant, Amount",
       "2027-01-02, UBER *TRIP 88, 24.60",
       "2027-01-02, UBER *TRIP 88, 24.60",
@@ -83,10 +83,10 @@ test "the list stays until Kim dismisses it or leaves the screen" with test_tabs
     office = Office()
     office.taxis_for_ann([12.00])
     tab = office.kim.open_tab("/add")
-    paste_for_ann(tab, ["", "", taxi])
+    paste(tab, ["", "", taxi])
     office.taxis_for_ann([3.00])
     wait(5m)
-    paste_for_ann(tab, ["2027-12-01, Hotel, 90"])
+    paste(tab, ["2027-12-01, Hotel, 90"])
     expect tab.is_visible("Hotel, 2027-12-01: That date hasn't come yet.")
     tab.click("Cancel")
     expect skipped(tab) == ["Line 3"]
@@ -105,7 +105,7 @@ test "the list is of the lines that were sent, whatever happens before the reply
     office.taxis_for_ann([12.00])
     tab = office.kim.open_tab("/add")
     tab.set_network(each(:late_request(5s), :lost_reply(1)))
-    paste_for_ann(tab, ["2027-01-02, Hotel, 90", taxi])
+    paste(tab, ["2027-01-02, Hotel, 90", taxi])
     tab.type(css("textarea"), "2027-02-11, Zoo, 1")
     if each(true, false) { tab.click("Cancel") }
     wait(45s)
@@ -121,7 +121,7 @@ test "the largest paste is accounted for, even if its reply is lost" with test_t
     office.taxis_for_ann([12.00])
     tab = office.kim.open_tab("/add")
     tab.set_network(:lost_reply(1))
-    paste_for_ann(tab, List.filled(499, "2027-01-02, Taxi, 1") + [taxi])
+    paste(tab, List.filled(499, "2027-01-02, Taxi, 1") + [taxi])
     wait(45s)
     expect skipped(tab) == ["Line 500"] and totals(office.ann) == ["511.00"]
   })
@@ -129,12 +129,10 @@ test "the largest paste is accounted for, even if its reply is lost" with test_t
 
 // ## Charges that were corrected
 
-// Has Kim correct the latest charge from this merchant.
-fn correct(office: Office, merchant: Merchant, change: fn(Details) -> Details) {
-  entry = office.kim.send(Server.ledger.latest()).first_where(it => it.details.merchant == merchant)
+// The id of the latest charge that has this text.
+fn id_of(office: Office, text: Merchant) -> Text {
+  office.kim.send(Server.ledger.latest()).first_where(it => it.details.merchant == text)?.version.id
     else panic("it's saved")
-  correction = Edit.of(entry.details, change(entry.details))
-  _ = office.kim.send(Server.charges.correct(entry.version.id, correction))
 }
 
 fn skipped_with_marks(tab: BrowserTab) -> List<Text> {
@@ -147,20 +145,20 @@ test "a statement that's pasted again doesn't bring back what Kim has corrected"
   play(() => {
     office = Office()
     statement: [Str] = ["2027-01-02,Hotel,240.00", "2027-01-02,Spa,60.00"]
-    paste_for_ann(office.kim.open_tab("/add"), statement)
+    paste(office.kim.open_tab("/add"), statement)
     _ = office.ann.send(Server.questions.pass_on(shown_to(office.ann)[1..], office.cy_id, ""))
-    correct(office, "Hotel", it => Details { ..it, cardholder_id: office.bo_id })
-    correct(office, "Spa", it => Details { ..it, merchant: "Spa Hotel" })
+    office.correct(id_of(office, "Hotel"), it => Details { ..it, cardholder_id: office.bo_id })
+    office.correct(id_of(office, "Spa"), it => Details { ..it, merchant: "Spa Hotel" })
     kill()
     start([])
 
     tab = office.kim.open_tab("/add")
-    paste_for_ann(tab, statement)
+    paste(tab, statement)
     expect totals(office.ann) == [] and totals(office.bo) == ["240.00"]
     expect totals(office.cy) == ["60.00"]
     expect skipped_with_marks(tab) == ["Line 1", corrected, "Line 2", corrected]
 
-    paste_for(tab, "Bo", statement[..1], true)
+    paste(tab, statement[..1], cardholder: "Bo")
     expect skipped_with_marks(tab) == ["Line 1"] and totals(office.bo) == ["240.00"]
   })
 }
@@ -170,14 +168,14 @@ test "a corrected charge accounts for one line, after those that were never corr
   play(() => {
     office = Office()
     (tab, fare) = (office.kim.open_tab("/add"), "2027-01-02,Taxi,20.00")
-    paste_for_ann(tab, [fare])
-    correct(office, "Taxi", it => Details { ..it, amount: 22.00 })
-    paste_for_ann(tab, [fare, fare])
+    paste(tab, [fare])
+    office.correct(id_of(office, "Taxi"), it => Details { ..it, amount: 22.00 })
+    paste(tab, [fare, fare])
     expect totals(office.ann) == ["42.00"] and skipped_with_marks(tab) == ["Line 1", corrected]
 
-    paste_for_ann(tab, [fare, fare])
+    paste(tab, [fare, fare])
     expect skipped_with_marks(tab) == ["Line 1", "Line 2", corrected]
-    paste_for_ann(tab, [fare], skips_known: false)
+    paste(tab, [fare], skips_known: false)
     expect totals(office.ann) == ["62.00"]
   })
 }
@@ -186,8 +184,8 @@ test "a charge that was typed in matches only as it is now" with test_tabs {
   play(() => {
     office = Office()
     office.charge_each(office.ann_id, [("Cafe", 5.00)])
-    correct(office, "Cafe", it => Details { ..it, amount: 50.00 })
-    paste_for_ann(office.kim.open_tab("/add"), ["2027-01-02,Cafe,5.00"])
+    office.correct(id_of(office, "Cafe"), it => Details { ..it, amount: 50.00 })
+    paste(office.kim.open_tab("/add"), ["2027-01-02,Cafe,5.00"])
     expect totals(office.ann) == ["55.00"]
   })
 }
@@ -199,12 +197,6 @@ const order = "Order of dates"
 fn open_in(office: Office, language: Str) -> BrowserTab {
   open_blank_tab(browser: "laptop").set_language(language)
   office.kim.open_tab("/add", browser: "laptop")
-}
-
-fn begin_paste(tab: BrowserTab, lines: [Str]) {
-  tab.click("Paste several")
-  tab.type("Whose card", "Ann")
-  tab.paste(css("textarea"), lines.join("\n"))
 }
 
 fn downloaded_dates(office: Office) -> List<Text> {

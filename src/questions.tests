@@ -1,9 +1,8 @@
-import calls { Edit }
 import test_tabs { css }
 import server/scenarios { anonymous, becomes_true, kill, start, wait }
 import ./answers
-import ./charges
-import ./helpers { Office, details, explain_all, shown_to, totals }
+import ./charge { Details }
+import ./helpers { Office, explain_all, shown_to, totals }
 import ./main { play }
 
 with scenarios
@@ -202,8 +201,7 @@ test "if a charge is corrected while an answer is on its way, Ann is told and ke
     tab.type("What was it for?", "Airport")
     tab.set_network(:late_request(5s))
     tab.click("Explain 1 charge · $8.00")
-    change = Edit.of(details(office.ann_id, "Taxi", 8.00), details(office.ann_id, "Taxi", 800.00))
-    _ = office.kim.send(Server.charges.correct(id, change))
+    office.correct(id, it => Details { ..it, amount: 800.00 })
     wait(30s)
     expect tab.has_text(css(".question"), "nothing was saved") and tab.is_visible("New or changed")
     expect tab.value("What was it for?") == "Airport" and totals(office.ann) == ["800.00"]

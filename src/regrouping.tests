@@ -1,9 +1,9 @@
 // What naming a merchant does to questions and answers.
-import calls { Edit }
 import tasks
 import test_tabs { css }
 import server/scenarios { TestClient, kill, start, wait }
 import ./answers
+import ./charge { Details }
 import ./charges
 import ./helpers { Office, asked, cheap_order, dear_order, details, explain_all, shown_to, totals }
 import ./ledger
@@ -87,9 +87,7 @@ test "a corrected charge goes to the merchant that it now belongs to" {
     office = Office.with_two_orders()
     _ = office.name_amazon()
     id = office.charge(office.ann_id, "AMNZ Mktp", 1.00)
-    change =
-      Edit.of(details(office.ann_id, "AMNZ Mktp", 1.00), details(office.ann_id, "AMZN Mktp", 1.00))
-    _ = office.kim.send(Server.charges.correct(id, change))
+    office.correct(id, it => Details { ..it, merchant: "AMZN Mktp" })
     expect asked(office.ann) == ["Amazon 149.44"]
   })
 }

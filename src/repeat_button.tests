@@ -6,35 +6,19 @@ import ./charges
 import ./helpers { Office, adobe, asked, dropbox, pass_all, shown_to, zoom }
 import ./main { play }
 import ./questions
+import ./screen_helpers { choose, confirm, panel, repeat_button, use_repeat_button }
 
 with scenarios
-
-const button = "Same as last time for all"
-
-fn confirm(tab: BrowserTab) { tab.click(css("dialog .primary")) }
-
-fn use_button(tab: BrowserTab) {
-  tab.click(button)
-  confirm(tab)
-}
 
 fn is_told(tab: BrowserTab, figures: Str) -> Bool {
   tab.is_visible("Thanks! You've explained {figures} in all.")
 }
 
-fn card(title: Str) -> Text { ".question[aria-label='{title}']" }
-
-fn choose(tab: BrowserTab, title: Str, kind: Str) {
-  tab.click(css("{card(title)} button", text: kind))
-}
-
-// ## The ticket's cases
-
 test "one use explains three questions, and each answer then stands by itself" with test_tabs {
   play(() => {
     office = Office.with_subscriptions([adobe, zoom, dropbox, ("Zoom", 4.01)])
     tab = office.ann.open_tab("/questions")
-    use_button(tab)
+    use_repeat_button(tab)
     expect is_told(tab, "3 questions about 4 charges, $91.98")
     kill()
     start([])
@@ -53,9 +37,9 @@ test "a question with no words to offer is left, and the button goes" with test_
   play(() => {
     office = Office.with_subscriptions([adobe, zoom, ("Hotel", 240.00)])
     tab = office.ann.open_tab("/questions")
-    use_button(tab)
+    use_repeat_button(tab)
     expect is_told(tab, "2 questions about 2 charges, $75.98")
-    expect tab.texts(css(".question h2")) == ["Hotel"] and not tab.is_visible(button)
+    expect tab.texts(css(".question h2")) == ["Hotel"] and not tab.is_visible(repeat_button)
   })
 }
 
@@ -67,7 +51,7 @@ test "there's no button unless two questions have the person's own words for wor
     office.charge_each(office.bo_id, [adobe, zoom])
     for person in [office.ann, office.bo] {
       tab = person.open_tab("/questions")
-      expect tab.count(css(".question")) == 2 and not tab.is_visible(button)
+      expect tab.count(css(".question")) == 2 and not tab.is_visible(repeat_button)
     }
   })
 }
@@ -76,12 +60,12 @@ test "a question that's begun doesn't count, and keeps what was put there" with 
   play(() => {
     office = Office.with_subscriptions([adobe, zoom, dropbox])
     tab = office.ann.open_tab("/questions")
-    tab.type(css("{card("Zoom")} textarea"), "Webinar")
+    tab.type(css("{panel("Zoom")} textarea"), "Webinar")
     choose(tab, "Dropbox", each("Personal", "I don't recognize it"))
-    expect not tab.is_visible(button)
+    expect not tab.is_visible(repeat_button)
 
     choose(tab, "Dropbox", "For work")
-    use_button(tab)
+    use_repeat_button(tab)
     expect is_told(tab, "2 questions about 2 charges, $71.98")
     expect office.words_to_book() == ["Design software 59.99", "File sharing 11.99"]
     expect asked(office.ann) == ["Zoom 15.99"] and tab.value("What was it for?") == "Webinar"
@@ -94,7 +78,7 @@ test "if a charge is deleted first, nothing is saved, Ann is told why, and she c
     office = Office.with_subscriptions([adobe, zoom, dropbox])
     tab = office.ann.open_tab("/questions")
     deleting = Server.charges.delete(shown_to(office.ann)[1])
-    tab.click(button)
+    tab.click(repeat_button)
     if each(true, false) {
       tab.set_network(:late_request(5s))
       confirm(tab)
@@ -109,7 +93,7 @@ test "if a charge is deleted first, nothing is saved, Ann is told why, and she c
     expect tab.has_text(css("body"), "A charge has changed or moved on since you saw it")
     expect office.words_to_book().is_empty()
 
-    use_button(tab)
+    use_repeat_button(tab)
     expect is_told(tab, "2 questions about 2 charges, $71.98")
     expect office.words_to_book() == ["Design software 59.99", "File sharing 11.99"]
     expect not tab.has_text(css("body"), "nothing was saved")
@@ -121,7 +105,7 @@ test "on a bad network the answers are saved once, and Ann is told so" with test
     office = Office.with_subscriptions([adobe, zoom])
     tab = office.ann.open_tab("/questions")
     tab.set_network(each(:lost_reply(1), :lost_request(1), :late_request(5s), :repeat(5s)))
-    use_button(tab)
+    use_repeat_button(tab)
     wait(10s)
     expect is_told(tab, "2 questions about 2 charges, $75.98")
     expect office.words_to_book() == ["Design software 59.99", "Client calls 15.99"]
@@ -137,7 +121,7 @@ test "a refund lowers the total, and a charge that was passed on gets its own an
     office.charge_each(office.bo_id, [adobe])
     pass_all(office.bo, office.ann_id)
     tab = office.ann.open_tab("/questions")
-    use_button(tab)
+    use_repeat_button(tab)
     expect is_told(tab, "3 questions about 3 charges, $103.99")
     expect office.kim.send(Server.answers.to_book()).map(it => {
       "{it.explanation.writer}, {it.explanation.cardholder}'s card: {it.explanation.answer.text}"
@@ -164,7 +148,7 @@ test "it counts and lists the questions that are still to come, and Cancel saves
     tab = office.ann.open_tab("/questions")
     expect tab.texts(css(".question h2")) == ["Delta", "Hotel", "Avis"]
 
-    tab.click(button)
+    tab.click(repeat_button)
     expect tab.is_visible("This explains 2 questions about 3 charges, $79.99 in all, as for work.")
     expect listed(tab, "h3") == ["Adobe", "Zoom on Bo's card"]
     expect listed(tab, "q") == ["Design software", "Client calls", "Your seats"]
@@ -172,7 +156,7 @@ test "it counts and lists the questions that are still to come, and Cancel saves
     tab.click("Cancel")
     expect listed(tab, "h3").is_empty() and office.words_to_book().is_empty()
 
-    use_button(tab)
+    use_repeat_button(tab)
     expect office.words_to_book() == ["Design software 59.99", "Client calls 20.00"]
   })
 }
@@ -183,7 +167,7 @@ test "a bookkeeper has it for her own questions, and nobody else's" with test_ta
     _ = office.explained_last_month(office.kim, office.kim_id, "Adobe", "Invoices")
     _ = office.explained_last_month(office.kim, office.kim_id, "Zoom", "Audit calls")
     office.charge_each(office.kim_id, [adobe, zoom])
-    use_button(office.kim.open_tab("/questions"))
+    use_repeat_button(office.kim.open_tab("/questions"))
     expect office.words_to_book()[2..] == ["Invoices 59.99", "Audit calls 15.99"]
     expect asked(office.ann) == ["Adobe 59.99", "Zoom 15.99"]
   })
@@ -196,7 +180,7 @@ test "it covers no unticked charge, and one that was left out is then ticked aga
     tab.click("Zoom, Jan 2, 2027, $4.01")
     office.charge_each(office.ann_id, [("Adobe", 800.00)])
     wait(15s)
-    tab.click(button)
+    tab.click(repeat_button)
     expect listed(tab, ".amount") == ["$59.99", "$15.99"]
     expect listed(tab, "article > small") == List.filled(2, Text("1 left out will stay open"))
 
@@ -214,10 +198,10 @@ test "a question with nothing ticked doesn't count, and is left as it is" with t
     tab = office.ann.open_tab("/questions")
     tab.click("Zoom, Jan 2, 2027, $15.99")
     tab.click("Adobe, Jan 2, 2027, $59.99")
-    expect not tab.is_visible(button)
+    expect not tab.is_visible(repeat_button)
 
     tab.click("Adobe, Jan 2, 2027, $59.99")
-    use_button(tab)
+    use_repeat_button(tab)
     expect asked(office.ann) == ["Zoom 15.99"] and not tab.is_checked("Zoom, Jan 2, 2027, $15.99")
   })
 }
@@ -226,7 +210,7 @@ test "nothing joins the list while it's being read" with test_tabs {
   play(() => {
     office = Office.with_subscriptions([adobe, zoom])
     tab = office.ann.open_tab("/questions")
-    tab.click(button)
+    tab.click(repeat_button)
     office.charge_each(office.ann_id, [dropbox, ("Zoom", 800.00)])
     wait(15s)
     confirm(tab)
@@ -243,9 +227,9 @@ test "a begun question is left alone, even once larger ones have taken its place
     choose(tab, "Dropbox", way)
     office.charge_each(office.ann_id, [("Hotel", 240.00), ("Delta", 410.00), ("Avis", 88.00)])
     wait(15s)
-    use_button(tab)
+    use_repeat_button(tab)
     expect office.words_to_book() == ["Design software 59.99", "Client calls 15.99"]
-    expect tab.texts(css("{card("Dropbox")} [aria-pressed='true']"))
+    expect tab.texts(css("{panel("Dropbox")} [aria-pressed='true']"))
       == [if way == "Personal" { "Personal" } else { "For work" }]
   })
 }
@@ -255,7 +239,7 @@ test "if every question has gone before it arrives, Ann is still told why" with 
     office = Office.with_subscriptions([adobe, zoom])
     tab = office.ann.open_tab("/questions")
     tab.set_network(:late_request(5s))
-    use_button(tab)
+    use_repeat_button(tab)
     _ = office.kim.send(Server.questions.pass_on(shown_to(office.ann), office.bo_id, ""))
     wait(30s)
     expect tab.is_visible("Nothing to explain") and tab.has_text(css("body"), "nothing was saved")
@@ -267,13 +251,13 @@ test "after an outage nothing is saved, and Ann can try again" with test_tabs {
     office = Office.with_subscriptions([adobe, zoom])
     tab = office.ann.open_tab("/questions")
     tab.set_network(:offline)
-    use_button(tab)
+    use_repeat_button(tab)
     wait(45s)
     tab.set_network(:ok)
     wait(45s)
     expect office.words_to_book().is_empty() and tab.count(css("[role='alert']")) > 0
 
-    use_button(tab)
+    use_repeat_button(tab)
     expect office.words_to_book() == ["Design software 59.99", "Client calls 15.99"]
   })
 }

@@ -1,10 +1,10 @@
 // Giving last time's words to several questions at once.
-import calls { Edit }
 import tasks
 import server/scenarios { kill, start }
 import ./answers
+import ./charge { Details }
 import ./charges
-import ./helpers { Office, adobe, asked, details, dropbox, pass_all, repeats_for, shown_to, zoom }
+import ./helpers { Office, adobe, asked, dropbox, pass_all, repeats_for, shown_to, zoom }
 import ./main { play }
 import ./questions { Repeat }
 
@@ -46,15 +46,10 @@ test "if any one charge has changed or moved on, none of the answers is saved" {
   play(() => {
     office = Office.with_subscriptions([adobe, zoom, dropbox])
     repeats = repeats_for(office.ann)
-    place = each(0..3)
-    (ticked, (merchant, amount)) = (repeats[place].ticked, [adobe, zoom, dropbox][place])
+    ticked = copy repeats[each(0..3)].ticked
     match each(Meanwhile.all) {
       :deleted => office.kim.send(Server.charges.delete(ticked[0]))
-      :corrected => {
-        was = details(office.ann_id, merchant, amount)
-        change = Edit.of(was, details(office.ann_id, merchant, 800.00))
-        _ = office.kim.send(Server.charges.correct(ticked[0].id, change))
-      }
+      :corrected => office.correct(ticked[0].id, it => Details { ..it, amount: 800.00 })
       :moved => {
         _ = office.kim.send(Server.questions.pass_on(ticked, office.bo_id, ""))
       }

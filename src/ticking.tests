@@ -6,6 +6,7 @@ import ./answers
 import ./charge { Merchant }
 import ./helpers { Office }
 import ./main { play }
+import ./screen_helpers { choose, panel }
 
 with scenarios
 
@@ -78,8 +79,6 @@ fn Sitting.box(self, dollars: Int) -> Text {
   "{text(@is_named, dollars)}, Jan 2, 2027, ${dollars}.00"
 }
 
-const card = "[aria-label='Taxi']"
-
 fn Sitting.ticked(self) -> List<Int> { @open.filter(dollars => @tab.is_checked(@box(dollars))) }
 
 fn Sitting.take_step(edit self, step: Step) {
@@ -87,8 +86,8 @@ fn Sitting.take_step(edit self, step: Step) {
   ticked = @ticked()
   match step {
     :toggle(place) => @tab.click(@box(@open[place % @open.size]))
-    :write => @tab.type(css("{card} textarea"), "Airport")
-    :say_personal => @tab.click(css("{card} button", text: "Personal"))
+    :write => @tab.type(css("{panel("Taxi")} textarea"), "Airport")
+    :say_personal => choose(@tab, "Taxi", "Personal")
     :pass => if not ticked.is_empty() { @pass(ticked) }
     :explain => if @is_begun and not ticked.is_empty() { @explain(ticked) }
     :another_arrives => @add_another()
@@ -100,7 +99,7 @@ fn Sitting.take_step(edit self, step: Step) {
 }
 
 fn Sitting.pass(edit self, ticked: [Int]) {
-  @tab.click(css("{card} button", text: "Pass to someone else"))
+  choose(@tab, "Taxi", "Pass to someone else")
   @tab.type("Pass to", "Bo")
   @tab.click("Pass on")
   wait(1s)
@@ -108,7 +107,7 @@ fn Sitting.pass(edit self, ticked: [Int]) {
 }
 
 fn Sitting.explain(edit self, ticked: [Int]) {
-  @tab.click(css("{card} .primary"))
+  @tab.click(css("{panel("Taxi")} .primary"))
   wait(1s)
   sent = copy @office.ann.send(Server.answers.mine())[0]
   expect sent.lines.map(line => line.amount.units / 100) == ticked

@@ -1,5 +1,4 @@
 // Whatever others do, and however late the page hears of it, it undoes none of Ann's choices.
-import calls { Edit }
 import test_tabs { BrowserTab, css }
 import server/scenarios { wait }
 import ../share/money { Amount }
@@ -14,6 +13,7 @@ import ./named_merchant { MerchantName }
 import ./people
 import ./questions
 import ./roles { Role }
+import ./screen_helpers { repeat_button }
 
 with scenarios
 
@@ -104,18 +104,18 @@ test "that's so when a charge is corrected to another shop, or moved away and ba
 
 data Row { dollars: Int, is_ticked: Bool, is_marked: Bool }
 
-data Card { selector: Text, rows: List<Row>, kind: Text, words: Text }
+data Panel { selector: Text, rows: List<Row>, kind: Text, words: Text }
 
-fn Card.charges(self) -> List<Int> { @rows.map(it => it.dollars).sorted() }
+fn Panel.charges(self) -> List<Int> { @rows.map(it => it.dollars).sorted() }
 
-fn Card.is_begun(self) -> Bool { @kind != "For work" or @words != "" }
+fn Panel.is_begun(self) -> Bool { @kind != "For work" or @words != "" }
 
-fn Card.row(self, dollars: Int) -> Row? { @rows.first_where(it => it.dollars == dollars) }
+fn Panel.row(self, dollars: Int) -> Row? { @rows.first_where(it => it.dollars == dollars) }
 
-fn read_cards(tab: BrowserTab) -> List<Card> {
+fn read_panels(tab: BrowserTab) -> List<Panel> {
   List.filled_by(tab.count(css(".question")), i => {
     selector = ".question:nth-of-type({i + 1})"
-    Card {
+    Panel {
       selector,
       rows: List.filled_by(tab.count(css("{selector} .lines li")), j => {
         read_row(tab, "{selector} .lines li:nth-child({j + 1})")
@@ -172,7 +172,7 @@ fn Visit.take_round(edit self, round: Round) {
   if round.way is not :at_once { @tab.set_network(:offline) }
   if round.way is :after_back { @tab.back() }
   for choice in round.choices { @choose(choice) }
-  var before = read_cards(@tab)
+  var before = read_panels(@tab)
   for change in round.changes {
     @make(change)
     if round.way is :at_once { before = @check_since(before) }
@@ -184,19 +184,19 @@ fn Visit.take_round(edit self, round: Round) {
 
 fn Visit.choose(edit self, choice: Choice) {
   (:untick(dollars) | :personal(dollars) | :unknown(dollars) | :write(dollars)) = choice
-  card = read_cards(@tab).first_where(it => it.row(dollars) is not none) else return
+  panel = read_panels(@tab).first_where(it => it.row(dollars) is not none) else return
   match choice {
-    :untick(_) => if card.row(dollars)?.is_ticked == true {
-      @tab.click(css("{card.selector} input[aria-label$='${dollars}.00']"))
+    :untick(_) => if panel.row(dollars)?.is_ticked == true {
+      @tab.click(css("{panel.selector} input[aria-label$='${dollars}.00']"))
       _ = @unticked.add(dollars)
     }
-    :personal(_) => @tab.click(css("{card.selector} button", text: "Personal"))
-    :unknown(_) => @tab.click(css("{card.selector} button", text: "I don't recognize it"))
-    :write(_) => @tab.type(css("{card.selector} textarea"), "About {dollars}")
+    :personal(_) => @tab.click(css("{panel.selector} button", text: "Personal"))
+    :unknown(_) => @tab.click(css("{panel.selector} button", text: "I don't recognize it"))
+    :write(_) => @tab.type(css("{panel.selector} textarea"), "About {dollars}")
   }
 
   if choice is :personal(_) | :unknown(_) {
-    for row in card.rows { _ = @not_for_work.add(row.dollars) }
+    for row in panel.rows { _ = @not_for_work.add(row.dollars) }
   }
 }
 
@@ -213,10 +213,10 @@ fn Visit.make(edit self, change: Change) {
     }
     :correct_date(dollars) => if @open_charge(dollars) is some(entry) {
       date = entry.details.date.plus_days(1) else panic("there's a next day")
-      @correct(entry, Details { ..entry.details, date })
+      @office.correct(entry.version.id, it => Details { ..it, date })
     }
     :correct_shop(dollars, shop) => if @open_charge(dollars) is some(entry) {
-      @correct(entry, Details { ..entry.details, merchant: shop.text })
+      @office.correct(entry.version.id, it => Details { ..it, merchant: shop.text })
     }
     :move(dollars) => if @open_charge(dollars) is some(entry) {
       to_id = if entry.asked_id == @office.ann_id { @office.bo_id } else { @office.ann_id }
@@ -243,30 +243,26 @@ fn Visit.open_charge(self, dollars: Int) -> Entry? {
     .first_where(it => it.status is :open and it.details.amount.units == dollars * 100)
 }
 
-fn Visit.correct(self, entry: Entry, details: Details) {
-  _ = @office.kim.send(Server.charges.correct(entry.version.id, Edit.of(entry.details, details)))
-}
-
 // Lets the page catch up, and returns what it then shows.
-fn Visit.check_since(edit self, before: [Card]) -> List<Card> {
+fn Visit.check_since(edit self, before: [Panel]) -> List<Panel> {
   wait(30s)
-  after = read_cards(@tab)
-  for card in after {
-    for row in card.rows.filter(it => it.is_ticked) {
+  after = read_panels(@tab)
+  for panel in after {
+    for row in panel.rows.filter(it => it.is_ticked) {
       expect not @unticked.has(row.dollars)
-      expect not (card.kind == "For work" and @not_for_work.has(row.dollars))
+      expect not (panel.kind == "For work" and @not_for_work.has(row.dollars))
     }
 
-    if before.first_where(it => it.charges() == card.charges()) is some(was) {
-      expect card.kind == was.kind and card.words == was.words
-      for row in card.rows.filter(it => not @changed.has(it.dollars)) {
+    if before.first_where(it => it.charges() == panel.charges()) is some(was) {
+      expect panel.kind == was.kind and panel.words == was.words
+      for row in panel.rows.filter(it => not @changed.has(it.dollars)) {
         expect was.row(row.dollars) == row
       }
     } else {
       for was in before.filter(it => it.is_begun()) {
         // What's begun stays with one question at most, and its other charges are held back.
-        is_same_answer = card.kind == was.kind and card.words == was.words
-        for row in card.rows.filter(it => was.row(it.dollars) is not none) {
+        is_same_answer = panel.kind == was.kind and panel.words == was.words
+        for row in panel.rows.filter(it => was.row(it.dollars) is not none) {
           expect is_same_answer or (row.is_marked and not row.is_ticked)
         }
       }
@@ -280,8 +276,8 @@ fn Visit.check_since(edit self, before: [Card]) -> List<Card> {
 
 // The button also covers questions that are behind "Show the rest".
 fn Visit.check_button(self) {
-  if not @tab.is_visible("Same as last time for all") { return }
-  @tab.click("Same as last time for all")
+  if not @tab.is_visible(repeat_button) { return }
+  @tab.click(repeat_button)
   for dollars in @tab.texts(css(".repeats .amount")).map(dollars_in) {
     expect not @unticked.has(dollars) and not @not_for_work.has(dollars)
   }
