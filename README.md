@@ -64,7 +64,7 @@ An admin keeps the books and gives out roles, and can demote or disable any othe
 
 The proofs are about changes, so a new release also tests the rows that it finds. Each has to be filed under the person who is asked, who isn't one of its passers, and an answer's charges have to agree.
 
-**Only tested:** everything else, including the whole page, invitations and roles, reminders, the list of all charges and the download, and that a colleague is sent no merchant's beginnings and no name but those on their own questions and answers. The tests play several people against the real server, with stale screens, races, lost replies and crashes. src/model.tests compares made-up weeks of work with a plain model after every step, src/ticking.tests sees that the page adds nothing to an answer, even when charges are regrouped, src/undoing.tests sees that nobody else's change undoes a choice, and src/access.tests plays a scene with and without a secret, to see that an outsider is sent the same.
+**Only tested:** everything else, including the whole page, invitations and roles, reminders, the list of all charges and the download, and that a colleague is sent no merchant's beginnings and no name but those on their own questions and answers. The tests play several people against the real server, with stale screens, races, lost replies and crashes. src/model.tests compares made-up weeks of work with a plain model after every step, src/answers_cover_ticked.tests sees that the page adds nothing to an answer, even when charges are regrouped, src/choices_are_kept_generated.tests sees that nobody else's change undoes a choice, and src/access.tests plays a scene with and without a secret, to see that an outsider is sent the same.
 
 Tried by hand with 10,500 open charges, the board, someone's questions, a search and the download each took about 20 ms, and one answer to 5,000 of them took under 120 ms. Each charge has its own copy of its earlier answers, and nothing limits how many. With four short ones on those 5,000 charges, a search took about 30 ms and sending an answer back about 170 ms. The store refuses a change of over 64 MB, which that question reached after four more of the longest kind.
 

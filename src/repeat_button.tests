@@ -14,6 +14,8 @@ fn is_told(tab: BrowserTab, figures: Str) -> Bool {
   tab.is_visible("Thanks! You've explained {figures} in all.")
 }
 
+// ## Using it
+
 test "one use explains three questions, and each answer then stands by itself" with test_tabs {
   play(() => {
     office = Office.with_subscriptions([adobe, zoom, dropbox, ("Zoom", 4.01)])
@@ -32,6 +34,30 @@ test "one use explains three questions, and each answer then stands by itself" w
     expect office.words_to_book() == ["Design software 59.99", "File sharing 11.99"]
   })
 }
+
+test "a refund lowers the total, and a charge that was passed on gets its own answer"
+    with test_tabs {
+  play(() => {
+    office = Office.with_subscriptions([adobe, ("Zoom", -15.99)])
+    office.charge_each(office.bo_id, [adobe])
+    pass_all(office.bo, office.ann_id)
+    tab = office.ann.open_tab("/questions")
+    use_repeat_button(tab)
+    expect is_told(tab, "3 questions about 3 charges, $103.99")
+    expect office.kim.send(Server.answers.to_book()).map(it => {
+      "{it.explanation.writer}, {it.explanation.cardholder}'s card: {it.explanation.answer.text}"
+    })
+      == [
+        "Ann, Ann's card: Design software",
+        "Ann, Bo's card: Design software",
+        "Ann, Ann's card: Client calls",
+      ]
+  })
+}
+
+// ## Which questions and charges it covers
+
+fn listed(tab: BrowserTab, part: Str) -> List<Text> { tab.texts(css(".repeats {part}")) }
 
 test "a question with no words to offer is left, and the button goes" with test_tabs {
   play(() => {
@@ -71,72 +97,6 @@ test "a question that's begun doesn't count, and keeps what was put there" with 
     expect asked(office.ann) == ["Zoom 15.99"] and tab.value("What was it for?") == "Webinar"
   })
 }
-
-test "if a charge is deleted first, nothing is saved, Ann is told why, and she can try again"
-    with test_tabs {
-  play(() => {
-    office = Office.with_subscriptions([adobe, zoom, dropbox])
-    tab = office.ann.open_tab("/questions")
-    deleting = Server.charges.delete(shown_to(office.ann)[1])
-    tab.click(repeat_button)
-    if each(true, false) {
-      tab.set_network(:late_request(5s))
-      confirm(tab)
-      office.kim.send(deleting)
-    } else {
-      office.kim.send(deleting)
-      wait(15s)
-      confirm(tab)
-    }
-
-    wait(30s)
-    expect tab.has_text(css("body"), "A charge has changed or moved on since you saw it")
-    expect office.words_to_book().is_empty()
-
-    use_repeat_button(tab)
-    expect is_told(tab, "2 questions about 2 charges, $71.98")
-    expect office.words_to_book() == ["Design software 59.99", "File sharing 11.99"]
-    expect not tab.has_text(css("body"), "nothing was saved")
-  })
-}
-
-test "on a bad network the answers are saved once, and Ann is told so" with test_tabs {
-  play(() => {
-    office = Office.with_subscriptions([adobe, zoom])
-    tab = office.ann.open_tab("/questions")
-    tab.set_network(each(:lost_reply(1), :lost_request(1), :late_request(5s), :repeat(5s)))
-    use_repeat_button(tab)
-    wait(10s)
-    expect is_told(tab, "2 questions about 2 charges, $75.98")
-    expect office.words_to_book() == ["Design software 59.99", "Client calls 15.99"]
-    expect tab.is_visible("Nothing to explain")
-    expect not tab.has_text(css("body"), "nothing was saved")
-  })
-}
-
-test "a refund lowers the total, and a charge that was passed on gets its own answer"
-    with test_tabs {
-  play(() => {
-    office = Office.with_subscriptions([adobe, ("Zoom", -15.99)])
-    office.charge_each(office.bo_id, [adobe])
-    pass_all(office.bo, office.ann_id)
-    tab = office.ann.open_tab("/questions")
-    use_repeat_button(tab)
-    expect is_told(tab, "3 questions about 3 charges, $103.99")
-    expect office.kim.send(Server.answers.to_book()).map(it => {
-      "{it.explanation.writer}, {it.explanation.cardholder}'s card: {it.explanation.answer.text}"
-    })
-      == [
-        "Ann, Ann's card: Design software",
-        "Ann, Bo's card: Design software",
-        "Ann, Ann's card: Client calls",
-      ]
-  })
-}
-
-// ## What it covers
-
-fn listed(tab: BrowserTab, part: Str) -> List<Text> { tab.texts(css(".repeats {part}")) }
 
 test "it counts and lists the questions that are still to come, and Cancel saves nothing"
     with test_tabs {
@@ -231,6 +191,50 @@ test "a begun question is left alone, even once larger ones have taken its place
     expect office.words_to_book() == ["Design software 59.99", "Client calls 15.99"]
     expect tab.texts(css("{panel("Dropbox")} [aria-pressed='true']"))
       == [if way == "Personal" { "Personal" } else { "For work" }]
+  })
+}
+
+// ## When it's refused, or the network fails
+
+test "if a charge is deleted first, nothing is saved, Ann is told why, and she can try again"
+    with test_tabs {
+  play(() => {
+    office = Office.with_subscriptions([adobe, zoom, dropbox])
+    tab = office.ann.open_tab("/questions")
+    deleting = Server.charges.delete(shown_to(office.ann)[1])
+    tab.click(repeat_button)
+    if each(true, false) {
+      tab.set_network(:late_request(5s))
+      confirm(tab)
+      office.kim.send(deleting)
+    } else {
+      office.kim.send(deleting)
+      wait(15s)
+      confirm(tab)
+    }
+
+    wait(30s)
+    expect tab.has_text(css("body"), "A charge has changed or moved on since you saw it")
+    expect office.words_to_book().is_empty()
+
+    use_repeat_button(tab)
+    expect is_told(tab, "2 questions about 2 charges, $71.98")
+    expect office.words_to_book() == ["Design software 59.99", "File sharing 11.99"]
+    expect not tab.has_text(css("body"), "nothing was saved")
+  })
+}
+
+test "on a bad network the answers are saved once, and Ann is told so" with test_tabs {
+  play(() => {
+    office = Office.with_subscriptions([adobe, zoom])
+    tab = office.ann.open_tab("/questions")
+    tab.set_network(each(:lost_reply(1), :lost_request(1), :late_request(5s), :repeat(5s)))
+    use_repeat_button(tab)
+    wait(10s)
+    expect is_told(tab, "2 questions about 2 charges, $75.98")
+    expect office.words_to_book() == ["Design software 59.99", "Client calls 15.99"]
+    expect tab.is_visible("Nothing to explain")
+    expect not tab.has_text(css("body"), "nothing was saved")
   })
 }
 

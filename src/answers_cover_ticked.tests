@@ -1,4 +1,5 @@
-// The server's claims can't tell whether the page sends just what its reader chose.
+// An answer covers just the charges that its writer ticked, whatever they do on the screen. The
+// server's claims can't tell whether the page sends those.
 import test_tabs { BrowserTab, css }
 import server/scenarios { wait }
 import ../share/money { Amount }

@@ -1,4 +1,5 @@
-// What someone has ticked, chosen and written outlasts other people's changes.
+// What someone has ticked, chosen and written outlasts other people's changes. These are worked
+// examples, and choices_are_kept_generated.tests tries made-up visits.
 import test_tabs { BrowserTab, css }
 import server/scenarios { wait }
 import ./account { signed_in }
