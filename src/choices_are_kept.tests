@@ -27,6 +27,18 @@ fn has_choices(tab: BrowserTab) -> Bool {
     and tab.texts(css("{panel("Dropbox")} [aria-pressed='true']")) == ["Personal"]
 }
 
+fn marked(tab: BrowserTab) -> List<Text> { tab.texts(css(".lines .badge, .lines .amount")) }
+
+// The amount of each charge on the screen, with its tick and its mark.
+fn ticks(tab: BrowserTab) -> List<Text> {
+  tab.texts(css(".question .amount")).map(amount => {
+    box = "input[aria-label$='{amount}']"
+    tick = if tab.is_checked(css(box)) { "ticked" } else { "unticked" }
+    mark = if tab.count(css("{box} ~ .merchant .badge")) > 0 { " marked" } else { "" }
+    "{amount} {tick}{mark}"
+  })
+}
+
 test "after Back with no connection, Ann's choices stay, or aren't taken until it's up to date"
     with test_tabs {
   play(() => {
@@ -60,8 +72,6 @@ test "after Back with no connection, Ann's choices stay, or aren't taken until i
     expect asked(office.ann) == ["Zoom 704.01", "Dropbox 11.99"]
   })
 }
-
-fn marked(tab: BrowserTab) -> List<Text> { tab.texts(css(".lines .badge, .lines .amount")) }
 
 test "naming or removing a merchant leaves a question with the same charges as Ann had it"
     with test_tabs {
@@ -144,5 +154,69 @@ test "an answered charge comes back ticked, unless someone else undid a personal
     is_held = is_sent_back and kind == "Personal"
     expect tab.is_checked("Dropbox, Jan 2, 2027, $11.99") != is_held
     expect tab.is_visible("New or changed") == is_held
+  })
+}
+
+test "Ann's choices outlast what Kim adds and names while she's offline, and then the button"
+    with test_tabs {
+  play(() => {
+    office = four_charges()
+    tab = office.ann.open_tab("/questions")
+    make_choices(tab)
+    tab.set_network(:offline)
+    _ = office.charge(office.ann_id, "Zoom", 700.00)
+    _ = office.name("Software", "Adobe\nDropbox")
+    tab.set_network(:ok)
+    wait(30s)
+    expect tab.texts(css(".question h2")) == ["Zoom", "Software"]
+    expect ticks(tab) == [
+      "$15.99 ticked", "$4.01 unticked", "$700.00 unticked marked",
+      "$59.99 ticked", "$11.99 unticked marked",
+    ]
+
+    use_repeat_button(tab)
+    expect office.words_to_book() == ["Client calls 15.99", "File sharing 59.99"]
+    expect ticks(tab) == ["$4.01 ticked", "$700.00 unticked marked", "$11.99 unticked marked"]
+  })
+}
+
+test "a charge that Ann takes back is marked and unticked if its question is still on her screen"
+    with test_tabs {
+  play(() => {
+    tab = four_charges().ann.open_tab("/questions")
+    tab.click(small_zoom)
+    use_repeat_button(tab)
+    expect ticks(tab) == ["$4.01 ticked"]
+    tab.click("Take back Zoom")
+    expect ticks(tab) == ["$15.99 unticked marked", "$4.01 ticked"]
+  })
+}
+
+test "a personal charge that's sent back is kept from the button until Ann reloads" with test_tabs {
+  play(() => {
+    office = four_charges()
+    tab = office.ann.open_tab("/questions")
+    choose(tab, "Dropbox", "Personal")
+    tab.click("Explain 1 charge · $11.99")
+    id = copy office.kim.send(Server.answers.to_book())[0].explanation.answer.id
+    office.kim.send(Server.answers.send_back(id, office.ann_id, "When?"))
+    wait(15s)
+    expect ticks(tab)[3] == "$11.99 unticked marked"
+
+    tab.click(repeat_button)
+    expect tab.texts(css(".repeats .amount")) == ["$59.99", "$15.99", "$4.01"]
+    tab.click("Cancel")
+    tab.reload()
+    expect ticks(tab)[3] == "$11.99 ticked"
+  })
+}
+
+test "words under one of several questions are quoted after a reload" with test_tabs {
+  play(() => {
+    tab = four_charges().ann.open_tab("/questions")
+    words = css("{panel("Dropbox")} textarea")
+    tab.type(words, "Family photos")
+    tab.reload()
+    expect tab.value(words) == "" and tab.has_text(css("#notices"), "Family photos")
   })
 }

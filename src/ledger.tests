@@ -3,8 +3,11 @@ import test_tabs { css }
 import server/scenarios { anonymous, wait }
 import ./answers
 import ./charges
-import ./helpers { Office, cheap_order, dear_order, details, explain_all, pass_all, totals }
+import ./helpers {
+  Office, asked, cheap_order, dear_order, details, explain_all, pass_all, shown_to, totals,
+}
 import ./main { play }
+import ./questions
 
 with scenarios
 
@@ -81,6 +84,24 @@ test "only a bookkeeper can download the charges, and an answer can't run as a f
       "2027-01-20|Café|-4.05|Cy|open|Cy|||",
       "2027-02-01|taxi|12.30|Ann|explained|Bo|for work|'=1+1, to the fair|",
       "2027-02-20|Zoo|100.00|Cy|open|Cy|||",
+    ]
+  })
+}
+
+test "the download has charges that weren't recognized, and a refund that was passed on" {
+  play(() => {
+    office = Office()
+    office.charge_each(office.cy_id, [
+      ("UBER *TRIP 8841", 24.60), ("Uber Trip", 10.00), ("UBER TRIP 2", -4.60),
+    ])
+    expect asked(office.cy) == ["Uber Trip 30.00"]
+
+    _ = office.cy.send(Server.questions.explain(shown_to(office.cy)[..2], :unknown, ""))
+    pass_all(office.cy, office.bo_id)
+    expect csv.rows(office.kim.get("/charges.csv").body, ',')[1..].map(row => row.join("|")) == [
+      "2027-01-02|UBER *TRIP 8841|24.60|Cy|explained|Cy|not recognized||",
+      "2027-01-02|Uber Trip|10.00|Cy|explained|Cy|not recognized||",
+      "2027-01-02|UBER TRIP 2|-4.60|Cy|open|Bo|||",
     ]
   })
 }

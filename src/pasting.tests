@@ -8,7 +8,7 @@ import ../share/money { Amount }
 import ./account { signed_in }
 import ./charge { Details, Merchant }
 import ./charges
-import ./helpers { Office, details, shown_to, totals }
+import ./helpers { Office, asked, details, shown_to, totals }
 import ./ledger
 import ./main { play }
 import ./questions
@@ -333,6 +333,28 @@ test "a corrected charge accounts for one line, after those that were never corr
   })
 }
 
+test "a charge that's corrected back is as it was pasted, and one that's deleted is forgotten"
+    with test_tabs {
+  play(() => {
+    office = Office()
+    (tab, fare) = (office.kim.open_tab("/add"), "2027-01-02,Taxi,20.00")
+    paste(tab, [fare])
+    id = id_of(office, "Taxi")
+    office.correct(id, it => Details { ..it, amount: 22.00 })
+    office.correct(id, it => Details { ..it, amount: 20.00 })
+    paste(tab, [fare])
+    expect skipped_with_marks(tab) == ["Line 1"]
+
+    office.correct(id, it => Details { ..it, amount: 22.00 })
+    paste(tab, [fare, "2027-01-02,Taxi,22.00"])
+    expect skipped_with_marks(tab) == ["Line 1", corrected] and totals(office.ann) == ["44.00"]
+
+    for version in shown_to(office.ann) { office.kim.send(Server.charges.delete(version)) }
+    paste(tab, [fare])
+    expect skipped(tab) == [] and totals(office.ann) == ["20.00"]
+  })
+}
+
 test "a charge that was typed in matches only as it is now" with test_tabs {
   play(() => {
     office = Office()
@@ -379,6 +401,29 @@ test "Kim says how a statement writes its dates, and her browser remembers" with
     expect tab.value(order) == "day_first" and tab.texts(css(".preview .day")) == ["Apr 3, 2026"]
     tab.type(order, "month/day/year")
     expect tab.texts(css(".preview .day")) == ["Mar 4, 2026"] and not tab.is_disabled(add)
+  })
+}
+
+test "a statement with slashes is pasted again in the same order, and its correction is found"
+    with test_tabs {
+  play(() => {
+    office = Office()
+    statement: [Str] = [
+      "Date,Merchant,Amount",
+      `02/01/27,Hotel,"1,240.00"`,
+      "2027-01-03,HOTEL 12,($40.00)",
+    ]
+    tab = office.kim.open_tab("/add")
+    begin_paste(tab, statement, cardholder: "Bo")
+    tab.type(order, "day/month/year")
+    tab.click("Add 2 charges · $1,200.00")
+    expect downloaded_dates(office) == ["Hotel 2027-01-02", "HOTEL 12 2027-01-03"]
+
+    office.correct(id_of(office, "Hotel"), it => Details { ..it, amount: 1200.00 })
+    paste(tab, statement, cardholder: "Bo")
+    expect skipped_with_marks(tab) == ["Line 2", corrected, "Line 3"]
+    expect tab.texts(css(".skipped .amount")) == ["$1,240.00", "-$40.00"]
+    expect asked(office.bo) == ["Hotel 1160.00"]
   })
 }
 

@@ -208,17 +208,19 @@ test "if a charge is corrected while an answer is on its way, Ann is told and ke
   })
 }
 
-test "after a reload, words that come back don't cover more than they were written for"
+type BeforeReload = nothing_else | one_is_left_out | another_arrives
+
+test "after a reload, a begun answer's words are quoted in a notice, and never put back"
     with test_tabs {
   play(() => {
     office = Office()
     office.taxis_for_ann([12.00, 3.00])
     tab = office.ann.open_tab("/questions")
-    leaves_one_out = each(true, false)
-    if leaves_one_out { tab.click("Taxi, Jan 2, 2027, $3.00") }
+    change = each(BeforeReload.all)
+    if change is :one_is_left_out { tab.click("Taxi, Jan 2, 2027, $3.00") }
     tab.type("What was it for?", "Airport")
-    if not leaves_one_out { office.taxis_for_ann([800.00]) }
+    if change is :another_arrives { office.taxis_for_ann([800.00]) }
     tab.reload()
-    expect tab.value("What was it for?") == ""
+    expect tab.value("What was it for?") == "" and tab.has_text(css("#notices"), "Airport")
   })
 }

@@ -1,12 +1,14 @@
 // Who is sent the words that a note quotes.
 import test_tabs { css }
 import server/scenarios { TestClient, wait }
+import ./account { signed_in }
 import ./answer { Answer, EarlierAnswer }
 import ./answers
 import ./board
 import ./charge { Charge, Note }
-import ./helpers { Office, details, explain_all, shown_to }
+import ./helpers { Office, details, explain_all, pass_all, shown_to }
 import ./main { play }
+import ./people
 import ./questions
 
 with scenarios
@@ -57,6 +59,23 @@ test "two people who gave the same words are each quoted only under the note tha
     expect quotes(office.ann) == ["Ann? Lunch", "Bo? "]
     _ = office.kim.send(Server.questions.pass_on(shown_to(office.ann), office.kim_id, ""))
     expect quotes(office.kim) == ["Ann? Lunch", "Bo? Lunch"]
+  })
+}
+
+test "Bo is quoted Ann's words only while he's a bookkeeper" {
+  play(() => {
+    office = Office()
+    _ = office.charge(office.ann_id, "Clinic", 300.00)
+    id = office.ann.send(Server.questions.explain(shown_to(office.ann), :personal, "My treatment"))
+    office.kim.send(Server.answers.send_back(id, office.ann_id, "When?"))
+    pass_all(office.ann, office.bo_id)
+    expect quotes(office.bo) == ["When? "]
+
+    admin = signed_in("admin")
+    admin.send(Server.people.set_role(office.bo_id, :bookkeeper))
+    expect quotes(office.bo) == ["When? My treatment"]
+    admin.send(Server.people.set_role(office.bo_id, :colleague))
+    expect quotes(office.bo) == ["When? "]
   })
 }
 

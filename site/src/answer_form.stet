@@ -14,8 +14,9 @@ pub view AnswerForm(
   on.done,
   on.pass,
 ) {
-  // With this as the form's key, words are only put back after a reload if they're about the same
-  // charges.
+  // After a reload, words are quoted in a notice and never put back, since the ticks have started
+  // over. Stet does that because focusing on a question changes a var around this form (stet doc
+  // WEB.typing). This key is a second guard, which keeps words from coming back over other charges.
   var first_shown =
     question.lines.map(line => "{line.version.id}.{line.version.revision}").join(" ")
 
