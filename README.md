@@ -76,7 +76,7 @@ With 10,000 open charges and 500 merchants of 20 beginnings each, the server too
 
 - src/charge.stet is a charge, src/named_merchant.stet finds its named merchant, src/grouping.stet makes the questions, src/twins.stet finds what a paste repeats, src/rules.stet and src/state.stet say how saved data may change, and src/access.stet says who may see it. Earlier answers reach the page only through src/earlier.stet.
 - Claims stand at the top of the function that they're about. src/state.stet and src/shown.stet define the words that several files' claims use.
-- src/routes.stet lists the files that the page calls. site/src/app.stet lists the screens, and site/src/card_numbers.stet keeps a question's card when it's regrouped.
+- src/routes.stet lists the files that the page calls. site/src/app.stet lists the screens, and site/src/panel_numbers.stet keeps a question's panel when it's regrouped.
 - Amounts are shown in the currency that share/money.stet names.
 
 The page uses Stet's look, data table, dialogs, menus, toasts, avatars and icons. It leaves out the combobox, since an office's names fit in a plain select. A merchant's beginnings are lines of a text box and not the combobox's chips, since a comma would split one such as "Amazon.com, Inc", and the preview couldn't follow a chip that's still being typed. The few charges inside a question are a plain list and not a data table, since they're a form's checkboxes, with nothing to sort or page. A paste's skipped lines, a preview's texts, the list that "Same as last time for all" confirms and a charge's earlier answers are plain lists too, since they're only read, in one order. Pasting doesn't use the data table's grid, which edits rows that already exist.

@@ -68,7 +68,7 @@ view AskAgain(explanation: Explanation, on.close) {
   </dialog.Dialog>
 }
 
-// This is outside the card, so that Undo still works once that has gone.
+// This is outside the panel, so that Undo still works once that has gone.
 action book(answer_id: Text, title: Text) {
   skip if running for answer_id
 

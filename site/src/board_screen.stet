@@ -4,7 +4,7 @@ import locale
 import ../../src/answers
 import ../../src/board { Desk }
 import ../../src/shown { Explanation }
-import ./desk_card { DeskCard }
+import ./desk_panel { DeskPanel }
 import ./figures { charge_count, dollars, question_count }
 import ./merchant_dialogs { NamingDialog }
 import ./shell { Shell }
@@ -38,7 +38,7 @@ view BoardScreen() at "/board" in Shell {
       </div>
     }
     <div class="desks">
-      for desk in @desks { <DeskCard desk={desk} on.name={@naming_title = value}/> }
+      for desk in @desks { <DeskPanel desk={desk} on.name={@naming_title = value}/> }
     </div>
     if @naming_title is some(title) {
       <NamingDialog title={title} on.close={@naming_title = none}/>

@@ -4,10 +4,10 @@ import ../../src/answer { Words }
 import ../../src/answers
 import ../../src/questions
 import ../../src/shown { Line, Question }
-import ./card_numbers { CardNumbers, Contents }
+import ./panel_numbers { PanelNumbers, Contents }
 import ./figures { charge_count, dollars, question_count }
 import ./my_answers { MyAnswers }
-import ./question_card { QuestionCard }
+import ./question_panel { QuestionPanel }
 import ./repeat_all { Offer, RepeatAll }
 import ./shell { Shell }
 
@@ -19,8 +19,8 @@ view QuestionsScreen() at "/questions" in Shell {
   live mine = Server.questions.mine()
   live my_answers = Server.answers.mine()
 
-  // The ids of the charges that were unticked, or in a question that was begun, when a card last
-  // showed them. These outlast their cards, so that nobody else's change can tick one.
+  // The ids of the charges that were unticked, or in a question that was begun, when a panel last
+  // showed them. These outlast their panels, so that nobody else's change can tick one.
   var held = Set<Text>()
 
   // One that was called personal or unrecognized stays held, in case that answer is sent back.
@@ -55,13 +55,13 @@ view QuestionsScreen() at "/questions" in Shell {
 
 view QuestionList(all: List<Question>, edit held: Set<Text>) {
   var shows_all = false
-  var last_numbers = CardNumbers(all.map(contents))
+  var last_numbers = PanelNumbers(all.map(contents))
 
-  // A card that they've begun on stays, even if a larger one arrives and takes its place. In
+  // A panel that they've touched stays, even if a larger one arrives and takes its place. In
   // Safari, a click on a button or a checkbox doesn't give it the focus.
-  var begun = Set<Int>()
+  var kept_in_sight = Set<Int>()
 
-  // By card, for "Same as last time for all".
+  // By panel, for "Same as last time for all".
   var times_repeated = Map<Int, Int>()
 
   live numbers = @last_numbers.after(all.map(contents))
@@ -74,9 +74,9 @@ view QuestionList(all: List<Question>, edit held: Set<Text>) {
     restart on all
 
     for question in all.map(contents) {
-      card = @numbers.of(question.id)
-      if question.charge_ids.any(id => @held.has(id) and @last_numbers.of_charge(id) != card) {
-        _ = @begun.add(card)
+      panel = @numbers.of(question.id)
+      if question.charge_ids.any(id => @held.has(id) and @last_numbers.of_charge(id) != panel) {
+        _ = @kept_in_sight.add(panel)
       }
     }
 
@@ -84,7 +84,7 @@ view QuestionList(all: List<Question>, edit held: Set<Text>) {
   }
 
   fn is_drawn(question: Question) -> Bool {
-    @shows_all or @leading.has(question.id) or @begun.has(@numbers.of(question.id))
+    @shows_all or @leading.has(question.id) or @kept_in_sight.has(@numbers.of(question.id))
   }
 
   fn not_held(question: Question) -> List<Line> {
@@ -102,7 +102,7 @@ view QuestionList(all: List<Question>, edit held: Set<Text>) {
     if lines.is_empty() {
       none
     } else {
-      Offer { question, card: @numbers.of(question.id), lines, words }
+      Offer { question, panel: @numbers.of(question.id), lines, words }
     }
   }
 
@@ -113,18 +113,18 @@ view QuestionList(all: List<Question>, edit held: Set<Text>) {
     </hgroup>
     <RepeatAll
       offers={@offers}
-      on.done={for offer in value { @times_repeated.get_or_insert(offer.card, 0) += 1 }}
+      on.done={for offer in value { @times_repeated.get_or_insert(offer.panel, 0) += 1 }}
     />
   </header>
   for question in all if is_drawn(question) key @numbers.of(question.id) {
-    card = @numbers.of(question.id)
-    <QuestionCard
+    panel = @numbers.of(question.id)
+    <QuestionPanel
       question={question}
       first_ticked={not_held(question)}
-      times_repeated={@times_repeated.get(card) else 0}
+      times_repeated={@times_repeated.get(panel) else 0}
       on.repeatable={hold_all_but(question, value)}
-      on.focusin={_ = @begun.add(card)}
-      on.pointerup={_ = @begun.add(card)}
+      on.focusin={_ = @kept_in_sight.add(panel)}
+      on.pointerup={_ = @kept_in_sight.add(panel)}
     />
   }
   if not @later.is_empty() {

@@ -8,9 +8,9 @@ import ./figures { charge_count, dollars, question_count }
 import ./lines { Lines }
 import ./remarks { Remarks }
 
-// A question that the button would answer, with its card's number and the charges that it would
+// A question that the button would answer, with its panel's number and the charges that it would
 // cover.
-pub data Offer { question: Question, card: Int, lines: List<Line>, words: Words }
+pub data Offer { question: Question, panel: Int, lines: List<Line>, words: Words }
 
 const least_to_offer = 2
 

@@ -10,12 +10,12 @@ fn questions_of(places: [Place?; 5]) -> List<Contents> {
   by_place.map((place, charge_ids) => Contents { id: "{place}", charge_ids })
 }
 
-test "each question has a card to itself, which it keeps while it has the same charges" (
+test "each question has a panel to itself, which it keeps while it has the same charges" (
   first: [Place?; 5],
   second: [Place?; 5],
 ) {
   (before, after) = (questions_of(first), questions_of(second))
-  old_numbers = CardNumbers(before)
+  old_numbers = PanelNumbers(before)
   numbers = old_numbers.after(after)
   expect Set.of(after.map(it => numbers.of(it.id))).size == after.size
   expect numbers.after(after) == numbers

@@ -12,14 +12,14 @@ import ./remarks { Remarks }
 // Any charge that isn't in `first_ticked` starts out marked and unticked. `on.repeatable` is told
 // which charges "Same as last time for all" may cover, and `times_repeated` goes up each time that
 // it has covered them.
-pub view QuestionCard(
+pub view QuestionPanel(
   question: Question,
   first_ticked: List<Line>,
   times_repeated: Int,
   on.repeatable: List<Line>,
   ...article,
 ) {
-  // A charge that joins this card while it's open, or is corrected, isn't in either list. So it
+  // A charge that joins this panel while it's open, or is corrected, isn't in either list. So it
   // shows up marked and unticked, and an answer that's half written can't come to cover it
   // unnoticed.
   var noticed = first_ticked.map(line => line.version)
@@ -30,7 +30,7 @@ pub view QuestionCard(
 
   live is_answer_begun = not @text.is_blank() or @kind is not :business
   live chosen = question.lines.filter(line => @ticked.has(line.version))
-  live card = if question.is_own_card { "your card" } else { "{question.cardholder}'s card" }
+  live whose_card = if question.is_own_card { "your card" } else { "{question.cardholder}'s card" }
 
   // Regrouping doesn't change a charge's version, so one that left could otherwise come back
   // ticked.
@@ -75,7 +75,7 @@ pub view QuestionCard(
     <div class="titled">
       <hgroup>
         <h2>{question.title}</h2>
-        <p>"{charge_count(question.lines.size)} on {@card}"</p>
+        <p>"{charge_count(question.lines.size)} on {@whose_card}"</p>
       </hgroup>
       <strong class="total">{dollars(question.total)}</strong>
     </div>

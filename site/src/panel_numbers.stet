@@ -1,26 +1,26 @@
-// Says which card on the screen each question has. A card holds someone's ticks, choice and words,
-// so it can't go by its question's id, which changes when a merchant is named or removed.
+// Says which panel on the screen each question has. A panel holds someone's ticks, choice and
+// words, so it can't go by its question's id, which changes when a merchant is named or removed.
 
 // A question, and the charges that are in it.
 pub data Contents { id: Text, charge_ids: List<Text> }
 
-pub type CardNumbers {
+pub type PanelNumbers {
   by_question: Map<Text, Int> = Map(),
   by_charge: Map<Text, Int> = Map(),
   latest: Int = 0,
 }
 
-pub fn CardNumbers.new(questions: [Contents]) -> CardNumbers { CardNumbers {}.after(questions) }
+pub fn PanelNumbers.new(questions: [Contents]) -> PanelNumbers { PanelNumbers {}.after(questions) }
 
-pub fn CardNumbers.of(self, question_id: Text) -> Int {
+pub fn PanelNumbers.of(self, question_id: Text) -> Int {
   @by_question.get(question_id) else panic("each question on the screen has a number")
 }
 
-pub fn CardNumbers.of_charge(self, id: Text) -> Int? { @by_charge.get(id) }
+pub fn PanelNumbers.of_charge(self, id: Text) -> Int? { @by_charge.get(id) }
 
-// A card stays with its charges, unless they've been parted or joined with another card's. It then
-// stays with its question's id. A question that has neither gets a new card.
-pub fn CardNumbers.after(self, questions: [Contents]) -> CardNumbers {
+// A panel stays with its charges, unless they've been parted or joined with another panel's. It
+// then stays with its question's id. A question that has neither gets a new panel.
+pub fn PanelNumbers.after(self, questions: [Contents]) -> PanelNumbers {
   sources = questions.map(question => {
     Set.of(question.charge_ids.filter_map(id => @of_charge(id))).into_list()
   })
@@ -33,7 +33,7 @@ pub fn CardNumbers.after(self, questions: [Contents]) -> CardNumbers {
   })
 
   taken = Set.of(intact.filter_map(it => it))
-  var next = CardNumbers { latest: @latest }
+  var next = PanelNumbers { latest: @latest }
   for i, question in questions {
     number = if intact[i] is some(same_charges) {
       same_charges

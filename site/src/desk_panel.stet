@@ -11,7 +11,7 @@ import ./pass_dialog { PassDialog }
 import ./remarks { Remarks }
 
 // `on.name` is given the title of a question whose merchant is to be named.
-pub view DeskCard(desk: Desk, on.name: Text) {
+pub view DeskPanel(desk: Desk, on.name: Text) {
   <article class="card stack desk" aria-label={desk.name} tabindex="-1">
     <div class="titled">
       <Avatar name={desk.name}/>
