@@ -23,7 +23,7 @@ main > .sign-in { margin-top: 10vh }
   .shell > header nav svg { display: none }
 }
 
-/* A screen that's one column of cards */
+/* A screen that's one column of panels */
 main.reading { max-width: 48rem }
 
 /* A title, with the money that it's about at the end of its line */

@@ -5,7 +5,7 @@ import widgets/toasts
 import ../../src/answers
 import ../../src/earlier { Earlier }
 import ../../src/shown { Explanation }
-import ./explanation { ExplanationCard }
+import ./explanation { ExplanationPanel }
 import ./figures { charge_count, dollars }
 import ./layout { NoteField }
 import ./receiver_field { ReceiverField }
@@ -38,13 +38,13 @@ view AnswersScreen() at "/answers" in Shell {
 view Review(explanation: Explanation, earlier: List<Earlier>) {
   var is_asking = false
 
-  <ExplanationCard explanation={explanation} earlier={earlier}>
+  <ExplanationPanel explanation={explanation} earlier={earlier}>
     <button on.click={@is_asking = true}>"Ask again"</button>
     <button class="primary" on.click={book(explanation.answer.id, explanation.title)}>
       <Icon name={icons.check}/>
       "Mark as booked"
     </button>
-  </ExplanationCard>
+  </ExplanationPanel>
   if @is_asking {
     <AskAgain explanation={explanation} on.close={@is_asking = false}/>
   }

@@ -8,7 +8,7 @@ import ./kinds { KindBadge }
 import ./lines { Lines }
 
 // `children` are its buttons.
-pub view ExplanationCard(explanation: Explanation, earlier: List<Earlier>, children: view()) {
+pub view ExplanationPanel(explanation: Explanation, earlier: List<Earlier>, children: view()) {
   live answer = explanation.answer
 
   <article class="card stack explanation" aria-label={explanation.title} tabindex="-1">

@@ -12,6 +12,8 @@ pub type PanelNumbers {
 
 pub fn PanelNumbers.new(questions: [Contents]) -> PanelNumbers { PanelNumbers {}.after(questions) }
 
+pub fn PanelNumbers.is_empty(self) -> Bool { @by_question.is_empty() }
+
 pub fn PanelNumbers.of(self, question_id: Text) -> Int {
   @by_question.get(question_id) else panic("each question on the screen has a number")
 }
