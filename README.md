@@ -74,7 +74,7 @@ With 10,000 open charges and 500 merchants of 20 beginnings each, the server too
 
 ## Finding your way
 
-- src/charge.stet is a charge, src/named_merchant.stet finds its named merchant, src/grouping.stet makes the questions, src/twins.stet finds what a paste repeats, src/rules.stet and src/state.stet say how saved data may change, and src/access.stet says who may see it. Earlier answers reach the page only through src/earlier.stet.
+- src/charge.stet is a charge, src/catalog.stet finds its named merchant, src/grouping.stet makes the questions, src/twins.stet finds what a paste repeats, src/rules.stet and src/state.stet say how saved data may change, and src/access.stet says who may see it. Earlier answers reach the page only through src/earlier.stet.
 - Claims stand at the top of the function that they're about. src/state.stet and src/shown.stet define the words that several files' claims use.
 - src/routes.stet lists the files that the page calls. site/src/app.stet lists the screens, and site/src/panel_numbers.stet keeps a question's panel when it's regrouped.
 - Amounts are shown in the currency that share/money.stet names.

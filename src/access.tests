@@ -6,7 +6,7 @@ import server/two_worlds
 import ../share/money { Amount }
 import ./account { signed_in }
 import ./answer { Kind, Words }
-import ./charge { Details, Merchant, Version }
+import ./charge { Details, Version }
 import ./charges
 import ./helpers { Office, details, explain_all, pass_all, repeats_for, shown_to }
 import ./main { play }
@@ -14,6 +14,7 @@ import ./merchants { Naming }
 import ./people { invited }
 import ./questions { Repeat }
 import ./answers
+import ./bank_text { BankText }
 
 // This fails if a user can see or change what's another's, or use what's only for staff. It finds
 // each export by itself.
@@ -199,9 +200,9 @@ fn pry_at(office: Office, outsider: TestClient, id: Text) {
   }
 }
 
-fn charge_and_explain(office: Office, name: Merchant, amount: Amount, text: Words) -> Reply {
-  for _ in 0..2 { _ = office.charge(office.ann_id, name, amount) }
-  office.ann.post_call(Server.questions.explain([shown_to(office.ann)[0]], :business, text))
+fn charge_and_explain(office: Office, text: BankText, amount: Amount, words: Words) -> Reply {
+  for _ in 0..2 { _ = office.charge(office.ann_id, text, amount) }
+  office.ann.post_call(Server.questions.explain([shown_to(office.ann)[0]], :business, words))
 }
 
 // List what a lower role may use after `except`, so that a route that's added later is refused too.

@@ -4,10 +4,10 @@ import test_tabs { BrowserTab, css }
 import server/scenarios { wait }
 import ../share/money { Amount }
 import ./answers
-import ./charge { Merchant }
 import ./helpers { Office }
 import ./main { play }
 import ./screen_helpers { choose, panel }
+import ./bank_text { BankText }
 
 with scenarios
 
@@ -68,8 +68,8 @@ fn Sitting.new(is_named: Bool = false) -> Sitting {
   sitting
 }
 
-fn text(is_named: Bool, dollars: Int) -> Merchant {
-  if is_named { Merchant("Taxi {Char('A' + dollars)}") } else { "Taxi" }
+fn text(is_named: Bool, dollars: Int) -> BankText {
+  if is_named { BankText("Taxi {Char('A' + dollars)}") } else { "Taxi" }
 }
 
 fn add_taxi(office: Office, is_named: Bool, dollars: Int) {

@@ -1,12 +1,12 @@
 import test_tabs { css }
 import server/scenarios
 import ../share/money { Amount }
-import ./charge { Merchant }
 import ./charges
 import ./helpers { Office, details, explain_all, pass_all, shown_to, totals }
 import ./main { play }
 import ./people
 import ./questions
+import ./bank_text { BankText }
 
 with scenarios
 
@@ -97,7 +97,7 @@ test "a long desk counts all of its questions, and draws just those near the win
   play(() => {
     office = Office()
     tolls = List.filled_by(300, i => {
-      details(office.ann_id, Merchant("Toll {Char(0x4e00 + i)}"), Amount.units(300 - i))
+      details(office.ann_id, BankText("Toll {Char(0x4e00 + i)}"), Amount.units(300 - i))
     })
 
     _ = office.kim.send(Server.charges.add_many(tolls, false))

@@ -2,20 +2,17 @@
 import time
 import ../share/money { Amount }
 import ./answer { Answer, EarlierAnswer, Words }
-import ./merchant
+import ./bank_text { BankText }
 
-// A form shows the message that follows each `where`.
-pub type Merchant = Text
-  where not it.is_blank() and it.char_count() <= 120, "Enter a merchant of up to 120 characters."
-
-// What the bookkeeper copies from the statement.
-pub data Details { date: time.Date, merchant: Merchant, amount: Amount, cardholder_id: Text }
+// What the bookkeeper copies from the statement. A field that's called `merchant` is always that
+// column of the statement, so it holds a bank text. It's saved, sent and sorted by under that name.
+pub data Details { date: time.Date, merchant: BankText, amount: Amount, cardholder_id: Text }
 
 // Two charges that have the same likeness may be one that was entered twice.
 pub type Likeness {
   cardholder_id: Text,
   date: time.Date,
-  pub readonly merchant_key: Text,
+  pub readonly letters: Text,
   amount: Amount,
 }
 
@@ -23,7 +20,7 @@ pub fn Details.likeness(self) -> Likeness {
   Likeness {
     cardholder_id: @cardholder_id,
     date: @date,
-    merchant_key: merchant.key(@merchant),
+    letters: bank_text.letters(@merchant),
     amount: @amount,
   }
 }

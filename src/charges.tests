@@ -40,8 +40,8 @@ test "an amount of nothing, or with part of a cent, is refused" {
 
 // ## Through the page
 
-fn type_charge(tab: BrowserTab, merchant: Str, amount: Str) {
-  tab.type("Merchant", merchant)
+fn type_charge(tab: BrowserTab, text: Str, amount: Str) {
+  tab.type("Merchant", text)
   tab.type("Amount", amount)
   tab.click(css("form button"))
 }

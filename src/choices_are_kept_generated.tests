@@ -9,7 +9,7 @@ import ./charges
 import ./helpers { Office }
 import ./ledger { Entry }
 import ./main { play }
-import ./named_merchant { MerchantName }
+import ./catalog { MerchantName }
 import ./people
 import ./questions
 import ./roles { Role }

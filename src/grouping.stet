@@ -2,10 +2,10 @@
 // time, so the two can't disagree.
 import ../share/money { Money }
 import ./charge { Charge, Filed }
-import ./merchant
-import ./named_merchant { Catalog }
+import ./bank_text
+import ./catalog as named_merchant { Catalog }
 
-// Whom a charge was paid to. Without a named merchant, that goes by the letters of its text.
+// Whom a charge was paid to. Without a named merchant, that goes by the letters of its bank text.
 pub type Payee = named(merchant_id: Text) | unnamed(letters: Text)
 
 // What the charges in one question have in common.
@@ -20,7 +20,7 @@ pub fn Payee.new(catalog: Catalog, letters: Text) -> Payee {
 }
 
 pub fn payee_of(catalog: Catalog, charge: Charge) -> Payee {
-  Payee(catalog, merchant.key(charge.details.merchant))
+  Payee(catalog, bank_text.letters(charge.details.merchant))
 }
 
 pub fn topic_of(catalog: Catalog, charge: Charge) -> Topic {
@@ -40,8 +40,8 @@ pub fn topic_of(catalog: Catalog, charge: Charge) -> Topic {
 // wasn't with already.
 pub proof fn naming_only_joins(catalog: Catalog, one: Charge, other: Charge) {
   spec are_together = topic_of(catalog, one) == topic_of(catalog, other)
-  spec letters = merchant.key(one.details.merchant)
-  spec other_letters = merchant.key(other.details.merchant)
+  spec letters = bank_text.letters(one.details.merchant)
+  spec other_letters = bank_text.letters(other.details.merchant)
   spec is_same_desk =
     one.asked_id == other.asked_id and one.details.cardholder_id == other.details.cardholder_id
   claim if is_same_desk and letters == other_letters { are_together }

@@ -1,9 +1,10 @@
 import ../share/money { Amount }
-import ./charge { Merchant }
+import ./charge
+import ./bank_text { BankText }
 import ./helpers { details }
 
-fn filed(id: Str, cardholder_id: Str, name: Merchant, amount: Amount) -> Filed {
-  Filed { id, charge: Charge(details(cardholder_id, name, amount)) }
+fn filed(id: Str, cardholder_id: Str, text: BankText, amount: Amount) -> Filed {
+  Filed { id, charge: Charge(details(cardholder_id, text, amount)) }
 }
 
 fn ids(groups: [Group]) -> List<Text> {

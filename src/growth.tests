@@ -6,14 +6,15 @@ import server/scenarios
 import ./answer { Words }
 import ./answers
 import ./board
-import ./charge { Details, Merchant }
+import ./charge { Details }
 import ./charges
 import ./helpers { Office, details, explain_all, repeats_for, shown_to }
 import ./ledger
 import ./main { play }
 import ./merchants
-import ./named_merchant { MerchantName }
+import ./catalog { MerchantName }
 import ./questions
+import ./bank_text { BankText }
 
 with scenarios
 
@@ -72,7 +73,7 @@ test "twice as many merchants, each with its own charge, are about twice the wor
     costs = [0, 40].map(first => {
       texts = List.filled_by(40, i => "Toll {Char(0x4e00 + first + i)}")
       for text in texts { _ = office.name(MerchantName(text), text) }
-      tolls = texts.map(text => details(office.ann_id, Merchant(text), 2.50))
+      tolls = texts.map(text => details(office.ann_id, BankText(text), 2.50))
       _ = office.kim.send(Server.charges.add_many(tolls, false))
       sim.bytes_allocated(() => run(office, job, []))
     })
@@ -85,10 +86,10 @@ test "last time's words for twice as many questions are about twice the work" {
   set_time_limit(2m)
   play(() => {
     office = Office()
-    var texts = List<Merchant>()
+    var texts = List<BankText>()
     costs = [0, 30].map(first => {
       for i in first..first + 30 {
-        text = Merchant("Toll {Char(0x4e00 + i)}")
+        text = BankText("Toll {Char(0x4e00 + i)}")
         _ = office.name(MerchantName(text), text)
         _ = office.explained_last_month(office.ann, office.ann_id, text, "Bridge")
         texts.push(text)

@@ -5,13 +5,14 @@ import server/scenarios { TestClient }
 import ../share/money { Amount }
 import ./answer { Words }
 import ./answers
-import ./charge { Details, Merchant, Version }
+import ./charge { Details, Version }
 import ./charges
 import ./ledger
 import ./merchants { Listed, Naming }
-import ./named_merchant { MerchantName }
+import ./catalog { MerchantName }
 import ./people { invited }
 import ./questions { Repeat }
+import ./bank_text { BankText }
 
 pub fn day(text: Str) -> time.Date { time.Date.parse(text) else panic("that isn't a date") }
 
@@ -20,11 +21,11 @@ const usual_date = "2027-01-02"
 
 pub fn details(
   cardholder_id: Str,
-  merchant: Merchant,
+  text: BankText,
   amount: Amount,
   date: Str = usual_date,
 ) -> Details {
-  Details { date: day(date), merchant, amount, cardholder_id }
+  Details { date: day(date), merchant: text, amount, cardholder_id }
 }
 
 // Kim keeps the books, and Ann, Bo and Cy are her colleagues.
@@ -49,15 +50,15 @@ pub fn Office.new() -> Office {
 pub fn Office.charge(
   self,
   cardholder_id: Str,
-  merchant: Merchant,
+  text: BankText,
   amount: Amount,
   date: Str = usual_date,
 ) -> Text {
-  @kim.send(Server.charges.add(details(cardholder_id, merchant, amount, date: date)))
+  @kim.send(Server.charges.add(details(cardholder_id, text, amount, date: date)))
 }
 
-pub fn Office.charge_each(self, cardholder_id: Str, entered: [(Merchant, Amount)]) {
-  for (merchant, amount) in entered { _ = @charge(cardholder_id, merchant, amount) }
+pub fn Office.charge_each(self, cardholder_id: Str, entered: [(BankText, Amount)]) {
+  for (text, amount) in entered { _ = @charge(cardholder_id, text, amount) }
 }
 
 pub fn Office.taxis_for_ann(self, amounts: [Amount]) {
@@ -71,8 +72,8 @@ pub fn Office.correct(self, id: Str, change: fn(Details) -> Details) {
   _ = @kim.send(Server.charges.correct(id, Edit.of(entry.details, change(entry.details))))
 }
 
-pub const dear_order: Merchant = "AMZN Mktp US*2K4AB12C3"
-pub const cheap_order: Merchant = "AMZN Mktp US*RT5GH88Z1"
+pub const dear_order: BankText = "AMZN Mktp US*2K4AB12C3"
+pub const cheap_order: BankText = "AMZN Mktp US*RT5GH88Z1"
 
 pub fn Office.with_two_orders() -> Office {
   office = Office()
@@ -131,26 +132,26 @@ pub fn Office.explained_last_month(
   self,
   person: TestClient,
   person_id: Str,
-  merchant: Merchant,
+  text: BankText,
   words: Words,
 ) -> Text {
-  id = @charge(person_id, merchant, 1.00, date: "2026-12-02")
+  id = @charge(person_id, text, 1.00, date: "2026-12-02")
   ticked = shown_to(person).filter(version => version.id == id)
   person.send(Server.questions.explain(ticked, :business, words))
 }
 
-pub const adobe: (Merchant, Amount) = ("Adobe", 59.99)
-pub const zoom: (Merchant, Amount) = ("Zoom", 15.99)
-pub const dropbox: (Merchant, Amount) = ("Dropbox", 11.99)
+pub const adobe: (BankText, Amount) = ("Adobe", 59.99)
+pub const zoom: (BankText, Amount) = ("Zoom", 15.99)
+pub const dropbox: (BankText, Amount) = ("Dropbox", 11.99)
 
 // Ann explained three subscriptions last month, and Kim has booked them. Now she has these charges.
-pub fn Office.with_subscriptions(entered: [(Merchant, Amount)]) -> Office {
+pub fn Office.with_subscriptions(entered: [(BankText, Amount)]) -> Office {
   office = Office()
-  last_month: List<(Merchant, Words)> = [
+  last_month: List<(BankText, Words)> = [
     ("Adobe", "Design software"), ("Zoom", "Client calls"), ("Dropbox", "File sharing"),
   ]
-  for (merchant, words) in last_month {
-    id = office.explained_last_month(office.ann, office.ann_id, merchant, words)
+  for (text, words) in last_month {
+    id = office.explained_last_month(office.ann, office.ann_id, text, words)
     office.kim.send(Server.answers.set_booked(id, true))
   }
 

@@ -65,15 +65,15 @@ fn entries_for(db: State, staff: Staff, charges: [Filed]) -> List<Entry> {
   charges.map(filed => {
     likeness = filed.charge.details.likeness()
     alike = counts.get(likeness) else panic("a charge is like itself")
-    named_merchant = catalog.owner_of(likeness.merchant_key).map(id => db.merchant_name(id))
+    named_merchant = catalog.owner_of(likeness.letters).map(id => db.merchant_name(id))
     Entry(db, staff, filed, named_merchant, alike > 1)
   })
 }
 
 fn searchable(entry: Entry) -> Text {
   amount = entry.details.amount
-  names = "{entry.details.merchant} {entry.named_merchant else ""}"
-  "{names} {amount} {"{amount}".with_commas()} {entry.cardholder} {entry.asked} {entry.explanation}"
+  merchant = "{entry.details.merchant} {entry.named_merchant else ""}"
+  "{merchant} {amount} {"{amount}".with_commas()} {entry.cardholder} {entry.asked} {entry.explanation}"
 }
 
 fn sort(edit found: List<Entry>, order: data_table.Sort) {

@@ -43,7 +43,7 @@ test "the list has every charge, newest first, with what has become of it" with 
 test "the list can be filtered, sorted and paged, and its total covers every page" {
   play(() => {
     office = busy_office()
-    (query, merchants, total) = each(
+    (query, texts, total) = each(
       (Query { filter: "status:open" }, "Zoo Café", "95.95"),
       (Query { filter: "cardholder:{office.ann_id},status:booked" }, "Hotel", "900.00"),
       (Query { search: "cafe 4.05" }, "Café", "-4.05"),
@@ -53,7 +53,7 @@ test "the list can be filtered, sorted and paged, and its total covers every pag
       (Query { sort: "cardholder" }, "Hotel taxi Café Zoo", "1008.25"),
     )
     found = office.kim.send(Server.ledger.search(query))
-    expect found.page.rows.map(it => Text(it.details.merchant)).join(" ") == merchants
+    expect found.page.rows.map(it => Text(it.details.merchant)).join(" ") == texts
     expect "{found.total}" == total
   })
 }

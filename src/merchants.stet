@@ -1,13 +1,14 @@
-// The bookkeeper names merchants, so that their charges make fewer questions.
+// What the Merchants screen calls. The bookkeeper names merchants, so that their charges make fewer
+// questions.
 import calls { Edit, Seen }
 import unicode
 import server/backend { Staff, Tx, User }
 import ./access
 import ./charge { Charge }
 import ./grouping { Payee, Topic }
-import ./merchant
-import ./named_merchant { Beginning, Beginnings, MerchantName, NamedMerchant, max_merchants }
-import ./person_name
+import ./bank_text
+import ./catalog { Beginning, Beginnings, MerchantName, NamedMerchant, max_merchants }
+import ./chosen_name
 import ./state { State }
 
 // A merchant as its form has it, with a beginning on each line.
@@ -18,10 +19,10 @@ pub data Listed { key id: Text, naming: Naming }
 export query list(_: Staff, db: State) -> List<Listed> {
   db.merchants.all()
     .map(row => Listed { id: row.key(), naming: Naming(row.value()) })
-    .sorted_by(listed => person_name.key(listed.naming.name))
+    .sorted_by(listed => chosen_name.key(listed.naming.name))
 }
 
-// What saving would do. It lists each different text once, of any saved charge, open or not.
+// What saving would do. It lists each different bank text once, of any saved charge, open or not.
 pub data Preview {
   gained: List<Text>,
   lost: List<Text>,
@@ -81,7 +82,7 @@ fn Preview.new(db: State, staff: Staff, id: Text, beginnings: [Beginning]) -> Pr
   var topics_before = Set<Topic>(), topics_after = Set<Topic>()
   for filed in access.all(db, User.of_staff(staff)) {
     Charge { details, asked_id, answer, .. } = filed.charge
-    letters = merchant.key(details.merchant)  // This is the slow part, so it's done just once.
+    letters = bank_text.letters(details.merchant)  // This is the slow part, so it's done just once.
     (was, now) = (Payee(before, letters), Payee(after, letters))
     if was != now and now == :named(id) { _ = gained.add(details.merchant) }
     if was != now and was == :named(id) { _ = lost.add(details.merchant) }
@@ -115,7 +116,7 @@ fn checked(db: State, own_id: Str, naming: Naming) -> NamedMerchant {
 }
 
 fn checked_name(db: State, own_id: Str, typed: MerchantName) -> MerchantName {
-  name_key = person_name.key(typed)
+  name_key = chosen_name.key(typed)
   if name_key.is_empty() { fail calls.invalid("Enter a name.", field: "name") }
   if db.merchants.find(it => it.name, name_key) is some((id, other)) and id != own_id {
     fail calls.invalid("There's already a merchant called {other.name}.", field: "name")
@@ -132,7 +133,7 @@ fn checked_beginnings(db: State, own_id: Str, typed: Str) -> Beginnings {
       Beginning.of(unicode.trim(line)) else fail refusal("Keep each beginning to 120 characters.")
     if beginning.is_empty() { continue }
 
-    letters = merchant.key(beginning)
+    letters = bank_text.letters(beginning)
     if letters.is_empty() {
       fail refusal("“{beginning}” has no letters, and only letters count.")
     }

@@ -15,7 +15,7 @@ import ./helpers { Office, details }
 import ./ledger
 import ./main { play }
 import ./merchants { Listed, Naming, Preview }
-import ./named_merchant { MerchantName }
+import ./catalog { MerchantName }
 import ./people { invited }
 import ./questions { Repeat }
 import ./shown { Explanation, Line, Question, Remark }

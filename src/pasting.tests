@@ -6,12 +6,13 @@ import test_tabs { BrowserTab, css, open_blank_tab }
 import server/scenarios { TestClient, kill, start, wait }
 import ../share/money { Amount }
 import ./account { signed_in }
-import ./charge { Details, Merchant }
+import ./charge { Details }
 import ./charges
 import ./helpers { Office, asked, details, shown_to, totals }
 import ./ledger
 import ./main { play }
 import ./questions
+import ./bank_text { BankText }
 
 with scenarios
 
@@ -33,8 +34,9 @@ test "a statement that's pasted again adds only what's new, unless Kim says othe
   })
 }
 
-// The merchant of each charge that someone is being asked about, in the order that they were added.
-fn merchants(person: TestClient) -> List<Text> {
+// The bank text of each charge that someone is being asked about, in the order that they were
+// added.
+fn bank_texts(person: TestClient) -> List<Text> {
   person.send(Server.questions.mine()).flat_map(it => it.lines.map(line => copy line.merchant))
 }
 
@@ -45,7 +47,7 @@ test "a pasted ticket isn't taken for another that differs only in its number" {
     saved = details(office.ann_id, "DELTA AIR 0062341", 612.40)
     other = details(office.ann_id, "DELTA AIR 0062342", 612.40)
     _ = skips(office, each<List<Details>>([other, saved], [other]))
-    expect merchants(office.ann) == ["DELTA AIR 0062341", "DELTA AIR 0062342"]
+    expect bank_texts(office.ann) == ["DELTA AIR 0062341", "DELTA AIR 0062342"]
   })
 }
 
@@ -67,7 +69,7 @@ test "if two bookkeepers paste the same statement at once, each charge is added 
     simulate(only: [], () => {
       outcomes = tasks.map_index(2, i => bookkeepers[i].send(Server.charges.add_many(pasted, true)))
       expect outcomes.map(both => both.count(it => it.is_skipped)).sorted() == [0, 2]
-      expect merchants(office.ann) == ["Taxi 1", "Taxi 2"]
+      expect bank_texts(office.ann) == ["Taxi 1", "Taxi 2"]
     })
   })
 }
@@ -103,7 +105,7 @@ fn paste(tab: BrowserTab, lines: [Str], cardholder: Str = "Ann", skips_known: Bo
 
 fn skipped(tab: BrowserTab) -> List<Text> { tab.texts(css(".skipped .line-number")) }
 
-// The merchants in the one question that Ann is being asked.
+// The bank texts in the one question that Ann is being asked.
 fn anns_question(office: Office) -> List<Text> {
   [question] = office.ann.send(Server.questions.mine()) else panic("she has one question")
   question.lines.map(line => copy line.merchant)
@@ -283,7 +285,7 @@ test "in the largest paste, every line can move to another charge to make room f
 }
 
 // The id of the latest charge that has this text.
-fn id_of(office: Office, text: Merchant) -> Text {
+fn id_of(office: Office, text: BankText) -> Text {
   office.kim.send(Server.ledger.latest()).first_where(it => it.details.merchant == text)?.version.id
     else panic("it's saved")
 }

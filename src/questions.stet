@@ -9,7 +9,7 @@ import ./answer { Answer, Kind, Words }
 import ./charge { Charge, Filed, Note, Version }
 import ./grouping { Payee, Topic }
 import ./handover { hand_over }
-import ./named_merchant { Catalog }
+import ./catalog as named_merchant { Catalog }
 import ./roles { Role }
 import ./shown { Question }
 import ./state { State }
@@ -166,9 +166,9 @@ fn with_offered(
   if not grouping.is_one_question(catalog, charges) { fail regrouped() }
   topic = grouping.topic_of(catalog, charges[0].charge)
   if offered.get(topic.payee)?.text != repeat.words {
-    merchant = charges[0].charge.details.merchant
+    text = charges[0].charge.details.merchant
     fail calls.invalid(
-      "Last time's words for {merchant} have changed, so nothing was saved. Please look again."
+      "Last time's words for {text} have changed, so nothing was saved. Please look again."
     )
   }
 

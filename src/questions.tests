@@ -170,7 +170,7 @@ test "a question that's being answered stays when larger ones arrive" with test_
     office.taxis_for_ann([12.00])
     tab = office.ann.open_tab("/")
     tab.type("What was it for?", "Airport")
-    for name in ["Adobe", "Delta", "Hilton"] { _ = office.charge(office.ann_id, name, 500.00) }
+    for text in ["Adobe", "Delta", "Hilton"] { _ = office.charge(office.ann_id, text, 500.00) }
     expect becomes_true(15s, () => tab.count(css(".question")) == 4)
     tab.click("Explain 1 charge · $12.00")
     expect totals(office.ann) == ["500.00", "500.00", "500.00"]

@@ -8,7 +8,7 @@ import ./charges
 import ./helpers { Office, asked, cheap_order, dear_order, details, explain_all, shown_to, totals }
 import ./ledger
 import ./main { play }
-import ./named_merchant { MerchantName }
+import ./catalog { MerchantName }
 import ./questions
 
 with scenarios

@@ -68,8 +68,8 @@ test "if any one charge has changed or moved on, none of the answers is saved" {
 test "none is saved if questions have been joined or parted, even though their words still fit" {
   play(() => {
     office = Office()
-    for merchant in [adobe.0, zoom.0, dropbox.0] {
-      _ = office.explained_last_month(office.ann, office.ann_id, merchant, "Software")
+    for text in [adobe.0, zoom.0, dropbox.0] {
+      _ = office.explained_last_month(office.ann, office.ann_id, text, "Software")
     }
 
     office.charge_each(office.ann_id, [adobe, zoom, dropbox])

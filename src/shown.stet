@@ -8,15 +8,15 @@ import ./answer { Answer }
 import ./charge { Charge, Filed, Note, Reason, Version }
 import ./earlier { Earlier }
 import ./grouping { Group, Payee }
-import ./merchant
-import ./named_merchant { Catalog }
+import ./bank_text
+import ./catalog as named_merchant { Catalog }
 import ./rules { Actor }
 import ./state { State }
 
 pub data Line {
   version: Version,
   date: time.Date,
-  merchant: Text,
+  merchant: Text,  // the bank text
   amount: Money,
   passed_by: List<Text>,
 }
@@ -234,7 +234,7 @@ fn shared_name(db: State, catalog: Catalog, charges: [Filed]) -> Text? {
 }
 
 fn title_of(charges: [Filed]) -> Text {
-  merchant.title(charges.map(filed => Text(filed.charge.details.merchant.trim())))
+  bank_text.title(charges.map(filed => Text(filed.charge.details.merchant.trim())))
 }
 
 // ## What the claims about questions mean

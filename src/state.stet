@@ -7,9 +7,9 @@ import server/saved_state
 import server/store
 import ./answer { Answer }
 import ./charge { Charge, Details, Filed }
-import ./merchant
-import ./named_merchant { Catalog, NamedMerchant, max_merchants }
-import ./person_name
+import ./bank_text
+import ./catalog { Catalog, NamedMerchant, max_merchants }
+import ./chosen_name
 import ./roles { Role }
 import ./rules { Actor }
 
@@ -57,8 +57,8 @@ pub data MerchantIndexes {
 
 pub MerchantIndexes is store.Indexes<Text, NamedMerchant> {
   fn add_keys(edit self, _id: Text, named: NamedMerchant) {
-    @name.add_unique(person_name.key(named.name))
-    for beginning in named.beginnings { @letters.add_unique(merchant.key(beginning)) }
+    @name.add_unique(chosen_name.key(named.name))
+    for beginning in named.beginnings { @letters.add_unique(bank_text.letters(beginning)) }
   }
 }
 
@@ -79,11 +79,11 @@ pub fn State.name_of(self, person_id: Str) -> Text { @people.get(person_id)?.nam
 
 // Everyone else who has this name, here or not.
 pub fn State.namesakes(self, name: Str, own_id: Str) -> List<Person> {
-  wanted = person_name.key(name)
+  wanted = chosen_name.key(name)
   var found = List<Person>()
   for row in @people.all() {
     other = row.value()
-    if row.key() != own_id and person_name.key(other.name) == wanted { found.push(other) }
+    if row.key() != own_id and chosen_name.key(other.name) == wanted { found.push(other) }
   }
 
   found
@@ -150,7 +150,7 @@ pub spec fn State.are_saved(self, listed: [Filed]) -> Bool {
     and every filed in listed { identical(@saved(filed.id), some(filed.charge)) }
 }
 
-// Whether a saved charge has just this card, date, amount and merchant's text, or had when it was
+// Whether a saved charge has just this card, date, amount and bank text, or had when it was
 // pasted.
 pub spec fn State.has_charge(self, details: Details) -> Bool {
   any id: Text { @saved(id) is some(charge) and charge.stands_for(details) }
@@ -469,7 +469,7 @@ pub State is saved_state.Stored {
 
     have_letters = merchants.all_changes(before.merchants, (_, _, new_row) => {
       named = new_row else return true
-      named.beginnings.all(beginning => not merchant.key(beginning).is_empty())
+      named.beginnings.all(beginning => not bank_text.letters(beginning).is_empty())
     })
 
     checks.guard_rule("a merchant's beginnings all have letters", have_letters)

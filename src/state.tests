@@ -3,7 +3,7 @@
 import ./answer { Answer, EarlierAnswer, Ending }
 import ./charge { Note }
 import ./helpers { details }
-import ./named_merchant { Beginning, MerchantName }
+import ./catalog { Beginning, MerchantName }
 
 // Returns the first rule that stops `user_id` from making this edit, so that one rule can't stand
 // in for another that's missing. Kim is the bookkeeper, Di has left, and charges "1" and "2" are

@@ -4,9 +4,9 @@ import json { Json }
 import time
 import unicode
 import ../../share/money { Amount, Money }
-import ../../src/charge { Merchant }
+import ../../src/bank_text { BankText }
 
-pub data Row { line: Int, date: time.Date, merchant: Merchant, amount: Amount }
+pub data Row { line: Int, date: time.Date, merchant: BankText, amount: Amount }
 pub data Problem { line: Int, message: Text }
 
 // It `needs_order` if any of its dates has slashes.
@@ -46,7 +46,7 @@ fn read_row(line: Int, found: [Text], order: DateOrder?) -> Row {
   Row {
     line,
     date: read_date(date, order) else fail Problem { line, message: date_problem(date, order) },
-    merchant: Merchant.of(merchant)
+    merchant: BankText.of(merchant)
       else fail Problem { line, message: "It needs a merchant of up to 120 characters." },
     amount: read_amount(amount)
       else fail Problem { line, message: "“{amount}” isn't an amount such as 42.50." },

@@ -1,11 +1,11 @@
-// A merchant that a bookkeeper has named, to gather the many texts that a bank gives it.
-import ./merchant
+// The merchants that bookkeepers have named, each to gather its many bank texts.
+import ./bank_text
 
 // A form shows the message that follows the `where`.
 pub type MerchantName = Text
   where not it.is_blank() and it.char_count() <= 60, "Enter a name of up to 60 characters."
 
-// How some of a merchant's texts start. Only its letters count.
+// How some of a merchant's bank texts start. Only its letters count.
 pub type Beginning = Text where it.char_count() <= 120
 
 pub type Beginnings = List<Beginning> where 1 <= it.size <= 20
@@ -14,7 +14,7 @@ pub data NamedMerchant { name: MerchantName, beginnings: Beginnings }
 
 pub const max_merchants = 500
 
-// Finds the named merchant that a text belongs to. It's worked out afresh for each request.
+// Finds the named merchant that a bank text belongs to. It's worked out afresh for each request.
 pub type Catalog {
   owners: Map<Text, Text> = Map(),  // a merchant's id, by the letters of each of its beginnings
 }
@@ -22,7 +22,7 @@ pub type Catalog {
 pub fn Catalog.new(merchants: [(Text, NamedMerchant)]) -> Catalog {
   // It has every beginning, and gives each to a merchant that has it.
   claim every entry in merchants {
-    every beginning in entry.1.beginnings { result.owners.has(merchant.key(beginning)) }
+    every beginning in entry.1.beginnings { result.owners.has(bank_text.letters(beginning)) }
   }
 
   claim every letters, id in result.owners { has_beginning(merchants, id, letters) }
@@ -30,7 +30,7 @@ pub fn Catalog.new(merchants: [(Text, NamedMerchant)]) -> Catalog {
   var catalog = Catalog {}
   for done, (id, named) in merchants {
     invariant every entry in merchants[..done] {
-      every beginning in entry.1.beginnings { catalog.owners.has(merchant.key(beginning)) }
+      every beginning in entry.1.beginnings { catalog.owners.has(bank_text.letters(beginning)) }
     }
 
     invariant every letters, owner_id in catalog.owners {
@@ -58,7 +58,7 @@ fn Catalog.add(edit self, id: Text, beginnings: [Beginning]) {
   for done, beginning in beginnings {
     invariant @has_added(before, id, beginnings[..done])
 
-    @owners[merchant.key(beginning)] = id
+    @owners[bank_text.letters(beginning)] = id
   }
 }
 
@@ -81,7 +81,7 @@ pub fn Catalog.owner_of(self, letters: Str) -> Text? {
 
     if letters.slice(0, end) is some(start)
         and @owners.get(start) is some(id)
-        and merchant.ends_letter(letters, end) {
+        and bank_text.ends_letter(letters, end) {
       prove begins(start, letters) and start.size == end
       return id
     }
@@ -90,8 +90,8 @@ pub fn Catalog.owner_of(self, letters: Str) -> Text? {
   none
 }
 
-// A text belongs to the merchant with the longest beginning that it starts with, and to none if it
-// starts with none. Nothing here depends on the merchants' names or their order.
+// A bank text belongs to the merchant with the longest beginning that it starts with, and to none
+// if it starts with none. Nothing here depends on the merchants' names or their order.
 pub proof fn longest_beginning_wins(merchants: [(Text, NamedMerchant)], letters: Text) {
   claim if Catalog(merchants).owner_of(letters) is some(id) {
     any start: Text {
@@ -106,27 +106,29 @@ pub proof fn longest_beginning_wins(merchants: [(Text, NamedMerchant)], letters:
 
 spec fn Catalog.has_added(self, before: Catalog, id: Text, beginnings: [Beginning]) -> Bool {
   (every letters, _ in before.owners { @owners.has(letters) })
-    and (every beginning in beginnings { @owners.has(merchant.key(beginning)) })
+    and (every beginning in beginnings { @owners.has(bank_text.letters(beginning)) })
     and every letters, owner_id in @owners {
       before.owners.get(letters) == owner_id
-        or (owner_id == id and any beginning in beginnings { merchant.key(beginning) == letters })
+        or (owner_id == id
+          and any beginning in beginnings { bank_text.letters(beginning) == letters })
     }
 }
 
 spec fn has_beginning(merchants: [(Text, NamedMerchant)], id: Text, letters: Text) -> Bool {
   any entry in merchants {
-    entry.0 == id and any beginning in entry.1.beginnings { merchant.key(beginning) == letters }
+    entry.0 == id
+      and any beginning in entry.1.beginnings { bank_text.letters(beginning) == letters }
   }
 }
 
 spec fn begins(start: Str, letters: Str) -> Bool {
-  not start.is_empty() and letters.starts_with(start) and merchant.ends_letter(letters, start.size)
+  not start.is_empty() and letters.starts_with(start) and bank_text.ends_letter(letters, start.size)
 }
 
 spec fn none_longer(merchants: [(Text, NamedMerchant)], letters: Str, size: Int) -> Bool {
   every entry in merchants {
     every beginning in entry.1.beginnings {
-      if begins(merchant.key(beginning), letters) { merchant.key(beginning).size <= size }
+      if begins(bank_text.letters(beginning), letters) { bank_text.letters(beginning).size <= size }
     }
   }
 }

@@ -2,7 +2,7 @@
 fn owner(text: Str, beginnings: [Beginning]) -> Text? {
   catalog =
     Catalog(beginnings.map(it => (Text(it), NamedMerchant { name: "A name", beginnings: [it] })))
-  catalog.owner_of(merchant.key(text))
+  catalog.owner_of(bank_text.letters(text))
 }
 
 test "a text belongs to the longest beginning that it starts with, counting only letters" {

@@ -1,4 +1,5 @@
-// People are chosen by name, so if two shared one, charges would go to the wrong one.
+// A name that someone chooses, for a person or for a named merchant. Both are picked by name, so no
+// two people may share one, and nor may two merchants.
 import unicode
 
 // Two names count as one if they have the same key. It leaves out capitals, and what a page doesn't
