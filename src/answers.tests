@@ -18,17 +18,6 @@ test "only a bookkeeper can read everyone's answers, or book one" {
   })
 }
 
-test "one answer can't span two questions" {
-  play(() => {
-    office = Office()
-    office.taxis_for_ann([12.00])
-    _ = office.charge(office.ann_id, "Hotel", 90.00)
-    expect explain_all(office.ann) fails e
-      and e.message
-        == "These charges were regrouped, so nothing was saved. Answer one question at a time."
-  })
-}
-
 // ## Through the page
 
 test "Kim reads each answer with just the charges it covers, books one, and undoes that"

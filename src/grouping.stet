@@ -3,7 +3,7 @@
 import ../share/money { Money }
 import ./charge { Charge, Filed }
 import ./bank_text
-import ./catalog as named_merchant { Catalog }
+import ./catalog { Catalog }
 
 // Whom a charge was paid to. Without a named merchant, that goes by the letters of its bank text.
 pub type Payee = named(merchant_id: Text) | unnamed(letters: Text)

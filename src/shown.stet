@@ -9,7 +9,7 @@ import ./charge { Charge, Filed, Note, Reason, Version }
 import ./earlier { Earlier }
 import ./grouping { Group, Payee }
 import ./bank_text
-import ./catalog as named_merchant { Catalog }
+import ./catalog { Catalog }
 import ./rules { Actor }
 import ./state { State }
 

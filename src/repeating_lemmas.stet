@@ -17,17 +17,6 @@ spec fn are_topics_of(db: State, repeats: [Repeat], topics: Set<Topic>) -> Bool 
   }
 }
 
-spec fn is_answered(db: State, filed: Filed, answer: Answer) -> Bool {
-  db.saved(filed.id) is some(was) and identical(filed.charge, Charge { ..was, answer })
-}
-
-// `charges` are just the ticked ones, each with this answer.
-spec fn are_answered(db: State, ticked: [Version], answer: Answer, charges: [Filed]) -> Bool {
-  (every version in ticked { access.lists(charges, version.id) }) and every filed in charges {
-    (any version in ticked { version.id == filed.id }) and is_answered(db, filed, answer)
-  }
-}
-
 spec fn are_given(
   db: State,
   repeats: [Repeat],
