@@ -41,7 +41,7 @@ export mutation set_booked(
   }
 
   claim if succeeds {
-    state.keeps_answers_whole(old db, db) and touches_only(old db, db, answer_id)
+    state.keeps_answers_whole(old db, db) and state.changes_only_covered(old db, db, answer_id)
   }
 
   claim if succeeds {
@@ -71,7 +71,7 @@ export mutation set_booked(
 export mutation take_back(user: User, edit db: State, answer_id: Text) {
   claim if succeeds { state.follows_rules(old db, db, access.actor(user)) }
   claim if succeeds {
-    state.keeps_answers_whole(old db, db) and touches_only(old db, db, answer_id)
+    state.keeps_answers_whole(old db, db) and state.changes_only_covered(old db, db, answer_id)
   }
 
   claim if succeeds {
@@ -100,7 +100,7 @@ export mutation take_back(user: User, edit db: State, answer_id: Text) {
   })
 
   db.revise(access.actor(user), open)
-  prove touches_only(old db, db, answer_id) and every id: Text {
+  prove state.changes_only_covered(old db, db, answer_id) and every id: Text {
     if (old db).covers(answer_id, id) { db.answer_to(id) is none }
   }
 }
@@ -119,7 +119,7 @@ export mutation send_back(
   }
 
   claim if succeeds {
-    state.keeps_answers_whole(old db, db) and touches_only(old db, db, answer_id)
+    state.keeps_answers_whole(old db, db) and state.changes_only_covered(old db, db, answer_id)
   }
 
   claim if succeeds {
@@ -191,12 +191,6 @@ spec fn keeps_answer(was: Charge, now: Charge, ending: Ending) -> Bool {
   was.answer is some(answer)
     and now.earlier_answers
       == was.earlier_answers + [EarlierAnswer { answer, writer_id: was.asked_id, ending }]
-}
-
-spec fn touches_only(before: State, after: State, answer_id: Text) -> Bool {
-  every id: Text {
-    identical(after.saved(id), before.saved(id)) or before.covers(answer_id, id)
-  }
 }
 
 spec fn stands(db: State, answer_id: Text) -> Bool {

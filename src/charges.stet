@@ -9,7 +9,7 @@ import ./twins
 
 export mutation add(_: Staff, edit db: State, edit tx: Tx, details: Details) -> Text {
   claim if succeeds {
-    leaves_others(old db, db, result) and state.only_adds_fresh(old db, db)
+    state.changes_only_charge(old db, db, result) and state.only_adds_fresh(old db, db)
   }
 
   claim if succeeds {
@@ -37,10 +37,6 @@ export mutation add_many(
   skips_known: Bool,
 ) -> List<Outcome> {
   // No pasted charge is lost.
-  claim if succeeds {
-    every details in pasted { db.has_charge(details) }
-  }
-
   claim if succeeds {
     accounts_for(old db, db, pasted, result) and state.only_adds_fresh(old db, db)
   }
@@ -109,7 +105,7 @@ export mutation correct(
 
   claim if succeeds { state.keeps_answers_whole(old db, db) }
   claim if succeeds {
-    leaves_others(old db, db, id) and db.saved(id)?.details == result
+    state.changes_only_charge(old db, db, id) and db.saved(id)?.details == result
   }
 
   charge = access.find(db, User.of_staff(staff), id)
@@ -132,7 +128,7 @@ export mutation delete(staff: Staff, edit db: State, shown: Version) {
     access.is_as_shown(old db, shown) and db.saved(shown.id) is none
   }
 
-  claim if succeeds { leaves_others(old db, db, shown.id) }
+  claim if succeeds { state.changes_only_charge(old db, db, shown.id) }
 
   _ = access.open_as_shown(db, User.of_staff(staff), shown)
   db.charges.remove(shown.id)
@@ -148,12 +144,6 @@ fn check_details(db: State, details: Details, now: Moment) {
 
   if not db.people.has(details.cardholder_id) {
     fail calls.invalid("Choose whose card it was.", field: "cardholder_id")
-  }
-}
-
-spec fn leaves_others(before: State, after: State, id: Text) -> Bool {
-  identical(after.merchants, before.merchants) and every other: Text {
-    other == id or identical(after.charges.row(other), before.charges.row(other))
   }
 }
 

@@ -14,7 +14,7 @@ export mutation explain(
   claim if succeeds { state.follows_rules(old db, db, access.actor(user)) }
   claim if succeeds { state.keeps_answers_whole(old db, db) }
   claim if succeeds {
-    touches_only(old db, db, ticked) and are_as_shown(old db, ticked)
+    state.changes_only_ticked(old db, db, ticked) and are_as_shown(old db, ticked)
   }
 
   claim if succeeds {

@@ -41,7 +41,7 @@ export query preview_removal(staff: Staff, db: State, id: Text) -> Preview {
 }
 
 export mutation add(_: Staff, edit db: State, edit tx: Tx, naming: Naming) -> Text {
-  claim if succeeds { touches_only(old db, db, result) }
+  claim if succeeds { state.changes_only_merchant(old db, db, result) }
 
   if db.merchants.size() >= max_merchants {
     fail calls.invalid("There can be up to {max_merchants} named merchants. Remove one first.")
@@ -53,7 +53,7 @@ export mutation add(_: Staff, edit db: State, edit tx: Tx, naming: Naming) -> Te
 }
 
 export mutation change(_: Staff, edit db: State, id: Text, naming: Edit<Naming>) -> Naming {
-  claim if succeeds { touches_only(old db, db, id) }
+  claim if succeeds { state.changes_only_merchant(old db, db, id) }
 
   changed = checked(db, id, naming.over(saved_naming(db, id)))
   db.merchants.put(id, changed)
@@ -61,7 +61,7 @@ export mutation change(_: Staff, edit db: State, id: Text, naming: Edit<Naming>)
 }
 
 export mutation remove(_: Staff, edit db: State, shown: Seen<Listed>) {
-  claim if succeeds { touches_only(old db, db, shown.value.id) }
+  claim if succeeds { state.changes_only_merchant(old db, db, shown.value.id) }
 
   // What's removed is just what was shown.
   claim if succeeds {
@@ -149,10 +149,3 @@ fn checked_beginnings(db: State, own_id: Str, typed: Str) -> Beginnings {
 }
 
 fn refusal(message: Str) -> calls.CallError { calls.invalid(message, field: "beginnings") }
-
-// No charge, answer, note or person changes, and no other merchant.
-spec fn touches_only(before: State, after: State, id: Text) -> Bool {
-  identical(after.charges, before.charges)
-    and identical(after.people, before.people)
-    and after.merchants.differs_only_at(before.merchants, id)
-}

@@ -13,7 +13,7 @@ export mutation pass_on(
   claim if succeeds { state.follows_rules(old db, db, access.actor(user)) }
   claim if succeeds { state.keeps_answers_whole(old db, db) }
   claim if succeeds {
-    touches_only(old db, db, ticked) and are_as_shown(old db, ticked)
+    state.changes_only_ticked(old db, db, ticked) and are_as_shown(old db, ticked)
   }
 
   // Each ticked charge goes to the receiver with the note, and is still open and otherwise as it

@@ -44,12 +44,6 @@ fn once_each(ticked: [Version]) -> List<Version> {
   Set.of(ticked).into_list()
 }
 
-spec fn touches_only(before: State, after: State, ticked: [Version]) -> Bool {
-  every id: Text {
-    identical(after.saved(id), before.saved(id)) or any version in ticked { version.id == id }
-  }
-}
-
 spec fn are_as_shown(db: State, ticked: [Version]) -> Bool {
   every version in ticked { access.is_as_shown(db, version) }
 }

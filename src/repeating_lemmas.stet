@@ -51,7 +51,7 @@ proof fn repeats_are_saved(
   require every repeat in repeats { is_fair_repeat(before, user, offered, repeat) }
   require repeats.all_distinct(repeat => repeat.topic(before))
   require are_new(before, answer_ids) and are_given(before, repeats, answer_ids, at, explained)
-  require state.changes_only(before, after, explained) and after.has_saved(explained)
+  require state.changes_only_filed(before, after, explained) and after.has_saved(explained)
   claim every i, repeat in repeats {
     have_answer(before, after, repeat.ticked, repeat.as_answer(answer_ids[i], at))
   }

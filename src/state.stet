@@ -6,7 +6,7 @@ import server/private_rows { Private }
 import server/saved_state
 import server/store
 import ./answer { Answer }
-import ./charge { Charge, Details, Filed }
+import ./charge { Charge, Filed, Version }
 import ./bank_text
 import ./catalog { Catalog, NamedMerchant, max_merchants }
 import ./chosen_name
@@ -124,7 +124,7 @@ pub fn State.add(edit self, id: Str, charge: Charge) {
 pub fn State.revise(edit self, by: Actor, changed: [Filed]) {
   proved require every filed in changed { @may_revise(by, filed) }
   claim follows_rules(old self, self, by)
-  claim changes_only(old self, self, changed)
+  claim changes_only_filed(old self, self, changed)
   claim @has_saved(changed)
 
   spec before = self
@@ -148,12 +148,6 @@ pub spec fn State.saved(self, id: Text) -> Charge? {
 pub spec fn State.are_saved(self, listed: [Filed]) -> Bool {
   listed.all_distinct(filed => filed.id)
     and every filed in listed { identical(@saved(filed.id), some(filed.charge)) }
-}
-
-// Whether a saved charge has just this card, date, amount and bank text, or had when it was
-// pasted.
-pub spec fn State.has_charge(self, details: Details) -> Bool {
-  any id: Text { @saved(id) is some(charge) and charge.stands_for(details) }
 }
 
 // Who is being asked about a charge. That's none unless it's saved and open.
@@ -227,12 +221,6 @@ pub spec fn only_adds_fresh(before: State, after: State) -> Bool {
   }
 }
 
-pub spec fn changes_only(before: State, after: State, changed: [Filed]) -> Bool {
-  every id: Text {
-    identical(after.saved(id), before.saved(id)) or any filed in changed { filed.id == id }
-  }
-}
-
 // A charge that's listed twice is saved as one of the two.
 pub spec fn State.has_saved(self, changed: [Filed]) -> Bool {
   every filed in changed {
@@ -259,6 +247,43 @@ spec fn State.files_right(self, id: Text) -> Bool {
 }
 
 pub proof fn new_state_is_valid() { claim State {}.is_valid() and State {}.answers_agree() }
+
+// ## What a change leaves alone
+
+// No charge changes but these.
+pub spec fn changes_only_filed(before: State, after: State, changed: [Filed]) -> Bool {
+  every id: Text {
+    identical(after.saved(id), before.saved(id)) or any filed in changed { filed.id == id }
+  }
+}
+
+// No charge changes but the ticked ones.
+pub spec fn changes_only_ticked(before: State, after: State, ticked: [Version]) -> Bool {
+  every id: Text {
+    identical(after.saved(id), before.saved(id)) or any version in ticked { version.id == id }
+  }
+}
+
+// No charge changes but those that an answer covered.
+pub spec fn changes_only_covered(before: State, after: State, answer_id: Text) -> Bool {
+  every id: Text {
+    identical(after.saved(id), before.saved(id)) or before.covers(answer_id, id)
+  }
+}
+
+// No other charge changes, and no merchant.
+pub spec fn changes_only_charge(before: State, after: State, id: Text) -> Bool {
+  identical(after.merchants, before.merchants) and every other: Text {
+    other == id or identical(after.charges.row(other), before.charges.row(other))
+  }
+}
+
+// No charge, answer, note or person changes, and no other merchant.
+pub spec fn changes_only_merchant(before: State, after: State, id: Text) -> Bool {
+  identical(after.charges, before.charges)
+    and identical(after.people, before.people)
+    and after.merchants.differs_only_at(before.merchants, id)
+}
 
 // ## The store, and its rules
 
