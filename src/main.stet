@@ -15,10 +15,11 @@ import server/saved_state
 import ./access
 import ./people
 import ./routes
+import ./sign_in_settings
 import ./state { database }
 
 // Nothing else can look inside a saved charge. Don't list the rules' helper, `state.inside`, or a
-// query could show any charge through some other function in that file.
+// query could show any charge through some other function in that module.
 claim never uses private_rows.read_as except [
   access.look_inside,
   state.State.rules,
@@ -33,7 +34,7 @@ fn main() {
   port = settings.port("PORT") else 8080
   routes.config().validate(host)  // so that a bad setting stops it before it upgrades the data
   var page = built_page.load()
-  with saved_state.Store = database.open(state.store_options) {
+  with saved_state.Store = database.open(sign_in_settings.store_options) {
     // After a deploy, a returning visitor then downloads only what has changed in the scripts.
     earlier_pages.remember(edit page, database.upload_folder().path)
     people.add_first_admin()

@@ -1,5 +1,5 @@
-// How a saved charge may change. `State.rules` holds every edit to these. They're written apart
-// from the code that makes the edits, so that one slip can't change both.
+// How a saved charge may change. state_rules.stet holds every edit to these. They're written
+// apart from the code that makes the edits, so that one slip can't change both.
 import ./answer { Answer }
 import ./charge { Charge }
 
