@@ -6,6 +6,8 @@ import server/two_worlds
 import ../share/money { Amount }
 import ./account { signed_in }
 import ./answer { Kind, Words }
+import ./answers
+import ./bank_text { BankText }
 import ./charge { Details, Version }
 import ./charges
 import ./helpers { Office, details, explain_all, pass_all, repeats_for, shown_to }
@@ -13,8 +15,6 @@ import ./main { play }
 import ./merchants { Naming }
 import ./people { invited }
 import ./questions { Repeat }
-import ./answers
-import ./bank_text { BankText }
 
 // This fails if a user can see or change what's another's, or use what's only for staff. It finds
 // each export by itself.

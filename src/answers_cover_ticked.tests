@@ -4,10 +4,10 @@ import test_tabs { BrowserTab, css }
 import server/scenarios { wait }
 import ../share/money { Amount }
 import ./answers
+import ./bank_text { BankText }
 import ./helpers { Office }
 import ./main { play }
 import ./screen_helpers { choose, panel }
-import ./bank_text { BankText }
 
 with scenarios
 

@@ -1,12 +1,12 @@
 import test_tabs { css }
 import server/scenarios
 import ../share/money { Amount }
+import ./bank_text { BankText }
 import ./charges
 import ./helpers { Office, details, explain_all, pass_all, shown_to, totals }
 import ./main { play }
 import ./people
 import ./questions
-import ./bank_text { BankText }
 
 with scenarios
 

@@ -4,12 +4,12 @@ import server/scenarios { wait }
 import ../share/money { Amount }
 import ./account { signed_in }
 import ./answers
+import ./catalog { MerchantName }
 import ./charge { Details }
 import ./charges
 import ./helpers { Office }
 import ./ledger { Entry }
 import ./main { play }
-import ./catalog { MerchantName }
 import ./people
 import ./questions
 import ./roles { Role }

@@ -1,9 +1,9 @@
 // Gathers open charges into questions. Questions aren't saved, but worked out from the charges each
 // time, so the two can't disagree.
 import ../share/money { Money }
-import ./charge { Charge, Filed }
 import ./bank_text
 import ./catalog { Catalog }
+import ./charge { Charge, Filed }
 
 // Whom a charge was paid to. Without a named merchant, that goes by the letters of its bank text.
 pub type Payee = named(merchant_id: Text) | unnamed(letters: Text)

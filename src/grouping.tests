@@ -1,6 +1,6 @@
 import ../share/money { Amount }
-import ./charge
 import ./bank_text { BankText }
+import ./charge
 import ./helpers { details }
 
 fn filed(id: Str, cardholder_id: Str, text: BankText, amount: Amount) -> Filed {

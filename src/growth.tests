@@ -5,16 +5,16 @@ import extra/data_table { Query }
 import server/scenarios
 import ./answer { Words }
 import ./answers
+import ./bank_text { BankText }
 import ./board
+import ./catalog { MerchantName }
 import ./charge { Details }
 import ./charges
 import ./helpers { Office, details, explain_all, repeats_for, shown_to }
 import ./ledger
 import ./main { play }
 import ./merchants
-import ./catalog { MerchantName }
 import ./questions
-import ./bank_text { BankText }
 
 with scenarios
 

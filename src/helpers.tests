@@ -5,14 +5,14 @@ import server/scenarios { TestClient }
 import ../share/money { Amount }
 import ./answer { Words }
 import ./answers
+import ./bank_text { BankText }
+import ./catalog { MerchantName }
 import ./charge { Details, Version }
 import ./charges
 import ./ledger
 import ./merchants { Listed, Naming }
-import ./catalog { MerchantName }
 import ./people { invited }
 import ./questions { Repeat }
-import ./bank_text { BankText }
 
 pub fn day(text: Str) -> time.Date { time.Date.parse(text) else panic("that isn't a date") }
 

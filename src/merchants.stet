@@ -4,11 +4,11 @@ import calls { Edit, Seen }
 import unicode
 import server/backend { Staff, Tx, User }
 import ./access
-import ./charge { Charge }
-import ./grouping { Payee, Topic }
 import ./bank_text
 import ./catalog { Beginning, Beginnings, MerchantName, NamedMerchant, max_merchants }
+import ./charge { Charge }
 import ./chosen_name
+import ./grouping { Payee, Topic }
 import ./state { State }
 
 // A merchant as its form has it, with a beginning on each line.

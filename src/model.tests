@@ -8,6 +8,7 @@ import ../share/money { Amount }
 import ./answer { Kind, Words }
 import ./answers
 import ./board
+import ./catalog { MerchantName }
 import ./charge { Details, Version }
 import ./charges
 import ./earlier { Earlier }
@@ -15,7 +16,6 @@ import ./helpers { Office, details }
 import ./ledger
 import ./main { play }
 import ./merchants { Listed, Naming, Preview }
-import ./catalog { MerchantName }
 import ./people { invited }
 import ./questions { Repeat }
 import ./shown { Explanation, Line, Question, Remark }

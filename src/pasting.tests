@@ -6,13 +6,13 @@ import test_tabs { BrowserTab, css, open_blank_tab }
 import server/scenarios { TestClient, kill, start, wait }
 import ../share/money { Amount }
 import ./account { signed_in }
+import ./bank_text { BankText }
 import ./charge { Details }
 import ./charges
 import ./helpers { Office, asked, details, shown_to, totals }
 import ./ledger
 import ./main { play }
 import ./questions
-import ./bank_text { BankText }
 
 with scenarios
 

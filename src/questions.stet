@@ -7,10 +7,10 @@ import unicode
 import server/backend { Tx, User }
 import ./access
 import ./answer { Answer, Kind, Words }
+import ./catalog { Catalog }
 import ./charge { Charge, Filed, Note, Version }
 import ./grouping { Payee, Topic }
 import ./handover { hand_over }
-import ./catalog { Catalog }
 import ./roles { Role }
 import ./shown { Question }
 import ./state { State }

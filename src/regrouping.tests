@@ -3,12 +3,12 @@ import tasks
 import test_tabs { css }
 import server/scenarios { TestClient, kill, start, wait }
 import ./answers
+import ./catalog { MerchantName }
 import ./charge { Details }
 import ./charges
 import ./helpers { Office, asked, cheap_order, dear_order, details, explain_all, shown_to, totals }
 import ./ledger
 import ./main { play }
-import ./catalog { MerchantName }
 import ./questions
 
 with scenarios

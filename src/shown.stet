@@ -5,11 +5,11 @@ import time
 import server/backend { Staff }
 import ../share/money { Money }
 import ./answer { Answer }
+import ./bank_text
+import ./catalog { Catalog }
 import ./charge { Charge, Filed, Note, Reason, Version }
 import ./earlier { Earlier }
 import ./grouping { Group, Payee }
-import ./bank_text
-import ./catalog { Catalog }
 import ./rules { Actor }
 import ./state { State }
 

@@ -8,9 +8,9 @@ import server/private_rows { Private }
 import server/saved_state
 import server/store
 import ./answer { Answer }
-import ./charge { Charge, Filed, Version }
 import ./bank_text
 import ./catalog { Catalog, NamedMerchant, max_merchants }
+import ./charge { Charge, Filed, Version }
 import ./chosen_name
 import ./roles { Role }
 import ./rules { Actor }

@@ -1,9 +1,9 @@
 // These tests break each rule on purpose. The mutations never do, so nothing else would notice if a
 // rule were weakened or removed.
 import ./answer { Answer, EarlierAnswer, Ending }
+import ./catalog { Beginning, MerchantName }
 import ./charge { Note }
 import ./helpers { details }
-import ./catalog { Beginning, MerchantName }
 
 // Returns the first rule that stops `user_id` from making this edit, so that one rule can't stand
 // in for another that's missing. Kim is the bookkeeper, Di has left, and charges "1" and "2" are

@@ -4,9 +4,9 @@ import ../../src/answer { Words }
 import ../../src/answers
 import ../../src/questions
 import ../../src/shown { Line, Question }
-import ./panel_numbers { PanelNumbers, Contents }
 import ./figures { charge_count, dollars, question_count }
 import ./my_answers { MyAnswers }
+import ./panel_numbers { PanelNumbers, Contents }
 import ./question_panel { QuestionPanel }
 import ./repeat_all { Offer, RepeatAll }
 import ./shell { Shell }
