@@ -73,7 +73,7 @@ The questions screen:
 
 - Three questions are shown, and the rest are one press away.
 - A question that keeps the same charges keeps its ticks, choice and words, whatever is named or removed. Charges that have come or gone meanwhile don't make it a different question.
-- A charge that's added, corrected, regrouped or reopened into a question that's on the screen is marked and unticked, even if it was there before. In a question that's new to the screen, a charge is ticked unless it's **held back**, and then it's marked and unticked too. It's held back if it was last shown unticked or under a begun answer, until its reader explains it as for work or takes that answer back. So if a bookkeeper sends back "Personal" or "I don't recognize it" while its writer's questions are still on their screen, those charges are marked and unticked. When a held charge changes question, or is moved away and back, its question is shown even if it isn't among the first three.
+- A charge that's added, corrected, regrouped or reopened into a question that's on the screen is marked and unticked, even if it was there before. In a question that's new to the screen, a charge is ticked unless it's **held back**, and then it's marked and unticked too. It's held back if it was last shown unticked or under a begun answer, until its reader explains it as for work or takes that answer back. So if a bookkeeper sends back "Personal" or "I don't recognize it" while its writer's questions are still on their screen, those charges are marked and unticked. When a charge that's held back changes question, or is moved away and back, its question is shown even if it isn't among the first three.
 - A charge that's left out of an answer stays open with the same person. Unless it's marked, it's ticked again once the others are explained or passed on, if no answer is begun by then.
 - If the page is reloaded, or a question goes away, a begun answer's words are quoted in a notice, and aren't put back.
 - After Back, a colleague's questions aren't shown until they're up to date. A bookkeeper's own are shown at once, and keep their ticks, choices and words as they catch up.
